@@ -1,0 +1,15 @@
+// These tests break each rule in `State.rules` on purpose. The routes never do, so nothing else
+// would notice if a rule were weakened or removed.
+
+// Returns the name of the rule that stops `user_id` from making this edit, or "" if none does.
+fn broken_rule(before: State, user_id: Str, make_edit: fn(edit State)) -> Text {
+  var after = copy before, tx = saved_state.fake_tx(user_id, Moment.epoch())
+  make_edit(edit after)
+  saved_state.run_rules(before, after, edit tx)
+  if tx.broken_rule is some(rule) { "{rule.text()}" } else { "" }
+}
+
+test "only an admin appoints staff" {
+  expect broken_rule(State {}, "ann", state => state.staff.put("ann", :director))
+    == "only an admin appoints staff"
+}
