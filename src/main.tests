@@ -1,19 +1,10 @@
 // These tests run the real server on a simulated network, disk and clock.
-import server/scenarios { TestClient, anonymous, as_user, kill, start }
+import server/scenarios { anonymous, kill, start }
+import ./office { fill, log_in, open_office, refusal, sign_up }
 
 fn with_server(scenario: fn()) {
   scenarios.run(main, settings: ["ADMIN_NAME=root", "ADMIN_PASSWORD=root password"], scenario)
 }
-
-data Account { id: Text, client: TestClient }
-
-fn enter(path: Str, name: Str) -> Account {
-  reply = anonymous().post(path, "name={name}&password={name}+password", :form)
-  Account { id: reply.text_at("id"), client: as_user(name).with_login(reply) }
-}
-
-fn sign_up(name: Str) -> Account { enter("/join", name) }
-fn log_in(name: Str) -> TestClient { enter("/login", name).client }
 
 test "only an admin appoints staff" with scenarios {
   with_server(() => {
@@ -25,5 +16,37 @@ test "only an admin appoints staff" with scenarios {
     expect admin.put("/staff/{ann.id}", `{"role":"clerk"}`).text_at("name") == "ann"
     expect admin.put("/staff/nobody", `{"role":"clerk"}`).status() == 404
     expect ann.client.put("/staff/{ann.id}", `{"role":"director"}`).status() == 403
+  })
+}
+
+test "a dismissed clerk can neither read nor write" with scenarios {
+  with_server(() => {
+    office = open_office()
+    expect office.clerk.get("/tariffs/home").int_at("prices.0.tiers.1.above") == 300
+    expect office.admin.get("/staff").text_at("staff.0.name") == "clara"
+    expect office.admin.delete("/staff/{office.clerk.get("/me").text_at("id")}").status() == 204
+    expect refusal(office.clerk.get("/tariffs/home")) == "403 not_staff"
+    expect refusal(office.clerk.put("/customers/c", `{"name":"Cy"}`)) == "403 not_a_clerk"
+  })
+}
+
+test "a changed password replaces the old one" with scenarios {
+  with_server(() => {
+    change = `{"password":"ann password","new_password":"a better one"}`
+    expect sign_up("ann").client.post("/password", change).status() == 200
+    expect anonymous().post("/login", `{"name":"ann","password":"ann password"}`).status() == 401
+    expect anonymous().post("/login", `{"name":"ann","password":"a better one"}`).status() == 200
+  })
+}
+
+test "an account belongs to one customer" with scenarios {
+  with_server(() => {
+    office = open_office()
+    me = office.add_customer("ann").get("/me")
+    expect me.text_at("customer") == "ann"
+    same_account = fill(`{"name":"Bo","member":"$1"}`, [me.text_at("id")])
+    expect refusal(office.clerk.put("/customers/bo", same_account)) == "409 account_taken"
+    expect office.clerk.put("/customers/bo", `{"name":"Bo","member":"nobody"}`).status() == 400
+    expect office.clerk.get("/customers/ann").text_at("name") == "ann"
   })
 }

@@ -1,28 +1,53 @@
 // The stored data, and the rules that every change to it has to pass.
 import server/saved_state { Tx }
 import server/store
+import ./billing/ids { Label }
 import ./billing/roles { Role }
+import ./billing/tariffs { Tariff }
 
 // The account library's role for an administrator. It's apart from the jobs in `State.staff`.
 pub const admin_role = 1
 
+// `member` is the account that may see this customer's comparisons.
+pub data Customer { name: Label, member: Text? }
+
+pub data CustomerIndexes { member: store.Index<Text> }
+
+pub CustomerIndexes is store.Indexes<Text, Customer> {
+  fn add_keys(edit self, _id: Text, customer: Customer) {
+    if customer.member is some(member) { @member.add_unique(member) }
+  }
+}
+
 pub type State {
   pub staff: store.Table<Text, Role> = store.Table(),  // by member
+  pub tariffs: store.Table<Text, Tariff> = store.Table(),
+  pub customers: store.Table<Text, Customer, store.InMemory, CustomerIndexes> = store.Table(),
 }
 
 pub State is store.Tables
 
 pub const database = saved_state.Database<State>.new()
 
+pub fn State.is_clerk(self, member: Str) -> Bool { @staff.get(member) is some(:clerk) }
+
+// The customer whose account this is, if any.
+pub fn State.customer_of(self, member: Str) -> Text? { @customers.find(it => it.member, member)?.0 }
+
 pub State is saved_state.Stored {
   keeps_members = true
 
   fn rules(before: State, after: State, edit tx: Tx) {
-    State { staff } = after  // A new table won't compile until it's listed here.
+    // A new table won't compile until it's listed here.
+    State { staff, tariffs, customers } = after
     is_admin = tx.role >= admin_role
-    tx.guard_rule(
-      "only an admin appoints staff",
-      staff.all_changes(before.staff, (_, _, _) => is_admin),
-    )
+    is_clerk = before.is_clerk(tx.user_id)
+
+    by_admin = staff.all_changes(before.staff, (_, _, _) => is_admin)
+      and tariffs.all_changes(before.tariffs, (_, _, _) => is_admin)
+    tx.guard_rule("only an admin changes staff and settings", by_admin)
+
+    by_clerk = customers.all_changes(before.customers, (_, _, _) => is_clerk)
+    tx.guard_rule("only a clerk keeps the records", by_clerk)
   }
 }

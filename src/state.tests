@@ -9,7 +9,21 @@ fn broken_rule(before: State, user_id: Str, make_edit: fn(edit State)) -> Text {
   if tx.broken_rule is some(rule) { "{rule.text()}" } else { "" }
 }
 
-test "only an admin appoints staff" {
-  expect broken_rule(State {}, "ann", state => state.staff.put("ann", :director))
-    == "only an admin appoints staff"
+fn with_staff() -> State {
+  var state = State {}
+  for clerk in ["ann", "bo"] { state.staff.put(clerk, :clerk) }
+  state.staff.put("max", :manager)
+  state
+}
+
+test "only an admin changes staff and settings" {
+  expect broken_rule(with_staff(), "ann", state => state.staff.put("ann", :director))
+    == "only an admin changes staff and settings"
+}
+
+test "only a clerk keeps the records" {
+  customer = Customer { name: "Cy", member: none }
+  expect broken_rule(with_staff(), "ann", state => state.customers.put("c", customer)) == ""
+  expect broken_rule(with_staff(), "max", state => state.customers.put("c", customer))
+    == "only a clerk keeps the records"
 }

@@ -4,7 +4,7 @@ import ./days { Day, Period }
 
 pub type Money = Decimal(2)
 
-type Millionths = Decimal(6)
+pub type Millionths = Decimal(6)
 pub type Price = Millionths where 0 <= it <= 1_000
 
 // A count of whole units, as a meter shows it.

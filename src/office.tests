@@ -1,0 +1,54 @@
+// The people and the records that the scenes in main.tests begin with.
+import json
+import server/scenarios { Reply, TestClient, anonymous, as_user }
+
+pub data Account { id: Text, client: TestClient }
+
+fn enter(path: Str, name: Str) -> Account {
+  reply = anonymous().post(path, "name={name}&password={name}+password", :form)
+  Account { id: reply.text_at("id"), client: as_user(name).with_login(reply) }
+}
+
+pub fn sign_up(name: Str) -> Account { enter("/join", name) }
+pub fn log_in(name: Str) -> TestClient { enter("/login", name).client }
+
+// Fills in a JSON body that has `$1`, `$2` and so on in it.
+pub fn fill(template: Str, values: [Text]) -> Text {
+  var body = Text(template)
+  for at, value in values { body = body.replace("${at + 1}", value) }
+  body
+}
+
+pub fn refusal(reply: Reply) -> Text { "{reply.status()} {reply.text_at("error")}" }
+
+pub fn appoint(admin: TestClient, id: Str, role: Str) {
+  expect admin.put("/staff/{id}", json.object().put("role", role).finish()).status() == 200
+}
+
+pub fn hire(admin: TestClient, name: Str, role: Str) -> TestClient {
+  account = sign_up(name)
+  appoint(admin, account.id, role)
+  account.client
+}
+
+pub data Office { admin: TestClient, clerk: TestClient }
+
+// The tariff "home" is 0.50 a day, and 0.10 a unit up to 300 units in 30 days, then 0.20.
+pub fn open_office() -> Office {
+  admin = log_in("root")
+  tariff = `
+    {"prices": [{"from": "2000-01-01", "daily_charge": 0.5,
+      "tiers": [{"above": 0, "price": 0.1}, {"above": 300, "price": 0.2}]}]}
+    `
+
+  expect admin.put("/tariffs/home", tariff).status() == 200
+  Office { admin, clerk: hire(admin, "clara", "clerk") }
+}
+
+// Adds a customer whose id is their name, and signs them in.
+pub fn Office.add_customer(self, name: Str) -> TestClient {
+  account = sign_up(name)
+  details = json.object().put("name", name).put("member", account.id).finish()
+  expect @clerk.put("/customers/{name}", details).status() == 200
+  account.client
+}
