@@ -10,6 +10,7 @@ import server/http
 import server/members
 import server/saved_state
 import ./routes/accounts
+import ./routes/addresses
 import ./routes/customers
 import ./routes/terms
 import ./state { admin_role, database }
@@ -18,6 +19,7 @@ fn add_routes(edit router: http.Router<Text>) {
   accounts.add_routes(edit router)
   terms.add_routes(edit router)
   customers.add_routes(edit router)
+  addresses.add_routes(edit router)
   router.health("/healthz", () => true)
 }
 

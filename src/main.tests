@@ -50,3 +50,29 @@ test "an account belongs to one customer" with scenarios {
     expect office.clerk.get("/customers/ann").text_at("name") == "ann"
   })
 }
+
+test "a clerk records who lived where, and what they were billed" with scenarios {
+  with_server(() => {
+    office = open_office()
+    _ = office.add_customer("ann")
+    office.add_flat("1A", "ann", 400, "65.00")
+    (clerk, tenancy) = (office.clerk, "/premises/1A/tenancies/2025-01-01")
+    future =
+      `{"bills":[{"period":{"from":"2027-02-01","until":"2027-03-02"},"usage":1,"amount":1}]}`
+    expect refusal(clerk.post("{tenancy}/bills", future)) == "400 in_the_future"
+
+    moved_out =
+      `{"customer":"ann","tariff":"home","period":{"from":"2025-01-01","until":"2026-01-01"}}`
+    expect refusal(clerk.put(tenancy, moved_out)) == "409 outside_tenancy"
+    expect clerk.delete("/premises/1A/bills/2027-01-01").status() == 204
+    expect clerk.put(tenancy, moved_out).status() == 204
+    expect clerk.put(tenancy, moved_out.replace("ann", "nobody")).text_at("field") == "customer"
+    expect clerk.put(tenancy, moved_out.replace("home", "none")).text_at("field") == "tariff"
+
+    expect clerk.put("/premises/1A", `{"address":"1A High Street"}`).status() == 204
+    flat = clerk.get("/premises/1A")
+    expect flat.text_at("tenancies.0.period.until") == "2026-01-01"
+    expect flat.int_at("tenancies.0.bills.size") == 1
+    expect flat.json_at("tenancies.0.bills.0.amount") == "65.00"
+  })
+}

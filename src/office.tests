@@ -52,3 +52,21 @@ pub fn Office.add_customer(self, name: Str) -> TestClient {
   expect @clerk.put("/customers/{name}", details).status() == 200
   account.client
 }
+
+// Adds premises where the customer has lived since 2025-01-01. The scenes begin on 2027-03-01, so
+// they have a bill from before the limit on charging, for January 2025, and one for January 2027.
+// Each was for the same usage and amount.
+pub fn Office.add_flat(self, id: Str, customer: Str, usage: Int, amount: Str) {
+  expect @clerk.put("/premises/{id}", fill(`{"address":"$1"}`, [id])).status() == 204
+  lease = fill(`{"customer":"$1","tariff":"home","period":{"from":"2025-01-01"}}`, [customer])
+  expect @clerk.post("/premises/{id}/tenancies", lease).status() == 204
+  template = `
+    {"bills": [
+      {"period": {"from": "2025-01-01", "until": "2025-01-31"}, "usage": $1, "amount": $2},
+      {"period": {"from": "2027-01-01", "until": "2027-01-31"}, "usage": $1, "amount": $2}
+    ]}
+    `
+
+  bills = fill(template, ["{usage}", amount])
+  expect @clerk.post("/premises/{id}/tenancies/2025-01-01/bills", bills).status() == 204
+}

@@ -2,6 +2,7 @@
 import server/saved_state { Tx }
 import server/store
 import ./billing/ids { Label }
+import ./billing/premises { Premises }
 import ./billing/roles { Role }
 import ./billing/tariffs { Tariff }
 
@@ -23,6 +24,7 @@ pub type State {
   pub staff: store.Table<Text, Role> = store.Table(),  // by member
   pub tariffs: store.Table<Text, Tariff> = store.Table(),
   pub customers: store.Table<Text, Customer, store.InMemory, CustomerIndexes> = store.Table(),
+  pub premises: store.Table<Text, Premises> = store.Table(),
 }
 
 pub State is store.Tables
@@ -39,7 +41,7 @@ pub State is saved_state.Stored {
 
   fn rules(before: State, after: State, edit tx: Tx) {
     // A new table won't compile until it's listed here.
-    State { staff, tariffs, customers } = after
+    State { staff, tariffs, customers, premises } = after
     is_admin = tx.role >= admin_role
     is_clerk = before.is_clerk(tx.user_id)
 
@@ -48,6 +50,7 @@ pub State is saved_state.Stored {
     tx.guard_rule("only an admin changes staff and settings", by_admin)
 
     by_clerk = customers.all_changes(before.customers, (_, _, _) => is_clerk)
+      and premises.all_changes(before.premises, (_, _, _) => is_clerk)
     tx.guard_rule("only a clerk keeps the records", by_clerk)
   }
 }
