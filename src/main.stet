@@ -12,6 +12,7 @@ import server/saved_state
 import ./routes/accounts
 import ./routes/addresses
 import ./routes/customers
+import ./routes/readings
 import ./routes/terms
 import ./state { admin_role, database }
 
@@ -20,6 +21,7 @@ fn add_routes(edit router: http.Router<Text>) {
   terms.add_routes(edit router)
   customers.add_routes(edit router)
   addresses.add_routes(edit router)
+  readings.add_routes(edit router)
   router.health("/healthz", () => true)
 }
 

@@ -76,3 +76,21 @@ test "a clerk records who lived where, and what they were billed" with scenarios
     expect flat.json_at("tenancies.0.bills.0.amount") == "65.00"
   })
 }
+
+test "a clerk records meters, and adds readings as they're taken" with scenarios {
+  with_server(() => {
+    office = open_office()
+    _ = office.add_customer("ann")
+    office.add_flat("1A", "ann", 400, "65.00")
+    (clerk, path) = (office.clerk, "/meters/M-1A/readings")
+    on_date = `{"readings":[{"date":"$1","value":6000}]}`
+    expect refusal(clerk.post(path, fill(on_date, ["2027-03-02"]))) == "400 in_the_future"
+    expect refusal(clerk.post(path, fill(on_date, ["2027-01-15"]))) == "409 readings_out_of_order"
+    expect clerk.post(path, fill(on_date, ["2027-03-01"])).status() == 204
+    expect clerk.get("/meters/M-1A").int_at("readings.4.value") == 6000
+    expect clerk.get("/premises/1A").text_at("meters.0") == "M-1A"
+
+    again = `{"id":"M-1A","premises":"1A","readings":[{"date":"2027-01-01","value":0}]}`
+    expect refusal(clerk.post("/meters", again)) == "409 taken"
+  })
+}

@@ -55,7 +55,7 @@ pub fn Office.add_customer(self, name: Str) -> TestClient {
 
 // Adds premises where the customer has lived since 2025-01-01. The scenes begin on 2027-03-01, so
 // they have a bill from before the limit on charging, for January 2025, and one for January 2027.
-// Each was for the same usage and amount.
+// Each was for the same usage, which the meter M-{id} recorded, and the same amount.
 pub fn Office.add_flat(self, id: Str, customer: Str, usage: Int, amount: Str) {
   expect @clerk.put("/premises/{id}", fill(`{"address":"$1"}`, [id])).status() == 204
   lease = fill(`{"customer":"$1","tariff":"home","period":{"from":"2025-01-01"}}`, [customer])
@@ -69,4 +69,14 @@ pub fn Office.add_flat(self, id: Str, customer: Str, usage: Int, amount: Str) {
 
   bills = fill(template, ["{usage}", amount])
   expect @clerk.post("/premises/{id}/tenancies/2025-01-01/bills", bills).status() == 204
+
+  meter_template = `
+    {"id": "M-$1", "premises": "$1", "readings": [
+      {"date": "2025-01-01", "value": 0}, {"date": "2025-01-31", "value": $2},
+      {"date": "2027-01-01", "value": 5000}, {"date": "2027-01-31", "value": $3}
+    ]}
+    `
+
+  meter = fill(meter_template, [id, "{usage}", "{5000 + usage}"])
+  expect @clerk.post("/meters", meter).status() == 204
 }

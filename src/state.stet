@@ -2,6 +2,7 @@
 import server/saved_state { Tx }
 import server/store
 import ./billing/ids { Label }
+import ./billing/meters { Meter }
 import ./billing/premises { Premises }
 import ./billing/roles { Role }
 import ./billing/tariffs { Tariff }
@@ -20,11 +21,20 @@ pub CustomerIndexes is store.Indexes<Text, Customer> {
   }
 }
 
+pub data MeterIndexes { premises: store.Index<Text> }
+
+pub MeterIndexes is store.Indexes<Text, Meter> {
+  fn add_keys(edit self, _id: Text, meter: Meter) {
+    for served in Set.of(meter.timeline().map(each => each.premises)) { @premises.add(served) }
+  }
+}
+
 pub type State {
   pub staff: store.Table<Text, Role> = store.Table(),  // by member
   pub tariffs: store.Table<Text, Tariff> = store.Table(),
   pub customers: store.Table<Text, Customer, store.InMemory, CustomerIndexes> = store.Table(),
   pub premises: store.Table<Text, Premises> = store.Table(),
+  pub meters: store.Table<Text, Meter, store.InMemory, MeterIndexes> = store.Table(),
 }
 
 pub State is store.Tables
@@ -41,7 +51,7 @@ pub State is saved_state.Stored {
 
   fn rules(before: State, after: State, edit tx: Tx) {
     // A new table won't compile until it's listed here.
-    State { staff, tariffs, customers, premises } = after
+    State { staff, tariffs, customers, premises, meters } = after
     is_admin = tx.role >= admin_role
     is_clerk = before.is_clerk(tx.user_id)
 
@@ -51,6 +61,7 @@ pub State is saved_state.Stored {
 
     by_clerk = customers.all_changes(before.customers, (_, _, _) => is_clerk)
       and premises.all_changes(before.premises, (_, _, _) => is_clerk)
+      and meters.all_changes(before.meters, (_, _, _) => is_clerk)
     tx.guard_rule("only a clerk keeps the records", by_clerk)
   }
 }

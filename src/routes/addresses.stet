@@ -24,7 +24,7 @@ pub fn add_routes(edit router: http.Router<Text>) {
 
 data BillView { period: Period, usage: Int, amount: Money }
 data TenancyView { customer: Text, tariff: Text, period: Period, bills: List<BillView> }
-data PremisesView is Json { address: Text, tenancies: List<TenancyView> }
+data PremisesView is Json { address: Text, meters: List<Text>, tenancies: List<TenancyView> }
 
 fn bill_view(bill: Bill) -> BillView {
   BillView { period: bill.period, usage: bill.usage, amount: bill.amount }
@@ -41,7 +41,8 @@ fn show(caller: SignedIn<Text>, id: Str) -> PremisesView {
     bills: tenancy.bills.map(bill_view),
   })
 
-  PremisesView { address: found.address, tenancies }
+  meters = state.meters.all_with_key(it => it.premises, id).keys()
+  PremisesView { address: found.address, meters, tenancies }
 }
 
 data Address is Json { address: Label }

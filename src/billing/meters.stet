@@ -1,0 +1,92 @@
+// A meter's readings, and which premises it served on each day.
+import error
+import json { Json }
+import ./days { Day, Period, end_of_time }
+import ./tariffs { Units }
+
+// What a meter showed at the start of a day.
+pub data Reading is Json { date: Day, value: Units }
+
+pub data Assignment is Json { premises: Text, period: Period }
+
+// A reading may be lower than the one before it, since one of the two may be a misreading that a
+// case has yet to correct.
+pub data Meter {
+  readings: List<Reading>,
+  installed_at: Text,
+  reassignments: List<Assignment> = [],  // Where two overlap, the later one counts.
+  is_removed: Bool = false,              // Its last reading is final.
+} where not readings.is_empty() and are_in_order(readings)
+
+fn are_in_order(readings: [Reading]) -> Bool {
+  every i in 1..readings.size { readings[i - 1].date < readings[i].date }
+}
+
+fn check_order(readings: [Reading]) {
+  if not are_in_order(readings) {
+    fail error.conflict(
+      "each reading has to be later than the one before",
+      code: "readings_out_of_order",
+    )
+  }
+}
+
+pub fn install(premises: Str, take readings: List<Reading>, is_removed: Bool) -> Meter {
+  require not readings.is_empty()
+
+  check_order(readings)
+  Meter { readings, installed_at: premises, is_removed }
+}
+
+// Readings are only added at the end. Anything else changes past usage, and so takes a case.
+pub fn Meter.add_readings(edit self, later: [Reading], is_removed: Bool) {
+  if @is_removed {
+    fail error.conflict("that meter has been removed", code: "meter_removed")
+  }
+
+  readings = @readings + later
+  check_order(readings)
+  @readings = readings
+  @is_removed = is_removed
+}
+
+// What the meter stood at as a day began. Between two readings it's taken to have run evenly, and
+// is rounded down. Rounding this, and not each day's usage, is why no unit is ever lost or made up.
+pub fn Meter.register(self, day: Day) -> Int {
+  claim never panics
+  claim 0 <= result <= 999_999_999
+  claim every reading in @readings {
+    if reading.date == day { result == reading.value }
+  }
+
+  next = @readings.partition_point(reading => reading.date <= day)
+  if next == 0 { return @readings[0].value }
+  earlier = @readings[next - 1]
+  later = @readings.get(next) else return earlier.value
+  (passed, between) = (Int(day) - Int(earlier.date), Int(later.date) - Int(earlier.date))
+  (earlier.value * (between - passed) + later.value * passed) / between
+}
+
+pub fn Meter.recorded(self, period: Period) -> Int {
+  @register(period.until) - @register(period.from)
+}
+
+// A meter serves exactly one premises on each day, so its usage can't be counted twice or dropped.
+pub fn Meter.premises_on(self, day: Day) -> Str {
+  latest = @reassignments.find_last_where(each => each.period.has(day)) else return @installed_at
+  @reassignments[latest].premises
+}
+
+// The premises that it serves, in order and without gaps, from the beginning of time to the end.
+pub fn Meter.timeline(self) -> List<Assignment> {
+  changes = @reassignments.flat_map(each => [each.period.from, each.period.until]).sorted()
+  var timeline = List<Assignment>(), from = Day(0)
+  for until in changes + [end_of_time] {
+    if from == until { continue }
+    if until < end_of_time and @premises_on(until) == @premises_on(from) { continue }
+    timeline.push(Assignment { premises: @premises_on(from), period: Period { from, until } })
+    from = until
+  }
+
+  timeline
+}
