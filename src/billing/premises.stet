@@ -25,6 +25,8 @@ fn are_let_once(tenancies: [Tenancy]) -> Bool {
   every i in 1..tenancies.size { tenancies[i - 1].period.until <= tenancies[i].period.from }
 }
 
+pub fn Premises.is_let_on(self, day: Day) -> Bool { @tenancies.any(each => each.period.has(day)) }
+
 fn outside_tenancy() -> error.Error {
   error.conflict("a bill would cover days outside its customer's tenancy", code: "outside_tenancy")
 }
