@@ -19,8 +19,8 @@
 ## Rules that must always hold
 1. The usage that a case shares out adds up exactly to what the meters recorded.
 2. Nobody pays for a day outside their tenancy, and no day at an address is billed twice.
-3. Nobody is asked to pay more for days older than the utility's limit, and nobody is refunded more
-   than they overpaid.
+3. Nobody is asked to pay more for days older than the utility's limit, and the limit never
+   leaves a customer worse off.
 4. The approval that a case needs follows the total size of its corrections. Refunds and charges never
    cancel each other.
 5. A bill is corrected only by a case that one clerk opened, a second verified, and a third person

@@ -94,3 +94,15 @@ test "a clerk records meters, and adds readings as they're taken" with scenarios
     expect refusal(clerk.post("/meters", again)) == "409 taken"
   })
 }
+
+test "an admin sets the policy" with scenarios {
+  with_server(() => {
+    office = open_office()
+    expect office.clerk.get("/policy").int_at("back_billing_months") == 12
+    terms = `{"back_billing_months":6,"supervisor_limit":10,"manager_limit":$1,"appeal_days":14}`
+    expect office.clerk.put("/policy", fill(terms, ["20"])).status() == 403
+    expect office.admin.put("/policy", fill(terms, ["9.99"])).status() == 400
+    expect office.admin.put("/policy", fill(terms, ["20"])).status() == 200
+    expect office.clerk.get("/policy").int_at("back_billing_months") == 6
+  })
+}

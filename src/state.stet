@@ -3,6 +3,7 @@ import server/saved_state { Tx }
 import server/store
 import ./billing/ids { Label }
 import ./billing/meters { Meter }
+import ./billing/policy { Policy }
 import ./billing/premises { Premises }
 import ./billing/roles { Role }
 import ./billing/tariffs { Tariff }
@@ -30,6 +31,7 @@ pub MeterIndexes is store.Indexes<Text, Meter> {
 }
 
 pub type State {
+  pub policy: Policy = policy.initial,
   pub staff: store.Table<Text, Role> = store.Table(),  // by member
   pub tariffs: store.Table<Text, Tariff> = store.Table(),
   pub customers: store.Table<Text, Customer, store.InMemory, CustomerIndexes> = store.Table(),
@@ -51,12 +53,13 @@ pub State is saved_state.Stored {
 
   fn rules(before: State, after: State, edit tx: Tx) {
     // A new table won't compile until it's listed here.
-    State { staff, tariffs, customers, premises, meters } = after
+    State { policy: _, staff, tariffs, customers, premises, meters } = after
     is_admin = tx.role >= admin_role
     is_clerk = before.is_clerk(tx.user_id)
 
     by_admin = staff.all_changes(before.staff, (_, _, _) => is_admin)
       and tariffs.all_changes(before.tariffs, (_, _, _) => is_admin)
+      and (is_admin or after.policy == before.policy)
     tx.guard_rule("only an admin changes staff and settings", by_admin)
 
     by_clerk = customers.all_changes(before.customers, (_, _, _) => is_clerk)

@@ -19,6 +19,9 @@ fn with_staff() -> State {
 test "only an admin changes staff and settings" {
   expect broken_rule(with_staff(), "ann", state => state.staff.put("ann", :director))
     == "only an admin changes staff and settings"
+
+  expect broken_rule(with_staff(), "max", state => state.policy.manager_limit = 9_999)
+    == "only an admin changes staff and settings"
 }
 
 test "only a clerk keeps the records" {

@@ -4,6 +4,7 @@ import server/http { Request, Response, SignedIn, Staff }
 import server/verbs { Verbs }
 import /src/access
 import /src/billing/ids { Code }
+import /src/billing/policy { Policy }
 import /src/billing/tariffs { Tariff }
 import /src/state { database }
 
@@ -12,6 +13,10 @@ pub fn add_routes(edit router: http.Router<Text>) {
 
   // allow(mass-assignment): an admin sets the whole tariff.
   router.write("PUT /tariffs/:id", set_tariff)
+  router.read("GET /policy", show_policy)
+
+  // allow(mass-assignment): an admin sets the whole policy.
+  router.write("PUT /policy", set_policy)
 }
 
 fn show_tariff(caller: SignedIn<Text>, id: Str) -> Tariff {
@@ -24,5 +29,18 @@ fn set_tariff(admin: Staff<Text>, request: Request, id: Code, tariff: Tariff) ->
   database.write(request, admin, (state, _) => {
     state.tariffs.put(id, tariff)
     http.json_of(200, tariff)
+  })
+}
+
+fn show_policy(caller: SignedIn<Text>) -> Policy {
+  state = database.state()
+  access.require_reader(state, caller)
+  state.policy
+}
+
+fn set_policy(admin: Staff<Text>, request: Request, terms: Policy) -> Response {
+  database.write(request, admin, (state, _) => {
+    state.policy = terms
+    http.json_of(200, terms)
   })
 }
