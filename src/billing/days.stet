@@ -41,3 +41,8 @@ pub fn Period.covers(self, other: Period) -> Bool { @from <= other.from and othe
 pub fn Period.overlaps(self, other: Period) -> Bool { @from < other.until and other.from < @until }
 
 pub fn Period.days_before(self, day: Day) -> Int { (Int(day) - Int(@from)).clamp(0, @days()) }
+
+pub fn Period.shared_with(self, other: Period) -> Period? {
+  if not @overlaps(other) { return none }
+  Period { from: max(@from, other.from), until: min(@until, other.until) }
+}

@@ -90,3 +90,8 @@ pub fn Meter.timeline(self) -> List<Assignment> {
 
   timeline
 }
+
+// The part of the timeline that's inside a period.
+pub fn Meter.served_during(self, period: Period) -> List<Assignment> {
+  @timeline().filter_map(each => Assignment { ..each, period: try each.period.shared_with(period) })
+}
