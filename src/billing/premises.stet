@@ -2,10 +2,16 @@
 import error
 import ./days { Day, Period }
 import ./ids { Label }
+import ./limit { Standing }
 import ./tariffs { Money }
 
-// A bill as the billing system issued it. One that made up for a misreading may be negative.
-pub data Bill { period: Period, usage: Int, amount: Money }
+// `usage` and `amount` are as the billing system issued them, and never change. A bill that made up
+// for a misreading may be negative.
+pub data Bill { period: Period, usage: Int, amount: Money, standing: Standing }
+
+pub fn issued(period: Period, usage: Int, amount: Money) -> Bill {
+  Bill { period, usage, amount, standing: limit.as_issued(usage, amount) }
+}
 
 // Bills are kept inside their tenancy, so there's no way to hold one for anyone else's days.
 pub data Tenancy { customer: Text, tariff: Text, period: Period, bills: List<Bill> = [] }

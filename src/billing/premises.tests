@@ -4,7 +4,7 @@ fn tenancy(customer: Str, from: Str, until: Str) -> Tenancy {
   Tenancy { customer, tariff: "home", period: period(from, until) }
 }
 
-fn bill(from: Str, until: Str) -> Bill { Bill { period: period(from, until), usage: 1, amount: 1 } }
+fn bill(from: Str, until: Str) -> Bill { issued(period(from, until), 1, 1) }
 
 // Ann lived here in January and February, and has January's bill.
 fn flat() -> Premises {

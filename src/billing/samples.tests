@@ -1,7 +1,7 @@
 // Short ways to write values in tests.
 import ./days { Day, Period }
 import ./meters { Meter, Reading }
-import ./tariffs { Units }
+import ./tariffs { Prices, Tariff, Tier, Units }
 
 pub fn day(date: Str) -> Day { Day.read(date) else panic("that's a date") }
 
@@ -11,4 +11,10 @@ pub fn reading(date: Str, value: Units) -> Reading { Reading { date: day(date), 
 
 pub fn meter(premises: Str, readings: [(Str, Int)]) -> Meter {
   Meter { installed_at: premises, readings: readings.map(((date, value)) => reading(date, value)) }
+}
+
+// The tariff "flat" is 0.10 a unit.
+pub fn flat_rate() -> Map<Text, Tariff> {
+  prices = Prices { from: day("2000-01-01"), tiers: [Tier { above: 0, price: 0.1 }] }
+  Map.of_pairs([("flat", Tariff { prices: [prices] })])
 }

@@ -1,9 +1,9 @@
 import ./meters { Assignment }
-import ./premises { Tenancy }
+import ./premises { Tenancy, issued }
 import ./samples { meter, period }
 
 fn target(premises: Str, from: Str, until: Str) -> Target {
-  bill = Bill { period: period(from, until), usage: 0, amount: 0 }
+  bill = issued(period(from, until), 0, 0)
   Target { premises, customer: "ann", tariff: "home", bill }
 }
 

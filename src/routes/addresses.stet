@@ -120,8 +120,7 @@ fn add_bills(
     change_as_clerk(edit state, tx, id, found => {
       is_past = body.bills.all(bill => bill.period.until <= day_at(tx.now))
       error.check(is_past, "a bill's period has to be over", code: "in_the_future")
-      bills =
-        body.bills.map(bill => Bill { period: bill.period, usage: bill.usage, amount: bill.amount })
+      bills = body.bills.map(bill => premises.issued(bill.period, bill.usage, bill.amount))
       found.add_bills(from, bills)
     })
   })

@@ -1,0 +1,135 @@
+// One customer's bills as they stood, beside what they should have been.
+import ./days { Day, Period }
+import ./limit { Standing }
+import ./refusals { blocked }
+import ./sharing { Share }
+import ./tariffs { Money, PricedPart, Tariff }
+
+pub data CorrectedBill {
+  premises: Text,
+  period: Period,
+  before: Standing,
+  after: Standing,
+  parts: List<PricedPart>,
+}
+
+// How wrong the bill was.
+pub fn CorrectedBill.difference(self) -> Money { @after.cost - @before.cost }
+
+// What the customer is charged for that once the limit is applied, or refunded if it's negative.
+pub fn CorrectedBill.adjustment(self) -> Money { @after.charged - @before.charged }
+
+pub data Comparison { customer: Text, bills: List<CorrectedBill> }
+
+pub fn Comparison.net(self) -> Money { @bills.sum(bill => bill.adjustment()) }
+
+pub spec fn difference_of(bill: CorrectedBill) -> Int {
+  bill.after.cost.units - bill.before.cost.units
+}
+
+pub spec fn adjustment_of(bill: CorrectedBill) -> Int {
+  bill.after.charged.units - bill.before.charged.units
+}
+
+// The part of a bill's increase that falls on the days from the cutoff on, in whole cents.
+spec fn chargeable(bill: CorrectedBill, cutoff: Day) -> Int {
+  recent_days = max(Int(bill.period.until) - max(Int(bill.period.from), Int(cutoff)), 0)
+  max(difference_of(bill), 0) * recent_days / (Int(bill.period.until) - Int(bill.period.from))
+}
+
+// The bill moves no further than it was wrong, and not the wrong way.
+pub spec fn is_fair(bill: CorrectedBill) -> Bool {
+  min(difference_of(bill), 0) <= adjustment_of(bill) <= max(difference_of(bill), 0)
+}
+
+// The customer is asked for no more in all than the increases on days inside the limit.
+pub spec fn keeps_limit(bills: [CorrectedBill], cutoff: Day) -> Bool {
+  bills.sum(bill => adjustment_of(bill)) <= bills.sum(bill => chargeable(bill, cutoff))
+    and every bill in bills { is_fair(bill) }
+}
+
+pub spec fn CorrectedBill.is_for(self, share: Share) -> Bool {
+  @premises == share.target.premises
+    and @period == share.target.bill.period
+    and @before == share.target.bill.standing
+    and @after.usage == share.daily.sum()
+    and tariffs.priced_usage(@parts) == @after.usage
+}
+
+// Corrects a bill as if there were no limit.
+fn price(share: Share, known: Map<Text, Tariff>) -> CorrectedBill {
+  claim if succeeds { result.is_for(share) and is_fair(result) }
+
+  (target, before) = (share.target, share.target.bill.standing)
+  period = target.bill.period
+  tariff = known.get(target.tariff) else panic("a tenancy's tariff is on record")
+  parts = tariff.price(period, share.daily)
+    else fail blocked("no_prices", "tariff {target.tariff} has no prices for {period.from}")
+  cost = parts.sum(part => part.amount())
+  after = before.corrected(share.daily.sum(), cost, before.change_to(cost))
+  CorrectedBill { premises: target.premises, period, before, after, parts }
+}
+
+fn CorrectedBill.change(self, cutoff: Day) -> limit.Change {
+  proved require is_fair(self)
+  claim result.recent.units + result.barred.units == adjustment_of(self)
+  claim min(adjustment_of(self), 0) <= result.recent.units <= max(adjustment_of(self), 0)
+  claim result.recent.units <= chargeable(self, cutoff)
+
+  limit.divide(@adjustment(), @period, cutoff)
+}
+
+// Prices one customer's shares, and applies the limit across them.
+pub fn compare(
+  customer: Str,
+  shares: [Share],
+  known: Map<Text, Tariff>,
+  cutoff: Day,
+) -> Comparison {
+  claim if succeeds {
+    result.customer == customer and keeps_limit(result.bills, cutoff)
+  }
+
+  claim if succeeds {
+    result.bills.size == shares.size and every i, bill in result.bills { bill.is_for(shares[i]) }
+  }
+
+  unlimited = shares.map(share => price(share, known))
+  changes = unlimited.map(bill => bill.change(cutoff))
+  adjustments = limit.settle(changes)
+  var bills = List<CorrectedBill>()
+  for at, bill in unlimited {
+    invariant bills.size == at
+      and every i in 0..at { bills[i].is_for(shares[i]) and is_fair(bills[i]) }
+    invariant bills.sum(each => adjustment_of(each)) == adjustments[..at].sum(each => each.units)
+    invariant changes[..at].sum(each => each.recent.units)
+      <= bills.sum(each => chargeable(each, cutoff))
+
+    after = bill.before.corrected(bill.after.usage, bill.after.cost, adjustments[at])
+    bills.push(CorrectedBill { ..bill, after })
+  }
+
+  Comparison { customer, bills }
+}
+
+// `size` decides who may approve. It counts every bill's error, up or down, even if the limit
+// writes it off.
+pub data Totals { size: Money, refunds: Money, charges: Money }
+
+pub fn totals(comparisons: [Comparison]) -> Totals {
+  claim result.size.units
+    == comparisons.sum(each => each.bills.sum(bill => difference_of(bill).abs()))
+  claim result.charges.units + result.refunds.units
+    == comparisons.sum(each => each.bills.sum(bill => adjustment_of(bill).abs()))
+
+  var sum = Totals { size: 0, refunds: 0, charges: 0 }
+  for comparison in comparisons {
+    for bill in comparison.bills {
+      sum.size += bill.difference().abs()
+      sum.refunds += max(-bill.adjustment(), 0)
+      sum.charges += max(bill.adjustment(), 0)
+    }
+  }
+
+  sum
+}
