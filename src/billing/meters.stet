@@ -71,6 +71,21 @@ pub fn Meter.recorded(self, period: Period) -> Int {
   @register(period.until) - @register(period.from)
 }
 
+pub fn Meter.first_read(self) -> Day { @readings[0].date }
+
+pub fn Meter.last_read(self) -> Day { @readings[@readings.size - 1].date }
+
+// The date of the first reading that's below the one before it, of those that this period needs.
+pub fn Meter.first_drop_in(self, period: Period) -> Day? {
+  first = @readings.partition_point(reading => reading.date <= period.from)
+  for i in max(first, 1)..@readings.size {
+    if @readings[i - 1].date >= period.until { break }
+    if @readings[i].value < @readings[i - 1].value { return @readings[i].date }
+  }
+
+  none
+}
+
 // A meter serves exactly one premises on each day, so its usage can't be counted twice or dropped.
 pub fn Meter.premises_on(self, day: Day) -> Str {
   latest = @reassignments.find_last_where(each => each.period.has(day)) else return @installed_at
