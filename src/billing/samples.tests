@@ -1,6 +1,9 @@
 // Short ways to write values in tests.
+import ./cases { Case, Figures, Proposal }
+import ./comparisons
 import ./days { Day, Period }
 import ./meters { Meter, Reading }
+import ./roles { Role, Signature }
 import ./tariffs { Prices, Tariff, Tier, Units }
 
 pub fn day(date: Str) -> Day { Day.read(date) else panic("that's a date") }
@@ -17,4 +20,21 @@ pub fn meter(premises: Str, readings: [(Str, Int)]) -> Meter {
 pub fn flat_rate() -> Map<Text, Tariff> {
   prices = Prices { from: day("2000-01-01"), tiers: [Tier { above: 0, price: 0.1 }] }
   Map.of_pairs([("flat", Tariff { prices: [prices] })])
+}
+
+pub fn signed(member: Str, role: Role) -> Signature {
+  Signature { member, name: member, role, at: day("2027-03-01").date().start_of_day() }
+}
+
+// A case that Ann has opened.
+pub fn case_for(level: Role) -> Case {
+  proposal = Proposal { evidence: "a visit", explanation: "a misreading", corrections: [] }
+  figures = Figures {
+    cutoff: day("2026-03-01"),
+    totals: comparisons.totals([]),
+    level,
+    reconciliation: none,
+  }
+
+  cases.open(proposal, figures, signed("ann", :clerk))
 }

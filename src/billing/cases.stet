@@ -1,0 +1,107 @@
+// A case, and the steps that it goes through. What it says never changes once it's opened, so
+// everyone who signs it signs the same thing.
+import error
+import json { Json }
+import server/store
+import ./comparisons { Totals }
+import ./corrections { Correction }
+import ./days { Day }
+import ./rebuild { Reconciliation }
+import ./roles { Role, Signature }
+
+// `evidence` is for staff, and `explanation` is shown to every customer in the case.
+pub data Proposal { evidence: Text, explanation: Text, corrections: List<Correction> }
+
+// What the corrections come to. `level` is the lowest role that may approve them.
+pub data Figures { cutoff: Day, totals: Totals, level: Role, reconciliation: Reconciliation? }
+
+pub type Status = open | verified | approved | rejected
+pub Status is Json
+
+pub type Case {
+  pub readonly proposal: Proposal,
+  pub readonly figures: Figures,
+  pub readonly opened: Signature,
+  pub readonly verified: Signature? = none,
+  pub readonly approved: Signature? = none,
+  pub readonly rejected: Signature? = none,
+}
+  claim @opened.role is :clerk
+  claim if @verified is some(second) { second.role is :clerk and second.member != @opened.member }
+  claim if @approved is some(third) {
+    @rejected is none
+      and @verified is some(second)
+      and third.member != @opened.member
+      and third.member != second.member
+      and third.role is not :clerk
+      and third.role.rank >= @figures.level.rank
+  }
+
+pub Case is store.Row
+
+pub fn Case.status(self) -> Status {
+  if @rejected is not none { return :rejected }
+  if @approved is not none { return :approved }
+  if @verified is not none { :verified } else { :open }
+}
+
+pub fn Case.is_pending(self) -> Bool { @status() is :open | :verified }
+
+// Whether this member opened, verified or approved it.
+pub fn Case.is_signed_by(self, member: Str) -> Bool {
+  @opened.member == member or @verified?.member == member or @approved?.member == member
+}
+
+fn not_a_clerk() -> error.Error {
+  error.forbidden("only a clerk may do this", code: "not_a_clerk")
+}
+
+fn Case.wrong_status(self) -> error.Error {
+  error.conflict("the case is {@status()}", code: "wrong_status")
+}
+
+pub fn Case.check_independent(self, member: Str) {
+  if @is_signed_by(member) {
+    fail error.forbidden("this takes someone who hasn't signed the case", code: "already_signed")
+  }
+}
+
+pub fn open(take proposal: Proposal, take figures: Figures, take by: Signature) -> Case {
+  if by.role is not :clerk { fail not_a_clerk() }
+  Case { proposal, figures, opened: by }
+}
+
+pub fn Case.verify(edit self, by: Signature) {
+  claim succeeds
+    == ((old self).status() is :open and by.role is :clerk and by.member != @opened.member)
+  claim self == if succeeds { Case { ..old self, verified: by } } else { old self }
+
+  if by.role is not :clerk { fail not_a_clerk() }
+  if @status() is not :open { fail @wrong_status() }
+  @check_independent(by.member)
+  @verified = by
+}
+
+pub fn Case.approve(edit self, by: Signature) {
+  claim succeeds
+    == ((old self).status() is :verified
+      and not (old self).is_signed_by(by.member)
+      and by.role.rank >= max(@figures.level.rank, 1))
+  claim self == if succeeds { Case { ..old self, approved: by } } else { old self }
+
+  if by.role is :clerk or by.role.rank < @figures.level.rank {
+    fail error.forbidden("a case of this size takes a {@figures.level}", code: "above_authority")
+  }
+
+  if @status() is not :verified { fail @wrong_status() }
+  @check_independent(by.member)
+  @approved = by
+}
+
+// Any of the staff may stop a case, including the clerk who opened it.
+pub fn Case.reject(edit self, by: Signature) {
+  claim succeeds == (old self).is_pending()
+
+  if not @is_pending() { fail @wrong_status() }
+  @rejected = by
+}

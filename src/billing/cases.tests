@@ -1,0 +1,34 @@
+import ./samples { case_for, signed }
+
+test "a case takes two clerks and then a manager" {
+  var case = case_for(:manager)
+  expect case.approve(signed("max", :manager)) fails error.Error { code: "wrong_status", .. }
+  expect case.verify(signed("ann", :clerk)) fails error.Error { code: "already_signed", .. }
+  expect case.verify(signed("max", :manager)) fails error.Error { code: "not_a_clerk", .. }
+  case.verify(signed("bo", :clerk))
+  expect case.approve(signed("sue", :supervisor)) fails error.Error { code: "above_authority", .. }
+  case.approve(signed("max", :manager))
+  expect case.status() is :approved
+  expect case.approve(signed("di", :director)) fails error.Error { code: "wrong_status", .. }
+  expect case.reject(signed("di", :director)) fails error.Error { code: "wrong_status", .. }
+}
+
+test "a clerk who has since been promoted can't approve what they signed" {
+  var case = case_for(:supervisor)
+  case.verify(signed("bo", :clerk))
+  expect case.approve(signed(each("ann", "bo"), :director)) fails error.Error {
+    code: "already_signed",
+    ..,
+  }
+}
+
+test "a rejected case goes no further" {
+  var case = case_for(:supervisor)
+  case.verify(signed("bo", :clerk))
+  case.reject(signed("ann", :clerk))
+  expect case.status() is :rejected
+  expect case.approve(signed("di", :director)) fails error.Error { code: "wrong_status", .. }
+}
+
+expect Role.all.sorted_by(role => role.rank).map(role => role.name)
+  == ["clerk", "supervisor", "manager", "director"]
