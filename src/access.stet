@@ -3,6 +3,7 @@
 import error
 import server/http { SignedIn }
 import server/saved_state { Tx }
+import ./billing/roles { Signature }
 import ./state { admin_role, State }
 
 // All staff, and admins, may read all records.
@@ -16,4 +17,19 @@ pub fn require_clerk(state: State, tx: Tx) {
   if not state.is_clerk(tx.user_id) {
     fail error.forbidden("only a clerk may do this", code: "not_a_clerk")
   }
+}
+
+// Otherwise a clerk could unlink their own account, and then sign a case about their own bills.
+pub fn require_other_customer(state: State, tx: Tx, customer: Str) {
+  if state.customer_of(tx.user_id) == customer {
+    fail error.forbidden("another clerk has to change your own record", code: "own_record")
+  }
+}
+
+// The signature of whoever is making this change. The case decides whether their role is enough.
+pub fn sign(state: State, tx: Tx, take note: Text?) -> Signature {
+  role = state.staff.get(tx.user_id)
+    else fail error.forbidden("only staff may do this", code: "not_staff")
+  member = tx.members.get(tx.user_id) else panic("accounts are never removed")
+  Signature { member: tx.user_id, name: member.name, role, at: tx.now, note }
 }

@@ -13,6 +13,7 @@ import ./routes/accounts
 import ./routes/addresses
 import ./routes/customers
 import ./routes/readings
+import ./routes/review
 import ./routes/terms
 import ./state { admin_role, database }
 
@@ -22,6 +23,7 @@ fn add_routes(edit router: http.Router<Text>) {
   customers.add_routes(edit router)
   addresses.add_routes(edit router)
   readings.add_routes(edit router)
+  review.add_routes(edit router)
   router.health("/healthz", () => true)
 }
 

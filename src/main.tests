@@ -1,6 +1,6 @@
 // These tests run the real server on a simulated network, disk and clock.
 import server/scenarios { anonymous, kill, start }
-import ./office { fill, log_in, open_office, refusal, sign_up }
+import ./office { fill, log_in, open_office, refusal, sign_up, swap }
 
 fn with_server(scenario: fn()) {
   scenarios.run(main, settings: ["ADMIN_NAME=root", "ADMIN_PASSWORD=root password"], scenario)
@@ -104,5 +104,58 @@ test "an admin sets the policy" with scenarios {
     expect office.admin.put("/policy", fill(terms, ["9.99"])).status() == 400
     expect office.admin.put("/policy", fill(terms, ["20"])).status() == 200
     expect office.clerk.get("/policy").int_at("back_billing_months") == 6
+  })
+}
+
+test "opening a case shows what the crossed meters come to" with scenarios {
+  with_server(() => {
+    office = open_office()
+    _ = office.add_crossed_flats()
+    path = office.open_case(swap)
+    case = office.clerk.get(path)
+    expect case.text_at("status") == "open" and case.text_at("chargeable_from") == "2026-03-01"
+    expect case.json_at("customers")
+      == `[{"customer":"ann","bills":2,"net":-80.00},{"customer":"bo","bills":2,"net":40.00}]`
+    expect ["size", "refunds", "charges"].map(name => case.json_at(name))
+      == ["160.00", "80.00", "40.00"]
+    expect case.int_at("usage.recorded.0.usage") + case.int_at("usage.recorded.1.usage") == 10_500
+    expect case.int_at("usage.rebuilt") == 1_000 and case.int_at("usage.elsewhere") == 9_500
+
+    bo = office.clerk.get("{path}/comparisons/bo")
+    expect bo.json_at("bills.0.after")
+      == `{"usage":400,"cost":65.00,"written_off":40.00,"charged":25.00}`
+    expect bo.json_at("bills.1.after")
+      == `{"usage":400,"cost":65.00,"written_off":0.00,"charged":65.00}`
+    expect bo.int_at("bills.1.calculation.0.tiers.1.usage") == 100
+
+    expect office.clerk.get("/cases?status=open").int_at("cases.size") == 1
+    expect office.clerk.get("/cases?status=approved").int_at("cases.size") == 0
+    expect office.clerk.get("/meters/M-1A").text_at("assignments.0.premises") == "1A"
+  })
+}
+
+test "a case whose facts don't hold together is refused" with scenarios {
+  with_server(() => {
+    office = open_office()
+    _ = office.add_crossed_flats()
+    for (correction, expected) in [
+      (
+        `"assignment","meter":"M-1A","premises":"1B","period":{"from":"2025-01-01"}`,
+        "409 no_meter",
+      ),
+      (
+        `"assignment","meter":"M-1A","premises":"9Z","period":{"from":"2025-01-01"}`,
+        "409 unknown_premises",
+      ),
+      (`"reading","meter":"M-9Z","date":"2025-01-31","value":1`, "409 unknown_meter"),
+      (`"reading","meter":"M-1A","date":"2025-01-31","value":5001`, "409 meter_runs_backward"),
+      (`"reading","meter":"M-1A","date":"2027-03-02","value":9000`, "400 in_the_future"),
+      (`"remove_reading","meter":"M-1A","date":"2027-01-31"`, "409 meter_not_read"),
+    ] {
+      body = fill(`{"evidence":"e","explanation":"e","corrections":[{"type":$1}]}`, [correction])
+      expect refusal(office.clerk.post("/cases", body)) == expected
+    }
+
+    expect office.clerk.get("/cases").int_at("cases.size") == 0
   })
 }

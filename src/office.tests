@@ -80,3 +80,26 @@ pub fn Office.add_flat(self, id: Str, customer: Str, usage: Int, amount: Str) {
   meter = fill(meter_template, [id, "{usage}", "{5000 + usage}"])
   expect @clerk.post("/meters", meter).status() == 204
 }
+
+pub const swap = `
+  {"evidence": "The plumber traced both pipes.", "explanation": "Your meter was crossed.",
+   "corrections": [
+    {"type": "assignment", "meter": "M-1A", "premises": "1B", "period": {"from": "2025-01-01"}},
+    {"type": "assignment", "meter": "M-1B", "premises": "1A", "period": {"from": "2025-01-01"}}
+  ]}
+  `
+
+// Ann in 1A and Bo in 1B have been paying for each other's meters. Returns their clients.
+pub fn Office.add_crossed_flats(self) -> (TestClient, TestClient) {
+  clients = (@add_customer("ann"), @add_customer("bo"))
+  @add_flat("1A", "ann", 400, "65.00")
+  @add_flat("1B", "bo", 100, "25.00")
+  clients
+}
+
+// Returns the case's path.
+pub fn Office.open_case(self, body: Str) -> Text {
+  reply = @clerk.post("/cases", body)
+  expect reply.status() == 201
+  "/cases/{reply.text_at("id")}"
+}

@@ -1,6 +1,8 @@
 // The stored data, and the rules that every change to it has to pass.
 import server/saved_state { Tx }
 import server/store
+import ./billing/cases { Case }
+import ./billing/comparisons { Comparison }
 import ./billing/ids { Label }
 import ./billing/meters { Meter }
 import ./billing/policy { Policy }
@@ -30,6 +32,12 @@ pub MeterIndexes is store.Indexes<Text, Meter> {
   }
 }
 
+pub data CaseIndexes { status: store.Index<Text> }
+
+pub CaseIndexes is store.Indexes<Text, Case> {
+  fn add_keys(edit self, _id: Text, case: Case) { @status.add(case.status().name) }
+}
+
 pub type State {
   pub policy: Policy = policy.initial,
   pub staff: store.Table<Text, Role> = store.Table(),  // by member
@@ -37,6 +45,8 @@ pub type State {
   pub customers: store.Table<Text, Customer, store.InMemory, CustomerIndexes> = store.Table(),
   pub premises: store.Table<Text, Premises> = store.Table(),
   pub meters: store.Table<Text, Meter, store.InMemory, MeterIndexes> = store.Table(),
+  pub cases: store.Table<Text, Case, store.InMemory, CaseIndexes> = store.Table(),
+  pub comparisons: store.Table<(Text, Text), Comparison> = store.Table(),  // by case and customer
 }
 
 pub State is store.Tables
@@ -53,7 +63,8 @@ pub State is saved_state.Stored {
 
   fn rules(before: State, after: State, edit tx: Tx) {
     // A new table won't compile until it's listed here.
-    State { policy: _, staff, tariffs, customers, premises, meters } = after
+    State { policy: _, staff, tariffs, customers, premises, meters, cases: _, comparisons: _ } =
+      after
     is_admin = tx.role >= admin_role
     is_clerk = before.is_clerk(tx.user_id)
 

@@ -8,3 +8,6 @@ pub type Code = Text
 
 // A line such as a name or an address.
 pub type Label = Text where not it.is_blank() and it.size <= 400, "must have 1 to 400 bytes"
+
+// What someone writes to explain themselves.
+pub type Note = Text where not it.is_blank() and it.size <= 8_000, "must have 1 to 8000 bytes"

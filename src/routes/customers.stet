@@ -24,6 +24,7 @@ fn show(caller: SignedIn<Text>, id: Str) -> Details {
 fn save(caller: SignedIn<Text>, request: Request, id: Code, details: Details) -> Response {
   database.write(request, caller, (state, tx) => {
     access.require_clerk(state, tx)
+    access.require_other_customer(state, tx, id)
     if details.member is some(member) {
       _ = error.check_field("member", tx.members.get(member), "isn't an account's id")
     }

@@ -1,0 +1,116 @@
+// What each step of a case reads from the stored records, and does to them.
+import error
+import ./billing/cases { Case, Figures, Proposal }
+import ./billing/comparisons { Comparison }
+import ./billing/corrections { Correction }
+import ./billing/days { Day, day_at }
+import ./billing/meters { Assignment, Meter }
+import ./billing/rebuild { Books }
+import ./billing/refusals { blocked }
+import ./billing/roles { Signature }
+import ./state { State }
+
+// A case is worked out inside one change to the store, so these keep other writers from waiting
+// long.
+const max_meters = 200
+const max_bills = 25_000
+
+fn corrected_meters(state: State, facts: [Correction], today: Day) -> Map<Text, Meter> {
+  corrections.check_consistent(facts)
+  var corrected = Map<Text, Meter>()
+  for fact in facts {
+    id = fact.meter()
+    if fact is :assignment(move) and not state.premises.has(move.premises) {
+      fail blocked("unknown_premises", "premises {move.premises} aren't on record")
+    }
+
+    if fact.reading_date() is some(date) and date > today {
+      fail error.bad_request("a reading can't be dated after today", code: "in_the_future")
+    }
+
+    if not corrected.has(id) {
+      meter = state.meters.get(id) else fail blocked("unknown_meter", "meter {id} isn't on record")
+      corrected[id] = corrections.corrected(id, meter, facts)
+    }
+
+    fact.check_plausible(corrected[id])
+  }
+
+  corrected
+}
+
+fn touched_by(state: State, facts: [Correction]) -> List<Assignment> {
+  facts.flat_map(fact => fact.touches(state.meters.get(fact.meter()) else panic("it was checked")))
+}
+
+fn gather_books(state: State, corrected: Map<Text, Meter>, touched: [Assignment]) -> Books {
+  var books = Books { meters: corrected, premises: Map(), tariffs: Map() }
+  for site in Set.of(touched.map(each => each.premises)) {
+    for id in state.meters.all_with_key(it => it.premises, site).keys() {
+      _ = books.meters.get_or_insert_by(id, () => state.meters.get(id) else panic("it's indexed"))
+    }
+  }
+
+  if books.meters.size > max_meters {
+    fail error.new(422, "a case may involve at most {max_meters} meters", code: "case_too_large")
+  }
+
+  served = books.meters.values().flat_map(meter => meter.timeline())
+  for id in Set.of((served + touched).map(each => each.premises)) {
+    site = state.premises.get(id) else panic("premises are never removed")
+    for tenancy in site.tenancies {
+      if books.tariffs.has(tenancy.tariff) { continue }
+      books.tariffs[tenancy.tariff] =
+        state.tariffs.get(tenancy.tariff) else panic("tariffs are never removed")
+    }
+
+    books.premises[id] = site
+  }
+
+  if books.targets(touched).size > max_bills {
+    fail error.new(422, "a case may rebuild at most {max_bills} bills", code: "case_too_large")
+  }
+
+  books
+}
+
+// All that some corrections would do to the records as they are now.
+data Outcome { meters: Map<Text, Meter>, comparisons: List<Comparison>, figures: Figures }
+
+fn work_out(state: State, facts: [Correction], opened: Day) -> Outcome {
+  // The level follows the sum of every bill's error, and so at least all the money that moves.
+  claim if succeeds {
+    result.figures.level == state.policy.level_for(result.figures.totals.size)
+      and result.figures.totals.size.units == result.comparisons.sum(
+        each => each.bills.sum(bill => comparisons.difference_of(bill).abs())
+      )
+  }
+
+  claim if succeeds {
+    every each in result.comparisons { comparisons.keeps_limit(each.bills, result.figures.cutoff) }
+  }
+
+  corrected = corrected_meters(state, facts, opened)
+  touched = touched_by(state, facts)
+  cutoff = state.policy.cutoff(opened)
+  rebuilt = gather_books(state, corrected, touched).rebuild(touched, cutoff)
+  all = rebuilt?.comparisons else []
+  totals = comparisons.totals(all)
+  level = state.policy.level_for(totals.size)
+  figures = Figures { cutoff, totals, level, reconciliation: rebuilt?.reconciliation }
+  Outcome { meters: corrected, comparisons: all, figures }
+}
+
+// Nobody signs a case that changes their own bills.
+pub fn check_disinterested(state: State, id: Str, by: Signature) {
+  if state.customer_of(by.member) is some(customer) and state.comparisons.has((id, customer)) {
+    fail error.forbidden("this case is about your own bills", code: "own_bills")
+  }
+}
+
+pub fn open(edit state: State, id: Str, take proposal: Proposal, by: Signature) {
+  outcome = work_out(state, proposal.corrections, day_at(by.at))
+  state.cases.insert(id, cases.open(proposal, outcome.figures, by))
+  for each in outcome.comparisons { state.comparisons.insert((id, each.customer), each) }
+  check_disinterested(state, id, by)
+}
