@@ -114,3 +114,60 @@ pub fn open(edit state: State, id: Str, take proposal: Proposal, by: Signature) 
   for each in outcome.comparisons { state.comparisons.insert((id, each.customer), each) }
   check_disinterested(state, id, by)
 }
+
+fn Outcome.matches(self, state: State, id: Str, case: Case) -> Bool {
+  @figures == case.figures
+    and @comparisons.size == state.comparisons.count_under(id)
+    and @comparisons.all(each => state.comparisons.get((id, each.customer)) == each)
+}
+
+// Works the case out again. If the records or the policy have changed what it comes to, it's
+// refused, since the earlier signatures were for other figures.
+fn confirm(state: State, id: Str, case: Case) -> Outcome {
+  claim if succeeds { result.matches(state, id, case) }
+
+  outcome = work_out(state, case.proposal.corrections, day_at(case.opened.at))
+  if not outcome.matches(state, id, case) {
+    fail error.conflict(
+      "the records have changed, so reject this case and open a new one",
+      code: "out_of_date",
+    )
+  }
+
+  outcome
+}
+
+fn case_to_sign(state: State, id: Str, by: Signature) -> Case {
+  check_disinterested(state, id, by)
+  error.found(state.cases.get(id))
+}
+
+pub fn verify(edit state: State, id: Str, by: Signature) {
+  var case = case_to_sign(state, id, by)
+  case.verify(by)
+  _ = confirm(state, id, case)
+  state.cases.put(id, case)
+}
+
+pub fn reject(edit state: State, id: Str, by: Signature) {
+  var case = case_to_sign(state, id, by)
+  case.reject(by)
+  state.cases.put(id, case)
+}
+
+pub fn approve(edit state: State, id: Str, by: Signature) {
+  var case = case_to_sign(state, id, by)
+  case.approve(by)
+  outcome = confirm(state, id, case)
+  for meter_id, meter in outcome.meters { state.meters.put(meter_id, meter) }
+  correct_bills(edit state, id, outcome.comparisons)
+  state.cases.put(id, case)
+}
+
+fn correct_bills(edit state: State, id: Str, all: [Comparison]) {
+  for site_id, bills in all.flat_map(each => each.bills).group_by(bill => bill.premises) {
+    var site = state.premises.get(site_id) else panic("premises are never removed")
+    for bill in bills { site.correct_bill(bill.period.from, bill.after, id) }
+    state.premises.put(site_id, site)
+  }
+}

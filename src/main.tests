@@ -1,6 +1,9 @@
 // These tests run the real server on a simulated network, disk and clock.
+import tasks
 import server/scenarios { anonymous, kill, start }
-import ./office { fill, log_in, open_office, refusal, sign_up, swap }
+import ./office {
+  as_billed, as_corrected, fill, hire, log_in, open_office, refusal, sign_up, swap, take_step,
+}
 
 fn with_server(scenario: fn()) {
   scenarios.run(main, settings: ["ADMIN_NAME=root", "ADMIN_PASSWORD=root password"], scenario)
@@ -23,7 +26,7 @@ test "a dismissed clerk can neither read nor write" with scenarios {
   with_server(() => {
     office = open_office()
     expect office.clerk.get("/tariffs/home").int_at("prices.0.tiers.1.above") == 300
-    expect office.admin.get("/staff").text_at("staff.0.name") == "clara"
+    expect office.admin.get("/staff").int_at("staff.size") == 3
     expect office.admin.delete("/staff/{office.clerk.get("/me").text_at("id")}").status() == 204
     expect refusal(office.clerk.get("/tariffs/home")) == "403 not_staff"
     expect refusal(office.clerk.put("/customers/c", `{"name":"Cy"}`)) == "403 not_a_clerk"
@@ -157,5 +160,121 @@ test "a case whose facts don't hold together is refused" with scenarios {
     }
 
     expect office.clerk.get("/cases").int_at("cases.size") == 0
+  })
+}
+
+test "bills and meters change when a case is approved, and not before" with scenarios {
+  with_server(() => {
+    office = open_office()
+    _ = office.add_crossed_flats()
+    case = office.open_case(swap)
+    expect refusal(take_step(office.supervisor, case, "approve")) == "409 wrong_status"
+    expect refusal(take_step(office.clerk, case, "verify")) == "403 already_signed"
+    expect refusal(take_step(office.admin, case, "verify")) == "403 not_staff"
+    expect take_step(office.checker, case, "verify").text_at("verified.name") == "carl"
+    expect refusal(take_step(office.checker, case, "approve")) == "403 above_authority"
+    expect office.charged() == as_billed
+
+    expect office.supervisor.post("{case}/approve", `{}`).text_at("approved.name") == "sue"
+    expect office.charged() == as_corrected
+    expect office.clerk.get("/meters/M-1A").text_at("assignments.1.premises") == "1B"
+    expect refusal(office.clerk.delete("/premises/1B/bills/2027-01-01")) == "409 bill_corrected"
+
+    expect office.clerk.get(office.approved_case(swap)).json_at("size") == "0.00"
+    expect office.charged() == as_corrected
+  })
+}
+
+test "refunds and charges that cancel out still go to a director" with scenarios {
+  with_server(() => {
+    office = open_office()
+    _ = office.add_crossed_flats()
+    terms =
+      `{"back_billing_months":60,"supervisor_limit":1,"manager_limit":159.99,"appeal_days":30}`
+    expect office.admin.put("/policy", terms).status() == 200
+    case = office.verified_case(swap)
+    shown = office.clerk.get(case)
+    expect shown.json_at("refunds") == "80.00" and shown.json_at("charges") == "80.00"
+    expect refusal(take_step(hire(office.admin, "max", "manager"), case, "approve"))
+      == "403 above_authority"
+    expect take_step(hire(office.admin, "di", "director"), case, "approve").status() == 200
+  })
+}
+
+test "a case can't be approved once its figures have changed" with scenarios {
+  with_server(() => {
+    office = open_office()
+    _ = office.add_crossed_flats()
+    case = office.verified_case(swap)
+    prices = `{"prices":[{"from":"2000-01-01","tiers":[{"above":0,"price":9}]}]}`
+    terms = `{"back_billing_months":12,"supervisor_limit":1,"manager_limit":999,"appeal_days":30}`
+    change = match each("tariff", "policy", "bill") {
+      "tariff" => office.admin.put("/tariffs/home", prices)
+      "policy" => office.admin.put("/policy", terms)
+      else => office.clerk.delete("/premises/1A/bills/2025-01-01")
+    }
+
+    expect change.status() < 300
+    expect refusal(take_step(office.supervisor, case, "approve")) == "409 out_of_date"
+    expect take_step(office.clerk, case, "reject").text_at("status") == "rejected"
+  })
+}
+
+test "new readings don't hold up a case" with scenarios {
+  with_server(() => {
+    office = open_office()
+    _ = office.add_crossed_flats()
+    case = office.verified_case(swap)
+    reading = `{"readings":[{"date":"2027-03-01","value":6000}]}`
+    expect office.clerk.post("/meters/M-1A/readings", reading).status() == 204
+    expect take_step(office.supervisor, case, "approve").status() == 200
+    expect office.clerk.get("/meters/M-1A").int_at("readings.size") == 5
+  })
+}
+
+test "nobody signs a case about their own bills" with scenarios {
+  with_server(() => {
+    office = open_office()
+    _ = office.add_crossed_flats()
+    carl = fill(`{"name":"Carl","member":"$1"}`, [office.checker.get("/me").text_at("id")])
+    expect office.clerk.put("/customers/bo", carl).status() == 200
+    expect refusal(office.checker.post("/cases", swap)) == "403 own_bills"
+    case = office.open_case(swap)
+    for step in ["verify", "reject"] {
+      expect refusal(take_step(office.checker, case, step)) == "403 own_bills"
+    }
+
+    expect refusal(office.checker.put("/customers/bo", `{"name":"Bo"}`)) == "403 own_record"
+  })
+}
+
+test "of two cases for the same error that are approved at once, only one takes effect"
+    with scenarios {
+  with_server(() => {
+    office = open_office()
+    _ = office.add_crossed_flats()
+    (first, second) = (office.verified_case(swap), office.verified_case(swap))
+    paths = [first, first, second]
+    statuses = simulate(
+      only: [],
+      () => tasks.map_index(3, i => take_step(office.supervisor, paths[i], "approve").status()),
+    )
+    expect statuses.sorted() == [200, 409, 409]
+    expect office.charged() == as_corrected
+  })
+}
+
+test "whatever fails, an approval corrects everyone or nobody, and a retry is safe" with scenarios {
+  with_server(() => {
+    office = open_office()
+    _ = office.add_crossed_flats()
+    case = office.verified_case(swap)
+    supervisor = office.supervisor.with_header("idempotency-key", "approval")
+    reply = simulate(() => take_step(supervisor, case, "approve"))
+    is_approved = office.clerk.get(case).text_at("status") == "approved"
+    expect is_approved or reply.end is not :status(200)
+    expect office.charged() == if is_approved { as_corrected } else { as_billed }
+    expect take_step(supervisor, case, "approve").status() == 200
+    expect office.charged() == as_corrected
   })
 }

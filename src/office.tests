@@ -31,7 +31,12 @@ pub fn hire(admin: TestClient, name: Str, role: Str) -> TestClient {
   account.client
 }
 
-pub data Office { admin: TestClient, clerk: TestClient }
+pub data Office {
+  admin: TestClient,
+  clerk: TestClient,
+  checker: TestClient,
+  supervisor: TestClient,
+}
 
 // The tariff "home" is 0.50 a day, and 0.10 a unit up to 300 units in 30 days, then 0.20.
 pub fn open_office() -> Office {
@@ -42,7 +47,12 @@ pub fn open_office() -> Office {
     `
 
   expect admin.put("/tariffs/home", tariff).status() == 200
-  Office { admin, clerk: hire(admin, "clara", "clerk") }
+  Office {
+    admin,
+    clerk: hire(admin, "clara", "clerk"),
+    checker: hire(admin, "carl", "clerk"),
+    supervisor: hire(admin, "sue", "supervisor"),
+  }
 }
 
 // Adds a customer whose id is their name, and signs them in.
@@ -103,3 +113,35 @@ pub fn Office.open_case(self, body: Str) -> Text {
   expect reply.status() == 201
   "/cases/{reply.text_at("id")}"
 }
+
+pub fn take_step(client: TestClient, case: Str, step: Str) -> Reply {
+  client.post("{case}/{step}", `{"note":"seen"}`)
+}
+
+pub fn Office.verified_case(self, body: Str) -> Text {
+  case = @open_case(body)
+  expect take_step(@checker, case, "verify").text_at("status") == "verified"
+  case
+}
+
+pub fn Office.approved_case(self, body: Str) -> Text {
+  case = @verified_case(body)
+  expect take_step(@supervisor, case, "approve").text_at("status") == "approved"
+  case
+}
+
+// What's charged now on 1A's two bills, and then on 1B's.
+pub fn Office.charged(self) -> Text {
+  var amounts = List<Text>()
+  for id in ["1A", "1B"] {
+    flat = @admin.get("/premises/{id}")
+    for bill in 0..2 {
+      amounts.push(flat.json_at("tenancies.0.bills.{bill}.now.charged"))
+    }
+  }
+
+  amounts.join(" ")
+}
+
+pub const as_billed = "65.00 65.00 25.00 25.00"
+pub const as_corrected = "25.00 25.00 25.00 65.00"

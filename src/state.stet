@@ -63,10 +63,10 @@ pub State is saved_state.Stored {
 
   fn rules(before: State, after: State, edit tx: Tx) {
     // A new table won't compile until it's listed here.
-    State { policy: _, staff, tariffs, customers, premises, meters, cases: _, comparisons: _ } =
-      after
+    State { policy: _, staff, tariffs, customers, premises, meters, cases, comparisons: _ } = after
     is_admin = tx.role >= admin_role
     is_clerk = before.is_clerk(tx.user_id)
+    is_approval = not cases.all_changes(before.cases, (_, _, case) => case?.approved is none)
 
     by_admin = staff.all_changes(before.staff, (_, _, _) => is_admin)
       and tariffs.all_changes(before.tariffs, (_, _, _) => is_admin)
@@ -74,8 +74,8 @@ pub State is saved_state.Stored {
     tx.guard_rule("only an admin changes staff and settings", by_admin)
 
     by_clerk = customers.all_changes(before.customers, (_, _, _) => is_clerk)
-      and premises.all_changes(before.premises, (_, _, _) => is_clerk)
-      and meters.all_changes(before.meters, (_, _, _) => is_clerk)
+      and premises.all_changes(before.premises, (_, _, _) => is_clerk or is_approval)
+      and meters.all_changes(before.meters, (_, _, _) => is_clerk or is_approval)
     tx.guard_rule("only a clerk keeps the records", by_clerk)
   }
 }

@@ -7,7 +7,13 @@ import ./tariffs { Money }
 
 // `usage` and `amount` are as the billing system issued them, and never change. A bill that made up
 // for a misreading may be negative.
-pub data Bill { period: Period, usage: Int, amount: Money, standing: Standing }
+pub data Bill {
+  period: Period,
+  usage: Int,
+  amount: Money,
+  standing: Standing,
+  corrected_by: List<Text> = [],  // The cases that brought it to that standing, oldest first.
+} where not corrected_by.is_empty() or standing == limit.as_issued(usage, amount)
 
 pub fn issued(period: Period, usage: Int, amount: Money) -> Bill {
   Bill { period, usage, amount, standing: limit.as_issued(usage, amount) }
@@ -92,5 +98,17 @@ fn Premises.find_bill(self, from: Day) -> (Int, Int)? {
 // Takes out a bill that was recorded by mistake.
 pub fn Premises.remove_bill(edit self, from: Day) {
   (tenancy, bill) = error.found(@find_bill(from))
+  if not @tenancies[tenancy].bills[bill].corrected_by.is_empty() {
+    fail error.conflict("a case has corrected that bill", code: "bill_corrected")
+  }
+
   _ = @tenancies[tenancy].bills.remove(bill)
+}
+
+pub fn Premises.correct_bill(edit self, from: Day, standing: Standing, case: Str) {
+  (tenancy, at) =
+    @find_bill(from) else panic("a case is only approved while its bills are on record")
+  edit bill = @tenancies[tenancy].bills[at]
+  bill.corrected_by.push(case)
+  bill.standing = standing
 }

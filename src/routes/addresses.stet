@@ -11,6 +11,7 @@ import /src/billing/ids { Code, Label }
 import /src/billing/premises { Bill, Premises, Tenancy }
 import /src/billing/tariffs { Money }
 import /src/state { State, database }
+import ./views
 
 pub fn add_routes(edit router: http.Router<Text>) {
   router.read("GET /premises/:id", show)
@@ -22,12 +23,25 @@ pub fn add_routes(edit router: http.Router<Text>) {
   router.write("DELETE /premises/:id/bills/:from", remove_bill)
 }
 
-data BillView { period: Period, usage: Int, amount: Money }
+data BillView {
+  period: Period,
+  usage: Int,
+  amount: Money,
+  now: views.Side,
+  corrected_by: List<Text>,
+}
+
 data TenancyView { customer: Text, tariff: Text, period: Period, bills: List<BillView> }
 data PremisesView is Json { address: Text, meters: List<Text>, tenancies: List<TenancyView> }
 
 fn bill_view(bill: Bill) -> BillView {
-  BillView { period: bill.period, usage: bill.usage, amount: bill.amount }
+  BillView {
+    period: bill.period,
+    usage: bill.usage,
+    amount: bill.amount,
+    now: views.side(bill.standing),
+    corrected_by: bill.corrected_by,
+  }
 }
 
 fn show(caller: SignedIn<Text>, id: Str) -> PremisesView {

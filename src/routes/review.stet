@@ -18,6 +18,9 @@ pub fn add_routes(edit router: http.Router<Text>) {
   router.read("GET /cases/:id", show)
   router.read("GET /cases/:id/comparisons/:customer", show_comparison)
   router.write("POST /cases", open)
+  router.write("POST /cases/:id/verify", verify)
+  router.write("POST /cases/:id/approve", approve)
+  router.write("POST /cases/:id/reject", reject)
 }
 
 type PageSize = Int where 1 <= it <= 200
@@ -83,5 +86,29 @@ fn open(caller: SignedIn<Text>, request: Request, new: NewCase) -> Response {
     id = tx.new_id()
     casework.open(edit state, id, proposal, access.sign(state, tx, none))
     http.json_of(201, view(state, id))
+  })
+}
+
+data Remark is Json { note: Note? }
+data Reason is Json { note: Note }
+
+fn verify(caller: SignedIn<Text>, request: Request, id: Str, body: Remark) -> Response {
+  database.write(request, caller, (state, tx) => {
+    casework.verify(edit state, id, access.sign(state, tx, body.note))
+    http.json_of(200, view(state, id))
+  })
+}
+
+fn approve(caller: SignedIn<Text>, request: Request, id: Str, body: Remark) -> Response {
+  database.write(request, caller, (state, tx) => {
+    casework.approve(edit state, id, access.sign(state, tx, body.note))
+    http.json_of(200, view(state, id))
+  })
+}
+
+fn reject(caller: SignedIn<Text>, request: Request, id: Str, body: Reason) -> Response {
+  database.write(request, caller, (state, tx) => {
+    casework.reject(edit state, id, access.sign(state, tx, body.note))
+    http.json_of(200, view(state, id))
   })
 }

@@ -78,7 +78,7 @@ pub data ComparisonView is Json {
   bills: List<BillComparison>,
 }
 
-fn side(standing: limit.Standing) -> Side {
+pub fn side(standing: limit.Standing) -> Side {
   limit.Standing { usage, cost, charged, .. } = standing
   Side { usage, cost, written_off: cost - charged, charged }
 }
