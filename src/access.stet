@@ -19,6 +19,12 @@ pub fn require_clerk(state: State, tx: Tx) {
   }
 }
 
+// The customer whose comparisons this member may see and appeal.
+pub fn own_customer(state: State, member: Str) -> Text {
+  state.customer_of(member)
+    else fail error.forbidden("this account isn't linked to a customer", code: "not_a_customer")
+}
+
 // Otherwise a clerk could unlink their own account, and then sign a case about their own bills.
 pub fn require_other_customer(state: State, tx: Tx, customer: Str) {
   if state.customer_of(tx.user_id) == customer {

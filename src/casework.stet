@@ -1,5 +1,6 @@
 // What each step of a case reads from the stored records, and does to them.
 import error
+import ./billing/appeals { Decision, Notice, Ruling }
 import ./billing/cases { Case, Figures, Proposal }
 import ./billing/comparisons { Comparison }
 import ./billing/corrections { Correction }
@@ -102,7 +103,7 @@ fn work_out(state: State, facts: [Correction], opened: Day) -> Outcome {
 }
 
 // Nobody signs a case that changes their own bills.
-pub fn check_disinterested(state: State, id: Str, by: Signature) {
+fn check_disinterested(state: State, id: Str, by: Signature) {
   if state.customer_of(by.member) is some(customer) and state.comparisons.has((id, customer)) {
     fail error.forbidden("this case is about your own bills", code: "own_bills")
   }
@@ -161,6 +162,8 @@ pub fn approve(edit state: State, id: Str, by: Signature) {
   outcome = confirm(state, id, case)
   for meter_id, meter in outcome.meters { state.meters.put(meter_id, meter) }
   correct_bills(edit state, id, outcome.comparisons)
+  notice = Notice { appeal_by: state.policy.last_day_to_appeal(day_at(by.at)) }
+  for each in outcome.comparisons { state.notices.insert((each.customer, id), notice) }
   state.cases.put(id, case)
 }
 
@@ -170,4 +173,31 @@ fn correct_bills(edit state: State, id: Str, all: [Comparison]) {
     for bill in bills { site.correct_bill(bill.period.from, bill.after, id) }
     state.premises.put(site_id, site)
   }
+}
+
+// Whether the remedy corrected one of the customer's bills after the appealed case did.
+fn is_remedy(state: State, remedy: Str, appealed: Str, customer: Str) -> Bool {
+  comparison = state.comparisons.get((appealed, customer)) else panic("a notice has a comparison")
+  for site_id, bills in comparison.bills.group_by(bill => bill.premises) {
+    site = state.premises.get(site_id) else panic("premises are never removed")
+    if bills.any(bill => site.corrections_since(bill.period.from, appealed).has(remedy)) {
+      return true
+    }
+  }
+
+  false
+}
+
+pub fn decide_appeal(edit state: State, id: Str, customer: Str, ruling: Ruling, by: Signature) {
+  case = case_to_sign(state, id, by)
+  var notice = error.found(state.notices.get((customer, id)))
+  notice.decide(case, Decision { ruling, by })
+  if ruling is :upheld(remedy) and not is_remedy(state, remedy, id, customer) {
+    fail error.conflict(
+      "corrected_by has to be an approved case that has since corrected one of these bills",
+      code: "no_remedy",
+    )
+  }
+
+  state.notices.put((customer, id), notice)
 }

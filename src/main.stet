@@ -12,6 +12,7 @@ import server/saved_state
 import ./routes/accounts
 import ./routes/addresses
 import ./routes/customers
+import ./routes/notices
 import ./routes/readings
 import ./routes/review
 import ./routes/terms
@@ -24,6 +25,7 @@ fn add_routes(edit router: http.Router<Text>) {
   addresses.add_routes(edit router)
   readings.add_routes(edit router)
   review.add_routes(edit router)
+  notices.add_routes(edit router)
   router.health("/healthz", () => true)
 }
 

@@ -1,6 +1,6 @@
 // These tests run the real server on a simulated network, disk and clock.
 import tasks
-import server/scenarios { anonymous, kill, start }
+import server/scenarios { anonymous, day, kill, start, wait }
 import ./office {
   as_billed, as_corrected, fill, hire, log_in, open_office, refusal, sign_up, swap, take_step,
 }
@@ -276,5 +276,92 @@ test "whatever fails, an approval corrects everyone or nobody, and a retry is sa
     expect office.charged() == if is_approved { as_corrected } else { as_billed }
     expect take_step(supervisor, case, "approve").status() == 200
     expect office.charged() == as_corrected
+  })
+}
+
+fn own_path(case: Str) -> Text { case.replace("/cases/", "/me/comparisons/") }
+
+const grounds = `{"reason":"I was away that month."}`
+
+test "a customer sees their own comparison, once it's approved, and nothing else" with scenarios {
+  with_server(() => {
+    office = open_office()
+    (ann, bo) = office.add_crossed_flats()
+    neighbor = office.add_customer("cy")
+    case = office.verified_case(swap)
+    expect bo.get(own_path(case)).status() == 404
+    expect bo.post("{own_path(case)}/appeal", grounds).status() == 404
+    expect bo.get("/me/comparisons").int_at("comparisons.size") == 0
+
+    expect take_step(office.supervisor, case, "approve").status() == 200
+    expect ann.get("/me/comparisons").json_at("comparisons.0.net") == "-80.00"
+    comparison = bo.get(own_path(case))
+    expect comparison.json_at("net") == "40.00" and comparison.text_at("appeal_by") == "2027-03-31"
+    expect comparison.text_at("explanation") == "Your meter was crossed."
+    for secret in [`"ann"`, `1A"`, "plumber"] { expect not comparison.body.contains(secret) }
+
+    expect neighbor.get(own_path(case)).status() == 404
+    expect refusal(bo.get("{case}/comparisons/ann")) == "403 not_staff"
+    expect refusal(sign_up("stranger").client.get("/me/comparisons")) == "403 not_a_customer"
+  })
+}
+
+test "a customer may appeal once, up to the end of the last day" with scenarios {
+  with_server(() => {
+    office = open_office()
+    _ = office.add_crossed_flats()
+    appeal = "{own_path(office.approved_case(swap))}/appeal"
+    wait(30 * day + 14h)  // It's now 23:00 on the last day.
+    bo = log_in("bo")
+    expect bo.post(appeal, grounds).text_at("appeal.status") == "pending"
+    expect refusal(bo.post(appeal, grounds)) == "409 already_appealed"
+    wait(1h)
+    expect refusal(log_in("ann").post(appeal, grounds)) == "409 too_late"
+  })
+}
+
+test "an appeal is decided once, by a manager who didn't sign the case" with scenarios {
+  with_server(() => {
+    office = open_office()
+    (_, bo) = office.add_crossed_flats()
+    (case, max) = (office.approved_case(swap), hire(office.admin, "max", "manager"))
+    (decision, denial) = ("{case}/comparisons/bo/decision", `{"outcome":"denied","note":"It ran."}`)
+    expect max.post(decision, denial).status() == 404
+    expect bo.post("{own_path(case)}/appeal", grounds).status() == 201
+    expect max.get("/appeals").text_at("appeals.0.customer") == "bo"
+
+    expect refusal(office.clerk.post(decision, denial)) == "403 above_authority"
+    expect refusal(office.supervisor.post(decision, denial)) == "403 already_signed"
+    expect max.post(decision, denial).status() == 200
+    expect refusal(max.post(decision, denial)) == "409 already_decided"
+    expect bo.get(own_path(case)).text_at("appeal.answer") == "It ran."
+    expect max.get("/appeals").int_at("appeals.size") == 0 and office.charged() == as_corrected
+  })
+}
+
+test "an appeal is upheld by naming a later case that corrected the bills" with scenarios {
+  with_server(() => {
+    office = open_office()
+    (_, bo) = office.add_crossed_flats()
+    (case, max) = (office.approved_case(swap), hire(office.admin, "max", "manager"))
+    expect bo.post("{own_path(case)}/appeal", grounds).status() == 201
+    misread = `
+      {"evidence": "A photo.", "explanation": "We misread your meter.",
+       "corrections": [{"type": "reading", "meter": "M-1A", "date": "2027-01-31", "value": 5200}]}
+      `
+
+    remedy = office.verified_case(misread)
+    decision = "{case}/comparisons/bo/decision"
+    upheld = `{"outcome":"upheld","corrected_by":"$1","note":"You were right."}`
+    by_remedy = fill(upheld, [remedy.trim_prefix("/cases/")])
+    expect max.post(decision, `{"outcome":"upheld","note":"You were right."}`).status() == 400
+    expect refusal(max.post(decision, fill(upheld, [case.trim_prefix("/cases/")])))
+      == "409 no_remedy"
+    expect refusal(max.post(decision, by_remedy)) == "409 no_remedy"
+
+    expect take_step(office.supervisor, remedy, "approve").status() == 200
+    expect max.post(decision, by_remedy).text_at("appeal.status") == "upheld"
+    expect bo.get(own_path(remedy)).json_at("net") == "-30.00"
+    expect office.charged() == "25.00 25.00 25.00 35.00"
   })
 }

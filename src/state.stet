@@ -1,6 +1,7 @@
 // The stored data, and the rules that every change to it has to pass.
 import server/saved_state { Tx }
 import server/store
+import ./billing/appeals { Notice }
 import ./billing/cases { Case }
 import ./billing/comparisons { Comparison }
 import ./billing/ids { Label }
@@ -38,6 +39,16 @@ pub CaseIndexes is store.Indexes<Text, Case> {
   fn add_keys(edit self, _id: Text, case: Case) { @status.add(case.status().name) }
 }
 
+pub data NoticeIndexes { pending_since: store.Index<Moment> }
+
+pub NoticeIndexes is store.Indexes<(Text, Text), Notice> {
+  fn add_keys(edit self, _id: (Text, Text), notice: Notice) {
+    if notice.appeal is some(appeal) and appeal.status() is :pending {
+      @pending_since.add(appeal.at)
+    }
+  }
+}
+
 pub type State {
   pub policy: Policy = policy.initial,
   pub staff: store.Table<Text, Role> = store.Table(),  // by member
@@ -47,6 +58,9 @@ pub type State {
   pub meters: store.Table<Text, Meter, store.InMemory, MeterIndexes> = store.Table(),
   pub cases: store.Table<Text, Case, store.InMemory, CaseIndexes> = store.Table(),
   pub comparisons: store.Table<(Text, Text), Comparison> = store.Table(),  // by case and customer
+
+  // By customer and case. A customer can see a comparison once it has one of these.
+  pub notices: store.Table<(Text, Text), Notice, store.InMemory, NoticeIndexes> = store.Table(),
 }
 
 pub State is store.Tables
@@ -63,7 +77,18 @@ pub State is saved_state.Stored {
 
   fn rules(before: State, after: State, edit tx: Tx) {
     // A new table won't compile until it's listed here.
-    State { policy: _, staff, tariffs, customers, premises, meters, cases, comparisons: _ } = after
+    State {
+      policy: _,
+      staff,
+      tariffs,
+      customers,
+      premises,
+      meters,
+      cases,
+      comparisons: _,
+      notices: _,
+    } = after
+
     is_admin = tx.role >= admin_role
     is_clerk = before.is_clerk(tx.user_id)
     is_approval = not cases.all_changes(before.cases, (_, _, case) => case?.approved is none)

@@ -112,3 +112,10 @@ pub fn Premises.correct_bill(edit self, from: Day, standing: Standing, case: Str
   bill.corrected_by.push(case)
   bill.standing = standing
 }
+
+// The cases that corrected a bill after this one did.
+pub fn Premises.corrections_since(self, from: Day, case: Str) -> [Text] {
+  (tenancy, at) = @find_bill(from) else panic("a corrected bill is never removed")
+  cases = @tenancies[tenancy].bills[at].corrected_by
+  cases[(cases.find(case) else panic("that case corrected the bill")) + 1..]
+}

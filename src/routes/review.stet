@@ -23,8 +23,7 @@ pub fn add_routes(edit router: http.Router<Text>) {
   router.write("POST /cases/:id/reject", reject)
 }
 
-type PageSize = Int where 1 <= it <= 200
-data Wanted is http.Query { status: Status?, from: Text = "", limit: PageSize = 50 }
+data Wanted is http.Query { status: Status?, from: Text = "", limit: views.PageSize = 50 }
 data CaseLine { id: Text, status: Status, size: Money, approval_level: Role, opened: Signature }
 data CaseList is Json { cases: List<CaseLine>, next: Text? }
 
@@ -66,8 +65,7 @@ fn show_comparison(
 ) -> ComparisonView {
   database.read(request, state => {
     access.require_reader(state, caller)
-    comparison = error.found(state.comparisons.get((id, customer)))
-    views.comparison_view(id, error.found(state.cases.get(id)), comparison)
+    views.comparison_view(state, id, customer)
   })
 }
 

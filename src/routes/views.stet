@@ -1,8 +1,10 @@
 // Cases and comparisons as they're sent. They have types of their own, so that a field that's added
 // to a stored row isn't shown by accident.
+import error
 import json { Json }
+import /src/billing/appeals { Appeal, AppealStatus }
 import /src/billing/cases { Case, Status }
-import /src/billing/comparisons { Comparison, CorrectedBill }
+import /src/billing/comparisons { CorrectedBill }
 import /src/billing/corrections { Correction }
 import /src/billing/days { Day, Period }
 import /src/billing/limit
@@ -10,6 +12,8 @@ import /src/billing/rebuild { Reconciliation }
 import /src/billing/roles { Role, Signature }
 import /src/billing/tariffs { Money, PricedPart }
 import /src/state { State }
+
+pub type PageSize = Int where 1 <= it <= 200
 
 pub data CustomerLine { customer: Text, bills: Int, net: Money }
 
@@ -68,6 +72,15 @@ pub data BillComparison {
   calculation: List<PricedPart>,
 }
 
+pub data AppealView {
+  status: AppealStatus,
+  reason: Text,
+  at: Moment,
+  decided_at: Moment?,
+  answer: Text?,
+  corrected_by: Text?,
+}
+
 // It has nothing about any other customer.
 pub data ComparisonView is Json {
   case: Text,
@@ -75,6 +88,8 @@ pub data ComparisonView is Json {
   explanation: Text,
   chargeable_from: Day,
   net: Money,
+  appeal_by: Day?,
+  appeal: AppealView?,
   bills: List<BillComparison>,
 }
 
@@ -94,13 +109,29 @@ fn bill_comparison(bill: CorrectedBill) -> BillComparison {
   }
 }
 
-pub fn comparison_view(id: Str, case: Case, comparison: Comparison) -> ComparisonView {
+fn appeal_view(appeal: Appeal) -> AppealView {
+  AppealView {
+    status: appeal.status(),
+    reason: appeal.reason,
+    at: appeal.at,
+    decided_at: appeal.decision?.by.at,
+    answer: appeal.decision?.by.note,
+    corrected_by: if appeal.decision?.ruling is some(:upheld(case)) { case } else { none },
+  }
+}
+
+pub fn comparison_view(state: State, id: Str, customer: Str) -> ComparisonView {
+  comparison = error.found(state.comparisons.get((id, customer)))
+  case = state.cases.get(id) else panic("a comparison has a case")
+  notice = state.notices.get((customer, id))
   ComparisonView {
     case: id,
     customer: comparison.customer,
     explanation: case.proposal.explanation,
     chargeable_from: case.figures.cutoff,
     net: comparison.net(),
+    appeal_by: notice?.appeal_by,
+    appeal: (notice?.appeal).map(appeal => appeal_view(appeal)),
     bills: comparison.bills.map(bill_comparison),
   }
 }
