@@ -1,6 +1,8 @@
 // These tests run the real server on a simulated network, disk and clock.
 import tasks
-import server/scenarios { anonymous, day, kill, start, wait }
+import server/access_test
+import server/request_search
+import server/scenarios { TestClient, anonymous, day, kill, start, wait }
 import ./office {
   as_billed, as_corrected, fill, hire, log_in, open_office, refusal, sign_up, swap, take_step,
 }
@@ -364,4 +366,74 @@ test "an appeal is upheld by naming a later case that corrected the bills" with 
     expect bo.get(own_path(remedy)).json_at("net") == "-30.00"
     expect office.charged() == "25.00 25.00 25.00 35.00"
   })
+}
+
+// Uses the routes that the rest of the set-up doesn't: a tenancy and its bill are recorded and
+// taken out again, and an old meter gets its last reading.
+fn record_earlier_days(clerk: TestClient, name: Str) {
+  (flat, days) = ("/premises/{name}", `{"from":"2024-01-01","until":"2024-02-01"}`)
+  lease = fill(`{"customer":"$1","tariff":"home","period":$2}`, [name, days])
+  expect clerk.post("{flat}/tenancies", lease).status() == 204
+  bills = fill(`{"bills":[{"period":$1,"usage":1,"amount":1}]}`, [days])
+  expect clerk.post("{flat}/tenancies/2024-01-01/bills", bills).status() == 204
+  expect clerk.delete("{flat}/bills/2024-01-01").status() == 204
+  expect clerk.delete("{flat}/tenancies/2024-01-01").status() == 204
+  old_meter = `{"id":"old-$1","premises":"$1","readings":[{"date":"2024-01-01","value":0}]}`
+  expect clerk.post("/meters", fill(old_meter, [name])).status() == 204
+  last = `{"readings":[{"date":"2024-02-01","value":1}],"is_removed":true}`
+  expect clerk.post("/meters/old-{name}/readings", last).status() == 204
+}
+
+// One customer, whose misread meter has been through a case and an appeal, and the staff who did
+// it.
+fn set_up_customer(name: Str) -> access_test.Customer {
+  office = open_office(name)
+  client = office.add_customer(name)
+  office.add_flat(name, name, 400, "65.00")
+  lease = fill(`{"customer":"$1","tariff":"home","period":{"from":"2025-01-01"}}`, [name])
+  expect office.clerk.put("/premises/{name}/tenancies/2025-01-01", lease).status() == 204
+  record_earlier_days(office.clerk, name)
+  template = `
+    {"evidence": "A photo for $1.", "explanation": "We misread the meter of $1.",
+     "corrections": [{"type": "reading", "meter": "M-$1", "date": "2027-01-31", "value": 5200}]}
+    `
+
+  misread = fill(template, [name])
+  expect take_step(office.clerk, office.open_case(misread), "reject").status() == 200
+  case = office.approved_case(misread)
+  expect client.post("{own_path(case)}/appeal", grounds).status() == 201
+  manager = hire(office.admin, "max{name}", "manager")
+  denial = `{"outcome":"denied","note":"It ran."}`
+  expect manager.post("{case}/comparisons/{name}/decision", denial).status() == 200
+  _ = office.verified_case(misread)
+
+  change = fill(`{"password":"new$1 password","new_password":"a better one"}`, [name])
+  expect sign_up("new{name}").client.post("/password", change).status() == 200
+  spare = log_in(name)
+  access_test.Customer {
+    people: [client],
+    leavers: [(spare, spare.new_request("POST", "/logout", ""))],
+    staff: [office.admin, office.clerk, office.checker, office.supervisor, manager],
+    staff_only: [
+      "/staff/*", "/policy", "/tariffs/*", "/customers/*", "/premises/*", "/meters/*", "/cases/*",
+      "/appeals",
+    ],
+  }
+}
+
+test "each route keeps customers apart, and out of the staff's routes" with scenarios {
+  set_time_limit(5m)
+  access_test.run(with_server, set_up_customer)
+}
+
+test "no sequence of requests breaks a rule or causes a panic" (seed: request_search.Seed)
+    with scenarios {
+  set_time_limit(10m)
+  request_search.run(
+    with_server,
+    seed,
+    set_up_customer,
+    except: ["POST /login", "POST /password"],
+    requests: 300,
+  )
 }

@@ -39,7 +39,8 @@ pub data Office {
 }
 
 // The tariff "home" is 0.50 a day, and 0.10 a unit up to 300 units in 30 days, then 0.20.
-pub fn open_office() -> Office {
+// `suffix` tells apart the staff of two offices on one server.
+pub fn open_office(suffix: Str = "") -> Office {
   admin = log_in("root")
   tariff = `
     {"prices": [{"from": "2000-01-01", "daily_charge": 0.5,
@@ -49,9 +50,9 @@ pub fn open_office() -> Office {
   expect admin.put("/tariffs/home", tariff).status() == 200
   Office {
     admin,
-    clerk: hire(admin, "clara", "clerk"),
-    checker: hire(admin, "carl", "clerk"),
-    supervisor: hire(admin, "sue", "supervisor"),
+    clerk: hire(admin, "clara{suffix}", "clerk"),
+    checker: hire(admin, "carl{suffix}", "clerk"),
+    supervisor: hire(admin, "sue{suffix}", "supervisor"),
   }
 }
 

@@ -10,6 +10,7 @@ import ./billing/policy { Policy }
 import ./billing/premises { Premises }
 import ./billing/roles { Role }
 import ./billing/tariffs { Tariff }
+import ./history
 
 // The account library's role for an administrator. It's apart from the jobs in `State.staff`.
 pub const admin_role = 1
@@ -84,14 +85,14 @@ pub State is saved_state.Stored {
       customers,
       premises,
       meters,
-      cases,
+      cases: _,
       comparisons: _,
       notices: _,
     } = after
 
     is_admin = tx.role >= admin_role
     is_clerk = before.is_clerk(tx.user_id)
-    is_approval = not cases.all_changes(before.cases, (_, _, case) => case?.approved is none)
+    is_approval = history.approves_a_case(before, after)
 
     by_admin = staff.all_changes(before.staff, (_, _, _) => is_admin)
       and tariffs.all_changes(before.tariffs, (_, _, _) => is_admin)
@@ -102,5 +103,7 @@ pub State is saved_state.Stored {
       and premises.all_changes(before.premises, (_, _, _) => is_clerk or is_approval)
       and meters.all_changes(before.meters, (_, _, _) => is_clerk or is_approval)
     tx.guard_rule("only a clerk keeps the records", by_clerk)
+
+    history.guard(before, after, edit tx)
   }
 }

@@ -1,5 +1,8 @@
 // These tests break each rule in `State.rules` on purpose. The routes never do, so nothing else
 // would notice if a rule were weakened or removed.
+import ./billing/meters { Assignment }
+import ./billing/premises { Tenancy, issued }
+import ./billing/samples { case_for, day, meter, period, reading, signed }
 
 // Returns the name of the rule that stops `user_id` from making this edit, or "" if none does.
 fn broken_rule(before: State, user_id: Str, make_edit: fn(edit State)) -> Text {
@@ -29,4 +32,56 @@ test "only a clerk keeps the records" {
   expect broken_rule(with_staff(), "ann", state => state.customers.put("c", customer)) == ""
   expect broken_rule(with_staff(), "max", state => state.customers.put("c", customer))
     == "only a clerk keeps the records"
+}
+
+// Ann has opened the case "k".
+fn with_case() -> State {
+  var state = with_staff()
+  state.cases.put("k", case_for(:supervisor))
+  state
+}
+
+fn verify_as(edit state: State, member: Str) {
+  _ = state.cases.update("k", case => case.verify(signed(member, :clerk))) catch _ {
+    panic("it's open")
+  }
+}
+
+test "a case only gains signatures, each from its signer" {
+  rule = "a case only gains signatures, each from its signer"
+  expect broken_rule(with_case(), "bo", state => verify_as(edit state, "bo")) == ""
+  expect broken_rule(with_case(), "ann", state => verify_as(edit state, "bo")) == rule
+  expect broken_rule(with_case(), "max", state => verify_as(edit state, "max")) == rule
+  expect broken_rule(with_case(), "ann", state => state.cases.remove("k")) == rule
+  other = case_for(:director)
+  expect broken_rule(with_case(), "ann", state => state.cases.put("k", other)) == rule
+}
+
+test "a case's comparisons never change, and aren't given out before approval" {
+  comparison = Comparison { customer: "c", bills: [] }
+  expect broken_rule(with_case(), "ann", state => state.comparisons.put(("k", "c"), comparison))
+    == "a case's comparisons never change"
+
+  notice = Notice { appeal_by: day("2027-04-01") }
+  expect broken_rule(with_case(), "max", state => state.notices.put(("c", "k"), notice))
+    == "a customer has a comparison from its approval on"
+}
+
+test "only an approval corrects a meter or a bill" {
+  rule = "only an approval corrects a meter or a bill"
+  (january, original) = (period("2026-01-01", "2026-02-01"), meter("1A", [("2026-01-01", 5)]))
+  tenancy = Tenancy { customer: "c", tariff: "t", period: january, bills: [issued(january, 1, 1)] }
+  var site = Premises { address: "High Street", tenancies: [tenancy] }, before = with_case()
+  before.meters.put("M", original)
+  before.premises.put("1A", site)
+
+  read_again = Meter { ..original, readings: original.readings + [reading("2026-02-01", 9)] }
+  expect broken_rule(before, "ann", state => state.meters.put("M", read_again)) == ""
+  expect broken_rule(before, "ann", state => state.meters.put("M", meter("1A", [
+    ("2026-01-01", 6),
+  ]))) == rule
+  moved = Meter { ..original, reassignments: [Assignment { premises: "1B", period: january }] }
+  expect broken_rule(before, "ann", state => state.meters.put("M", moved)) == rule
+  site.correct_bill(january.from, issued(january, 0, 0).standing, "k")
+  expect broken_rule(before, "ann", state => state.premises.put("1A", site)) == rule
 }
