@@ -11,10 +11,10 @@ import ./billing/refusals { blocked }
 import ./billing/roles { Signature }
 import ./state { State }
 
-// A case is worked out inside one change to the store, so these keep other writers from waiting
-// long.
-const max_meters = 200
-const max_bills = 25_000
+// A case is worked out inside one change to the store, which gets about a second of CPU time. These
+// keep the largest case inside that.
+const max_meters = 100
+const max_bills = 12_000
 
 fn corrected_meters(state: State, facts: [Correction], today: Day) -> Map<Text, Meter> {
   corrections.check_consistent(facts)
@@ -56,7 +56,7 @@ fn gather_books(state: State, corrected: Map<Text, Meter>, touched: [Assignment]
     fail error.new(422, "a case may involve at most {max_meters} meters", code: "case_too_large")
   }
 
-  served = books.meters.values().flat_map(meter => meter.timeline())
+  served = books.meters.map((_, meter) => meter.timeline()).flat_map(each => each)
   for id in Set.of((served + touched).map(each => each.premises)) {
     site = state.premises.get(id) else panic("premises are never removed")
     for tenancy in site.tenancies {
@@ -170,7 +170,7 @@ pub fn approve(edit state: State, id: Str, by: Signature) {
 fn correct_bills(edit state: State, id: Str, all: [Comparison]) {
   for site_id, bills in all.flat_map(each => each.bills).group_by(bill => bill.premises) {
     var site = state.premises.get(site_id) else panic("premises are never removed")
-    for bill in bills { site.correct_bill(bill.period.from, bill.after, id) }
+    site.correct_bills(Map.of(bills, bill => (bill.period.from, bill.after)), id)
     state.premises.put(site_id, site)
   }
 }

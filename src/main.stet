@@ -24,8 +24,13 @@ fn add_routes(edit router: http.Router<Text>) {
   customers.add_routes(edit router)
   addresses.add_routes(edit router)
   readings.add_routes(edit router)
-  review.add_routes(edit router)
-  notices.add_routes(edit router)
+
+  // A case may hold decades of readings, and a landlord's comparison thousands of bills.
+  router.with(http.Options { memory: 512 << 20, cpu: 2s }, group => {
+    review.add_routes(edit group)
+    notices.add_routes(edit group)
+  })
+
   router.health("/healthz", () => true)
 }
 

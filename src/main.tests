@@ -378,7 +378,7 @@ fn record_earlier_days(clerk: TestClient, name: Str) {
   expect clerk.post("{flat}/tenancies/2024-01-01/bills", bills).status() == 204
   expect clerk.delete("{flat}/bills/2024-01-01").status() == 204
   expect clerk.delete("{flat}/tenancies/2024-01-01").status() == 204
-  old_meter = `{"id":"old-$1","premises":"$1","readings":[{"date":"2024-01-01","value":0}]}`
+  old_meter = `{"id":"old-$1","premises":"$1","readings":[{"date":"2024-01-01","value":0}],"is_removed":false}`
   expect clerk.post("/meters", fill(old_meter, [name])).status() == 204
   last = `{"readings":[{"date":"2024-02-01","value":1}],"is_removed":true}`
   expect clerk.post("/meters/old-{name}/readings", last).status() == 204

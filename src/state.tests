@@ -82,6 +82,6 @@ test "only an approval corrects a meter or a bill" {
   ]))) == rule
   moved = Meter { ..original, reassignments: [Assignment { premises: "1B", period: january }] }
   expect broken_rule(before, "ann", state => state.meters.put("M", moved)) == rule
-  site.correct_bill(january.from, issued(january, 0, 0).standing, "k")
+  site.correct_bills(Map.of_pairs([(january.from, issued(january, 0, 0).standing)]), "k")
   expect broken_rule(before, "ann", state => state.premises.put("1A", site)) == rule
 }

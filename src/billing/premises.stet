@@ -74,43 +74,58 @@ pub fn Premises.amend_tenancy(edit self, from: Day, customer: Str, tariff: Str, 
 pub fn Premises.remove_tenancy(edit self, from: Day) {
   at = @find_tenancy(from)
   if not @tenancies[at].bills.is_empty() { fail outside_tenancy() }
-  _ = @tenancies.remove(at)
+  @set_tenancies(@tenancies[..at] + @tenancies[at + 1..])
+}
+
+fn Premises.set_bills(edit self, at: Int, take bills: List<Bill>) {
+  var tenancies = copy @tenancies
+  period = tenancies[at].period
+  if not are_inside(bills, period) { fail outside_tenancy() }
+  if not are_billed_once(bills) {
+    fail error.conflict("a day would be billed twice", code: "bills_overlap")
+  }
+
+  tenancies[at] = Tenancy { ..tenancies[at], period, bills }
+  @set_tenancies(tenancies)
 }
 
 // Adds bills to the tenancy that begins on `from`.
 pub fn Premises.add_bills(edit self, from: Day, new_bills: [Bill]) {
   at = @find_tenancy(from)
-  bills = (@tenancies[at].bills + new_bills).sorted_by(bill => bill.period.from)
-  if not are_inside(bills, @tenancies[at].period) { fail outside_tenancy() }
-  if not are_billed_once(bills) {
-    fail error.conflict("a day would be billed twice", code: "bills_overlap")
-  }
-
-  @tenancies[at].bills = bills
+  @set_bills(at, (@tenancies[at].bills + new_bills).sorted_by(bill => bill.period.from))
 }
 
 // Returns the positions of a tenancy, and of its bill that begins on `from`.
 fn Premises.find_bill(self, from: Day) -> (Int, Int)? {
-  tenancy = try @tenancies.find_where(each => each.period.has(from))
-  (tenancy, try @tenancies[tenancy].bills.find_where(bill => bill.period.from == from))
+  tenancy = @tenancies.partition_point(each => each.period.until <= from)
+  bills = (try @tenancies.get(tenancy)).bills
+  bill = bills.partition_point(each => each.period.from < from)
+  if bills.get(bill)?.period.from == from { (tenancy, bill) } else { none }
 }
 
 // Takes out a bill that was recorded by mistake.
 pub fn Premises.remove_bill(edit self, from: Day) {
-  (tenancy, bill) = error.found(@find_bill(from))
-  if not @tenancies[tenancy].bills[bill].corrected_by.is_empty() {
+  (tenancy, at) = error.found(@find_bill(from))
+  bills = @tenancies[tenancy].bills
+  if not bills[at].corrected_by.is_empty() {
     fail error.conflict("a case has corrected that bill", code: "bill_corrected")
   }
 
-  _ = @tenancies[tenancy].bills.remove(bill)
+  @set_bills(tenancy, bills[..at] + bills[at + 1..])
 }
 
-pub fn Premises.correct_bill(edit self, from: Day, standing: Standing, case: Str) {
-  (tenancy, at) =
-    @find_bill(from) else panic("a case is only approved while its bills are on record")
-  edit bill = @tenancies[tenancy].bills[at]
-  bill.corrected_by.push(case)
-  bill.standing = standing
+fn Bill.corrected(self, standing: Standing?, case: Str) -> Bill {
+  Bill { ..self, standing: standing else return self, corrected_by: @corrected_by + [Text(case)] }
+}
+
+// Gives bills their new standings, which are listed by each bill's first day.
+pub fn Premises.correct_bills(edit self, standings: Map<Day, Standing>, case: Str) {
+  require standings.all((from, _) => @find_bill(from) is not none)
+
+  @tenancies = @tenancies.map(tenancy => Tenancy {
+    ..tenancy,
+    bills: tenancy.bills.map(bill => bill.corrected(standings.get(bill.period.from), case)),
+  })
 }
 
 // The cases that corrected a bill after this one did.

@@ -54,6 +54,9 @@ test "a tenancy can't be changed or removed from under its bills" {
   expect premises.remove_tenancy(from) fails error.Error { status: 409, .. }
   premises.amend_tenancy(from, "ann", "home", january)
   expect premises.tenancies[0].period == january and premises.tenancies[0].bills.size == 1
+  expect premises.remove_bill(
+    day(each("2025-12-31", "2026-01-02", "2026-02-01"))
+  ) fails error.Error { status: 404, .. }
   premises.remove_bill(from)
   premises.remove_tenancy(from)
   expect premises.tenancies.is_empty()

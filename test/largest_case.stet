@@ -1,0 +1,127 @@
+// Takes the largest case that the limits allow through the built server: 100 meters that each
+// served the next flat, with 120 bills for each flat over 56 years. It then kills the server, to
+// see that the approval is really on the disk.
+import exec
+import json { Json }
+import settings
+import time
+import web
+
+const flats = 100
+const bills_each = 120
+const bill_days = 170
+
+data Session is Json { id: Text, token: Text }
+
+fn start() -> exec.Child {
+  program = settings.program("PROGRAM") else panic("PROGRAM isn't set")
+  options = exec.Start {
+    output: :pipe,
+    error: :inherit,
+    env: [
+      exec.Variable { name: "ADMIN_NAME", value: "root" },
+      exec.Variable { name: "ADMIN_PASSWORD", value: "root password" },
+    ],
+    overrides: exec.any_environment(),
+  }
+
+  :started(server) = exec.start(program, options) else panic("the server didn't start")
+  if Exec.stream(server, :output)?.next() is none { panic("the server didn't start") }
+  server
+}
+
+data Person { id: Text, api: web.Client }
+
+fn enter(path: Url, name: Str) -> Person {
+  url = settings.url("URL") else panic("URL isn't set")
+  var api = web.Client { site: web.site(url) }
+  login = json.object().put("name", name).put("password", "{name} password").finish()
+  session = api.post_json<Session>(path, login)
+  api.auth = web.bearer_from_secret(copy session.token, url)
+  Person { id: session.id, api }
+}
+
+// Sends JSON that's written with single quotes, and returns the reply's body.
+fn Person.send(self, method: Str, path: Url, body: Str) -> List<u8> {
+  text = body.replace("'", "\"")
+  @api.request(path, web.Request { method, body: :bytes("application/json", text) }).body
+}
+
+fn hire(admin: Person, name: Str, role: Str) -> Person {
+  person = enter("/join", name)
+  _ = admin.send("PUT", "/staff/{person.id}", "\{'role':'{role}'}")
+  person
+}
+
+fn date(bills: Int) -> time.Date { time.Date.from_day_number(bills * bill_days) }
+
+// Meter n records n units in each period, which flat n was billed for at 1.00 a unit.
+fn add_flat(clerk: Person, n: Int) {
+  _ = clerk.send("PUT", "/customers/C{n}", "\{'name':'Customer {n}'}")
+  _ = clerk.send("PUT", "/premises/F{n}", "\{'address':'Flat {n}'}")
+  lease = "\{'customer':'C{n}','tariff':'home','period':\{'from':'1970-01-01'}}"
+  _ = clerk.send("POST", "/premises/F{n}/tenancies", lease)
+  bills = List.filled_by(bills_each, i => {
+    "\{'period':\{'from':'{date(i)}','until':'{date(i + 1)}'},'usage':{n},'amount':{n}}"
+  })
+
+  _ = clerk.send(
+    "POST",
+    "/premises/F{n}/tenancies/1970-01-01/bills",
+    "\{'bills':[{bills.join(",")}]}",
+  )
+  readings = List.filled_by(bills_each + 1, i => "\{'date':'{date(i)}','value':{i * n}}")
+  _ = clerk.send(
+    "POST",
+    "/meters",
+    "\{'id':'M{n}','premises':'F{n}','readings':[{readings.join(",")}]}",
+  )
+}
+
+// Each of these meters really served the flat before its own, and the first served the last.
+fn crossed(count: Int) -> Text {
+  moves = List.filled_by(count, n => {
+    flat = (n + count - 1) % count
+    "\{'type':'assignment','meter':'M{n}','premises':'F{flat}','period':\{'from':'1970-01-01'}}"
+  })
+
+  "\{'evidence':'A survey.','explanation':'Crossed meters.','corrections':[{moves.join(",")}]}"
+}
+
+fn check_too_large(clerk: Person, count: Int) {
+  text = crossed(count).replace("'", "\"")
+  reply =
+    clerk.api.send("/cases", web.Request { method: "POST", body: :bytes("application/json", text) })
+  if reply is not :response(web.Response { status: 422, .. }) {
+    panic("a case over the limit wasn't refused")
+  }
+}
+
+fn main() {
+  var server = start()
+  admin = enter("/login", "root")
+  clerk = hire(admin, "clara", "clerk")
+  _ = admin.send(
+    "PUT",
+    "/tariffs/home",
+    `{'prices':[{'from':'1970-01-01','tiers':[{'above':0,'price':1}]}]}`,
+  )
+  for n in 0..=flats { add_flat(clerk, n) }
+  check_too_large(clerk, flats + 1)
+
+  id = json.parse(clerk.send("POST", "/cases", crossed(flats))).at("id").text()
+  _ = hire(admin, "carl", "clerk").send("POST", "/cases/{id}/verify", `{}`)
+  _ = hire(admin, "dina", "director").send("POST", "/cases/{id}/approve", `{}`)
+
+  _ = exec.stop(server, :kill, 0s)
+  server = start()
+  case = json.parse(clerk.api.get("/cases/{id}").body)
+  if case.at("status").text() != "approved" { panic("the approval is lost") }
+  if case.at("usage").at("rebuilt").int() != bills_each * flats * (flats - 1) / 2 {
+    panic("the usage doesn't add up")
+  }
+
+  // 99 flats used one unit more in each period, and the last used 99 fewer.
+  if case.at("size").json() != "{bills_each * 2 * (flats - 1)}.00" { panic("the size is wrong") }
+  if exec.stop(server, :term, 10s) is not :exited(0) { panic("the server didn't stop cleanly") }
+}
