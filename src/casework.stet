@@ -88,6 +88,12 @@ fn work_out(state: State, facts: [Correction], opened: Day) -> Outcome {
   }
 
   claim if succeeds {
+    result.figures.totals.size.units >= result.comparisons.sum(
+      each => each.bills.sum(bill => comparisons.adjustment_of(bill).abs())
+    )
+  }
+
+  claim if succeeds {
     every each in result.comparisons { comparisons.keeps_limit(each.bills, result.figures.cutoff) }
   }
 

@@ -121,6 +121,11 @@ pub fn totals(comparisons: [Comparison]) -> Totals {
     == comparisons.sum(each => each.bills.sum(bill => difference_of(bill).abs()))
   claim result.charges.units + result.refunds.units
     == comparisons.sum(each => each.bills.sum(bill => adjustment_of(bill).abs()))
+  claim if every each in comparisons {
+    every bill in each.bills { is_fair(bill) }
+  } {
+    result.size.units >= result.charges.units + result.refunds.units
+  }
 
   var sum = Totals { size: 0, refunds: 0, charges: 0 }
   for comparison in comparisons {

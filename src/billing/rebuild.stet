@@ -147,6 +147,8 @@ pub fn Books.rebuild(self, touched: [Assignment], cutoff: Day) -> Rebuilt? {
     usage_of(all) == sums.rebuilt
       and sums.rebuilt + sums.vacant + sums.elsewhere
         == sharing.recorded_by(@meters.values(), sums.period)
+      and sums.recorded.sum(each => each.usage)
+        == sharing.recorded_by(@meters.values(), sums.period)
   }
 
   // Each bill is inside its customer's tenancy, and has the usage of its own days and premises.
