@@ -322,6 +322,18 @@ test "a customer may appeal once, up to the end of the last day" with scenarios 
   })
 }
 
+test "an account that's unlinked from a customer loses their comparisons" with scenarios {
+  with_server(() => {
+    office = open_office()
+    bo = office.add_crossed_flats().1.with_header("idempotency-key", "appeal")
+    own = own_path(office.approved_case(swap))
+    expect bo.post("{own}/appeal", grounds).contains("Your meter was crossed.")
+    expect office.clerk.put("/customers/bo", `{"name":"Bo"}`).status() == 200
+    expect refusal(bo.get(own)) == "403 not_a_customer"
+    expect not bo.post("{own}/appeal", grounds).contains("Your meter was crossed.")
+  })
+}
+
 test "an appeal is decided once, by a manager who didn't sign the case" with scenarios {
   with_server(() => {
     office = open_office()

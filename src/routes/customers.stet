@@ -34,6 +34,11 @@ fn save(caller: SignedIn<Text>, request: Request, id: Code, details: Details) ->
       fail error.conflict("that account belongs to another customer", code: "account_taken")
     }
 
+    // Otherwise the old account could see a comparison again by repeating its appeal's request.
+    if state.customers.get(id)?.member is some(previous) and details.member != previous {
+      tx.withhold_stored_responses(previous)
+    }
+
     state.customers.put(id, customer)
     http.json_of(200, details)
   })
