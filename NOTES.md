@@ -27,3 +27,37 @@
    approved with enough authority, on the figures that all three saw.
 6. A case takes effect for all of its customers or for none, and only once.
 7. A customer sees only their own comparison, only after approval, and can appeal it.
+
+## Other rules that a user would notice
+- A reading is for the start of its day, in whole units up to 999,999,999. Dates are in UTC, from 1970.
+- Between two readings a meter is taken to have run evenly. A meter that rolls over has to be entered
+  as if it had kept counting.
+- A reading may be lower than the one before, and a recorded bill may be negative, since that's how a
+  misreading looks. A case is refused if a meter would still run backward on a day that it rebuilds,
+  or next to a reading that it sets.
+- A case is refused if a rebuilt day has no meter with readings around it, or has one that's neither
+  been read since nor removed. So half of a swap is refused. Premises may have several meters.
+- A case rebuilds the whole of every recorded bill that has a day its corrections touch. It compares
+  with what was recorded as billed, so it also corrects any other error in those bills.
+- Usage on vacant days is charged to nobody. Days that have no recorded bill get none.
+- A tier's `above` is in units per 30 days. It's scaled to the period and rounded down. A bill is
+  split where prices change, and each part has its own tiers.
+- Each line of a bill is rounded to the nearest cent, half up. There's one currency, and no tax or
+  interest. A price has up to six places, and is at most 1,000.
+- A change to a bill that straddles the limit is divided by days, with the odd cent for the customer.
+- What the limit wrote off stays written off in later cases. If the bill's cost later falls, the
+  customer is refunded first, down to the least that they were ever charged for it.
+- A case can't be edited. If the records or the policy change what it comes to, it gets 409
+  `out_of_date`, and has to be rejected and opened again. Of two cases that change the same bill, that
+  happens to the one that isn't approved first.
+- A case that touches no bill still takes all three people, and then corrects just the meters.
+- Nobody signs a case about the customer that their account is linked to, and a clerk can't edit
+  that customer. The service tells accounts apart and not people, so the admin has to give each
+  person only one job.
+- An account has no rights until an admin appoints it or a clerk links it to a customer. Someone who
+  forgets their password makes a new account, and has that appointed or linked.
+- A recorded bill may be taken out until a case has corrected it. Readings are only added at the end.
+- A customer may appeal each comparison once, through its `appeal_by` day. The correction stands while
+  the appeal is pending. The service sends no mail, so the utility has to tell customers to look.
+- A case may have 1,000 corrections, involve 100 meters and rebuild 12,000 bills. A tariff may have
+  1,000 sets of prices with 10 tiers each, and a request's body 1 MiB.
