@@ -101,6 +101,8 @@ pub fn compare(
   for at, bill in unlimited {
     invariant bills.size == at
       and every i in 0..at { bills[i].is_for(shares[i]) and is_fair(bills[i]) }
+
+    // The bills carry what `settle` returned, which is at most the recent parts of their changes.
     invariant bills.sum(each => adjustment_of(each)) == adjustments[..at].sum(each => each.units)
     invariant changes[..at].sum(each => each.recent.units)
       <= bills.sum(each => chargeable(each, cutoff))

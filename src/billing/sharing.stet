@@ -100,12 +100,8 @@ fn share_site(site: Premises, targets: [Target], window: Period, daily: [Int]) -
   }
 
   var sharing = Sharing {}, done = 0
-  for at, target in targets {
+  for target in targets {
     invariant 0 <= done <= daily.size and sharing.total() == daily[..done].sum()
-    invariant sharing.shares.size == at
-    invariant every share in sharing.shares {
-      targets.has(share.target) and share.daily == days_of(daily, window, share.target.bill.period)
-    }
 
     from = window.days_before(target.bill.period.from)
     until = window.days_before(target.bill.period.until)

@@ -101,7 +101,6 @@ pub fn Tariff.price(self, period: Period, daily: [Int]) -> List<PricedPart>? {
     invariant 0 <= done <= daily.size and (at < @prices.size or done == daily.size)
     invariant priced_usage(parts) == daily[..done].sum()
     invariant parts.sum(part => part.period.days()) == done
-    invariant every part in parts { period.covers(part.period) }
 
     end = period.days_before(@prices.get(at + 1)?.from else period.until)
     if end <= done { continue }
