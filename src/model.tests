@@ -1,0 +1,223 @@
+// A slow model of a building, its meters and its bills. It's written from the rules in README.md
+// and NOTES.md, counts in plain days and cents, and calls none of the billing code's arithmetic.
+import random
+import ./billing/corrections { Correction, FalseReading, TrueAssignment, TrueReading }
+import ./billing/days { Day, Period }
+import ./billing/meters { Meter, Reading }
+import ./billing/premises { Premises, Tenancy, issued }
+import ./billing/samples { day }
+import ./billing/tariffs { Millionths, Money, Prices, Tariff, Tier }
+import ./state { State }
+
+// Day 0 is 2026-01-01.
+const day_count = 120
+const flats = 3
+pub const customers = ["c0", "c1", "c2"]
+
+pub fn date(on: Int) -> Day { day("2026-01-01") + Day(on) }
+pub fn span(from: Int, until: Int) -> Period { Period { from: date(from), until: date(until) } }
+
+// Prices are in tenths of a cent, and a tier is its threshold and its price.
+data Rate { from: Int, until: Int, daily: Int, tiers: List<(Int, Int)> }
+
+fn rates(tariff: Int) -> List<Rate> {
+  if tariff == 0 {
+    return [
+      Rate { from: 0, until: 75, daily: 200, tiers: [(0, 100), (100, 300)] },
+      Rate { from: 75, until: day_count, daily: 200, tiers: [(0, 150), (100, 350)] },
+    ]
+  }
+
+  [
+    Rate { from: 0, until: 30, daily: 125, tiers: [(0, 255), (40, 113), (130, 67)] },
+    Rate { from: 30, until: 37, daily: 0, tiers: [(0, 95)] },
+    Rate { from: 37, until: day_count, daily: 333, tiers: [(0, 0), (25, 171), (26, 405)] },
+  ]
+}
+
+pub data ModelMeter { home: Int, readings: Map<Int, Int>, flat_on: List<Int>, is_removed: Bool }
+pub data ModelTenancy { flat: Int, customer: Text, tariff: Int, from: Int, until: Int }
+pub data ModelBill { tenancy: ModelTenancy, from: Int, until: Int, usage: Int, cost: Int }
+
+pub data Building {
+  meters: List<ModelMeter> = [],
+  tenancies: List<ModelTenancy> = [],
+  bills: List<ModelBill> = [],
+}
+
+fn ModelMeter.read_before(self, on: Int) -> Int? { @readings.keys().filter(it => it < on).max() }
+fn ModelMeter.read_after(self, on: Int) -> Int? { @readings.keys().filter(it => it > on).min() }
+
+fn ModelMeter.stood_at(self, on: Int) -> Int {
+  before = @read_before(on + 1) else return @readings[@read_after(on) else panic("it's been read")]
+  after = @read_after(on) else return @readings[before]
+  rise = (@readings[after] - @readings[before]) * (on - before)
+  @readings[before] + rise.floor_div(after - before)
+}
+
+pub fn ModelMeter.used_on(self, on: Int) -> Int { @stood_at(on + 1) - @stood_at(on) }
+
+pub fn Building.used(self, flat: Int, from: Int, until: Int) -> Int {
+  var total = 0
+  for on in from..until {
+    for meter in @meters {
+      if meter.flat_on[on] == flat { total += meter.used_on(on) }
+    }
+  }
+
+  total
+}
+
+fn to_cents(tenths: Int) -> Int { (tenths + 5) / 10 }
+
+// Puts each unit in its tier, one at a time.
+fn Rate.cents(self, day_total: Int, units: Int) -> Int {
+  var lines = List.filled(@tiers.size, 0)
+  for unit in 1..=units {
+    tier = @tiers.find_last_where(((above, _)) => unit * 30 > above * day_total) else 0
+    lines[tier] += @tiers[tier].1
+  }
+
+  to_cents(@daily * day_total) + lines.sum(to_cents)
+}
+
+// The bill as it should be, by the meters as they are now.
+pub fn Building.rebuilt(self, bill: ModelBill) -> ModelBill {
+  var cost = 0
+  for rate in rates(bill.tenancy.tariff) {
+    (from, until) = (max(rate.from, bill.from), min(rate.until, bill.until))
+    if from < until { cost += rate.cents(until - from, @used(bill.tenancy.flat, from, until)) }
+  }
+
+  ModelBill { ..bill, usage: @used(bill.tenancy.flat, bill.from, bill.until), cost }
+}
+
+fn Building.add_meter(edit self, edit rng: random.Rng, home: Int, from: Int, until: Int) {
+  var readings = Map<Int, Int>(), value = rng.below(100)
+  for on in from..=until {
+    if on == from or on == until or rng.below(15) == 0 { readings[on] = value }
+    value += rng.below(4 * home + 2)
+  }
+
+  flat_on = List.filled(day_count, home)
+  @meters.push(ModelMeter { home, readings, flat_on, is_removed: until < day_count })
+}
+
+fn gap(edit rng: random.Rng) -> Int { if rng.below(3) == 0 { rng.below(10) } else { 0 } }
+
+// Some of the tenancy's days are left unbilled, and some bills go out with the wrong figures.
+fn Building.add_bills(edit self, edit rng: random.Rng, tenancy: ModelTenancy) {
+  var from = tenancy.from + gap(edit rng)
+  while from < tenancy.until {
+    until = min(from + 1 + rng.below(40), tenancy.until)
+    var bill = @rebuilt(ModelBill { tenancy, from, until, usage: 0, cost: 0 })
+    if rng.below(5) == 0 { bill.cost += rng.below(2_001) - 1_000 }
+    if rng.below(10) == 0 { bill.usage += rng.below(41) - 20 }
+    @bills.push(bill)
+    from = until + gap(edit rng)
+  }
+}
+
+// A flat's meter may have been replaced, and it may have gained a second one. It's let to any of
+// the customers on either tariff, with some empty days in between.
+pub fn make_building(edit rng: random.Rng) -> Building {
+  var building = Building {}
+  for flat in 0..flats {
+    replaced = if rng.below(3) == 0 { 1 + rng.below(day_count - 1) } else { day_count }
+    building.add_meter(edit rng, flat, 0, replaced)
+    if replaced < day_count { building.add_meter(edit rng, flat, replaced, day_count) }
+    if rng.below(4) == 0 { building.add_meter(edit rng, flat, rng.below(day_count), day_count) }
+
+    var from = gap(edit rng)
+    while from < day_count {
+      until = min(from + 1 + rng.below(90), day_count)
+      customer = customers[rng.below(customers.size)]
+      tenancy = ModelTenancy { flat, customer, tariff: rng.below(2), from, until }
+      building.tenancies.push(tenancy)
+      building.add_bills(edit rng, tenancy)
+      from = until + gap(edit rng)
+    }
+  }
+
+  building
+}
+
+fn Rate.as_prices(self) -> Prices {
+  tiers = @tiers.map(((above, tenths)) => Tier { above, price: Millionths.units(tenths * 1_000) })
+  Prices { from: date(@from), daily_charge: Millionths.units(@daily * 1_000), tiers }
+}
+
+pub fn Building.as_state(self) -> State {
+  var state = State {}
+  for tariff in 0..2 {
+    state.tariffs.put("t{tariff}", Tariff { prices: rates(tariff).map(rate => rate.as_prices()) })
+  }
+
+  for at, meter in @meters {
+    readings = meter.readings.map((on, value) => Reading { date: date(on), value })
+    state.meters.put("M{at}", meters.install("F{meter.home}", readings, meter.is_removed))
+  }
+
+  for flat in 0..flats {
+    tenancies = @tenancies.filter(each => each.flat == flat).map(tenancy => Tenancy {
+      customer: tenancy.customer,
+      tariff: "t{tenancy.tariff}",
+      period: span(tenancy.from, tenancy.until),
+      bills: @bills
+        .filter(bill => bill.tenancy == tenancy)
+        .map(bill => issued(span(bill.from, bill.until), bill.usage, Money.units(bill.cost))),
+    })
+
+    state.premises.put("F{flat}", Premises { address: "High Street", tenancies })
+  }
+
+  state
+}
+
+// Some corrections as a clerk would enter them, and the days that they touch at each flat.
+pub data Findings { facts: List<Correction> = [], touched: Set<(Int, Int)> = Set() }
+
+pub fn Findings.touches(self, bill: ModelBill) -> Bool {
+  @touched.any(((flat, on)) => flat == bill.tenancy.flat and bill.from <= on < bill.until)
+}
+
+fn Findings.move(edit self, id: Str, edit meter: ModelMeter, flat: Int, from: Int, until: Int) {
+  @facts.push(:assignment(TrueAssignment { meter: id, premises: "F{flat}", period: span(from, until) }))
+  for on in from..until {
+    @touched.extend([(meter.flat_on[on], on), (flat, on)])
+    meter.flat_on[on] = flat
+  }
+}
+
+// Sets or removes a reading between the meter's first and its last.
+fn Findings.reread(edit self, id: Str, edit meter: ModelMeter, edit rng: random.Rng) {
+  on = rng.below(day_count)
+  from = meter.read_before(on) else return
+  until = meter.read_after(on) else return
+  for each in from..until { @touched.add((meter.flat_on[each], each)) }
+  if meter.readings.swap_remove(on) is not none and rng.below(2) == 0 {
+    return @facts.push(:remove_reading(FalseReading { meter: id, date: date(on) }))
+  }
+
+  value = meter.readings[from] + rng.below(meter.readings[until] - meter.readings[from] + 1)
+  meter.readings[on] = value
+  @facts.push(:reading(TrueReading { meter: id, date: date(on), value }))
+}
+
+// Makes some corrections to the meters. They may all move along by a flat or two, or back home.
+pub fn Building.correct(edit self, edit rng: random.Rng) -> Findings {
+  var findings = Findings {}
+  (from, turn) = (rng.below(day_count), rng.below(flats + 2))
+  until = from + 1 + rng.below(day_count - from)
+  for at in 0..@meters.size {
+    edit meter = @meters[at]
+    if rng.below(3) == 0 { findings.reread("M{at}", edit meter, edit rng) }
+    if turn < flats { findings.move("M{at}", edit meter, (meter.home + turn) % flats, from, until) }
+  }
+
+  findings
+}
+
+pub fn Building.rebuild_touched(edit self, findings: Findings) {
+  @bills = @bills.map(bill => if findings.touches(bill) { @rebuilt(bill) } else { bill })
+}
