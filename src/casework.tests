@@ -1,17 +1,23 @@
 // Compares whole cases with the slow model in model.tests, on made-up buildings.
 import random
 import ./billing/limit
+import ./billing/roles { Role }
 import ./billing/samples { signed }
-import ./model { Building, ModelBill, customers, date, make_building }
+import ./model {
+  Building, Findings, ModelBill, Terms, customers, date, make_building, make_terms, owed,
+}
 
-// Cases are opened on 2027-03-01, so the cutoff is day 59.
-const cutoff = 59
+fn signed_on(on: Int, member: Str, role: Role) -> Signature {
+  Signature { ..signed(member, role), at: date(on).date().start_of_day() }
+}
 
-fn put_through(edit state: State, id: Str, facts: [Correction]) -> Figures {
+// The case waits for weeks, which mustn't move its cutoff.
+fn put_through(edit state: State, id: Str, facts: [Correction], terms: Terms) -> Figures {
+  state.policy.back_billing_months = terms.months
   proposal = Proposal { evidence: "e", explanation: "e", corrections: copy facts }
-  open(edit state, id, proposal, signed("ann", :clerk))
-  verify(edit state, id, signed("bo", :clerk))
-  approve(edit state, id, signed("di", :director))
+  open(edit state, id, proposal, signed_on(terms.opened, "ann", :clerk))
+  verify(edit state, id, signed_on(terms.opened + 20, "bo", :clerk))
+  approve(edit state, id, signed_on(terms.opened + 40, "di", :director))
   (state.cases.get(id) else panic("it's open")).figures
 }
 
@@ -21,50 +27,69 @@ fn standing(state: State, bill: ModelBill) -> limit.Standing {
   (bills.first_where(each => each.period.from == date(bill.from)) else panic("so is this")).standing
 }
 
-// What a customer should owe after a first case: the recent days' share, and any old overpayment.
-fn owed(before: Building, after: Building, customer: Str) -> Int {
-  var recent = 0, barred = 0
-  for at, bill in after.bills {
-    if bill.tenancy.customer != customer { continue }
-    change = bill.cost - before.bills[at].cost
-    recent_days = max(bill.until - max(bill.from, cutoff), 0)
-    share = (change * recent_days).floor_div(bill.until - bill.from)
-    recent += share
-    barred += change - share
+// A case that has been approved, and the model from before it and after.
+data Round { id: Text, before: Building, after: Building, findings: Findings, terms: Terms }
+
+fn Round.check_bills(self, state: State, figures: Figures) {
+  var size = 0, refunds = 0, charges = 0
+  for at, bill in @after.bills {
+    (was, now) = (@before.bills[at], standing(state, bill))
+    expect now.usage == bill.usage and now.cost.units == bill.cost
+    expect now.lowest.units == bill.charged.min()
+
+    // Whatever the rule for touching says, no bill whose usage has changed is left out.
+    expect @findings.touches(bill) or @after.rebuilt(bill).usage == @before.rebuilt(bill).usage
+
+    // A refund is made in full, and so is a charge that's all inside the limit.
+    (change, moved) = (was.change_for(bill.cost), now.charged.units - was.charged_now())
+    expect if change <= 0 or bill.from >= @terms.cutoff {
+      moved == change
+    } else {
+      0 <= moved <= change
+    }
+
+    size += (bill.cost - was.cost).abs()
+    refunds += max(-moved, 0)
+    charges += max(moved, 0)
   }
 
-  recent + min(barred, 0)
+  totals = figures.totals
+  expect (totals.size.units, totals.refunds.units, totals.charges.units) == (size, refunds, charges)
+}
+
+fn Round.check_customer(self, state: State, customer: Str) {
+  own = @before.bills.filter(bill => bill.tenancy.customer == customer and @findings.touches(bill))
+  expect state.notices.has((customer, @id)) == not own.is_empty()
+  expect state.comparisons.has((@id, customer)) == not own.is_empty()
+  comparison = state.comparisons.get((@id, customer)) else return
+
+  net = owed(@before, @after, customer, @terms.cutoff)
+  expect comparison.net().units == net
+  expect own.sum(bill => standing(state, bill).charged.units - bill.charged_now()) == net
+  expect comparison.bills
+      .map(bill => (bill.premises, bill.period.from, bill.after))
+      .sorted_by(it => (it.0[..], it.1))
+    == own.map(bill => ("F{bill.tenancy.flat}", date(bill.from), standing(state, bill)))
 }
 
 test "after each case, every bill is what the model makes of the corrected facts" (seed: u32) {
   var rng = random.new(seed)
   var building = make_building(edit rng)
   var state = building.as_state()
-  for round in 0..3 {
+  for number in 0..5 {
     before = copy building
-    findings = building.correct(edit rng)
+    (id, terms, findings) = ("k{number}", make_terms(edit rng), building.correct(edit rng))
     building.rebuild_touched(findings)
-    figures = put_through(edit state, "k{round}", findings.facts)
-    var size = 0
-    for at, bill in building.bills {
-      expect standing(state, bill).usage == bill.usage
-      expect standing(state, bill).cost.units == bill.cost
-      size += (bill.cost - before.bills[at].cost).abs()
+    figures = put_through(edit state, id, findings.facts, terms)
+    expect figures.cutoff == date(terms.cutoff)
 
-      // Whatever the rule for touching says, no bill whose usage has changed is left out.
-      expect findings.touches(bill) or building.rebuilt(bill) == before.rebuilt(bill)
-    }
-
-    expect figures.totals.size.units == size
+    // The rules don't say which old undercharge is set against a refund, so the model takes note.
+    for edit bill in building.bills { bill.charged.push(standing(state, bill).charged.units) }
+    round = Round { id, before, after: building, findings, terms }
+    round.check_bills(state, figures)
+    for customer in customers { round.check_customer(state, customer) }
     if figures.reconciliation is some(sums) {
       expect sums.recorded.sum(each => each.usage) == sums.rebuilt + sums.vacant + sums.elsewhere
-    }
-
-    if round > 0 { continue }
-    for customer in customers {
-      own = before.bills.filter(bill => bill.tenancy.customer == customer)
-      expect own.sum(bill => standing(state, bill).charged.units - bill.cost)
-        == owed(before, building, customer)
     }
   }
 }
@@ -74,7 +99,7 @@ test "repeating a case changes nothing, so a write-off can't be worn away" (seed
   var building = make_building(edit rng)
   var state = building.as_state()
   facts = building.correct(edit rng).facts.filter(fact => fact is not :remove_reading(_))
-  _ = put_through(edit state, "first", facts)
-  totals = put_through(edit state, "second", facts).totals
+  _ = put_through(edit state, "first", facts, make_terms(edit rng))
+  totals = put_through(edit state, "second", facts, make_terms(edit rng)).totals
   expect totals.size == 0 and totals.charges == 0 and totals.refunds == 0
 }

@@ -37,7 +37,15 @@ fn rates(tariff: Int) -> List<Rate> {
 
 pub data ModelMeter { home: Int, readings: Map<Int, Int>, flat_on: List<Int>, is_removed: Bool }
 pub data ModelTenancy { flat: Int, customer: Text, tariff: Int, from: Int, until: Int }
-pub data ModelBill { tenancy: ModelTenancy, from: Int, until: Int, usage: Int, cost: Int }
+
+pub data ModelBill {
+  tenancy: ModelTenancy,
+  from: Int,
+  until: Int,
+  usage: Int = 0,
+  cost: Int = 0,
+  charged: List<Int> = [],  // All that it has ever stood at, oldest first.
+}
 
 pub data Building {
   meters: List<ModelMeter> = [],
@@ -110,9 +118,10 @@ fn Building.add_bills(edit self, edit rng: random.Rng, tenancy: ModelTenancy) {
   var from = tenancy.from + gap(edit rng)
   while from < tenancy.until {
     until = min(from + 1 + rng.below(40), tenancy.until)
-    var bill = @rebuilt(ModelBill { tenancy, from, until, usage: 0, cost: 0 })
+    var bill = @rebuilt(ModelBill { tenancy, from, until })
     if rng.below(5) == 0 { bill.cost += rng.below(2_001) - 1_000 }
     if rng.below(10) == 0 { bill.usage += rng.below(41) - 20 }
+    bill.charged.push(bill.cost)
     @bills.push(bill)
     from = until + gap(edit rng)
   }
@@ -220,4 +229,42 @@ pub fn Building.correct(edit self, edit rng: random.Rng) -> Findings {
 
 pub fn Building.rebuild_touched(edit self, findings: Findings) {
   @bills = @bills.map(bill => if findings.touches(bill) { @rebuilt(bill) } else { bill })
+}
+
+// The day that a case is opened, from May to December 2026, and the limit that's then in force.
+pub data Terms { opened: Int, months: Int, cutoff: Int }
+
+const month_starts = [0, 31, 59, 90, 120, 151, 181, 212, 243, 273, 304, 334, 365]
+
+pub fn make_terms(edit rng: random.Rng) -> Terms {
+  (month, reached) = (4 + rng.below(8), rng.below(5))
+  into_month = rng.below(month_starts[month + 1] - month_starts[month])
+  cutoff = min(month_starts[reached] + into_month, month_starts[reached + 1] - 1)
+  Terms { opened: month_starts[month] + into_month, months: month - reached, cutoff }
+}
+
+pub fn ModelBill.charged_now(self) -> Int { @charged[@charged.size - 1] }
+
+// What a new cost would add to the bill if there were no limit this time. What was written off
+// stays so. A fall is refunded down to the least that was ever charged, and further only if the cost
+// itself is lower.
+pub fn ModelBill.change_for(self, cost: Int) -> Int {
+  if cost >= @cost { return cost - @cost }
+  floor = min(@charged.min() else panic("it was issued"), cost)
+  -min(@cost - cost, @charged_now() - floor)
+}
+
+// What a case should come to for a customer: the recent days' share, and any old overpayment.
+pub fn owed(before: Building, after: Building, customer: Str, cutoff: Int) -> Int {
+  var recent = 0, barred = 0
+  for at, bill in before.bills {
+    if bill.tenancy.customer != customer { continue }
+    change = bill.change_for(after.bills[at].cost)
+    recent_days = max(bill.until - max(bill.from, cutoff), 0)
+    share = (change * recent_days).floor_div(bill.until - bill.from)
+    recent += share
+    barred += change - share
+  }
+
+  recent + min(barred, 0)
 }
