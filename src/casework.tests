@@ -4,7 +4,8 @@ import ./billing/limit
 import ./billing/roles { Role }
 import ./billing/samples { signed }
 import ./model {
-  Building, Findings, ModelBill, Terms, customers, date, make_building, make_terms, owed,
+  Building, Findings, ModelBill, Tally, Terms, customers, date, make_building, make_terms, owed,
+  span,
 }
 
 fn signed_on(on: Int, member: Str, role: Role) -> Signature {
@@ -72,13 +73,40 @@ fn Round.check_customer(self, state: State, customer: Str) {
     == own.map(bill => ("F{bill.tenancy.flat}", date(bill.from), standing(state, bill)))
 }
 
+fn Round.check_usage(self, figures: Figures) {
+  rebuilt = @after.bills.filter(bill => @findings.touches(bill))
+  expect (figures.reconciliation is none) == rebuilt.is_empty()
+  sums = figures.reconciliation else return
+  from = rebuilt.map(bill => bill.from).min() else panic("there are some")
+  until = rebuilt.map(bill => bill.until).max() else panic("there are some")
+  expect sums.period == span(from, until)
+  expect @after.tally(@findings, from, until) == Tally {
+    recorded: Map.of(sums.recorded, each => (each.meter, each.usage)),
+    rebuilt: sums.rebuilt,
+    vacant: sums.vacant,
+    elsewhere: sums.elsewhere,
+  }
+
+  expect sums.recorded.sum(each => each.usage) == sums.rebuilt + sums.vacant + sums.elsewhere
+}
+
 test "after each case, every bill is what the model makes of the corrected facts" (seed: u32) {
   var rng = random.new(seed)
   var building = make_building(edit rng)
   var state = building.as_state()
-  for number in 0..5 {
+  for number in 0..6 {
     before = copy building
     (id, terms, findings) = ("k{number}", make_terms(edit rng), building.correct(edit rng))
+    if not building.accepts(findings) {
+      expect work_out(state, findings.facts, date(terms.opened)) fails error.Error {
+        status: 409,
+        ..,
+      }
+
+      building = before
+      continue
+    }
+
     building.rebuild_touched(findings)
     figures = put_through(edit state, id, findings.facts, terms)
     expect figures.cutoff == date(terms.cutoff)
@@ -88,9 +116,7 @@ test "after each case, every bill is what the model makes of the corrected facts
     round = Round { id, before, after: building, findings, terms }
     round.check_bills(state, figures)
     for customer in customers { round.check_customer(state, customer) }
-    if figures.reconciliation is some(sums) {
-      expect sums.recorded.sum(each => each.usage) == sums.rebuilt + sums.vacant + sums.elsewhere
-    }
+    round.check_usage(figures)
   }
 }
 
@@ -98,8 +124,10 @@ test "repeating a case changes nothing, so a write-off can't be worn away" (seed
   var rng = random.new(seed)
   var building = make_building(edit rng)
   var state = building.as_state()
-  facts = building.correct(edit rng).facts.filter(fact => fact is not :remove_reading(_))
-  _ = put_through(edit state, "first", facts, make_terms(edit rng))
+  findings = building.correct(edit rng)
+  if not building.accepts(findings) { return }
+  _ = put_through(edit state, "first", findings.facts, make_terms(edit rng))
+  facts = findings.facts.filter(fact => fact is not :remove_reading(_))
   totals = put_through(edit state, "second", facts, make_terms(edit rng)).totals
   expect totals.size == 0 and totals.charges == 0 and totals.refunds == 0
 }

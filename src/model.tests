@@ -107,6 +107,7 @@ fn Building.add_meter(edit self, edit rng: random.Rng, home: Int, from: Int, unt
     value += rng.below(4 * home + 2)
   }
 
+  if rng.below(15) == 0 { readings[readings.keys()[rng.below(readings.size)]] += 150 }  // misread
   flat_on = List.filled(day_count, home)
   @meters.push(ModelMeter { home, readings, flat_on, is_removed: until < day_count })
 }
@@ -184,7 +185,11 @@ pub fn Building.as_state(self) -> State {
 }
 
 // Some corrections as a clerk would enter them, and the days that they touch at each flat.
-pub data Findings { facts: List<Correction> = [], touched: Set<(Int, Int)> = Set() }
+pub data Findings {
+  facts: List<Correction> = [],
+  touched: Set<(Int, Int)> = Set(),
+  is_implausible: Bool = false,
+}
 
 pub fn Findings.touches(self, bill: ModelBill) -> Bool {
   @touched.any(((flat, on)) => flat == bill.tenancy.flat and bill.from <= on < bill.until)
@@ -198,22 +203,25 @@ fn Findings.move(edit self, id: Str, edit meter: ModelMeter, flat: Int, from: In
   }
 }
 
-// Sets or removes a reading between the meter's first and its last.
+// Sets or removes a reading. Now and then the new value is out of line with its neighbors.
 fn Findings.reread(edit self, id: Str, edit meter: ModelMeter, edit rng: random.Rng) {
-  on = rng.below(day_count)
-  from = meter.read_before(on) else return
-  until = meter.read_after(on) else return
+  read_days = meter.readings.keys()
+  on = if rng.below(2) == 0 { read_days[rng.below(read_days.size)] } else { rng.below(day_count) }
+  (from, until) = (meter.read_before(on) else on, meter.read_after(on) else on)
+  (low, high) = (meter.stood_at(from), meter.stood_at(until))
   for each in from..until { @touched.add((meter.flat_on[each], each)) }
-  if meter.readings.swap_remove(on) is not none and rng.below(2) == 0 {
+  if from < until and meter.readings.swap_remove(on) is not none and rng.below(2) == 0 {
     return @facts.push(:remove_reading(FalseReading { meter: id, date: date(on) }))
   }
 
-  value = meter.readings[from] + rng.below(meter.readings[until] - meter.readings[from] + 1)
+  value = if rng.below(12) == 0 { rng.below(600) } else { low + rng.below(max(high - low, 0) + 1) }
+  if (from < on and value < low) or (on < until and high < value) { @is_implausible = true }
   meter.readings[on] = value
   @facts.push(:reading(TrueReading { meter: id, date: date(on), value }))
 }
 
-// Makes some corrections to the meters. They may all move along by a flat or two, or back home.
+// Makes some corrections to the meters. They may all move along by a flat or two, or back home, and
+// the clerk may miss one.
 pub fn Building.correct(edit self, edit rng: random.Rng) -> Findings {
   var findings = Findings {}
   (from, turn) = (rng.below(day_count), rng.below(flats + 2))
@@ -221,10 +229,60 @@ pub fn Building.correct(edit self, edit rng: random.Rng) -> Findings {
   for at in 0..@meters.size {
     edit meter = @meters[at]
     if rng.below(3) == 0 { findings.reread("M{at}", edit meter, edit rng) }
-    if turn < flats { findings.move("M{at}", edit meter, (meter.home + turn) % flats, from, until) }
+    if turn < flats and rng.below(20) > 0 { findings.move("M{at}", edit meter, (meter.home + turn) % flats, from, until) }
   }
 
   findings
+}
+
+fn Building.is_measured(self, flat: Int, on: Int) -> Bool {
+  var is_covered = false
+  for meter in @meters {
+    if meter.flat_on[on] != flat { continue }
+    match (meter.read_before(on + 1), meter.read_after(on)) {
+      (some(from), some(until)) => {
+        if meter.readings[until] < meter.readings[from] { return false }
+        is_covered = true
+      }
+      (_, none) => if not meter.is_removed { return false }
+      else => {}
+    }
+  }
+
+  is_covered
+}
+
+// Whether a case is accepted, once its corrections are made.
+pub fn Building.accepts(self, findings: Findings) -> Bool {
+  not findings.is_implausible and every bill in @bills.filter(each => findings.touches(each)) {
+    every on in bill.from..bill.until { @is_measured(bill.tenancy.flat, on) }
+  }
+}
+
+pub data Tally { recorded: Map<Text, Int>, rebuilt: Int = 0, vacant: Int = 0, elsewhere: Int = 0 }
+
+// Where each day's usage went, for the meters that were corrected or ever served a touched flat.
+pub fn Building.tally(self, findings: Findings, from: Int, until: Int) -> Tally {
+  rebuilt = @bills.filter(bill => findings.touches(bill))
+  var tally = Tally { recorded: Map() }
+  for at, meter in @meters {
+    is_involved = findings.facts.any(fact => fact.meter() == "M{at}")
+      or findings.touched.any(((flat, _)) => flat == meter.home or meter.flat_on.has(flat))
+    if not is_involved { continue }
+    for on in from..until {
+      (flat, used) = (meter.flat_on[on], meter.used_on(on))
+      tally.recorded.get_or_insert("M{at}", 0) += used
+      if rebuilt.any(bill => bill.tenancy.flat == flat and bill.from <= on < bill.until) {
+        tally.rebuilt += used
+      } else if @tenancies.any(each => each.flat == flat and each.from <= on < each.until) {
+        tally.elsewhere += used
+      } else {
+        tally.vacant += used
+      }
+    }
+  }
+
+  tally
 }
 
 pub fn Building.rebuild_touched(edit self, findings: Findings) {
