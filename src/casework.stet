@@ -97,6 +97,10 @@ fn work_out(state: State, facts: [Correction], opened: Day) -> Outcome {
     every each in result.comparisons { comparisons.keeps_limit(each.bills, result.figures.cutoff) }
   }
 
+  claim if succeeds {
+    every each in result.comparisons { comparisons.is_settled(each.bills, result.figures.cutoff) }
+  }
+
   corrected = corrected_meters(state, facts, opened)
   touched = touched_by(state, facts)
   cutoff = state.policy.cutoff(opened)

@@ -94,7 +94,9 @@ pub fn Building.rebuilt(self, bill: ModelBill) -> ModelBill {
   var cost = 0
   for rate in rates(bill.tenancy.tariff) {
     (from, until) = (max(rate.from, bill.from), min(rate.until, bill.until))
-    if from < until { cost += rate.cents(until - from, @used(bill.tenancy.flat, from, until)) }
+    if from < until {
+      cost += rate.cents(until - from, @used(bill.tenancy.flat, from, until))
+    }
   }
 
   ModelBill { ..bill, usage: @used(bill.tenancy.flat, bill.from, bill.until), cost }
@@ -112,7 +114,9 @@ fn Building.add_meter(edit self, edit rng: random.Rng, home: Int, from: Int, unt
   @meters.push(ModelMeter { home, readings, flat_on, is_removed: until < day_count })
 }
 
-fn gap(edit rng: random.Rng) -> Int { if rng.below(3) == 0 { rng.below(10) } else { 0 } }
+fn gap(edit rng: random.Rng) -> Int {
+  if rng.below(3) == 0 { rng.below(10) } else { 0 }
+}
 
 // Some of the tenancy's days are left unbilled, and some bills go out with the wrong figures.
 fn Building.add_bills(edit self, edit rng: random.Rng, tenancy: ModelTenancy) {
@@ -136,7 +140,9 @@ pub fn make_building(edit rng: random.Rng) -> Building {
     replaced = if rng.below(3) == 0 { 1 + rng.below(day_count - 1) } else { day_count }
     building.add_meter(edit rng, flat, 0, replaced)
     if replaced < day_count { building.add_meter(edit rng, flat, replaced, day_count) }
-    if rng.below(4) == 0 { building.add_meter(edit rng, flat, rng.below(day_count), day_count) }
+    if rng.below(4) == 0 {
+      building.add_meter(edit rng, flat, rng.below(day_count), day_count)
+    }
 
     var from = gap(edit rng)
     while from < day_count {
@@ -196,7 +202,12 @@ pub fn Findings.touches(self, bill: ModelBill) -> Bool {
 }
 
 fn Findings.move(edit self, id: Str, edit meter: ModelMeter, flat: Int, from: Int, until: Int) {
-  @facts.push(:assignment(TrueAssignment { meter: id, premises: "F{flat}", period: span(from, until) }))
+  @facts.push(:assignment(TrueAssignment {
+    meter: id,
+    premises: "F{flat}",
+    period: span(from, until),
+  }))
+
   for on in from..until {
     @touched.extend([(meter.flat_on[on], on), (flat, on)])
     meter.flat_on[on] = flat
@@ -229,7 +240,9 @@ pub fn Building.correct(edit self, edit rng: random.Rng) -> Findings {
   for at in 0..@meters.size {
     edit meter = @meters[at]
     if rng.below(3) == 0 { findings.reread("M{at}", edit meter, edit rng) }
-    if turn < flats and rng.below(20) > 0 { findings.move("M{at}", edit meter, (meter.home + turn) % flats, from, until) }
+    if turn < flats and rng.below(20) > 0 {
+      findings.move("M{at}", edit meter, (meter.home + turn) % flats, from, until)
+    }
   }
 
   findings
@@ -304,8 +317,8 @@ pub fn make_terms(edit rng: random.Rng) -> Terms {
 pub fn ModelBill.charged_now(self) -> Int { @charged[@charged.size - 1] }
 
 // What a new cost would add to the bill if there were no limit this time. What was written off
-// stays so. A fall is refunded down to the least that was ever charged, and further only if the cost
-// itself is lower.
+// stays so. A fall is refunded down to the least that was ever charged, and further only if the
+// cost itself is lower.
 pub fn ModelBill.change_for(self, cost: Int) -> Int {
   if cost >= @cost { return cost - @cost }
   floor = min(@charged.min() else panic("it was issued"), cost)

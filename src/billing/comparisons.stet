@@ -48,6 +48,47 @@ pub spec fn keeps_limit(bills: [CorrectedBill], cutoff: Day) -> Bool {
     and every bill in bills { is_fair(bill) }
 }
 
+// What the bill would move by if this case had no limit. A fall is refunded, except for what an
+// earlier case wrote off, which was never paid.
+pub spec fn due(bill: CorrectedBill) -> Int {
+  floor = min(bill.after.cost.units, bill.before.lowest.units)
+  max(difference_of(bill), floor - bill.before.charged.units)
+}
+
+// The part of that which falls on the days from the cutoff on, with an odd cent for the customer.
+pub spec fn recently_due(bill: CorrectedBill, cutoff: Day) -> Int {
+  recent_days = max(Int(bill.period.until) - max(Int(bill.period.from), Int(cutoff)), 0)
+  (due(bill) * recent_days).floor_div(Int(bill.period.until) - Int(bill.period.from))
+}
+
+// A refund is made in full, however old it is. A charge is made at least for its recent days.
+spec fn moves_as_due(bill: CorrectedBill, cutoff: Day) -> Bool {
+  min(due(bill), recently_due(bill, cutoff)) <= adjustment_of(bill) <= due(bill)
+}
+
+// In all, the customer gets whichever is better for them: every day put right, or just the days
+// inside the limit.
+pub spec fn is_settled(bills: [CorrectedBill], cutoff: Day) -> Bool {
+  bills.sum(bill => adjustment_of(bill))
+      == min(bills.sum(bill => due(bill)), bills.sum(bill => recently_due(bill, cutoff)))
+    and every bill in bills { moves_as_due(bill, cutoff) }
+}
+
+// Whatever the limit is, nobody is left paying more than a bill really came to. If they'd been
+// charged its whole cost, they get the whole difference back, and no more.
+pub proof fn overcharge_is_refunded(bills: [CorrectedBill], cutoff: Day) {
+  require is_settled(bills, cutoff)
+  claim every bill in bills {
+    bill.before.charged.units + adjustment_of(bill) <= bill.after.cost.units
+  }
+
+  claim every bill in bills {
+    if bill.after.cost <= bill.before.cost and bill.before.charged == bill.before.cost {
+      adjustment_of(bill) == difference_of(bill)
+    }
+  }
+}
+
 pub spec fn CorrectedBill.is_for(self, share: Share) -> Bool {
   @premises == share.target.premises
     and @period == share.target.bill.period
@@ -59,6 +100,7 @@ pub spec fn CorrectedBill.is_for(self, share: Share) -> Bool {
 // Corrects a bill as if there were no limit.
 fn price(share: Share, known: Map<Text, Tariff>) -> CorrectedBill {
   claim if succeeds { result.is_for(share) and is_fair(result) }
+  claim if succeeds { adjustment_of(result) == due(result) }
 
   (target, before) = (share.target, share.target.bill.standing)
   period = target.bill.period
@@ -71,7 +113,8 @@ fn price(share: Share, known: Map<Text, Tariff>) -> CorrectedBill {
 }
 
 fn CorrectedBill.change(self, cutoff: Day) -> limit.Change {
-  proved require is_fair(self)
+  proved require is_fair(self) and adjustment_of(self) == due(self)
+  claim result.recent.units == recently_due(self, cutoff)
   claim result.recent.units + result.barred.units == adjustment_of(self)
   claim min(adjustment_of(self), 0) <= result.recent.units <= max(adjustment_of(self), 0)
   claim result.recent.units <= chargeable(self, cutoff)
@@ -90,6 +133,8 @@ pub fn compare(
     result.customer == customer and keeps_limit(result.bills, cutoff)
   }
 
+  claim if succeeds { is_settled(result.bills, cutoff) }
+
   claim if succeeds {
     result.bills.size == shares.size and every i, bill in result.bills { bill.is_for(shares[i]) }
   }
@@ -106,6 +151,11 @@ pub fn compare(
     invariant bills.sum(each => adjustment_of(each)) == adjustments[..at].sum(each => each.units)
     invariant changes[..at].sum(each => each.recent.units)
       <= bills.sum(each => chargeable(each, cutoff))
+    invariant changes[..at].sum(each => each.recent.units)
+      == bills.sum(each => recently_due(each, cutoff))
+    invariant changes[..at].sum(each => each.barred.units)
+      == bills.sum(each => due(each)) - bills.sum(each => recently_due(each, cutoff))
+    invariant every each in bills { moves_as_due(each, cutoff) }
 
     after = bill.before.corrected(bill.after.usage, bill.after.cost, adjustments[at])
     bills.push(CorrectedBill { ..bill, after })

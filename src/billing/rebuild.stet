@@ -119,6 +119,7 @@ fn compare_each(shares: [Share], known: Map<Text, Tariff>, cutoff: Day) -> List<
   claim if succeeds {
     every comparison in result {
       comparisons.keeps_limit(comparison.bills, cutoff)
+        and comparisons.is_settled(comparison.bills, cutoff)
         and every bill in comparison.bills { is_from(bill, comparison.customer, shares) }
     }
   }
@@ -131,6 +132,7 @@ fn compare_each(shares: [Share], known: Map<Text, Tariff>, cutoff: Day) -> List<
     invariant usage_of(all) == entries[..at].sum(each => each.value.sum(share => share.daily.sum()))
     invariant every comparison in all {
       comparisons.keeps_limit(comparison.bills, cutoff)
+        and comparisons.is_settled(comparison.bills, cutoff)
         and every bill in comparison.bills { is_from(bill, comparison.customer, shares) }
     }
 
@@ -161,6 +163,10 @@ pub fn Books.rebuild(self, touched: [Assignment], cutoff: Day) -> Rebuilt? {
         }
       }
     }
+  }
+
+  claim if succeeds and result is some(rebuilt) {
+    every each in rebuilt.comparisons { comparisons.is_settled(each.bills, cutoff) }
   }
 
   targets = @targets(touched)
