@@ -78,6 +78,11 @@ fn gather_books(state: State, corrected: Map<Text, Meter>, touched: [Assignment]
 // All that some corrections would do to the records as they are now.
 data Outcome { meters: Map<Text, Meter>, comparisons: List<Comparison>, figures: Figures }
 
+spec fn follows_limit(comparison: Comparison, cutoff: Day) -> Bool {
+  comparisons.keeps_limit(comparison.bills, cutoff)
+    and comparisons.is_settled(comparison.bills, cutoff)
+}
+
 fn work_out(state: State, facts: [Correction], opened: Day) -> Outcome {
   // The level follows the sum of every bill's error, and so at least all the money that moves.
   claim if succeeds {
@@ -94,11 +99,8 @@ fn work_out(state: State, facts: [Correction], opened: Day) -> Outcome {
   }
 
   claim if succeeds {
-    every each in result.comparisons { comparisons.keeps_limit(each.bills, result.figures.cutoff) }
-  }
-
-  claim if succeeds {
-    every each in result.comparisons { comparisons.is_settled(each.bills, result.figures.cutoff) }
+    result.figures.cutoff == state.policy.cutoff(opened)
+      and every each in result.comparisons { follows_limit(each, result.figures.cutoff) }
   }
 
   corrected = corrected_meters(state, facts, opened)
@@ -120,22 +122,47 @@ fn check_disinterested(state: State, id: Str, by: Signature) {
 }
 
 pub fn open(edit state: State, id: Str, take proposal: Proposal, by: Signature) {
+  claim if succeeds {
+    state.cases.row(id) is some(case)
+      and case.opened == by
+      and case.figures.cutoff == state.policy.cutoff(day_at(by.at))
+  }
+
   outcome = work_out(state, proposal.corrections, day_at(by.at))
   state.cases.insert(id, cases.open(proposal, outcome.figures, by))
   for each in outcome.comparisons { state.comparisons.insert((id, each.customer), each) }
   check_disinterested(state, id, by)
 }
 
+// The comparisons that are stored for the case are these, and no others.
+spec fn Outcome.is_on_file(self, state: State, id: Str) -> Bool {
+  (every each in @comparisons { state.comparisons.row((id, each.customer)) == each })
+    and every customer: Text {
+      if state.comparisons.row((id, customer)) is not none {
+        any each in @comparisons { each.customer == customer }
+      }
+    }
+}
+
 fn Outcome.matches(self, state: State, id: Str, case: Case) -> Bool {
+  claim if result { @figures == case.figures and @is_on_file(state, id) }
+
+  customers = Set.of(@comparisons.map(each => each.customer))
   @figures == case.figures
-    and @comparisons.size == state.comparisons.count_under(id)
+    and state.comparisons.all().under(id).keys().all(key => customers.has(key.1))
     and @comparisons.all(each => state.comparisons.get((id, each.customer)) == each)
 }
 
 // Works the case out again. If the records or the policy have changed what it comes to, it's
 // refused, since the earlier signatures were for other figures.
 fn confirm(state: State, id: Str, case: Case) -> Outcome {
-  claim if succeeds { result.matches(state, id, case) }
+  claim if succeeds {
+    result.figures == case.figures and result.is_on_file(state, id)
+  }
+
+  claim if succeeds {
+    identical(result, work_out(state, case.proposal.corrections, day_at(case.opened.at)))
+  }
 
   outcome = work_out(state, case.proposal.corrections, day_at(case.opened.at))
   if not outcome.matches(state, id, case) {
@@ -167,6 +194,17 @@ pub fn reject(edit state: State, id: Str, by: Signature) {
 }
 
 pub fn approve(edit state: State, id: Str, by: Signature) {
+  // Each comparison follows the limit that the policy gives for the day that the case was opened.
+  claim if succeeds {
+    state.cases.row(id) is some(case)
+      and case.figures.cutoff == state.policy.cutoff(day_at(case.opened.at))
+      and every customer: Text {
+        if state.comparisons.row((id, customer)) is some(each) {
+          follows_limit(each, case.figures.cutoff)
+        }
+      }
+  }
+
   var case = case_to_sign(state, id, by)
   case.approve(by)
   outcome = confirm(state, id, case)

@@ -1,5 +1,6 @@
 // The utility's limit on charging for the past, who approves how much, and the time to appeal.
 import json { Json }
+import time
 import ./days { Day, day_of }
 import ./roles { Role }
 import ./tariffs { Money }
@@ -27,6 +28,17 @@ pub const initial = Policy {
 
 // The oldest day that a case opened on this day may charge for.
 pub fn Policy.cutoff(self, opened: Day) -> Day {
+  // It's the same day of the month, that many months earlier, or a shorter month's last day.
+  spec from = time.date_of_epoch_day(Int(opened))
+  spec to = time.date_of_epoch_day(Int(result))
+  spec month = from.year * 12 + from.month - @back_billing_months
+  claim if month > 1970 * 12 {
+    to.year * 12 + to.month == month
+      and to.day == min(from.day, time.month_length(to.year, to.month))
+  } else {
+    result == Day(0)
+  }
+
   date = opened.date().plus_months(-@back_billing_months) else panic("that's after the year 0")
   day_of(date) else Day(0)  // No bill is older than day 0.
 }
