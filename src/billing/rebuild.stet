@@ -153,6 +153,11 @@ pub fn Books.rebuild(self, touched: [Assignment], cutoff: Day) -> Rebuilt? {
         == sharing.recorded_by(@meters.values(), sums.period)
   }
 
+  // What's called vacant is just what was used with no tenant, so `elsewhere` is the tenants' rest.
+  claim if succeeds and result is some(Rebuilt { reconciliation: sums, .. }) {
+    sums.vacant == sharing.vacant_usage(@meters.values(), @premises, sums.period)
+  }
+
   // Each bill is inside its customer's tenancy, and has the usage of its own days and premises.
   claim if succeeds and result is some(rebuilt) {
     every comparison in rebuilt.comparisons {

@@ -34,6 +34,43 @@ pub spec fn is_daily_usage(daily: [Int], meters: [Meter], premises: Str, period:
   }
 }
 
+// What a meter recorded during a day, if the premises that it served then had no tenant.
+spec fn unlet(meter: Meter, sites: Map<Text, Premises>, day: Int) -> Int {
+  if not (0 <= day < 84_006) { return 0 }
+  site = sites.get(meter.premises_on(Day(day))) else return 0
+  if is_let(site, day) { 0 } else { meter.register(Day(day + 1)) - meter.register(Day(day)) }
+}
+
+spec fn is_let(site: Premises, day: Int) -> Bool {
+  any tenancy in site.tenancies { Int(tenancy.period.from) <= day < Int(tenancy.period.until) }
+}
+
+pub spec fn is_let_for(site: Premises, period: Period) -> Bool {
+  any tenancy in site.tenancies {
+    tenancy.period.from <= period.from and period.until <= tenancy.period.until
+  }
+}
+
+pub spec fn vacant_usage(meters: [Meter], sites: Map<Text, Premises>, window: Period) -> Int {
+  meters.sum(
+    meter => range_list(0, window.days()).sum(i => unlet(meter, sites, Int(window.from) + i))
+  )
+}
+
+// The part of one premises' usage, on the first `count` days from `first_day`, that had no tenant.
+spec fn vacant_at(site: Premises, first_day: Int, daily: [Int], count: Int) -> Int {
+  range_list(0, count).sum(i => if is_let(site, first_day + i) { 0 } else { daily.get(i) else 0 })
+}
+
+spec fn vacant_in(usage: Usage, sites: Map<Text, Premises>, window: Period) -> Int {
+  usage.entry_list().sum(entry => vacant_of(entry.key, entry.value, sites, window))
+}
+
+spec fn vacant_of(id: Str, daily: [Int], sites: Map<Text, Premises>, window: Period) -> Int {
+  site = sites.get(id) else return 0
+  vacant_at(site, Int(window.from), daily, window.days())
+}
+
 // The usage at each premises, on each day of a window.
 type Usage = Map<Text, List<Int>>
 
@@ -42,6 +79,12 @@ spec fn total_of(usage: Usage) -> Int { usage.values().sum(daily => daily.sum())
 spec fn usage_on(usage: Usage, premises: Str, i: Int) -> Int { usage.get(premises)?.get(i) else 0 }
 
 fn add_meter(edit usage: Usage, meter: Meter, window: Period) {
+  claim every sites: Map<Text, Premises> {
+    vacant_in(usage, sites, window)
+      == vacant_in(old usage, sites, window)
+        + range_list(0, window.days()).sum(i => unlet(meter, sites, Int(window.from) + i))
+  }
+
   proved require every _, daily in usage { daily.size == window.days() }
   claim every _, daily in usage { daily.size == window.days() }
   claim total_of(usage) == total_of(old usage) + meter.recorded(window)
@@ -63,20 +106,114 @@ fn add_meter(edit usage: Usage, meter: Meter, window: Period) {
       }
     }
 
+    invariant every sites: Map<Text, Premises> {
+      vacant_in(usage, sites, window)
+        == vacant_in(old usage, sites, window)
+          + range_list(0, done).sum(i => unlet(meter, sites, Int(window.from) + i))
+    }
+
     day = window.from + Day(done)
-    edit daily = usage.get_or_insert_by(meter.premises_on(day), () => List.filled(window.days(), 0))
-    daily[done] += meter.register(day + 1) - meter.register(day)
+    used = meter.register(day + 1) - meter.register(day)
+    add_day(edit usage, meter.premises_on(day), window, done, used)
+  }
+}
+
+fn add_day(edit usage: Usage, id: Str, window: Period, at: Int, used: Int) {
+  proved require 0 <= at < window.days() and every _, daily in usage { daily.size == window.days() }
+  claim every _, daily in usage { daily.size == window.days() }
+  claim total_of(usage) == total_of(old usage) + used
+  claim every premises: Text {
+    every i in 0..window.days() {
+      usage_on(usage, premises, i) - usage_on(old usage, premises, i)
+        == if premises == id and i == at { used } else { 0 }
+    }
+  }
+
+  claim every sites: Map<Text, Premises> {
+    vacant_in(usage, sites, window) - vacant_in(old usage, sites, window)
+      == if sites.get(id) is some(site) and not is_let(site, Int(window.from) + at) {
+        used
+      } else {
+        0
+      }
+  }
+
+  edit daily = usage.get_or_insert_by(id, () => List.filled(window.days(), 0))
+  spec was = daily
+  daily[at] += used
+  prove every sites: Map<Text, Premises> {
+    vacant_of(id, daily, sites, window) - vacant_of(id, was, sites, window)
+      == if sites.get(id) is some(site) and not is_let(site, Int(window.from) + at) {
+        used
+      } else {
+        0
+      }
+  } by {
+    if sites.get(id) is some(site) {
+      one_day_changes(site, Int(window.from), was, daily, at, window.days())
+    }
+  }
+
+  prove every sites: Map<Text, Premises> {
+    if not (old usage).has(id) { vacant_of(id, was, sites, window) == 0 }
+  } by {
+    if sites.get(id) is some(site) { none_is_vacant(site, Int(window.from), was, window.days()) }
+  }
+}
+
+proof fn one_day_changes(
+  site: Premises,
+  first_day: Int,
+  was: [Int],
+  now: [Int],
+  at: Int,
+  count: Int,
+) {
+  require 0 <= at < was.size and 0 <= count <= was.size and now.size == was.size
+  require every i in 0..was.size { i == at or now[i] == was[i] }
+  claim vacant_at(site, first_day, now, count) - vacant_at(site, first_day, was, count)
+    == if at < count and not is_let(site, first_day + at) { now[at] - was[at] } else { 0 }
+
+  if count > 0 { one_day_changes(site, first_day, was, now, at, count - 1) }
+}
+
+proof fn none_is_vacant(site: Premises, first_day: Int, daily: [Int], count: Int) {
+  require 0 <= count <= daily.size
+  require every i in 0..count { daily[i] == 0 or is_let(site, first_day + i) }
+  claim vacant_at(site, first_day, daily, count) == 0
+
+  if count > 0 { none_is_vacant(site, first_day, daily, count - 1) }
+}
+
+proof fn vacant_joins(site: Premises, first_day: Int, daily: [Int], from: Int, until: Int) {
+  require 0 <= from <= until <= daily.size
+  claim vacant_at(site, first_day, daily, until)
+    == vacant_at(site, first_day, daily, from)
+      + vacant_at(site, first_day + from, daily[from..until], until - from)
+
+  if from < until {
+    vacant_joins(site, first_day, daily, from, until - 1)
+    prove vacant_at(site, first_day + from, daily[from..until], until - 1 - from)
+      == vacant_at(site, first_day + from, daily[from..until - 1], until - 1 - from)
   }
 }
 
 fn deliver(meters: [Meter], window: Period) -> Usage {
   claim total_of(result) == recorded_by(meters, window)
+  claim every sites: Map<Text, Premises> {
+    vacant_in(result, sites, window) == vacant_usage(meters, sites, window)
+  }
+
   claim every premises, daily in result { is_daily_usage(daily, meters, premises, window) }
 
   var usage = Map<Text, List<Int>>()
   for at, meter in meters {
     invariant every _, daily in usage { daily.size == window.days() }
     invariant total_of(usage) == recorded_by(meters[..at], window)
+    invariant every sites: Map<Text, Premises> {
+      vacant_in(usage, sites, window) == vacant_usage(meters[..at], sites, window)
+    }
+
     invariant every premises: Text {
       every i in 0..window.days() {
         usage_on(usage, premises, i)
@@ -93,7 +230,9 @@ fn deliver(meters: [Meter], window: Period) -> Usage {
 // Shares out one premises' usage. Its targets are in order, and inside the window.
 fn share_site(site: Premises, targets: [Target], window: Period, daily: [Int]) -> Sharing {
   require daily.size == window.days()
+  proved require every target in targets { is_let_for(site, target.bill.period) }
   claim result.total() == daily.sum()
+  claim result.vacant == vacant_at(site, Int(window.from), daily, daily.size)
   claim result.shares.size == targets.size
   claim every share in result.shares {
     targets.has(share.target) and share.daily == days_of(daily, window, share.target.bill.period)
@@ -102,15 +241,20 @@ fn share_site(site: Premises, targets: [Target], window: Period, daily: [Int]) -
   var sharing = Sharing {}, done = 0
   for target in targets {
     invariant 0 <= done <= daily.size and sharing.total() == daily[..done].sum()
+    invariant sharing.vacant == vacant_at(site, Int(window.from), daily, done)
 
     from = window.days_before(target.bill.period.from)
     until = window.days_before(target.bill.period.until)
     sharing.add_leftover(site, window.from + Day(done), daily[done..from])
     sharing.shares.push(Share { target, daily: copy daily[from..until] })
+    proof vacant_joins(site, Int(window.from), daily, done, from)
+    proof vacant_joins(site, Int(window.from), daily, from, until)
+    proof none_is_vacant(site, Int(window.from) + from, daily[from..until], until - from)
     done = until
   }
 
   sharing.add_leftover(site, window.from + Day(done), daily[done..])
+  proof vacant_joins(site, Int(window.from), daily, done, daily.size)
   sharing
 }
 
@@ -121,8 +265,11 @@ spec fn days_of(daily: [Int], window: Period, period: Period) -> [Int] {
 
 fn Sharing.add_leftover(edit self, site: Premises, first_day: Day, daily: [Int]) {
   claim @vacant + @elsewhere == old @vacant + old @elsewhere + daily.sum()
+  claim @vacant == old @vacant + vacant_at(site, Int(first_day), daily, daily.size)
 
   for i, used in daily {
+    invariant @vacant == old @vacant + vacant_at(site, Int(first_day), daily, i)
+
     if site.is_let_on(first_day + Day(i)) { @elsewhere += used } else { @vacant += used }
   }
 }
@@ -135,7 +282,12 @@ pub fn share_out(
   window: Period,
 ) -> Sharing {
   require targets.all(target => window.covers(target.bill.period))
+  proved require every target in targets {
+    sites.get(target.premises) is some(site) and is_let_for(site, target.bill.period)
+  }
+
   claim result.total() == recorded_by(meters, window)
+  claim result.vacant == vacant_usage(meters, sites, window)
   claim every share in result.shares {
     targets.has(share.target)
       and is_daily_usage(share.daily, meters, share.target.premises, share.target.bill.period)
@@ -145,6 +297,8 @@ pub fn share_out(
   usage = deliver(meters, window).entry_list()
   for at, entry in usage {
     invariant sharing.total() == usage[..at].sum(each => each.value.sum())
+    invariant sharing.vacant
+      == usage[..at].sum(each => vacant_of(each.key, each.value, sites, window))
     invariant every share in sharing.shares {
       targets.has(share.target)
         and is_daily_usage(share.daily, meters, share.target.premises, share.target.bill.period)
