@@ -44,12 +44,83 @@ fn touched_by(state: State, facts: [Correction]) -> List<Assignment> {
   facts.flat_map(fact => fact.touches(state.meters.get(fact.meter()) else panic("it was checked")))
 }
 
-fn gather_books(state: State, corrected: Map<Text, Meter>, touched: [Assignment]) -> Books {
-  var books = Books { meters: corrected, premises: Map(), tariffs: Map() }
-  for site in Set.of(touched.map(each => each.premises)) {
-    for id in state.meters.all_with_key(it => it.premises, site).keys() {
-      _ = books.meters.get_or_insert_by(id, () => state.meters.get(id) else panic("it's indexed"))
+// A meter as it will be once the case is approved.
+spec fn true_meter(state: State, corrected: Map<Text, Meter>, id: Text) -> Meter? {
+  corrected.get(id) else state.meters.row(id)
+}
+
+// These are true meters, and the only ones left out are those that never serve touched premises.
+spec fn has_every_meter(
+  found: Map<Text, Meter>,
+  state: State,
+  corrected: Map<Text, Meter>,
+  touched: [Assignment],
+) -> Bool {
+  (every id, meter in found { true_meter(state, corrected, id) == meter }) and every id: Text {
+    if not found.has(id) and true_meter(state, corrected, id) is some(meter) {
+      every each in touched { not meter.ever_serves(each.premises) }
     }
+  }
+}
+
+// The books have the premises and tariffs as they're stored, and all of the touched premises.
+spec fn has_every_site(books: Books, state: State, touched: [Assignment]) -> Bool {
+  (every id, site in books.premises { state.premises.row(id) == site })
+    and (every id, tariff in books.tariffs { state.tariffs.row(id) == tariff })
+    and every each in touched { books.premises.has(each.premises) }
+}
+
+fn add_meters_of(edit found: Map<Text, Meter>, state: State, site: Text) {
+  claim every id: Text {
+    if (old found).has(id) { found.get(id) == (old found).get(id) }
+  }
+
+  claim every id, meter in found { (old found).has(id) or state.meters.row(id) == meter }
+  claim every id: Text {
+    if state.meters.row(id) is some(meter) and meter.ever_serves(site) { found.has(id) }
+  }
+
+  for id in state.meters.all_with_key(it => it.premises, site).keys() {
+    _ = found.get_or_insert_by(id, () => state.meters.get(id) else panic("it's indexed"))
+  }
+}
+
+fn gather_meters(
+  state: State,
+  corrected: Map<Text, Meter>,
+  touched: [Assignment],
+) -> Map<Text, Meter> {
+  claim has_every_meter(result, state, corrected, touched)
+
+  var found = copy corrected
+  sites = Set.of(touched.map(each => each.premises)).keys()
+  for at, site in sites {
+    invariant every id, meter in found { true_meter(state, corrected, id) == meter }
+    invariant every id: Text {
+      if corrected.has(id) { found.has(id) }
+    }
+
+    invariant every id: Text {
+      if not found.has(id) and state.meters.row(id) is some(meter) {
+        every i in 0..at { not meter.ever_serves(sites[i]) }
+      }
+    }
+
+    add_meters_of(edit found, state, site)
+  }
+
+  prove every each in touched { sites.has(each.premises) }
+  found
+}
+
+fn gather_books(state: State, corrected: Map<Text, Meter>, touched: [Assignment]) -> Books {
+  claim if succeeds { has_every_meter(result.meters, state, corrected, touched) }
+  claim if succeeds { has_every_site(result, state, touched) }
+
+  var books = Books {
+    meters: gather_meters(state, corrected, touched),
+    premises: Map(),
+    tariffs: Map(),
   }
 
   if books.meters.size > max_meters {
@@ -57,9 +128,18 @@ fn gather_books(state: State, corrected: Map<Text, Meter>, touched: [Assignment]
   }
 
   served = books.meters.map((_, meter) => meter.timeline()).flat_map(each => each)
-  for id in Set.of((served + touched).map(each => each.premises)) {
+  spans = served + touched
+  sites = Set.of(spans.map(each => each.premises)).keys()
+  prove every each in touched { spans.has(each) and sites.has(each.premises) }
+  for at, id in sites {
+    invariant every key, site in books.premises { state.premises.row(key) == site }
+    invariant every key, tariff in books.tariffs { state.tariffs.row(key) == tariff }
+    invariant every i in 0..at { books.premises.has(sites[i]) }
+
     site = state.premises.get(id) else panic("premises are never removed")
     for tenancy in site.tenancies {
+      invariant every key, tariff in books.tariffs { state.tariffs.row(key) == tariff }
+
       if books.tariffs.has(tenancy.tariff) { continue }
       books.tariffs[tenancy.tariff] =
         state.tariffs.get(tenancy.tariff) else panic("tariffs are never removed")

@@ -30,6 +30,10 @@ pub data MeterIndexes { premises: store.Index<Text> }
 
 pub MeterIndexes is store.Indexes<Text, Meter> {
   fn add_keys(edit self, _id: Text, meter: Meter) {
+    claim every id: Text {
+      if meter.ever_serves(id) { @premises.has(id) }
+    }
+
     for served in Set.of(meter.timeline().map(each => each.premises)) { @premises.add(served) }
   }
 }

@@ -92,11 +92,64 @@ pub fn Meter.premises_on(self, day: Day) -> Str {
   @reassignments[latest].premises
 }
 
+pub spec fn Meter.ever_serves(self, premises: Str) -> Bool {
+  any day: Day { day < end_of_time and @premises_on(day) == premises }
+}
+
+// Each of the spans names the premises that the meter served on all of its days.
+pub spec fn Meter.agrees_with(self, spans: [Assignment]) -> Bool {
+  every span in spans {
+    every day: Day {
+      if span.period.has(day) { @premises_on(day) == span.premises }
+    }
+  }
+}
+
+pub spec fn has_day(spans: [Assignment], premises: Str, day: Day) -> Bool {
+  any span in spans { span.premises == premises and span.period.has(day) }
+}
+
+proof fn stays_put(meter: Meter, first: Day, last: Day) {
+  require every each in meter.reassignments { each.period.has(first) == each.period.has(last) }
+  claim meter.premises_on(first) == meter.premises_on(last)
+}
+
 // The premises that it serves, in order and without gaps, from the beginning of time to the end.
 pub fn Meter.timeline(self) -> List<Assignment> {
+  claim @agrees_with(result)
+  claim every day: Day {
+    if day < end_of_time { has_day(result, @premises_on(day), day) }
+  }
+
   changes = @reassignments.flat_map(each => [each.period.from, each.period.until]).sorted()
+  ends = changes + [end_of_time]
+  prove every each in @reassignments { ends.has(each.period.from) and ends.has(each.period.until) }
+  prove every j in 0..ends.size {
+    every i in 0..j { ends[i] <= ends[j] }
+  }
+
   var timeline = List<Assignment>(), from = Day(0)
-  for until in changes + [end_of_time] {
+  for at, until in ends {
+    spec reached = if at == 0 { Day(0) } else { ends[at - 1] }
+
+    invariant from <= reached and (reached < end_of_time or from == end_of_time)
+    invariant every day: Day {
+      if from <= day <= reached { @premises_on(day) == @premises_on(from) }
+    }
+
+    invariant @agrees_with(timeline)
+    invariant every day: Day {
+      if day < from { has_day(timeline, @premises_on(day), day) }
+    }
+
+    // No reassignment begins or ends between one of these days and the next.
+    prove every end in ends { end <= reached or until <= end }
+    prove every day: Day {
+      if reached <= day < until { @premises_on(day) == @premises_on(reached) }
+    } by {
+      stays_put(self, day, reached)
+    }
+
     if from == until { continue }
     if until < end_of_time and @premises_on(until) == @premises_on(from) { continue }
     timeline.push(Assignment { premises: @premises_on(from), period: Period { from, until } })
@@ -108,5 +161,9 @@ pub fn Meter.timeline(self) -> List<Assignment> {
 
 // The part of the timeline that's inside a period.
 pub fn Meter.served_during(self, period: Period) -> List<Assignment> {
+  claim every day: Day {
+    if period.has(day) { has_day(result, @premises_on(day), day) }
+  }
+
   @timeline().filter_map(each => Assignment { ..each, period: try each.period.shared_with(period) })
 }
