@@ -3,7 +3,7 @@ import json { Json }
 import ./comparisons { Comparison, CorrectedBill, compare }
 import ./days { Day, Period }
 import ./meters { Assignment, Meter }
-import ./premises { Premises }
+import ./premises { Bill, Premises, Tenancy }
 import ./refusals { blocked }
 import ./sharing { Share, Target }
 import ./tariffs { Tariff }
@@ -37,26 +37,93 @@ spec fn Books.is_tenant(self, customer: Str, id: Str, period: Period) -> Bool {
   }
 }
 
+pub spec fn is_touched(touched: [Assignment], id: Str, period: Period) -> Bool {
+  any each in touched { each.premises == id and each.period.overlaps(period) }
+}
+
+spec fn is_target_in(target: Target, tenancy: Tenancy) -> Bool {
+  target.customer == tenancy.customer and tenancy.bills.has(target.bill)
+}
+
+spec fn has_target(targets: [Target], id: Str, customer: Str, bill: Bill) -> Bool {
+  any target in targets {
+    target.premises == id and target.customer == customer and target.bill == bill
+  }
+}
+
+// One premises' bills that have a touched day, in order.
+fn targets_at(id: Str, site: Premises, touched: [Assignment]) -> List<Target> {
+  claim sharing.are_apart(result)
+  claim every target in result {
+    target.premises == id
+      and is_touched(touched, id, target.bill.period)
+      and any tenancy in site.tenancies { is_target_in(target, tenancy) }
+  }
+
+  claim every tenancy in site.tenancies {
+    every bill in tenancy.bills {
+      if is_touched(touched, id, bill.period) { has_target(result, id, tenancy.customer, bill) }
+    }
+  }
+
+  periods = touched.filter(each => each.premises == id).map(each => each.period)
+  var targets = List<Target>()
+  for done, tenancy in site.tenancies {
+    invariant sharing.are_apart(targets)
+    invariant done == site.tenancies.size
+      or every target in targets { target.bill.period.until <= site.tenancies[done].period.from }
+
+    for at, bill in tenancy.bills {
+      invariant sharing.are_apart(targets)
+      invariant every target in targets {
+        target.bill.period.until
+          <= if at < tenancy.bills.size {
+            tenancy.bills[at].period.from
+          } else {
+            tenancy.period.until
+          }
+      }
+
+      if not periods.any(period => period.overlaps(bill.period)) { continue }
+      targets.push(Target {
+        premises: id,
+        customer: tenancy.customer,
+        tariff: tenancy.tariff,
+        bill,
+      })
+    }
+  }
+
+  targets
+}
+
 // The bills that have a touched day. Those of any one premises are in order.
 pub fn Books.targets(self, touched: [Assignment]) -> List<Target> {
+  claim sharing.are_apart(result)
   claim every target in result {
     @is_tenant(target.customer, target.premises, target.bill.period)
+      and is_touched(touched, target.premises, target.bill.period)
+  }
+
+  claim every target in result {
+    @premises.get(target.premises) is some(site)
+      and any tenancy in site.tenancies { is_target_in(target, tenancy) }
+  }
+
+  claim every id, site in @premises {
+    every tenancy in site.tenancies {
+      every bill in tenancy.bills {
+        if is_touched(touched, id, bill.period) { has_target(result, id, tenancy.customer, bill) }
+      }
+    }
   }
 
   var targets = List<Target>()
   for id, site in @premises {
-    periods = touched.filter(each => each.premises == id).map(each => each.period)
-    for tenancy in site.tenancies {
-      for bill in tenancy.bills {
-        if not periods.any(period => period.overlaps(bill.period)) { continue }
-        targets.push(Target {
-          premises: id,
-          customer: tenancy.customer,
-          tariff: tenancy.tariff,
-          bill,
-        })
-      }
-    }
+    invariant sharing.are_apart(targets)
+      and every target in targets { not _rest.has(target.premises) }
+
+    targets.append(targets_at(id, site, touched))
   }
 
   targets
@@ -66,6 +133,10 @@ data Service { meter: Text, period: Period }
 
 // A day that no readings cover would otherwise be rebuilt as if nothing had been used.
 fn Books.check_metered(self, target: Target, services: [Service]) {
+  claim if succeeds {
+    any service in services { service.period.has(target.bill.period.from) }
+  }
+
   period = target.bill.period
   var is_metered = List.filled(period.days(), false)
   for service in services {
@@ -93,16 +164,51 @@ fn Books.check_metered(self, target: Target, services: [Service]) {
   }
 }
 
-fn Books.check_all_metered(self, targets: [Target]) {
+spec fn Books.are_served(self, services: Map<Text, List<Service>>) -> Bool {
+  every id, own in services {
+    every service in own {
+      @meters.get(service.meter) is some(meter) and every day: Day {
+        if service.period.has(day) { meter.premises_on(day) == id }
+      }
+    }
+  }
+}
+
+// By premises, the meters that served them and when.
+fn Books.services(self) -> Map<Text, List<Service>> {
+  claim @are_served(result)
+
   var services = Map<Text, List<Service>>()
   for id, meter in @meters {
+    invariant @are_served(services)
+
     for each in meter.timeline() {
+      invariant @are_served(services)
+
       services.get_or_insert(each.premises, []).push(Service { meter: id, period: each.period })
     }
   }
 
-  for target in targets {
+  services
+}
+
+spec fn Books.has_meter_for(self, target: Target) -> Bool {
+  any _, meter in @meters {
+    meter.premises_on(target.bill.period.from) == target.premises
+  }
+}
+
+fn Books.check_all_metered(self, targets: [Target]) {
+  claim if succeeds {
+    every target in targets { @has_meter_for(target) }
+  }
+
+  services = @services()
+  for at, target in targets {
+    invariant every i in 0..at { @has_meter_for(targets[i]) }
+
     @check_metered(target, services.get(target.premises) else [])
+    prove @has_meter_for(target)
   }
 }
 
@@ -114,7 +220,45 @@ spec fn is_from(bill: CorrectedBill, customer: Str, shares: [Share]) -> Bool {
   any share in shares { share.target.customer == customer and bill.is_for(share) }
 }
 
+// The customer's comparison has this bill, starting from where it stands now.
+pub spec fn is_compared(all: [Comparison], customer: Str, id: Str, bill: Bill) -> Bool {
+  any comparison in all {
+    comparison.customer == customer and any each in comparison.bills {
+      each.premises == id and each.period == bill.period and each.before == bill.standing
+    }
+  }
+}
+
+pub spec fn are_apart(a: CorrectedBill, b: CorrectedBill) -> Bool {
+  a.premises != b.premises or not a.period.overlaps(b.period)
+}
+
+spec fn has_no_day_twice(bills: [CorrectedBill]) -> Bool {
+  every j in 0..bills.size {
+    every i in 0..j { are_apart(bills[i], bills[j]) }
+  }
+}
+
+// Each customer has one comparison, and no day at an address is on two of all their bills.
+pub spec fn has_no_repeats(all: [Comparison]) -> Bool {
+  every j in 0..all.size {
+    has_no_day_twice(all[j].bills) and every i in 0..j {
+      all[i].customer != all[j].customer and every a in all[i].bills {
+        every b in all[j].bills { are_apart(a, b) }
+      }
+    }
+  }
+}
+
 fn compare_each(shares: [Share], known: Map<Text, Tariff>, cutoff: Day) -> List<Comparison> {
+  proved require sharing.share_no_day(shares)
+  claim if succeeds { has_no_repeats(result) }
+  claim if succeeds {
+    every share in shares {
+      is_compared(result, share.target.customer, share.target.premises, share.target.bill)
+    }
+  }
+
   claim if succeeds { usage_of(result) == shares.sum(share => share.daily.sum()) }
   claim if succeeds {
     every comparison in result {
@@ -130,16 +274,45 @@ fn compare_each(shares: [Share], known: Map<Text, Tariff>, cutoff: Day) -> List<
   var all = List<Comparison>()
   for at, entry in entries {
     invariant usage_of(all) == entries[..at].sum(each => each.value.sum(share => share.daily.sum()))
+    invariant all.size == at and every i in 0..at {
+      all[i].customer == entries[i].key
+        and all[i].bills.size == entries[i].value.size
+        and has_no_day_twice(all[i].bills)
+        and every k, bill in all[i].bills { bill.is_for(entries[i].value[k]) }
+    }
+
     invariant every comparison in all {
       comparisons.keeps_limit(comparison.bills, cutoff)
         and comparisons.is_settled(comparison.bills, cutoff)
         and every bill in comparison.bills { is_from(bill, comparison.customer, shares) }
     }
 
+    prove sharing.share_no_day(entry.value)
     all.push(compare(entry.key, entry.value, known, cutoff))
   }
 
   all
+}
+
+// The bill is one that the site has on record for this customer, and starts from where that stands.
+pub spec fn is_recorded(bill: CorrectedBill, customer: Str, site: Premises) -> Bool {
+  any tenancy in site.tenancies {
+    tenancy.customer == customer
+      and any each in tenancy.bills { each.period == bill.period and each.standing == bill.before }
+  }
+}
+
+pub spec fn has_touched_bills(
+  all: [Comparison],
+  id: Str,
+  site: Premises,
+  touched: [Assignment],
+) -> Bool {
+  every tenancy in site.tenancies {
+    every bill in tenancy.bills {
+      if is_touched(touched, id, bill.period) { is_compared(all, tenancy.customer, id, bill) }
+    }
+  }
 }
 
 // Returns none if no bill is touched, as when a misreading is caught before it's billed.
@@ -172,6 +345,23 @@ pub fn Books.rebuild(self, touched: [Assignment], cutoff: Day) -> Rebuilt? {
 
   claim if succeeds and result is some(rebuilt) {
     every each in rebuilt.comparisons { comparisons.is_settled(each.bills, cutoff) }
+  }
+
+  // Every touched bill is rebuilt, just once, and no other.
+  claim if succeeds {
+    every id, site in @premises {
+      has_touched_bills(result?.comparisons else [], id, site, touched)
+    }
+  }
+
+  claim if succeeds and result is some(rebuilt) {
+    has_no_repeats(rebuilt.comparisons) and every comparison in rebuilt.comparisons {
+      every bill in comparison.bills {
+        @premises.get(bill.premises) is some(site)
+          and is_recorded(bill, comparison.customer, site)
+          and is_touched(touched, bill.premises, bill.period)
+      }
+    }
   }
 
   targets = @targets(touched)

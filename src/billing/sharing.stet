@@ -14,6 +14,22 @@ pub data Share { target: Target, daily: List<Int> }
 // the targets covers, whether they're on other bills or on none yet.
 pub data Sharing { shares: List<Share> = [], vacant: Int = 0, elsewhere: Int = 0 }
 
+pub spec fn Target.is_apart_from(self, other: Target) -> Bool {
+  @premises != other.premises or not @bill.period.overlaps(other.bill.period)
+}
+
+pub spec fn are_apart(targets: [Target]) -> Bool {
+  every j in 0..targets.size {
+    every i in 0..j { targets[i].is_apart_from(targets[j]) }
+  }
+}
+
+pub spec fn share_no_day(shares: [Share]) -> Bool {
+  every j in 0..shares.size {
+    every i in 0..j { shares[i].target.is_apart_from(shares[j].target) }
+  }
+}
+
 pub spec fn Sharing.total(self) -> Int {
   @shares.sum(share => share.daily.sum()) + @vacant + @elsewhere
 }
@@ -89,6 +105,14 @@ fn add_meter(edit usage: Usage, meter: Meter, window: Period) {
   claim every _, daily in usage { daily.size == window.days() }
   claim total_of(usage) == total_of(old usage) + meter.recorded(window)
   claim every premises: Text {
+    if (old usage).has(premises) { usage.has(premises) }
+  }
+
+  claim every day: Day {
+    if window.has(day) { usage.has(meter.premises_on(day)) }
+  }
+
+  claim every premises: Text {
     every i in 0..window.days() {
       usage_on(usage, premises, i)
         == usage_on(old usage, premises, i) + delivered(meter, premises, Int(window.from) + i)
@@ -97,6 +121,16 @@ fn add_meter(edit usage: Usage, meter: Meter, window: Period) {
 
   for done in 0..window.days() {
     invariant every _, daily in usage { daily.size == window.days() }
+    invariant every premises: Text {
+      if (old usage).has(premises) { usage.has(premises) }
+    }
+
+    invariant every day: Day {
+      if window.from <= day and Int(day) < Int(window.from) + done {
+        usage.has(meter.premises_on(day))
+      }
+    }
+
     invariant total_of(usage) - total_of(old usage)
       == meter.register(window.from + Day(done)) - meter.register(window.from)
     invariant every premises: Text {
@@ -122,6 +156,10 @@ fn add_day(edit usage: Usage, id: Str, window: Period, at: Int, used: Int) {
   proved require 0 <= at < window.days() and every _, daily in usage { daily.size == window.days() }
   claim every _, daily in usage { daily.size == window.days() }
   claim total_of(usage) == total_of(old usage) + used
+  claim every premises: Text {
+    usage.has(premises) == (premises == id or (old usage).has(premises))
+  }
+
   claim every premises: Text {
     every i in 0..window.days() {
       usage_on(usage, premises, i) - usage_on(old usage, premises, i)
@@ -200,6 +238,12 @@ proof fn vacant_joins(site: Premises, first_day: Int, daily: [Int], from: Int, u
 
 fn deliver(meters: [Meter], window: Period) -> Usage {
   claim total_of(result) == recorded_by(meters, window)
+  claim every meter in meters {
+    every day: Day {
+      if window.has(day) { result.has(meter.premises_on(day)) }
+    }
+  }
+
   claim every sites: Map<Text, Premises> {
     vacant_in(result, sites, window) == vacant_usage(meters, sites, window)
   }
@@ -210,6 +254,12 @@ fn deliver(meters: [Meter], window: Period) -> Usage {
   for at, meter in meters {
     invariant every _, daily in usage { daily.size == window.days() }
     invariant total_of(usage) == recorded_by(meters[..at], window)
+    invariant every i in 0..at {
+      every day: Day {
+        if window.has(day) { usage.has(meters[i].premises_on(day)) }
+      }
+    }
+
     invariant every sites: Map<Text, Premises> {
       vacant_in(usage, sites, window) == vacant_usage(meters[..at], sites, window)
     }
@@ -234,6 +284,7 @@ fn share_site(site: Premises, targets: [Target], window: Period, daily: [Int]) -
   claim result.total() == daily.sum()
   claim result.vacant == vacant_at(site, Int(window.from), daily, daily.size)
   claim result.shares.size == targets.size
+    and every i, share in result.shares { share.target == targets[i] }
   claim every share in result.shares {
     targets.has(share.target) and share.daily == days_of(daily, window, share.target.bill.period)
   }
@@ -286,6 +337,18 @@ pub fn share_out(
     sites.get(target.premises) is some(site) and is_let_for(site, target.bill.period)
   }
 
+  // Each target gets exactly one share, as long as some meter served it.
+  proved require are_apart(targets) and every target in targets {
+    any meter in meters {
+      meter.premises_on(target.bill.period.from) == target.premises
+    }
+  }
+
+  claim every target in targets {
+    any share in result.shares { share.target == target }
+  }
+
+  claim share_no_day(result.shares)
   claim result.total() == recorded_by(meters, window)
   claim result.vacant == vacant_usage(meters, sites, window)
   claim every share in result.shares {
@@ -297,6 +360,16 @@ pub fn share_out(
   usage = deliver(meters, window).entry_list()
   for at, entry in usage {
     invariant sharing.total() == usage[..at].sum(each => each.value.sum())
+    invariant share_no_day(sharing.shares)
+    invariant every share in sharing.shares {
+      every i in at..usage.size { share.target.premises != usage[i].key }
+    }
+
+    invariant every target in targets {
+      (any share in sharing.shares { share.target == target })
+        or any i in at..usage.size { usage[i].key == target.premises }
+    }
+
     invariant sharing.vacant
       == usage[..at].sum(each => vacant_of(each.key, each.value, sites, window))
     invariant every share in sharing.shares {
@@ -306,6 +379,7 @@ pub fn share_out(
 
     site = sites.get(entry.key) else panic("a meter's premises are on record")
     own_targets = targets.filter(target => target.premises == entry.key)
+    prove are_apart(own_targets)
     part = share_site(site, own_targets, window, entry.value)
     sharing.shares.extend(part.shares)
     sharing.vacant += part.vacant
