@@ -156,11 +156,21 @@ fn gather_books(state: State, corrected: Map<Text, Meter>, touched: [Assignment]
 }
 
 // All that some corrections would do to the records as they are now.
-data Outcome { meters: Map<Text, Meter>, comparisons: List<Comparison>, figures: Figures }
+data Outcome {
+  meters: Map<Text, Meter>,
+  comparisons: List<Comparison>,
+  figures: Figures,
+  books: ProofOnly<Books>,
+}
 
-spec fn follows_limit(comparison: Comparison, cutoff: Day) -> Bool {
-  comparisons.keeps_limit(comparison.bills, cutoff)
-    and comparisons.is_settled(comparison.bills, cutoff)
+// Each of the bills is on record for its customer, and starts from where it stands.
+spec fn are_on_record(all: [Comparison], state: State) -> Bool {
+  every comparison in all {
+    every bill in comparison.bills {
+      state.premises.row(bill.premises) is some(site)
+        and rebuild.is_recorded(bill, comparison.customer, site)
+    }
+  }
 }
 
 fn work_out(state: State, facts: [Correction], opened: Day) -> Outcome {
@@ -180,18 +190,52 @@ fn work_out(state: State, facts: [Correction], opened: Day) -> Outcome {
 
   claim if succeeds {
     result.figures.cutoff == state.policy.cutoff(opened)
-      and every each in result.comparisons { follows_limit(each, result.figures.cutoff) }
+      and every each in result.comparisons { each.follows_limit(result.figures.cutoff) }
+  }
+
+  // The usage comes from all the stored meters that served the touched premises, and adds up.
+  claim if succeeds {
+    has_every_meter(result.books.meters, state, result.meters, touched_by(state, facts))
+      and has_every_site(result.books, state, touched_by(state, facts))
+      and (every each in result.comparisons { result.books.bills_own_usage(each) })
+      and if result.figures.reconciliation is some(sums) {
+        result.books.adds_up(result.comparisons, sums)
+      } else {
+        result.comparisons.is_empty()
+      }
+  }
+
+  // The comparisons have every touched bill in the store, just once, and no other.
+  claim if succeeds {
+    rebuild.has_no_repeats(result.comparisons) and are_on_record(result.comparisons, state)
+  }
+
+  claim if succeeds {
+    every id: Text {
+      if state.premises.row(id) is some(site) {
+        rebuild.has_touched_bills(result.comparisons, id, site, touched_by(state, facts))
+      }
+    }
+  }
+
+  claim if succeeds {
+    every each in result.comparisons {
+      every bill in each.bills {
+        rebuild.is_touched(touched_by(state, facts), bill.premises, bill.period)
+      }
+    }
   }
 
   corrected = corrected_meters(state, facts, opened)
   touched = touched_by(state, facts)
   cutoff = state.policy.cutoff(opened)
-  rebuilt = gather_books(state, corrected, touched).rebuild(touched, cutoff)
+  books = gather_books(state, corrected, touched)
+  rebuilt = books.rebuild(touched, cutoff)
   all = rebuilt?.comparisons else []
   totals = comparisons.totals(all)
   level = state.policy.level_for(totals.size)
   figures = Figures { cutoff, totals, level, reconciliation: rebuilt?.reconciliation }
-  Outcome { meters: corrected, comparisons: all, figures }
+  Outcome { meters: corrected, comparisons: all, figures, books: proof_only(books) }
 }
 
 // Nobody signs a case that changes their own bills.
@@ -280,7 +324,7 @@ pub fn approve(edit state: State, id: Str, by: Signature) {
       and case.figures.cutoff == state.policy.cutoff(day_at(case.opened.at))
       and every customer: Text {
         if state.comparisons.row((id, customer)) is some(each) {
-          follows_limit(each, case.figures.cutoff)
+          each.follows_limit(case.figures.cutoff)
         }
       }
   }

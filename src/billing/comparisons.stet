@@ -43,20 +43,20 @@ pub spec fn is_fair(bill: CorrectedBill) -> Bool {
 }
 
 // The customer is asked for no more in all than the increases on days inside the limit.
-pub spec fn keeps_limit(bills: [CorrectedBill], cutoff: Day) -> Bool {
+spec fn keeps_limit(bills: [CorrectedBill], cutoff: Day) -> Bool {
   bills.sum(bill => adjustment_of(bill)) <= bills.sum(bill => chargeable(bill, cutoff))
     and every bill in bills { is_fair(bill) }
 }
 
 // What the bill would move by if this case had no limit. A fall is refunded, except for what an
 // earlier case wrote off, which was never paid.
-pub spec fn due(bill: CorrectedBill) -> Int {
+spec fn due(bill: CorrectedBill) -> Int {
   floor = min(bill.after.cost.units, bill.before.lowest.units)
   max(difference_of(bill), floor - bill.before.charged.units)
 }
 
 // The part of that which falls on the days from the cutoff on, with an odd cent for the customer.
-pub spec fn recently_due(bill: CorrectedBill, cutoff: Day) -> Int {
+spec fn recently_due(bill: CorrectedBill, cutoff: Day) -> Int {
   recent_days = max(Int(bill.period.until) - max(Int(bill.period.from), Int(cutoff)), 0)
   (due(bill) * recent_days).floor_div(Int(bill.period.until) - Int(bill.period.from))
 }
@@ -72,6 +72,10 @@ pub spec fn is_settled(bills: [CorrectedBill], cutoff: Day) -> Bool {
   bills.sum(bill => adjustment_of(bill))
       == min(bills.sum(bill => due(bill)), bills.sum(bill => recently_due(bill, cutoff)))
     and every bill in bills { moves_as_due(bill, cutoff) }
+}
+
+pub spec fn Comparison.follows_limit(self, cutoff: Day) -> Bool {
+  keeps_limit(@bills, cutoff) and is_settled(@bills, cutoff)
 }
 
 // Whatever the limit is, nobody is left paying more than a bill really came to. If they'd been
@@ -129,11 +133,7 @@ pub fn compare(
   known: Map<Text, Tariff>,
   cutoff: Day,
 ) -> Comparison {
-  claim if succeeds {
-    result.customer == customer and keeps_limit(result.bills, cutoff)
-  }
-
-  claim if succeeds { is_settled(result.bills, cutoff) }
+  claim if succeeds { result.customer == customer and result.follows_limit(cutoff) }
 
   claim if succeeds {
     result.bills.size == shares.size and every i, bill in result.bills { bill.is_for(shares[i]) }

@@ -262,8 +262,7 @@ fn compare_each(shares: [Share], known: Map<Text, Tariff>, cutoff: Day) -> List<
   claim if succeeds { usage_of(result) == shares.sum(share => share.daily.sum()) }
   claim if succeeds {
     every comparison in result {
-      comparisons.keeps_limit(comparison.bills, cutoff)
-        and comparisons.is_settled(comparison.bills, cutoff)
+      comparison.follows_limit(cutoff)
         and every bill in comparison.bills { is_from(bill, comparison.customer, shares) }
     }
   }
@@ -282,8 +281,7 @@ fn compare_each(shares: [Share], known: Map<Text, Tariff>, cutoff: Day) -> List<
     }
 
     invariant every comparison in all {
-      comparisons.keeps_limit(comparison.bills, cutoff)
-        and comparisons.is_settled(comparison.bills, cutoff)
+      comparison.follows_limit(cutoff)
         and every bill in comparison.bills { is_from(bill, comparison.customer, shares) }
     }
 
@@ -315,36 +313,35 @@ pub spec fn has_touched_bills(
   }
 }
 
-// Returns none if no bill is touched, as when a misreading is caught before it's billed.
-pub fn Books.rebuild(self, touched: [Assignment], cutoff: Day) -> Rebuilt? {
-  // The bills and what's left over add up to what the meters recorded, as the reconciliation says.
-  claim if succeeds and result is some(Rebuilt { comparisons: all, reconciliation: sums }) {
-    usage_of(all) == sums.rebuilt
-      and sums.rebuilt + sums.vacant + sums.elsewhere
-        == sharing.recorded_by(@meters.values(), sums.period)
-      and sums.recorded.sum(each => each.usage)
-        == sharing.recorded_by(@meters.values(), sums.period)
-  }
+// The bills and what's left over add up to what the meters recorded, as the reconciliation says.
+// What it calls vacant is just what was used with no tenant, so `elsewhere` is the tenants' rest.
+pub spec fn Books.adds_up(self, all: [Comparison], sums: Reconciliation) -> Bool {
+  recorded = sharing.recorded_by(@meters.values(), sums.period)
+  usage_of(all) == sums.rebuilt
+    and sums.rebuilt + sums.vacant + sums.elsewhere == recorded
+    and sums.recorded.sum(each => each.usage) == recorded
+    and sums.vacant == sharing.vacant_usage(@meters.values(), @premises, sums.period)
+}
 
-  // What's called vacant is just what was used with no tenant, so `elsewhere` is the tenants' rest.
-  claim if succeeds and result is some(Rebuilt { reconciliation: sums, .. }) {
-    sums.vacant == sharing.vacant_usage(@meters.values(), @premises, sums.period)
-  }
-
-  // Each bill is inside its customer's tenancy, and has the usage of its own days and premises.
-  claim if succeeds and result is some(rebuilt) {
-    every comparison in rebuilt.comparisons {
-      comparisons.keeps_limit(comparison.bills, cutoff) and every bill in comparison.bills {
-        @is_tenant(comparison.customer, bill.premises, bill.period) and any daily: List<Int> {
-          sharing.is_daily_usage(daily, @meters.values(), bill.premises, bill.period)
-            and bill.after.usage == daily.sum()
-        }
-      }
+// Each bill is inside its customer's tenancy, and has the usage of its own days and premises.
+pub spec fn Books.bills_own_usage(self, comparison: Comparison) -> Bool {
+  every bill in comparison.bills {
+    @is_tenant(comparison.customer, bill.premises, bill.period) and any daily: List<Int> {
+      sharing.is_daily_usage(daily, @meters.values(), bill.premises, bill.period)
+        and bill.after.usage == daily.sum()
     }
   }
+}
+
+// Returns none if no bill is touched, as when a misreading is caught before it's billed.
+pub fn Books.rebuild(self, touched: [Assignment], cutoff: Day) -> Rebuilt? {
+  claim if succeeds and result is some(rebuilt) {
+    @adds_up(rebuilt.comparisons, rebuilt.reconciliation)
+      and every each in rebuilt.comparisons { @bills_own_usage(each) }
+  }
 
   claim if succeeds and result is some(rebuilt) {
-    every each in rebuilt.comparisons { comparisons.is_settled(each.bills, cutoff) }
+    every each in rebuilt.comparisons { each.follows_limit(cutoff) }
   }
 
   // Every touched bill is rebuilt, just once, and no other.
