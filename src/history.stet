@@ -2,6 +2,8 @@
 // these rules are for the day that one of them has a bug.
 import server/saved_state { Tx }
 import ./billing/cases { Case }
+import ./billing/comparisons { Comparison }
+import ./billing/days { Day }
 import ./billing/meters { Meter }
 import ./billing/premises { Bill, Premises }
 import ./billing/roles { Signature }
@@ -9,6 +11,53 @@ import ./state { State }
 
 pub fn approves_a_case(before: State, after: State) -> Bool {
   not after.cases.all_changes(before.cases, (_, _, case) => case?.approved is none)
+}
+
+// One of the case's comparisons has the bill that begins on this day.
+pub spec fn is_shown(state: State, case: Str, site: Text, from: Day) -> Bool {
+  any customer: Text {
+    state.comparisons.row((case, customer)) is some(comparison)
+      and any bill in comparison.bills { bill.premises == site and bill.period.from == from }
+  }
+}
+
+// Each of the comparison's bills has gone from where it shows it before to where it shows it after.
+pub spec fn is_saved(comparison: Comparison, before: State, after: State) -> Bool {
+  every bill in comparison.bills {
+    before.premises.row(bill.premises) is some(was)
+      and was.has_bill(comparison.customer, bill.period, bill.before)
+      and after.premises.row(bill.premises) is some(now)
+      and now.has_bill(comparison.customer, bill.period, bill.after)
+  }
+}
+
+// No premises, tenancy or bill has changed, except for the bills that the case shows.
+pub spec fn changes_only_shown_bills(before: State, after: State, case: Str) -> Bool {
+  every site: Text {
+    if before.premises.row(site) is some(was) {
+      after.premises.row(site) is some(now)
+        and now.is_laid_out_as(was)
+        and every t, tenancy in was.tenancies {
+          every b, bill in tenancy.bills {
+            now.bill_at(t, b) == bill or is_shown(before, case, site, bill.period.from)
+          }
+        }
+    } else {
+      after.premises.row(site) is none
+    }
+  }
+}
+
+// Every customer in the case has their bills corrected as their comparison shows, and has a notice
+// of it. Nobody else's bills have changed.
+pub spec fn took_effect(before: State, after: State, case: Str) -> Bool {
+  changes_only_shown_bills(before, after, case) and every customer: Text {
+    if before.comparisons.row((case, customer)) is some(comparison) {
+      comparison.customer == customer
+        and is_saved(comparison, before, after)
+        and after.notices.row((customer, case)) is not none
+    }
+  }
 }
 
 fn signatures(case: Case) -> [Signature?; 4] {

@@ -118,9 +118,46 @@ fn Bill.corrected(self, standing: Standing?, case: Str) -> Bill {
   Bill { ..self, standing: standing else return self, corrected_by: @corrected_by + [Text(case)] }
 }
 
+pub spec fn Premises.has_bill(self, customer: Str, period: Period, standing: Standing) -> Bool {
+  any tenancy in @tenancies {
+    tenancy.customer == customer
+      and any bill in tenancy.bills { bill.period == period and bill.standing == standing }
+  }
+}
+
+// The two differ at most in where their bills stand, and in which cases brought them there.
+pub spec fn Premises.is_laid_out_as(self, was: Premises) -> Bool {
+  @address == was.address and @tenancies.size == was.tenancies.size and every t, now in @tenancies {
+    now.customer == was.tenancies[t].customer
+      and now.tariff == was.tenancies[t].tariff
+      and now.period == was.tenancies[t].period
+      and now.bills.size == was.tenancies[t].bills.size
+      and every b, bill in now.bills { bill.was_issued_as(was.tenancies[t].bills[b]) }
+  }
+}
+
+spec fn Bill.was_issued_as(self, other: Bill) -> Bool {
+  @period == other.period and @usage == other.usage and @amount == other.amount
+}
+
+pub spec fn Premises.bill_at(self, tenancy: Int, bill: Int) -> Bill? {
+  @tenancies.get(tenancy)?.bills.get(bill)
+}
+
 // Gives bills their new standings, which are listed by each bill's first day.
 pub fn Premises.correct_bills(edit self, standings: Map<Day, Standing>, case: Str) {
   require standings.all((from, _) => @find_bill(from) is not none)
+  claim @is_laid_out_as(old self)
+  claim every t, tenancy in old @tenancies {
+    every b, was in tenancy.bills {
+      @bill_at(t, b) is some(now)
+        and if standings.get(was.period.from) is some(standing) {
+          now.standing == standing and now.corrected_by == was.corrected_by + [Text(case)]
+        } else {
+          now == was
+        }
+    }
+  }
 
   @tenancies = @tenancies.map(tenancy => Tenancy {
     ..tenancy,

@@ -292,14 +292,6 @@ fn compare_each(shares: [Share], known: Map<Text, Tariff>, cutoff: Day) -> List<
   all
 }
 
-// The bill is one that the site has on record for this customer, and starts from where that stands.
-pub spec fn is_recorded(bill: CorrectedBill, customer: Str, site: Premises) -> Bool {
-  any tenancy in site.tenancies {
-    tenancy.customer == customer
-      and any each in tenancy.bills { each.period == bill.period and each.standing == bill.before }
-  }
-}
-
 pub spec fn has_touched_bills(
   all: [Comparison],
   id: Str,
@@ -355,7 +347,7 @@ pub fn Books.rebuild(self, touched: [Assignment], cutoff: Day) -> Rebuilt? {
     has_no_repeats(rebuilt.comparisons) and every comparison in rebuilt.comparisons {
       every bill in comparison.bills {
         @premises.get(bill.premises) is some(site)
-          and is_recorded(bill, comparison.customer, site)
+          and site.has_bill(comparison.customer, bill.period, bill.before)
           and is_touched(touched, bill.premises, bill.period)
       }
     }
