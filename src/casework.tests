@@ -1,5 +1,7 @@
 // Compares whole cases with the slow model in model.tests, on made-up buildings.
 import random
+import ./billing/cases { Figures }
+import ./billing/corrections { Correction }
 import ./billing/limit
 import ./billing/roles { Role }
 import ./billing/samples { signed }

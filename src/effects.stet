@@ -1,0 +1,182 @@
+// Saves an approved case's meters and bills, and gives its customers their notices.
+import server/store
+import ./billing/appeals { Notice }
+import ./billing/comparisons { Comparison, CorrectedBill }
+import ./billing/meters { Meter }
+import ./billing/premises { Premises }
+import ./billing/rebuild
+import ./history
+import ./outcomes { Outcome, true_meter }
+import ./state { State }
+
+pub fn put_into_effect(edit state: State, id: Str, outcome: Outcome, notice: Notice) {
+  proved require outcome.is_on_file(state, id)
+  proved require rebuild.has_no_repeats(outcome.comparisons)
+    and outcomes.are_on_record(outcome.comparisons, state)
+  claim history.took_effect(old state, state, id)
+  claim every meter: Text {
+    state.meters.row(meter) == true_meter(old state, outcome.meters, meter)
+  }
+
+  claim identical(state, State {
+    ..old state,
+    meters: state.meters,
+    premises: state.premises,
+    notices: state.notices,
+  })
+
+  bills = outcome.comparisons.flat_map(each => each.bills)
+  prove are_listed(outcome.comparisons, bills)
+  proof each_day_is_listed_once(outcome.comparisons, bills)
+  save_meters(edit state, outcome.meters)
+  correct_bills(edit state.premises, id, bills)
+  give_notices(edit state, id, outcome.comparisons, notice)
+  proof saves_what_is_shown(old state, state, outcome.comparisons, bills)
+  proof saves_nothing_else(old state, state, id, outcome, bills)
+}
+
+fn save_meters(edit state: State, corrected: Map<Text, Meter>) {
+  claim every id: Text { state.meters.row(id) == true_meter(old state, corrected, id) }
+
+  for id, meter in corrected {
+    invariant every each: Text {
+      state.meters.row(each)
+        == if _rest.has(each) {
+          (old state).meters.row(each)
+        } else {
+          true_meter(old state, corrected, each)
+        }
+    }
+
+    state.meters.put(id, meter)
+  }
+}
+
+fn give_notices(edit state: State, id: Str, all: [Comparison], notice: Notice) {
+  claim every each in all { state.notices.row((each.customer, id)) == notice }
+
+  for at, each in all {
+    invariant every i in 0..at { state.notices.row((all[i].customer, id)) == notice }
+
+    state.notices.insert((each.customer, id), notice)
+  }
+}
+
+spec fn agree_on_each_bill(bills: [CorrectedBill]) -> Bool {
+  every a in bills {
+    every b in bills {
+      if a.premises == b.premises and a.period.from == b.period.from { a.after == b.after }
+    }
+  }
+}
+
+// Those of the site's bills that are in the list stand where it says, and the rest are as they
+// were.
+spec fn is_corrected(id: Text, was: Premises?, now: Premises?, bills: [CorrectedBill]) -> Bool {
+  site = was else return now is none
+  saved = now else return false
+  saved.is_laid_out_as(site) and every t, tenancy in site.tenancies {
+    every b, bill in tenancy.bills {
+      saved.bill_at(t, b) is some(new)
+        and (new == bill
+          or any each in bills { each.premises == id and each.period.from == bill.period.from })
+        and every each in bills {
+          if each.premises == id and each.period.from == bill.period.from {
+            new.standing == each.after
+          }
+        }
+    }
+  }
+}
+
+fn correct_bills(edit sites: store.Table<Text, Premises>, case: Str, bills: [CorrectedBill]) {
+  proved require agree_on_each_bill(bills)
+  claim every id: Text { is_corrected(id, (old sites).row(id), sites.row(id), bills) }
+
+  groups = bills.group_by(bill => bill.premises).entry_list()
+  for at, group in groups {
+    invariant every id: Text {
+      if any i in 0..at { groups[i].key == id } {
+        is_corrected(id, (old sites).row(id), sites.row(id), bills)
+      } else {
+        sites.row(id) == (old sites).row(id)
+      }
+    }
+
+    var site = sites.get(group.key) else panic("premises are never removed")
+    site.correct_bills(Map.of(group.value, bill => (bill.period.from, bill.after)), case)
+    prove is_corrected(group.key, (old sites).row(group.key), site, bills)
+    sites.put(group.key, site)
+  }
+}
+
+spec fn are_listed(all: [Comparison], bills: [CorrectedBill]) -> Bool {
+  (every each in all {
+    every bill in each.bills { bills.has(bill) }
+  })
+    and every bill in bills {
+      any each in all { each.bills.has(bill) }
+    }
+}
+
+proof fn each_day_is_listed_once(all: [Comparison], bills: [CorrectedBill]) {
+  require rebuild.has_no_repeats(all) and are_listed(all, bills)
+  claim agree_on_each_bill(bills)
+}
+
+proof fn saves_what_is_shown(
+  before: State,
+  after: State,
+  all: [Comparison],
+  bills: [CorrectedBill],
+) {
+  require are_listed(all, bills) and outcomes.are_on_record(all, before)
+  require every id: Text {
+    is_corrected(id, before.premises.row(id), after.premises.row(id), bills)
+  }
+
+  claim every each in all { history.is_saved(each, before, after) }
+
+  prove every each in all {
+    every bill in each.bills {
+      after.premises.row(bill.premises) is some(now)
+        and now.has_bill(each.customer, bill.period, bill.after)
+    }
+  } by {
+    if before.premises.row(bill.premises) is some(was) {
+      saves_bill(was, after.premises.row(bill.premises), each.customer, bill, bills)
+    }
+  }
+}
+
+proof fn saves_bill(
+  was: Premises,
+  now: Premises?,
+  customer: Text,
+  bill: CorrectedBill,
+  bills: [CorrectedBill],
+) {
+  require is_corrected(bill.premises, was, now, bills)
+    and bills.has(bill)
+    and was.has_bill(customer, bill.period, bill.before)
+  claim now is some(site) and site.has_bill(customer, bill.period, bill.after)
+}
+
+proof fn saves_nothing_else(
+  before: State,
+  after: State,
+  case: Text,
+  outcome: Outcome,
+  bills: [CorrectedBill],
+) {
+  require outcome.is_on_file(before, case) and are_listed(outcome.comparisons, bills)
+  require every id: Text {
+    is_corrected(id, before.premises.row(id), after.premises.row(id), bills)
+  }
+
+  claim history.changes_only_shown_bills(before, after, case)
+
+  prove every bill in bills {
+    history.is_shown(before, case, bill.premises, bill.period.from)
+  }
+}

@@ -1,0 +1,260 @@
+// Works out all that some corrections would do to the stored records.
+import error
+import ./billing/cases { Case, Figures }
+import ./billing/comparisons { Comparison }
+import ./billing/corrections { Correction }
+import ./billing/days { Day }
+import ./billing/meters { Assignment, Meter }
+import ./billing/rebuild { Books }
+import ./billing/refusals { blocked }
+import ./state { State }
+
+// A case is worked out inside one change to the store, which gets about a second of CPU time. These
+// keep the largest case inside that.
+const max_meters = 100
+const max_bills = 12_000
+
+pub fn corrected_meters(state: State, facts: [Correction], today: Day) -> Map<Text, Meter> {
+  corrections.check_consistent(facts)
+  var corrected = Map<Text, Meter>()
+  for fact in facts {
+    id = fact.meter()
+    if fact is :assignment(move) and not state.premises.has(move.premises) {
+      fail blocked("unknown_premises", "premises {move.premises} aren't on record")
+    }
+
+    if fact.reading_date() is some(date) and date > today {
+      fail error.bad_request("a reading can't be dated after today", code: "in_the_future")
+    }
+
+    if not corrected.has(id) {
+      meter = state.meters.get(id) else fail blocked("unknown_meter", "meter {id} isn't on record")
+      corrected[id] = corrections.corrected(id, meter, facts)
+    }
+
+    fact.check_plausible(corrected[id])
+  }
+
+  corrected
+}
+
+fn touched_by(state: State, facts: [Correction]) -> List<Assignment> {
+  facts.flat_map(fact => fact.touches(state.meters.get(fact.meter()) else panic("it was checked")))
+}
+
+// A meter as it will be once the case is approved.
+pub spec fn true_meter(state: State, corrected: Map<Text, Meter>, id: Text) -> Meter? {
+  corrected.get(id) else state.meters.row(id)
+}
+
+// These are true meters, and the only ones left out are those that never serve touched premises.
+spec fn has_every_meter(
+  found: Map<Text, Meter>,
+  state: State,
+  corrected: Map<Text, Meter>,
+  touched: [Assignment],
+) -> Bool {
+  (every id, meter in found { true_meter(state, corrected, id) == meter }) and every id: Text {
+    if not found.has(id) and true_meter(state, corrected, id) is some(meter) {
+      every each in touched { not meter.ever_serves(each.premises) }
+    }
+  }
+}
+
+// The books have the premises and tariffs as they're stored, and all of the touched premises.
+spec fn has_every_site(books: Books, state: State, touched: [Assignment]) -> Bool {
+  (every id, site in books.premises { state.premises.row(id) == site })
+    and (every id, tariff in books.tariffs { state.tariffs.row(id) == tariff })
+    and every each in touched { books.premises.has(each.premises) }
+}
+
+fn add_meters_of(edit found: Map<Text, Meter>, state: State, site: Text) {
+  claim every id: Text {
+    if (old found).has(id) { found.get(id) == (old found).get(id) }
+  }
+
+  claim every id, meter in found { (old found).has(id) or state.meters.row(id) == meter }
+  claim every id: Text {
+    if state.meters.row(id) is some(meter) and meter.ever_serves(site) { found.has(id) }
+  }
+
+  for id in state.meters.all_with_key(it => it.premises, site).keys() {
+    _ = found.get_or_insert_by(id, () => state.meters.get(id) else panic("it's indexed"))
+  }
+}
+
+fn gather_meters(
+  state: State,
+  corrected: Map<Text, Meter>,
+  touched: [Assignment],
+) -> Map<Text, Meter> {
+  claim has_every_meter(result, state, corrected, touched)
+
+  var found = copy corrected
+  sites = Set.of(touched.map(each => each.premises)).keys()
+  for at, site in sites {
+    invariant every id, meter in found { true_meter(state, corrected, id) == meter }
+    invariant every id: Text {
+      if corrected.has(id) { found.has(id) }
+    }
+
+    invariant every id: Text {
+      if not found.has(id) and state.meters.row(id) is some(meter) {
+        every i in 0..at { not meter.ever_serves(sites[i]) }
+      }
+    }
+
+    add_meters_of(edit found, state, site)
+  }
+
+  prove every each in touched { sites.has(each.premises) }
+  found
+}
+
+fn gather_books(state: State, corrected: Map<Text, Meter>, touched: [Assignment]) -> Books {
+  claim if succeeds { has_every_meter(result.meters, state, corrected, touched) }
+  claim if succeeds { has_every_site(result, state, touched) }
+
+  var books = Books {
+    meters: gather_meters(state, corrected, touched),
+    premises: Map(),
+    tariffs: Map(),
+  }
+
+  if books.meters.size > max_meters {
+    fail error.new(422, "a case may involve at most {max_meters} meters", code: "case_too_large")
+  }
+
+  served = books.meters.map((_, meter) => meter.timeline()).flat_map(each => each)
+  spans = served + touched
+  sites = Set.of(spans.map(each => each.premises)).keys()
+  prove every each in touched { spans.has(each) and sites.has(each.premises) }
+  for at, id in sites {
+    invariant every key, site in books.premises { state.premises.row(key) == site }
+    invariant every key, tariff in books.tariffs { state.tariffs.row(key) == tariff }
+    invariant every i in 0..at { books.premises.has(sites[i]) }
+
+    site = state.premises.get(id) else panic("premises are never removed")
+    for tenancy in site.tenancies {
+      invariant every key, tariff in books.tariffs { state.tariffs.row(key) == tariff }
+
+      if books.tariffs.has(tenancy.tariff) { continue }
+      books.tariffs[tenancy.tariff] =
+        state.tariffs.get(tenancy.tariff) else panic("tariffs are never removed")
+    }
+
+    books.premises[id] = site
+  }
+
+  if books.targets(touched).size > max_bills {
+    fail error.new(422, "a case may rebuild at most {max_bills} bills", code: "case_too_large")
+  }
+
+  books
+}
+
+// All that some corrections would do to the records as they are now.
+pub data Outcome {
+  meters: Map<Text, Meter>,
+  comparisons: List<Comparison>,
+  figures: Figures,
+  books: ProofOnly<Books>,
+}
+
+// Each of the bills is on record for its customer, and starts from where it stands.
+pub spec fn are_on_record(all: [Comparison], state: State) -> Bool {
+  every comparison in all {
+    every bill in comparison.bills {
+      state.premises.row(bill.premises) is some(site)
+        and site.has_bill(comparison.customer, bill.period, bill.before)
+    }
+  }
+}
+
+pub fn work_out(state: State, facts: [Correction], opened: Day) -> Outcome {
+  // The level follows the sum of every bill's error, and so at least all the money that moves.
+  claim if succeeds {
+    result.figures.level == state.policy.level_for(result.figures.totals.size)
+      and result.figures.totals.size.units == result.comparisons.sum(
+        each => each.bills.sum(bill => comparisons.difference_of(bill).abs())
+      )
+  }
+
+  claim if succeeds {
+    result.figures.totals.size.units >= result.comparisons.sum(
+      each => each.bills.sum(bill => comparisons.adjustment_of(bill).abs())
+    )
+  }
+
+  claim if succeeds {
+    result.figures.cutoff == state.policy.cutoff(opened)
+      and every each in result.comparisons { each.follows_limit(result.figures.cutoff) }
+  }
+
+  claim if succeeds {
+    identical(result.meters, corrected_meters(state, facts, opened))
+  }
+
+  // The usage comes from all the stored meters that served the touched premises, and adds up.
+  claim if succeeds {
+    has_every_meter(result.books.meters, state, result.meters, touched_by(state, facts))
+      and has_every_site(result.books, state, touched_by(state, facts))
+      and (every each in result.comparisons { result.books.bills_own_usage(each) })
+      and if result.figures.reconciliation is some(sums) {
+        result.books.adds_up(result.comparisons, sums)
+      } else {
+        result.comparisons.is_empty()
+      }
+  }
+
+  // The comparisons have every touched bill in the store, just once, and no other.
+  claim if succeeds {
+    rebuild.has_no_repeats(result.comparisons) and are_on_record(result.comparisons, state)
+  }
+
+  claim if succeeds {
+    every id: Text {
+      if state.premises.row(id) is some(site) {
+        rebuild.has_touched_bills(result.comparisons, id, site, touched_by(state, facts))
+      }
+    }
+  }
+
+  claim if succeeds {
+    every each in result.comparisons {
+      every bill in each.bills {
+        rebuild.is_touched(touched_by(state, facts), bill.premises, bill.period)
+      }
+    }
+  }
+
+  corrected = corrected_meters(state, facts, opened)
+  touched = touched_by(state, facts)
+  cutoff = state.policy.cutoff(opened)
+  books = gather_books(state, corrected, touched)
+  rebuilt = books.rebuild(touched, cutoff)
+  all = rebuilt?.comparisons else []
+  totals = comparisons.totals(all)
+  level = state.policy.level_for(totals.size)
+  figures = Figures { cutoff, totals, level, reconciliation: rebuilt?.reconciliation }
+  Outcome { meters: corrected, comparisons: all, figures, books: proof_only(books) }
+}
+
+// The comparisons that are stored for the case are these, and no others.
+pub spec fn Outcome.is_on_file(self, state: State, id: Str) -> Bool {
+  (every each in @comparisons { state.comparisons.row((id, each.customer)) == each })
+    and every customer: Text {
+      if state.comparisons.row((id, customer)) is not none {
+        any each in @comparisons { each.customer == customer }
+      }
+    }
+}
+
+pub fn Outcome.matches(self, state: State, id: Str, case: Case) -> Bool {
+  claim if result { @figures == case.figures and @is_on_file(state, id) }
+
+  customers = Set.of(@comparisons.map(each => each.customer))
+  @figures == case.figures
+    and state.comparisons.all().under(id).keys().all(key => customers.has(key.1))
+    and @comparisons.all(each => state.comparisons.get((id, each.customer)) == each)
+}
