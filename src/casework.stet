@@ -71,6 +71,9 @@ pub fn reject(edit state: State, id: Str, by: Signature) {
 
 pub fn approve(edit state: State, id: Str, by: Signature) {
   claim if succeeds { history.took_effect(old state, state, id) }
+  claim if succeeds and history.notices_follow_approvals(old state) {
+    history.notices_follow_approvals(state)
+  }
 
   // It was waiting for this signature, so it can't take effect twice. Its meters are corrected too.
   claim if succeeds {

@@ -14,6 +14,17 @@ pub fn put_into_effect(edit state: State, id: Str, outcome: Outcome, notice: Not
   proved require rebuild.has_no_repeats(outcome.comparisons)
     and outcomes.are_on_record(outcome.comparisons, state)
   claim history.took_effect(old state, state, id)
+  claim every customer: Text {
+    every case: Text {
+      state.notices.row((customer, case))
+        == if case == id and state.comparisons.row((id, customer)) is not none {
+          some(notice)
+        } else {
+          (old state).notices.row((customer, case))
+        }
+    }
+  }
+
   claim every meter: Text {
     state.meters.row(meter) == true_meter(old state, outcome.meters, meter)
   }
@@ -52,11 +63,22 @@ fn save_meters(edit state: State, corrected: Map<Text, Meter>) {
   }
 }
 
+spec fn adds_only_notices_of(before: State, after: State, id: Str, all: [Comparison]) -> Bool {
+  every customer: Text {
+    every case: Text {
+      after.notices.row((customer, case)) == before.notices.row((customer, case))
+        or (case == id and any each in all { each.customer == customer })
+    }
+  }
+}
+
 fn give_notices(edit state: State, id: Str, all: [Comparison], notice: Notice) {
   claim every each in all { state.notices.row((each.customer, id)) == notice }
+  claim adds_only_notices_of(old state, state, id, all)
 
   for at, each in all {
     invariant every i in 0..at { state.notices.row((all[i].customer, id)) == notice }
+    invariant adds_only_notices_of(old state, state, id, all)
 
     state.notices.insert((each.customer, id), notice)
   }

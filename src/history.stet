@@ -60,6 +60,22 @@ pub spec fn took_effect(before: State, after: State, case: Str) -> Bool {
   }
 }
 
+pub spec fn is_approved(state: State, case: Text) -> Bool {
+  state.cases.row(case)?.approved is not none
+}
+
+// A customer has a notice of a case just if it's approved and they're in it.
+pub spec fn notices_follow_approvals(state: State) -> Bool {
+  every customer: Text {
+    every case: Text {
+      (state.notices.row((customer, case)) is not none)
+        == (is_approved(state, case) and state.comparisons.row((case, customer)) is not none)
+    }
+  }
+}
+
+pub proof fn new_state_has_no_notices() { claim notices_follow_approvals(State {}) }
+
 fn signatures(case: Case) -> [Signature?; 4] {
   [some(case.opened), case.verified, case.approved, case.rejected]
 }
@@ -101,18 +117,20 @@ fn only_gains_readings(was: Meter?, now: Meter?) -> Bool {
     and meter.reassignments == earlier.reassignments
 }
 
-pub fn guard(before: State, after: State, edit tx: Tx) {
+pub inline fn guard(before: State, after: State, edit tx: Tx) {
   only_signed = after.cases.all_changes(
     before.cases,
     (_, was, now) => is_only_signed(was, now, before, tx.user_id),
   )
-  tx.guard_rule("a case only gains signatures, each from its signer", only_signed)
+  kept_signatures = tx.keeps_rule("a case only gains signatures, each from its signer", only_signed)
+  proved require kept_signatures
 
   are_fixed = after.comparisons.all_changes(
     before.comparisons,
     ((case, _), _, _) => not before.cases.has(case),
   )
-  tx.guard_rule("a case's comparisons never change", are_fixed)
+  kept_comparisons = tx.keeps_rule("a case's comparisons never change", are_fixed)
+  proved require kept_comparisons
 
   are_approved = after.notices.all_changes(before.notices, ((_, case), _, notice) => {
     notice is not none and after.cases.get(case)?.approved is not none
@@ -127,4 +145,14 @@ pub fn guard(before: State, after: State, edit tx: Tx) {
         (_, was, now) => corrected_bills(was) == corrected_bills(now),
       ))
   tx.guard_rule("only an approval corrects a meter or a bill", keeps_past)
+
+  // These never run. They're proved for every route.
+  if not tx.skips_proof {
+    proved require if notices_follow_approvals(before) { notices_follow_approvals(after) }
+    proved require every case: Text {
+      if is_approved(after, case) and not is_approved(before, case) {
+        took_effect(before, after, case)
+      }
+    }
+  }
 }

@@ -101,12 +101,14 @@ pub State is saved_state.Stored {
     by_admin = staff.all_changes(before.staff, (_, _, _) => is_admin)
       and tariffs.all_changes(before.tariffs, (_, _, _) => is_admin)
       and (is_admin or after.policy == before.policy)
-    tx.guard_rule("only an admin changes staff and settings", by_admin)
+    kept_by_admin = tx.keeps_rule("only an admin changes staff and settings", by_admin)
+    proved require kept_by_admin
 
     by_clerk = customers.all_changes(before.customers, (_, _, _) => is_clerk)
       and premises.all_changes(before.premises, (_, _, _) => is_clerk or is_approval)
       and meters.all_changes(before.meters, (_, _, _) => is_clerk or is_approval)
-    tx.guard_rule("only a clerk keeps the records", by_clerk)
+    kept_by_clerk = tx.keeps_rule("only a clerk keeps the records", by_clerk)
+    proved require kept_by_clerk
 
     history.guard(before, after, edit tx)
   }
