@@ -76,6 +76,15 @@ pub spec fn notices_follow_approvals(state: State) -> Bool {
 
 pub proof fn new_state_has_no_notices() { claim notices_follow_approvals(State {}) }
 
+spec fn corrects_no_bill(before: State, after: State) -> Bool {
+  every site: Text {
+    premises.same_corrections(
+      before.premises.row(site)?.tenancies else [],
+      after.premises.row(site)?.tenancies else [],
+    )
+  }
+}
+
 fn signatures(case: Case) -> [Signature?; 4] {
   [some(case.opened), case.verified, case.approved, case.rejected]
 }
@@ -149,6 +158,8 @@ pub inline fn guard(before: State, after: State, edit tx: Tx) {
   // These never run. They're proved for every route.
   if not tx.skips_proof {
     proved require if notices_follow_approvals(before) { notices_follow_approvals(after) }
+    proved require corrects_no_bill(before, after)
+      or any case: Text { is_approved(after, case) and not is_approved(before, case) }
     proved require every case: Text {
       if is_approved(after, case) and not is_approved(before, case) {
         took_effect(before, after, case)

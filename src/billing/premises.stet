@@ -39,11 +39,31 @@ fn are_let_once(tenancies: [Tenancy]) -> Bool {
 
 pub fn Premises.is_let_on(self, day: Day) -> Bool { @tenancies.any(each => each.period.has(day)) }
 
+// Every bill in `some_of` that a case has corrected is in `all`, for the same customer.
+spec fn has_corrections_of(all: [Tenancy], some_of: [Tenancy]) -> Bool {
+  every tenancy in some_of {
+    every bill in tenancy.bills {
+      bill.corrected_by.is_empty()
+        or any each in all { each.customer == tenancy.customer and each.bills.has(bill) }
+    }
+  }
+}
+
+// No correction has been made, changed, lost or given to another customer.
+pub spec fn same_corrections(was: [Tenancy], now: [Tenancy]) -> Bool {
+  has_corrections_of(was, now) and has_corrections_of(now, was)
+}
+
 fn outside_tenancy() -> error.Error {
   error.conflict("a bill would cover days outside its customer's tenancy", code: "outside_tenancy")
 }
 
 fn Premises.set_tenancies(edit self, take tenancies: List<Tenancy>) {
+  claim if succeeds {
+    (every each in old tenancies { @tenancies.has(each) })
+      and every each in @tenancies { (old tenancies).has(each) }
+  }
+
   tenancies.sort_by(tenancy => tenancy.period.from)
   if not are_let_once(tenancies) {
     fail error.conflict("two tenancies would share a day", code: "tenancies_overlap")
@@ -57,11 +77,17 @@ fn Premises.find_tenancy(self, from: Day) -> Int {
 }
 
 pub fn Premises.add_tenancy(edit self, take tenancy: Tenancy) {
+  claim if succeeds and (old tenancy).bills.is_empty() {
+    same_corrections(old @tenancies, @tenancies)
+  }
+
   @set_tenancies(@tenancies + [tenancy])
 }
 
 // Changes the tenancy that begins on `from`, as when its customer moves out. It keeps its bills.
 pub fn Premises.amend_tenancy(edit self, from: Day, customer: Str, tariff: Str, period: Period) {
+  claim if succeeds { same_corrections(old @tenancies, @tenancies) }
+
   at = @find_tenancy(from)
   bills = @tenancies[at].bills
   changes_hands = customer != @tenancies[at].customer and not bills.is_empty()
@@ -72,12 +98,22 @@ pub fn Premises.amend_tenancy(edit self, from: Day, customer: Str, tariff: Str, 
 }
 
 pub fn Premises.remove_tenancy(edit self, from: Day) {
+  claim if succeeds { same_corrections(old @tenancies, @tenancies) }
+
   at = @find_tenancy(from)
   if not @tenancies[at].bills.is_empty() { fail outside_tenancy() }
   @set_tenancies(@tenancies[..at] + @tenancies[at + 1..])
 }
 
 fn Premises.set_bills(edit self, at: Int, take bills: List<Bill>) {
+  proved require 0 <= at < @tenancies.size
+  spec was = old @tenancies[at].bills
+  claim if succeeds
+      and (every bill in was { bill.corrected_by.is_empty() or (old bills).has(bill) })
+      and (every bill in old bills { bill.corrected_by.is_empty() or was.has(bill) }) {
+    same_corrections(old @tenancies, @tenancies)
+  }
+
   var tenancies = copy @tenancies
   period = tenancies[at].period
   if not are_inside(bills, period) { fail outside_tenancy() }
@@ -91,6 +127,10 @@ fn Premises.set_bills(edit self, at: Int, take bills: List<Bill>) {
 
 // Adds bills to the tenancy that begins on `from`.
 pub fn Premises.add_bills(edit self, from: Day, new_bills: [Bill]) {
+  claim if succeeds and new_bills.all(bill => bill.corrected_by.is_empty()) {
+    same_corrections(old @tenancies, @tenancies)
+  }
+
   at = @find_tenancy(from)
   @set_bills(at, (@tenancies[at].bills + new_bills).sorted_by(bill => bill.period.from))
 }
@@ -105,6 +145,8 @@ fn Premises.find_bill(self, from: Day) -> (Int, Int)? {
 
 // Takes out a bill that was recorded by mistake.
 pub fn Premises.remove_bill(edit self, from: Day) {
+  claim if succeeds { same_corrections(old @tenancies, @tenancies) }
+
   (tenancy, at) = error.found(@find_bill(from))
   bills = @tenancies[tenancy].bills
   if not bills[at].corrected_by.is_empty() {
