@@ -13,6 +13,7 @@ import ./routes/accounts
 import ./routes/addresses
 import ./routes/customers
 import ./routes/notices
+import ./routes/privacy
 import ./routes/readings
 import ./routes/review
 import ./routes/terms

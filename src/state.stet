@@ -75,7 +75,11 @@ pub const database = saved_state.Database<State>.new()
 pub fn State.is_clerk(self, member: Str) -> Bool { @staff.get(member) is some(:clerk) }
 
 // The customer whose account this is, if any.
-pub fn State.customer_of(self, member: Str) -> Text? { @customers.find(it => it.member, member)?.0 }
+pub fn State.customer_of(self, member: Str) -> Text? {
+  claim if result is some(id) { @customers.row(id)?.member == member }
+
+  @customers.find(it => it.member, member)?.0
+}
 
 pub State is saved_state.Stored {
   keeps_members = true

@@ -4,12 +4,11 @@ import json { Json }
 import server/http { Request, Response, SignedIn }
 import server/verbs { Verbs }
 import /src/access
-import /src/billing/appeals { AppealStatus, Ruling }
-import /src/billing/days { Day }
+import /src/billing/appeals { Ruling }
 import /src/billing/ids { Note }
-import /src/billing/tariffs { Money }
 import /src/casework
-import /src/state { State, database }
+import /src/state { database }
+import ./own
 import ./views { ComparisonView }
 
 pub fn add_routes(edit router: http.Router<Text>) {
@@ -22,43 +21,19 @@ pub fn add_routes(edit router: http.Router<Text>) {
 
 data Wanted is http.Query { from: Text = "", limit: views.PageSize = 50 }
 
-fn view(state: State, customer: Str, id: Str) -> ComparisonView {
-  _ = error.found(state.notices.get((customer, id)))  // There's none until the case is approved.
-  views.comparison_view(state, id, customer)
-}
-
-data NoticeLine { case: Text, net: Money, appeal_by: Day, appeal: AppealStatus? }
-data NoticeList is Json { comparisons: List<NoticeLine>, next: Text? }
-
-fn list_own(caller: SignedIn<Text>, request: Request, wanted: Wanted) -> NoticeList {
-  database.read(request, state => {
-    rows = state.notices.all().under(access.own_customer(state, caller.id))
-    page = rows.page(wanted.from, wanted.limit, ((customer, id), notice) => {
-      comparison = state.comparisons.get((id, customer)) else panic("a notice has a comparison")
-      NoticeLine {
-        case: id,
-        net: comparison.net(),
-        appeal_by: notice.appeal_by,
-        appeal: notice.appeal?.status(),
-      }
-    })
-
-    NoticeList { comparisons: page.items, next: page.next }
-  })
+fn list_own(caller: SignedIn<Text>, request: Request, wanted: Wanted) -> own.NoticeList {
+  database.read(request, state => own.list(state, caller.id, wanted.from, wanted.limit))
 }
 
 fn show_own(caller: SignedIn<Text>, request: Request, id: Str) -> ComparisonView {
-  database.read(request, state => view(state, access.own_customer(state, caller.id), id))
+  database.read(request, state => own.comparison(state, caller.id, id))
 }
 
 data Grounds is Json { reason: Note }
 
 fn lodge(caller: SignedIn<Text>, request: Request, id: Str, body: Grounds) -> Response {
   database.write(request, caller, (state, tx) => {
-    customer = access.own_customer(state, tx.user_id)
-    is_found = state.notices.update((customer, id), notice => notice.lodge(body.reason, tx.now))
-    if not is_found { fail error.not_found() }
-    http.json_of(201, view(state, customer, id))
+    http.json_of(201, own.appeal(edit state, tx.user_id, id, body.reason, tx.now))
   })
 }
 
@@ -99,6 +74,6 @@ fn decide(
   database.write(request, caller, (state, tx) => {
     by = access.sign(state, tx, body.note)
     casework.decide_appeal(edit state, id, customer, body.ruling(), by)
-    http.json_of(200, view(state, customer, id))
+    http.json_of(200, views.comparison_view(state, id, customer))
   })
 }
