@@ -3,6 +3,7 @@ import tasks
 import server/access_test
 import server/request_search
 import server/scenarios { TestClient, anonymous, day, kill, start, wait }
+import server/two_worlds
 import ./office {
   as_billed, as_corrected, fill, hire, log_in, open_office, refusal, sign_up, swap, take_step,
 }
@@ -266,16 +267,56 @@ test "of two cases for the same error that are approved at once, only one takes 
   })
 }
 
+test "an approval that races a rejection or a change to the bills is all or nothing"
+    with scenarios {
+  with_server(() => {
+    office = open_office()
+    (ann, bo) = office.add_crossed_flats()
+    case = office.verified_case(swap)
+    rival = each("reject", "remove")
+    replies = simulate(only: [], () => tasks.map_index(2, i => {
+      if i == 0 {
+        return take_step(office.supervisor, case, "approve").status()
+      }
+
+      if rival == "reject" { return take_step(office.clerk, case, "reject").status() }
+      office.clerk.delete("/premises/1B/bills/2025-01-01").status()
+    }))
+
+    is_approved = replies[0] == 200
+    expect replies
+      == if is_approved {
+        [200, 409]
+      } else {
+        [409, if rival == "reject" { 200 } else { 204 }]
+      }
+
+    for customer in [ann, bo] {
+      expect customer.get(own_path(case)).status() == if is_approved { 200 } else { 404 }
+    }
+
+    expect office.clerk.get("/premises/1A").json_at("tenancies.0.bills.0.now.charged")
+      == if is_approved { "25.00" } else { "65.00" }
+  })
+}
+
 test "whatever fails, an approval corrects everyone or nobody, and a retry is safe" with scenarios {
   with_server(() => {
     office = open_office()
-    _ = office.add_crossed_flats()
+    (ann, bo) = office.add_crossed_flats()
     case = office.verified_case(swap)
     supervisor = office.supervisor.with_header("idempotency-key", "approval")
     reply = simulate(() => take_step(supervisor, case, "approve"))
     is_approved = office.clerk.get(case).text_at("status") == "approved"
     expect is_approved or reply.end is not :status(200)
     expect office.charged() == if is_approved { as_corrected } else { as_billed }
+    for customer in [ann, bo] {
+      expect customer.get("/me/comparisons").int_at("comparisons.size")
+        == if is_approved { 1 } else { 0 }
+    }
+
+    served = office.clerk.get("/meters/M-1A").int_at("assignments.size")
+    expect served == if is_approved { 2 } else { 1 }
     expect take_step(supervisor, case, "approve").status() == 200
     expect office.charged() == as_corrected
   })
@@ -305,6 +346,53 @@ test "a customer sees their own comparison, once it's approved, and nothing else
     expect neighbor.get(own_path(case)).status() == 404
     expect refusal(bo.get("{case}/comparisons/ann")) == "403 not_staff"
     expect refusal(sign_up("stranger").client.get("/me/comparisons")) == "403 not_a_customer"
+  })
+}
+
+const misread_1a = `
+  {"evidence": "A photo.", "explanation": "We misread your meter.",
+   "corrections": [{"type": "reading", "meter": "M-1A", "date": "2027-01-31", "value": 5200}]}
+  `
+
+test "a customer can't tell of a neighbor's appeal or case, or of their own that's waiting"
+    with scenarios {
+  set_time_limit(10m)
+  two_worlds.run(with_server, worlds => {
+    office = open_office()
+    (ann, bo) = office.add_crossed_flats()
+    appeal = "{own_path(office.approved_case(swap))}/appeal"
+    for_bo = office.verified_case(misread_1a)  // The meter is his by now.
+    _ = worlds.secretly(owner: bo, outsiders: [ann], () => {
+      expect bo.post(appeal, grounds).status() == 201
+      expect take_step(office.supervisor, for_bo, "approve").status() == 200
+      office.clerk.post("/cases", swap)
+    })
+
+    expect ann.post(appeal, grounds).status() == 201
+    worlds.also_get(["/me/comparisons?limit=1"])
+
+    // These are the writes that it can't make up arguments for.
+    tenancy = "/premises/1B/tenancies/2025-01-01"
+    lease = `{"customer":"bo","tariff":"home","period":{"from":"2025-01-01"}}`
+    expect ann.put(tenancy, lease).status() == 403 and ann.delete(tenancy).status() == 403
+    expect take_step(ann, for_bo, "reject").status() == 403
+    expect ann.post("/password", `{"password":"ann password","new_password":"a better one"}`)
+        .status()
+      == 200
+  })
+}
+
+test "a customer pages through their own comparisons, whoever's cursor they send" with scenarios {
+  with_server(() => {
+    office = open_office()
+    (ann, bo) = office.add_crossed_flats()
+    for body in [swap, misread_1a] { _ = office.approved_case(body) }
+    first = bo.get("/me/comparisons?limit=1")
+    rest = "/me/comparisons?from={first.text_at("next")}"
+    expect first.json_at("comparisons.0.net") == "40.00" and first.int_at("comparisons.size") == 1
+    expect bo.get(rest).json_at("comparisons.0.net") == "-30.00"
+    expect ann.get(rest).body == ann.get("/me/comparisons").body
+    expect ann.get(rest).int_at("comparisons.size") == 1
   })
 }
 
@@ -359,12 +447,7 @@ test "an appeal is upheld by naming a later case that corrected the bills" with 
     (_, bo) = office.add_crossed_flats()
     (case, max) = (office.approved_case(swap), hire(office.admin, "max", "manager"))
     expect bo.post("{own_path(case)}/appeal", grounds).status() == 201
-    misread = `
-      {"evidence": "A photo.", "explanation": "We misread your meter.",
-       "corrections": [{"type": "reading", "meter": "M-1A", "date": "2027-01-31", "value": 5200}]}
-      `
-
-    remedy = office.verified_case(misread)
+    remedy = office.verified_case(misread_1a)
     decision = "{case}/comparisons/bo/decision"
     upheld = `{"outcome":"upheld","corrected_by":"$1","note":"You were right."}`
     by_remedy = fill(upheld, [remedy.trim_prefix("/cases/")])
