@@ -362,11 +362,23 @@ test "a customer can't tell of a neighbor's appeal or case, or of their own that
     (ann, bo) = office.add_crossed_flats()
     appeal = "{own_path(office.approved_case(swap))}/appeal"
     for_bo = office.verified_case(misread_1a)  // The meter is his by now.
-    _ = worlds.secretly(owner: bo, outsiders: [ann], () => {
-      expect bo.post(appeal, grounds).status() == 201
-      expect take_step(office.supervisor, for_bo, "approve").status() == 200
-      office.clerk.post("/cases", swap)
-    })
+
+    // A case is waiting in both worlds, so that Ann has an id to try. She's only in the first's.
+    waiting = worlds.secretly_either(
+      owner: bo,
+      outsiders: [ann],
+      first: () => {
+        opened = office.clerk.post("/cases", swap)
+        expect bo.post(appeal, grounds).status() == 201
+        expect take_step(office.supervisor, for_bo, "approve").status() == 200
+        opened
+      },
+      second: () => office.clerk.post("/cases", misread_1a),
+    )
+
+    for path in [own_path(for_bo), "/me/comparisons/{waiting.text_at("id")}"] {
+      _ = (ann.get(path), ann.post("{path}/appeal", grounds))
+    }
 
     expect ann.post(appeal, grounds).status() == 201
     worlds.also_get(["/me/comparisons?limit=1"])
