@@ -14,10 +14,24 @@ import ./state { State }
 const max_meters = 100
 const max_bills = 12_000
 
+// Each of these is the stored meter with its corrections made.
+spec fn are_corrected(corrected: Map<Text, Meter>, state: State, facts: [Correction]) -> Bool {
+  every id, now in corrected {
+    state.meters.row(id) is some(was) and corrections.are_made(facts, id, was, now)
+  }
+}
+
 pub fn corrected_meters(state: State, facts: [Correction], today: Day) -> Map<Text, Meter> {
+  claim if succeeds {
+    are_corrected(result, state, facts) and every fact in facts { result.has(fact.meter()) }
+  }
+
   corrections.check_consistent(facts)
   var corrected = Map<Text, Meter>()
-  for fact in facts {
+  for at, fact in facts {
+    invariant are_corrected(corrected, state, facts)
+      and every i in 0..at { corrected.has(facts[i].meter()) }
+
     id = fact.meter()
     if fact is :assignment(move) and not state.premises.has(move.premises) {
       fail blocked("unknown_premises", "premises {move.premises} aren't on record")
@@ -39,6 +53,10 @@ pub fn corrected_meters(state: State, facts: [Correction], today: Day) -> Map<Te
 }
 
 fn touched_by(state: State, facts: [Correction]) -> List<Assignment> {
+  claim every fact in facts {
+    state.meters.row(fact.meter()) is some(meter) and fact.is_within(meter, result)
+  }
+
   facts.flat_map(fact => fact.touches(state.meters.get(fact.meter()) else panic("it was checked")))
 }
 
@@ -207,6 +225,14 @@ pub fn work_out(state: State, facts: [Correction], opened: Day) -> Outcome {
       }
   }
 
+  // Every day whose usage the corrections change is touched.
+  claim if succeeds {
+    every id, now in result.meters {
+      state.meters.row(id) is some(was)
+        and corrections.has_every_change(touched_by(state, facts), was, now)
+    }
+  }
+
   // The comparisons have every touched bill in the store, just once, and no other.
   claim if succeeds {
     rebuild.has_no_repeats(result.comparisons) and are_on_record(result.comparisons, state)
@@ -230,6 +256,14 @@ pub fn work_out(state: State, facts: [Correction], opened: Day) -> Outcome {
 
   corrected = corrected_meters(state, facts, opened)
   touched = touched_by(state, facts)
+  prove every id, now in corrected {
+    state.meters.row(id) is some(was) and corrections.has_every_change(touched, was, now)
+  } by {
+    if state.meters.row(id) is some(was) {
+      corrections.changes_are_touched(facts, id, was, now, touched)
+    }
+  }
+
   cutoff = state.policy.cutoff(opened)
   books = gather_books(state, corrected, touched)
   rebuilt = books.rebuild(touched, cutoff)

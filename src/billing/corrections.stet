@@ -3,7 +3,7 @@ import error
 import json { Json }
 import ./days { Day, Period }
 import ./ids { Code }
-import ./meters { Assignment, Meter, Reading }
+import ./meters { Assignment, Meter, Reading, has_day }
 import ./refusals { blocked }
 import ./tariffs { Units }
 
@@ -45,8 +45,16 @@ fn Correction.clashes_with(self, other: Correction) -> Bool {
   @reading_date() == other.reading_date()
 }
 
+pub spec fn are_consistent(corrections: [Correction]) -> Bool {
+  every j in 0..corrections.size {
+    every i in 0..j { not corrections[i].clashes_with(corrections[j]) }
+  }
+}
+
 // Refuses a list whose meaning would depend on its order.
 pub fn check_consistent(corrections: [Correction]) {
+  claim succeeds == are_consistent(corrections)
+
   for later, correction in corrections {
     if corrections[..later].find_where(each => each.clashes_with(correction)) is some(earlier) {
       fail error.bad_request(
@@ -60,19 +68,86 @@ pub fn check_consistent(corrections: [Correction]) {
 // The days whose usage depends on a reading on this date: from the reading before it to the one
 // after. It's none if the meter has no other reading.
 fn days_around(meter: Meter, date: Day) -> Period? {
+  claim every day: Day {
+    if reaches(meter, date, day) { result is some(around) and around.has(day) }
+  }
+
   from = meter.readings.last_where(each => each.date < date)?.date else date
   until = meter.readings.first_where(each => each.date > date)?.date else date
   if from < until { Period { from, until } } else { none }
 }
 
+spec fn Correction.holds_of(self, readings: [Reading], moves: [Assignment]) -> Bool {
+  match self {
+    :assignment(fact) => every day: Day {
+      if fact.period.has(day) { moved_to(moves, day) == fact.premises }
+    }
+    :reading(fact) => readings.has(Reading { date: fact.date, value: fact.value })
+    :remove_reading(fact) => every each in readings { each.date != fact.date }
+  }
+}
+
+spec fn moved_to(moves: [Assignment], day: Day) -> Text? {
+  latest = moves.find_last_where(each => each.period.has(day)) else return none
+  moves[latest].premises
+}
+
+pub spec fn Correction.moves_on(self, day: Day) -> Bool {
+  self is :assignment(fact) and fact.period.has(day)
+}
+
+// The meter is now as each of its corrections says, and otherwise as it was.
+pub spec fn are_made(corrections: [Correction], id: Str, was: Meter, now: Meter) -> Bool {
+  now.installed_at == was.installed_at
+    and now.is_removed == was.is_removed
+    and are_made_to(corrections, id, was, now.readings, now.reassignments)
+}
+
+spec fn are_made_to(
+  corrections: [Correction],
+  id: Str,
+  was: Meter,
+  readings: [Reading],
+  moves: [Assignment],
+) -> Bool {
+  (every each in corrections { each.meter() != id or each.holds_of(readings, moves) })
+    and (every reading: Reading {
+      readings.has(reading) == was.readings.has(reading)
+        or any each in corrections { each.meter() == id and each.reading_date() == reading.date }
+    })
+    and every day: Day {
+      moved_to(moves, day) == moved_to(was.reassignments, day)
+        or any each in corrections { each.meter() == id and each.moves_on(day) }
+    }
+}
+
+proof fn latest_move_counts(moves: [Assignment], move: Assignment) {
+  claim every day: Day {
+    moved_to(moves + [move], day)
+      == if move.period.has(day) { some(move.premises) } else { moved_to(moves, day) }
+  }
+}
+
 // Returns the meter with all of its corrections made. Those for other meters are ignored.
 pub fn corrected(id: Str, meter: Meter, corrections: [Correction]) -> Meter {
+  proved require are_consistent(corrections)
+  claim if succeeds { are_made(corrections, id, meter, result) }
+
   var readings = copy meter.readings, reassignments = copy meter.reassignments
-  for correction in corrections {
+  for at, correction in corrections {
+    invariant every j in 0..readings.size {
+      every i in 0..j { readings[i].date < readings[j].date }
+    }
+
+    invariant are_made_to(corrections[..at], id, meter, readings, reassignments)
+
     if correction.meter() != id { continue }
     match correction {
-      :assignment(fact) =>
-        reassignments.push(Assignment { premises: fact.premises, period: fact.period })
+      :assignment(fact) => {
+        move = Assignment { premises: fact.premises, period: fact.period }
+        proof latest_move_counts(reassignments, move)
+        reassignments.push(move)
+      }
       :reading(fact) => {
         readings.retain(each => each.date != fact.date)
         place = readings.partition_point(each => each.date < fact.date)
@@ -104,8 +179,94 @@ pub fn Correction.check_plausible(self, corrected_meter: Meter) {
   }
 }
 
+// Whether setting or removing a reading on `date` could change the meter's usage on `day`.
+spec fn reaches(meter: Meter, date: Day, day: Day) -> Bool {
+  if date <= day {
+    (any each in meter.readings { day < each.date })
+      and every each in meter.readings { each.date <= date or day < each.date }
+  } else {
+    (any each in meter.readings { each.date <= day })
+      and every each in meter.readings { each.date <= day or date <= each.date }
+  }
+}
+
+// `touched` has each day that this correction may change, at the premises that lose or gain by it.
+pub spec fn Correction.is_within(self, meter: Meter, touched: [Assignment]) -> Bool {
+  every day: Day {
+    if self is :assignment(fact) {
+      if fact.period.has(day) {
+        has_day(touched, meter.premises_on(day), day) and has_day(touched, fact.premises, day)
+      }
+    } else {
+      if @reading_date() is some(date) and reaches(meter, date, day) {
+        has_day(touched, meter.premises_on(day), day)
+      }
+    }
+  }
+}
+
+// Any day on which the meter's usage or its premises have changed is touched, at both premises.
+pub spec fn has_every_change(touched: [Assignment], was: Meter, now: Meter) -> Bool {
+  every day: Day {
+    if now.used_on(day) != was.used_on(day) or now.premises_on(day) != was.premises_on(day) {
+      has_day(touched, was.premises_on(day), day) and has_day(touched, now.premises_on(day), day)
+    }
+  }
+}
+
+pub proof fn changes_are_touched(
+  corrections: [Correction],
+  id: Str,
+  was: Meter,
+  now: Meter,
+  touched: [Assignment],
+) {
+  require are_made(corrections, id, was, now)
+  require every each in corrections { each.meter() != id or each.is_within(was, touched) }
+  claim has_every_change(touched, was, now)
+
+  prove every day: Day {
+    if not has_day(touched, was.premises_on(day), day) { now.used_on(day) == was.used_on(day) }
+  } by {
+    same_usage(was, now, day)
+  }
+
+  prove every day: Day {
+    was.premises_on(day) == (moved_to(was.reassignments, day) else was.installed_at)
+      and now.premises_on(day) == (moved_to(now.reassignments, day) else was.installed_at)
+  }
+}
+
+proof fn same_usage(was: Meter, now: Meter, day: Day) {
+  require every reading: Reading {
+    if reaches(was, reading.date, day) { now.readings.has(reading) == was.readings.has(reading) }
+  }
+
+  claim now.used_on(day) == was.used_on(day)
+
+  if was.readings.last_where(each => each.date <= day) is some(earlier)
+      and was.readings.first_where(each => day < each.date) is some(later) {
+    prove was.has_neighbors(earlier, later)
+    prove reaches(was, earlier.date, day) and reaches(was, later.date, day)
+    prove every each in now.readings {
+      if earlier.date < each.date < later.date { reaches(was, each.date, day) }
+    }
+
+    prove now.has_neighbors(earlier, later)
+    meters.runs_evenly(was, earlier, later, day)
+    meters.runs_evenly(now, earlier, later, day)
+    meters.runs_evenly(was, earlier, later, Day(Int(day) + 1))
+    meters.runs_evenly(now, earlier, later, Day(Int(day) + 1))
+  } else {
+    meters.stands_still(was, day)
+    meters.stands_still(now, day)
+  }
+}
+
 // The premises and days whose usage this correction may change, given the meter as it was before.
 pub fn Correction.touches(self, meter: Meter) -> List<Assignment> {
+  claim @is_within(meter, result)
+
   match self {
     :assignment(fact) => meter.served_during(fact.period)
       + [Assignment { premises: fact.premises, period: fact.period }]

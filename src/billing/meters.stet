@@ -67,6 +67,50 @@ pub fn Meter.register(self, day: Day) -> Int {
   (earlier.value * (between - passed) + later.value * passed) / between
 }
 
+// The two are readings of this meter, with none between them.
+pub spec fn Meter.has_neighbors(self, earlier: Reading, later: Reading) -> Bool {
+  @readings.has(earlier)
+    and @readings.has(later)
+    and earlier.date < later.date
+    and every each in @readings { each.date <= earlier.date or later.date <= each.date }
+}
+
+pub proof fn runs_evenly(meter: Meter, earlier: Reading, later: Reading, day: Day) {
+  require meter.has_neighbors(earlier, later) and earlier.date <= day <= later.date
+
+  spec rise = (later.value - earlier.value) * (Int(day) - Int(earlier.date))
+  claim meter.register(day) == earlier.value + rise.floor_div(Int(later.date) - Int(earlier.date))
+
+  (passed, between) = (Int(day) - Int(earlier.date), Int(later.date) - Int(earlier.date))
+  weighted_mean(earlier.value, later.value, passed, between)
+  if day < later.date {
+    next = meter.readings.partition_point(reading => reading.date <= day)
+    prove 0 < next < meter.readings.size
+    prove meter.readings[next - 1] == earlier and meter.readings[next] == later
+    prove meter.register(day)
+      == (earlier.value * (between - passed) + later.value * passed) / between
+  } else {
+    prove meter.register(day) == later.value
+  }
+}
+
+proof fn weighted_mean(a: Int, b: Int, passed: Int, between: Int) {
+  require a >= 0 and b >= 0 and 0 <= passed <= between and between > 0
+  claim (a * (between - passed) + b * passed) / between == a + ((b - a) * passed).floor_div(between)
+  claim if passed == between { ((b - a) * passed).floor_div(between) == b - a }
+}
+
+pub spec fn Meter.used_on(self, day: Day) -> Int {
+  if day == end_of_time { 0 } else { @register(Day(Int(day) + 1)) - @register(day) }
+}
+
+// Nothing is used before the first reading, or after the last.
+pub proof fn stands_still(meter: Meter, day: Day) {
+  require (every each in meter.readings { day < each.date })
+    or every each in meter.readings { each.date <= day }
+  claim meter.used_on(day) == 0
+}
+
 pub fn Meter.recorded(self, period: Period) -> Int {
   @register(period.until) - @register(period.from)
 }
