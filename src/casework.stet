@@ -6,7 +6,7 @@ import ./billing/days { day_at }
 import ./billing/roles { Signature }
 import ./effects
 import ./history
-import ./outcomes { Outcome, corrected_meters, true_meter, work_out }
+import ./outcomes { Outcome, true_meter, work_out }
 import ./state { State }
 
 // Nobody signs a case that changes their own bills.
@@ -57,6 +57,13 @@ fn case_to_sign(state: State, id: Str, by: Signature) -> Case {
 }
 
 pub fn verify(edit state: State, id: Str, by: Signature) {
+  claim if succeeds {
+    (old state).cases.row(id) is some(was)
+      and work_out(old state, was.proposal.corrections, day_at(was.opened.at)) returns outcome
+      and outcome.figures == was.figures
+      and outcome.is_on_file(old state, id)
+  }
+
   var case = case_to_sign(state, id, by)
   case.verify(by)
   _ = confirm(state, id, case)
@@ -75,18 +82,17 @@ pub fn approve(edit state: State, id: Str, by: Signature) {
     history.notices_follow_approvals(state)
   }
 
-  // It was waiting for this signature, so it can't take effect twice. Its meters are corrected too.
+  // It was waiting for this signature, so it can't take effect twice. What's on file is what it
+  // comes to now, so all that `work_out` claims is true of it. Its meters are saved too.
   claim if succeeds {
     (old state).cases.row(id) is some(was)
       and was.status() is :verified
       and state.cases.row(id)?.approved == by
-      and corrected_meters(
-        old state,
-        was.proposal.corrections,
-        day_at(was.opened.at),
-      ) returns corrected
+      and work_out(old state, was.proposal.corrections, day_at(was.opened.at)) returns outcome
+      and outcome.figures == was.figures
+      and outcome.is_on_file(old state, id)
       and every meter: Text {
-        state.meters.row(meter) == true_meter(old state, corrected, meter)
+        state.meters.row(meter) == true_meter(old state, outcome.meters, meter)
       }
   }
 

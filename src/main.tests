@@ -223,6 +223,17 @@ test "a case can't be approved once its figures have changed" with scenarios {
   })
 }
 
+test "a case can't be verified once a bill has been added under it" with scenarios {
+  with_server(() => {
+    office = open_office()
+    _ = office.add_crossed_flats()
+    case = office.open_case(swap)
+    bill = `{"bills":[{"period":{"from":"2026-06-01","until":"2026-07-01"},"usage":1,"amount":1}]}`
+    expect office.clerk.post("/premises/1A/tenancies/2025-01-01/bills", bill).status() == 204
+    expect refusal(take_step(office.checker, case, "verify")) == "409 out_of_date"
+  })
+}
+
 test "new readings don't hold up a case" with scenarios {
   with_server(() => {
     office = open_office()

@@ -21,7 +21,7 @@ spec fn are_corrected(corrected: Map<Text, Meter>, state: State, facts: [Correct
   }
 }
 
-pub fn corrected_meters(state: State, facts: [Correction], today: Day) -> Map<Text, Meter> {
+fn corrected_meters(state: State, facts: [Correction], today: Day) -> Map<Text, Meter> {
   claim if succeeds {
     are_corrected(result, state, facts) and every fact in facts { result.has(fact.meter()) }
   }
@@ -210,7 +210,8 @@ pub fn work_out(state: State, facts: [Correction], opened: Day) -> Outcome {
   }
 
   claim if succeeds {
-    identical(result.meters, corrected_meters(state, facts, opened))
+    are_corrected(result.meters, state, facts)
+      and every fact in facts { result.meters.has(fact.meter()) }
   }
 
   // The usage comes from all the stored meters that served the touched premises, and adds up.

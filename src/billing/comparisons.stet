@@ -173,6 +173,8 @@ pub fn totals(comparisons: [Comparison]) -> Totals {
     == comparisons.sum(each => each.bills.sum(bill => difference_of(bill).abs()))
   claim result.charges.units + result.refunds.units
     == comparisons.sum(each => each.bills.sum(bill => adjustment_of(bill).abs()))
+  claim result.charges.units - result.refunds.units
+    == comparisons.sum(each => each.bills.sum(bill => adjustment_of(bill)))
   claim if every each in comparisons {
     every bill in each.bills { is_fair(bill) }
   } {

@@ -26,6 +26,12 @@ test "only the days from the cutoff on are charged for" {
   expect totals([comparison]) == Totals { size: 30, refunds: 0, charges: 16 }
 }
 
+// NOTES.md has this as an open question.
+test "a bill that straddles the cutoff is divided by days, whichever days the extra usage was on" {
+  early = Share { ..share("2026-01-11", "2026-01-21", 10), daily: [110] + List.filled(9, 10) }
+  expect compared([early]).net() == 6
+}
+
 test "one customer's refund and charge don't cancel in the size" {
   comparison =
     compared([share("2026-02-01", "2026-02-11", 20), share("2026-02-11", "2026-02-21", 0)])
