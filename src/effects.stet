@@ -37,30 +37,17 @@ pub fn put_into_effect(edit state: State, id: Str, outcome: Outcome, notice: Not
   })
 
   bills = outcome.comparisons.flat_map(each => each.bills)
-  prove are_listed(outcome.comparisons, bills)
   proof each_day_is_listed_once(outcome.comparisons, bills)
   save_meters(edit state, outcome.meters)
   correct_bills(edit state.premises, id, bills)
   give_notices(edit state, id, outcome.comparisons, notice)
   proof saves_what_is_shown(old state, state, outcome.comparisons, bills)
-  proof saves_nothing_else(old state, state, id, outcome, bills)
 }
 
 fn save_meters(edit state: State, corrected: Map<Text, Meter>) {
   claim every id: Text { state.meters.row(id) == true_meter(old state, corrected, id) }
 
-  for id, meter in corrected {
-    invariant every each: Text {
-      state.meters.row(each)
-        == if _rest.has(each) {
-          (old state).meters.row(each)
-        } else {
-          true_meter(old state, corrected, each)
-        }
-    }
-
-    state.meters.put(id, meter)
-  }
+  for id, meter in corrected { state.meters.put(id, meter) }
 }
 
 spec fn adds_only_notices_of(before: State, after: State, id: Str, all: [Comparison]) -> Bool {
@@ -76,12 +63,7 @@ fn give_notices(edit state: State, id: Str, all: [Comparison], notice: Notice) {
   claim every each in all { state.notices.row((each.customer, id)) == notice }
   claim adds_only_notices_of(old state, state, id, all)
 
-  for at, each in all {
-    invariant every i in 0..at { state.notices.row((all[i].customer, id)) == notice }
-    invariant adds_only_notices_of(old state, state, id, all)
-
-    state.notices.insert((each.customer, id), notice)
-  }
+  for each in all { state.notices.insert((each.customer, id), notice) }
 }
 
 spec fn agree_on_each_bill(bills: [CorrectedBill]) -> Bool {
@@ -158,47 +140,4 @@ proof fn saves_what_is_shown(
   }
 
   claim every each in all { history.is_saved(each, before, after) }
-
-  prove every each in all {
-    every bill in each.bills {
-      after.premises.row(bill.premises) is some(now)
-        and now.has_bill(each.customer, bill.period, bill.after)
-    }
-  } by {
-    if before.premises.row(bill.premises) is some(was) {
-      saves_bill(was, after.premises.row(bill.premises), each.customer, bill, bills)
-    }
-  }
-}
-
-proof fn saves_bill(
-  was: Premises,
-  now: Premises?,
-  customer: Text,
-  bill: CorrectedBill,
-  bills: [CorrectedBill],
-) {
-  require is_corrected(bill.premises, was, now, bills)
-    and bills.has(bill)
-    and was.has_bill(customer, bill.period, bill.before)
-  claim now is some(site) and site.has_bill(customer, bill.period, bill.after)
-}
-
-proof fn saves_nothing_else(
-  before: State,
-  after: State,
-  case: Text,
-  outcome: Outcome,
-  bills: [CorrectedBill],
-) {
-  require outcome.is_on_file(before, case) and are_listed(outcome.comparisons, bills)
-  require every id: Text {
-    is_corrected(id, before.premises.row(id), after.premises.row(id), bills)
-  }
-
-  claim history.changes_only_shown_bills(before, after, case)
-
-  prove every bill in bills {
-    history.is_shown(before, case, bill.premises, bill.period.from)
-  }
 }

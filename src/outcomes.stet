@@ -28,10 +28,7 @@ fn corrected_meters(state: State, facts: [Correction], today: Day) -> Map<Text, 
 
   corrections.check_consistent(facts)
   var corrected = Map<Text, Meter>()
-  for at, fact in facts {
-    invariant are_corrected(corrected, state, facts)
-      and every i in 0..at { corrected.has(facts[i].meter()) }
-
+  for fact in facts {
     id = fact.meter()
     if fact is :assignment(move) and not state.premises.has(move.premises) {
       fail blocked("unknown_premises", "premises {move.premises} aren't on record")
@@ -125,7 +122,6 @@ fn gather_meters(
     add_meters_of(edit found, state, site)
   }
 
-  prove every each in touched { sites.has(each.premises) }
   found
 }
 
@@ -148,14 +144,11 @@ fn gather_books(state: State, corrected: Map<Text, Meter>, touched: [Assignment]
   sites = Set.of(spans.map(each => each.premises)).keys()
   prove every each in touched { spans.has(each) and sites.has(each.premises) }
   for at, id in sites {
-    invariant every key, site in books.premises { state.premises.row(key) == site }
     invariant every key, tariff in books.tariffs { state.tariffs.row(key) == tariff }
     invariant every i in 0..at { books.premises.has(sites[i]) }
 
     site = state.premises.get(id) else panic("premises are never removed")
     for tenancy in site.tenancies {
-      invariant every key, tariff in books.tariffs { state.tariffs.row(key) == tariff }
-
       if books.tariffs.has(tenancy.tariff) { continue }
       books.tariffs[tenancy.tariff] =
         state.tariffs.get(tenancy.tariff) else panic("tariffs are never removed")

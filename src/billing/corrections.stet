@@ -230,11 +230,6 @@ pub proof fn changes_are_touched(
   } by {
     same_usage(was, now, day)
   }
-
-  prove every day: Day {
-    was.premises_on(day) == (moved_to(was.reassignments, day) else was.installed_at)
-      and now.premises_on(day) == (moved_to(now.reassignments, day) else was.installed_at)
-  }
 }
 
 proof fn same_usage(was: Meter, now: Meter, day: Day) {

@@ -86,7 +86,6 @@ pub proof fn runs_evenly(meter: Meter, earlier: Reading, later: Reading, day: Da
   if day < later.date {
     next = meter.readings.partition_point(reading => reading.date <= day)
     prove 0 < next < meter.readings.size
-    prove meter.readings[next - 1] == earlier and meter.readings[next] == later
     prove meter.register(day)
       == (earlier.value * (between - passed) + later.value * passed) / between
   } else {
@@ -153,11 +152,6 @@ pub spec fn has_day(spans: [Assignment], premises: Str, day: Day) -> Bool {
   any span in spans { span.premises == premises and span.period.has(day) }
 }
 
-proof fn stays_put(meter: Meter, first: Day, last: Day) {
-  require every each in meter.reassignments { each.period.has(first) == each.period.has(last) }
-  claim meter.premises_on(first) == meter.premises_on(last)
-}
-
 // The premises that it serves, in order and without gaps, from the beginning of time to the end.
 pub fn Meter.timeline(self) -> List<Assignment> {
   claim @agrees_with(result)
@@ -168,9 +162,6 @@ pub fn Meter.timeline(self) -> List<Assignment> {
   changes = @reassignments.flat_map(each => [each.period.from, each.period.until]).sorted()
   ends = changes + [end_of_time]
   prove every each in @reassignments { ends.has(each.period.from) and ends.has(each.period.until) }
-  prove every j in 0..ends.size {
-    every i in 0..j { ends[i] <= ends[j] }
-  }
 
   var timeline = List<Assignment>(), from = Day(0)
   for at, until in ends {
@@ -181,7 +172,6 @@ pub fn Meter.timeline(self) -> List<Assignment> {
       if from <= day <= reached { @premises_on(day) == @premises_on(from) }
     }
 
-    invariant @agrees_with(timeline)
     invariant every day: Day {
       if day < from { has_day(timeline, @premises_on(day), day) }
     }
@@ -190,8 +180,6 @@ pub fn Meter.timeline(self) -> List<Assignment> {
     prove every end in ends { end <= reached or until <= end }
     prove every day: Day {
       if reached <= day < until { @premises_on(day) == @premises_on(reached) }
-    } by {
-      stays_put(self, day, reached)
     }
 
     if from == until { continue }

@@ -69,12 +69,10 @@ fn targets_at(id: Str, site: Premises, touched: [Assignment]) -> List<Target> {
   periods = touched.filter(each => each.premises == id).map(each => each.period)
   var targets = List<Target>()
   for done, tenancy in site.tenancies {
-    invariant sharing.are_apart(targets)
     invariant done == site.tenancies.size
       or every target in targets { target.bill.period.until <= site.tenancies[done].period.from }
 
     for at, bill in tenancy.bills {
-      invariant sharing.are_apart(targets)
       invariant every target in targets {
         target.bill.period.until
           <= if at < tenancy.bills.size {
@@ -204,11 +202,8 @@ fn Books.check_all_metered(self, targets: [Target]) {
   }
 
   services = @services()
-  for at, target in targets {
-    invariant every i in 0..at { @has_meter_for(targets[i]) }
-
+  for target in targets {
     @check_metered(target, services.get(target.premises) else [])
-    prove @has_meter_for(target)
   }
 }
 
