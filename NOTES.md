@@ -4,6 +4,10 @@
 - **From when is the limit on charging for the past counted?** From the day the case is opened, which
   is when the utility knew. If the law counts from the day the customer is told, a case that waits
   for approval reaches back too far by the days that it waited.
+- **Should a bill that straddles the limit be divided by days, or by when the usage was?** By days,
+  since a recorded bill doesn't say what it charged for each day. So if a correction adds usage only
+  on such a bill's older days, the customer still pays the newer days' share of it, which a strict
+  reading of rule 3 forbids.
 - **May an old undercharge be set against an old overcharge?** Here it may, for one customer within
   one case. A misreading usually makes one bill too high and the next too low, and refunding the first
   while writing off the second would pay back money that was never overpaid. It never touches a

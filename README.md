@@ -95,25 +95,57 @@ each bill was, up or down, before the limit. Until an admin sets the policy, the
 a supervisor approves up to 500.00, a manager up to 5,000.00, and customers have 30 days to appeal.
 
 ## How sure it is
-**Proved,** for every case that the service accepts:
+The proofs are about calls that finish, and take the word of Stet's store for how tables work.
+
+**Proved of every case,** from the stored records to its comparisons:
+- Its corrections are made as stated, and every recorded bill with a day whose usage they change is
+  rebuilt, just once. Between two readings, a meter runs evenly.
+- Each rebuilt bill lies inside its customer's tenancy, and has the usage of its own days, from all
+  the meters that served those premises. Its tiers add up to that usage.
 - The usage on the rebuilt bills, the vacant days and the other days adds up exactly to what the
-  meters recorded, and each bill's tiers add up to its usage. Estimating a meter between two readings
-  is only tested.
-- Each rebuilt bill lies inside its customer's tenancy, and has only the usage of its own days, from
-  the meters that served those premises. Looking up whom a meter served is only tested.
-- In all, a case asks a customer for no more than their bills' increases on days inside the limit,
-  dividing each bill by its days. No bill moves the wrong way, or further than it was wrong. Working
-  out the limit's date is only tested.
-- A case's size is the sum of every bill's error, up or down, so it's at least the refunds plus the
+  case's meters recorded. The vacant usage is just what they recorded with no tenant.
+- Its cutoff is the policy's number of months before the day that it was opened.
+- A bill whose cost falls is refunded in full, however old it is, except for what an earlier case
+  wrote off. No bill moves the wrong way, or further than it was wrong.
+- In all, a customer gets whichever is better for them: all their bills' changes, or just the part
+  on days inside the limit, dividing each bill by its days.
+- Its size is the sum of every bill's error, up or down, so it's at least the refunds plus the
   charges. Its approval level follows that size.
+- When it's verified, and again when it's approved, its figures and comparisons are what the records
+  then come to. That holds because they're worked out again and checked on every such call.
 - An approved case bears the signatures of two different clerks, and of a third account whose role
-  is at least its level. Whoever decides an appeal is a manager who didn't sign the case.
+  is at least its level. Approving it saves its corrected meters. Whoever decides an appeal is a
+  manager who didn't sign the case.
 
-**Checked on every change:** no two tenancies or bills of one address share a day, no bill leaves its
-tenancy, and none is charged above what its usage costs. A signature is its signer's own, in their
-real role. A case's figures never change, and are worked out again when it's verified and approved.
-Only an approval corrects a meter or a bill.
+These stop short of prices: what a bill's usage costs under its tenancy's tariff is only tested. So
+is that a sound case is accepted, and that one with missing or backward readings is refused.
 
-**Only tested:** prices and rounding, finding every bill that a correction touches, and saving the
-results, all against a slow model too. So are that an approval is all or nothing through races,
-crashes and disk faults, that customers see only their own comparisons, and the rest of the API.
+**Proved of every route,** including any that's added later:
+- The change that approves a case corrects each of its customers' bills as their comparison shows,
+  gives each a notice, and changes no other bill. No other change makes, alters or removes a
+  correction to a bill.
+- A customer has a notice of a case just if it's approved and they're in it. That's true of a new
+  store and kept by every change, but isn't checked of data that's loaded.
+- A case only gains signatures, each its signer's own, in their real role. Its figures and
+  comparisons never change, and nor does anything in it once it's approved or rejected.
+- Only an admin changes staff, tariffs or the policy. Only a clerk, or an approval, changes the records.
+
+That the store saves a change whole or not at all, through races, crashes and disk faults, is only
+tested.
+
+**Proved of the three `/me/comparisons` routes,** given that rule about notices:
+- Nothing that they reply or refuse depends on another customer's comparison, on one that isn't
+  approved, or on any part of a case but its explanation and cutoff. A comparison or an appeal doesn't
+  depend on anyone else's appeal, and each line of the list is from the customer's own notice.
+- A customer in an approved case can see their comparison, and can appeal it once and in time.
+
+These cover the functions in src/routes/own.stet. It's only tested that the routes pass them the real
+caller, that others' appeals don't affect the list's paging, and that customers are kept out of the
+staff's routes. A case's id begins with a counter, so it hints at how busy the service has been.
+
+**Checked on every change, and not proved:** no two tenancies or bills of one address share a day, no
+bill leaves its tenancy, and only an approval corrects a meter.
+
+**Only tested:** prices and rounding, and which cases are refused, both against a slow model too.
+That model also checks every bill, customer and reconciliation through six cases in a row. The rest
+of the API is only tested, including how figures are shown, and that nobody signs for their own bills.

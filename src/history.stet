@@ -155,7 +155,8 @@ pub inline fn guard(before: State, after: State, edit tx: Tx) {
       ))
   tx.guard_rule("only an approval corrects a meter or a bill", keeps_past)
 
-  // These never run. They're proved for every route.
+  // A case takes effect for all of its customers when it's approved, and for none until then. These
+  // never run, and are proved for every route instead.
   if not tx.skips_proof {
     proved require if notices_follow_approvals(before) { notices_follow_approvals(after) }
     proved require corrects_no_bill(before, after)

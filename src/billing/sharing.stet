@@ -95,15 +95,15 @@ spec fn total_of(usage: Usage) -> Int { usage.values().sum(daily => daily.sum())
 spec fn usage_on(usage: Usage, premises: Str, i: Int) -> Int { usage.get(premises)?.get(i) else 0 }
 
 fn add_meter(edit usage: Usage, meter: Meter, window: Period) {
+  proved require every _, daily in usage { daily.size == window.days() }
+  claim every _, daily in usage { daily.size == window.days() }
+  claim total_of(usage) == total_of(old usage) + meter.recorded(window)
   claim every sites: Map<Text, Premises> {
     vacant_in(usage, sites, window)
       == vacant_in(old usage, sites, window)
         + range_list(0, window.days()).sum(i => unlet(meter, sites, Int(window.from) + i))
   }
 
-  proved require every _, daily in usage { daily.size == window.days() }
-  claim every _, daily in usage { daily.size == window.days() }
-  claim total_of(usage) == total_of(old usage) + meter.recorded(window)
   claim every premises: Text {
     if (old usage).has(premises) { usage.has(premises) }
   }
