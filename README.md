@@ -141,7 +141,7 @@ tested.
 
 These cover the functions in src/routes/own.stet. It's only tested that the routes pass them the real
 caller, that others' appeals don't affect the list's paging, and that customers are kept out of the
-staff's routes. A case's id begins with a counter, so it hints at how busy the service has been.
+staff's routes. A case's id shows when it was opened.
 
 **Checked on every change, and not proved:** no two tenancies or bills of one address share a day, no
 bill leaves its tenancy, and only an approval corrects a meter.

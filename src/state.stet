@@ -76,7 +76,7 @@ pub fn State.is_clerk(self, member: Str) -> Bool { @staff.get(member) is some(:c
 
 // The customer whose account this is, if any.
 pub fn State.customer_of(self, member: Str) -> Text? {
-  claim if result is some(id) { @customers.row(id)?.member == member }
+  claim every id: Text { (result == id) == (@customers.row(id)?.member == member) }
 
   @customers.find(it => it.member, member)?.0
 }

@@ -13,6 +13,8 @@ pub fn day_of(date: time.Date) -> Day? { Day.of(date.day_number()) }
 pub fn Day.date(self) -> time.Date { time.Date.from_day_number(Int(self)) }
 
 pub fn day_at(moment: Moment) -> Day {
+  claim Int(result) == time.epoch_day(time.date_of(moment))
+
   day_of(time.date(moment)) else panic("the clock is between 1970 and 2200")
 }
 
@@ -38,7 +40,15 @@ pub fn Period.has(self, day: Day) -> Bool { @from <= day < @until }
 
 pub fn Period.covers(self, other: Period) -> Bool { @from <= other.from and other.until <= @until }
 
-pub fn Period.overlaps(self, other: Period) -> Bool { @from < other.until and other.from < @until }
+pub fn Period.overlaps(self, other: Period) -> Bool {
+  claim result == any day: Day { @has(day) and other.has(day) }
+
+  prove if @from < other.until and other.from < @until {
+    @has(max(@from, other.from)) and other.has(max(@from, other.from))
+  }
+
+  @from < other.until and other.from < @until
+}
 
 pub fn Period.days_before(self, day: Day) -> Int { (Int(day) - Int(@from)).clamp(0, @days()) }
 

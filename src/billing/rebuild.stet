@@ -316,6 +316,7 @@ pub spec fn Books.bills_own_usage(self, comparison: Comparison) -> Bool {
     @is_tenant(comparison.customer, bill.premises, bill.period) and any daily: List<Int> {
       sharing.is_daily_usage(daily, @meters.values(), bill.premises, bill.period)
         and bill.after.usage == daily.sum()
+        and tariffs.priced_usage(bill.parts) == daily.sum()
     }
   }
 }
