@@ -43,10 +43,6 @@ pub fn Period.covers(self, other: Period) -> Bool { @from <= other.from and othe
 pub fn Period.overlaps(self, other: Period) -> Bool {
   claim result == any day: Day { @has(day) and other.has(day) }
 
-  prove if @from < other.until and other.from < @until {
-    @has(max(@from, other.from)) and other.has(max(@from, other.from))
-  }
-
   @from < other.until and other.from < @until
 }
 

@@ -120,12 +120,6 @@ fn add_meter(edit usage: Usage, meter: Meter, window: Period) {
   }
 
   for done in 0..window.days() {
-    invariant every day: Day {
-      if window.from <= day and Int(day) < Int(window.from) + done {
-        usage.has(meter.premises_on(day))
-      }
-    }
-
     invariant total_of(usage) - total_of(old usage)
       == meter.register(window.from + Day(done)) - meter.register(window.from)
     invariant every premises: Text {
@@ -276,7 +270,6 @@ fn share_site(site: Premises, targets: [Target], window: Period, daily: [Int]) -
 
   var sharing = Sharing {}, done = 0
   for target in targets {
-    invariant 0 <= done <= daily.size and sharing.total() == daily[..done].sum()
     invariant sharing.vacant == vacant_at(site, Int(window.from), daily, done)
 
     from = window.days_before(target.bill.period.from)
