@@ -140,6 +140,32 @@ test "opening a case shows what the crossed meters come to" with scenarios {
   })
 }
 
+test "an estimated bill is rebuilt along with the one that made up for it" with scenarios {
+  with_server(() => {
+    office = open_office()
+    _ = office.add_crossed_flats()
+    for (flat, value) in [("1A", "5680"), ("1B", "5128")] {
+      reading = fill(`{"readings":[{"date":"2027-02-28","value":$1}]}`, [value])
+      expect office.clerk.post("/meters/M-{flat}/readings", reading).status() == 204
+    }
+
+    // Neither meter was read on the 14th. 1A's estimate was 100 too high, and 1B's was right.
+    office.add_bill("1A", "2027-01-31", "2027-02-14", 240, "41.00")
+    office.add_bill("1A", "2027-02-14", "2027-02-28", 40, "11.00")
+    office.add_bill("1B", "2027-01-31", "2027-02-14", 14, "8.40")
+    office.add_bill("1B", "2027-02-14", "2027-02-28", 14, "8.40")
+    case = office.approved_case(swap.replace("2025-01-01", "2027-02-14"))
+    billed = ["1A", "1B"].sum(id => {
+      flat = office.clerk.get("/premises/{id}")
+      [2, 3].sum(bill => flat.int_at("tenancies.0.bills.{bill}.now.usage"))
+    })
+
+    expect billed == 280 + 28
+    expect office.clerk.get(case).json_at("customers")
+      == `[{"customer":"ann","bills":2,"net":-22.60},{"customer":"bo","bills":1,"net":12.60}]`
+  })
+}
+
 test "a case whose facts don't hold together is refused" with scenarios {
   with_server(() => {
     office = open_office()

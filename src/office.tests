@@ -92,6 +92,13 @@ pub fn Office.add_flat(self, id: Str, customer: Str, usage: Int, amount: Str) {
   expect @clerk.post("/meters", meter).status() == 204
 }
 
+// Records one more bill for a flat.
+pub fn Office.add_bill(self, flat: Str, from: Str, until: Str, usage: Int, amount: Str) {
+  template = `{"bills":[{"period":{"from":"$1","until":"$2"},"usage":$3,"amount":$4}]}`
+  bills = fill(template, [from, until, "{usage}", amount])
+  expect @clerk.post("/premises/{flat}/tenancies/2025-01-01/bills", bills).status() == 204
+}
+
 pub const swap = `
   {"evidence": "The plumber traced both pipes.", "explanation": "Your meter was crossed.",
    "corrections": [
