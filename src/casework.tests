@@ -133,3 +133,27 @@ test "repeating a case changes nothing, so a write-off can't be worn away" (seed
   totals = put_through(edit state, "second", facts, make_terms(edit rng)).totals
   expect totals.size == 0 and totals.charges == 0 and totals.refunds == 0
 }
+
+// This is about the harm, and knows nothing of which bills a case should rebuild.
+test "bills that added up to what the meters recorded still do after each case" (seed: u32) {
+  var rng = random.new(seed)
+  var building = make_building(edit rng)
+  building.bill_exactly()
+  building.guess_readings(edit rng)
+  var state = building.as_state()
+  for number in 0..6 {
+    before = copy building
+    (terms, findings) = (make_terms(edit rng), building.correct(edit rng))
+    if not building.accepts(findings) {
+      building = before
+      continue
+    }
+
+    _ = put_through(edit state, "k{number}", findings.facts, terms)
+    building.rebuild_touched(findings)
+    for _, bills in building.bills.group_by(bill => bill.tenancy.flat) {
+      expect bills.sum(bill => standing(state, bill).usage)
+        == bills.sum(bill => building.used(bill.tenancy.flat, bill.from, bill.until))
+    }
+  }
+}

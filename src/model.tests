@@ -158,6 +158,28 @@ pub fn make_building(edit rng: random.Rng) -> Building {
   building
 }
 
+// Issues every bill again, with just what the meters give for it.
+pub fn Building.bill_exactly(edit self) {
+  @bills = @bills.map(bill => @rebuilt(bill))
+  for edit bill in @bills { bill.charged = [bill.cost] }
+}
+
+// Where one bill ends and the next begins with no reading, the utility guesses. Whatever the guess
+// adds to one of the two, it takes from the other.
+pub fn Building.guess_readings(edit self, edit rng: random.Rng) {
+  for at in 1..@bills.size {
+    (flat, on) = (@bills[at].tenancy.flat, @bills[at].from)
+    if @bills[at - 1].tenancy.flat != flat or @bills[at - 1].until != on { continue }
+    for meter in @meters {
+      is_running = meter.read_before(on) is not none and meter.read_after(on) is not none
+      if meter.home != flat or not is_running or meter.readings.has(on) { continue }
+      error = 10 * (rng.below(3) - 1)
+      @bills[at - 1].usage += error
+      @bills[at].usage -= error
+    }
+  }
+}
+
 fn Rate.as_prices(self) -> Prices {
   tiers = @tiers.map(((above, tenths)) => Tier { above, price: Millionths.units(tenths * 1_000) })
   Prices { from: date(@from), daily_charge: Millionths.units(@daily * 1_000), tiers }
