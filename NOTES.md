@@ -43,6 +43,9 @@
   been read since nor removed. So half of a swap is refused. Premises may have several meters.
 - A case rebuilds the whole of every recorded bill that has a day its corrections touch. It compares
   with what was recorded as billed, so it also corrects any other error in those bills.
+- Bills at one address with no reading between them are estimates that make up for each other. If a
+  case touches one, it also rebuilds the rest whose usage isn't what the meters give, whoever's they
+  are. Those need readings around them, like any rebuilt bill.
 - Usage on vacant days is charged to nobody. Days that have no recorded bill get none.
 - A tier's `above` is in units per 30 days. It's scaled to the period and rounded down. A bill is
   split where prices change, and each part has its own tiers.

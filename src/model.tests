@@ -267,7 +267,32 @@ pub fn Building.correct(edit self, edit rng: random.Rng) -> Findings {
     }
   }
 
+  @add_estimates(edit findings)
   findings
+}
+
+// Whether the two bills are at one flat, and every step from one to the other rests on a guess.
+fn Building.are_tied(self, a: Int, b: Int) -> Bool {
+  every at in min(a, b)..max(a, b) {
+    (flat, ended, began) = (@bills[at].tenancy.flat, @bills[at].until, @bills[at + 1].from)
+    @bills[at + 1].tenancy.flat == flat and any meter in @meters {
+      (meter.flat_on[ended - 1] == flat or meter.flat_on[began] == flat)
+        and meter.read_before(ended) is not none
+        and meter.read_after(began) is not none
+        and every on in ended..=began { not meter.readings.has(on) }
+    }
+  }
+}
+
+// A bill that's tied to a touched one is rebuilt too, unless its usage is already right.
+fn Building.add_estimates(self, edit findings: Findings) {
+  first = copy findings
+  for at, bill in @bills {
+    is_tied = any other in 0..@bills.size { first.touches(@bills[other]) and @are_tied(at, other) }
+    if is_tied and bill.usage != @used(bill.tenancy.flat, bill.from, bill.until) {
+      findings.touched.add((bill.tenancy.flat, bill.from))
+    }
+  }
 }
 
 fn Building.is_measured(self, flat: Int, on: Int) -> Bool {

@@ -4,6 +4,7 @@ import ./billing/cases { Case, Figures }
 import ./billing/comparisons { Comparison }
 import ./billing/corrections { Correction }
 import ./billing/days { Day }
+import ./billing/estimates
 import ./billing/meters { Assignment, Meter }
 import ./billing/rebuild { Books }
 import ./billing/refusals { blocked }
@@ -157,10 +158,6 @@ fn gather_books(state: State, corrected: Map<Text, Meter>, touched: [Assignment]
     books.premises[id] = site
   }
 
-  if books.targets(touched).size > max_bills {
-    fail error.new(422, "a case may rebuild at most {max_bills} bills", code: "case_too_large")
-  }
-
   books
 }
 
@@ -227,7 +224,7 @@ pub fn work_out(state: State, facts: [Correction], opened: Day) -> Outcome {
     }
   }
 
-  // The comparisons have every touched bill in the store, just once, and no other.
+  // The comparisons have every touched bill in the store, just once.
   claim if succeeds {
     rebuild.has_no_repeats(result.comparisons) and are_on_record(result.comparisons, state)
   }
@@ -240,10 +237,16 @@ pub fn work_out(state: State, facts: [Correction], opened: Day) -> Outcome {
     }
   }
 
+  // Any other bill is an estimate that goes with those. It's at touched premises too, so the books
+  // have all of its meters.
   claim if succeeds {
+    spans = touched_by(state, facts)
+    tied = estimates.tied_to(spans, result.books)
     every each in result.comparisons {
       every bill in each.bills {
-        rebuild.is_touched(touched_by(state, facts), bill.premises, bill.period)
+        (any span in spans { span.premises == bill.premises })
+          and (rebuild.is_touched(spans, bill.premises, bill.period)
+            or rebuild.is_touched(tied, bill.premises, bill.period))
       }
     }
   }
@@ -260,7 +263,12 @@ pub fn work_out(state: State, facts: [Correction], opened: Day) -> Outcome {
 
   cutoff = state.policy.cutoff(opened)
   books = gather_books(state, corrected, touched)
-  rebuilt = books.rebuild(touched, cutoff)
+  wanted = touched + estimates.tied_to(touched, books)
+  if books.targets(wanted).size > max_bills {
+    fail error.new(422, "a case may rebuild at most {max_bills} bills", code: "case_too_large")
+  }
+
+  rebuilt = books.rebuild(wanted, cutoff)
   all = rebuilt?.comparisons else []
   totals = comparisons.totals(all)
   level = state.policy.level_for(totals.size)

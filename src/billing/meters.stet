@@ -118,6 +118,12 @@ pub fn Meter.first_read(self) -> Day { @readings[0].date }
 
 pub fn Meter.last_read(self) -> Day { @readings[@readings.size - 1].date }
 
+// Whether it was read before `first` and after `last`, but on no date from the one to the other.
+pub fn Meter.runs_unread(self, first: Day, last: Day) -> Bool {
+  next = @readings.partition_point(reading => reading.date < first)
+  0 < next < @readings.size and last < @readings[next].date
+}
+
 // The date of the first reading that's below the one before it, of those that this period needs.
 pub fn Meter.first_drop_in(self, period: Period) -> Day? {
   first = @readings.partition_point(reading => reading.date <= period.from)

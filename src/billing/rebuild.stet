@@ -127,7 +127,7 @@ pub fn Books.targets(self, touched: [Assignment]) -> List<Target> {
   targets
 }
 
-data Service { meter: Text, period: Period }
+pub data Service { meter: Text, period: Period }
 
 // A day that no readings cover would otherwise be rebuilt as if nothing had been used.
 fn Books.check_metered(self, target: Target, services: [Service]) {
@@ -173,7 +173,7 @@ spec fn Books.are_served(self, services: Map<Text, List<Service>>) -> Bool {
 }
 
 // By premises, the meters that served them and when.
-fn Books.services(self) -> Map<Text, List<Service>> {
+pub fn Books.services(self) -> Map<Text, List<Service>> {
   claim @are_served(result)
 
   var services = Map<Text, List<Service>>()
