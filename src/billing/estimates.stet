@@ -2,22 +2,15 @@
 // the guess. Rebuilding only one of them would bill some usage twice, or not at all.
 import ./meters { Assignment }
 import ./premises { Bill, Premises }
-import ./rebuild { Books, Service }
-
-// Whether a meter that served either side of the join ran through it without being read.
-fn are_tied(earlier: Bill, later: Bill, books: Books, services: [Service]) -> Bool {
-  (ended, began) = (earlier.period.until, later.period.from)
-  services.any(service => {
-    (service.period.has(ended - 1) or service.period.has(began))
-      and books.meters[service.meter].runs_unread(ended, began)
-  })
-}
+import ./rebuild { Books }
+import ./supply { Supply }
 
 // Divides the premises' bills wherever readings separate them.
-fn runs_of(site: Premises, books: Books, services: [Service]) -> List<List<Bill>> {
+fn runs_of(id: Str, site: Premises, metered: Supply) -> List<List<Bill>> {
   var runs = List<List<Bill>>()
   for bill in site.tenancies.flat_map(tenancy => tenancy.bills) {
-    if runs.last()?.last() is some(earlier) and are_tied(earlier, bill, books, services) {
+    if runs.last()?.last() is some(earlier)
+        and metered.is_unread_between(id, earlier.period, bill.period) {
       runs[runs.size - 1].push(bill)
     } else {
       runs.push([bill])
@@ -27,12 +20,6 @@ fn runs_of(site: Premises, books: Books, services: [Service]) -> List<List<Bill>
   runs
 }
 
-fn metered(bill: Bill, books: Books, services: [Service]) -> Int {
-  services.sum(service => {
-    books.meters[service.meter].recorded(service.period.shared_with(bill.period) else return 0)
-  })
-}
-
 // The bills that have to be rebuilt along with the touched ones: those that no reading separates
 // from a touched bill, and whose usage isn't what the meters give.
 pub fn tied_to(touched: [Assignment], books: Books) -> List<Assignment> {
@@ -40,14 +27,13 @@ pub fn tied_to(touched: [Assignment], books: Books) -> List<Assignment> {
     any each in touched { each.premises == found.premises }
   }
 
-  by_premises = books.services()
+  metered = Supply(books.meters)
   var found = List<Assignment>()
   for id, spans in touched.group_by(each => each.premises) {
-    services = by_premises.get(id) else continue
-    for run in runs_of(books.premises[id], books, services) {
+    for run in runs_of(id, books.premises[id], metered) {
       if not run.any(bill => spans.any(span => span.period.overlaps(bill.period))) { continue }
       for bill in run {
-        if bill.standing.usage != metered(bill, books, services) {
+        if bill.standing.usage != metered.usage(id, bill.period) {
           found.push(Assignment { premises: id, period: bill.period })
         }
       }

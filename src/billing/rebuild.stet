@@ -6,6 +6,7 @@ import ./meters { Assignment, Meter }
 import ./premises { Bill, Premises, Tenancy }
 import ./refusals { blocked }
 import ./sharing { Share, Target }
+import ./supply { Service }
 import ./tariffs { Tariff }
 
 // The records that a case needs, with its corrections made: every meter of the premises that it
@@ -127,8 +128,6 @@ pub fn Books.targets(self, touched: [Assignment]) -> List<Target> {
   targets
 }
 
-pub data Service { meter: Text, period: Period }
-
 // A day that no readings cover would otherwise be rebuilt as if nothing had been used.
 fn Books.check_metered(self, target: Target, services: [Service]) {
   claim if succeeds {
@@ -162,34 +161,6 @@ fn Books.check_metered(self, target: Target, services: [Service]) {
   }
 }
 
-spec fn Books.are_served(self, services: Map<Text, List<Service>>) -> Bool {
-  every id, own in services {
-    every service in own {
-      @meters.get(service.meter) is some(meter) and every day: Day {
-        if service.period.has(day) { meter.premises_on(day) == id }
-      }
-    }
-  }
-}
-
-// By premises, the meters that served them and when.
-pub fn Books.services(self) -> Map<Text, List<Service>> {
-  claim @are_served(result)
-
-  var services = Map<Text, List<Service>>()
-  for id, meter in @meters {
-    invariant @are_served(services)
-
-    for each in meter.timeline() {
-      invariant @are_served(services)
-
-      services.get_or_insert(each.premises, []).push(Service { meter: id, period: each.period })
-    }
-  }
-
-  services
-}
-
 spec fn Books.has_meter_for(self, target: Target) -> Bool {
   any _, meter in @meters {
     meter.premises_on(target.bill.period.from) == target.premises
@@ -201,7 +172,7 @@ fn Books.check_all_metered(self, targets: [Target]) {
     every target in targets { @has_meter_for(target) }
   }
 
-  services = @services()
+  services = supply.services_of(@meters)
   for target in targets {
     @check_metered(target, services.get(target.premises) else [])
   }
