@@ -166,6 +166,20 @@ test "an estimated bill is rebuilt along with the one that made up for it" with 
   })
 }
 
+test "meters that were only crossed before the cutoff cost nobody anything" with scenarios {
+  with_server(() => {
+    office = open_office()
+    _ = office.add_crossed_flats()
+
+    // These bills straddle the cutoff, 2026-03-01. Ann really used 150 more in their first half.
+    office.add_bill("1A", "2025-01-31", "2027-01-01", 4_600, "810.00")
+    office.add_bill("1B", "2025-01-31", "2027-01-01", 4_900, "840.00")
+    case = office.approved_case(swap.replace(`"2025-01-01"`, `"2025-01-31", "until": "2026-01-16"`))
+    expect office.clerk.get(case).json_at("customers")
+      == `[{"customer":"ann","bills":1,"net":0.00},{"customer":"bo","bills":1,"net":-15.00}]`
+  })
+}
+
 test "a case whose facts don't hold together is refused" with scenarios {
   with_server(() => {
     office = open_office()
