@@ -157,3 +157,25 @@ test "bills that added up to what the meters recorded still do after each case" 
     }
   }
 }
+
+// This is about the harm too, and knows nothing of how a bill is divided at the cutoff.
+test "nobody is worse off for what a case corrects before the cutoff" (seed: u32) {
+  var rng = random.new(seed)
+  var before = make_building(edit rng)
+  before.bill_exactly()
+  for _ in 0..6 {
+    var after = copy before, state = before.as_state()
+    (terms, findings) = (make_terms(edit rng), after.correct(edit rng))
+    if not after.accepts(findings) { continue }
+    _ = put_through(edit state, "k", findings.facts, terms)
+    for _, bills in before.bills.group_by(bill => bill.tenancy.customer) {
+      // Whatever its recent days come to, a bill is never refunded more than it was too high.
+      at_most = bills.sum(bill => {
+        least = min(bill.cost, after.rebuilt(bill).cost)
+        max(bill.recently_corrected(before, after, terms.cutoff), least)
+      })
+
+      expect bills.sum(bill => standing(state, bill).charged.units) <= at_most
+    }
+  }
+}

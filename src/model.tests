@@ -78,8 +78,9 @@ pub fn Building.used(self, flat: Int, from: Int, until: Int) -> Int {
 
 fn to_cents(tenths: Int) -> Int { (tenths + 5) / 10 }
 
-// Puts each unit in its tier, one at a time.
+// Puts each unit in its tier, one at a time. A meter that ran backward earns a credit.
 fn Rate.cents(self, day_total: Int, units: Int) -> Int {
+  if units < 0 { return @cents(day_total, 0) - to_cents(-units * @tiers[0].1) }
   var lines = List.filled(@tiers.size, 0)
   for unit in 1..=units {
     tier = @tiers.find_last_where(((above, _)) => unit * 30 > above * day_total) else 0
@@ -89,16 +90,27 @@ fn Rate.cents(self, day_total: Int, units: Int) -> Int {
   to_cents(@daily * day_total) + lines.sum(to_cents)
 }
 
-// The bill as it should be, by the meters as they are now.
-pub fn Building.rebuilt(self, bill: ModelBill) -> ModelBill {
+fn ModelBill.priced(self, used: fn(Int, Int) -> Int) -> Int {
   var cost = 0
-  for rate in rates(bill.tenancy.tariff) {
-    (from, until) = (max(rate.from, bill.from), min(rate.until, bill.until))
-    if from < until {
-      cost += rate.cents(until - from, @used(bill.tenancy.flat, from, until))
-    }
+  for rate in rates(@tenancy.tariff) {
+    (from, until) = (max(rate.from, @from), min(rate.until, @until))
+    if from < until { cost += rate.cents(until - from, used(from, until)) }
   }
 
+  cost
+}
+
+// What the bill would come to if the meters were only corrected from the cutoff on.
+pub fn ModelBill.recently_corrected(self, before: Building, after: Building, cutoff: Int) -> Int {
+  @priced((from, until) => {
+    split = cutoff.clamp(from, until)
+    before.used(@tenancy.flat, from, split) + after.used(@tenancy.flat, split, until)
+  })
+}
+
+// The bill as it should be, by the meters as they are now.
+pub fn Building.rebuilt(self, bill: ModelBill) -> ModelBill {
+  cost = bill.priced((from, until) => @used(bill.tenancy.flat, from, until))
   ModelBill { ..bill, usage: @used(bill.tenancy.flat, bill.from, bill.until), cost }
 }
 
