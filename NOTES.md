@@ -4,14 +4,13 @@
 - **From when is the limit on charging for the past counted?** From the day the case is opened, which
   is when the utility knew. If the law counts from the day the customer is told, a case that waits
   for approval reaches back too far by the days that it waited.
-- **Should a bill that straddles the limit be divided by days, or by when the usage was?** By days,
-  since a recorded bill doesn't say what it charged for each day. So if a correction adds usage only
-  on such a bill's older days, the customer still pays the newer days' share of it, which a strict
-  reading of rule 3 forbids.
+- **Should one bill's recent overcharge be refunded, if its older days were undercharged by more?** It
+  isn't: no bill is refunded more than it was too high as a whole. A strict reading of rule 3 would
+  refund it, and a case's size would then have to count the two parts of the bill apart.
 - **May an old undercharge be set against an old overcharge?** Here it may, for one customer within
   one case. A misreading usually makes one bill too high and the next too low, and refunding the first
-  while writing off the second would pay back money that was never overpaid. It never touches a
-  refund for days inside the limit.
+  while writing off the second would pay back money that was never overpaid. It never touches
+  another bill's refund for days inside the limit.
 - **Is there a limit on refunds?** The spec only limits charging, so refunds go back any distance.
 - **What does an upheld appeal do?** It points to a later approved case that put the bills right, so
   an appeal can't move money without a second clerk and a manager.
@@ -51,7 +50,9 @@
   split where prices change, and each part has its own tiers.
 - Each line of a bill is rounded to the nearest cent, half up. There's one currency, and no tax or
   interest. A price has up to six places, and is at most 1,000.
-- A change to a bill that straddles the limit is divided by days, with the odd cent for the customer.
+- Of a change to a bill that straddles the limit, the part inside it is whichever is better for the
+  customer: those days' share by days, or what correcting only those days would come to. An error that
+  isn't the meters' is divided by days in both. An odd cent goes to the customer.
 - What the limit wrote off stays written off in later cases. If the bill's cost later falls, the
   customer is refunded first, down to the least that they were ever charged for it.
 - A case can't be edited. If the records or the policy change what it comes to, it gets 409

@@ -108,7 +108,8 @@ The proofs are about calls that finish, and take the word of Stet's store for ho
 - A bill whose cost falls is refunded in full, however old it is, except for what an earlier case
   wrote off. No bill moves the wrong way, or further than it was wrong.
 - In all, a customer gets whichever is better for them: all their bills' changes, or just the part
-  on days inside the limit, dividing each bill by its days.
+  on days inside the limit. For a bill that straddles the limit, that part is at most those days'
+  share by days. How much less it is, when the correction was to its older days, is only tested.
 - Its size is the sum of every bill's error, up or down, so it's at least the refunds plus the
   charges. Its approval level follows that size.
 - When it's verified, and again when it's approved, its figures and comparisons are what the records

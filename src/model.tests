@@ -391,7 +391,14 @@ pub fn owed(before: Building, after: Building, customer: Str, cutoff: Int) -> In
     if bill.tenancy.customer != customer { continue }
     change = bill.change_for(after.bills[at].cost)
     recent_days = max(bill.until - max(bill.from, cutoff), 0)
-    share = (change * recent_days).floor_div(bill.until - bill.from)
+    var share = (change * recent_days).floor_div(bill.until - bill.from)
+    if bill.from < cutoff < bill.until {
+      metered = before.rebuilt(bill).cost
+      by_meters = bill.recently_corrected(before, after, cutoff) - metered
+      otherwise = ((metered - bill.cost) * recent_days).floor_div(bill.until - bill.from)
+      share = min(share, max(by_meters + otherwise, min(change, 0)))
+    }
+
     recent += share
     barred += change - share
   }

@@ -8,6 +8,7 @@ import ./billing/estimates
 import ./billing/meters { Assignment, Meter }
 import ./billing/rebuild { Books }
 import ./billing/refusals { blocked }
+import ./billing/supply { Supply }
 import ./state { State }
 
 // A case is worked out inside one change to the store, which gets about a second of CPU time. These
@@ -161,6 +162,10 @@ fn gather_books(state: State, corrected: Map<Text, Meter>, touched: [Assignment]
   books
 }
 
+fn as_stored(state: State, ids: [Text]) -> Supply {
+  Supply(Map.of(ids, id => (id, state.meters.get(id) else panic("meters are never removed"))))
+}
+
 // All that some corrections would do to the records as they are now.
 pub data Outcome {
   meters: Map<Text, Meter>,
@@ -268,7 +273,7 @@ pub fn work_out(state: State, facts: [Correction], opened: Day) -> Outcome {
     fail error.new(422, "a case may rebuild at most {max_bills} bills", code: "case_too_large")
   }
 
-  rebuilt = books.rebuild(wanted, cutoff)
+  rebuilt = books.rebuild(wanted, cutoff, as_stored(state, books.meters.keys()))
   all = rebuilt?.comparisons else []
   totals = comparisons.totals(all)
   level = state.policy.level_for(totals.size)

@@ -3,6 +3,7 @@ import ./days { Day, Period }
 import ./limit { Standing }
 import ./refusals { blocked }
 import ./sharing { Share }
+import ./supply { Supply }
 import ./tariffs { Money, PricedPart, Tariff }
 
 pub data CorrectedBill {
@@ -11,6 +12,10 @@ pub data CorrectedBill {
   before: Standing,
   after: Standing,
   parts: List<PricedPart>,
+
+  // How much of its change is on days from the cutoff on, where that's less than their share by
+  // days. Only a bill that straddles the cutoff can have this.
+  recent_change: Money? = none,
 }
 
 // How wrong the bill was.
@@ -18,6 +23,8 @@ pub fn CorrectedBill.difference(self) -> Money { @after.cost - @before.cost }
 
 // What the customer is charged for that once the limit is applied, or refunded if it's negative.
 pub fn CorrectedBill.adjustment(self) -> Money { @after.charged - @before.charged }
+
+fn CorrectedBill.straddles(self, cutoff: Day) -> Bool { @period.from < cutoff < @period.until }
 
 pub data Comparison { customer: Text, bills: List<CorrectedBill> }
 
@@ -55,10 +62,18 @@ spec fn due(bill: CorrectedBill) -> Int {
   max(difference_of(bill), floor - bill.before.charged.units)
 }
 
-// The part of that which falls on the days from the cutoff on, with an odd cent for the customer.
-spec fn recently_due(bill: CorrectedBill, cutoff: Day) -> Int {
+// The share of that for the days from the cutoff on, with an odd cent for the customer.
+spec fn due_by_days(bill: CorrectedBill, cutoff: Day) -> Int {
   recent_days = max(Int(bill.period.until) - max(Int(bill.period.from), Int(cutoff)), 0)
   (due(bill) * recent_days).floor_div(Int(bill.period.until) - Int(bill.period.from))
+}
+
+// What's due for those days. It's at most their share, and never a refund of more than is due.
+spec fn recently_due(bill: CorrectedBill, cutoff: Day) -> Int {
+  by_days = due_by_days(bill, cutoff)
+  found = bill.recent_change else return by_days
+  if not (bill.period.from < cutoff < bill.period.until) { return by_days }
+  min(by_days, max(found.units, min(due(bill), 0)))
 }
 
 // A refund is made in full, however old it is. A charge is made at least for its recent days.
@@ -101,9 +116,43 @@ pub spec fn CorrectedBill.is_for(self, share: Share) -> Bool {
     and tariffs.priced_usage(@parts) == @after.usage
 }
 
+// How much a bill that straddles the cutoff would change by if only its days from then on were
+// corrected. Any error that isn't the meters' has no dates, so that's divided by days.
+fn change_from(
+  cutoff: Day,
+  share: Share,
+  parts: [PricedPart],
+  tariff: Tariff,
+  uncorrected: Supply,
+) -> Money {
+  (id, bill) = (share.target.premises, share.target.bill)
+  var as_metered: Money = 0, as_corrected: Money = 0
+  for part in parts {
+    was = uncorrected.usage(id, part.period)
+    added = if part.period.shared_with(Period { from: cutoff }) is some(recent) {
+      (from, until) = (bill.period.days_before(recent.from), bill.period.days_before(recent.until))
+      share.daily[from..until].sum() - uncorrected.usage(id, recent)
+    } else {
+      0
+    }
+
+    as_metered += tariff.reprice(part, was)
+    as_corrected += tariff.reprice(part, was + added)
+  }
+
+  other_error = as_metered - bill.standing.cost
+  as_corrected - as_metered + limit.divide(other_error, bill.period, cutoff).recent
+}
+
 // Corrects a bill as if there were no limit.
-fn price(share: Share, known: Map<Text, Tariff>) -> CorrectedBill {
+fn price(
+  share: Share,
+  known: Map<Text, Tariff>,
+  cutoff: Day,
+  uncorrected: Supply,
+) -> CorrectedBill {
   claim if succeeds { result.is_for(share) and is_fair(result) }
+  claim if succeeds and result.recent_change is not none { result.straddles(cutoff) }
   claim if succeeds { adjustment_of(result) == due(result) }
 
   (target, before) = (share.target, share.target.bill.standing)
@@ -113,25 +162,36 @@ fn price(share: Share, known: Map<Text, Tariff>) -> CorrectedBill {
     else fail blocked("no_prices", "tariff {target.tariff} has no prices for {period.from}")
   cost = parts.sum(part => part.amount())
   after = before.corrected(share.daily.sum(), cost, before.change_to(cost))
-  CorrectedBill { premises: target.premises, period, before, after, parts }
+  bill = CorrectedBill { premises: target.premises, period, before, after, parts }
+  if not bill.straddles(cutoff) { return bill }
+  recent = change_from(cutoff, share, parts, tariff, uncorrected)
+  by_days = limit.divide(bill.adjustment(), period, cutoff).recent
+  if recent < by_days { CorrectedBill { ..bill, recent_change: recent } } else { bill }
 }
 
 fn CorrectedBill.change(self, cutoff: Day) -> limit.Change {
   proved require is_fair(self) and adjustment_of(self) == due(self)
+  proved require @recent_change is none or @straddles(cutoff)
   claim result.recent.units == recently_due(self, cutoff)
   claim result.recent.units + result.barred.units == adjustment_of(self)
   claim min(adjustment_of(self), 0) <= result.recent.units <= max(adjustment_of(self), 0)
   claim result.recent.units <= chargeable(self, cutoff)
 
-  limit.divide(@adjustment(), @period, cutoff)
+  by_days = limit.divide(@adjustment(), @period, cutoff)
+  prove by_days.recent.units == due_by_days(self, cutoff)
+  found = @recent_change else return by_days
+  recent = min(by_days.recent, max(found, min(@adjustment(), 0)))
+  limit.Change { recent, barred: @adjustment() - recent }
 }
 
-// Prices one customer's shares, and applies the limit across them.
+// Prices one customer's shares, and applies the limit across them. `uncorrected` has the meters as
+// they were before the case.
 pub fn compare(
   customer: Str,
   shares: [Share],
   known: Map<Text, Tariff>,
   cutoff: Day,
+  uncorrected: Supply,
 ) -> Comparison {
   claim if succeeds { result.customer == customer and result.follows_limit(cutoff) }
 
@@ -139,7 +199,7 @@ pub fn compare(
     result.bills.size == shares.size and every i, bill in result.bills { bill.is_for(shares[i]) }
   }
 
-  unlimited = shares.map(share => price(share, known))
+  unlimited = shares.map(share => price(share, known, cutoff, uncorrected))
   changes = unlimited.map(bill => bill.change(cutoff))
   adjustments = limit.settle(changes)
   var bills = List<CorrectedBill>()

@@ -1,6 +1,6 @@
 import error
 import ./premises
-import ./samples { day, flat_rate, period }
+import ./samples { day, flat_rate, meter, period }
 import ./sharing { Target }
 
 // Ten days that were billed at 10.00, and that really used this much on each.
@@ -10,8 +10,10 @@ fn share(from: Str, until: Str, each_day: Int) -> Share {
   Share { target, daily: List.filled(10, each_day) }
 }
 
+// Before the case, the meter gave 10 for every day.
 fn compared(shares: [Share]) -> Comparison {
-  compare("ann", shares, flat_rate(), day("2026-01-15"))
+  stored = meter("1A", [("2026-01-01", 0), ("2026-03-02", 600)])
+  compare("ann", shares, flat_rate(), day("2026-01-15"), Supply(Map.of_pairs([("M", stored)])))
 }
 
 test "only the days from the cutoff on are charged for" {
@@ -26,10 +28,25 @@ test "only the days from the cutoff on are charged for" {
   expect totals([comparison]) == Totals { size: 30, refunds: 0, charges: 16 }
 }
 
+// Its first four days are before the cutoff, and its last six aren't.
+fn straddling(each_old_day: Int, each_recent_day: Int) -> Share {
+  daily = List.filled(4, each_old_day) + List.filled(6, each_recent_day)
+  Share { ..share("2026-01-11", "2026-01-21", 10), daily }
+}
+
+test "a bill that straddles the cutoff charges for its recent days' extra usage, up to their share" {
+  expect compared([straddling(35, 10)]).net() == 0
+  expect compared([straddling(35, 15)]).net() == 3
+  expect compared([straddling(10, 20)]).net() == 3.60
+}
+
+test "an old undercharge doesn't eat into the refund for a straddling bill's recent days" {
+  expect compared([share("2026-01-01", "2026-01-11", 20), straddling(10, 0)]).net() == -6
+}
+
 // NOTES.md has this as an open question.
-test "a bill that straddles the cutoff is divided by days, whichever days the extra usage was on" {
-  early = Share { ..share("2026-01-11", "2026-01-21", 10), daily: [110] + List.filled(9, 10) }
-  expect compared([early]).net() == 6
+test "within one bill, an old undercharge is set against a recent overcharge" {
+  expect compared([straddling(35, 0)]).net() == 0
 }
 
 test "one customer's refund and charge don't cancel in the size" {

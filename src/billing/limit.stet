@@ -38,6 +38,9 @@ pub fn divide(change: Money, period: Period, cutoff: Day) -> Change {
   claim if period.until <= cutoff { result.recent == 0 }
   claim if cutoff <= period.from { result.barred == 0 }
   claim if change >= 0 { 0 <= result.recent <= change } else { change <= result.recent <= 0 }
+  spec recent_count = max(Int(period.until) - max(Int(period.from), Int(cutoff)), 0)
+  claim result.recent.units
+    == (change.units * recent_count).floor_div(Int(period.until) - Int(period.from))
   claim if period.has(cutoff) {
     result.recent.units * period.days()
       <= change.units * (Int(period.until) - Int(cutoff))

@@ -6,7 +6,7 @@ import ./meters { Assignment, Meter }
 import ./premises { Bill, Premises, Tenancy }
 import ./refusals { blocked }
 import ./sharing { Share, Target }
-import ./supply { Service }
+import ./supply { Service, Supply }
 import ./tariffs { Tariff }
 
 // The records that a case needs, with its corrections made: every meter of the premises that it
@@ -216,7 +216,12 @@ pub spec fn has_no_repeats(all: [Comparison]) -> Bool {
   }
 }
 
-fn compare_each(shares: [Share], known: Map<Text, Tariff>, cutoff: Day) -> List<Comparison> {
+fn compare_each(
+  shares: [Share],
+  known: Map<Text, Tariff>,
+  cutoff: Day,
+  uncorrected: Supply,
+) -> List<Comparison> {
   proved require sharing.share_no_day(shares)
   claim if succeeds { has_no_repeats(result) }
   claim if succeeds {
@@ -252,7 +257,7 @@ fn compare_each(shares: [Share], known: Map<Text, Tariff>, cutoff: Day) -> List<
     }
 
     prove sharing.share_no_day(entry.value)
-    all.push(compare(entry.key, entry.value, known, cutoff))
+    all.push(compare(entry.key, entry.value, known, cutoff, uncorrected))
   }
 
   all
@@ -293,7 +298,8 @@ pub spec fn Books.bills_own_usage(self, comparison: Comparison) -> Bool {
 }
 
 // Returns none if no bill is touched, as when a misreading is caught before it's billed.
-pub fn Books.rebuild(self, touched: [Assignment], cutoff: Day) -> Rebuilt? {
+// `uncorrected` has the same meters as they were before the case.
+pub fn Books.rebuild(self, touched: [Assignment], cutoff: Day, uncorrected: Supply) -> Rebuilt? {
   claim if succeeds and result is some(rebuilt) {
     @adds_up(rebuilt.comparisons, rebuilt.reconciliation)
       and every each in rebuilt.comparisons { @bills_own_usage(each) }
@@ -334,5 +340,6 @@ pub fn Books.rebuild(self, touched: [Assignment], cutoff: Day) -> Rebuilt? {
     elsewhere: divided.elsewhere,
   }
 
-  Rebuilt { comparisons: compare_each(divided.shares, @tariffs, cutoff), reconciliation }
+  all = compare_each(divided.shares, @tariffs, cutoff, uncorrected)
+  Rebuilt { comparisons: all, reconciliation }
 }

@@ -19,7 +19,11 @@ fn rebuild_january(all: [Meter], touched: Period = period("2026-01-01", "2026-01
     tariffs: flat_rate(),
   }
 
-  books.rebuild([Assignment { premises: "1A", period: touched }], day("2026-01-01"))
+  books.rebuild(
+    [Assignment { premises: "1A", period: touched }],
+    day("2026-01-01"),
+    Supply(books.meters),
+  )
 }
 
 fn usages(rebuilt: Rebuilt?) -> List<Text> {

@@ -111,3 +111,11 @@ pub fn Tariff.price(self, period: Period, daily: [Int]) -> List<PricedPart>? {
 
   parts
 }
+
+// What one part of a bill would come to with another usage. A negative usage, as after a
+// misreading, is a credit at the first tier's price.
+pub fn Tariff.reprice(self, part: PricedPart, usage: Int) -> Money {
+  prices = @prices.last_where(each => each.from <= part.period.from) else panic("it was priced")
+  credit = cost_of(max(-usage, 0), prices.tiers[0].price)
+  prices.charge(part.period, max(usage, 0)).amount() - credit
+}
