@@ -1,6 +1,6 @@
 // Takes the largest case that the limits allow through the built server: 100 meters that each
 // served the next flat, with 120 bills for each flat over 56 years. It then kills the server, to
-// see that the approval is really on the disk.
+// see that the approval is really on the disk. Last come cases with the most corrections allowed.
 import exec
 import json { Json }
 import settings
@@ -85,7 +85,39 @@ fn crossed(count: Int) -> Text {
     "\{'type':'assignment','meter':'M{n}','premises':'F{flat}','period':\{'from':'1970-01-01'}}"
   })
 
-  "\{'evidence':'A survey.','explanation':'Crossed meters.','corrections':[{moves.join(",")}]}"
+  case_of(moves)
+}
+
+fn case_of(corrections: [Text]) -> Text {
+  "\{'evidence':'A survey.','explanation':'Crossed.','corrections':[{corrections.join(",")}]}"
+}
+
+data Staff { clerk: Person, checker: Person, director: Person }
+
+// Returns the case's id.
+fn Staff.put_through(self, case: Str) -> Text {
+  id = json.parse(@clerk.send("POST", "/cases", case)).at("id").text()
+  _ = @checker.send("POST", "/cases/{id}/verify", `{}`)
+  _ = @director.send("POST", "/cases/{id}/approve", `{}`)
+  id
+}
+
+// The meters of flat n and the next were crossed for two days.
+fn brief_swap(n: Int, day: Int) -> List<Text> {
+  (from, until) = (time.Date.from_day_number(day), time.Date.from_day_number(day + 2))
+  [(n, n + 1), (n + 1, n)].map(((meter, flat)) => {
+    period = "\{'from':'{from}','until':'{until}'}"
+    "\{'type':'assignment','meter':'M{meter}','premises':'F{flat}','period':{period}}"
+  })
+}
+
+// A case isn't refused because its meters have been through others like it.
+fn check_long_history(staff: Staff) {
+  for n in 200..=201 { add_flat(staff.clerk, n) }
+  for round in 0..4 {
+    swaps = List.filled_by(500, slot => brief_swap(200, slot * 40 + round * 4))
+    _ = staff.put_through(case_of(swaps.flat_map(each => each)))
+  }
 }
 
 fn check_too_large(clerk: Person, count: Int) {
@@ -109,13 +141,13 @@ fn main() {
   for n in 0..=flats { add_flat(clerk, n) }
   check_too_large(clerk, flats + 1)
 
-  id = json.parse(clerk.send("POST", "/cases", crossed(flats))).at("id").text()
-  _ = hire(admin, "carl", "clerk").send("POST", "/cases/{id}/verify", `{}`)
-  _ = hire(admin, "dina", "director").send("POST", "/cases/{id}/approve", `{}`)
+  (checker, director) = (hire(admin, "carl", "clerk"), hire(admin, "dina", "director"))
+  staff = Staff { clerk, checker, director }
+  id = staff.put_through(crossed(flats))
 
   _ = exec.stop(server, :kill, 0s)
   server = start()
-  case = json.parse(clerk.api.get("/cases/{id}").body)
+  case = json.parse(staff.clerk.api.get("/cases/{id}").body)
   if case.at("status").text() != "approved" { panic("the approval is lost") }
   if case.at("usage").at("rebuilt").int() != bills_each * flats * (flats - 1) / 2 {
     panic("the usage doesn't add up")
@@ -123,5 +155,7 @@ fn main() {
 
   // 99 flats used one unit more in each period, and the last used 99 fewer.
   if case.at("size").json() != "{bills_each * 2 * (flats - 1)}.00" { panic("the size is wrong") }
+
+  check_long_history(staff)
   if exec.stop(server, :term, 10s) is not :exited(0) { panic("the server didn't stop cleanly") }
 }
