@@ -3,6 +3,7 @@
 // see that the approval is really on the disk. Last come cases with the most corrections allowed.
 import exec
 import json { Json }
+import random
 import settings
 import time
 import web
@@ -56,7 +57,7 @@ fn hire(admin: Person, name: Str, role: Str) -> Person {
 fn date(bills: Int) -> time.Date { time.Date.from_day_number(bills * bill_days) }
 
 // Meter n records n units in each period, which flat n was billed for at 1.00 a unit.
-fn add_flat(clerk: Person, n: Int) {
+fn add_flat(clerk: Person, n: Int, bills_per_reading: Int = 1) {
   _ = clerk.send("PUT", "/customers/C{n}", "\{'name':'Customer {n}'}")
   _ = clerk.send("PUT", "/premises/F{n}", "\{'address':'Flat {n}'}")
   lease = "\{'customer':'C{n}','tariff':'home','period':\{'from':'1970-01-01'}}"
@@ -70,7 +71,10 @@ fn add_flat(clerk: Person, n: Int) {
     "/premises/F{n}/tenancies/1970-01-01/bills",
     "\{'bills':[{bills.join(",")}]}",
   )
-  readings = List.filled_by(bills_each + 1, i => "\{'date':'{date(i)}','value':{i * n}}")
+  readings = List.filled_by(bills_each / bills_per_reading + 1, i => {
+    "\{'date':'{date(i * bills_per_reading)}','value':{i * bills_per_reading * n}}"
+  })
+
   _ = clerk.send(
     "POST",
     "/meters",
@@ -111,12 +115,37 @@ fn brief_swap(n: Int, day: Int) -> List<Text> {
   })
 }
 
-// A case isn't refused because its meters have been through others like it.
+// 1,000 corrections to the meters of flat n and the next, two in every 40 days. This percentage of
+// them are readings, and the rest are brief swaps.
+fn drawn_case(edit rng: random.Rng, n: Int, reading_percent: Int) -> Text {
+  var corrections = List<Text>()
+  for slot in 0..500 {
+    day = slot * 40 + rng.below(38)
+    if rng.below(100) >= reading_percent {
+      corrections.append(brief_swap(n, day))
+      continue
+    }
+
+    for meter in n..=n + 1 {
+      (on, value) = (time.Date.from_day_number(day), day * meter / bill_days)
+      corrections.push("\{'type':'reading','meter':'M{meter}','date':'{on}','value':{value}}")
+    }
+  }
+
+  case_of(corrections)
+}
+
+// No mix of corrections is refused because its meters have been through many others, whether they
+// were read for every bill or hardly ever.
 fn check_long_history(staff: Staff) {
-  for n in 200..=201 { add_flat(staff.clerk, n) }
-  for round in 0..4 {
-    swaps = List.filled_by(500, slot => brief_swap(200, slot * 40 + round * 4))
-    _ = staff.put_through(case_of(swaps.flat_map(each => each)))
+  var rng = random.new(1)
+  add_flat(staff.clerk, 200)
+  add_flat(staff.clerk, 201, bills_per_reading: bills_each)
+  for _ in 0..4 {
+    _ = staff.put_through(drawn_case(edit rng, 200, 0))
+    for percent in [rng.below(100), 100] {
+      _ = staff.clerk.send("POST", "/cases", drawn_case(edit rng, 200, percent))
+    }
   }
 }
 
