@@ -56,7 +56,36 @@ fn touched_by(state: State, facts: [Correction]) -> List<Assignment> {
     state.meters.row(fact.meter()) is some(meter) and fact.is_within(meter, result)
   }
 
-  facts.flat_map(fact => fact.touches(state.meters.get(fact.meter()) else panic("it was checked")))
+  ids = Set.of(facts.map(fact => Text(fact.meter()))).keys()
+  prove every fact in facts {
+    any id in ids { id == fact.meter() }
+  }
+
+  var touched = List<Assignment>()
+  for at, id in ids {
+    invariant every fact in facts {
+      if any i in 0..at { ids[i] == fact.meter() } {
+        state.meters.row(fact.meter()) is some(meter) and fact.is_within(meter, touched)
+      }
+    }
+
+    stored = state.meters.get(id) else panic("it was checked")
+    spec earlier = touched
+    spans = corrections.touches(id, stored, facts)
+    touched.extend(spans)
+    prove every fact in facts {
+      every meter: Meter {
+        if fact.is_within(meter, earlier) or fact.is_within(meter, spans) {
+          fact.is_within(meter, touched)
+        }
+      }
+    } by {
+      corrections.stays_within(fact, meter, earlier, touched)
+      corrections.stays_within(fact, meter, spans, touched)
+    }
+  }
+
+  touched
 }
 
 // A meter as it will be once the case is approved.
@@ -269,6 +298,7 @@ pub fn work_out(state: State, facts: [Correction], opened: Day) -> Outcome {
   cutoff = state.policy.cutoff(opened)
   books = gather_books(state, corrected, touched)
   wanted = touched + estimates.tied_to(touched, books)
+  prove every each in touched_by(state, facts) { wanted.has(each) }
   if books.targets(wanted).size > max_bills {
     fail error.new(422, "a case may rebuild at most {max_bills} bills", code: "case_too_large")
   }

@@ -258,14 +258,52 @@ proof fn same_usage(was: Meter, now: Meter, day: Day) {
   }
 }
 
-// The premises and days whose usage this correction may change, given the meter as it was before.
-pub fn Correction.touches(self, meter: Meter) -> List<Assignment> {
-  claim @is_within(meter, result)
-
+// The days on which this correction may change the meter's usage or its premises.
+fn Correction.days(self, meter: Meter) -> Period? {
   match self {
-    :assignment(fact) => meter.served_during(fact.period)
-      + [Assignment { premises: fact.premises, period: fact.period }]
+    :assignment(fact) => fact.period
     :reading(TrueReading { date, .. }) | :remove_reading(FalseReading { date, .. }) =>
-      meter.served_during(days_around(meter, date) else return [])
+      days_around(meter, date)
   }
+}
+
+fn Correction.gain(self) -> Assignment? {
+  :assignment(fact) = self else return none
+  Assignment { premises: fact.premises, period: fact.period }
+}
+
+// Whether `touched` has the premises that the meter served on each of the period's days.
+spec fn has_days(touched: [Assignment], meter: Meter, period: Period) -> Bool {
+  every day: Day {
+    if period.has(day) { has_day(touched, meter.premises_on(day), day) }
+  }
+}
+
+// The premises and days whose usage a meter's corrections may change, given the meter as it was
+// before. Those for other meters are ignored.
+pub fn touches(id: Str, meter: Meter, corrections: [Correction]) -> List<Assignment> {
+  claim every each in corrections { each.meter() != id or each.is_within(meter, result) }
+
+  own = corrections.filter(each => each.meter() == id)
+
+  // Many new readings may fall between the same two old ones.
+  periods = Set.of(own.filter_map(each => each.days(meter))).keys()
+  prove every each in own {
+    if each.days(meter) is some(period) { periods.has(period) }
+  }
+
+  gained = own.filter_map(each => each.gain())
+  touched = meter.served_during(periods) + gained
+  prove every period in periods { has_days(touched, meter, period) }
+  prove every each in own {
+    if each.gain() is some(gain) { touched.has(gain) }
+  }
+
+  prove every each in own { each.is_within(meter, touched) }
+  touched
+}
+
+pub proof fn stays_within(fact: Correction, meter: Meter, part: [Assignment], all: [Assignment]) {
+  require every each in part { all.has(each) }
+  claim if fact.is_within(meter, part) { fact.is_within(meter, all) }
 }

@@ -17,7 +17,8 @@ fn move(premises: Code, from: Str, until: Str) -> Correction {
 }
 
 fn touched(correction: Correction, before: Meter) -> List<Text> {
-  correction.touches(before).map(each => "{each.premises} {each.period.from} {each.period.until}")
+  touches("M", before, [correction])
+    .map(each => "{each.premises} {each.period.from} {each.period.until}")
 }
 
 test "a reading is replaced, added or removed" {

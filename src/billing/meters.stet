@@ -197,11 +197,25 @@ pub fn Meter.timeline(self) -> List<Assignment> {
   timeline
 }
 
-// The part of the timeline that's inside a period.
-pub fn Meter.served_during(self, period: Period) -> List<Assignment> {
-  claim every day: Day {
-    if period.has(day) { has_day(result, @premises_on(day), day) }
+// The parts of the timeline that are inside these periods. It takes them all at once, since the
+// timeline is slow to work out for a meter with many reassignments.
+pub fn Meter.served_during(self, periods: [Period]) -> List<Assignment> {
+  claim every period in periods {
+    every day: Day {
+      if period.has(day) { has_day(result, @premises_on(day), day) }
+    }
   }
 
-  @timeline().filter_map(each => Assignment { ..each, period: try each.period.shared_with(period) })
+  timeline = @timeline()
+  periods.flat_map(period => parts_during(timeline, period))
+}
+
+fn parts_during(spans: [Assignment], period: Period) -> List<Assignment> {
+  claim every premises: Text {
+    every day: Day {
+      if period.has(day) and has_day(spans, premises, day) { has_day(result, premises, day) }
+    }
+  }
+
+  spans.filter_map(each => Assignment { ..each, period: try each.period.shared_with(period) })
 }
