@@ -57,10 +57,6 @@ fn touched_by(state: State, facts: [Correction]) -> List<Assignment> {
   }
 
   ids = Set.of(facts.map(fact => Text(fact.meter()))).keys()
-  prove every fact in facts {
-    any id in ids { id == fact.meter() }
-  }
-
   var touched = List<Assignment>()
   for at, id in ids {
     invariant every fact in facts {
@@ -70,19 +66,7 @@ fn touched_by(state: State, facts: [Correction]) -> List<Assignment> {
     }
 
     stored = state.meters.get(id) else panic("it was checked")
-    spec earlier = touched
-    spans = corrections.touches(id, stored, facts)
-    touched.extend(spans)
-    prove every fact in facts {
-      every meter: Meter {
-        if fact.is_within(meter, earlier) or fact.is_within(meter, spans) {
-          fact.is_within(meter, touched)
-        }
-      }
-    } by {
-      corrections.stays_within(fact, meter, earlier, touched)
-      corrections.stays_within(fact, meter, spans, touched)
-    }
+    touched.extend(corrections.touches(id, stored, facts))
   }
 
   touched

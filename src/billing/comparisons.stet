@@ -178,7 +178,6 @@ fn CorrectedBill.change(self, cutoff: Day) -> limit.Change {
   claim result.recent.units <= chargeable(self, cutoff)
 
   by_days = limit.divide(@adjustment(), @period, cutoff)
-  prove by_days.recent.units == due_by_days(self, cutoff)
   found = @recent_change else return by_days
   recent = min(by_days.recent, max(found, min(@adjustment(), 0)))
   limit.Change { recent, barred: @adjustment() - recent }

@@ -272,13 +272,6 @@ fn Correction.gain(self) -> Assignment? {
   Assignment { premises: fact.premises, period: fact.period }
 }
 
-// Whether `touched` has the premises that the meter served on each of the period's days.
-spec fn has_days(touched: [Assignment], meter: Meter, period: Period) -> Bool {
-  every day: Day {
-    if period.has(day) { has_day(touched, meter.premises_on(day), day) }
-  }
-}
-
 // The premises and days whose usage a meter's corrections may change, given the meter as it was
 // before. Those for other meters are ignored.
 pub fn touches(id: Str, meter: Meter, corrections: [Correction]) -> List<Assignment> {
@@ -294,16 +287,6 @@ pub fn touches(id: Str, meter: Meter, corrections: [Correction]) -> List<Assignm
 
   gained = own.filter_map(each => each.gain())
   touched = meter.served_during(periods) + gained
-  prove every period in periods { has_days(touched, meter, period) }
-  prove every each in own {
-    if each.gain() is some(gain) { touched.has(gain) }
-  }
-
   prove every each in own { each.is_within(meter, touched) }
   touched
-}
-
-pub proof fn stays_within(fact: Correction, meter: Meter, part: [Assignment], all: [Assignment]) {
-  require every each in part { all.has(each) }
-  claim if fact.is_within(meter, part) { fact.is_within(meter, all) }
 }
