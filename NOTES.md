@@ -3,7 +3,7 @@
 ## Open questions about the spec
 - **From when is the limit on charging for the past counted?** From the day the case is opened, which
   is when the utility knew. If the law counts from the day the customer is told, a case that waits
-  for approval reaches back too far by the days that it waited.
+  for approval reaches back too far by the days that it waited, and a case never expires.
 - **Should one bill's recent overcharge be refunded, if its older days were undercharged by more?** It
   isn't: no bill is refunded more than it was too high as a whole. A strict reading of rule 3 would
   refund it, and a case's size would then have to count the two parts of the bill apart.
@@ -12,10 +12,23 @@
   while writing off the second would pay back money that was never overpaid. It never touches
   another bill's refund for days inside the limit.
 - **Is there a limit on refunds?** The spec only limits charging, so refunds go back any distance.
-- **What does an upheld appeal do?** It points to a later approved case that put the bills right, so
-  an appeal can't move money without a second clerk and a manager.
+- **What does an upheld appeal do?** It points to a later approved case that rebuilt one of the bills,
+  so an appeal can't move money without a second clerk and a manager. Whether that case put anything
+  right is left to whoever decides, and it may have changed nothing.
+- **Should an appeal take the same authority as its case?** It doesn't, so a supervisor may decide one
+  against a case that took a director.
+- **When does the time to appeal begin for a customer with no account?** At the approval, as for
+  anyone. So a former tenant's time may be over before they can see their comparison.
 - **Can a case correct a tenancy's dates?** No: the spec names only assignments and readings. A
-  tenancy can't be shortened past its recorded bills, so a wrong bill has to be taken out first.
+  tenancy can't be shortened past its recorded bills, so a wrong bill has to be taken out first. Once a
+  case has corrected that bill it can't be, so a customer who then shows that they had moved out keeps
+  the charge. Rule 2 only holds of tenancies as they're recorded.
+- **Should a change of tariff have a date, or take a second clerk?** A tenancy has one tariff, which
+  one clerk may change, and later cases price all of its bills by the new one. A customer who changes
+  tariff has to be given a new tenancy.
+- **Should staff be kept from their own address's records?** They're only kept from signing a case that
+  rebuilds one of their bills. A clerk may record their own bills and readings, and may sign a case
+  about their own meter for days that have no bill yet.
 - **Should several small cases count as one for approval?** Each is sized alone. Only the second clerk
   and the manager stop one error from being split into many cases.
 
@@ -57,15 +70,17 @@
   customer is refunded first, down to the least that they were ever charged for it.
 - A case can't be edited. If the records or the policy change what it comes to, it gets 409
   `out_of_date`, and has to be rejected and opened again. Of two cases that change the same bill, that
-  happens to the one that isn't approved first.
+  happens to the one that isn't approved first. If it can no longer be worked out at all, it gets the
+  refusal that a new case would, such as `no_such_reading`.
 - A case that touches no bill still takes all three people, and then corrects just the meters.
-- Nobody signs a case about the customer that their account is linked to, and a clerk can't edit
-  that customer. The service tells accounts apart and not people, so the admin has to give each
-  person only one job.
+- Nobody signs a case that rebuilds a bill of the customer that their account is linked to, and a
+  clerk can't edit that customer. The service tells accounts apart and not people, so the admin has to
+  give each person only one job.
 - An account has no rights until an admin appoints it or a clerk links it to a customer. Someone who
   forgets their password makes a new account, and has that appointed or linked.
 - A recorded bill may be taken out until a case has corrected it. Readings are only added at the end.
 - A customer may appeal each comparison once, through its `appeal_by` day. The correction stands while
   the appeal is pending. The service sends no mail, so the utility has to tell customers to look.
 - A case may have 1,000 corrections, involve 100 meters and rebuild 12,000 bills. A tariff may have
-  1,000 sets of prices with 10 tiers each, and a request's body 1 MiB.
+  1,000 sets of prices with 10 tiers each, and a request's body 1 MiB. A meter keeps every assignment
+  that it's been given, and after several thousand, its cases may get 422 `over_cpu`.

@@ -90,9 +90,10 @@ A correction's `type` is `assignment` (with `meter`, `premises` and `period`), `
 `date` and `value`), or `remove_reading` (`meter` and `date`).
 
 A case's `usage` reconciles it with the meters: `recorded` adds up to `rebuilt` (on its bills),
-`vacant` (no tenant) and `elsewhere` (on other bills, or on none yet). Its `size` adds up how wrong
-each bill was, up or down, before the limit. Until an admin sets the policy, the limit is 12 months,
-a supervisor approves up to 500.00, a manager up to 5,000.00, and customers have 30 days to appeal.
+`vacant` (no tenant) and `elsewhere` (on tenants' other days, billed or not). Its `size` adds up how
+wrong each bill was, up or down, before the limit. Until an admin sets the policy, the limit is 12
+months, a supervisor approves up to 500.00, a manager up to 5,000.00, and customers have 30 days to
+appeal.
 
 ## How sure it is
 The proofs are about calls that finish, and take the word of Stet's store for how tables work.
@@ -103,7 +104,9 @@ The proofs are about calls that finish, and take the word of Stet's store for ho
 - Each rebuilt bill lies inside its customer's tenancy, and has the usage of its own days, from all
   the meters that served those premises. Its tiers add up to that usage.
 - The usage on the rebuilt bills, the vacant days and the other days adds up exactly to what the
-  case's meters recorded. The vacant usage is just what they recorded with no tenant.
+  case's meters recorded. The vacant usage is just what they recorded with no tenant. The other days
+  are counted from the meters, and not from their bills. So it's only tested that an address's bills
+  still add up afterward, which takes finding the estimates to rebuild with the touched ones.
 - Its cutoff is the policy's number of months before the day that it was opened.
 - A bill whose cost falls is refunded in full, however old it is, except for what an earlier case
   wrote off. No bill moves the wrong way, or further than it was wrong.
@@ -119,7 +122,8 @@ The proofs are about calls that finish, and take the word of Stet's store for ho
   manager who didn't sign the case.
 
 These stop short of prices: what a bill's usage costs under its tenancy's tariff is only tested. So
-is that a sound case is accepted, and that one with missing or backward readings is refused.
+is that a sound case is accepted, that one with missing or backward readings is refused, and that a
+case rebuilds no more bills than it has to.
 
 **Proved of every route,** including any that's added later:
 - The change that approves a case corrects each of its customers' bills as their comparison shows,
@@ -138,11 +142,13 @@ tested.
 - Nothing that they reply or refuse depends on another customer's comparison, on one that isn't
   approved, or on any part of a case but its explanation and cutoff. A comparison or an appeal doesn't
   depend on anyone else's appeal, and each line of the list is from the customer's own notice.
-- A customer in an approved case can see their comparison, and can appeal it once and in time.
+- A customer in an approved case can see their comparison, and can appeal it just if their notice
+  has no appeal yet and its last day isn't over.
 
 These cover the functions in src/routes/own.stet. It's only tested that the routes pass them the real
 caller, that others' appeals don't affect the list's paging, and that customers are kept out of the
-staff's routes. A case's id shows when it was opened.
+staff's routes. So is that the last day follows the policy, and that no other route changes that day
+or loses an appeal. A case's id shows when it was opened.
 
 **Checked on every change, and not proved:** no two tenancies or bills of one address share a day, no
 bill leaves its tenancy, and only an approval corrects a meter.
