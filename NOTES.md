@@ -1,24 +1,9 @@
 # Notes
 
 ## Open questions about the spec
-- **From when is the limit on charging for the past counted?** From the day the case is opened, which
-  is when the utility knew. If the law counts from the day the customer is told, a case that waits
-  for approval reaches back too far by the days that it waited, and a case never expires.
-- **Should one bill's recent overcharge be refunded, if its older days were undercharged by more?** It
-  isn't: no bill is refunded more than it was too high as a whole. A strict reading of rule 3 would
-  refund it, and a case's size would then have to count the two parts of the bill apart.
-- **May an old undercharge be set against an old overcharge?** Here it may, for one customer within
-  one case. A misreading usually makes one bill too high and the next too low, and refunding the first
-  while writing off the second would pay back money that was never overpaid. It never touches
-  another bill's refund for days inside the limit.
-- **Is there a limit on refunds?** The spec only limits charging, so refunds go back any distance.
 - **What does an upheld appeal do?** It points to a later approved case that rebuilt one of the bills,
   so an appeal can't move money without a second clerk and a manager. Whether that case put anything
   right is left to whoever decides, and it may have changed nothing.
-- **Should an appeal take the same authority as its case?** It doesn't, so a supervisor may decide one
-  against a case that took a director.
-- **When does the time to appeal begin for a customer with no account?** At the approval, as for
-  anyone. So a former tenant's time may be over before they can see their comparison.
 - **Can a case correct a tenancy's dates?** No: the spec names only assignments and readings. A
   tenancy can't be shortened past its recorded bills, so a wrong bill has to be taken out first. Once a
   case has corrected that bill it can't be, so a customer who then shows that they had moved out keeps
@@ -36,7 +21,7 @@
 1. The usage that a case shares out adds up exactly to what the meters recorded.
 2. Nobody pays for a day outside their tenancy, and no day at an address is billed twice.
 3. Nobody is asked to pay more for days older than the utility's limit, and the limit never
-   leaves a customer worse off.
+   leaves a customer worse off, except that no bill is refunded more than it was too high as a whole.
 4. The approval that a case needs follows the total size of its corrections. Refunds and charges never
    cancel each other.
 5. A bill is corrected only by a case that one clerk opened, a second verified, and a third person
@@ -66,12 +51,18 @@
 - Of a change to a bill that straddles the limit, the part inside it is whichever is better for the
   customer: those days' share by days, or what correcting only those days would come to. An error that
   isn't the meters' is divided by days in both. An odd cent goes to the customer.
+- The limit counts from the day that a case is opened. It only limits charges, so refunds go back any
+  distance.
+- Within one case, a customer's old undercharges are set against their old overcharges, and never
+  against another bill's refund for days inside the limit.
 - What the limit wrote off stays written off in later cases. If the bill's cost later falls, the
   customer is refunded first, down to the least that they were ever charged for it.
 - A case can't be edited. If the records or the policy change what it comes to, it gets 409
   `out_of_date`, and has to be rejected and opened again. Of two cases that change the same bill, that
   happens to the one that isn't approved first. If it can no longer be worked out at all, it gets the
   refusal that a new case would, such as `no_such_reading`.
+- A case may be verified and approved through the 30th day after it was opened. Later it gets 409
+  `expired`, and can only be rejected. It's listed as open or verified until then.
 - A case that touches no bill still takes all three people, and then corrects just the meters.
 - Nobody signs a case that rebuilds a bill of the customer that their account is linked to, and a
   clerk can't edit that customer. The service tells accounts apart and not people, so the admin has to
@@ -81,6 +72,9 @@
 - A recorded bill may be taken out until a case has corrected it. Readings are only added at the end.
 - A customer may appeal each comparison once, through its `appeal_by` day. The correction stands while
   the appeal is pending. The service sends no mail, so the utility has to tell customers to look.
+- The time to appeal runs from the approval, whether or not the customer has an account.
+- A supervisor decides appeals only against cases of a supervisor's level, and otherwise gets 403
+  `above_authority`. A manager or a director may decide any.
 - A case may have 1,000 corrections, involve 100 meters and rebuild 12,000 bills. A tariff may have
   1,000 sets of prices with 10 tiers each, and a request's body 1 MiB. A meter keeps every assignment
   that it's been given, and after several thousand, its cases may get 422 `over_cpu`.
