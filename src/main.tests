@@ -5,7 +5,8 @@ import server/request_search
 import server/scenarios { TestClient, anonymous, day, kill, start, wait }
 import server/two_worlds
 import ./office {
-  as_billed, as_corrected, fill, hire, log_in, open_office, refusal, sign_up, swap, take_step,
+  as_billed, as_corrected, fill, hire, log_in, misread, open_office, refusal, reopen_office,
+  sign_up, swap, take_step,
 }
 
 fn with_server(scenario: fn()) {
@@ -244,6 +245,51 @@ test "refunds and charges that cancel out still go to a director" with scenarios
   })
 }
 
+test "a case's level counts the cases at its premises in the 90 days before" with scenarios {
+  with_server(() => {
+    office = open_office()
+    _ = (office.add_customer("ann"), office.add_customer("bo"))
+    office.add_plain_flat("1A", "ann", [1_800])
+    office.add_plain_flat("1B", "bo", [1_800])
+    max = hire(office.admin, "max", "manager")
+    expect office.weight(office.approved_case(misread("1A", "2026-12-01", 1_300)))
+      == "500.00 supervisor"
+    for value in [800, 300] {
+      case = office.verified_case(misread("1A", "2026-12-01", value))
+      expect office.weight(case) == "500.00 manager"
+      expect refusal(take_step(office.supervisor, case, "approve")) == "403 above_authority"
+      expect take_step(max, case, "approve").status() == 200
+    }
+
+    expect office.weight(office.open_case(misread("1B", "2026-12-01", 1_300)))
+      == "500.00 supervisor"
+    wait(90 * day + 14h)  // It's now 23:00 on the 90th day.
+    (later, fourth) = (reopen_office(), misread("1A", "2026-12-01", 200))
+    expect later.weight(later.open_case(fourth)) == "100.00 manager"
+    wait(1h)
+    expect later.weight(later.open_case(fourth)) == "100.00 supervisor"
+  })
+}
+
+test "of two small cases at one address, the second to be approved is out of date" with scenarios {
+  with_server(() => {
+    office = open_office()
+    _ = office.add_customer("ann")
+    office.add_plain_flat("1A", "ann", [1_000, 1_000])
+    bodies = [misread("1A", "2026-11-01", 300), misread("1A", "2026-12-31", 1_700)]
+    paths = bodies.map(body => office.verified_case(body))
+    expect paths.all(case => office.weight(case) == "300.00 supervisor")
+    replies = simulate(
+      only: [],
+      () => tasks.map_index(2, i => take_step(office.supervisor, paths[i], "approve")),
+    )
+    expect replies.map(reply => reply.status()).sorted() == [200, 409]
+    second = if replies[0].status() == 200 { 1 } else { 0 }
+    expect refusal(replies[second]) == "409 out_of_date"
+    expect office.weight(office.open_case(bodies[second])) == "300.00 manager"
+  })
+}
+
 test "a case can't be approved once its figures have changed" with scenarios {
   with_server(() => {
     office = open_office()
@@ -400,10 +446,7 @@ test "a customer sees their own comparison, once it's approved, and nothing else
   })
 }
 
-const misread_1a = `
-  {"evidence": "A photo.", "explanation": "We misread your meter.",
-   "corrections": [{"type": "reading", "meter": "M-1A", "date": "2027-01-31", "value": 5200}]}
-  `
+const misread_1a = misread("1A", "2027-01-31", 5_200)
 
 test "a customer can't tell of a neighbor's appeal or case, or of their own that's waiting"
     with scenarios {
@@ -556,14 +599,14 @@ fn set_up_customer(name: Str) -> access_test.Customer {
      "corrections": [{"type": "reading", "meter": "M-$1", "date": "2027-01-31", "value": 5200}]}
     `
 
-  misread = fill(template, [name])
-  expect take_step(office.clerk, office.open_case(misread), "reject").status() == 200
-  case = office.approved_case(misread)
+  body = fill(template, [name])
+  expect take_step(office.clerk, office.open_case(body), "reject").status() == 200
+  case = office.approved_case(body)
   expect client.post("{own_path(case)}/appeal", grounds).status() == 201
   manager = hire(office.admin, "max{name}", "manager")
   denial = `{"outcome":"denied","note":"It ran."}`
   expect manager.post("{case}/comparisons/{name}/decision", denial).status() == 200
-  _ = office.verified_case(misread)
+  _ = office.verified_case(body)
 
   change = fill(`{"password":"new$1 password","new_password":"a better one"}`, [name])
   expect sign_up("new{name}").client.post("/password", change).status() == 200

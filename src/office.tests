@@ -56,6 +56,16 @@ pub fn open_office(suffix: Str = "") -> Office {
   }
 }
 
+// The first office again, for when its sessions have run out.
+pub fn reopen_office() -> Office {
+  Office {
+    admin: log_in("root"),
+    clerk: log_in("clara"),
+    checker: log_in("carl"),
+    supervisor: log_in("sue"),
+  }
+}
+
 // Adds a customer whose id is their name, and signs them in.
 pub fn Office.add_customer(self, name: Str) -> TestClient {
   account = sign_up(name)
@@ -153,3 +163,41 @@ pub fn Office.charged(self) -> Text {
 
 pub const as_billed = "65.00 65.00 25.00 25.00"
 pub const as_corrected = "25.00 25.00 25.00 65.00"
+
+// A plain flat's meter is read on these days, and each of its bills runs from one to the next.
+const read_on = ["2026-11-01", "2026-12-01", "2026-12-31"]
+
+// Adds premises that pay 1.00 a unit and nothing by the day, with a bill for each of the usages.
+// The tenancy begins with the first bill, and they're all inside the limit on charging.
+pub fn Office.add_plain_flat(self, id: Str, customer: Str, usages: [Int]) {
+  tariff = `{"prices":[{"from":"2000-01-01","tiers":[{"above":0,"price":1}]}]}`
+  expect @admin.put("/tariffs/plain", tariff).status() == 200
+  expect @clerk.put("/premises/{id}", fill(`{"address":"$1"}`, [id])).status() == 204
+  lease = fill(`{"customer":"$1","tariff":"plain","period":{"from":"2026-11-01"}}`, [customer])
+  expect @clerk.post("/premises/{id}/tenancies", lease).status() == 204
+  meter = `{"id":"M-$1","premises":"$1","readings":[{"date":"2026-11-01","value":0}]}`
+  expect @clerk.post("/meters", fill(meter, [id])).status() == 204
+  for at, usage in usages {
+    values: List<Text> = [read_on[at], read_on[at + 1], "{usage}", "{usages[..at + 1].sum()}"]
+    bill = fill(`{"bills":[{"period":{"from":"$1","until":"$2"},"usage":$3,"amount":$3}]}`, values)
+    expect @clerk.post("/premises/{id}/tenancies/2026-11-01/bills", bill).status() == 204
+    reading = fill(`{"readings":[{"date":"$2","value":$4}]}`, values)
+    expect @clerk.post("/meters/M-{id}/readings", reading).status() == 204
+  }
+}
+
+// A case that corrects one reading of a flat's meter.
+pub fn misread(flat: Str, date: Str, value: Int) -> Text {
+  template = `
+    {"evidence": "A photo.", "explanation": "We misread your meter.",
+     "corrections": [{"type": "reading", "meter": "M-$1", "date": "$2", "value": $3}]}
+    `
+
+  fill(template, [flat, date, "{value}"])
+}
+
+// A case's size, and who has to approve it.
+pub fn Office.weight(self, case: Str) -> Text {
+  shown = @clerk.get(case)
+  "{shown.json_at("size")} {shown.text_at("approval_level")}"
+}
