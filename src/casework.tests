@@ -3,8 +3,10 @@ import random
 import ./billing/cases { Figures }
 import ./billing/corrections { Correction }
 import ./billing/limit
+import ./billing/policy { Policy }
 import ./billing/roles { Role }
 import ./billing/samples { signed }
+import ./billing/tariffs { Money }
 import ./model {
   Building, Findings, ModelBill, Tally, Terms, customers, date, make_building, make_terms, owed,
   span,
@@ -22,6 +24,12 @@ fn put_through(edit state: State, id: Str, facts: [Correction], terms: Terms) ->
   verify(edit state, id, signed_on(terms.opened + 20, "bo", :clerk))
   approve(edit state, id, signed_on(terms.opened + 40, "di", :director))
   (state.cases.get(id) else panic("it's open")).figures
+}
+
+// The model's bills are small, so these limits are too.
+fn with_low_limits(edit rng: random.Rng) -> Policy {
+  (lower, gap) = (Money.units(rng.below(10_000)), Money.units(rng.below(20_000)))
+  Policy { ..policy.initial, supervisor_limit: lower, manager_limit: lower + gap }
 }
 
 fn standing(state: State, bill: ModelBill) -> limit.Standing {
@@ -177,5 +185,31 @@ test "nobody is worse off for what a case corrects before the cutoff" (seed: u32
 
       expect bills.sum(bill => standing(state, bill).charged.units) <= at_most
     }
+  }
+}
+
+// This is about the harm as well, and knows nothing of which cases are related.
+test "a case's approver could have approved all that has lately changed at its flats" (seed: u32) {
+  var rng = random.new(seed)
+  var building = make_building(edit rng)
+  var state = building.as_state(), terms = make_terms(edit rng)
+  state.policy = with_low_limits(edit rng)
+  original = copy building.bills
+  for number in 0..6 {
+    before = copy building
+    findings = building.correct(edit rng)
+    if not building.accepts(findings) {
+      building = before
+      continue
+    }
+
+    terms.opened += rng.below(19)  // so that all six are within 90 days
+    level = put_through(edit state, "k{number}", findings.facts, terms).level
+    building.rebuild_touched(findings)
+    flats = original.filter(bill => findings.touches(bill)).map(bill => bill.tenancy.flat)
+    as_one_case = original
+      .filter(bill => flats.has(bill.tenancy.flat))
+      .sum(bill => (standing(state, bill).cost.units - bill.cost).abs())
+    expect level.rank >= state.policy.level_for(Money.units(as_one_case)).rank
   }
 }
