@@ -14,8 +14,6 @@
 - **Should staff be kept from their own address's records?** They're only kept from signing a case that
   rebuilds one of their bills. A clerk may record their own bills and readings, and may sign a case
   about their own meter for days that have no bill yet.
-- **Should several small cases count as one for approval?** Each is sized alone. Only the second clerk
-  and the manager stop one error from being split into many cases.
 
 ## Rules that must always hold
 1. The usage that a case shares out adds up exactly to what the meters recorded.
@@ -23,7 +21,8 @@
 3. Nobody is asked to pay more for days older than the utility's limit, and the limit never
    leaves a customer worse off, except that no bill is refunded more than it was too high as a whole.
 4. The approval that a case needs follows the total size of its corrections. Refunds and charges never
-   cancel each other.
+   cancel each other, and splitting an error into several cases at the same premises within 90 days
+   never lowers who has to approve the last of them.
 5. A bill is corrected only by a case that one clerk opened, a second verified, and a third person
    approved with enough authority, on the figures that all three saw.
 6. A case takes effect for all of its customers or for none, and only once.
@@ -57,10 +56,13 @@
   against another bill's refund for days inside the limit.
 - What the limit wrote off stays written off in later cases. If the bill's cost later falls, the
   customer is refunded first, down to the least that they were ever charged for it.
-- A case can't be edited. If the records or the policy change what it comes to, it gets 409
-  `out_of_date`, and has to be rejected and opened again. Of two cases that change the same bill, that
-  happens to the one that isn't approved first. If it can no longer be worked out at all, it gets the
-  refusal that a new case would, such as `no_such_reading`.
+- A case's level follows its own `size` plus those of its related cases, each counted once. A related
+  case rebuilt a bill at premises where this one rebuilds one, and was approved on or after the 90th
+  day before this one was opened. Its whole size counts, even if some of that was at other premises.
+- A case can't be edited. If the records, the policy or a related case change its figures or its
+  level, it gets 409 `out_of_date`, and has to be rejected and opened again. Of two cases that change
+  the same bill, that happens to the one that isn't approved first. If it can no longer be worked out
+  at all, it gets the refusal that a new case would, such as `no_such_reading`.
 - A case may be verified and approved through the 30th day after it was opened. Later it gets 409
   `expired`, and can only be rejected. It's listed as open or verified until then.
 - A case that touches no bill still takes all three people, and then corrects just the meters.

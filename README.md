@@ -91,9 +91,10 @@ A correction's `type` is `assignment` (with `meter`, `premises` and `period`), `
 
 A case's `usage` reconciles it with the meters: `recorded` adds up to `rebuilt` (on its bills),
 `vacant` (no tenant) and `elsewhere` (on tenants' other days, billed or not). Its `size` adds up how
-wrong each bill was, up or down, before the limit. Until an admin sets the policy, the limit is 12
-months, a supervisor approves up to 500.00, a manager up to 5,000.00, and customers have 30 days to
-appeal.
+wrong each bill was, up or down, before the limit. Its `approval_level` also counts its related
+cases: those at the same premises that were approved from 90 days before it was opened. Until an admin
+sets the policy, the limit is 12 months, a supervisor approves up to 500.00, a manager up to 5,000.00,
+and customers have 30 days to appeal.
 
 ## How sure it is
 The proofs are about calls that finish, and take the word of Stet's store for how tables work.
@@ -114,7 +115,7 @@ The proofs are about calls that finish, and take the word of Stet's store for ho
   on days inside the limit. For a bill that straddles the limit, that part is at most those days'
   share by days. How much less it is, when the correction was to its older days, is only tested.
 - Its size is the sum of every bill's error, up or down, so it's at least the refunds plus the
-  charges. Its approval level follows that size.
+  charges. Its approval level follows that size plus the size of each related case, counted once.
 - When it's verified, and again when it's approved, its figures and comparisons are what the records
   then come to. That holds because they're worked out again and checked on every such call.
 - An approved case bears the signatures of two different clerks, and of a third account whose role

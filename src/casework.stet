@@ -29,8 +29,8 @@ pub fn open(edit state: State, id: Str, take proposal: Proposal, by: Signature) 
   check_disinterested(state, id, by)
 }
 
-// Works the case out again. If the records or the policy have changed what it comes to, it's
-// refused, since the earlier signatures were for other figures.
+// Works the case out again. If the records, the policy or a related case have changed what it comes
+// to, it's refused, since the earlier signatures were for other figures.
 fn confirm(state: State, id: Str, case: Case) -> Outcome {
   claim if succeeds {
     result.figures == case.figures and result.is_on_file(state, id)

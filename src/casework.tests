@@ -8,13 +8,15 @@ import ./billing/roles { Role }
 import ./billing/samples { signed }
 import ./billing/tariffs { Money }
 import ./model {
-  Building, Findings, ModelBill, Tally, Terms, customers, date, make_building, make_terms, owed,
-  span,
+  Approval, Building, Findings, ModelBill, Tally, Terms, customers, date, make_building, make_terms,
+  owed, span,
 }
 
 fn signed_on(on: Int, member: Str, role: Role) -> Signature {
   Signature { ..signed(member, role), at: date(on).date().start_of_day() }
 }
+
+const days_to_approve = 40
 
 // The case waits for weeks, which mustn't move its cutoff.
 fn put_through(edit state: State, id: Str, facts: [Correction], terms: Terms) -> Figures {
@@ -22,7 +24,7 @@ fn put_through(edit state: State, id: Str, facts: [Correction], terms: Terms) ->
   proposal = Proposal { evidence: "e", explanation: "e", corrections: copy facts }
   open(edit state, id, proposal, signed_on(terms.opened, "ann", :clerk))
   verify(edit state, id, signed_on(terms.opened + 20, "bo", :clerk))
-  approve(edit state, id, signed_on(terms.opened + 40, "di", :director))
+  approve(edit state, id, signed_on(terms.opened + days_to_approve, "di", :director))
   (state.cases.get(id) else panic("it's open")).figures
 }
 
@@ -103,7 +105,8 @@ fn Round.check_usage(self, figures: Figures) {
 test "after each case, every bill is what the model makes of the corrected facts" (seed: u32) {
   var rng = random.new(seed)
   var building = make_building(edit rng)
-  var state = building.as_state()
+  var state = building.as_state(), approvals = List<Approval>()
+  state.policy = with_low_limits(edit rng)
   for number in 0..6 {
     before = copy building
     (id, terms, findings) = ("k{number}", make_terms(edit rng), building.correct(edit rng))
@@ -127,6 +130,17 @@ test "after each case, every bill is what the model makes of the corrected facts
     round.check_bills(state, figures)
     for customer in customers { round.check_customer(state, customer) }
     round.check_usage(figures)
+
+    rebuilt = building.bills.filter(bill => findings.touches(bill))
+    approval = Approval {
+      on: terms.opened + days_to_approve,
+      flats: rebuilt.map(bill => bill.tenancy.flat),
+      size: figures.totals.size.units,
+    }
+
+    total = Money.units(approval.with_related(terms.opened, approvals))
+    expect figures.level == state.policy.level_for(total)
+    approvals.push(approval)
   }
 }
 

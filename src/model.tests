@@ -405,3 +405,14 @@ pub fn owed(before: Building, after: Building, customer: Str, cutoff: Int) -> In
 
   recent + min(barred, 0)
 }
+
+// What a case came to in cents, and the flats where it rebuilt a bill.
+pub data Approval { on: Int, flats: List<Int>, size: Int }
+
+// The amount that decides who approves a case.
+pub fn Approval.with_related(self, opened: Int, earlier: [Approval]) -> Int {
+  @size
+    + earlier
+      .filter(other => other.on + 90 >= opened and other.flats.any(flat => @flats.has(flat)))
+      .sum(other => other.size)
+}

@@ -9,6 +9,7 @@ import ./billing/meters { Assignment, Meter }
 import ./billing/rebuild { Books }
 import ./billing/refusals { blocked }
 import ./billing/supply { Supply }
+import ./related
 import ./state { State }
 
 // A case is worked out inside one change to the store, which gets about a second of CPU time. These
@@ -198,12 +199,17 @@ pub spec fn are_on_record(all: [Comparison], state: State) -> Bool {
 }
 
 pub fn work_out(state: State, facts: [Correction], opened: Day) -> Outcome {
-  // The level follows the sum of every bill's error, and so at least all the money that moves.
+  // The level follows the case's own size plus those of its related cases.
   claim if succeeds {
-    result.figures.level == state.policy.level_for(result.figures.totals.size)
-      and result.figures.totals.size.units == result.comparisons.sum(
-        each => each.bills.sum(bill => comparisons.difference_of(bill).abs())
-      )
+    others = related.sizes(state, result.comparisons, opened).values().sum(size => size)
+    result.figures.level == state.policy.level_for(result.figures.totals.size + others)
+  }
+
+  // The size is the sum of every bill's error, and so at least all the money that moves.
+  claim if succeeds {
+    result.figures.totals.size.units == result.comparisons.sum(
+      each => each.bills.sum(bill => comparisons.difference_of(bill).abs())
+    )
   }
 
   claim if succeeds {
@@ -290,7 +296,8 @@ pub fn work_out(state: State, facts: [Correction], opened: Day) -> Outcome {
   rebuilt = books.rebuild(wanted, cutoff, as_stored(state, books.meters.keys()))
   all = rebuilt?.comparisons else []
   totals = comparisons.totals(all)
-  level = state.policy.level_for(totals.size)
+  others = related.sizes(state, all, opened).values().sum(size => size)
+  level = state.policy.level_for(totals.size + others)
   figures = Figures { cutoff, totals, level, reconciliation: rebuilt?.reconciliation }
   Outcome { meters: corrected, comparisons: all, figures, books: proof_only(books) }
 }

@@ -44,6 +44,25 @@ pub CaseIndexes is store.Indexes<Text, Case> {
   fn add_keys(edit self, _id: Text, case: Case) { @status.add(case.status().name) }
 }
 
+pub data ComparisonIndexes { premises: store.Index<Text> }
+
+pub ComparisonIndexes is store.Indexes<(Text, Text), Comparison> {
+  fn add_keys(edit self, _id: (Text, Text), comparison: Comparison) {
+    claim every id: Text {
+      @premises.has(id) == ((old @premises).has(id) or comparison.has_bill_at(id))
+    }
+
+    sites = comparison.premises()
+    for at, site in sites {
+      invariant every id: Text {
+        @premises.has(id) == ((old @premises).has(id) or sites[..at].has(id))
+      }
+
+      @premises.add(site)
+    }
+  }
+}
+
 pub data NoticeIndexes { pending_since: store.Index<Moment> }
 
 pub NoticeIndexes is store.Indexes<(Text, Text), Notice> {
@@ -62,7 +81,10 @@ pub type State {
   pub premises: store.Table<Text, Premises> = store.Table(),
   pub meters: store.Table<Text, Meter, store.InMemory, MeterIndexes> = store.Table(),
   pub cases: store.Table<Text, Case, store.InMemory, CaseIndexes> = store.Table(),
-  pub comparisons: store.Table<(Text, Text), Comparison> = store.Table(),  // by case and customer
+
+  // By case and customer.
+  pub comparisons: store.Table<(Text, Text), Comparison, store.InMemory, ComparisonIndexes> =
+    store.Table(),
 
   // By customer and case. A customer can see a comparison once it has one of these.
   pub notices: store.Table<(Text, Text), Notice, store.InMemory, NoticeIndexes> = store.Table(),

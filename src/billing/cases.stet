@@ -90,7 +90,7 @@ pub fn Case.approve(edit self, by: Signature) {
   claim self == if succeeds { Case { ..old self, approved: by } } else { old self }
 
   if by.role is :clerk or by.role.rank < @figures.level.rank {
-    fail error.forbidden("a case of this size takes a {@figures.level}", code: "above_authority")
+    fail error.forbidden("this case takes a {@figures.level}", code: "above_authority")
   }
 
   if @status() is not :verified { fail @wrong_status() }

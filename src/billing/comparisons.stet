@@ -30,6 +30,16 @@ pub data Comparison { customer: Text, bills: List<CorrectedBill> }
 
 pub fn Comparison.net(self) -> Money { @bills.sum(bill => bill.adjustment()) }
 
+pub spec fn Comparison.has_bill_at(self, site: Text) -> Bool {
+  any bill in @bills { bill.premises == site }
+}
+
+pub fn Comparison.premises(self) -> List<Text> {
+  claim every site: Text { result.has(site) == @has_bill_at(site) }
+
+  Set.of(@bills.map(bill => bill.premises)).keys()
+}
+
 pub spec fn difference_of(bill: CorrectedBill) -> Int {
   bill.after.cost.units - bill.before.cost.units
 }
@@ -223,8 +233,8 @@ pub fn compare(
   Comparison { customer, bills }
 }
 
-// `size` decides who may approve. It counts every bill's error, up or down, even if the limit
-// writes it off.
+// `size` decides who may approve, along with the related cases' sizes. It counts every bill's
+// error, up or down, even if the limit writes it off.
 pub data Totals { size: Money, refunds: Money, charges: Money }
 
 pub fn totals(comparisons: [Comparison]) -> Totals {
