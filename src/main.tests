@@ -5,7 +5,7 @@ import server/request_search
 import server/scenarios { TestClient, anonymous, day, kill, start, wait }
 import server/two_worlds
 import ./office {
-  as_billed, as_corrected, fill, hire, log_in, misread, open_office, refusal, reopen_office,
+  Office, as_billed, as_corrected, fill, hire, log_in, misread, open_office, refusal, reopen_office,
   sign_up, swap, take_step,
 }
 
@@ -345,6 +345,96 @@ test "nobody signs a case about their own bills" with scenarios {
     }
 
     expect refusal(office.checker.put("/customers/bo", `{"name":"Bo"}`)) == "403 own_record"
+  })
+}
+
+test "a clerk can't keep the records of her own premises" with scenarios {
+  with_server(() => {
+    office = open_office()
+    _ = (office.add_customer("kit"), office.add_customer("lee"))
+    office.add_plain_flat("2B", "kit", [120])
+    expect office.clerk.put("/premises/3C", `{"address":"3C"}`).status() == 204
+    office.link("kit", office.clerk)
+    (lease, tenancy) = (
+      `{"customer":"$1","tariff":"plain","period":{"from":"$2","until":"$3"}}`,
+      "/premises/2B/tenancies/2026-11-01",
+    )
+
+    bill =
+      `{"bills":[{"period":{"from":"2026-11-01","until":"2026-12-01"},"usage":450,"amount":450}]}`
+    meter = `{"id":"M-new","premises":"2B","readings":[{"date":"2027-01-01","value":0}]}`
+    kit_in_january = fill(lease, ["kit", "2027-01-01", "2027-02-01"])
+    lee_in_january = fill(lease, ["lee", "2027-01-01", "2027-02-01"])
+    changes: List<(Text, Text, Text)> = [
+      ("DELETE", "/premises/2B/bills/2026-11-01", ""),
+      ("POST", "{tenancy}/bills", bill),
+      ("PUT", tenancy, fill(lease, ["kit", "2026-11-01", "2026-12-01"])),
+
+      // Kit has moved out by now, but it still counts as hers.
+      ("POST", "/meters", meter),
+      ("POST", "/meters/M-2B/readings", `{"readings":[{"date":"2027-01-01","value":200}]}`),
+      ("POST", "/premises/2B/tenancies", lee_in_january),
+      ("DELETE", "/premises/2B/tenancies/2027-01-01", ""),
+      ("POST", "/premises/3C/tenancies", kit_in_january),
+      ("PUT", "/premises/3C/tenancies/2027-01-01", lee_in_january),
+      ("PUT", "/premises/3C/tenancies/2027-01-01", kit_in_january),
+    ]
+
+    for (method, path, body) in changes {
+      expect refusal(office.clerk.call(method, path, body)) == "403 own_record"
+      expect office.checker.call(method, path, body).status() == 204
+    }
+
+    // She still keeps everyone else's.
+    office.add_plain_flat("4D", "lee", [120])
+  })
+}
+
+test "nobody signs a case about their own premises, even with nothing billed" with scenarios {
+  with_server(() => {
+    office = open_office()
+    (lee, _) = (office.add_customer("lee"), office.add_customer("kit"))
+    office.add_plain_flat("2A", "lee", [100])
+    office.add_plain_flat("2B", "kit", [120])
+    expect office.clerk.delete("/premises/2B/bills/2026-11-01").status() == 204
+    (clara, carl, max) = (office.clerk, office.checker, hire(office.admin, "max", "manager"))
+    office.link("kit", clara)
+    crossed = swap.replace("1A", "2A").replace("1B", "2B")
+    to_her_flat = crossed.replace(`"meter": "M-2B"`, `"meter": "M-none"`)
+    for body in [crossed, misread("2B", "2026-12-01", 1), to_her_flat] {
+      expect refusal(clara.post("/cases", body)) == "403 own_bills"
+    }
+
+    case = "/cases/{carl.post("/cases", crossed).text_at("id")}"
+    for step in ["verify", "reject"] {
+      expect refusal(take_step(clara, case, step)) == "403 own_bills"
+    }
+
+    expect take_step(hire(office.admin, "cleo", "clerk"), case, "verify").status() == 200
+    by_carl = Office { ..office, clerk: carl }
+    by_carl.link("kit", max)
+    expect refusal(take_step(max, case, "approve")) == "403 own_bills"
+    expect take_step(office.supervisor, case, "approve").status() == 200
+    expect lee.post("{own_path(case)}/appeal", grounds).status() == 201
+    denial = `{"outcome":"denied","note":"It ran."}`
+    expect refusal(max.post("{case}/comparisons/lee/decision", denial)) == "403 own_bills"
+  })
+}
+
+test "a meter that was ever assigned to a clerk's premises stays her own" with scenarios {
+  with_server(() => {
+    office = open_office()
+    _ = office.add_crossed_flats()
+
+    // Each meter now serves the other's flat on every day there is.
+    _ = office.approved_case(swap.replace("2025-01-01", "1970-01-01"))
+    office.link("ann", office.clerk)
+    reading = `{"readings":[{"date":"2027-03-01","value":6000}]}`
+    for flat in ["1A", "1B"] {
+      expect refusal(office.clerk.post("/meters/M-{flat}/readings", reading)) == "403 own_record"
+      expect refusal(office.clerk.post("/cases", misread(flat, "2027-01-31", 5_200)))
+        == "403 own_bills"
+    }
   })
 }
 

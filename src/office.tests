@@ -74,6 +74,12 @@ pub fn Office.add_customer(self, name: Str) -> TestClient {
   account.client
 }
 
+// Gives a customer to someone who already has an account, such as one of the staff.
+pub fn Office.link(self, customer: Str, account: TestClient) {
+  details = json.object().put("name", customer).put("member", account.get("/me").text_at("id"))
+  expect @clerk.put("/customers/{customer}", details.finish()).status() == 200
+}
+
 // Adds premises where the customer has lived since 2025-01-01. The scenes begin on 2027-03-01, so
 // they have a bill from before the limit on charging, for January 2025, and one for January 2027.
 // Each was for the same usage, which the meter M-{id} recorded, and the same amount.
