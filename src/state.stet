@@ -11,6 +11,7 @@ import ./billing/premises { Premises }
 import ./billing/roles { Role }
 import ./billing/tariffs { Tariff }
 import ./history
+import ./interests
 
 // The account library's role for an administrator. It's apart from the jobs in `State.staff`.
 pub const admin_role = 1
@@ -137,5 +138,6 @@ pub State is saved_state.Stored {
     proved require kept_by_clerk
 
     history.guard(before, after, edit tx)
+    interests.guard(before, after, edit tx)
   }
 }

@@ -1,5 +1,6 @@
 // These tests break each rule in `State.rules` on purpose. The routes never do, so nothing else
 // would notice if a rule were weakened or removed.
+import ./billing/corrections { Correction, FalseReading }
 import ./billing/meters { Assignment }
 import ./billing/premises { Tenancy, issued }
 import ./billing/samples { case_for, day, meter, period, reading, signed }
@@ -84,4 +85,37 @@ test "only an approval corrects a meter or a bill" {
   expect broken_rule(before, "ann", state => state.meters.put("M", moved)) == rule
   site.correct_bills(Map.of_pairs([(january.from, issued(january, 0, 0).standing)]), "k")
   expect broken_rule(before, "ann", state => state.premises.put("1A", site)) == rule
+}
+
+// Bo is the customer "c", who lived at 1A. The meter M was installed there.
+fn with_own_flat() -> State {
+  var state = with_staff()
+  tenancy = Tenancy { customer: "c", tariff: "t", period: period("2026-01-01", "2026-02-01") }
+  state.customers.put("c", Customer { name: "Bo", member: "bo" })
+  state.premises.put("1A", Premises { address: "High Street", tenancies: [tenancy] })
+  state.meters.put("M", meter("1A", [("2026-01-01", 5)]))
+  state
+}
+
+test "nobody changes the records of their own premises" {
+  (clerk, rule) = each(("ann", ""), ("bo", "nobody changes the records of their own premises"))
+  before = with_own_flat()
+  site = before.premises.get("1A") else panic("it's on record")
+  emptied = Premises { ..site, tenancies: [] }
+  expect broken_rule(before, clerk, state => state.premises.put("1A", emptied)) == rule
+  expect broken_rule(before, clerk, state => state.premises.put("1B", site)) == rule
+  read_again = meter("1A", [("2026-01-01", 5), ("2026-02-01", 9)])
+  for id in ["M", "new"] {
+    expect broken_rule(before, clerk, state => state.meters.put(id, read_again)) == rule
+  }
+}
+
+test "nobody signs a case about their own premises" {
+  rule = "nobody signs a case about their own premises"
+  fact: Correction = :remove_reading(FalseReading { meter: "M", date: day("2026-01-01") })
+  var before = with_own_flat()
+  before.staff.put("cy", :clerk)
+  before.cases.put("k", case_for(:supervisor, [fact]))
+  expect broken_rule(before, "cy", state => verify_as(edit state, "cy")) == ""
+  expect broken_rule(before, "bo", state => verify_as(edit state, "bo")) == rule
 }

@@ -1,6 +1,7 @@
 // Short ways to write values in tests.
 import ./cases { Case, Figures, Proposal }
 import ./comparisons
+import ./corrections { Correction }
 import ./days { Day, Period }
 import ./meters { Meter, Reading }
 import ./roles { Role, Signature }
@@ -27,8 +28,8 @@ pub fn signed(member: Str, role: Role) -> Signature {
 }
 
 // A case that Ann has opened.
-pub fn case_for(level: Role) -> Case {
-  proposal = Proposal { evidence: "a visit", explanation: "a misreading", corrections: [] }
+pub fn case_for(level: Role, take corrections: List<Correction> = []) -> Case {
+  proposal = Proposal { evidence: "a visit", explanation: "a misreading", corrections }
   figures = Figures {
     cutoff: day("2026-03-01"),
     totals: comparisons.totals([]),

@@ -1,0 +1,84 @@
+// Which premises, meters and cases are someone's own, and the rules that keep staff away from them.
+import server/saved_state { Tx }
+import ./billing/corrections { Correction }
+import ./billing/meters { Meter }
+import ./billing/premises { Premises }
+import ./history
+import ./state { State }
+
+// The member's customer has a tenancy there, whatever its dates.
+spec fn lives_at(state: State, member: Str, id: Text) -> Bool {
+  state.premises.row(id) is some(site)
+    and any tenancy in site.tenancies { state.customers.row(tenancy.customer)?.member == member }
+}
+
+spec fn has_had_meter(state: State, member: Str, meter: Meter) -> Bool {
+  lives_at(state, member, meter.installed_at)
+    or any move in meter.reassignments { lives_at(state, member, move.premises) }
+}
+
+fn is_tenant(state: State, member: Str, site: Premises) -> Bool {
+  customer = state.customer_of(member) else return false
+  site.tenancies.any(tenancy => tenancy.customer == customer)
+}
+
+pub fn is_own_premises(state: State, member: Str, id: Text) -> Bool {
+  claim result == lives_at(state, member, id)
+
+  state.premises.read(id, site => is_tenant(state, member, site)) is some(true)
+}
+
+// An assignment counts even if a later one has replaced it, so no case can make a meter cease to be
+// someone's own.
+pub fn is_own_meter(state: State, member: Str, meter: Meter) -> Bool {
+  claim result == has_had_meter(state, member, meter)
+
+  sites = Set.of(meter.reassignments.map(move => move.premises)).keys()
+  is_own_premises(state, member, meter.installed_at)
+    or sites.any(id => is_own_premises(state, member, id))
+}
+
+// Whether any of the corrections names the member's own premises or meter.
+pub fn is_own_case(state: State, member: Str, facts: [Correction]) -> Bool {
+  claim result == any fact in facts {
+    (fact is :assignment(move) and lives_at(state, member, move.premises))
+      or (state.meters.row(fact.meter()) is some(meter) and has_had_meter(state, member, meter))
+  }
+
+  named = Set.of(facts.map(fact => Text(fact.meter()))).keys()
+  facts.any(fact => fact is :assignment(move) and is_own_premises(state, member, move.premises))
+    or named.any(id => state.meters.get(id) is some(meter) and is_own_meter(state, member, meter))
+}
+
+pub inline fn guard(before: State, after: State, edit tx: Tx) {
+  member = copy tx.user_id
+  keeps_off_premises = after.premises.all_changes(before.premises, (id, was, now) => {
+    is_own =
+      is_own_premises(before, member, id) or (now is some(site) and is_tenant(before, member, site))
+    not is_own or was?.tenancies == now?.tenancies
+  })
+
+  keeps_off_meters = after.meters.all_changes(before.meters, (_, was, now) => {
+    not (was is some(earlier) and is_own_meter(before, member, earlier))
+      and not (now is some(meter) and is_own_meter(before, member, meter))
+  })
+
+  keeps_off_records = keeps_off_premises and keeps_off_meters
+  tx.guard_rule("nobody changes the records of their own premises", keeps_off_records)
+  if not tx.skips_proof {
+    proved require keeps_off_records or history.approves_a_case(before, after)
+  }
+
+  may_sign = after.cases.all_changes(before.cases, (_, _, now) => {
+    not (now is some(case) and is_own_case(before, member, case.proposal.corrections))
+  })
+
+  may_decide = after.notices.all_changes(before.notices, ((_, id), was, now) => {
+    was?.appeal?.decision == now?.appeal?.decision
+      or (before.cases.get(id) is some(case)
+        and not is_own_case(before, member, case.proposal.corrections))
+  })
+
+  kept_out = tx.keeps_rule("nobody signs a case about their own premises", may_sign and may_decide)
+  proved require kept_out
+}
