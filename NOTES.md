@@ -11,9 +11,6 @@
 - **Should a change of tariff have a date, or take a second clerk?** A tenancy has one tariff, which
   one clerk may change, and later cases price all of its bills by the new one. A customer who changes
   tariff has to be given a new tenancy.
-- **Should staff be kept from their own address's records?** They're only kept from signing a case that
-  rebuilds one of their bills. A clerk may record their own bills and readings, and may sign a case
-  about their own meter for days that have no bill yet.
 
 ## Rules that must always hold
 1. The usage that a case shares out adds up exactly to what the meters recorded.
@@ -27,6 +24,7 @@
    approved with enough authority, on the figures that all three saw.
 6. A case takes effect for all of its customers or for none, and only once.
 7. A customer sees only their own comparison, only after approval, and can appeal it.
+8. No member of staff changes the records of their own premises, or signs a case about them.
 
 ## Other rules that a user would notice
 - A reading is for the start of its day, in whole units up to 999,999,999. Dates are in UTC, from 1970.
@@ -66,9 +64,15 @@
 - A case may be verified and approved through the 30th day after it was opened. Later it gets 409
   `expired`, and can only be rejected. It's listed as open or verified until then.
 - A case that touches no bill still takes all three people, and then corrects just the meters.
-- Nobody signs a case that rebuilds a bill of the customer that their account is linked to, and a
-  clerk can't edit that customer. The service tells accounts apart and not people, so the admin has to
-  give each person only one job.
+- Someone's own premises are those where the customer that their account is linked to has any tenancy,
+  even one that's over or yet to begin. Their own meters are those ever assigned there, even if a case
+  has since replaced that assignment.
+- A clerk gets 403 `own_record` for changing those premises' tenancies, bills, meters or readings, and
+  for editing their own customer or giving it a tenancy. They may still reword the address.
+- Opening, verifying, approving or rejecting a case whose corrections name one's own premises or
+  meters, or deciding its appeals, gets 403 `own_bills`, even where nothing has been billed.
+- The service tells accounts apart and not people, so the admin has to give each person only one job,
+  and staff who are customers have to be linked by their staff account.
 - An account has no rights until an admin appoints it or a clerk links it to a customer. Someone who
   forgets their password makes a new account, and has that appointed or linked.
 - A recorded bill may be taken out until a case has corrected it. Readings are only added at the end.

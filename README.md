@@ -135,6 +135,9 @@ case rebuilds no more bills than it has to.
 - A case only gains signatures, each its signer's own, in their real role. Its figures and
   comparisons never change, and nor does anything in it once it's approved or rejected.
 - Only an admin changes staff, tariffs or the policy. Only a clerk, or an approval, changes the records.
+- Nobody signs a case whose corrections name their own premises or meter, or decides its appeals. Outside
+  an approval, nobody changes the tenancies, bills, meters or readings of their own premises, or gives
+  themselves a tenancy.
 
 That the store saves a change whole or not at all, through races, crashes and disk faults, is only
 tested.
@@ -152,8 +155,10 @@ staff's routes. So is that the last day follows the policy, and that no other ro
 or loses an appeal. A case's id shows when it was opened.
 
 **Checked on every change, and not proved:** no two tenancies or bills of one address share a day, no
-bill leaves its tenancy, and only an approval corrects a meter.
+bill leaves its tenancy, only an approval corrects a meter, and an approval changes nothing at the
+approver's own premises.
 
 **Only tested:** prices and rounding, and which cases are refused, both against a slow model too.
 That model also checks every bill, customer and reconciliation through six cases in a row. The rest
-of the API is only tested, including how figures are shown, and that nobody signs for their own bills.
+of the API is only tested, including how figures are shown, and that a case can't rebuild its
+opener's bills without naming their premises or meter.

@@ -4,6 +4,7 @@ import error
 import server/http { SignedIn }
 import server/saved_state { Tx }
 import ./billing/roles { Signature }
+import ./interests
 import ./state { admin_role, State }
 
 // All staff, and admins, may read all records.
@@ -25,11 +26,23 @@ pub fn own_customer(state: State, member: Str) -> Text {
     else fail error.forbidden("this account isn't linked to a customer", code: "not_a_customer")
 }
 
-// Otherwise a clerk could unlink their own account, and then sign a case about their own bills.
+fn own_record() -> error.Error {
+  error.forbidden("another clerk has to change your own record", code: "own_record")
+}
+
+// Otherwise a clerk could give themselves a tenancy, or unlink their own account and then sign a
+// case about their own bills.
 pub fn require_other_customer(state: State, tx: Tx, customer: Str) {
-  if state.customer_of(tx.user_id) == customer {
-    fail error.forbidden("another clerk has to change your own record", code: "own_record")
-  }
+  if state.customer_of(tx.user_id) == customer { fail own_record() }
+}
+
+pub fn require_other_premises(state: State, tx: Tx, id: Str) {
+  if interests.is_own_premises(state, tx.user_id, id) { fail own_record() }
+}
+
+pub fn require_other_meter(state: State, tx: Tx, id: Str) {
+  meter = state.meters.get(id) else return
+  if interests.is_own_meter(state, tx.user_id, meter) { fail own_record() }
 }
 
 // The signature of whoever is making this change. The case decides whether their role is enough.

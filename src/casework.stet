@@ -6,12 +6,15 @@ import ./billing/days { day_at }
 import ./billing/roles { Signature }
 import ./effects
 import ./history
+import ./interests
 import ./outcomes { Outcome, true_meter, work_out }
 import ./state { State }
 
-// Nobody signs a case that changes their own bills.
-fn check_disinterested(state: State, id: Str, by: Signature) {
-  if state.customer_of(by.member) is some(customer) and state.comparisons.has((id, customer)) {
+// Nobody signs a case that names their own premises or meter, or has a comparison for them.
+fn check_disinterested(state: State, id: Str, proposal: Proposal, by: Signature) {
+  if interests.is_own_case(state, by.member, proposal.corrections)
+      or (state.customer_of(by.member) is some(customer)
+        and state.comparisons.has((id, customer))) {
     fail error.forbidden("this case is about your own bills", code: "own_bills")
   }
 }
@@ -23,10 +26,10 @@ pub fn open(edit state: State, id: Str, take proposal: Proposal, by: Signature) 
       and case.figures.cutoff == state.policy.cutoff(day_at(by.at))
   }
 
+  check_disinterested(state, id, proposal, by)
   outcome = work_out(state, proposal.corrections, day_at(by.at))
   state.cases.insert(id, cases.open(proposal, outcome.figures, by))
   for each in outcome.comparisons { state.comparisons.insert((id, each.customer), each) }
-  check_disinterested(state, id, by)
 }
 
 // Works the case out again. If the records, the policy or a related case have changed what it comes
@@ -52,8 +55,9 @@ fn confirm(state: State, id: Str, case: Case) -> Outcome {
 }
 
 fn case_to_sign(state: State, id: Str, by: Signature) -> Case {
-  check_disinterested(state, id, by)
-  error.found(state.cases.get(id))
+  case = error.found(state.cases.get(id))
+  check_disinterested(state, id, case.proposal, by)
+  case
 }
 
 pub fn verify(edit state: State, id: Str, by: Signature) {

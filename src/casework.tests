@@ -11,6 +11,7 @@ import ./model {
   Approval, Building, Findings, ModelBill, Tally, Terms, customers, date, make_building, make_terms,
   owed, span,
 }
+import ./state { Customer }
 
 fn signed_on(on: Int, member: Str, role: Role) -> Signature {
   Signature { ..signed(member, role), at: date(on).date().start_of_day() }
@@ -225,5 +226,22 @@ test "a case's approver could have approved all that has lately changed at its f
       .filter(bill => flats.has(bill.tenancy.flat))
       .sum(bill => (standing(state, bill).cost.units - bill.cost).abs())
     expect level.rank >= state.policy.level_for(Money.units(as_one_case)).rank
+  }
+}
+
+// `open` goes by what the corrections name, before there are any comparisons to look at.
+test "nobody can open a case that would rebuild one of their own bills" (seed: u32) {
+  var rng = random.new(seed)
+  var building = make_building(edit rng)
+  var state = building.as_state()
+  for id in customers {
+    state.customers.put(id, Customer { name: "A clerk", member: id })
+  }
+
+  findings = building.correct(edit rng)
+  proposal = Proposal { evidence: "e", explanation: "e", corrections: findings.facts }
+  for bill in building.bills.filter(each => findings.touches(each)) {
+    by = signed(bill.tenancy.customer, :clerk)
+    expect open(edit state, "k", proposal, by) fails error.Error { code: "own_bills", .. }
   }
 }

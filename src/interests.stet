@@ -65,8 +65,9 @@ pub inline fn guard(before: State, after: State, edit tx: Tx) {
 
   keeps_off_records = keeps_off_premises and keeps_off_meters
   tx.guard_rule("nobody changes the records of their own premises", keeps_off_records)
+  is_approval = history.approves_a_case(before, after)
   if not tx.skips_proof {
-    proved require keeps_off_records or history.approves_a_case(before, after)
+    proved require keeps_off_records or is_approval
   }
 
   may_sign = after.cases.all_changes(before.cases, (_, _, now) => {

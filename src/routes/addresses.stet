@@ -77,6 +77,7 @@ fn change_as_clerk(
   change: fn(edit Premises) fails error.Error,
 ) -> Response {
   access.require_clerk(state, tx)
+  access.require_other_premises(state, tx, id)
   if not state.premises.update(id, change) { fail error.not_found() }
   http.empty(204)
 }
@@ -85,6 +86,7 @@ data Lease is Json { customer: Code, tariff: Code, period: Period }
 
 fn Lease.check(self, state: State, tx: Tx) {
   access.require_clerk(state, tx)  // first, so that nobody else learns which customers exist
+  access.require_other_customer(state, tx, @customer)
   _ = error.check_field("customer", state.customers.get(@customer), "isn't a customer")
   _ = error.check_field("tariff", state.tariffs.get(@tariff), "isn't a tariff")
 }

@@ -46,6 +46,7 @@ data NewMeter is Json {
 fn install(caller: SignedIn<Text>, request: Request, new: NewMeter) -> Response {
   database.write(request, caller, (state, tx) => {
     access.require_clerk(state, tx)
+    access.require_other_premises(state, tx, new.premises)
     check_taken(new.readings, tx)
     _ = error.check_field("premises", state.premises.get(new.premises), "isn't on record")
     if state.meters.has(new.id) {
@@ -62,6 +63,7 @@ data NewReadings is Json { readings: List<Reading>, is_removed: Bool = false }
 fn add_readings(caller: SignedIn<Text>, request: Request, id: Str, new: NewReadings) -> Response {
   database.write(request, caller, (state, tx) => {
     access.require_clerk(state, tx)
+    access.require_other_meter(state, tx, id)
     check_taken(new.readings, tx)
     is_found = state.meters.update(id, meter => meter.add_readings(new.readings, new.is_removed))
     if not is_found { fail error.not_found() }
