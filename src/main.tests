@@ -84,6 +84,33 @@ test "a clerk records who lived where, and what they were billed" with scenarios
   })
 }
 
+test "a tenancy with bills keeps its tariff, so a change takes a new tenancy" with scenarios {
+  with_server(() => {
+    office = open_office()
+    _ = office.add_customer("fay")
+    office.add_plain_flat("1A", "fay", [300, 300])
+    dear = `{"prices":[{"from":"2000-01-01","tiers":[{"above":0,"price":2}]}]}`
+    expect office.admin.put("/tariffs/dear", dear).status() == 200
+    (clerk, tenancies) = (office.clerk, "/premises/1A/tenancies")
+    lease = `{"customer":"fay","tariff":"$1","period":{"from":"$2","until":"$3"}}`
+    for until in ["2200-01-01", "2026-12-31"] {
+      repriced = fill(lease, ["dear", "2026-11-01", until])
+      expect refusal(clerk.put("{tenancies}/2026-11-01", repriced)) == "409 has_bills"
+    }
+
+    ended = fill(lease, ["plain", "2026-11-01", "2026-12-31"])
+    expect clerk.put("{tenancies}/2026-11-01", ended).status() == 204
+    next = fill(lease, ["dear", "2026-12-31", "2200-01-01"])
+    expect clerk.post(tenancies, next).status() == 204
+
+    // One unit moves from the second bill to the first.
+    case = clerk.get(office.open_case(misread("1A", "2026-12-01", 301)))
+    expect case.json_at("customers") == `[{"customer":"fay","bills":2,"net":0.00}]`
+    expect clerk.put("{tenancies}/2026-12-31", next.replace("dear", "home")).status() == 204
+    expect clerk.get("/premises/1A").text_at("tenancies.1.tariff") == "home"
+  })
+}
+
 test "a clerk records meters, and adds readings as they're taken" with scenarios {
   with_server(() => {
     office = open_office()
