@@ -85,6 +85,15 @@ spec fn corrects_no_bill(before: State, after: State) -> Bool {
   }
 }
 
+spec fn moves_no_bill_to_another_tariff(before: State, after: State) -> Bool {
+  every site: Text {
+    premises.keeps_tariffs(
+      before.premises.row(site)?.tenancies else [],
+      after.premises.row(site)?.tenancies else [],
+    )
+  }
+}
+
 fn signatures(case: Case) -> [Signature?; 4] {
   [some(case.opened), case.verified, case.approved, case.rejected]
 }
@@ -155,9 +164,11 @@ pub inline fn guard(before: State, after: State, edit tx: Tx) {
       ))
   tx.guard_rule("only an approval corrects a meter or a bill", keeps_past)
 
-  // A case takes effect for all of its customers when it's approved, and for none until then. These
-  // never run, and are proved for every route instead.
+  // These never run, and are proved for every route instead.
   if not tx.skips_proof {
+    proved require moves_no_bill_to_another_tariff(before, after)
+
+    // A case takes effect for all of its customers when it's approved, and for none until then.
     proved require if notices_follow_approvals(before) { notices_follow_approvals(after) }
     proved require corrects_no_bill(before, after)
       or any case: Text { is_approved(after, case) and not is_approved(before, case) }

@@ -54,6 +54,17 @@ pub spec fn same_corrections(was: [Tenancy], now: [Tenancy]) -> Bool {
   has_corrections_of(was, now) and has_corrections_of(now, was)
 }
 
+// Each bill's days were already let on the tariff that it's now under.
+pub spec fn keeps_tariffs(was: [Tenancy], now: [Tenancy]) -> Bool {
+  every tenancy in now {
+    every bill in tenancy.bills {
+      any earlier in was {
+        earlier.tariff == tenancy.tariff and earlier.period.covers(bill.period)
+      }
+    }
+  }
+}
+
 fn outside_tenancy() -> error.Error {
   error.conflict("a bill would cover days outside its customer's tenancy", code: "outside_tenancy")
 }
