@@ -8,9 +8,6 @@
   tenancy can't be shortened past its recorded bills, so a wrong bill has to be taken out first. Once a
   case has corrected that bill it can't be, so a customer who then shows that they had moved out keeps
   the charge. Rule 2 only holds of tenancies as they're recorded.
-- **Should a change of tariff have a date, or take a second clerk?** A tenancy has one tariff, which
-  one clerk may change, and later cases price all of its bills by the new one. A customer who changes
-  tariff has to be given a new tenancy.
 
 ## Rules that must always hold
 1. The usage that a case shares out adds up exactly to what the meters recorded.
@@ -75,6 +72,9 @@
   and staff who are customers have to be linked by their staff account.
 - An account has no rights until an admin appoints it or a clerk links it to a customer. Someone who
   forgets their password makes a new account, and has that appointed or linked.
+- Changing the tariff of a tenancy that has bills gets 409 `has_bills`. The clerk ends it and starts
+  another. A case prices bills by their tariff as it stands, so an admin who edits its past prices
+  still changes what they come to.
 - A recorded bill may be taken out until a case has corrected it. Readings are only added at the end.
 - A customer may appeal each comparison once, through its `appeal_by` day. The correction stands while
   the appeal is pending. The service sends no mail, so the utility has to tell customers to look.

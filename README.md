@@ -130,6 +130,7 @@ case rebuilds no more bills than it has to.
 - The change that approves a case corrects each of its customers' bills as their comparison shows,
   gives each a notice, and changes no other bill. No other change makes, alters or removes a
   correction to a bill.
+- No change moves a recorded bill to another tariff.
 - A customer has a notice of a case just if it's approved and they're in it. That's true of a new
   store and kept by every change, but isn't checked of data that's loaded.
 - A case only gains signatures, each its signer's own, in their real role. Its figures and

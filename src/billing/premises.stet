@@ -96,11 +96,16 @@ pub fn Premises.add_tenancy(edit self, take tenancy: Tenancy) {
 }
 
 // Changes the tenancy that begins on `from`, as when its customer moves out. It keeps its bills.
+// Once it has any it keeps its tariff too, since a case would price them by the new one.
 pub fn Premises.amend_tenancy(edit self, from: Day, customer: Str, tariff: Str, period: Period) {
   claim if succeeds { same_corrections(old @tenancies, @tenancies) }
 
   at = @find_tenancy(from)
   bills = @tenancies[at].bills
+  if tariff != @tenancies[at].tariff and not bills.is_empty() {
+    fail error.conflict("end this tenancy, and start another on that tariff", code: "has_bills")
+  }
+
   changes_hands = customer != @tenancies[at].customer and not bills.is_empty()
   if changes_hands or not are_inside(bills, period) { fail outside_tenancy() }
   var tenancies = copy @tenancies
