@@ -672,17 +672,64 @@ test "an appeal is upheld by naming a later case that corrected the bills" with 
     expect bo.post("{own_path(case)}/appeal", grounds).status() == 201
     remedy = office.verified_case(misread_1a)
     decision = "{case}/comparisons/bo/decision"
-    upheld = `{"outcome":"upheld","corrected_by":"$1","note":"You were right."}`
-    by_remedy = fill(upheld, [remedy.trim_prefix("/cases/")])
+    by_remedy = upheld_by(remedy)
     expect max.post(decision, `{"outcome":"upheld","note":"You were right."}`).status() == 400
-    expect refusal(max.post(decision, fill(upheld, [case.trim_prefix("/cases/")])))
-      == "409 no_remedy"
+    expect refusal(max.post(decision, upheld_by(case))) == "409 no_remedy"
     expect refusal(max.post(decision, by_remedy)) == "409 no_remedy"
 
     expect take_step(office.supervisor, remedy, "approve").status() == 200
     expect max.post(decision, by_remedy).text_at("appeal.status") == "upheld"
     expect bo.get(own_path(remedy)).json_at("net") == "-30.00"
     expect office.charged() == "25.00 25.00 25.00 35.00"
+  })
+}
+
+fn put_through(office: Office, approver: TestClient, body: Str) -> Text {
+  case = office.verified_case(body)
+  expect take_step(approver, case, "approve").status() == 200
+  case
+}
+
+// Max approves a swap that refunds Dee 360.00 on her first bill and charges it to Eve, who appeals.
+// Their second bills are left alone. Returns Max, and the path for deciding the appeal.
+fn appeal_large_swap(office: Office) -> (TestClient, Text) {
+  (_, eve) = (office.add_customer("dee"), office.add_customer("eve"))
+  office.add_plain_flat("1A", "dee", [460, 500])
+  office.add_plain_flat("1B", "eve", [100, 500])
+  max = hire(office.admin, "max", "manager")
+  case = put_through(office, max, first_bills_swap)
+  expect office.weight(case) == "720.00 manager"
+  expect eve.post("{own_path(case)}/appeal", grounds).json_at("net") == "360.00"
+  (max, "{case}/comparisons/eve/decision")
+}
+
+const first_bills_swap = swap.replace(`"2025-01-01"`, `"2026-11-01", "until": "2026-12-01"`)
+
+fn upheld_by(case: Str) -> Text {
+  template = `{"outcome":"upheld","corrected_by":"$1","note":"You were right."}`
+  fill(template, [case.trim_prefix("/cases/")])
+}
+
+test "an appeal is only upheld by a case that refunded the appealed bills" with scenarios {
+  with_server(() => {
+    office = open_office()
+    (max, decision) = appeal_large_swap(office)
+    mia = hire(office.admin, "mia", "manager")
+
+    // Eve's first bill is now from the meter M-1A, and her second is still from M-1B.
+    for (body, net) in [
+      (first_bills_swap, "0.00"),
+      (misread("1A", "2026-12-01", 560), "100.00"),   // This refunds Dee.
+      (misread("1B", "2026-12-31", 400), "-200.00"),  // This refunds Eve's other bill.
+    ] {
+      case = put_through(office, max, body)
+      expect mia.get("{case}/comparisons/eve").json_at("net") == net
+      expect refusal(mia.post(decision, upheld_by(case))) == "409 no_remedy"
+    }
+
+    remedy = put_through(office, max, misread("1A", "2026-12-01", 410))
+    expect mia.get("{remedy}/comparisons/eve").json_at("net") == "-150.00"
+    expect mia.post(decision, upheld_by(remedy)).text_at("appeal.status") == "upheld"
   })
 }
 
