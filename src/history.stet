@@ -94,6 +94,26 @@ spec fn moves_no_bill_to_another_tariff(before: State, after: State) -> Bool {
   }
 }
 
+// The remedy is approved, and its adjustments to the customer's appealed bills add up to a refund.
+pub spec fn is_refunded(state: State, customer: Str, case: Str, remedy: Text) -> Bool {
+  is_approved(state, remedy)
+    and state.comparisons.row((case, customer)) is some(appealed)
+    and state.comparisons.row((remedy, customer)) is some(later)
+    and later.adjustment_to(appealed) < 0
+}
+
+spec fn upholds_only_by_refunds(before: State, after: State) -> Bool {
+  every customer: Text {
+    every case: Text {
+      was = before.notices.row((customer, case))?.appeal?.decision
+      now = after.notices.row((customer, case))?.appeal?.decision
+      if now != was and now?.ruling is some(:upheld(remedy)) {
+        is_refunded(before, customer, case, remedy)
+      }
+    }
+  }
+}
+
 fn signatures(case: Case) -> [Signature?; 4] {
   [some(case.opened), case.verified, case.approved, case.rejected]
 }
@@ -167,6 +187,7 @@ pub inline fn guard(before: State, after: State, edit tx: Tx) {
   // These never run, and are proved for every route instead.
   if not tx.skips_proof {
     proved require moves_no_bill_to_another_tariff(before, after)
+    proved require upholds_only_by_refunds(before, after)
 
     // A case takes effect for all of its customers when it's approved, and for none until then.
     proved require if notices_follow_approvals(before) { notices_follow_approvals(after) }

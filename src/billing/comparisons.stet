@@ -48,6 +48,15 @@ pub spec fn adjustment_of(bill: CorrectedBill) -> Int {
   bill.after.charged.units - bill.before.charged.units
 }
 
+// What this comparison charges for just the bills that the other has too, in cents.
+pub spec fn Comparison.adjustment_to(self, other: Comparison) -> Int {
+  @bills.sum(bill => {
+    is_shared =
+      other.bills.any(each => each.premises == bill.premises and each.period == bill.period)
+    if is_shared { adjustment_of(bill) } else { 0 }
+  })
+}
+
 // The part of a bill's increase that falls on the days from the cutoff on, in whole cents.
 spec fn chargeable(bill: CorrectedBill, cutoff: Day) -> Int {
   recent_days = max(Int(bill.period.until) - max(Int(bill.period.from), Int(cutoff)), 0)
