@@ -1,9 +1,6 @@
 # Notes
 
 ## Open questions about the spec
-- **What does an upheld appeal do?** It points to a later approved case that rebuilt one of the bills,
-  so an appeal can't move money without a second clerk and a manager. Whether that case put anything
-  right is left to whoever decides, and it may have changed nothing.
 - **Can a case correct a tenancy's dates?** No: the spec names only assignments and readings. A
   tenancy can't be shortened past its recorded bills, so a wrong bill has to be taken out first. Once a
   case has corrected that bill it can't be, so a customer who then shows that they had moved out keeps
@@ -22,6 +19,8 @@
 6. A case takes effect for all of its customers or for none, and only once.
 7. A customer sees only their own comparison, only after approval, and can appeal it.
 8. No member of staff changes the records of their own premises, or signs a case about them.
+9. Once lodged, an appeal stays on record and is decided at most once, and it's upheld only by a case
+   that refunded that customer.
 
 ## Other rules that a user would notice
 - A reading is for the start of its day, in whole units up to 999,999,999. Dates are in UTC, from 1970.
@@ -81,6 +80,9 @@
 - The time to appeal runs from the approval, whether or not the customer has an account.
 - A supervisor decides appeals only against cases of a supervisor's level, and otherwise gets 403
   `above_authority`. A manager or a director may decide any.
+- An upheld appeal moves no money by itself. It names a case that was approved after the appealed one,
+  whose adjustments to the bills in the appealed comparison add up to a refund, or else it gets 409
+  `no_remedy`. What that case does to the customer's other bills doesn't count either way.
 - A case may have 1,000 corrections, involve 100 meters and rebuild 12,000 bills. A tariff may have
   1,000 sets of prices with 10 tiers each, and a request's body 1 MiB. A meter keeps every assignment
   that it's been given, and after several thousand, its cases may get 422 `over_cpu`.

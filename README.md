@@ -131,6 +131,8 @@ case rebuilds no more bills than it has to.
   gives each a notice, and changes no other bill. No other change makes, alters or removes a
   correction to a bill.
 - No change moves a recorded bill to another tariff.
+- An appeal is only upheld by an approved case whose adjustments to the appealed bills add up to a
+  refund. It's only tested that this has to be a later case, and that any such case will do.
 - A customer has a notice of a case just if it's approved and they're in it. That's true of a new
   store and kept by every change, but isn't checked of data that's loaded.
 - A case only gains signatures, each its signer's own, in their real role. Its figures and

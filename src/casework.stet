@@ -119,9 +119,17 @@ pub fn approve(edit state: State, id: Str, by: Signature) {
   state.cases.put(id, case)
 }
 
-// Whether the remedy corrected one of the customer's bills after the appealed case did.
+// Whether the remedy refunded the customer's appealed bills, after the appealed case corrected
+// them.
 fn is_remedy(state: State, remedy: Str, appealed: Str, customer: Str) -> Bool {
+  claim if result { history.is_refunded(state, customer, appealed, remedy) }
+
   comparison = state.comparisons.get((appealed, customer)) else panic("a notice has a comparison")
+  later = state.comparisons.get((remedy, customer)) else return false
+  if state.cases.get(remedy)?.approved is none or not later.refunds_bills_of(comparison) {
+    return false
+  }
+
   for site_id, bills in comparison.bills.group_by(bill => bill.premises) {
     site = state.premises.get(site_id) else panic("premises are never removed")
     if bills.any(bill => site.corrections_since(bill.period.from, appealed).has(remedy)) {
@@ -138,7 +146,7 @@ pub fn decide_appeal(edit state: State, id: Str, customer: Str, ruling: Ruling, 
   notice.decide(case, Decision { ruling, by })
   if ruling is :upheld(remedy) and not is_remedy(state, remedy, id, customer) {
     fail error.conflict(
-      "corrected_by has to be an approved case that has since corrected one of these bills",
+      "corrected_by has to be an approved case that has since refunded these bills",
       code: "no_remedy",
     )
   }

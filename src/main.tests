@@ -733,6 +733,32 @@ test "an appeal is only upheld by a case that refunded the appealed bills" with 
   })
 }
 
+test "a refund only upholds an appeal if it came later, whatever it does to other bills"
+    with scenarios {
+  with_server(() => {
+    office = open_office()
+    ann = office.add_customer("ann")
+    office.add_plain_flat("1A", "ann", [100])
+    earlier = office.approved_case(misread("1A", "2026-12-01", 90))
+    case = office.approved_case(misread("1A", "2026-12-01", 80))
+    expect ann.post("{own_path(case)}/appeal", grounds).status() == 201
+    (max, decision) = (hire(office.admin, "max", "manager"), "{case}/comparisons/ann/decision")
+    for refund in [earlier, case, "/cases/none"] {
+      expect refusal(max.post(decision, upheld_by(refund))) == "409 no_remedy"
+    }
+
+    // The remedy moves ten units from the appealed bill to the next.
+    next =
+      `{"bills":[{"period":{"from":"2026-12-01","until":"2026-12-31"},"usage":20,"amount":20}]}`
+    expect office.clerk.post("/premises/1A/tenancies/2026-11-01/bills", next).status() == 204
+    reading = `{"readings":[{"date":"2026-12-31","value":100}]}`
+    expect office.clerk.post("/meters/M-1A/readings", reading).status() == 204
+    remedy = office.approved_case(misread("1A", "2026-12-01", 70))
+    expect ann.get(own_path(remedy)).json_at("net") == "0.00"
+    expect max.post(decision, upheld_by(remedy)).text_at("appeal.status") == "upheld"
+  })
+}
+
 // Uses the routes that the rest of the set-up doesn't: a tenancy and its bill are recorded and
 // taken out again, and an old meter gets its last reading.
 fn record_earlier_days(clerk: TestClient, name: Str) {

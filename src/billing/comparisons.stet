@@ -57,6 +57,18 @@ pub spec fn Comparison.adjustment_to(self, other: Comparison) -> Int {
   })
 }
 
+pub fn Comparison.refunds_bills_of(self, other: Comparison) -> Bool {
+  claim result == (@adjustment_to(other) < 0)
+
+  theirs = Set.of(other.bills.map(bill => (bill.premises, bill.period)))
+  var net: Money = 0
+  for bill in @bills {
+    if theirs.has((bill.premises, bill.period)) { net += bill.adjustment() }
+  }
+
+  net < 0
+}
+
 // The part of a bill's increase that falls on the days from the cutoff on, in whole cents.
 spec fn chargeable(bill: CorrectedBill, cutoff: Day) -> Int {
   recent_days = max(Int(bill.period.until) - max(Int(bill.period.from), Int(cutoff)), 0)
