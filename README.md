@@ -118,6 +118,7 @@ The proofs are about calls that finish, and take the word of Stet's store for ho
   charges. Its approval level follows that size plus the size of each related case, counted once.
 - When it's verified, and again when it's approved, its figures and comparisons are what the records
   then come to. That holds because they're worked out again and checked on every such call.
+- It's only verified or approved through the 30th day after it was opened.
 - An approved case bears the signatures of two different clerks, and of a third account whose role
   is at least its level. Approving it saves its corrected meters. Whoever decides an appeal is a
   manager who didn't sign the case.

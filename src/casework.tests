@@ -17,7 +17,7 @@ fn signed_on(on: Int, member: Str, role: Role) -> Signature {
   Signature { ..signed(member, role), at: date(on).date().start_of_day() }
 }
 
-const days_to_approve = 40
+const days_to_approve = 30
 
 // The case waits for weeks, which mustn't move its cutoff.
 fn put_through(edit state: State, id: Str, facts: [Correction], terms: Terms) -> Figures {

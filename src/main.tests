@@ -347,6 +347,21 @@ test "a case can't be verified once a bill has been added under it" with scenari
   })
 }
 
+test "a case may be approved through the 30th day, and then only rejected" with scenarios {
+  with_server(() => {
+    office = open_office()
+    _ = office.add_crossed_flats()
+    first = office.verified_case(misread("1A", "2027-01-31", 5_200))
+    second = office.verified_case(misread("1B", "2027-01-31", 5_200))
+    wait(30 * day + 14h)  // It's now 23:00 on 31 March.
+    sue = log_in("sue")
+    expect take_step(sue, first, "approve").text_at("approved.at").starts_with("2027-03-31T23:00")
+    wait(1h)
+    expect refusal(take_step(sue, second, "approve")) == "409 expired"
+    expect take_step(sue, second, "reject").text_at("status") == "rejected"
+  })
+}
+
 test "new readings don't hold up a case" with scenarios {
   with_server(() => {
     office = open_office()

@@ -2,10 +2,11 @@
 // everyone who signs it signs the same thing.
 import error
 import json { Json }
+import time
 import server/store
 import ./comparisons { Totals }
 import ./corrections { Correction }
-import ./days { Day }
+import ./days { Day, day_at }
 import ./rebuild { Reconciliation }
 import ./roles { Role, Signature }
 
@@ -60,6 +61,19 @@ fn Case.wrong_status(self) -> error.Error {
   error.conflict("the case is {@status()}", code: "wrong_status")
 }
 
+// The limit on charging counts from the day of opening, so a case can't wait longer than this.
+const max_days_waiting = 30
+
+spec fn Case.is_in_time(self, now: Moment) -> Bool {
+  time.epoch_day(time.date_of(now)) <= time.epoch_day(time.date_of(@opened.at)) + 30
+}
+
+fn Case.check_not_expired(self, now: Moment) {
+  if @is_pending() and Int(day_at(now)) - Int(day_at(@opened.at)) > max_days_waiting {
+    fail error.conflict("the case has expired, so reject it and open a new one", code: "expired")
+  }
+}
+
 pub fn Case.check_independent(self, member: Str) {
   if @is_signed_by(member) {
     fail error.forbidden("this takes someone who hasn't signed the case", code: "already_signed")
@@ -73,10 +87,14 @@ pub fn open(take proposal: Proposal, take figures: Figures, take by: Signature) 
 
 pub fn Case.verify(edit self, by: Signature) {
   claim succeeds
-    == ((old self).status() is :open and by.role is :clerk and by.member != @opened.member)
+    == ((old self).status() is :open
+      and by.role is :clerk
+      and by.member != @opened.member
+      and @is_in_time(by.at))
   claim self == if succeeds { Case { ..old self, verified: by } } else { old self }
 
   if by.role is not :clerk { fail not_a_clerk() }
+  @check_not_expired(by.at)
   if @status() is not :open { fail @wrong_status() }
   @check_independent(by.member)
   @verified = by
@@ -86,13 +104,15 @@ pub fn Case.approve(edit self, by: Signature) {
   claim succeeds
     == ((old self).status() is :verified
       and not (old self).is_signed_by(by.member)
-      and by.role.rank >= max(@figures.level.rank, 1))
+      and by.role.rank >= max(@figures.level.rank, 1)
+      and @is_in_time(by.at))
   claim self == if succeeds { Case { ..old self, approved: by } } else { old self }
 
   if by.role is :clerk or by.role.rank < @figures.level.rank {
     fail error.forbidden("this case takes a {@figures.level}", code: "above_authority")
   }
 
+  @check_not_expired(by.at)
   if @status() is not :verified { fail @wrong_status() }
   @check_independent(by.member)
   @approved = by

@@ -30,5 +30,19 @@ test "a rejected case goes no further" {
   expect case.approve(signed("di", :director)) fails error.Error { code: "wrong_status", .. }
 }
 
+test "a case that has expired can only be rejected" {
+  var case = case_for(:supervisor)
+  (bo, di) = (signed("bo", :clerk), signed("di", :director))
+  (on_30th, on_31st) = (case.opened.at + 30 * 24h, case.opened.at + 31 * 24h)
+  if each(false, true) { case.verify(Signature { ..bo, at: on_30th }) }
+  expect case.verify(Signature { ..bo, at: on_31st }) fails error.Error { code: "expired", .. }
+  expect case.approve(Signature { ..di, at: on_31st }) fails error.Error { code: "expired", .. }
+  case.reject(Signature { ..di, at: on_31st })
+  expect case.approve(Signature { ..di, at: on_31st }) fails error.Error {
+    code: "wrong_status",
+    ..,
+  }
+}
+
 expect Role.all.sorted_by(role => role.rank).map(role => role.name)
   == ["clerk", "supervisor", "manager", "director"]
