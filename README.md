@@ -81,7 +81,7 @@ with the same `Idempotency-Key` header. A period is `{"from", "until"}`: it incl
 | Another clerk | `POST /cases/:id/verify` | optionally `note` |
 | A manager of its level or above | `POST /cases/:id/approve` | optionally `note` |
 | Any staff | `POST /cases/:id/reject` | `note` |
-| A manager who didn't sign the case | `POST /cases/:id/comparisons/:customer/decision` | `outcome`: denied or upheld, `note` for the customer, and if upheld `corrected_by`, a later case |
+| A manager who didn't sign the case (a supervisor only at that level) | `POST /cases/:id/comparisons/:customer/decision` | `outcome`: denied or upheld, `note` for the customer, and if upheld `corrected_by`, a later case that refunded those bills |
 | Staff or admin | `GET /staff`, `/policy`, `/tariffs/:id`, `/customers/:id`, `/premises/:id`, `/meters/:id`, `/cases?status=`, `/cases/:id`, `/cases/:id/comparisons/:customer`, `/appeals` | |
 | Customer | `GET /me/comparisons`, `GET /me/comparisons/:case` | |
 | | `POST /me/comparisons/:case/appeal` | `reason` |
@@ -121,7 +121,7 @@ The proofs are about calls that finish, and take the word of Stet's store for ho
 - It's only verified or approved through the 30th day after it was opened.
 - An approved case bears the signatures of two different clerks, and of a third account whose role
   is at least its level. Approving it saves its corrected meters. Whoever decides an appeal is a
-  manager who didn't sign the case.
+  manager who didn't sign the case, and is only a supervisor if the case has that level.
 
 These stop short of prices: what a bill's usage costs under its tenancy's tariff is only tested. So
 is that a sound case is accepted, that one with missing or backward readings is refused, and that a

@@ -725,6 +725,16 @@ fn upheld_by(case: Str) -> Text {
   fill(template, [case.trim_prefix("/cases/")])
 }
 
+test "a supervisor can't decide an appeal against a case that took a manager" with scenarios {
+  with_server(() => {
+    office = open_office()
+    (_, decision) = appeal_large_swap(office)
+    denial = `{"outcome":"denied","note":"It ran."}`
+    expect refusal(office.supervisor.post(decision, denial)) == "403 above_authority"
+    expect hire(office.admin, "mia", "manager").post(decision, denial).status() == 200
+  })
+}
+
 test "an appeal is only upheld by a case that refunded the appealed bills" with scenarios {
   with_server(() => {
     office = open_office()

@@ -46,8 +46,14 @@ pub fn Notice.decide(edit self, case: Case, take decision: Decision) {
     decision.by.role is not :clerk and not case.is_signed_by(decision.by.member)
   }
 
+  claim if succeeds and decision.by.role is :supervisor { case.figures.level is :supervisor }
+
   if decision.by.role is :clerk {
     fail error.forbidden("only a manager decides an appeal", code: "above_authority")
+  }
+
+  if decision.by.role is :supervisor and case.figures.level is not :supervisor {
+    fail error.forbidden("this appeal takes a manager or a director", code: "above_authority")
   }
 
   case.check_independent(decision.by.member)
