@@ -1,5 +1,6 @@
 // What no change to the store may do to the past. The routes refuse all of these themselves, so
 // these rules are for the day that one of them has a bug.
+import time
 import server/saved_state { Tx }
 import ./billing/cases { Case }
 import ./billing/comparisons { Comparison }
@@ -91,6 +92,20 @@ spec fn moves_no_bill_to_another_tariff(before: State, after: State) -> Bool {
       before.premises.row(site)?.tenancies else [],
       after.premises.row(site)?.tenancies else [],
     )
+  }
+}
+
+// A new notice gives the policy's number of days to appeal, from the day of its case's approval.
+spec fn gives_time_to_appeal(before: State, after: State) -> Bool {
+  every customer: Text {
+    every case: Text {
+      if before.notices.row((customer, case)) is none
+          and after.notices.row((customer, case)) is some(notice) {
+        after.cases.row(case)?.approved is some(by)
+          and Int(notice.appeal_by)
+            == time.epoch_day(time.date_of(by.at)) + before.policy.appeal_days
+      }
+    }
   }
 }
 
@@ -187,6 +202,7 @@ pub inline fn guard(before: State, after: State, edit tx: Tx) {
   // These never run, and are proved for every route instead.
   if not tx.skips_proof {
     proved require moves_no_bill_to_another_tariff(before, after)
+    proved require gives_time_to_appeal(before, after)
     proved require upholds_only_by_refunds(before, after)
 
     // A case takes effect for all of its customers when it's approved, and for none until then.

@@ -648,6 +648,26 @@ test "a customer may appeal once, up to the end of the last day" with scenarios 
   })
 }
 
+test "the time to appeal follows the policy, and runs from the approval" with scenarios {
+  with_server(() => {
+    office = open_office()
+    _ = office.add_crossed_flats()
+    terms = `{"back_billing_months":12,"supervisor_limit":500,"manager_limit":5000,"appeal_days":7}`
+    expect office.admin.put("/policy", terms).status() == 200
+    case = office.verified_case(swap)
+    wait(10 * day)
+    expect take_step(log_in("sue"), case, "approve").status() == 200
+    wait(7 * day)  // It's now 18 March.
+    for customer in ["ann", "bo"] {
+      expect log_in(customer).get(own_path(case)).text_at("appeal_by") == "2027-03-18"
+    }
+
+    expect log_in("bo").post("{own_path(case)}/appeal", grounds).status() == 201
+    wait(day)
+    expect refusal(log_in("ann").post("{own_path(case)}/appeal", grounds)) == "409 too_late"
+  })
+}
+
 test "an account that's unlinked from a customer loses their comparisons" with scenarios {
   with_server(() => {
     office = open_office()

@@ -43,7 +43,11 @@ pub fn Policy.cutoff(self, opened: Day) -> Day {
   day_of(date) else Day(0)  // No bill is older than day 0.
 }
 
-pub fn Policy.last_day_to_appeal(self, approved: Day) -> Day { approved + Day(@appeal_days) }
+pub fn Policy.last_day_to_appeal(self, approved: Day) -> Day {
+  claim Int(result) - Int(approved) == @appeal_days
+
+  approved + Day(@appeal_days)
+}
 
 pub fn Policy.level_for(self, size: Money) -> Role {
   claim result is not :clerk
