@@ -132,7 +132,8 @@ case rebuilds no more bills than it has to.
   gives each a notice, and changes no other bill. No other change makes, alters or removes a
   correction to a bill.
 - No change moves a recorded bill to another tariff.
-- A new notice's last day to appeal is the policy's number of days after its case's approval.
+- A new notice's last day to appeal is the policy's number of days after its case's approval, and
+  never changes. Once lodged, an appeal stays on record as it was, and is decided at most once.
 - An appeal is only upheld by an approved case whose adjustments to the appealed bills add up to a
   refund. It's only tested that this has to be a later case, and that any such case will do.
 - A customer has a notice of a case just if it's approved and they're in it. That's true of a new
@@ -156,8 +157,7 @@ tested.
 
 These cover the functions in src/routes/own.stet. It's only tested that the routes pass them the real
 caller, that others' appeals don't affect the list's paging, and that customers are kept out of the
-staff's routes. So is that no other route changes the last day
-or loses an appeal. A case's id shows when it was opened.
+staff's routes. A case's id shows when it was opened.
 
 **Checked on every change, and not proved:** no two tenancies or bills of one address share a day, no
 bill leaves its tenancy, only an approval corrects a meter, and an approval changes nothing at the

@@ -2,6 +2,7 @@
 // these rules are for the day that one of them has a bug.
 import time
 import server/saved_state { Tx }
+import ./billing/appeals { Appeal, Notice }
 import ./billing/cases { Case }
 import ./billing/comparisons { Comparison }
 import ./billing/days { Day }
@@ -154,6 +155,16 @@ fn is_only_signed(was: Case?, now: Case?, state: State, member: Str) -> Bool {
   true
 }
 
+// A notice keeps its last day. It may gain an appeal, and that appeal one decision.
+fn keeps_appeal(was: Notice?, now: Notice?) -> Bool {
+  earlier = was else return true
+  notice = now else return false
+  if notice.appeal_by != earlier.appeal_by { return false }
+  lodged = earlier.appeal else return true
+  appeal = notice.appeal else return false
+  appeal == lodged or Appeal { ..appeal, decision: none } == lodged
+}
+
 fn corrected_bills(site: Premises?) -> List<(Text, Bill)> {
   (site else return []).tenancies.flat_map(tenancy => {
     tenancy.bills
@@ -190,6 +201,10 @@ pub inline fn guard(before: State, after: State, edit tx: Tx) {
   })
 
   tx.guard_rule("a customer has a comparison from its approval on", are_approved)
+
+  are_kept = after.notices.all_changes(before.notices, (_, was, now) => keeps_appeal(was, now))
+  kept_appeals = tx.keeps_rule("an appeal stays on record, and is decided at most once", are_kept)
+  proved require kept_appeals
 
   keeps_past = approves_a_case(before, after)
     or (after.meters.all_changes(before.meters, (_, was, now) => only_gains_readings(was, now))

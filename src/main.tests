@@ -680,6 +680,22 @@ test "an account that's unlinked from a customer loses their comparisons" with s
   })
 }
 
+test "an appeal stays on record when its customer gets a new account" with scenarios {
+  with_server(() => {
+    office = open_office()
+    (_, bo) = office.add_crossed_flats()
+    own = own_path(office.approved_case(swap))
+    expect bo.post("{own}/appeal", grounds).status() == 201
+    new_account = sign_up("bo2").client
+    office.link("bo", new_account)
+    expect office.clerk.get("/appeals").text_at("appeals.0.customer") == "bo"
+    seen = new_account.get(own)
+    expect ["appeal.status", "appeal.reason", "appeal_by"].map(name => seen.text_at(name))
+      == ["pending", "I was away that month.", "2027-03-31"]
+    expect refusal(new_account.post("{own}/appeal", grounds)) == "409 already_appealed"
+  })
+}
+
 test "an appeal is decided once, by a manager who didn't sign the case" with scenarios {
   with_server(() => {
     office = open_office()

@@ -1,5 +1,6 @@
 // These tests break each rule in `State.rules` on purpose. The routes never do, so nothing else
 // would notice if a rule were weakened or removed.
+import ./billing/appeals { Appeal, Decision }
 import ./billing/corrections { Correction, FalseReading }
 import ./billing/meters { Assignment }
 import ./billing/premises { Tenancy, issued }
@@ -66,6 +67,40 @@ test "a case's comparisons never change, and aren't given out before approval" {
   notice = Notice { appeal_by: day("2027-04-01") }
   expect broken_rule(with_case(), "max", state => state.notices.put(("c", "k"), notice))
     == "a customer has a comparison from its approval on"
+}
+
+test "an appeal stays on record, and is decided at most once" {
+  rule = "an appeal stays on record, and is decided at most once"
+  var before = with_staff(), case = case_for(:supervisor)
+  case.verify(signed("bo", :clerk))
+  case.approve(signed("sue", :supervisor))
+  before.cases.put("k", case)
+  lodged = Appeal { reason: "I was away.", at: Moment.epoch() }
+  denied = Appeal { ..lodged, decision: Decision { ruling: :denied, by: signed("max", :manager) } }
+  upheld = Appeal {
+    ..lodged,
+    decision: Decision { ruling: :upheld("l"), by: signed("max", :manager) },
+  }
+
+  steps: List<(Appeal?, Appeal?, Bool)> = [
+    (none, lodged, true),
+    (lodged, denied, true),
+    (lodged, none, false),
+    (lodged, Appeal { ..lodged, reason: "None." }, false),
+    (denied, lodged, false),
+    (denied, upheld, false),
+  ]
+
+  notice = Notice { appeal_by: day("2027-04-01") }
+  for (was, now, is_allowed) in steps {
+    before.notices.put(("c", "k"), Notice { ..notice, appeal: was })
+    changed = Notice { ..notice, appeal: now }
+    expect broken_rule(before, "max", state => state.notices.put(("c", "k"), changed))
+      == if is_allowed { "" } else { rule }
+  }
+
+  shortened = Notice { appeal_by: day("2027-03-02"), appeal: denied }
+  expect broken_rule(before, "max", state => state.notices.put(("c", "k"), shortened)) == rule
 }
 
 test "only an approval corrects a meter or a bill" {
