@@ -118,7 +118,8 @@ The proofs are about calls that finish, and take the word of Stet's store for ho
   charges. Its approval level follows that size plus the size of each related case, counted once.
 - When it's verified, and again when it's approved, its figures and comparisons are what the records
   then come to. That holds because they're worked out again and checked on every such call.
-- It's only verified or approved through the 30th day after it was opened.
+- It's only verified or approved through the 30th day after it was opened, by the times on its
+  signatures. That those are the clock's is only tested.
 - An approved case bears the signatures of two different clerks, and of a third account whose role
   is at least its level. Approving it saves its corrected meters. Whoever decides an appeal is a
   manager who didn't sign the case, and is only a supervisor if the case has that level.
@@ -141,9 +142,9 @@ case rebuilds no more bills than it has to.
 - A case only gains signatures, each its signer's own, in their real role. Its figures and
   comparisons never change, and nor does anything in it once it's approved or rejected.
 - Only an admin changes staff, tariffs or the policy. Only a clerk, or an approval, changes the records.
-- Nobody signs a case whose corrections name their own premises or meter, or decides its appeals. Outside
-  an approval, nobody changes the tenancies, bills, meters or readings of their own premises, or gives
-  themselves a tenancy.
+- Nobody signs a case whose corrections name their own premises or meter, or decides its appeals.
+  Outside an approval, nobody changes the tenancies, bills, meters or readings of their own premises,
+  or gives themselves a tenancy. That only covers staff whose account is linked to their customer.
 
 That the store saves a change whole or not at all, through races, crashes and disk faults, is only
 tested.
@@ -164,6 +165,7 @@ bill leaves its tenancy, only an approval corrects a meter, and an approval chan
 approver's own premises.
 
 **Only tested:** prices and rounding, and which cases are refused, both against a slow model too.
-That model also checks every bill, customer and reconciliation through six cases in a row. The rest
-of the API is only tested, including how figures are shown, and that a case can't rebuild its
-opener's bills without naming their premises or meter.
+That model also checks every bill, customer, reconciliation and level through six cases in a row. It's
+only tested that counting related cases is enough to stop a split error from getting a lower approver,
+and that a case can't rebuild its opener's bills without naming their premises or meter. The rest of
+the API is only tested too, including how figures are shown.

@@ -65,6 +65,8 @@ pub inline fn guard(before: State, after: State, edit tx: Tx) {
 
   keeps_off_records = keeps_off_premises and keeps_off_meters
   tx.guard_rule("nobody changes the records of their own premises", keeps_off_records)
+
+  // An approval is only guarded, since nothing claims which premises a case leaves alone.
   is_approval = history.approves_a_case(before, after)
   if not tx.skips_proof {
     proved require keeps_off_records or is_approval
