@@ -1,13 +1,18 @@
 # Notes
 
 ## Open questions about the spec
-- **Can a case correct a tenancy's dates?** No: the spec names only assignments and readings. A
-  tenancy can't be shortened past its recorded bills, so a wrong bill has to be taken out first. Once a
-  case has corrected that bill it can't be, so a customer who then shows that they had moved out keeps
-  the charge. Rule 2 only holds of tenancies as they're recorded.
+- **Should a credit be taken back from someone who never lived there, however old it is?** The
+  ticket on tenancies says that a customer who keeps none of a bill has an `after` of all zero. If the
+  bill stands below zero, that would charge them for days older than the limit, against rule 3. So
+  they keep what the limit writes off, and `after.charged` stays below zero.
+- **Is the limit applied to each line of a cut bill by itself?** That ticket says that each line
+  counts as a bill. By itself, a line could charge for older days, or for recent ones that were
+  already paid for, against rule 3. So a customer's lines of one bill are also limited together, as
+  below.
 
 ## Rules that must always hold
-1. The usage that a case shares out adds up exactly to what the meters recorded.
+1. The usage on a case's lines, the vacant days and the other days adds up exactly to what the meters
+   recorded.
 2. Nobody pays for a day outside their tenancy, and no day at an address is billed twice.
 3. Nobody is asked to pay more for days older than the utility's limit, and the limit never
    leaves a customer worse off, except that no bill is refunded more than it was too high as a whole.
@@ -21,6 +26,10 @@
 8. No member of staff changes the records of their own premises, or signs a case about them.
 9. Once lodged, an appeal stays on record and is decided at most once, and it's upheld only by a case
    that refunded that customer.
+10. No case loses or doubles a billed day. Each is on exactly one current bill, its true tenant's, or
+    else is vacant and charged to nobody.
+11. A bill's days pass to another customer or tariff only through an approved case, and what was
+    issued stays on record.
 
 ## Other rules that a user would notice
 - A reading is for the start of its day, in whole units up to 999,999,999. Dates are in UTC, from 1970.
@@ -37,19 +46,37 @@
   case touches one, it also rebuilds the rest whose usage isn't what the meters give, whoever's they
   are. Those need readings around them, like any rebuilt bill.
 - Usage on vacant days is charged to nobody. Days that have no recorded bill get none.
+- A `tenancy` or a `vacancy` touches every day of its period. Two that share a day at one premises
+  get 400 `corrections_clash`. An unknown name gets 409 `unknown_premises`, `unknown_customer` or
+  `unknown_tariff`.
+- On approval they replace what's then on record for just those days. A corrected tenancy joins any
+  that it adjoins with the same customer and tariff. Other tenancies that adjoin stay apart.
+- A touched bill is cut wherever its customer or tariff now changes, and each piece is priced as a
+  bill of its own. The billed customer's line has the bill's `period` and `before`, and the `after` of
+  the earliest piece that they keep, or zero. Every other piece with a tenant is a new line, from zero.
+- Each line counts as a bill for the limit on charging, `size`, related cases and the 12,000 bills.
+- Pieces are corrected bills, and are never merged or taken out. A vacant one has no line until a case
+  gives it a tenant. A case that touches it still needs readings around it, counts its usage as
+  `vacant`, and rebuilds the estimates that go with it.
+- Outside a case, giving a tenancy any day of a vacant piece gets 409 `bill_corrected`, ahead of any
+  other 409.
 - A tier's `above` is in units per 30 days. It's scaled to the period and rounded down. A bill is
   split where prices change, and each part has its own tiers.
 - Each line of a bill is rounded to the nearest cent, half up. There's one currency, and no tax or
   interest. A price has up to six places, and is at most 1,000.
 - Of a change to a bill that straddles the limit, the part inside it is whichever is better for the
   customer: those days' share by days, or what correcting only those days would come to. An error that
-  isn't the meters' is divided by days in both. An odd cent goes to the customer.
+  has no dates, such as a wrong amount, is divided by days in both. An odd cent goes to the customer.
+- Where a bill is cut, that choice is made for the billed customer's lines of it together, and for
+  each of anyone else's by itself. If their first line can't be refunded enough, the rest is written
+  off their later ones, even those inside the limit.
 - The limit counts from the day that a case is opened. It only limits charges, so refunds go back any
   distance.
 - Within one case, a customer's old undercharges are set against their old overcharges, and never
   against another bill's refund for days inside the limit.
 - What the limit wrote off stays written off in later cases. If the bill's cost later falls, the
-  customer is refunded first, down to the least that they were ever charged for it.
+  customer is refunded first, down to the least that they were ever charged for it. For a new line,
+  that's zero.
 - A case's level follows its own `size` plus those of its related cases, each counted once. A related
   case rebuilt a bill at premises where this one rebuilds one, and was approved on or after the 90th
   day before this one was opened. Its whole size counts, even if some of that was at other premises.
@@ -61,19 +88,19 @@
   `expired`, and can only be rejected. It's listed as open or verified until then.
 - A case that touches no bill still takes all three people, and then corrects just the meters.
 - Someone's own premises are those where the customer that their account is linked to has any tenancy,
-  even one that's over or yet to begin. Their own meters are those ever assigned there, even if a case
-  has since replaced that assignment.
+  even one that's over or yet to begin, but not one that a case has removed. Their own meters are
+  those ever assigned there, even if a case has since replaced that assignment.
 - A clerk gets 403 `own_record` for changing those premises' tenancies, bills, meters or readings, and
   for editing their own customer or giving it a tenancy. They may still reword the address.
-- Opening, verifying, approving or rejecting a case whose corrections name one's own premises or
-  meters, or deciding its appeals, gets 403 `own_bills`, even where nothing has been billed.
+- Opening, verifying, approving or rejecting a case whose corrections name one's own premises, meters
+  or customer, or deciding its appeals, gets 403 `own_bills`, even where nothing has been billed.
 - The service tells accounts apart and not people, so the admin has to give each person only one job,
   and staff who are customers have to be linked by their staff account.
 - An account has no rights until an admin appoints it or a clerk links it to a customer. Someone who
   forgets their password makes a new account, and has that appointed or linked.
 - Changing the tariff of a tenancy that has bills gets 409 `has_bills`. The clerk ends it and starts
-  another. A case prices bills by their tariff as it stands, so an admin who edits its past prices
-  still changes what they come to.
+  another, or opens a case. A case prices bills by their tariff as it stands, so an admin who edits
+  its past prices still changes what they come to.
 - A recorded bill may be taken out until a case has corrected it. Readings are only added at the end.
 - A customer may appeal each comparison once, through its `appeal_by` day. The correction stands while
   the appeal is pending. The service sends no mail, so the utility has to tell customers to look.
@@ -81,8 +108,8 @@
 - A supervisor decides appeals only against cases of a supervisor's level, and otherwise gets 403
   `above_authority`. A manager or a director may decide any.
 - An upheld appeal moves no money by itself. It names a case that was approved after the appealed one,
-  whose adjustments to the bills in the appealed comparison add up to a refund, or else it gets 409
-  `no_remedy`. What that case does to the customer's other bills doesn't count either way.
+  and whose lines for that customer add up to a refund, or else it gets 409 `no_remedy`. Only the
+  lines that share a day, at the same premises, with an appealed line count, either way.
 - A case may have 1,000 corrections, involve 100 meters and rebuild 12,000 bills. A tariff may have
   1,000 sets of prices with 10 tiers each, and a request's body 1 MiB. A meter keeps every assignment
   that it's been given, and after several thousand, its cases may get 422 `over_cpu`.
