@@ -52,3 +52,19 @@ pub fn Period.shared_with(self, other: Period) -> Period? {
   if not @overlaps(other) { return none }
   Period { from: max(@from, other.from), until: min(@until, other.until) }
 }
+
+// Whether the two overlap or adjoin.
+pub fn Period.meets(self, other: Period) -> Bool { @from <= other.until and other.from <= @until }
+
+// From the earlier start to the later end.
+pub fn Period.through(self, other: Period) -> Period {
+  Period { from: min(@from, other.from), until: max(@until, other.until) }
+}
+
+pub fn Period.before(self, day: Day) -> Period? {
+  if @from < day { Period { from: @from, until: min(@until, day) } } else { none }
+}
+
+pub fn Period.since(self, day: Day) -> Period? {
+  if day < @until { Period { from: max(@from, day), until: @until } } else { none }
+}

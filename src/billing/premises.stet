@@ -23,6 +23,15 @@ pub fn issued(period: Period, usage: Int, amount: Money) -> Bill {
 pub data Tenancy { customer: Text, tariff: Text, period: Period, bills: List<Bill> = [] }
   where are_inside(bills, period) and are_billed_once(bills)
 
+// Who holds some days, and on which tariff.
+pub data Holder { customer: Text, tariff: Text }
+
+pub fn Tenancy.holder(self) -> Holder { Holder { customer: @customer, tariff: @tariff } }
+
+pub fn Holder.tenancy(take self, period: Period) -> Tenancy {
+  Tenancy { customer: @customer, tariff: @tariff, period }
+}
+
 pub data Premises { address: Label, tenancies: List<Tenancy> = [] } where are_let_once(tenancies)
 
 fn are_inside(bills: [Bill], period: Period) -> Bool {

@@ -3,7 +3,9 @@ import ./cases { Case, Figures, Proposal }
 import ./comparisons
 import ./corrections { Correction }
 import ./days { Day, Period }
+import ./lettings { Letting }
 import ./meters { Meter, Reading }
+import ./premises { Holder }
 import ./roles { Role, Signature }
 import ./tariffs { Prices, Tariff, Tier, Units }
 
@@ -15,6 +17,12 @@ pub fn reading(date: Str, value: Units) -> Reading { Reading { date: day(date), 
 
 pub fn meter(premises: Str, readings: [(Str, Int)]) -> Meter {
   Meter { installed_at: premises, readings: readings.map(((date, value)) => reading(date, value)) }
+}
+
+// Some days at 1A, which were vacant if there's no customer.
+pub fn letting(customer: Str?, from: Str, until: Str, tariff: Str = "flat") -> Letting {
+  holder = customer.map(name => Holder { customer: name, tariff })
+  Letting { premises: "1A", period: period(from, until), holder }
 }
 
 // The tariff "flat" is 0.10 a unit.
