@@ -173,6 +173,12 @@ fn corrected_bills(site: Premises?) -> List<(Text, Bill)> {
   })
 }
 
+fn keeps_corrected_bills(was: Premises?, now: Premises?) -> Bool {
+  corrected_bills(was) == corrected_bills(now)
+    and (was?.vacant else []) == (now?.vacant else [])
+    and (was?.replaced else []) == (now?.replaced else [])
+}
+
 fn only_gains_readings(was: Meter?, now: Meter?) -> Bool {
   meter = now else return false
   earlier = was else return meter.reassignments.is_empty()
@@ -210,7 +216,7 @@ pub inline fn guard(before: State, after: State, edit tx: Tx) {
     or (after.meters.all_changes(before.meters, (_, was, now) => only_gains_readings(was, now))
       and after.premises.all_changes(
         before.premises,
-        (_, was, now) => corrected_bills(was) == corrected_bills(now),
+        (_, was, now) => keeps_corrected_bills(was, now),
       ))
   tx.guard_rule("only an approval corrects a meter or a bill", keeps_past)
 

@@ -3,7 +3,7 @@
 import ./billing/appeals { Appeal, Decision }
 import ./billing/corrections { Correction, FalseReading }
 import ./billing/meters { Assignment }
-import ./billing/premises { Tenancy, issued }
+import ./billing/premises { Holder, Replaced, Tenancy, issued }
 import ./billing/samples { case_for, day, meter, period, reading, signed }
 
 // Returns the name of the rule that stops `user_id` from making this edit, or "" if none does.
@@ -120,6 +120,18 @@ test "only an approval corrects a meter or a bill" {
   expect broken_rule(before, "ann", state => state.meters.put("M", moved)) == rule
   site.correct_bills(Map.of_pairs([(january.from, issued(january, 0, 0).standing)]), "k")
   expect broken_rule(before, "ann", state => state.premises.put("1A", site)) == rule
+}
+
+test "only an approval changes the vacant pieces or the replaced bills" {
+  rule = "only an approval corrects a meter or a bill"
+  bill = issued(period("2026-01-01", "2026-02-01"), 0, 0)
+  replaced = Replaced { holder: Holder { customer: "c", tariff: "t" }, bill, case: "k" }
+  site = Premises { address: "High Street", vacant: [bill], replaced: [replaced] }
+  var before = with_case()
+  before.premises.put("1A", site)
+  for changed in [Premises { ..site, vacant: [] }, Premises { ..site, replaced: [] }] {
+    expect broken_rule(before, "ann", state => state.premises.put("1A", changed)) == rule
+  }
 }
 
 // Bo is the customer "c", who lived at 1A. The meter M was installed there.

@@ -36,5 +36,6 @@ pub fn corrected(id: Str, site: Premises, lettings: [Letting]) -> Premises {
     if letting.premises == id { tenancies = relet(tenancies, letting) }
   }
 
-  Premises { address: site.address, tenancies: tenancies.sorted_by(each => each.period.from) }
+  tenancies.sort_by(tenancy => tenancy.period.from)
+  Premises { address: site.address, tenancies, vacant: [], replaced: [] }
 }

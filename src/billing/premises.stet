@@ -6,7 +6,7 @@ import ./limit { Standing }
 import ./tariffs { Money }
 
 // `usage` and `amount` are as the billing system issued them, and never change. A bill that made up
-// for a misreading may be negative.
+// for a misreading may be negative. Both are zero for a piece that a case cut from another bill.
 pub data Bill {
   period: Period,
   usage: Int,
@@ -32,7 +32,29 @@ pub fn Holder.tenancy(take self, period: Period) -> Tenancy {
   Tenancy { customer: @customer, tariff: @tariff, period }
 }
 
-pub data Premises { address: Label, tenancies: List<Tenancy> = [] } where are_let_once(tenancies)
+// A bill that a case cut or moved, as it stood until then, and whose it was.
+pub data Replaced { holder: Holder, bill: Bill, case: Text }
+
+pub data Premises {
+  address: Label,
+  tenancies: List<Tenancy> = [],
+  vacant: List<Bill> = [],  // The pieces that have no tenant, and are charged to nobody.
+  replaced: List<Replaced> = [],
+} where are_let_once(tenancies) and are_billed_once(vacant) and are_unlet(vacant, tenancies)
+
+// It has no holder if it's a vacant piece.
+pub data HeldBill { holder: Holder?, bill: Bill }
+
+// The current bills and the vacant pieces, in order.
+pub fn Premises.all_bills(self) -> List<HeldBill> {
+  billed = @tenancies.flat_map(tenancy => tenancy.bills.map(bill => HeldBill {
+    holder: tenancy.holder(),
+    bill,
+  }))
+
+  vacant = @vacant.map(bill => HeldBill { holder: none, bill })
+  (billed + vacant).sorted_by(held => held.bill.period.from)
+}
 
 fn are_inside(bills: [Bill], period: Period) -> Bool {
   bills.all(bill => period.covers(bill.period))
@@ -44,6 +66,10 @@ fn are_billed_once(bills: [Bill]) -> Bool {
 
 fn are_let_once(tenancies: [Tenancy]) -> Bool {
   every i in 1..tenancies.size { tenancies[i - 1].period.until <= tenancies[i].period.from }
+}
+
+fn are_unlet(pieces: [Bill], tenancies: [Tenancy]) -> Bool {
+  pieces.all(piece => not tenancies.any(tenancy => tenancy.period.overlaps(piece.period)))
 }
 
 pub fn Premises.is_let_on(self, day: Day) -> Bool { @tenancies.any(each => each.period.has(day)) }
@@ -78,6 +104,16 @@ fn outside_tenancy() -> error.Error {
   error.conflict("a bill would cover days outside its customer's tenancy", code: "outside_tenancy")
 }
 
+fn bill_corrected() -> error.Error {
+  error.conflict("a case has corrected that bill", code: "bill_corrected")
+}
+
+fn Premises.check_may_let(self, period: Period) {
+  if @vacant.any(piece => piece.period.overlaps(period)) {
+    fail error.conflict("a case found some of those billed days vacant", code: "bill_corrected")
+  }
+}
+
 fn Premises.set_tenancies(edit self, take tenancies: List<Tenancy>) {
   claim if succeeds {
     (every each in old tenancies { @tenancies.has(each) })
@@ -101,6 +137,7 @@ pub fn Premises.add_tenancy(edit self, take tenancy: Tenancy) {
     same_corrections(old @tenancies, @tenancies)
   }
 
+  @check_may_let(tenancy.period)
   @set_tenancies(@tenancies + [tenancy])
 }
 
@@ -110,6 +147,7 @@ pub fn Premises.amend_tenancy(edit self, from: Day, customer: Str, tariff: Str, 
   claim if succeeds { same_corrections(old @tenancies, @tenancies) }
 
   at = @find_tenancy(from)
+  @check_may_let(period)
   bills = @tenancies[at].bills
   if tariff != @tenancies[at].tariff and not bills.is_empty() {
     fail error.conflict("end this tenancy, and start another on that tariff", code: "has_bills")
@@ -172,12 +210,10 @@ fn Premises.find_bill(self, from: Day) -> (Int, Int)? {
 pub fn Premises.remove_bill(edit self, from: Day) {
   claim if succeeds { same_corrections(old @tenancies, @tenancies) }
 
+  if @vacant.any(piece => piece.period.from == from) { fail bill_corrected() }
   (tenancy, at) = error.found(@find_bill(from))
   bills = @tenancies[tenancy].bills
-  if not bills[at].corrected_by.is_empty() {
-    fail error.conflict("a case has corrected that bill", code: "bill_corrected")
-  }
-
+  if not bills[at].corrected_by.is_empty() { fail bill_corrected() }
   @set_bills(tenancy, bills[..at] + bills[at + 1..])
 }
 

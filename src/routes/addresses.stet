@@ -32,7 +32,17 @@ data BillView {
 }
 
 data TenancyView { customer: Text, tariff: Text, period: Period, bills: List<BillView> }
-data PremisesView is Json { address: Text, meters: List<Text>, tenancies: List<TenancyView> }
+data VacantView { period: Period, corrected_by: List<Text> }
+data ReplacedView { customer: Text, tariff: Text, bill: BillView, replaced_by: Text }
+
+// The last two are left out until they have something in them.
+data PremisesView is Json {
+  address: Text,
+  meters: List<Text>,
+  tenancies: List<TenancyView>,
+  vacant: List<VacantView>?,
+  replaced: List<ReplacedView>?,
+}
 
 fn bill_view(bill: Bill) -> BillView {
   BillView {
@@ -55,8 +65,22 @@ fn show(caller: SignedIn<Text>, id: Str) -> PremisesView {
     bills: tenancy.bills.map(bill_view),
   })
 
-  meters = state.meters.all_with_key(it => it.premises, id).keys()
-  PremisesView { address: found.address, meters, tenancies }
+  vacant =
+    found.vacant.map(piece => VacantView { period: piece.period, corrected_by: piece.corrected_by })
+  replaced = found.replaced.map(each => ReplacedView {
+    customer: each.holder.customer,
+    tariff: each.holder.tariff,
+    bill: bill_view(each.bill),
+    replaced_by: each.case,
+  })
+
+  PremisesView {
+    address: found.address,
+    meters: state.meters.all_with_key(it => it.premises, id).keys(),
+    tenancies,
+    vacant: if vacant.is_empty() { none } else { vacant },
+    replaced: if replaced.is_empty() { none } else { replaced },
+  }
 }
 
 data Address is Json { address: Label }
@@ -64,8 +88,8 @@ data Address is Json { address: Label }
 fn save(caller: SignedIn<Text>, request: Request, id: Code, body: Address) -> Response {
   database.write(request, caller, (state, tx) => {
     access.require_clerk(state, tx)
-    tenancies = state.premises.get(id)?.tenancies else []
-    state.premises.put(id, Premises { address: body.address, tenancies })
+    site = state.premises.get(id) else Premises { address: body.address }
+    state.premises.put(id, Premises { ..site, address: body.address })
     http.empty(204)
   })
 }
