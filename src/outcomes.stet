@@ -148,6 +148,7 @@ fn gather_books(state: State, corrected: Map<Text, Meter>, touched: [Assignment]
   var books = Books {
     meters: gather_meters(state, corrected, touched),
     premises: Map(),
+    relet: Map(),
     tariffs: Map(),
   }
 
@@ -170,6 +171,7 @@ fn gather_books(state: State, corrected: Map<Text, Meter>, touched: [Assignment]
         state.tariffs.get(tenancy.tariff) else panic("tariffs are never removed")
     }
 
+    books.relet[id] = site
     books.premises[id] = site
   }
 

@@ -1,11 +1,13 @@
 // One customer's bills as they stood, beside what they should have been.
 import ./days { Day, Period }
 import ./limit { Standing }
+import ./pieces { LineKind }
 import ./refusals { blocked }
 import ./sharing { Share }
 import ./supply { Supply }
 import ./tariffs { Money, PricedPart, Tariff }
 
+// One line of a comparison. `after` and `parts` are for its piece.
 pub data CorrectedBill {
   premises: Text,
   period: Period,
@@ -16,7 +18,10 @@ pub data CorrectedBill {
   // How much of its change is on days from the cutoff on, where that's less than their share by
   // days. Only a bill that straddles the cutoff can have this.
   recent_change: Money? = none,
+  kind: LineKind = :whole,
 }
+
+pub fn CorrectedBill.piece(self) -> Period? { @kind.piece(@period) }
 
 // How wrong the bill was.
 pub fn CorrectedBill.difference(self) -> Money { @after.cost - @before.cost }
@@ -89,7 +94,8 @@ spec fn keeps_limit(bills: [CorrectedBill], cutoff: Day) -> Bool {
 // What the bill would move by if this case had no limit. A fall is refunded, except for what an
 // earlier case wrote off, which was never paid.
 spec fn due(bill: CorrectedBill) -> Int {
-  floor = min(bill.after.cost.units, bill.before.lowest.units)
+  least = if bill.kind is :lost { bill.before.charged } else { bill.before.lowest }
+  floor = min(bill.after.cost.units, least.units)
   max(difference_of(bill), floor - bill.before.charged.units)
 }
 
@@ -142,6 +148,7 @@ pub proof fn overcharge_is_refunded(bills: [CorrectedBill], cutoff: Day) {
 pub spec fn CorrectedBill.is_for(self, share: Share) -> Bool {
   @premises == share.target.premises
     and @period == share.target.bill.period
+    and @kind == share.target.kind
     and @before == share.target.bill.standing
     and @after.usage == share.daily.sum()
     and tariffs.priced_usage(@parts) == @after.usage
@@ -189,12 +196,26 @@ fn price(
   (target, before) = (share.target, share.target.bill.standing)
   period = target.bill.period
   tariff = known.get(target.tariff) else panic("a tenancy's tariff is on record")
-  parts = tariff.price(period, share.daily)
-    else fail blocked("no_prices", "tariff {target.tariff} has no prices for {period.from}")
+  parts: List<PricedPart> = if target.piece() is some(piece) {
+    tariff.price(piece, share.daily)
+      else fail blocked("no_prices", "tariff {target.tariff} has no prices for {piece.from}")
+  } else {
+    []
+  }
+
   cost = parts.sum(part => part.amount())
-  after = before.corrected(share.daily.sum(), cost, before.change_to(cost))
-  bill = CorrectedBill { premises: target.premises, period, before, after, parts }
-  if not bill.straddles(cutoff) { return bill }
+  change = if target.kind is :lost { before.change_to_nothing() } else { before.change_to(cost) }
+  after = before.corrected(share.daily.sum(), cost, change)
+  bill = CorrectedBill {
+    premises: target.premises,
+    period,
+    before,
+    after,
+    parts,
+    kind: target.kind,
+  }
+
+  if not bill.straddles(cutoff) or bill.kind is not :whole { return bill }
   recent = change_from(cutoff, share, parts, tariff, uncorrected)
   by_days = limit.divide(bill.adjustment(), period, cutoff).recent
   if recent < by_days { CorrectedBill { ..bill, recent_change: recent } } else { bill }

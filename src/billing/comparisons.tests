@@ -62,3 +62,18 @@ test "a bill from before its tariff can't be rebuilt" {
     ..,
   }
 }
+
+test "a customer who keeps none of a bill is left at zero, unless that takes back an old credit" {
+  (from, until, before, charged) = each(
+    ("2026-01-01", "2026-01-11", Standing { usage: 1, cost: 9, charged: 7, lowest: 5 }, 0.00),
+    ("2026-01-01", "2026-01-11", Standing { usage: 1, cost: 9, charged: 7, lowest: -5 }, 0.00),
+    ("2026-01-21", "2026-01-31", limit.as_issued(-50, -5), 0.00),
+    ("2026-01-01", "2026-01-11", limit.as_issued(-50, -5), -5.00),
+  )
+
+  target = share(from, until, 0).target
+  bill = premises.Bill { ..target.bill, standing: before, corrected_by: ["k"] }
+  after =
+    compared([Share { target: Target { ..target, bill, kind: :lost }, daily: [] }]).bills[0].after
+  expect after.usage == 0 and after.cost == 0 and "{after.charged}" == charged.to_fixed(2)
+}

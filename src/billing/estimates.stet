@@ -1,19 +1,19 @@
 // Where two bills have no reading between them, the utility guessed, and the later one made up for
 // the guess. Rebuilding only one of them would bill some usage twice, or not at all.
 import ./meters { Assignment }
-import ./premises { Bill, Premises }
+import ./premises { HeldBill, Premises }
 import ./rebuild { Books }
 import ./supply { Supply }
 
-// Divides the premises' bills wherever readings separate them.
-fn runs_of(id: Str, site: Premises, metered: Supply) -> List<List<Bill>> {
-  var runs = List<List<Bill>>()
-  for bill in site.tenancies.flat_map(tenancy => tenancy.bills) {
+// Divides the premises' bills and vacant pieces wherever readings separate them.
+fn runs_of(id: Str, site: Premises, metered: Supply) -> List<List<HeldBill>> {
+  var runs = List<List<HeldBill>>()
+  for held in site.all_bills() {
     if runs.last()?.last() is some(earlier)
-        and metered.is_unread_between(id, earlier.period, bill.period) {
-      runs[runs.size - 1].push(bill)
+        and metered.is_unread_between(id, earlier.bill.period, held.bill.period) {
+      runs[runs.size - 1].push(held)
     } else {
-      runs.push([bill])
+      runs.push([held])
     }
   }
 
@@ -31,9 +31,10 @@ pub fn tied_to(touched: [Assignment], books: Books) -> List<Assignment> {
   var found = List<Assignment>()
   for id, spans in touched.group_by(each => each.premises) {
     for run in runs_of(id, books.premises[id], metered) {
-      if not run.any(bill => spans.any(span => span.period.overlaps(bill.period))) { continue }
-      for bill in run {
-        if bill.standing.usage != metered.usage(id, bill.period) {
+      if not run.any(held => spans.any(span => span.period.overlaps(held.bill.period))) { continue }
+      for held in run {
+        bill = held.bill
+        if held.holder is not none and bill.standing.usage != metered.usage(id, bill.period) {
           found.push(Assignment { premises: id, period: bill.period })
         }
       }

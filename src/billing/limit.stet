@@ -24,6 +24,9 @@ pub fn Standing.change_to(self, cost: Money) -> Money {
   max(cost - written_off, min(cost, @lowest)) - @charged
 }
 
+// The same, for a bill that was never theirs at all. They get back just what they were charged.
+pub fn Standing.change_to_nothing(self) -> Money { max(-@cost, min(-@charged, 0)) }
+
 pub fn Standing.corrected(self, usage: Int, cost: Money, adjustment: Money) -> Standing {
   charged = @charged + adjustment
   Standing { usage, cost, charged, lowest: min(@lowest, charged) }

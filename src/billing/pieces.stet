@@ -2,6 +2,26 @@
 import ./days { Day, Period, end_of_time }
 import ./premises { Bill, HeldBill, Holder, Premises, Replaced, Tenancy }
 
+// What a line of a comparison is about. The first three are the billed customer's line for a bill,
+// and have all of its period. The others are new lines, each with a piece's period.
+pub type LineKind =
+  | whole
+  | kept(Period)  // This is the earliest piece that they keep.
+  | lost          // They keep none.
+  | split_off     // A later piece that they keep.
+  | gained        // A piece of someone else's bill, or of a vacant one.
+
+pub fn LineKind.is_new(self) -> Bool { self is :split_off | :gained }
+
+// The days that a line with this period charges for.
+pub fn LineKind.piece(self, period: Period) -> Period? {
+  match self {
+    :whole | :split_off | :gained => period
+    :kept(piece) => piece
+    :lost => none
+  }
+}
+
 // The periods that have no tenant, in order.
 fn gaps(site: Premises) -> List<Period> {
   var found = List<Period>(), from = Day(0)

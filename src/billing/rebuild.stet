@@ -3,17 +3,20 @@ import json { Json }
 import ./comparisons { Comparison, CorrectedBill, compare }
 import ./days { Day, Period }
 import ./meters { Assignment, Meter }
-import ./premises { Bill, Premises, Tenancy }
+import ./pieces { LineKind }
+import ./premises { Bill, HeldBill, Premises, Tenancy }
 import ./refusals { blocked }
 import ./sharing { Share, Target }
 import ./supply { Service, Supply }
 import ./tariffs { Tariff }
 
 // The records that a case needs, with its corrections made: every meter of the premises that it
-// touches, and all the premises that those meters have served.
+// touches, and all the premises that those meters have served. `premises` has those as they're
+// stored, and `relet` has the same ones with their true tenancies.
 pub data Books {
   meters: Map<Text, Meter>,
   premises: Map<Text, Premises>,
+  relet: Map<Text, Premises>,
   tariffs: Map<Text, Tariff>,
 }
 
@@ -52,8 +55,48 @@ spec fn has_target(targets: [Target], id: Str, customer: Str, bill: Bill) -> Boo
   }
 }
 
-// One premises' bills that have a touched day, in order.
-fn targets_at(id: Str, site: Premises, touched: [Assignment]) -> List<Target> {
+// The lines that come of one bill or vacant piece, in the order of their pieces.
+fn targets_for(id: Str, held: HeldBill, relet: Premises) -> List<Target> {
+  var targets = List<Target>(), has_line = false
+  for tenancy in relet.tenancies {
+    piece = tenancy.period.shared_with(held.bill.period) else continue
+    kind: LineKind = if held.holder?.customer != tenancy.customer {
+      :gained
+    } else if has_line {
+      :split_off
+    } else if piece == held.bill.period {
+      :whole
+    } else {
+      :kept(piece)
+    }
+
+    bill = if kind.is_new() { pieces.blank_piece(held.bill, piece) } else { held.bill }
+    targets.push(Target {
+      premises: id,
+      customer: tenancy.customer,
+      tariff: tenancy.tariff,
+      bill,
+      kind,
+    })
+
+    if not kind.is_new() { has_line = true }
+  }
+
+  if not has_line and held.holder is some(billed) {
+    targets.push(Target {
+      premises: id,
+      customer: billed.customer,
+      tariff: billed.tariff,
+      bill: held.bill,
+      kind: :lost,
+    })
+  }
+
+  targets
+}
+
+// The lines for one premises' bills that have a touched day, in order.
+fn targets_at(id: Str, site: Premises, relet: Premises, touched: [Assignment]) -> List<Target> {
   claim sharing.are_apart(result)
   claim every target in result {
     target.premises == id
@@ -69,34 +112,16 @@ fn targets_at(id: Str, site: Premises, touched: [Assignment]) -> List<Target> {
 
   periods = touched.filter(each => each.premises == id).map(each => each.period)
   var targets = List<Target>()
-  for done, tenancy in site.tenancies {
-    invariant done == site.tenancies.size
-      or every target in targets { target.bill.period.until <= site.tenancies[done].period.from }
-
-    for at, bill in tenancy.bills {
-      invariant every target in targets {
-        target.bill.period.until
-          <= if at < tenancy.bills.size {
-            tenancy.bills[at].period.from
-          } else {
-            tenancy.period.until
-          }
-      }
-
-      if not periods.any(period => period.overlaps(bill.period)) { continue }
-      targets.push(Target {
-        premises: id,
-        customer: tenancy.customer,
-        tariff: tenancy.tariff,
-        bill,
-      })
+  for held in site.all_bills() {
+    if periods.any(period => period.overlaps(held.bill.period)) {
+      targets.append(targets_for(id, held, relet))
     }
   }
 
   targets
 }
 
-// The bills that have a touched day. Those of any one premises are in order.
+// The lines for the bills that have a touched day. Those of any one premises are in order.
 pub fn Books.targets(self, touched: [Assignment]) -> List<Target> {
   claim sharing.are_apart(result)
   claim every target in result {
@@ -122,19 +147,32 @@ pub fn Books.targets(self, touched: [Assignment]) -> List<Target> {
     invariant sharing.are_apart(targets)
       and every target in targets { not _rest.has(target.premises) }
 
-    targets.append(targets_at(id, site, touched))
+    targets.append(targets_at(id, site, @relet[id], touched))
   }
 
   targets
 }
 
-// A day that no readings cover would otherwise be rebuilt as if nothing had been used.
-fn Books.check_metered(self, target: Target, services: [Service]) {
-  claim if succeeds {
-    any service in services { service.period.has(target.bill.period.from) }
+fn Books.touched_vacant_pieces(self, touched: [Assignment]) -> List<Assignment> {
+  var found = List<Assignment>()
+  for id, spans in touched.group_by(each => each.premises) {
+    for piece in @premises[id].vacant {
+      if spans.any(span => span.period.overlaps(piece.period)) {
+        found.push(Assignment { premises: id, period: piece.period })
+      }
+    }
   }
 
-  period = target.bill.period
+  found
+}
+
+// A day that no readings cover would otherwise be rebuilt as if nothing had been used.
+fn Books.check_metered(self, span: Assignment, services: [Service]) {
+  claim if succeeds {
+    any service in services { service.period.has(span.period.from) }
+  }
+
+  period = span.period
   var is_metered = List.filled(period.days(), false)
   for service in services {
     served = service.period.shared_with(period) else continue
@@ -157,25 +195,21 @@ fn Books.check_metered(self, target: Target, services: [Service]) {
 
   if is_metered.find(false) is some(at) {
     day = Day(Int(period.from) + at)
-    fail blocked("no_meter", "no meter measured premises {target.premises} on {day}")
+    fail blocked("no_meter", "no meter measured premises {span.premises} on {day}")
   }
 }
 
-spec fn Books.has_meter_for(self, target: Target) -> Bool {
-  any _, meter in @meters {
-    meter.premises_on(target.bill.period.from) == target.premises
-  }
+spec fn Books.has_meter_for(self, span: Assignment) -> Bool {
+  any _, meter in @meters { meter.premises_on(span.period.from) == span.premises }
 }
 
-fn Books.check_all_metered(self, targets: [Target]) {
+fn Books.check_all_metered(self, spans: [Assignment]) {
   claim if succeeds {
-    every target in targets { @has_meter_for(target) }
+    every span in spans { @has_meter_for(span) }
   }
 
   services = supply.services_of(@meters)
-  for target in targets {
-    @check_metered(target, services.get(target.premises) else [])
-  }
+  for span in spans { @check_metered(span, services.get(span.premises) else []) }
 }
 
 spec fn usage_of(all: [Comparison]) -> Int {
@@ -283,7 +317,7 @@ pub spec fn Books.adds_up(self, all: [Comparison], sums: Reconciliation) -> Bool
   usage_of(all) == sums.rebuilt
     and sums.rebuilt + sums.vacant + sums.elsewhere == recorded
     and sums.recorded.sum(each => each.usage) == recorded
-    and sums.vacant == sharing.vacant_usage(@meters.values(), @premises, sums.period)
+    and sums.vacant == sharing.vacant_usage(@meters.values(), @relet, sums.period)
 }
 
 // Each bill is inside its customer's tenancy, and has the usage of its own days and premises.
@@ -297,7 +331,7 @@ pub spec fn Books.bills_own_usage(self, comparison: Comparison) -> Bool {
   }
 }
 
-// Returns none if no bill is touched, as when a misreading is caught before it's billed.
+// Returns none if no bill or piece is touched, as when a misreading is caught before it's billed.
 // `uncorrected` has the same meters as they were before the case.
 pub fn Books.rebuild(self, touched: [Assignment], cutoff: Day, uncorrected: Supply) -> Rebuilt? {
   claim if succeeds and result is some(rebuilt) {
@@ -327,11 +361,16 @@ pub fn Books.rebuild(self, touched: [Assignment], cutoff: Day, uncorrected: Supp
   }
 
   targets = @targets(touched)
-  from = try targets.map(target => target.bill.period.from).min()
-  until = try targets.map(target => target.bill.period.until).max()
+  spans = targets.map(target => Assignment {
+    premises: target.premises,
+    period: target.bill.period,
+  }) + @touched_vacant_pieces(touched)
+
+  from = try spans.map(span => span.period.from).min()
+  until = try spans.map(span => span.period.until).max()
   window = Period { from, until }
-  @check_all_metered(targets)
-  divided = sharing.share_out(@meters.values(), @premises, targets, window)
+  @check_all_metered(spans)
+  divided = sharing.share_out(@meters.values(), @relet, targets, window)
   reconciliation = Reconciliation {
     period: window,
     recorded: @meters.map((id, meter) => MeterUsage { meter: id, usage: meter.recorded(window) }),

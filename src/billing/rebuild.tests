@@ -1,6 +1,7 @@
 import error
+import ./lettings { Letting }
 import ./premises { Tenancy, issued }
-import ./samples { day, flat_rate, meter, period }
+import ./samples { day, flat_rate, letting, meter, period }
 
 fn tenancy(customer: Str, from: Str, until: Str) -> Tenancy {
   days = period(from, until)
@@ -13,9 +14,14 @@ fn rebuild_january(all: [Meter], touched: Period = period("2026-01-01", "2026-01
     tenancy("ann", "2026-01-01", "2026-01-11"),
     tenancy("bo", "2026-01-16", "2026-01-31"),
   ]
+  rebuild_flat(Premises { address: "High Street", tenancies }, all, touched, [])
+}
+
+fn rebuild_flat(site: Premises, all: [Meter], touched: Period, facts: [Letting]) -> Rebuilt? {
   books = Books {
     meters: Map.of(all, each => ("M{each.first_read()}", each)),
-    premises: Map.of_pairs([("1A", Premises { address: "High Street", tenancies })]),
+    premises: Map.of_pairs([("1A", site)]),
+    relet: Map.of_pairs([("1A", lettings.corrected("1A", site, facts))]),
     tariffs: flat_rate(),
   }
 
@@ -63,4 +69,42 @@ test "readings that run backward on a billed day are refused, however slightly" 
   expect rebuild_january([backward]) fails error.Error { code: "meter_runs_backward", .. }
   later = meter("1A", [("2026-01-01", 0), ("2026-01-31", 100), ("2026-06-01", 99)])
   expect usages(rebuild_january([later])) == ["ann 33", "bo 50"]
+}
+
+// Each line's customer, its days of January, and its usage before and after.
+fn lines(rebuilt: Rebuilt?) -> List<Text> {
+  (rebuilt else return []).comparisons.flat_map(each => each.bills.map(bill => {
+    days = "{bill.period.from.date().day}-{bill.period.until.date().day}"
+    "{each.customer} {days} {bill.before.usage} {bill.after.usage}"
+  }))
+}
+
+test "the billed customer's line has the earliest piece that they keep, and the rest are new" {
+  january = period("2026-01-01", "2026-01-31")
+  billed = Tenancy {
+    ..tenancy("ann", "2026-01-01", "2026-01-31"),
+    bills: [issued(january, 100, 10)],
+  }
+
+  site = Premises { address: "High Street", tenancies: [billed] }
+  facts = [letting("bo", "2026-01-01", "2026-01-04"), letting(none, "2026-01-10", "2026-01-19")]
+  rebuilt = rebuild_flat(site, [all_month()], january, facts)
+  expect lines(rebuilt) == ["bo 1-4 0 10", "ann 1-31 100 20", "ann 19-31 0 40"]
+  expect rebuilt?.reconciliation is some(Reconciliation { rebuilt: 70, vacant: 30, .. })
+
+  all_of_it = [letting("bo", "2026-01-01", "2027-01-01")]
+  expect lines(rebuild_flat(site, [all_month()], january, all_of_it))
+    == ["bo 1-31 0 100", "ann 1-31 100 0"]
+}
+
+test "a vacant piece has a line only for the days that gain a tenant" {
+  january = period("2026-01-01", "2026-01-31")
+  site = Premises { address: "High Street", vacant: [issued(january, 0, 0)] }
+  rebuilt = rebuild_flat(site, [all_month()], january, [])
+  expect lines(rebuilt).is_empty()
+  expect rebuilt?.reconciliation is some(Reconciliation { rebuilt: 0, vacant: 100, .. })
+  expect lines(rebuild_flat(site, [all_month()], january, [
+    letting("bo", "2026-01-16", "2027-01-01"),
+  ])) == ["bo 16-31 0 50"]
+  expect rebuild_flat(site, [], january, []) fails error.Error { code: "no_meter", .. }
 }

@@ -2,12 +2,21 @@
 // served, and then to the bill that covers that day.
 import ./days { Day, Period }
 import ./meters { Meter }
+import ./pieces { LineKind }
 import ./premises { Bill, Premises }
 
-// A bill that's to be rebuilt, and whose it is.
-pub data Target { premises: Text, customer: Text, tariff: Text, bill: Bill }
+// A line that's to be worked out, and whose it is. For a new line, the bill is a blank piece.
+pub data Target {
+  premises: Text,
+  customer: Text,
+  tariff: Text,
+  bill: Bill,
+  kind: LineKind = :whole,
+}
 
-// A target, and the usage on each of its days.
+pub fn Target.piece(self) -> Period? { @kind.piece(@bill.period) }
+
+// A target, and the usage on each day of its piece.
 pub data Share { target: Target, daily: List<Int> }
 
 // `vacant` was used while nobody was the tenant. `elsewhere` was used on tenants' days that none of
@@ -272,8 +281,12 @@ fn share_site(site: Premises, targets: [Target], window: Period, daily: [Int]) -
   for target in targets {
     invariant sharing.vacant == vacant_at(site, Int(window.from), daily, done)
 
-    from = window.days_before(target.bill.period.from)
-    until = window.days_before(target.bill.period.until)
+    piece = target.piece() else {
+      sharing.shares.push(Share { target, daily: [] })
+      continue
+    }
+
+    (from, until) = (window.days_before(piece.from), window.days_before(piece.until))
     sharing.add_leftover(site, window.from + Day(done), daily[done..from])
     sharing.shares.push(Share { target, daily: copy daily[from..until] })
     proof vacant_joins(site, Int(window.from), daily, done, from)
