@@ -2,6 +2,7 @@
 import ./days { Day, Period }
 import ./limit { Standing }
 import ./pieces { LineKind }
+import ./recent
 import ./refusals { blocked }
 import ./sharing { Share }
 import ./supply { Supply }
@@ -16,7 +17,7 @@ pub data CorrectedBill {
   parts: List<PricedPart>,
 
   // How much of its change is on days from the cutoff on, where that's less than their share by
-  // days. Only a bill that straddles the cutoff can have this.
+  // days. It only counts for a bill that straddles the cutoff, or a later piece of one's own bill.
   recent_change: Money? = none,
   kind: LineKind = :whole,
 }
@@ -109,7 +110,10 @@ spec fn due_by_days(bill: CorrectedBill, cutoff: Day) -> Int {
 spec fn recently_due(bill: CorrectedBill, cutoff: Day) -> Int {
   by_days = due_by_days(bill, cutoff)
   found = bill.recent_change else return by_days
-  if not (bill.period.from < cutoff < bill.period.until) { return by_days }
+  if not (bill.period.from < cutoff < bill.period.until or bill.kind is :split_off) {
+    return by_days
+  }
+
   min(by_days, max(found.units, min(due(bill), 0)))
 }
 
@@ -154,43 +158,12 @@ pub spec fn CorrectedBill.is_for(self, share: Share) -> Bool {
     and tariffs.priced_usage(@parts) == @after.usage
 }
 
-// How much a bill that straddles the cutoff would change by if only its days from then on were
-// corrected. Any error that isn't the meters' has no dates, so that's divided by days.
-fn change_from(
-  cutoff: Day,
-  share: Share,
-  parts: [PricedPart],
-  tariff: Tariff,
-  uncorrected: Supply,
-) -> Money {
-  (id, bill) = (share.target.premises, share.target.bill)
-  var as_metered: Money = 0, as_corrected: Money = 0
-  for part in parts {
-    was = uncorrected.usage(id, part.period)
-    added = if part.period.shared_with(Period { from: cutoff }) is some(recent) {
-      (from, until) = (bill.period.days_before(recent.from), bill.period.days_before(recent.until))
-      share.daily[from..until].sum() - uncorrected.usage(id, recent)
-    } else {
-      0
-    }
-
-    as_metered += tariff.reprice(part, was)
-    as_corrected += tariff.reprice(part, was + added)
+// Corrects a bill as if there were no limit.
+fn price(share: Share, known: Map<Text, Tariff>) -> CorrectedBill {
+  claim if succeeds {
+    result.is_for(share) and is_fair(result) and result.recent_change is none
   }
 
-  other_error = as_metered - bill.standing.cost
-  as_corrected - as_metered + limit.divide(other_error, bill.period, cutoff).recent
-}
-
-// Corrects a bill as if there were no limit.
-fn price(
-  share: Share,
-  known: Map<Text, Tariff>,
-  cutoff: Day,
-  uncorrected: Supply,
-) -> CorrectedBill {
-  claim if succeeds { result.is_for(share) and is_fair(result) }
-  claim if succeeds and result.recent_change is not none { result.straddles(cutoff) }
   claim if succeeds { adjustment_of(result) == due(result) }
 
   (target, before) = (share.target, share.target.bill.standing)
@@ -206,33 +179,56 @@ fn price(
   cost = parts.sum(part => part.amount())
   change = if target.kind is :lost { before.change_to_nothing() } else { before.change_to(cost) }
   after = before.corrected(share.daily.sum(), cost, change)
-  bill = CorrectedBill {
-    premises: target.premises,
-    period,
-    before,
-    after,
-    parts,
-    kind: target.kind,
+  CorrectedBill { premises: target.premises, period, before, after, parts, kind: target.kind }
+}
+
+fn CorrectedBill.by_days(self, cutoff: Day) -> limit.Change {
+  limit.divide(@adjustment(), @period, cutoff)
+}
+
+// Returns each line's `recent_change`. The billed customer's lines for one bill go together: what
+// the first can't give up of its share by days comes off the next.
+fn recent_changes(
+  shares: [Share],
+  bills: [CorrectedBill],
+  known: Map<Text, Tariff>,
+  cutoff: Day,
+  uncorrected: Supply,
+) -> List<Money?> {
+  claim result.size == bills.size
+
+  var found = List<Money?>.filled(bills.size, none)
+  for first, line in bills {
+    if line.kind is :split_off { continue }
+    var end = first + 1
+    while bills.get(end)?.kind is some(:split_off) { end += 1 }
+    if end == first + 1 and not line.straddles(cutoff) { continue }
+
+    var excess = bills[first..end].sum(bill => bill.by_days(cutoff).recent)
+      - recent.change(shares[first..end], known, cutoff, uncorrected)
+    for at in first..end {
+      if excess <= 0 { break }
+      share = bills[at].by_days(cutoff).recent
+      found[at] = share - excess
+      excess -= share - min(bills[at].adjustment(), 0)
+    }
   }
 
-  if not bill.straddles(cutoff) or bill.kind is not :whole { return bill }
-  recent = change_from(cutoff, share, parts, tariff, uncorrected)
-  by_days = limit.divide(bill.adjustment(), period, cutoff).recent
-  if recent < by_days { CorrectedBill { ..bill, recent_change: recent } } else { bill }
+  found
 }
 
 fn CorrectedBill.change(self, cutoff: Day) -> limit.Change {
   proved require is_fair(self) and adjustment_of(self) == due(self)
-  proved require @recent_change is none or @straddles(cutoff)
   claim result.recent.units == recently_due(self, cutoff)
   claim result.recent.units + result.barred.units == adjustment_of(self)
   claim min(adjustment_of(self), 0) <= result.recent.units <= max(adjustment_of(self), 0)
   claim result.recent.units <= chargeable(self, cutoff)
 
-  by_days = limit.divide(@adjustment(), @period, cutoff)
+  by_days = @by_days(cutoff)
   found = @recent_change else return by_days
-  recent = min(by_days.recent, max(found, min(@adjustment(), 0)))
-  limit.Change { recent, barred: @adjustment() - recent }
+  if not @straddles(cutoff) and @kind is not :split_off { return by_days }
+  inside = min(by_days.recent, max(found, min(@adjustment(), 0)))
+  limit.Change { recent: inside, barred: @adjustment() - inside }
 }
 
 // Prices one customer's shares, and applies the limit across them. `uncorrected` has the meters as
@@ -250,7 +246,10 @@ pub fn compare(
     result.bills.size == shares.size and every i, bill in result.bills { bill.is_for(shares[i]) }
   }
 
-  unlimited = shares.map(share => price(share, known, cutoff, uncorrected))
+  priced = shares.map(share => price(share, known))
+  found = recent_changes(shares, priced, known, cutoff, uncorrected)
+  unlimited =
+    List.filled_by(priced.size, at => CorrectedBill { ..priced[at], recent_change: found[at] })
   changes = unlimited.map(bill => bill.change(cutoff))
   adjustments = limit.settle(changes)
   var bills = List<CorrectedBill>()

@@ -77,6 +77,7 @@ fn targets_for(id: Str, held: HeldBill, relet: Premises) -> List<Target> {
       tariff: tenancy.tariff,
       bill,
       kind,
+      old_tariff: if held.holder?.tariff == tenancy.tariff { none } else { held.holder?.tariff },
     })
 
     if not kind.is_new() { has_line = true }

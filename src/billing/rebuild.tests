@@ -2,6 +2,7 @@ import error
 import ./lettings { Letting }
 import ./premises { Tenancy, issued }
 import ./samples { day, flat_rate, letting, meter, period }
+import ./tariffs { Money, Prices, Tier }
 
 fn tenancy(customer: Str, from: Str, until: Str) -> Tenancy {
   days = period(from, until)
@@ -107,4 +108,63 @@ test "a vacant piece has a line only for the days that gain a tenant" {
     letting("bo", "2026-01-16", "2027-01-01"),
   ])) == ["bo 16-31 0 50"]
   expect rebuild_flat(site, [], january, []) fails error.Error { code: "no_meter", .. }
+}
+
+// Ann was billed 30.00 for January's 300 units, and the cutoff is the 16th. "dear" is 1.00 a unit,
+// and "late" has no prices until the 6th. Returns what each customer is charged.
+fn nets(billed_on: Str, by_cutoff: Int, facts: [Letting]) -> List<Money> {
+  january = period("2026-01-01", "2026-01-31")
+  billed = Tenancy {
+    customer: "ann",
+    tariff: billed_on,
+    period: january,
+    bills: [issued(january, 300, 30)],
+  }
+
+  site = Premises { address: "High Street", tenancies: [billed] }
+  readings = [("2026-01-01", 0), ("2026-01-16", by_cutoff), ("2026-01-31", 300)]
+  var books = Books {
+    meters: Map.of_pairs([("M", meter("1A", readings))]),
+    premises: Map.of_pairs([("1A", site)]),
+    relet: Map.of_pairs([("1A", lettings.corrected("1A", site, facts))]),
+    tariffs: flat_rate(),
+  }
+
+  books.tariffs["dear"] = Tariff {
+    prices: [Prices { from: january.from, tiers: [Tier { above: 0, price: 1 }] }],
+  }
+
+  books.tariffs["late"] = Tariff {
+    prices: [Prices { from: day("2026-01-06"), tiers: [Tier { above: 0, price: 0.1 }] }],
+  }
+
+  touched = [Assignment { premises: "1A", period: january }]
+  rebuilt = books.rebuild(touched, day("2026-01-16"), Supply(books.meters))
+  (rebuilt else panic("it's touched")).comparisons.map(each => each.net())
+}
+
+test "a true tenant pays for the recent days' usage, up to their share by days" {
+  to_bo = [letting("bo", "2026-01-01", "2026-01-31")]
+  expect nets("flat", 290, to_bo) == [1, -30]
+  expect nets("flat", 10, to_bo) == [15, -30]
+}
+
+test "a dearer tariff is only charged for on the days from the cutoff on" {
+  (from, until, net) = each(
+    ("2026-01-01", "2026-01-03", 0),
+    ("2026-01-01", "2026-01-16", 0),
+    ("2026-01-06", "2026-01-11", 0),
+    ("2026-01-06", "2026-01-21", 45),
+    ("2026-01-06", "2026-01-31", 135),
+    ("2026-01-01", "2026-01-31", 135),
+    ("2026-01-21", "2026-01-31", 90),
+  )
+
+  expect nets("flat", 150, [letting("ann", from, until, tariff: "dear")])
+    == [Money.units(net * 100)]
+}
+
+test "a bill whose tariff had no prices for it can still be corrected" {
+  expect nets("late", 150, [letting(none, "2026-01-01", "2026-01-06")]) == [-5]
+  expect nets("late", 150, [letting("ann", "2026-01-01", "2026-01-31", tariff: "dear")]) == [135]
 }

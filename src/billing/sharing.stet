@@ -12,6 +12,7 @@ pub data Target {
   tariff: Text,
   bill: Bill,
   kind: LineKind = :whole,
+  old_tariff: Text? = none,  // The one that the bill was on, if that was another.
 }
 
 pub fn Target.piece(self) -> Period? { @kind.piece(@bill.period) }

@@ -112,9 +112,14 @@ pub fn Tariff.price(self, period: Period, daily: [Int]) -> List<PricedPart>? {
   parts
 }
 
-// What one part of a bill would come to with another usage. A negative usage, as after a
+// What a bill would come to, given the usage of each of its parts. A negative usage, as after a
 // misreading, is a credit at the first tier's price.
-pub fn Tariff.reprice(self, part: PricedPart, usage: Int) -> Money {
+pub fn Tariff.cost(self, period: Period, usage: fn(Period) -> Int) -> Money? {
+  parts = try @price(period, List.filled(period.days(), 0))
+  parts.sum(part => @reprice(part, usage(part.period)))
+}
+
+fn Tariff.reprice(self, part: PricedPart, usage: Int) -> Money {
   prices = @prices.last_where(each => each.from <= part.period.from) else panic("it was priced")
   credit = cost_of(max(-usage, 0), prices.tiers[0].price)
   prices.charge(part.period, max(usage, 0)).amount() - credit
