@@ -119,7 +119,7 @@ pub fn approve(edit state: State, id: Str, by: Signature) {
   state.cases.put(id, case)
 }
 
-// Whether the remedy refunded the customer's appealed bills, after the appealed case corrected
+// Whether the remedy refunded the customer's appealed days, after the appealed case corrected
 // them.
 fn is_remedy(state: State, remedy: Str, appealed: Str, customer: Str) -> Bool {
   claim if result { history.is_refunded(state, customer, appealed, remedy) }
@@ -130,14 +130,10 @@ fn is_remedy(state: State, remedy: Str, appealed: Str, customer: Str) -> Bool {
     return false
   }
 
-  for site_id, bills in comparison.bills.group_by(bill => bill.premises) {
-    site = state.premises.get(site_id) else panic("premises are never removed")
-    if bills.any(bill => site.corrections_since(bill.period.from, appealed).has(remedy)) {
-      return true
-    }
-  }
-
-  false
+  comparison.premises().any(id => {
+    site = state.premises.get(id) else panic("premises are never removed")
+    site.was_corrected_in_order(appealed, remedy)
+  })
 }
 
 pub fn decide_appeal(edit state: State, id: Str, customer: Str, ruling: Ruling, by: Signature) {

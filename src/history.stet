@@ -110,7 +110,7 @@ spec fn gives_time_to_appeal(before: State, after: State) -> Bool {
   }
 }
 
-// The remedy is approved, and its adjustments to the customer's appealed bills add up to a refund.
+// The remedy is approved, and its lines for the customer's appealed days add up to a refund.
 pub spec fn is_refunded(state: State, customer: Str, case: Str, remedy: Text) -> Bool {
   is_approved(state, remedy)
     and state.comparisons.row((case, customer)) is some(appealed)

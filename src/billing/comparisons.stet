@@ -54,11 +54,12 @@ pub spec fn adjustment_of(bill: CorrectedBill) -> Int {
   bill.after.charged.units - bill.before.charged.units
 }
 
-// What this comparison charges for just the bills that the other has too, in cents.
+// What this comparison charges on just the lines that share a day with one of the other's, in
+// cents.
 pub spec fn Comparison.adjustment_to(self, other: Comparison) -> Int {
   @bills.sum(bill => {
     is_shared =
-      other.bills.any(each => each.premises == bill.premises and each.period == bill.period)
+      other.bills.any(each => each.premises == bill.premises and each.period.overlaps(bill.period))
     if is_shared { adjustment_of(bill) } else { 0 }
   })
 }
@@ -66,10 +67,11 @@ pub spec fn Comparison.adjustment_to(self, other: Comparison) -> Int {
 pub fn Comparison.refunds_bills_of(self, other: Comparison) -> Bool {
   claim result == (@adjustment_to(other) < 0)
 
-  theirs = Set.of(other.bills.map(bill => (bill.premises, bill.period)))
+  theirs = other.bills.map(bill => (bill.premises, bill.period)).group_by(((site, _)) => site)
   var net: Money = 0
   for bill in @bills {
-    if theirs.has((bill.premises, bill.period)) { net += bill.adjustment() }
+    at_site = theirs.get(bill.premises) else continue
+    if at_site.any(((_, period)) => period.overlaps(bill.period)) { net += bill.adjustment() }
   }
 
   net < 0

@@ -77,3 +77,15 @@ test "a customer who keeps none of a bill is left at zero, unless that takes bac
     compared([Share { target: Target { ..target, bill, kind: :lost }, daily: [] }]).bills[0].after
   expect after.usage == 0 and after.cost == 0 and "{after.charged}" == charged.to_fixed(2)
 }
+
+test "a remedy counts just the lines that share a day with an appealed one, at its premises" {
+  appealed = compared([share("2026-02-01", "2026-02-11", 20)])
+  expect compared([share("2026-02-10", "2026-02-20", 0)]).refunds_bills_of(appealed)
+  expect not compared([share("2026-02-11", "2026-02-21", 0)]).refunds_bills_of(appealed)
+  both = compared([share("2026-01-23", "2026-02-02", 0), share("2026-02-02", "2026-02-12", 20)])
+  expect not both.refunds_bills_of(appealed)
+
+  refund = share("2026-02-01", "2026-02-11", 0)
+  next_door = Share { ..refund, target: Target { ..refund.target, premises: "1B" } }
+  expect not compared([next_door]).refunds_bills_of(appealed)
+}

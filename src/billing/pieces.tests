@@ -72,3 +72,15 @@ test "a clerk can neither let a vacant piece's days nor take it out" {
   expect site.remove_bill(day("2026-02-01")) fails error.Error { code: "bill_corrected", .. }
   site.amend_tenancy(from, "ann", "flat", period("2026-03-01", "2026-06-01"))
 }
+
+test "the order of two cases is still known once their days have moved or fallen vacant" {
+  var site = flat()
+  for case in ["first", "second"] {
+    site.correct_bills(Map.of_pairs([(day("2026-01-01"), site.all_bills()[0].bill.standing)]), case)
+  }
+
+  moved = after(site, [letting(each(some("bo"), none), "2026-01-01", "2026-06-01")])
+  expect moved.was_corrected_in_order("first", "second")
+  expect not moved.was_corrected_in_order("second", "first")
+  expect not moved.was_corrected_in_order("first", "first")
+}

@@ -268,9 +268,11 @@ pub fn Premises.correct_bills(edit self, standings: Map<Day, Standing>, case: St
   })
 }
 
-// The cases that corrected a bill after this one did.
-pub fn Premises.corrections_since(self, from: Day, case: Str) -> [Text] {
-  (tenancy, at) = @find_bill(from) else panic("a corrected bill is never removed")
-  cases = @tenancies[tenancy].bills[at].corrected_by
-  cases[(cases.find(case) else panic("that case corrected the bill")) + 1..]
+// Whether the one case corrected some of the same days after the other. A piece has the history of
+// the bill that it was cut from, so this holds wherever those days have gone since.
+pub fn Premises.was_corrected_in_order(self, earlier: Str, later: Str) -> Bool {
+  @all_bills().any(held => {
+    cases = held.bill.corrected_by
+    cases.find(earlier) is some(at) and cases[at + 1..].has(later)
+  })
 }
