@@ -10,7 +10,8 @@ import ./interests
 import ./outcomes { Outcome, true_meter, work_out }
 import ./state { State }
 
-// Nobody signs a case that names their own premises or meter, or has a comparison for them.
+// Nobody signs a case that names their own premises, meter or customer, or has a comparison for
+// them.
 fn check_disinterested(state: State, id: Str, proposal: Proposal, by: Signature) {
   if interests.is_own_case(state, by.member, proposal.corrections)
       or (state.customer_of(by.member) is some(customer)

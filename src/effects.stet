@@ -1,8 +1,9 @@
-// Saves an approved case's meters and bills, and gives its customers their notices.
+// Saves an approved case's meters, tenancies and bills, and gives its customers their notices.
 import server/store
 import ./billing/appeals { Notice }
 import ./billing/comparisons { Comparison, CorrectedBill }
 import ./billing/meters { Meter }
+import ./billing/pieces
 import ./billing/premises { Premises }
 import ./billing/rebuild
 import ./history
@@ -39,6 +40,7 @@ pub fn put_into_effect(edit state: State, id: Str, outcome: Outcome, notice: Not
   bills = outcome.comparisons.flat_map(each => each.bills)
   proof each_day_is_listed_once(outcome.comparisons, bills)
   save_meters(edit state, outcome.meters)
+  cut_bills(edit state.premises, id, outcome.relet)
   correct_bills(edit state.premises, id, bills)
   give_notices(edit state, id, outcome.comparisons, notice)
   proof saves_what_is_shown(old state, state, outcome.comparisons, bills)
@@ -48,6 +50,13 @@ fn save_meters(edit state: State, corrected: Map<Text, Meter>) {
   claim every id: Text { state.meters.row(id) == true_meter(old state, corrected, id) }
 
   for id, meter in corrected { state.meters.put(id, meter) }
+}
+
+fn cut_bills(edit sites: store.Table<Text, Premises>, case: Str, relet: Map<Text, Premises>) {
+  for id, tenancies in relet {
+    site = sites.get(id) else panic("premises are never removed")
+    sites.put(id, pieces.cut(site, tenancies, case))
+  }
 }
 
 spec fn adds_only_notices_of(before: State, after: State, id: Str, all: [Comparison]) -> Bool {
@@ -108,7 +117,8 @@ fn correct_bills(edit sites: store.Table<Text, Premises>, case: Str, bills: [Cor
     }
 
     var site = sites.get(group.key) else panic("premises are never removed")
-    site.correct_bills(Map.of(group.value, bill => (bill.period.from, bill.after)), case)
+    standings = group.value.filter_map(bill => ((try bill.piece()).from, bill.after))
+    site.correct_bills(Map.of_pairs(standings), case)
     prove is_corrected(group.key, (old sites).row(group.key), site, bills)
     sites.put(group.key, site)
   }

@@ -38,15 +38,24 @@ pub fn is_own_meter(state: State, member: Str, meter: Meter) -> Bool {
     or sites.any(id => is_own_premises(state, member, id))
 }
 
-// Whether any of the corrections names the member's own premises or meter.
+// Whether any of the corrections names the member's own premises, meter or customer.
 pub fn is_own_case(state: State, member: Str, facts: [Correction]) -> Bool {
   claim result == any fact in facts {
     (fact is :assignment(move) and lives_at(state, member, move.premises))
-      or (state.meters.row(fact.meter()) is some(meter) and has_had_meter(state, member, meter))
+      or (fact is :vacancy(empty) and lives_at(state, member, empty.premises))
+      or (fact is :tenancy(lease)
+        and (lives_at(state, member, lease.premises)
+          or state.customers.row(lease.customer)?.member == member))
+      or (fact.meter() is some(id)
+        and state.meters.row(id) is some(meter)
+        and has_had_meter(state, member, meter))
   }
 
-  named = Set.of(facts.map(fact => Text(fact.meter()))).keys()
-  facts.any(fact => fact is :assignment(move) and is_own_premises(state, member, move.premises))
+  customer = state.customer_of(member)
+  sites = Set.of(facts.filter_map(fact => Text(try fact.premises()))).keys()
+  named = Set.of(facts.filter_map(fact => Text(try fact.meter()))).keys()
+  facts.any(fact => fact is :tenancy(lease) and customer == lease.customer)
+    or sites.any(id => is_own_premises(state, member, id))
     or named.any(id => state.meters.get(id) is some(meter) and is_own_meter(state, member, meter))
 }
 

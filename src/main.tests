@@ -5,8 +5,8 @@ import server/request_search
 import server/scenarios { TestClient, anonymous, day, kill, start, wait }
 import server/two_worlds
 import ./office {
-  Office, as_billed, as_corrected, fill, hire, log_in, misread, open_office, refusal, reopen_office,
-  sign_up, swap, take_step,
+  Office, as_billed, as_corrected, case_of, fill, hire, log_in, misread, open_office, refusal,
+  reopen_office, sign_up, swap, take_step, tenancy, vacancy,
 }
 
 fn with_server(scenario: fn()) {
@@ -817,6 +817,120 @@ test "a refund only upholds an appeal if it came later, whatever it does to othe
     remedy = office.approved_case(misread("1A", "2026-12-01", 70))
     expect ann.get(own_path(remedy)).json_at("net") == "0.00"
     expect max.post(decision, upheld_by(remedy)).text_at("appeal.status") == "upheld"
+  })
+}
+
+// It's 16 March 2027. Ann has had 1A since September, at 10 units a day, and has three bills.
+// Returns a manager too, and Bo.
+fn office_with_ann() -> (Office, TestClient, TestClient) {
+  wait(15 * day)
+  office = open_office()
+  (_, bo) = (office.add_customer("ann"), office.add_customer("bo"))
+  dates = ["2026-09-01", "2026-10-01", "2026-11-01", "2026-12-01"]
+  office.add_billed_flat("1A", "ann", dates, [300, 310, 300])
+  (office, hire(office.admin, "max", "manager"), bo)
+}
+
+const bo_moved_in = case_of([tenancy("1A", "bo", "2026-10-16")])
+
+test "a case gives a tenancy's days to the true tenant, and what was issued stays on record"
+    with scenarios {
+  with_server(() => {
+    (office, max, bo) = office_with_ann()
+    as_it_was = office.clerk.get("/premises/1A").body
+    case = office.verified_case(bo_moved_in)
+    expect office.lines(case, "ann")
+      == ["2026-10-01 2026-11-01 310.00 150.00", "2026-11-01 2026-12-01 300.00 0.00"]
+    expect office.lines(case, "bo")
+      == ["2026-10-16 2026-11-01 0.00 160.00", "2026-11-01 2026-12-01 0.00 300.00"]
+    expect office.nets(case) == ["ann -460.00", "bo 460.00"]
+    expect office.weight(case) == "920.00 manager" and office.usage(case) == (610, 610, 0)
+    expect office.clerk.get("/premises/1A").body == as_it_was
+
+    expect take_step(max, case, "approve").status() == 200
+    expect office.clerk.put("/premises/1A", `{"address":"1A High Street"}`).status() == 204
+    kill()
+    start([])
+    expect office.tenancies("1A")
+      == ["ann 2026-09-01 2026-10-16: 300.00 150.00", "bo 2026-10-16 2200-01-01: 160.00 300.00"]
+    flat = office.clerk.get("/premises/1A")
+    expect [0, 1].map(
+      i => "{flat.text_at("replaced.{i}.customer")} {flat.json_at("replaced.{i}.bill.amount")}"
+    ) == ["ann 310.00", "ann 300.00"]
+
+    (anns, bos) = (log_in("ann").get(own_path(case)), bo.get(own_path(case)))
+    nothing = `{"usage":0,"cost":0.00,"written_off":0.00,"charged":0.00}`
+    expect anns.text_at("bills.0.calculation.0.period.until") == "2026-10-16"
+    expect anns.json_at("bills.1.after") == nothing and anns.int_at("bills.1.calculation.size") == 0
+    expect bos.json_at("bills.0.before") == nothing
+    expect not anns.body.contains(`"bo"`) and not bos.body.contains(`"ann"`)
+  })
+}
+
+test "later cases move and rebuild pieces, and can uphold an appeal about one" with scenarios {
+  with_server(() => {
+    (office, max, bo) = office_with_ann()
+    first = put_through(office, max, bo_moved_in)
+    expect bo.post("{own_path(first)}/appeal", grounds).status() == 201
+    second = put_through(office, max, case_of([tenancy("1A", "ann", "2026-10-16", "2026-11-01")]))
+    expect office.lines(second, "bo") == ["2026-10-16 2026-11-01 160.00 0.00"]
+    expect office.lines(second, "ann") == ["2026-10-16 2026-11-01 0.00 160.00"]
+    expect office.weight(second) == "320.00 manager"
+    expect office.tenancies("1A")
+      == ["ann 2026-09-01 2026-11-01: 300.00 150.00 160.00", "bo 2026-11-01 2200-01-01: 300.00"]
+    mia = hire(office.admin, "mia", "manager")
+    expect mia.post("{first}/comparisons/bo/decision", upheld_by(second)).text_at("appeal.status")
+      == "upheld"
+
+    // The first case refunded Ann for the days that she now appeals, but it came before.
+    expect log_in("ann").post("{own_path(second)}/appeal", grounds).status() == 201
+    expect refusal(mia.post("{second}/comparisons/ann/decision", upheld_by(first)))
+      == "409 no_remedy"
+
+    expect office.nets(put_through(office, max, misread("1A", "2026-12-01", 810))) == ["bo -100.00"]
+    expect refusal(office.clerk.delete("/premises/1A/bills/2026-11-01")) == "409 bill_corrected"
+  })
+}
+
+test "a case that names a clerk's premises or customer is her own" with scenarios {
+  with_server(() => {
+    (office, _, _) = office_with_ann()
+    _ = office.add_customer("kit")
+    (customer, fact) = each(
+      ("kit", tenancy("1A", "kit", "2027-01-01")),
+      ("ann", tenancy("1A", "bo", "2027-01-01")),
+      ("ann", vacancy("1A", "2027-01-01")),
+    )
+
+    office.link(customer, office.clerk)
+    expect refusal(office.clerk.post("/cases", case_of([fact]))) == "403 own_bills"
+    case = "/cases/{office.checker.post("/cases", case_of([fact])).text_at("id")}"
+    expect refusal(take_step(office.clerk, case, "verify")) == "403 own_bills"
+  })
+}
+
+test "a case about tenancies is refused if it clashes, names a stranger or is out of date"
+    with scenarios {
+  with_server(() => {
+    (office, _, _) = office_with_ann()
+    clash = [tenancy("1A", "bo", "2026-10-16"), vacancy("1A", "2026-11-01")]
+    expect refusal(office.clerk.post("/cases", case_of(clash))) == "400 corrections_clash"
+    for (fact, expected) in [
+      (tenancy("9Z", "bo", "2026-10-16"), "409 unknown_premises"),
+      (vacancy("9Z", "2026-10-16"), "409 unknown_premises"),
+      (tenancy("1A", "zed", "2026-10-16"), "409 unknown_customer"),
+      (tenancy("1A", "bo", "2026-10-16", tariff: "free"), "409 unknown_tariff"),
+    ] {
+      expect refusal(office.clerk.post("/cases", case_of([fact]))) == expected
+    }
+
+    case = office.open_case(bo_moved_in)
+    bill =
+      `{"bills":[{"period":{"from":"2026-12-01","until":"2027-01-01"},"usage":310,"amount":310}]}`
+    expect office.clerk.post("/premises/1A/tenancies/2026-09-01/bills", bill).status() == 204
+    reading = `{"readings":[{"date":"2027-01-01","value":1220}]}`
+    expect office.clerk.post("/meters/M-1A/readings", reading).status() == 204
+    expect refusal(take_step(office.checker, case, "verify")) == "409 out_of_date"
   })
 }
 

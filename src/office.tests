@@ -170,26 +170,31 @@ pub fn Office.charged(self) -> Text {
 pub const as_billed = "65.00 65.00 25.00 25.00"
 pub const as_corrected = "25.00 25.00 25.00 65.00"
 
-// A plain flat's meter is read on these days, and each of its bills runs from one to the next.
-const read_on = ["2026-11-01", "2026-12-01", "2026-12-31"]
+// Adds premises that have been let from the first of the dates, with no end. The
+// meter M-{id} was read on each date, and each bill runs from one to the next at 1.00 a unit.
+pub fn Office.add_billed_flat(self, id: Str, customer: Str, dates: [Str], usages: [Int]) {
+  for (tariff, price) in [("plain", "1"), ("dear", "2")] {
+    prices = fill(`{"prices":[{"from":"2000-01-01","tiers":[{"above":0,"price":$1}]}]}`, [price])
+    expect @admin.put("/tariffs/{tariff}", prices).status() == 200
+  }
 
-// Adds premises that pay 1.00 a unit and nothing by the day, with a bill for each of the usages.
-// The tenancy begins with the first bill, and they're all inside the limit on charging.
-pub fn Office.add_plain_flat(self, id: Str, customer: Str, usages: [Int]) {
-  tariff = `{"prices":[{"from":"2000-01-01","tiers":[{"above":0,"price":1}]}]}`
-  expect @admin.put("/tariffs/plain", tariff).status() == 200
   expect @clerk.put("/premises/{id}", fill(`{"address":"$1"}`, [id])).status() == 204
-  lease = fill(`{"customer":"$1","tariff":"plain","period":{"from":"2026-11-01"}}`, [customer])
+  lease = fill(`{"customer":"$1","tariff":"plain","period":{"from":"$2"}}`, [customer, dates[0]])
   expect @clerk.post("/premises/{id}/tenancies", lease).status() == 204
-  meter = `{"id":"M-$1","premises":"$1","readings":[{"date":"2026-11-01","value":0}]}`
-  expect @clerk.post("/meters", fill(meter, [id])).status() == 204
+  meter = `{"id":"M-$1","premises":"$1","readings":[{"date":"$2","value":0}]}`
+  expect @clerk.post("/meters", fill(meter, [id, dates[0]])).status() == 204
   for at, usage in usages {
-    values: List<Text> = [read_on[at], read_on[at + 1], "{usage}", "{usages[..at + 1].sum()}"]
+    values: List<Text> = [dates[at], dates[at + 1], "{usage}", "{usages[..at + 1].sum()}"]
     bill = fill(`{"bills":[{"period":{"from":"$1","until":"$2"},"usage":$3,"amount":$3}]}`, values)
-    expect @clerk.post("/premises/{id}/tenancies/2026-11-01/bills", bill).status() == 204
+    expect @clerk.post("/premises/{id}/tenancies/{dates[0]}/bills", bill).status() == 204
     reading = fill(`{"readings":[{"date":"$2","value":$4}]}`, values)
     expect @clerk.post("/meters/M-{id}/readings", reading).status() == 204
   }
+}
+
+// A flat that's billed from 2026-11-01 in periods of 30 days, all inside the limit on charging.
+pub fn Office.add_plain_flat(self, id: Str, customer: Str, usages: [Int]) {
+  @add_billed_flat(id, customer, ["2026-11-01", "2026-12-01", "2026-12-31"], usages)
 }
 
 // A case that corrects one reading of a flat's meter.
@@ -206,4 +211,73 @@ pub fn misread(flat: Str, date: Str, value: Int) -> Text {
 pub fn Office.weight(self, case: Str) -> Text {
   shown = @clerk.get(case)
   "{shown.json_at("size")} {shown.text_at("approval_level")}"
+}
+
+pub fn case_of(corrections: [Text]) -> Text {
+  template = `{"evidence":"A lease.","explanation":"Our records were wrong.","corrections":[$1]}`
+  fill(template, [corrections.join(",")])
+}
+
+fn days_json(from: Str, until: Str?) -> Text {
+  end = until else return fill(`{"from":"$1"}`, [from])
+  fill(`{"from":"$1","until":"$2"}`, [from, end])
+}
+
+pub fn tenancy(
+  flat: Str,
+  customer: Str,
+  from: Str,
+  until: Str? = none,
+  tariff: Str = "plain",
+) -> Text {
+  template = `{"type":"tenancy","premises":"$1","customer":"$2","tariff":"$3","period":$4}`
+  fill(template, [flat, customer, tariff, days_json(from, until)])
+}
+
+pub fn vacancy(flat: Str, from: Str, until: Str? = none) -> Text {
+  fill(`{"type":"vacancy","premises":"$1","period":$2}`, [flat, days_json(from, until)])
+}
+
+fn days_at(reply: Reply, path: Str) -> Text {
+  "{reply.text_at("{path}.period.from")} {reply.text_at("{path}.period.until")}"
+}
+
+// Each of a customer's lines in a case: its period, and what's charged before and after.
+pub fn Office.lines(self, case: Str, customer: Str) -> List<Text> {
+  shown = @clerk.get("{case}/comparisons/{customer}")
+  List.filled_by(shown.int_at("bills.size"), i => {
+    charged = ["before", "after"].map(side => shown.json_at("bills.{i}.{side}.charged"))
+    "{days_at(shown, "bills.{i}")} {charged.join(" ")}"
+  })
+}
+
+// Each customer in a case, with their net.
+pub fn Office.nets(self, case: Str) -> List<Text> {
+  shown = @clerk.get(case)
+  List.filled_by(shown.int_at("customers.size"), i => {
+    "{shown.text_at("customers.{i}.customer")} {shown.json_at("customers.{i}.net")}"
+  })
+}
+
+// What a case's meters recorded, and how much of that is rebuilt and how much vacant.
+pub fn Office.usage(self, case: Str) -> (Int, Int, Int) {
+  shown = @clerk.get(case)
+  meters = List.filled_by(
+    shown.int_at("usage.recorded.size"),
+    i => shown.int_at("usage.recorded.{i}.usage"),
+  )
+  (meters.sum(), shown.int_at("usage.rebuilt"), shown.int_at("usage.vacant"))
+}
+
+// Each tenancy's customer and period, and what's charged now on each of its bills.
+pub fn Office.tenancies(self, flat: Str) -> List<Text> {
+  shown = @clerk.get("/premises/{flat}")
+  List.filled_by(shown.int_at("tenancies.size"), t => {
+    at = "tenancies.{t}"
+    charged = List.filled_by(
+      shown.int_at("{at}.bills.size"),
+      b => shown.json_at("{at}.bills.{b}.now.charged"),
+    )
+    "{shown.text_at("{at}.customer")} {days_at(shown, at)}: {charged.join(" ")}"
+  })
 }

@@ -5,7 +5,9 @@ import ./billing/comparisons { Comparison }
 import ./billing/corrections { Correction }
 import ./billing/days { Day }
 import ./billing/estimates
+import ./billing/lettings { Letting }
 import ./billing/meters { Assignment, Meter }
+import ./billing/premises { Premises }
 import ./billing/rebuild { Books }
 import ./billing/refusals { blocked }
 import ./billing/supply { Supply }
@@ -24,19 +26,33 @@ spec fn are_corrected(corrected: Map<Text, Meter>, state: State, facts: [Correct
   }
 }
 
+fn check_names(state: State, fact: Correction) {
+  if fact.premises() is some(id) and not state.premises.has(id) {
+    fail blocked("unknown_premises", "premises {id} aren't on record")
+  }
+
+  :tenancy(lease) = fact else return
+  if not state.customers.has(lease.customer) {
+    fail blocked("unknown_customer", "the customer for premises {lease.premises} isn't on record")
+  }
+
+  if not state.tariffs.has(lease.tariff) {
+    fail blocked("unknown_tariff", "tariff {lease.tariff} isn't on record")
+  }
+}
+
 fn corrected_meters(state: State, facts: [Correction], today: Day) -> Map<Text, Meter> {
   claim if succeeds {
-    are_corrected(result, state, facts) and every fact in facts { result.has(fact.meter()) }
+    are_corrected(result, state, facts) and every fact in facts {
+      if fact.meter() is some(id) { result.has(id) }
+    }
   }
 
   corrections.check_consistent(facts)
   var corrected = Map<Text, Meter>()
   for fact in facts {
-    id = fact.meter()
-    if fact is :assignment(move) and not state.premises.has(move.premises) {
-      fail blocked("unknown_premises", "premises {move.premises} aren't on record")
-    }
-
+    check_names(state, fact)
+    id = fact.meter() else continue
     if fact.reading_date() is some(date) and date > today {
       fail error.bad_request("a reading can't be dated after today", code: "in_the_future")
     }
@@ -52,17 +68,32 @@ fn corrected_meters(state: State, facts: [Correction], today: Day) -> Map<Text, 
   corrected
 }
 
-fn touched_by(state: State, facts: [Correction]) -> List<Assignment> {
-  claim every fact in facts {
-    state.meters.row(fact.meter()) is some(meter) and fact.is_within(meter, result)
+// The true tenancies of the premises that have a `tenancy` or a `vacancy`.
+fn corrected_tenancies(state: State, facts: [Correction]) -> Map<Text, Premises> {
+  all = facts.filter_map(fact => fact.letting())
+  var relet = Map<Text, Premises>()
+  for letting in all {
+    id = letting.premises
+    if relet.has(id) { continue }
+    relet[id] = lettings.corrected(id, state.premises.get(id) else panic("it was checked"), all)
   }
 
-  ids = Set.of(facts.map(fact => Text(fact.meter()))).keys()
+  relet
+}
+
+fn touched_by(state: State, facts: [Correction]) -> List<Assignment> {
+  claim every fact in facts {
+    if fact.meter() is some(id) {
+      state.meters.row(id) is some(meter) and fact.is_within(meter, result)
+    }
+  }
+
+  ids = Set.of(facts.filter_map(fact => Text(try fact.meter()))).keys()
   var touched = List<Assignment>()
   for at, id in ids {
     invariant every fact in facts {
-      if any i in 0..at { ids[i] == fact.meter() } {
-        state.meters.row(fact.meter()) is some(meter) and fact.is_within(meter, touched)
+      if fact.meter() is some(name) and any i in 0..at { ids[i] == name } {
+        state.meters.row(name) is some(meter) and fact.is_within(meter, touched)
       }
     }
 
@@ -70,7 +101,8 @@ fn touched_by(state: State, facts: [Correction]) -> List<Assignment> {
     touched.extend(corrections.touches(id, stored, facts))
   }
 
-  touched
+  relet = facts.filter_map(fact => fact.letting())
+  touched + relet.map(each => Assignment { premises: each.premises, period: each.period })
 }
 
 // A meter as it will be once the case is approved.
@@ -141,7 +173,12 @@ fn gather_meters(
   found
 }
 
-fn gather_books(state: State, corrected: Map<Text, Meter>, touched: [Assignment]) -> Books {
+fn gather_books(
+  state: State,
+  corrected: Map<Text, Meter>,
+  relet: Map<Text, Premises>,
+  touched: [Assignment],
+) -> Books {
   claim if succeeds { has_every_meter(result.meters, state, corrected, touched) }
   claim if succeeds { has_every_site(result, state, touched) }
 
@@ -165,13 +202,13 @@ fn gather_books(state: State, corrected: Map<Text, Meter>, touched: [Assignment]
     invariant every i in 0..at { books.premises.has(sites[i]) }
 
     site = state.premises.get(id) else panic("premises are never removed")
-    for tenancy in site.tenancies {
-      if books.tariffs.has(tenancy.tariff) { continue }
-      books.tariffs[tenancy.tariff] =
-        state.tariffs.get(tenancy.tariff) else panic("tariffs are never removed")
+    true_site = relet.get(id) else site
+    for tariff in site.tariffs() + true_site.tariffs() {
+      if books.tariffs.has(tariff) { continue }
+      books.tariffs[tariff] = state.tariffs.get(tariff) else panic("tariffs are never removed")
     }
 
-    books.relet[id] = site
+    books.relet[id] = true_site
     books.premises[id] = site
   }
 
@@ -185,6 +222,7 @@ fn as_stored(state: State, ids: [Text]) -> Supply {
 // All that some corrections would do to the records as they are now.
 pub data Outcome {
   meters: Map<Text, Meter>,
+  relet: Map<Text, Premises>,
   comparisons: List<Comparison>,
   figures: Figures,
   books: ProofOnly<Books>,
@@ -226,8 +264,9 @@ pub fn work_out(state: State, facts: [Correction], opened: Day) -> Outcome {
   }
 
   claim if succeeds {
-    are_corrected(result.meters, state, facts)
-      and every fact in facts { result.meters.has(fact.meter()) }
+    are_corrected(result.meters, state, facts) and every fact in facts {
+      if fact.meter() is some(id) { result.meters.has(id) }
+    }
   }
 
   // The usage comes from all the stored meters that served the touched premises, and adds up.
@@ -288,7 +327,8 @@ pub fn work_out(state: State, facts: [Correction], opened: Day) -> Outcome {
   }
 
   cutoff = state.policy.cutoff(opened)
-  books = gather_books(state, corrected, touched)
+  relet = corrected_tenancies(state, facts)
+  books = gather_books(state, corrected, relet, touched)
   wanted = touched + estimates.tied_to(touched, books)
   prove every each in touched_by(state, facts) { wanted.has(each) }
   if books.targets(wanted).size > max_bills {
@@ -301,7 +341,7 @@ pub fn work_out(state: State, facts: [Correction], opened: Day) -> Outcome {
   others = related.sizes(state, all, opened).values().sum(size => size)
   level = state.policy.level_for(totals.size + others)
   figures = Figures { cutoff, totals, level, reconciliation: rebuilt?.reconciliation }
-  Outcome { meters: corrected, comparisons: all, figures, books: proof_only(books) }
+  Outcome { meters: corrected, relet, comparisons: all, figures, books: proof_only(books) }
 }
 
 // The comparisons that are stored for the case are these, and no others.

@@ -3,7 +3,9 @@ import error
 import json { Json }
 import ./days { Day, Period }
 import ./ids { Code }
+import ./lettings { Letting }
 import ./meters { Assignment, Meter, Reading, has_day }
+import ./premises { Holder }
 import ./refusals { blocked }
 import ./tariffs { Units }
 
@@ -16,24 +18,63 @@ pub data TrueReading { meter: Code, date: Day, value: Units }
 // The reading on this date is wrong, and nobody knows what it should have been.
 pub data FalseReading { meter: Code, date: Day }
 
+// During this period, this customer really held these premises, on this tariff.
+pub data TrueTenancy { premises: Code, period: Period, customer: Code, tariff: Code }
+
+// During this period, nobody did.
+pub data TrueVacancy { premises: Code, period: Period }
+
 pub type Correction =
   | assignment(TrueAssignment)
   | reading(TrueReading)
   | remove_reading(FalseReading)
+  | tenancy(TrueTenancy)
+  | vacancy(TrueVacancy)
 
 pub Correction is Json { tag = :member("type") }
 
-pub fn Correction.meter(self) -> Str {
+pub fn Correction.meter(self) -> Str? {
   match self {
     :assignment(fact) => fact.meter
     :reading(fact) => fact.meter
     :remove_reading(fact) => fact.meter
+    :tenancy(_) | :vacancy(_) => none
+  }
+}
+
+pub fn Correction.premises(self) -> Str? {
+  match self {
+    :assignment(fact) => fact.premises
+    :reading(_) | :remove_reading(_) => none
+    :tenancy(fact) => fact.premises
+    :vacancy(fact) => fact.premises
+  }
+}
+
+fn Correction.period(self) -> Period? {
+  match self {
+    :assignment(fact) => fact.period
+    :reading(_) | :remove_reading(_) => none
+    :tenancy(fact) => fact.period
+    :vacancy(fact) => fact.period
+  }
+}
+
+pub fn Correction.letting(self) -> Letting? {
+  match self {
+    :assignment(_) | :reading(_) | :remove_reading(_) => none
+    :tenancy(TrueTenancy { premises: id, period, customer, tariff }) => Letting {
+      premises: id,
+      period,
+      holder: Holder { customer, tariff },
+    }
+    :vacancy(TrueVacancy { premises: id, period }) => Letting { premises: id, period, holder: none }
   }
 }
 
 pub fn Correction.reading_date(self) -> Day? {
   match self {
-    :assignment(_) => none
+    :assignment(_) | :tenancy(_) | :vacancy(_) => none
     :reading(fact) => fact.date
     :remove_reading(fact) => fact.date
   }
@@ -41,7 +82,8 @@ pub fn Correction.reading_date(self) -> Day? {
 
 fn Correction.clashes_with(self, other: Correction) -> Bool {
   if @meter() != other.meter() { return false }
-  if self is :assignment(a) and other is :assignment(b) { return a.period.overlaps(b.period) }
+  if @meter() is none and @premises() != other.premises() { return false }
+  if @period() is some(a) and other.period() is some(b) { return a.overlaps(b) }
   @reading_date() == other.reading_date()
 }
 
@@ -58,7 +100,11 @@ pub fn check_consistent(corrections: [Correction]) {
   for later, correction in corrections {
     if corrections[..later].find_where(each => each.clashes_with(correction)) is some(earlier) {
       fail error.bad_request(
-        "corrections {earlier} and {later} are about the same day of one meter",
+        if correction.meter() is none {
+          "corrections {earlier} and {later} are about the same day at one premises"
+        } else {
+          "corrections {earlier} and {later} are about the same day of one meter"
+        },
         code: "corrections_clash",
       )
     }
@@ -84,6 +130,7 @@ spec fn Correction.holds_of(self, readings: [Reading], moves: [Assignment]) -> B
     }
     :reading(fact) => readings.has(Reading { date: fact.date, value: fact.value })
     :remove_reading(fact) => every each in readings { each.date != fact.date }
+    :tenancy(_) | :vacancy(_) => true
   }
 }
 
@@ -158,6 +205,7 @@ pub fn corrected(id: Str, meter: Meter, corrections: [Correction]) -> Meter {
           else fail blocked("no_such_reading", "meter {id} has no reading on {fact.date}")
         _ = readings.remove(place)
       }
+      :tenancy(_) | :vacancy(_) => {}
     }
   }
 
@@ -264,6 +312,7 @@ fn Correction.days(self, meter: Meter) -> Period? {
     :assignment(fact) => fact.period
     :reading(TrueReading { date, .. }) | :remove_reading(FalseReading { date, .. }) =>
       days_around(meter, date)
+    :tenancy(_) | :vacancy(_) => none
   }
 }
 

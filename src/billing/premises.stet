@@ -28,7 +28,7 @@ pub data Holder { customer: Text, tariff: Text }
 
 pub fn Tenancy.holder(self) -> Holder { Holder { customer: @customer, tariff: @tariff } }
 
-pub fn Holder.tenancy(take self, period: Period) -> Tenancy {
+pub fn Holder.tenancy(self, period: Period) -> Tenancy {
   Tenancy { customer: @customer, tariff: @tariff, period }
 }
 
@@ -71,6 +71,8 @@ fn are_let_once(tenancies: [Tenancy]) -> Bool {
 fn are_unlet(pieces: [Bill], tenancies: [Tenancy]) -> Bool {
   pieces.all(piece => not tenancies.any(tenancy => tenancy.period.overlaps(piece.period)))
 }
+
+pub fn Premises.tariffs(self) -> List<Text> { @tenancies.map(tenancy => tenancy.tariff) }
 
 pub fn Premises.is_let_on(self, day: Day) -> Bool { @tenancies.any(each => each.period.has(day)) }
 
