@@ -892,6 +892,130 @@ test "later cases move and rebuild pieces, and can uphold an appeal about one" w
   })
 }
 
+test "each piece is priced from its own days, with tiers and daily charges of its own"
+    with scenarios {
+  with_server(() => {
+    (office, _, _) = office_with_ann()
+    _ = (office.add_customer("cy"), office.add_customer("dee"))
+    office.add_billed_flat("2A", "cy", ["2026-11-01"], [])
+    (tenancy_path, clerk) = ("/premises/2A/tenancies/2026-11-01", office.clerk)
+    lease = `{"customer":"cy","tariff":"home","period":{"from":"2026-11-01"}}`
+    expect clerk.put(tenancy_path, lease).status() == 204
+    bill =
+      `{"bills":[{"period":{"from":"2026-11-01","until":"2026-12-01"},"usage":400,"amount":65}]}`
+    expect clerk.post("{tenancy_path}/bills", bill).status() == 204
+    closing = `{"readings":[{"date":"2026-12-01","value":400}]}`
+    expect clerk.post("/meters/M-2A/readings", closing).status() == 204
+
+    reading = `{"type":"reading","meter":"M-2A","date":"$1","value":$2}`
+    case = office.approved_case(case_of([
+      fill(reading, ["2026-11-11", "250"]),
+      fill(reading, ["2026-11-21", "260"]),
+      vacancy("2A", "2026-11-11", "2026-11-21"),
+      tenancy("2A", "dee", "2026-11-21", tariff: "home"),
+    ]))
+
+    expect office.lines(case, "cy") == ["2026-11-01 2026-12-01 65.00 45.00"]
+    expect office.lines(case, "dee") == ["2026-11-21 2026-12-01 0.00 23.00"]
+    expect clerk.get("{case}/comparisons/dee").int_at("bills.0.after.usage") == 140
+    expect office.weight(case) == "43.00 supervisor" and office.usage(case) == (400, 390, 10)
+  })
+}
+
+test "the wrong tenant is refunded however far back, and the true one is charged inside the limit"
+    with scenarios {
+  with_server(() => {
+    (office, max, _) = office_with_ann()
+    _ = (office.add_customer("eve"), office.add_customer("fay"))
+    office.add_billed_flat("3A", "eve", ["2026-02-01", "2026-03-01", "2026-04-01"], [280, 310])
+    case = put_through(office, max, case_of([tenancy("3A", "fay", "2026-02-01")]))
+    expect office.nets(case) == ["eve -590.00", "fay 160.00"]
+    expect office.weight(case) == "1180.00 manager"
+    expect office.tenancies("3A") == ["fay 2026-02-01 2200-01-01: 0.00 160.00"]
+    shown = office.clerk.get("{case}/comparisons/fay")
+    expect [0, 1].map(i => shown.json_at("bills.{i}.after.written_off")) == ["280.00", "150.00"]
+  })
+}
+
+test "a bill is cut where its tariff changes, and only there" with scenarios {
+  with_server(() => {
+    (office, _, _) = office_with_ann()
+    (from, tariff, lines, size, tenancies) = each(
+      (
+        "2026-11-16",
+        "dear",
+        "2026-11-01 2026-12-01 300.00 150.00, 2026-11-16 2026-12-01 0.00 300.00",
+        "450.00",
+        2,
+      ),
+      ("2026-11-01", "dear", "2026-11-01 2026-12-01 300.00 600.00", "300.00", 2),
+      ("2026-11-16", "plain", "2026-11-01 2026-12-01 300.00 300.00", "0.00", 1),
+    )
+
+    case = office.approved_case(case_of([tenancy("1A", "ann", from, tariff: tariff)]))
+    expect office.lines(case, "ann").join(", ") == lines
+    expect office.weight(case) == "{size} supervisor"
+    expect office.tenancies("1A").size == tenancies
+  })
+}
+
+test "a vacant piece stays on record, and only a case gives it a tenant" with scenarios {
+  with_server(() => {
+    (office, _, _) = office_with_ann()
+    first = office.approved_case(case_of([vacancy("1A", "2026-11-01")]))
+    expect office.nets(first) == ["ann -300.00"] and office.usage(first) == (300, 0, 300)
+    expect office.clerk.get("/premises/1A").text_at("vacant.0.period.from") == "2026-11-01"
+    (path, lease) =
+      ("/premises/1A/tenancies", `{"customer":"bo","tariff":"plain","period":{"from":"$1"}}`)
+    expect refusal(office.clerk.post(path, fill(lease, ["2026-11-16"]))) == "409 bill_corrected"
+    expect office.clerk.post(path, fill(lease, ["2026-12-01"])).status() == 204
+
+    second = office.approved_case(case_of([tenancy("1A", "bo", "2026-11-16", "2026-12-01")]))
+    expect office.nets(second) == ["bo 150.00"] and office.weight(second) == "150.00 supervisor"
+    expect office.usage(second) == (300, 150, 150)
+    expect office.tenancies("1A")
+      == ["ann 2026-09-01 2026-11-01: 300.00 310.00", "bo 2026-11-16 2200-01-01: 150.00"]
+  })
+}
+
+test "a tenancy mixes with a swap of meters, in either order" with scenarios {
+  with_server(() => {
+    (office, _, _) = office_with_ann()
+    _ = office.add_customer("gus")
+    office.add_billed_flat("1B", "gus", ["2026-11-01", "2026-12-01"], [120])
+    move = `{"type":"assignment","meter":"M-$1","premises":"$2","period":{"from":"2026-11-01"}}`
+    facts: List<Text> = [
+      fill(move, ["1A", "1B"]),
+      fill(move, ["1B", "1A"]),
+      tenancy("1A", "bo", "2026-11-16"),
+    ]
+    for order in [facts, facts.reversed()] {
+      case = office.open_case(case_of(order))
+      expect office.nets(case) == ["ann -240.00", "bo 60.00", "gus 180.00"]
+      expect office.weight(case) == "480.00 supervisor"
+    }
+  })
+}
+
+test "an approval that races a clerk's new tenancy leaves no vacant piece let" with scenarios {
+  with_server(() => {
+    (office, _, _) = office_with_ann()
+    case = office.verified_case(case_of([vacancy("1A", "2026-11-01")]))
+    lease = `{"customer":"bo","tariff":"plain","period":{"from":"2026-11-16"}}`
+    replies = simulate(only: [], () => tasks.map_index(3, i => {
+      if i == 0 {
+        return office.clerk.post("/premises/1A/tenancies", lease).status()
+      }
+
+      take_step(office.supervisor, case, "approve").status()
+    }))
+
+    expect replies[0] == 409 and replies.sorted() == [200, 409, 409]
+    expect office.tenancies("1A") == ["ann 2026-09-01 2026-11-01: 300.00 310.00"]
+    expect office.clerk.get("/premises/1A").int_at("replaced.size") == 1
+  })
+}
+
 test "a case that names a clerk's premises or customer is her own" with scenarios {
   with_server(() => {
     (office, _, _) = office_with_ann()

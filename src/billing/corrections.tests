@@ -65,6 +65,25 @@ test "an assignment touches the premises that lose the meter, and those that gai
     == ["1A 2026-01-10 2026-01-20", "1B 2026-01-10 2026-01-20"]
 }
 
+fn vacant(premises: Code, from: Str, until: Str) -> Correction {
+  :vacancy(TrueVacancy { premises, period: period(from, until) })
+}
+
+test "two vacancies only clash if they share a day at one premises" {
+  january = vacant("1A", "2026-01-01", "2026-02-01")
+  check_consistent([
+    january,
+    vacant("1A", "2026-02-01", "2026-03-01"),
+    vacant("1B", "2026-01-01", "2026-02-01"),
+    move("1A", "2026-01-01", "2026-02-01"),
+    reread("2026-01-01", 1),
+  ])
+  expect check_consistent([january, vacant("1A", "2026-01-31", "2026-03-01")]) fails error.Error {
+    status: 400,
+    ..,
+  }
+}
+
 test "two corrections can't be about the same day of one meter" {
   january = move("1B", "2026-01-01", "2026-02-01")
   check_consistent([
