@@ -23,10 +23,11 @@ pub fn change(
 ) -> Money {
   first = shares[0].target
   (bill, billed_on) = (first.bill, first.old_tariff else first.tariff)
+  old_tariff = known.get(billed_on) else panic("a tenancy's tariff is on record")
   metered = if first.kind.is_new() {
     none
   } else {
-    known[billed_on].cost(bill.period, days => uncorrected.usage(first.premises, days))
+    old_tariff.cost(bill.period, days => uncorrected.usage(first.premises, days))
   }
 
   // The days that stay as they were billed, until a piece on the same tariff carries them on.
@@ -47,7 +48,7 @@ pub fn change(
   }
 
   if older is some(start) {
-    corrected += known[billed_on].cost(start, days => uncorrected.usage(first.premises, days))
+    corrected += old_tariff.cost(start, days => uncorrected.usage(first.premises, days))
       else panic("the whole bill was priced")
   }
 
