@@ -1,15 +1,17 @@
 // Compares whole cases with the slow model in model.tests, on made-up buildings.
 import random
 import ./billing/cases { Figures }
+import ./billing/comparisons { CorrectedBill }
 import ./billing/corrections { Correction }
 import ./billing/limit
 import ./billing/policy { Policy }
+import ./billing/premises { HeldBill, Holder }
 import ./billing/roles { Role }
 import ./billing/samples { signed }
 import ./billing/tariffs { Money }
 import ./model {
-  Approval, Building, Findings, ModelBill, Tally, Terms, customers, date, make_building, make_terms,
-  owed, span,
+  Approval, Building, Findings, ModelBill, ModelLine, Tally, Terms, customers, date, day_count,
+  flats, lines_of, make_building, make_terms, nobody, owed, span,
 }
 import ./state { Customer }
 
@@ -37,32 +39,73 @@ fn with_low_limits(edit rng: random.Rng) -> Policy {
 
 fn standing(state: State, bill: ModelBill) -> limit.Standing {
   site = state.premises.get("F{bill.tenancy.flat}") else panic("it's on record")
-  bills = site.tenancies.flat_map(tenancy => tenancy.bills)
+  bills = site.tenancies.flat_map(tenancy => tenancy.bills) + site.vacant
   (bills.first_where(each => each.period.from == date(bill.from)) else panic("so is this")).standing
 }
 
 // A case that has been approved, and the model from before it and after.
-data Round { id: Text, before: Building, after: Building, findings: Findings, terms: Terms }
+data Round {
+  id: Text,
+  before: Building,
+  after: Building,
+  findings: Findings,
+  lines: List<ModelLine>,
+  terms: Terms,
+}
+
+fn Round.check_tenancies(self, state: State) {
+  for flat in 0..flats {
+    site = state.premises.get("F{flat}") else panic("it's on record")
+    expect site.tenancies.map(each => (each.customer, each.tariff, each.period))
+      == @after.tenancies
+        .filter(each => each.flat == flat)
+        .map(each => (each.customer, "t{each.tariff}", span(each.from, each.until)))
+    expect site.all_bills().map(held => (Text(held.holder?.customer else nobody), held.bill.period))
+      == @after.bills
+        .filter(bill => bill.tenancy.flat == flat)
+        .map(bill => (bill.tenancy.customer, span(bill.from, bill.until)))
+  }
+}
+
+// The line that's on file for one of the model's.
+fn Round.filed(self, state: State, line: ModelLine) -> CorrectedBill {
+  comparison = state.comparisons.get((@id, Text(line.customer()))) else panic("they have a line")
+  (id, period) = ("F{line.was.tenancy.flat}", span(line.was.from, line.was.until))
+  comparison.bills.first_where(bill => bill.premises == id and bill.period == period)
+    else panic("it's among them")
+}
 
 fn Round.check_bills(self, state: State, figures: Figures) {
-  var size = 0, refunds = 0, charges = 0
-  for at, bill in @after.bills {
-    (was, now) = (@before.bills[at], standing(state, bill))
+  for bill in @after.bills {
+    now = standing(state, bill)
     expect now.usage == bill.usage and now.cost.units == bill.cost
     expect now.lowest.units == bill.charged.min()
 
     // Whatever the rule for touching says, no bill whose usage has changed is left out.
-    expect @findings.touches(bill) or @after.rebuilt(bill).usage == @before.rebuilt(bill).usage
+    if not @findings.touches(bill) {
+      expect @after.rebuilt(bill).usage == @before.rebuilt(bill).usage
+      expect now.charged.units == bill.charged[bill.charged.size - 2]
+    }
+  }
 
-    // A refund is made in full, and so is a charge that's all inside the limit.
-    (change, moved) = (was.change_for(bill.cost), now.charged.units - was.charged_now())
-    expect if change <= 0 or bill.from >= @terms.cutoff {
+  var size = 0, refunds = 0, charges = 0
+  for line in @lines {
+    (was, filed) = (line.was, @filed(state, line))
+    expect (filed.before.cost.units, filed.before.charged.units) == (was.cost, was.charged_now())
+    expect filed.after.cost.units == line.cost()
+    if line.now is some(piece) { expect filed.after == standing(state, piece) }
+
+    // A refund is made in full, and so is a charge that's all inside the limit, unless it's for a
+    // later piece of the customer's own bill.
+    (change, moved) = (line.change(), filed.adjustment().units)
+    is_later_piece = was != line.cut_from and line.customer() == line.cut_from.tenancy.customer
+    expect if change <= 0 or (was.from >= @terms.cutoff and not is_later_piece) {
       moved == change
     } else {
       0 <= moved <= change
     }
 
-    size += (bill.cost - was.cost).abs()
+    size += (line.cost() - was.cost).abs()
     refunds += max(-moved, 0)
     charges += max(moved, 0)
   }
@@ -72,18 +115,14 @@ fn Round.check_bills(self, state: State, figures: Figures) {
 }
 
 fn Round.check_customer(self, state: State, customer: Str) {
-  own = @before.bills.filter(bill => bill.tenancy.customer == customer and @findings.touches(bill))
+  own = @lines.filter(line => line.customer() == customer)
   expect state.notices.has((customer, @id)) == not own.is_empty()
   expect state.comparisons.has((@id, customer)) == not own.is_empty()
   comparison = state.comparisons.get((@id, customer)) else return
 
-  net = owed(@before, @after, customer, @terms.cutoff)
-  expect comparison.net().units == net
-  expect own.sum(bill => standing(state, bill).charged.units - bill.charged_now()) == net
-  expect comparison.bills
-      .map(bill => (bill.premises, bill.period.from, bill.after))
-      .sorted_by(it => (it.0[..], it.1))
-    == own.map(bill => ("F{bill.tenancy.flat}", date(bill.from), standing(state, bill)))
+  expect comparison.net().units == owed(@before, @after, own, @terms.cutoff)
+  expect comparison.bills.sorted_by(bill => bill.premises[..])
+    == own.map(line => @filed(state, line))
 }
 
 fn Round.check_usage(self, figures: Figures) {
@@ -104,13 +143,15 @@ fn Round.check_usage(self, figures: Figures) {
 }
 
 test "after each case, every bill is what the model makes of the corrected facts" (seed: u32) {
+  relet_until = each(0, day_count)
   var rng = random.new(seed)
   var building = make_building(edit rng)
   var state = building.as_state(), approvals = List<Approval>()
   state.policy = with_low_limits(edit rng)
   for number in 0..6 {
     before = copy building
-    (id, terms, findings) = ("k{number}", make_terms(edit rng), building.correct(edit rng))
+    (id, terms) = ("k{number}", make_terms(edit rng))
+    findings = building.correct(edit rng, relet_until)
     if not building.accepts(findings) {
       expect work_out(state, findings.facts, date(terms.opened)) fails error.Error {
         status: 409,
@@ -127,15 +168,16 @@ test "after each case, every bill is what the model makes of the corrected facts
 
     // The rules don't say which old undercharge is set against a refund, so the model takes note.
     for edit bill in building.bills { bill.charged.push(standing(state, bill).charged.units) }
-    round = Round { id, before, after: building, findings, terms }
+    lines = lines_of(before, building, findings)
+    round = Round { id, before, after: building, findings, lines, terms }
+    round.check_tenancies(state)
     round.check_bills(state, figures)
     for customer in customers { round.check_customer(state, customer) }
     round.check_usage(figures)
 
-    rebuilt = building.bills.filter(bill => findings.touches(bill))
     approval = Approval {
       on: terms.opened + days_to_approve,
-      flats: rebuilt.map(bill => bill.tenancy.flat),
+      flats: lines.map(line => line.was.tenancy.flat),
       size: figures.totals.size.units,
     }
 
@@ -149,7 +191,7 @@ test "repeating a case changes nothing, so a write-off can't be worn away" (seed
   var rng = random.new(seed)
   var building = make_building(edit rng)
   var state = building.as_state()
-  findings = building.correct(edit rng)
+  findings = building.correct(edit rng, each(0, day_count))
   if not building.accepts(findings) { return }
   _ = put_through(edit state, "first", findings.facts, make_terms(edit rng))
   facts = findings.facts.filter(fact => fact is not :remove_reading(_))
@@ -203,6 +245,65 @@ test "nobody is worse off for what a case corrects before the cutoff" (seed: u32
   }
 }
 
+// This knows nothing of lines, or of how their limits go together.
+test "nobody pays more when a case only corrects who held the days before the cutoff" (seed: u32) {
+  var rng = random.new(seed)
+  var before = make_building(edit rng)
+  before.bill_exactly()
+  for _ in 0..6 {
+    var after = copy before, state = before.as_state()
+    terms = make_terms(edit rng)
+    findings = after.correct(edit rng, min(terms.cutoff, day_count))
+    facts = findings.facts.filter(fact => fact.meter() is none)
+    if facts != findings.facts or not after.accepts(findings) { continue }
+    _ = put_through(edit state, "k", facts, terms)
+    for comparison in state.comparisons.all().values() { expect comparison.net() <= 0 }
+  }
+}
+
+// This knows nothing of how bills are cut.
+test "no run of cases loses or doubles a billed day, or forgets what was issued" (seed: u32) {
+  var rng = random.new(seed)
+  var building = make_building(edit rng)
+  var state = building.as_state()
+  issued = copy building.bills
+  for number in 0..6 {
+    before = copy building
+    findings = building.correct(edit rng, day_count)
+    if not building.accepts(findings) {
+      building = before
+      continue
+    }
+
+    _ = put_through(edit state, "k{number}", findings.facts, make_terms(edit rng))
+    building.rebuild_touched(findings)
+  }
+
+  for flat in 0..flats {
+    site = state.premises.get("F{flat}") else panic("it's on record")
+    (own, current) = (issued.filter(bill => bill.tenancy.flat == flat), site.all_bills())
+    for on in 0..day_count {
+      payers = current
+        .filter(held => held.bill.period.has(date(on)))
+        .map(held => Text(held.holder?.customer else nobody))
+      expect payers == own
+        .filter(bill => bill.from <= on < bill.until)
+        .map(_ => Text(building.holder(flat, on).0))
+    }
+
+    expect site.vacant.all(piece => piece.standing.charged == 0)
+    on_record =
+      current + site.replaced.map(each => HeldBill { holder: each.holder, bill: each.bill })
+    for bill in own {
+      expect on_record.any(held => {
+        held.holder == Holder { customer: bill.tenancy.customer, tariff: "t{bill.tenancy.tariff}" }
+          and (held.bill.period, held.bill.usage, held.bill.amount.units)
+            == (span(bill.from, bill.until), bill.usage, bill.cost)
+      })
+    }
+  }
+}
+
 // This is about the harm as well, and knows nothing of which cases are related.
 test "a case's approver could have approved all that has lately changed at its flats" (seed: u32) {
   var rng = random.new(seed)
@@ -221,9 +322,9 @@ test "a case's approver could have approved all that has lately changed at its f
     terms.opened += rng.below(19)  // so that all six are within 90 days
     level = put_through(edit state, "k{number}", findings.facts, terms).level
     building.rebuild_touched(findings)
-    flats = original.filter(bill => findings.touches(bill)).map(bill => bill.tenancy.flat)
+    touched = original.filter(bill => findings.touches(bill)).map(bill => bill.tenancy.flat)
     as_one_case = original
-      .filter(bill => flats.has(bill.tenancy.flat))
+      .filter(bill => touched.has(bill.tenancy.flat))
       .sum(bill => (standing(state, bill).cost.units - bill.cost).abs())
     expect level.rank >= state.policy.level_for(Money.units(as_one_case)).rank
   }
@@ -238,10 +339,11 @@ test "nobody can open a case that would rebuild one of their own bills" (seed: u
     state.customers.put(id, Customer { name: "A clerk", member: id })
   }
 
-  findings = building.correct(edit rng)
+  before = copy building
+  findings = building.correct(edit rng, each(0, day_count))
   proposal = Proposal { evidence: "e", explanation: "e", corrections: findings.facts }
-  for bill in building.bills.filter(each => findings.touches(each)) {
-    by = signed(bill.tenancy.customer, :clerk)
+  for line in lines_of(before, building, findings) {
+    by = signed(line.customer(), :clerk)
     expect open(edit state, "k", proposal, by) fails error.Error { code: "own_bills", .. }
   }
 }

@@ -1,18 +1,21 @@
 // A slow model of a building, its meters and its bills. It's written from the rules in README.md
 // and NOTES.md, counts in plain days and cents, and calls none of the billing code's arithmetic.
 import random
-import ./billing/corrections { Correction, FalseReading, TrueAssignment, TrueReading }
+import ./billing/corrections {
+  Correction, FalseReading, TrueAssignment, TrueReading, TrueTenancy, TrueVacancy,
+}
 import ./billing/days { Day, Period }
 import ./billing/meters { Meter, Reading }
 import ./billing/premises { Premises, Tenancy, issued }
 import ./billing/samples { day }
 import ./billing/tariffs { Millionths, Money, Prices, Tariff, Tier }
-import ./state { State }
+import ./state { Customer, State }
 
 // Day 0 is 2026-01-01.
-const day_count = 120
-const flats = 3
+pub const day_count = 120
+pub const flats = 3
 pub const customers = ["c0", "c1", "c2"]
+pub const nobody = ""  // the customer of a vacant piece
 
 pub fn date(on: Int) -> Day { day("2026-01-01") + Day(on) }
 pub fn span(from: Int, until: Int) -> Period { Period { from: date(from), until: date(until) } }
@@ -100,6 +103,53 @@ fn ModelBill.priced(self, used: fn(Int, Int) -> Int) -> Int {
   cost
 }
 
+// The days' customer and tariff.
+pub fn Building.holder(self, flat: Int, on: Int) -> (Text, Int) {
+  found = @tenancies.first_where(each => each.flat == flat and each.from <= on < each.until)
+    else return (nobody, 0)
+  (found.customer, found.tariff)
+}
+
+// Divides some days into runs with one customer and tariff. It also does so where `is_edge` says.
+fn runs(
+  flat: Int,
+  from: Int,
+  until: Int,
+  holder: fn(Int) -> (Text, Int),
+  is_edge: fn(Int) -> Bool,
+) -> List<ModelTenancy> {
+  var found = List<ModelTenancy>()
+  for on in from..until {
+    (customer, tariff) = holder(on)
+    if on == from or holder(on - 1) != holder(on) or is_edge(on) {
+      found.push(ModelTenancy { flat, customer, tariff, from: on, until: on })
+    }
+
+    found[found.size - 1].until += 1
+  }
+
+  found
+}
+
+fn ModelBill.pieces(self, holder: fn(Int) -> (Text, Int)) -> List<ModelBill> {
+  runs(@tenancy.flat, @from, @until, holder, _ => false)
+    .map(tenancy => ModelBill { tenancy, from: tenancy.from, until: tenancy.until, charged: [0] })
+}
+
+// What a customer's days of the bill would come to if only those from the cutoff on were corrected.
+pub fn ModelBill.recently_corrected_for(
+  self,
+  customer: Str,
+  before: Building,
+  after: Building,
+  cutoff: Int,
+) -> Int {
+  flat = @tenancy.flat
+  @pieces(on => if on < cutoff { before.holder(flat, on) } else { after.holder(flat, on) })
+    .filter(piece => piece.tenancy.customer == customer)
+    .sum(piece => piece.recently_corrected(before, after, cutoff))
+}
+
 // What the bill would come to if the meters were only corrected from the cutoff on.
 pub fn ModelBill.recently_corrected(self, before: Building, after: Building, cutoff: Int) -> Int {
   @priced((from, until) => {
@@ -110,6 +160,7 @@ pub fn ModelBill.recently_corrected(self, before: Building, after: Building, cut
 
 // The bill as it should be, by the meters as they are now.
 pub fn Building.rebuilt(self, bill: ModelBill) -> ModelBill {
+  if bill.tenancy.customer == nobody { return bill }
   cost = bill.priced((from, until) => @used(bill.tenancy.flat, from, until))
   ModelBill { ..bill, usage: @used(bill.tenancy.flat, bill.from, bill.until), cost }
 }
@@ -203,6 +254,7 @@ pub fn Building.as_state(self) -> State {
     state.tariffs.put("t{tariff}", Tariff { prices: rates(tariff).map(rate => rate.as_prices()) })
   }
 
+  for id in customers { state.customers.put(id, Customer { name: id, member: none }) }
   for at, meter in @meters {
     readings = meter.readings.map((on, value) => Reading { date: date(on), value })
     state.meters.put("M{at}", meters.install("F{meter.home}", readings, meter.is_removed))
@@ -265,10 +317,89 @@ fn Findings.reread(edit self, id: Str, edit meter: ModelMeter, edit rng: random.
   @facts.push(:reading(TrueReading { meter: id, date: date(on), value }))
 }
 
-// Makes some corrections to the meters. They may all move along by a flat or two, or back home, and
-// the clerk may miss one.
-pub fn Building.correct(edit self, edit rng: random.Rng) -> Findings {
+// Half of the time, this is a day on which a bill begins or ends.
+fn Building.some_edge(self, edit rng: random.Rng, flat: Int) -> Int {
+  edges = @bills.filter(bill => bill.tenancy.flat == flat).flat_map(bill => [bill.from, bill.until])
+  if rng.below(2) == 0 or edges.is_empty() {
+    rng.below(day_count + 1)
+  } else {
+    edges[rng.below(edges.size)]
+  }
+}
+
+// Says who really held some of a flat's days before `until`.
+fn Building.relet(edit self, edit findings: Findings, edit rng: random.Rng, flat: Int, until: Int) {
+  var holders = List.filled_by(day_count, on => @holder(flat, on))
+  var edges = Set.of(@tenancies.filter(each => each.flat == flat).map(each => each.from))
+  ends = List.filled_by(rng.below(6), _ => min(@some_edge(edit rng, flat), until)).sorted()
+  for at in 1..ends.size {
+    (from, end) = (ends[at - 1], ends[at])
+    if from == end or rng.below(4) == 0 { continue }
+    var holder = (Text(nobody), 0)
+    (id, period) = ("F{flat}", span(from, end))
+    if rng.below(4) == 0 {
+      findings.facts.push(:vacancy(TrueVacancy { premises: id, period }))
+    } else {
+      holder = (customers[rng.below(customers.size)], rng.below(2))
+      findings.facts.push(:tenancy(TrueTenancy {
+        premises: id,
+        period,
+        customer: holder.0,
+        tariff: "t{holder.1}",
+      }))
+    }
+
+    for on in from..end {
+      holders[on] = holder
+      findings.touched.add((flat, on))
+    }
+
+    edges.retain(on => on < from or end < on)
+  }
+
+  @tenancies.retain(each => each.flat != flat)
+  @tenancies.extend(
+    runs(flat, 0, day_count, on => holders[on], on => edges.has(on))
+      .filter(each => each.customer != nobody)
+  )
+}
+
+// The billed customer's earliest piece carries on from the bill, and the others start from zero.
+fn Building.cut_bills(edit self, edit findings: Findings) {
+  var all = List<ModelBill>()
+  for bill in @bills {
+    if findings.touches(bill) {
+      for on in bill.from..bill.until { findings.touched.add((bill.tenancy.flat, on)) }
+    }
+
+    var pieces = bill.pieces(on => @holder(bill.tenancy.flat, on))
+    if edit pieces.first_where(each => each.tenancy.customer == bill.tenancy.customer)
+        is some(kept) {
+      kept = ModelBill { ..bill, tenancy: kept.tenancy, from: kept.from, until: kept.until }
+    }
+
+    all.append(pieces)
+  }
+
+  @bills = all
+}
+
+// Makes some corrections to the meters, and to the tenancies before the day `relet_until`.
+pub fn Building.correct(edit self, edit rng: random.Rng, relet_until: Int = 0) -> Findings {
   var findings = Findings {}
+  if relet_until == 0 or rng.below(2) == 0 { @correct_meters(edit findings, edit rng) }
+  if relet_until > 0 {
+    for flat in 0..flats { @relet(edit findings, edit rng, flat, relet_until) }
+    rng.shuffle(edit findings.facts)
+  }
+
+  @add_estimates(edit findings)
+  @cut_bills(edit findings)
+  findings
+}
+
+// They may all move along by a flat or two, or back home, and the clerk may miss one.
+fn Building.correct_meters(edit self, edit findings: Findings, edit rng: random.Rng) {
   (from, turn) = (rng.below(day_count), rng.below(flats + 2))
   until = from + 1 + rng.below(day_count - from)
   for at in 0..@meters.size {
@@ -278,9 +409,6 @@ pub fn Building.correct(edit self, edit rng: random.Rng) -> Findings {
       findings.move("M{at}", edit meter, (meter.home + turn) % flats, from, until)
     }
   }
-
-  @add_estimates(edit findings)
-  findings
 }
 
 // Whether the two bills are at one flat, and every step from one to the other rests on a guess.
@@ -301,7 +429,9 @@ fn Building.add_estimates(self, edit findings: Findings) {
   first = copy findings
   for at, bill in @bills {
     is_tied = any other in 0..@bills.size { first.touches(@bills[other]) and @are_tied(at, other) }
-    if is_tied and bill.usage != @used(bill.tenancy.flat, bill.from, bill.until) {
+    if is_tied
+        and bill.tenancy.customer != nobody
+        and bill.usage != @used(bill.tenancy.flat, bill.from, bill.until) {
       findings.touched.add((bill.tenancy.flat, bill.from))
     }
   }
@@ -335,7 +465,7 @@ pub data Tally { recorded: Map<Text, Int>, rebuilt: Int = 0, vacant: Int = 0, el
 
 // Where each day's usage went, for the meters that were corrected or ever served a touched flat.
 pub fn Building.tally(self, findings: Findings, from: Int, until: Int) -> Tally {
-  rebuilt = @bills.filter(bill => findings.touches(bill))
+  rebuilt = @bills.filter(bill => findings.touches(bill) and bill.tenancy.customer != nobody)
   var tally = Tally { recorded: Map() }
   for at, meter in @meters {
     is_involved = findings.facts.any(fact => fact.meter() == "M{at}")
@@ -384,26 +514,79 @@ pub fn ModelBill.change_for(self, cost: Int) -> Int {
   -min(@cost - cost, @charged_now() - floor)
 }
 
-// What a case should come to for a customer: the recent days' share, and any old overpayment.
-pub fn owed(before: Building, after: Building, customer: Str, cutoff: Int) -> Int {
-  var recent = 0, barred = 0
-  for at, bill in before.bills {
-    if bill.tenancy.customer != customer { continue }
-    change = bill.change_for(after.bills[at].cost)
-    recent_days = max(bill.until - max(bill.from, cutoff), 0)
-    var share = (change * recent_days).floor_div(bill.until - bill.from)
-    if bill.from < cutoff < bill.until {
-      metered = before.rebuilt(bill).cost
-      by_meters = bill.recently_corrected(before, after, cutoff) - metered
-      otherwise = ((metered - bill.cost) * recent_days).floor_div(bill.until - bill.from)
-      share = min(share, max(by_meters + otherwise, min(change, 0)))
-    }
+// A line of a comparison. `was` is blank if the line is new, and `now` if its customer keeps
+// nothing.
+pub data ModelLine { was: ModelBill, now: ModelBill?, cut_from: ModelBill }
 
-    recent += share
-    barred += change - share
+pub fn ModelLine.customer(self) -> Str { @was.tenancy.customer }
+
+pub fn ModelLine.cost(self) -> Int { @now?.cost else 0 }
+
+pub fn ModelLine.change(self) -> Int {
+  if @now is none and @was.charged_now() >= 0 {
+    -@was.charged_now()
+  } else if @now is none {
+    max(-@was.cost, 0)
+  } else {
+    @was.change_for(@cost())
+  }
+}
+
+// All the lines of a case, given the building before it and after.
+pub fn lines_of(before: Building, after: Building, findings: Findings) -> List<ModelLine> {
+  var lines = List<ModelLine>()
+  for bill in before.bills.filter(each => findings.touches(each)) {
+    var pieces = after.bills.filter(
+      each => each.tenancy.flat == bill.tenancy.flat and bill.from <= each.from < bill.until
+    )
+    kept = pieces.find_where(each => each.tenancy.customer == bill.tenancy.customer)
+    lines.push(ModelLine {
+      was: bill,
+      now: if kept is some(at) { pieces.remove(at) } else { none },
+      cut_from: bill,
+    })
+
+    for piece in pieces {
+      lines.push(ModelLine {
+        was: ModelBill { ..piece, usage: 0, cost: 0, charged: [0] },
+        now: piece,
+        cut_from: bill,
+      })
+    }
   }
 
-  recent + min(barred, 0)
+  lines.filter(line => line.customer() != nobody)
+}
+
+fn ModelBill.recent_share(self, cents: Int, cutoff: Int) -> Int {
+  (cents * max(@until - max(@from, cutoff), 0)).floor_div(@until - @from)
+}
+
+// What a case should come to for a customer: the recent days' share, and any old overpayment.
+pub fn owed(before: Building, after: Building, own: [ModelLine], cutoff: Int) -> Int {
+  var recent = 0
+
+  // Their lines of their own bill go together, and any other line stands alone.
+  groups = own.group_by(line => {
+    is_own_bill = line.cut_from.tenancy.customer == line.customer()
+    (line.was.tenancy.flat, if is_own_bill { line.cut_from.from } else { line.was.from })
+  })
+
+  for _, lines in groups {
+    (bill, customer) = (lines[0].was, lines[0].customer())
+    metered = if lines[0].cut_from.tenancy.customer == customer {
+      before.rebuilt(bill).cost
+    } else {
+      0
+    }
+
+    by_dates = bill.recently_corrected_for(customer, before, after, cutoff) - metered
+    otherwise = bill.recent_share(metered - bill.cost, cutoff)
+    by_days = lines.sum(line => line.was.recent_share(line.change(), cutoff))
+    recent += min(by_days, max(by_dates + otherwise, lines.sum(line => min(line.change(), 0))))
+  }
+
+  min(recent, own.sum(line => line.change()))
 }
 
 // What a case came to in cents, and the flats where it rebuilt a bill.
