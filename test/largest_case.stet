@@ -1,6 +1,7 @@
 // Takes the largest case that the limits allow through the built server: 100 meters that each
 // served the next flat, with 120 bills for each flat over 56 years. It then kills the server, to
-// see that the approval is really on the disk. Last come cases with the most corrections allowed.
+// see that the approval is really on the disk. Then come cases with the most corrections allowed,
+// and the largest that cut bills.
 import exec
 import json { Json }
 import random
@@ -149,8 +150,45 @@ fn check_long_history(staff: Staff) {
   }
 }
 
-fn check_too_large(clerk: Person, count: Int) {
-  text = crossed(count).replace("'", "\"")
+fn letting(flat: Int, customer: Int?, from: Int, until: Int) -> Text {
+  (first, end) = (time.Date.from_day_number(from), time.Date.from_day_number(until))
+  days = "'premises':'F{flat}','period':\{'from':'{first}','until':'{end}'}"
+  holder = customer else return "\{'type':'vacancy',{days}}"
+  "\{'type':'tenancy',{days},'customer':'C{holder}','tariff':'home'}"
+}
+
+// Each of the first `count` flats really belonged to the next one's customer, which makes two lines
+// of every bill.
+fn shifted(count: Int) -> Text {
+  case_of(List.filled_by(count, n => letting(n, n + 1, 0, bills_each * bill_days)))
+}
+
+fn Staff.check_lines(self, id: Str, count: Int) {
+  case = json.parse(@clerk.api.get("/cases/{id}").body)
+  var lines = 0
+  for customer in case.at("customers").items() { lines += customer.at("bills").int() }
+  if lines != count { panic("a case has the wrong number of lines") }
+}
+
+// The most lines that a case may have, and then ten cases in a row that each cut one flat's bills
+// at 2,000 more days.
+fn check_cut_bills(staff: Staff) {
+  check_too_large(staff.clerk, shifted(51))
+  staff.check_lines(staff.put_through(shifted(50)), 12_000)
+
+  add_flat(staff.clerk, 300)
+  for round in 0..10 {
+    facts = List.filled_by(1_000, slot => {
+      day = slot * 20 + round * 2
+      letting(300, if slot % 2 == 0 { round } else { none }, day, day + 1)
+    })
+
+    _ = staff.put_through(case_of(facts))
+  }
+}
+
+fn check_too_large(clerk: Person, case: Str) {
+  text = case.replace("'", "\"")
   reply =
     clerk.api.send("/cases", web.Request { method: "POST", body: :bytes("application/json", text) })
   if reply is not :response(web.Response { status: 422, .. }) {
@@ -168,7 +206,7 @@ fn main() {
     `{'prices':[{'from':'1970-01-01','tiers':[{'above':0,'price':1}]}]}`,
   )
   for n in 0..=flats { add_flat(clerk, n) }
-  check_too_large(clerk, flats + 1)
+  check_too_large(clerk, crossed(flats + 1))
 
   (checker, director) = (hire(admin, "carl", "clerk"), hire(admin, "dina", "director"))
   staff = Staff { clerk, checker, director }
@@ -186,5 +224,6 @@ fn main() {
   if case.at("size").json() != "{bills_each * 2 * (flats - 1)}.00" { panic("the size is wrong") }
 
   check_long_history(staff)
+  check_cut_bills(staff)
   if exec.stop(server, :term, 10s) is not :exited(0) { panic("the server didn't stop cleanly") }
 }

@@ -51,10 +51,17 @@ fn piece_for(held: HeldBill, holder: Holder?, days: Period, case: Str) -> Bill? 
   piece
 }
 
+// The same, of all the bills. They're in order.
+fn pieces_for(all: [HeldBill], holder: Holder?, days: Period, case: Str) -> List<Bill> {
+  rest = all[all.partition_point(held => held.bill.period.until <= days.from)..]
+  during = rest[..rest.partition_point(held => held.bill.period.from < days.until)]
+  during.filter_map(held => piece_for(held, holder, days, case))
+}
+
 fn replaced(held: HeldBill, relet: Premises, case: Str) -> Replaced? {
-  holder = try held.holder
-  stays =
-    relet.tenancies.any(each => each.period.covers(held.bill.period) and each.holder() == holder)
+  (holder, period) = (try held.holder, held.bill.period)
+  stays = relet.tenancies_during(period)
+    .any(each => each.period.covers(period) and each.holder() == holder)
   if stays { none } else { Replaced { holder, bill: held.bill, case } }
 }
 
@@ -62,18 +69,15 @@ fn replaced(held: HeldBill, relet: Premises, case: Str) -> Replaced? {
 // between them. The new pieces have yet to be priced.
 pub fn cut(site: Premises, relet: Premises, case: Str) -> Premises {
   all = site.all_bills()
-  tenancies = relet.tenancies.map(tenancy => {
-    holder = some(tenancy.holder())
-    Tenancy {
-      ..tenancy,
-      bills: all.filter_map(held => piece_for(held, holder, tenancy.period, case)),
-    }
+  tenancies = relet.tenancies.map(tenancy => Tenancy {
+    ..tenancy,
+    bills: pieces_for(all, tenancy.holder(), tenancy.period, case),
   })
 
   Premises {
     address: site.address,
     tenancies,
-    vacant: gaps(relet).flat_map(gap => all.filter_map(held => piece_for(held, none, gap, case))),
+    vacant: gaps(relet).flat_map(gap => pieces_for(all, none, gap, case)),
     replaced: site.replaced + all.filter_map(held => replaced(held, relet, case)),
   }
 }

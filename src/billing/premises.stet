@@ -1,6 +1,6 @@
 // An address, who lived there when, and the bills that they were sent.
 import error
-import ./days { Day, Period }
+import ./days { Day, Period, end_of_time }
 import ./ids { Label }
 import ./limit { Standing }
 import ./tariffs { Money }
@@ -69,12 +69,26 @@ fn are_let_once(tenancies: [Tenancy]) -> Bool {
 }
 
 fn are_unlet(pieces: [Bill], tenancies: [Tenancy]) -> Bool {
-  pieces.all(piece => not tenancies.any(tenancy => tenancy.period.overlaps(piece.period)))
+  pieces.all(piece => {
+    next = tenancies.get(tenancies.partition_point(each => each.period.until <= piece.period.from))
+    piece.period.until <= (next?.period.from else end_of_time)
+  })
 }
 
 pub fn Premises.tariffs(self) -> List<Text> { @tenancies.map(tenancy => tenancy.tariff) }
 
-pub fn Premises.is_let_on(self, day: Day) -> Bool { @tenancies.any(each => each.period.has(day)) }
+pub fn Premises.is_let_on(self, day: Day) -> Bool {
+  claim result == any each in @tenancies { each.period.has(day) }
+
+  next = @tenancies.get(@tenancies.partition_point(each => each.period.until <= day))
+  next is some(tenancy) and tenancy.period.from <= day
+}
+
+// The tenancies that share a day with the period.
+pub fn Premises.tenancies_during(self, period: Period) -> [Tenancy] {
+  rest = @tenancies[@tenancies.partition_point(each => each.period.until <= period.from)..]
+  rest[..rest.partition_point(each => each.period.from < period.until)]
+}
 
 // Every bill in `some_of` that a case has corrected is in `all`, for the same customer.
 spec fn has_corrections_of(all: [Tenancy], some_of: [Tenancy]) -> Bool {

@@ -58,7 +58,7 @@ spec fn has_target(targets: [Target], id: Str, customer: Str, bill: Bill) -> Boo
 // The lines that come of one bill or vacant piece, in the order of their pieces.
 fn targets_for(id: Str, held: HeldBill, relet: Premises) -> List<Target> {
   var targets = List<Target>(), has_line = false
-  for tenancy in relet.tenancies {
+  for tenancy in relet.tenancies_during(held.bill.period) {
     piece = tenancy.period.shared_with(held.bill.period) else continue
     kind: LineKind = if held.holder?.customer != tenancy.customer {
       :gained
