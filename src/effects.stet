@@ -1,10 +1,15 @@
 // Saves an approved case's meters, tenancies and bills, and gives its customers their notices.
+part proofs/effects
+
 import server/store
 import ./billing/appeals { Notice }
 import ./billing/comparisons { Comparison, CorrectedBill }
+import ./billing/corrections
+import ./billing/days { Day, Period }
+import ./billing/lettings { Letting }
 import ./billing/meters { Meter }
-import ./billing/pieces
-import ./billing/premises { Premises }
+import ./billing/pieces { Line }
+import ./billing/premises { Bill, HeldBill, Holder, Premises, Tenancy }
 import ./billing/rebuild
 import ./history
 import ./outcomes { Outcome, true_meter }
@@ -12,8 +17,10 @@ import ./state { State }
 
 pub fn put_into_effect(edit state: State, id: Str, outcome: Outcome, notice: Notice) {
   proved require outcome.is_on_file(state, id)
-  proved require rebuild.has_no_repeats(outcome.comparisons)
-    and outcomes.are_on_record(outcome.comparisons, state)
+  proved require rebuild.has_no_repeats(outcome.comparisons) and outcome.is_on_record(state)
+  proved require state.cases.row(id) is some(case)
+    and outcomes.are_relet(outcome.relet, state, corrections.lettings_of(case.proposal.corrections))
+    and outcome.has_relet_bills(state, corrections.lettings_of(case.proposal.corrections))
   claim history.took_effect(old state, state, id)
   claim every customer: Text {
     every case: Text {
@@ -41,9 +48,25 @@ pub fn put_into_effect(edit state: State, id: Str, outcome: Outcome, notice: Not
   proof each_day_is_listed_once(outcome.comparisons, bills)
   save_meters(edit state, outcome.meters)
   cut_bills(edit state.premises, id, outcome.relet)
+  spec cut = state
   correct_bills(edit state.premises, id, bills)
   give_notices(edit state, id, outcome.comparisons, notice)
-  proof saves_what_is_shown(old state, state, outcome.comparisons, bills)
+
+  spec all = corrections.lettings_of(state.cases.row(id)?.proposal.corrections else [])
+  prove are_cut_and_corrected(old state, cut, state, outcome, bills)
+  proof lines_are_saved(old state, cut, state, outcome, bills)
+  prove every site: Text {
+    history.is_changed_as_shown(
+      old state,
+      id,
+      all,
+      site,
+      (old state).premises.row(site),
+      state.premises.row(site),
+    )
+  } by {
+    is_changed_as_shown(old state, cut, state, id, all, outcome, bills, site)
+  }
 }
 
 fn save_meters(edit state: State, corrected: Map<Text, Meter>) {
@@ -52,7 +75,14 @@ fn save_meters(edit state: State, corrected: Map<Text, Meter>) {
   for id, meter in corrected { state.meters.put(id, meter) }
 }
 
+spec fn is_cut(was: Premises?, relet: Premises?, now: Premises?) -> Bool {
+  tenancies = relet else return now == was
+  was is some(earlier) and now is some(later) and pieces.is_cut(earlier, tenancies, later)
+}
+
 fn cut_bills(edit sites: store.Table<Text, Premises>, case: Str, relet: Map<Text, Premises>) {
+  claim every id: Text { is_cut((old sites).row(id), relet.get(id), sites.row(id)) }
+
   for id, tenancies in relet {
     site = sites.get(id) else panic("premises are never removed")
     sites.put(id, pieces.cut(site, tenancies, case))
@@ -78,7 +108,9 @@ fn give_notices(edit state: State, id: Str, all: [Comparison], notice: Notice) {
 spec fn agree_on_each_bill(bills: [CorrectedBill]) -> Bool {
   every a in bills {
     every b in bills {
-      if a.premises == b.premises and a.period.from == b.period.from { a.after == b.after }
+      if a.premises == b.premises and a.piece() is some(piece) and b.piece()?.from == piece.from {
+        a.after == b.after
+      }
     }
   }
 }
@@ -91,10 +123,11 @@ spec fn is_corrected(id: Text, was: Premises?, now: Premises?, bills: [Corrected
   saved.is_laid_out_as(site) and every t, tenancy in site.tenancies {
     every b, bill in tenancy.bills {
       saved.bill_at(t, b) is some(new)
-        and (new == bill
-          or any each in bills { each.premises == id and each.period.from == bill.period.from })
+        and (new == bill or any each in bills {
+          each.premises == id and each.piece()?.from == bill.period.from
+        })
         and every each in bills {
-          if each.premises == id and each.period.from == bill.period.from {
+          if each.premises == id and each.piece()?.from == bill.period.from {
             new.standing == each.after
           }
         }
@@ -118,36 +151,29 @@ fn correct_bills(edit sites: store.Table<Text, Premises>, case: Str, bills: [Cor
 
     var site = sites.get(group.key) else panic("premises are never removed")
     standings = group.value.filter_map(bill => ((try bill.piece()).from, bill.after))
-    site.correct_bills(Map.of_pairs(standings), case)
+    prove every each in bills {
+      if each.premises == group.key and each.piece() is some(piece) {
+        standings.has((piece.from, each.after))
+      }
+    }
+
+    prove every a in standings {
+      every b in standings { a.0 != b.0 or a.1 == b.1 }
+    }
+
+    by_day = Map.of_pairs(standings)
+    prove every each in bills {
+      if each.premises == group.key and each.piece() is some(piece) {
+        by_day.get(piece.from) == each.after
+      }
+    }
+
+    prove every from, _ in by_day {
+      any each in bills { each.premises == group.key and each.piece()?.from == from }
+    }
+
+    site.correct_bills(by_day, case)
     prove is_corrected(group.key, (old sites).row(group.key), site, bills)
     sites.put(group.key, site)
   }
-}
-
-spec fn are_listed(all: [Comparison], bills: [CorrectedBill]) -> Bool {
-  (every each in all {
-    every bill in each.bills { bills.has(bill) }
-  })
-    and every bill in bills {
-      any each in all { each.bills.has(bill) }
-    }
-}
-
-proof fn each_day_is_listed_once(all: [Comparison], bills: [CorrectedBill]) {
-  require rebuild.has_no_repeats(all) and are_listed(all, bills)
-  claim agree_on_each_bill(bills)
-}
-
-proof fn saves_what_is_shown(
-  before: State,
-  after: State,
-  all: [Comparison],
-  bills: [CorrectedBill],
-) {
-  require are_listed(all, bills) and outcomes.are_on_record(all, before)
-  require every id: Text {
-    is_corrected(id, before.premises.row(id), after.premises.row(id), bills)
-  }
-
-  claim every each in all { history.is_saved(each, before, after) }
 }

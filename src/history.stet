@@ -5,9 +5,11 @@ import server/saved_state { Tx }
 import ./billing/appeals { Appeal, Notice }
 import ./billing/cases { Case }
 import ./billing/comparisons { Comparison }
-import ./billing/days { Day }
+import ./billing/corrections
+import ./billing/lettings { Letting }
 import ./billing/meters { Meter }
-import ./billing/premises { Bill, Premises }
+import ./billing/pieces
+import ./billing/premises { Bill, HeldBill, Premises }
 import ./billing/roles { Signature }
 import ./state { State }
 
@@ -15,38 +17,101 @@ pub fn approves_a_case(before: State, after: State) -> Bool {
   not after.cases.all_changes(before.cases, (_, _, case) => case?.approved is none)
 }
 
-// One of the case's comparisons has the bill that begins on this day.
-pub spec fn is_shown(state: State, case: Str, site: Text, from: Day) -> Bool {
+// One of the case's lines leaves the bill that begins on this day where it now stands.
+pub spec fn is_shown(state: State, case: Str, site: Text, now: Bill) -> Bool {
   any customer: Text {
-    state.comparisons.row((case, customer)) is some(comparison)
-      and any bill in comparison.bills { bill.premises == site and bill.period.from == from }
+    state.comparisons.row((case, customer)) is some(comparison) and any bill in comparison.bills {
+      bill.premises == site and bill.piece()?.from == now.period.from and bill.after == now.standing
+    }
   }
 }
 
-// Each of the comparison's bills has gone from where it shows it before to where it shows it after.
+// The customer's comparison has a line that starts from this bill.
+pub spec fn is_compared(state: State, case: Str, site: Text, customer: Text, was: Bill) -> Bool {
+  state.comparisons.row((case, customer)) is some(comparison)
+    and any bill in comparison.bills { bill.line(customer).is_for_bill(site, customer, was) }
+}
+
+// Each of the comparison's lines has gone from where it shows it before to where it shows it after.
 pub spec fn is_saved(comparison: Comparison, before: State, after: State) -> Bool {
   every bill in comparison.bills {
     before.premises.row(bill.premises) is some(was)
-      and was.has_bill(comparison.customer, bill.period, bill.before)
+      and (bill.kind.is_new() or was.has_bill(comparison.customer, bill.period, bill.before))
       and after.premises.row(bill.premises) is some(now)
-      and now.has_bill(comparison.customer, bill.period, bill.after)
+      and if bill.piece() is some(piece) { now.has_bill(comparison.customer, piece, bill.after) }
   }
 }
 
-// No premises, tenancy or bill has changed, except for the bills that the case shows.
-pub spec fn changes_only_shown_bills(before: State, after: State, case: Str) -> Bool {
-  every site: Text {
-    if before.premises.row(site) is some(was) {
-      after.premises.row(site) is some(now)
-        and now.is_laid_out_as(was)
-        and every t, tenancy in was.tenancies {
-          every b, bill in tenancy.bills {
-            now.bill_at(t, b) == bill or is_shown(before, case, site, bill.period.from)
-          }
-        }
-    } else {
-      after.premises.row(site) is none
+// The tenancies are the same, and so is each bill, unless the case shows it.
+pub spec fn is_rebuilt_as_shown(
+  state: State,
+  case: Str,
+  site: Text,
+  was: Premises,
+  now: Premises,
+) -> Bool {
+  now.is_laid_out_as(was) and every t, tenancy in was.tenancies {
+    every b, bill in tenancy.bills {
+      now.bill_at(t, b) is some(new) and (new == bill or is_shown(state, case, site, new))
     }
+  }
+}
+
+// The same days are billed. Each old bill is still with its holder, or else is on record as
+// replaced and has a line. Each bill now is an old one, or is as the case shows it.
+pub spec fn is_cut_as_shown(
+  state: State,
+  case: Str,
+  site: Text,
+  was: Premises,
+  now: Premises,
+) -> Bool {
+  now.address == was.address
+    and pieces.bills_same_days(was, now)
+    and (every each in was.replaced { now.replaced.has(each) })
+    and (every tenancy in was.tenancies {
+      every bill in tenancy.bills {
+        now.has_issued(tenancy.holder(), bill)
+          or (pieces.has_replaced(now, tenancy.holder(), bill)
+            and is_compared(state, case, site, tenancy.customer, bill))
+      }
+    })
+    and every tenancy in now.tenancies {
+      every bill in tenancy.bills {
+        was.holds(HeldBill { holder: tenancy.holder(), bill }) or is_shown(state, case, site, bill)
+      }
+    }
+}
+
+pub spec fn is_changed_as_shown(
+  state: State,
+  case: Str,
+  all: [Letting],
+  site: Text,
+  was: Premises?,
+  now: Premises?,
+) -> Bool {
+  earlier = was else return now is none
+  later = now else return false
+  if any letting in all { letting.premises == site } {
+    lettings.are_made(all, site, earlier.tenancies, later.tenancies)
+      and is_cut_as_shown(state, case, site, earlier, later)
+  } else {
+    is_rebuilt_as_shown(state, case, site, earlier, later)
+  }
+}
+
+// No premises, tenancy or bill has changed, except as the case's corrections and lines say.
+pub spec fn changes_only_shown_bills(before: State, after: State, case: Str) -> Bool {
+  before.cases.row(case) is some(file) and every site: Text {
+    is_changed_as_shown(
+      before,
+      case,
+      corrections.lettings_of(file.proposal.corrections),
+      site,
+      before.premises.row(site),
+      after.premises.row(site),
+    )
   }
 }
 
@@ -80,16 +145,16 @@ pub proof fn new_state_has_no_notices() { claim notices_follow_approvals(State {
 
 spec fn corrects_no_bill(before: State, after: State) -> Bool {
   every site: Text {
-    premises.same_corrections(
-      before.premises.row(site)?.tenancies else [],
-      after.premises.row(site)?.tenancies else [],
-    )
+    (was, now) = (before.premises.row(site), after.premises.row(site))
+    premises.same_corrections(was?.tenancies else [], now?.tenancies else [])
+      and (was?.vacant else []) == (now?.vacant else [])
+      and (was?.replaced else []) == (now?.replaced else [])
   }
 }
 
-spec fn moves_no_bill_to_another_tariff(before: State, after: State) -> Bool {
+spec fn moves_no_bill(before: State, after: State) -> Bool {
   every site: Text {
-    premises.keeps_tariffs(
+    premises.keeps_holders(
       before.premises.row(site)?.tenancies else [],
       after.premises.row(site)?.tenancies else [],
     )
@@ -222,13 +287,12 @@ pub inline fn guard(before: State, after: State, edit tx: Tx) {
 
   // These never run, and are proved for every route instead.
   if not tx.skips_proof {
-    proved require moves_no_bill_to_another_tariff(before, after)
     proved require gives_time_to_appeal(before, after)
     proved require upholds_only_by_refunds(before, after)
 
     // A case takes effect for all of its customers when it's approved, and for none until then.
     proved require if notices_follow_approvals(before) { notices_follow_approvals(after) }
-    proved require corrects_no_bill(before, after)
+    proved require (corrects_no_bill(before, after) and moves_no_bill(before, after))
       or any case: Text { is_approved(after, case) and not is_approved(before, case) }
     proved require every case: Text {
       if is_approved(after, case) and not is_approved(before, case) {

@@ -5,9 +5,9 @@ import ./billing/comparisons { Comparison }
 import ./billing/corrections { Correction }
 import ./billing/days { Day }
 import ./billing/estimates
-import ./billing/lettings { Letting }
+import ./billing/lettings
 import ./billing/meters { Assignment, Meter }
-import ./billing/premises { Premises }
+import ./billing/premises { HeldBill, Premises }
 import ./billing/rebuild { Books }
 import ./billing/refusals { blocked }
 import ./billing/supply { Supply }
@@ -42,6 +42,7 @@ fn check_names(state: State, fact: Correction) {
 }
 
 fn corrected_meters(state: State, facts: [Correction], today: Day) -> Map<Text, Meter> {
+  claim if succeeds { corrections.are_consistent(facts) }
   claim if succeeds {
     are_corrected(result, state, facts) and every fact in facts {
       if fact.meter() is some(id) { result.has(id) }
@@ -68,11 +69,35 @@ fn corrected_meters(state: State, facts: [Correction], today: Day) -> Map<Text, 
   corrected
 }
 
+// These are the premises that the lettings name, each with its stored tenancies as they correct
+// them.
+pub spec fn are_relet(relet: Map<Text, Premises>, state: State, all: [lettings.Letting]) -> Bool {
+  are_relet_so_far(relet, state, all) and every letting in all { relet.has(letting.premises) }
+}
+
+spec fn are_relet_so_far(
+  relet: Map<Text, Premises>,
+  state: State,
+  all: [lettings.Letting],
+) -> Bool {
+  every id, now in relet {
+    (any letting in all { letting.premises == id })
+      and state.premises.row(id) is some(was)
+      and lettings.are_made(all, id, was.tenancies, now.tenancies)
+  }
+}
+
 // The true tenancies of the premises that have a `tenancy` or a `vacancy`.
 fn corrected_tenancies(state: State, facts: [Correction]) -> Map<Text, Premises> {
-  all = facts.filter_map(fact => fact.letting())
+  proved require corrections.are_consistent(facts)
+  claim are_relet(result, state, corrections.lettings_of(facts))
+
+  all = corrections.lettings_of(facts)
   var relet = Map<Text, Premises>()
-  for letting in all {
+  for at, letting in all {
+    invariant are_relet_so_far(relet, state, all)
+    invariant every i in 0..at { relet.has(all[i].premises) }
+
     id = letting.premises
     if relet.has(id) { continue }
     relet[id] = lettings.corrected(id, state.premises.get(id) else panic("it was checked"), all)
@@ -85,6 +110,12 @@ fn touched_by(state: State, facts: [Correction]) -> List<Assignment> {
   claim every fact in facts {
     if fact.meter() is some(id) {
       state.meters.row(id) is some(meter) and fact.is_within(meter, result)
+    }
+  }
+
+  claim every letting in corrections.lettings_of(facts) {
+    any span in result {
+      span.premises == letting.premises and span.period == letting.period
     }
   }
 
@@ -101,8 +132,13 @@ fn touched_by(state: State, facts: [Correction]) -> List<Assignment> {
     touched.extend(corrections.touches(id, stored, facts))
   }
 
-  relet = facts.filter_map(fact => fact.letting())
+  relet = corrections.lettings_of(facts)
   touched + relet.map(each => Assignment { premises: each.premises, period: each.period })
+}
+
+// Premises with the tenancies that they'll have once the case is approved.
+pub spec fn true_site(state: State, relet: Map<Text, Premises>, id: Text) -> Premises? {
+  relet.get(id) else state.premises.row(id)
 }
 
 // A meter as it will be once the case is approved.
@@ -124,9 +160,16 @@ spec fn has_every_meter(
   }
 }
 
-// The books have the premises and tariffs as they're stored, and all of the touched premises.
-spec fn has_every_site(books: Books, state: State, touched: [Assignment]) -> Bool {
+// The books have the premises and tariffs as they're stored, and all of the touched premises. Their
+// true tenancies are the corrected ones, or else the stored ones.
+spec fn has_every_site(
+  books: Books,
+  state: State,
+  relet: Map<Text, Premises>,
+  touched: [Assignment],
+) -> Bool {
   (every id, site in books.premises { state.premises.row(id) == site })
+    and (every id, site in books.relet { true_site(state, relet, id) == site })
     and (every id, tariff in books.tariffs { state.tariffs.row(id) == tariff })
     and every each in touched { books.premises.has(each.premises) }
 }
@@ -180,7 +223,7 @@ fn gather_books(
   touched: [Assignment],
 ) -> Books {
   claim if succeeds { has_every_meter(result.meters, state, corrected, touched) }
-  claim if succeeds { has_every_site(result, state, touched) }
+  claim if succeeds { has_every_site(result, state, relet, touched) }
 
   var books = Books {
     meters: gather_meters(state, corrected, touched),
@@ -199,16 +242,17 @@ fn gather_books(
   prove every each in touched { spans.has(each) and sites.has(each.premises) }
   for at, id in sites {
     invariant every key, tariff in books.tariffs { state.tariffs.row(key) == tariff }
+    invariant every key, site in books.relet { true_site(state, relet, key) == site }
     invariant every i in 0..at { books.premises.has(sites[i]) }
 
     site = state.premises.get(id) else panic("premises are never removed")
-    true_site = relet.get(id) else site
-    for tariff in site.tariffs() + true_site.tariffs() {
+    as_let = relet.get(id) else site
+    for tariff in site.tariffs() + as_let.tariffs() {
       if books.tariffs.has(tariff) { continue }
       books.tariffs[tariff] = state.tariffs.get(tariff) else panic("tariffs are never removed")
     }
 
-    books.relet[id] = true_site
+    books.relet[id] = as_let
     books.premises[id] = site
   }
 
@@ -228,12 +272,28 @@ pub data Outcome {
   books: ProofOnly<Books>,
 }
 
-// Each of the bills is on record for its customer, and starts from where it stands.
-pub spec fn are_on_record(all: [Comparison], state: State) -> Bool {
-  every comparison in all {
+// Each of the lines comes from a bill or a vacant piece that's on record.
+pub spec fn Outcome.is_on_record(self, state: State) -> Bool {
+  every comparison in @comparisons {
     every bill in comparison.bills {
       state.premises.row(bill.premises) is some(site)
-        and site.has_bill(comparison.customer, bill.period, bill.before)
+        and true_site(state, @relet, bill.premises) is some(relet)
+        and any held: HeldBill {
+          site.holds(held) and bill.line(comparison.customer).comes_from(held, relet)
+        }
+    }
+  }
+}
+
+// Whatever has a day of one of the lettings has its lines.
+pub spec fn Outcome.has_relet_bills(self, state: State, all: [lettings.Letting]) -> Bool {
+  every id, relet in @relet {
+    every held: HeldBill {
+      if state.premises.row(id) is some(site)
+          and site.holds(held)
+          and lettings.is_relet(all, id, held.bill.period) {
+        rebuild.has_lines_for(@comparisons, id, held, relet)
+      }
     }
   }
 }
@@ -272,7 +332,7 @@ pub fn work_out(state: State, facts: [Correction], opened: Day) -> Outcome {
   // The usage comes from all the stored meters that served the touched premises, and adds up.
   claim if succeeds {
     has_every_meter(result.books.meters, state, result.meters, touched_by(state, facts))
-      and has_every_site(result.books, state, touched_by(state, facts))
+      and has_every_site(result.books, state, result.relet, touched_by(state, facts))
       and (every each in result.comparisons { result.books.bills_own_usage(each) })
       and if result.figures.reconciliation is some(sums) {
         result.books.adds_up(result.comparisons, sums)
@@ -289,17 +349,26 @@ pub fn work_out(state: State, facts: [Correction], opened: Day) -> Outcome {
     }
   }
 
-  // The comparisons have every touched bill in the store, just once.
   claim if succeeds {
-    rebuild.has_no_repeats(result.comparisons) and are_on_record(result.comparisons, state)
+    are_relet(result.relet, state, corrections.lettings_of(facts))
+  }
+
+  // The comparisons have every touched bill in the store, and every piece of it, just once.
+  claim if succeeds {
+    rebuild.has_no_repeats(result.comparisons) and result.is_on_record(state)
   }
 
   claim if succeeds {
     every id: Text {
-      if state.premises.row(id) is some(site) {
-        rebuild.has_touched_bills(result.comparisons, id, site, touched_by(state, facts))
+      if state.premises.row(id) is some(site)
+          and true_site(state, result.relet, id) is some(relet) {
+        rebuild.has_touched_bills(result.comparisons, id, site, relet, touched_by(state, facts))
       }
     }
+  }
+
+  claim if succeeds {
+    result.has_relet_bills(state, corrections.lettings_of(facts))
   }
 
   // Any other bill is an estimate that goes with those. It's at touched premises too, so the books
@@ -310,8 +379,8 @@ pub fn work_out(state: State, facts: [Correction], opened: Day) -> Outcome {
     every each in result.comparisons {
       every bill in each.bills {
         (any span in spans { span.premises == bill.premises })
-          and (rebuild.is_touched(spans, bill.premises, bill.period)
-            or rebuild.is_touched(tied, bill.premises, bill.period))
+          and (result.books.wants(bill.line(each.customer), spans)
+            or result.books.wants(bill.line(each.customer), tied))
       }
     }
   }
@@ -329,7 +398,10 @@ pub fn work_out(state: State, facts: [Correction], opened: Day) -> Outcome {
   cutoff = state.policy.cutoff(opened)
   relet = corrected_tenancies(state, facts)
   books = gather_books(state, corrected, relet, touched)
-  wanted = touched + estimates.tied_to(touched, books)
+  tied = estimates.tied_to(touched, books)
+  spec named = touched
+  spec added = tied
+  wanted = touched + tied
   prove every each in touched_by(state, facts) { wanted.has(each) }
   if books.targets(wanted).size > max_bills {
     fail error.new(422, "a case may rebuild at most {max_bills} bills", code: "case_too_large")
@@ -337,6 +409,29 @@ pub fn work_out(state: State, facts: [Correction], opened: Day) -> Outcome {
 
   rebuilt = books.rebuild(wanted, cutoff, as_stored(state, books.meters.keys()))
   all = rebuilt?.comparisons else []
+  prove every id: Text {
+    if state.premises.row(id) is some(site) and true_site(state, relet, id) is some(as_let) {
+      rebuild.has_touched_bills(all, id, site, as_let, named)
+    }
+  } by {
+    if books.premises.get(id) is some(site) and books.relet.get(id) is some(as_let) {
+      rebuild.fewer_are_touched(all, id, site, as_let, wanted, named)
+    } else {
+      prove not books.premises.has(id)
+      prove every each in named { each.premises != id }
+    }
+  }
+
+  prove every each in all {
+    every bill in each.bills {
+      (any span in named { span.premises == bill.premises })
+        and (books.wants(bill.line(each.customer), named)
+          or books.wants(bill.line(each.customer), added))
+    }
+  } by {
+    rebuild.wanted_by_either(books, bill.line(each.customer), named, added)
+  }
+
   totals = comparisons.totals(all)
   others = related.sizes(state, all, opened).values().sum(size => size)
   level = state.policy.level_for(totals.size + others)

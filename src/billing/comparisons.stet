@@ -1,7 +1,7 @@
 // One customer's bills as they stood, beside what they should have been.
 import ./days { Day, Period }
 import ./limit { Standing }
-import ./pieces { LineKind }
+import ./pieces { Line, LineKind }
 import ./recent
 import ./refusals { blocked }
 import ./sharing { Share }
@@ -23,6 +23,10 @@ pub data CorrectedBill {
 }
 
 pub fn CorrectedBill.piece(self) -> Period? { @kind.piece(@period) }
+
+pub spec fn CorrectedBill.line(self, customer: Text) -> Line {
+  Line { premises: @premises, customer, kind: @kind, period: @period, before: @before }
+}
 
 // How wrong the bill was.
 pub fn CorrectedBill.difference(self) -> Money { @after.cost - @before.cost }
@@ -57,21 +61,28 @@ pub spec fn adjustment_of(bill: CorrectedBill) -> Int {
 // What this comparison charges on just the lines that share a day with one of the other's, in
 // cents.
 pub spec fn Comparison.adjustment_to(self, other: Comparison) -> Int {
-  @bills.sum(bill => {
-    is_shared =
-      other.bills.any(each => each.premises == bill.premises and each.period.overlaps(bill.period))
-    if is_shared { adjustment_of(bill) } else { 0 }
-  })
+  @bills.sum(bill => if other.shares_day_with(bill) { adjustment_of(bill) } else { 0 })
+}
+
+spec fn Comparison.shares_day_with(self, bill: CorrectedBill) -> Bool {
+  any each in @bills {
+    each.premises == bill.premises and each.period.overlaps(bill.period)
+  }
 }
 
 pub fn Comparison.refunds_bills_of(self, other: Comparison) -> Bool {
   claim result == (@adjustment_to(other) < 0)
 
-  theirs = other.bills.map(bill => (bill.premises, bill.period)).group_by(((site, _)) => site)
+  theirs = other.bills.group_by(bill => bill.premises)
   var net: Money = 0
-  for bill in @bills {
-    at_site = theirs.get(bill.premises) else continue
-    if at_site.any(((_, period)) => period.overlaps(bill.period)) { net += bill.adjustment() }
+  for at, bill in @bills {
+    invariant net.units
+      == @bills[..at].sum(each => if other.shares_day_with(each) { adjustment_of(each) } else { 0 })
+
+    is_shared = theirs.get(bill.premises) is some(lines)
+      and lines.any(each => each.period.overlaps(bill.period))
+    prove is_shared == other.shares_day_with(bill)
+    if is_shared { net += bill.adjustment() }
   }
 
   net < 0
@@ -162,6 +173,7 @@ pub spec fn CorrectedBill.is_for(self, share: Share) -> Bool {
 
 // Corrects a bill as if there were no limit.
 fn price(share: Share, known: Map<Text, Tariff>) -> CorrectedBill {
+  require share.target.kind is not :lost or share.daily.is_empty()
   claim if succeeds {
     result.is_for(share) and is_fair(result) and result.recent_change is none
   }

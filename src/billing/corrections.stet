@@ -80,6 +80,16 @@ pub fn Correction.reading_date(self) -> Day? {
   }
 }
 
+pub fn lettings_of(corrections: [Correction]) -> List<Letting> {
+  claim every letting: Letting {
+    result.has(letting) == any each in corrections { each.letting() == letting }
+  }
+
+  claim if are_consistent(corrections) { lettings.are_apart(result) }
+
+  corrections.filter_map(each => each.letting())
+}
+
 fn Correction.clashes_with(self, other: Correction) -> Bool {
   if @meter() != other.meter() { return false }
   if @meter() is none and @premises() != other.premises() { return false }

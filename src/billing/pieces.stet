@@ -1,6 +1,7 @@
 // Cuts an address's bills into pieces, wherever their customer or tariff has changed.
 import ./days { Day, Period, end_of_time }
-import ./premises { Bill, HeldBill, Holder, Premises, Replaced, Tenancy }
+import ./limit { Standing }
+import ./premises { Bill, HeldBill, Holder, Premises, Replaced, Tenancy, lets }
 
 // What a line of a comparison is about. The first three are the billed customer's line for a bill,
 // and have all of its period. The others are new lines, each with a piece's period.
@@ -22,10 +23,72 @@ pub fn LineKind.piece(self, period: Period) -> Period? {
   }
 }
 
+// What a line is for, apart from the figures that it comes to.
+pub spec data Line {
+  premises: Text,
+  customer: Text,
+  kind: LineKind,
+  period: Period,
+  before: Standing,
+}
+
+pub spec fn Line.piece(self) -> Period? { @kind.piece(@period) }
+
+pub spec fn Line.is_for_bill(self, id: Str, customer: Str, bill: Bill) -> Bool {
+  @premises == id
+    and @customer == customer
+    and not @kind.is_new()
+    and @period == bill.period
+    and @before == bill.standing
+}
+
+pub spec fn Line.is_for_piece(self, id: Str, customer: Str, piece: Period) -> Bool {
+  @premises == id and @customer == customer and @piece() == piece
+}
+
+// The two neither refund the same bill's days nor charge for the same piece's.
+pub spec fn Line.is_apart_from(self, other: Line) -> Bool {
+  @premises != other.premises
+    or ((@kind.is_new() or other.kind.is_new() or not @period.overlaps(other.period))
+      and not (@piece() is some(own) and other.piece() is some(theirs) and own.overlaps(theirs)))
+}
+
+// It starts from where its customer's bill stands, or else from zero. Its piece is all of the
+// bill's days in one of that customer's true tenancies, and it's only lost if they have no such
+// day.
+pub spec fn Line.comes_from(self, held: HeldBill, relet: Premises) -> Bool {
+  (@kind is :gained) == (held.holder?.customer != @customer)
+    and (@kind is not :lost or every tenancy in relet.tenancies {
+      tenancy.customer != @customer or not tenancy.period.overlaps(@period)
+    })
+    and (if @kind.is_new() {
+      @before == limit.as_issued(0, 0)
+    } else {
+      @period == held.bill.period and @before == held.bill.standing
+    })
+    and if @piece() is some(piece) {
+      any tenancy in relet.tenancies {
+        tenancy.customer == @customer and tenancy.period.shared_with(held.bill.period) == piece
+      }
+    }
+}
+
 // The periods that have no tenant, in order.
 fn gaps(site: Premises) -> List<Period> {
+  claim every day: Day {
+    if day < end_of_time and not site.is_let_on(day) {
+      any gap in result { gap.has(day) }
+    }
+  }
+
   var found = List<Period>(), from = Day(0)
-  for tenancy in site.tenancies {
+  for at, tenancy in site.tenancies {
+    invariant every day: Day {
+      if day < from {
+        (any gap in found { gap.has(day) }) or any i in 0..at { site.tenancies[i].period.has(day) }
+      }
+    }
+
     if from < tenancy.period.from { found.push(Period { from, until: tenancy.period.from }) }
     from = tenancy.period.until
   }
@@ -38,6 +101,13 @@ fn gaps(site: Premises) -> List<Period> {
 // was cut from.
 pub fn blank_piece(bill: Bill, period: Period) -> Bill {
   Bill { ..premises.issued(period, 0, 0), corrected_by: bill.corrected_by }
+}
+
+// The piece has the bill's share of the days. It's the bill itself if that stays whole with its
+// holder.
+pub spec fn is_piece_of(piece: Bill, holder: Holder?, held: HeldBill, days: Period) -> Bool {
+  held.bill.period.shared_with(days) == piece.period
+    and if held.holder == holder and days.covers(held.bill.period) { piece == held.bill }
 }
 
 // What a holder of these days gets of a bill. That's the bill itself, if it stays whole with them.
@@ -53,31 +123,179 @@ fn piece_for(held: HeldBill, holder: Holder?, days: Period, case: Str) -> Bill? 
 
 // The same, of all the bills. They're in order.
 fn pieces_for(all: [HeldBill], holder: Holder?, days: Period, case: Str) -> List<Bill> {
+  proved require premises.are_in_order(all)
+  claim every piece in result {
+    any held in all { is_piece_of(piece, holder, held, days) }
+  }
+
+  claim every held in all {
+    if held.bill.period.overlaps(days) {
+      any piece in result { is_piece_of(piece, holder, held, days) }
+    }
+  }
+
   rest = all[all.partition_point(held => held.bill.period.until <= days.from)..]
   during = rest[..rest.partition_point(held => held.bill.period.from < days.until)]
   during.filter_map(held => piece_for(held, holder, days, case))
 }
 
+fn vacant_pieces(all: [HeldBill], relet: Premises, case: Str) -> List<Bill> {
+  proved require premises.are_in_order(all)
+  claim every piece in result {
+    any held in all { held.bill.period.covers(piece.period) }
+  }
+
+  claim every held in all {
+    every day: Day {
+      if held.bill.period.has(day) and not relet.is_let_on(day) {
+        any piece in result { piece.period.has(day) }
+      }
+    }
+  }
+
+  empty = gaps(relet)
+  var found = List<Bill>()
+  for at, gap in empty {
+    invariant every piece in found {
+      any held in all { held.bill.period.covers(piece.period) }
+    }
+
+    invariant every held in all {
+      every day: Day {
+        if held.bill.period.has(day) and any i in 0..at { empty[i].has(day) } {
+          any piece in found { piece.period.has(day) }
+        }
+      }
+    }
+
+    found.append(pieces_for(all, none, gap, case))
+  }
+
+  found
+}
+
 fn replaced(held: HeldBill, relet: Premises, case: Str) -> Replaced? {
+  claim if held.holder is some(holder) and not lets(relet.tenancies, holder, held.bill.period) {
+    result is some(found) and found.holder == holder and found.bill == held.bill
+  }
+
   (holder, period) = (try held.holder, held.bill.period)
   stays = relet.tenancies_during(period)
     .any(each => each.period.covers(period) and each.holder() == holder)
   if stays { none } else { Replaced { holder, bill: held.bill, case } }
 }
 
+// The bill is among those that have been replaced, just as it stood.
+pub spec fn has_replaced(site: Premises, holder: Holder, bill: Bill) -> Bool {
+  any each in site.replaced { each.holder == holder and each.bill == bill }
+}
+
+// The pieces are just the holder's shares of each bill that has some of these days.
+pub spec fn are_pieces_of(pieces: [Bill], holder: Holder?, was: Premises, days: Period) -> Bool {
+  (every piece in pieces {
+    any held: HeldBill { was.holds(held) and is_piece_of(piece, holder, held, days) }
+  })
+    and every held: HeldBill {
+      if was.holds(held) and held.bill.period.overlaps(days) {
+        any piece in pieces { is_piece_of(piece, holder, held, days) }
+      }
+    }
+}
+
+// `now` has the tenancies of `relet`, and each of them has its share of each bill of `was`.
+pub spec fn has_pieces(was: Premises, relet: Premises, now: [Tenancy]) -> Bool {
+  now.size == relet.tenancies.size and every t, tenancy in now {
+    tenancy.holder() == relet.tenancies[t].holder()
+      and tenancy.period == relet.tenancies[t].period
+      and are_pieces_of(tenancy.bills, tenancy.holder(), was, tenancy.period)
+  }
+}
+
+pub spec fn bills_same_days(was: Premises, now: Premises) -> Bool {
+  every day: Day { now.is_billed_on(day) == was.is_billed_on(day) }
+}
+
+// Each bill that doesn't stay whole with its holder has joined the replaced ones.
+pub spec fn keeps_record(was: Premises, relet: Premises, now: Premises) -> Bool {
+  (every each in was.replaced { now.replaced.has(each) }) and every held: HeldBill {
+    if was.holds(held) and held.holder is some(holder) {
+      lets(relet.tenancies, holder, held.bill.period) or has_replaced(now, holder, held.bill)
+    }
+  }
+}
+
+pub spec fn is_cut(was: Premises, relet: Premises, now: Premises) -> Bool {
+  now.address == was.address
+    and has_pieces(was, relet, now.tenancies)
+    and bills_same_days(was, now)
+    and keeps_record(was, relet, now)
+}
+
+// The pieces have no day that wasn't billed, and each billed day that has no tenant.
+spec fn are_vacant_pieces(pieces: [Bill], was: Premises, relet: Premises) -> Bool {
+  (every piece in pieces {
+    any held: HeldBill { was.holds(held) and held.bill.period.covers(piece.period) }
+  })
+    and every held: HeldBill {
+      every day: Day {
+        if was.holds(held) and held.bill.period.has(day) and not relet.is_let_on(day) {
+          any piece in pieces { piece.period.has(day) }
+        }
+      }
+    }
+}
+
+proof fn billed_day_has_a_bill(site: Premises, day: Day) {
+  claim site.is_billed_on(day)
+    == any held: HeldBill { site.holds(held) and held.bill.period.has(day) }
+
+  prove every piece in site.vacant { site.holds(HeldBill { holder: none, bill: piece }) }
+  prove every tenancy in site.tenancies {
+    every bill in tenancy.bills { site.holds(HeldBill { holder: tenancy.holder(), bill }) }
+  }
+}
+
+proof fn day_is_kept(was: Premises, relet: Premises, now: Premises, day: Day) {
+  require has_pieces(was, relet, now.tenancies) and are_vacant_pieces(now.vacant, was, relet)
+  claim now.is_billed_on(day) == was.is_billed_on(day)
+
+  billed_day_has_a_bill(was, day)
+  prove if now.is_billed_on(day) { was.is_billed_on(day) }
+  if relet.tenancies.find_where(each => each.period.has(day)) is some(t) {
+    prove are_pieces_of(
+      now.tenancies[t].bills,
+      now.tenancies[t].holder(),
+      was,
+      now.tenancies[t].period,
+    )
+    prove if was.is_billed_on(day) {
+      any piece in now.tenancies[t].bills { piece.period.has(day) }
+    }
+  } else {
+    prove not relet.is_let_on(day)
+  }
+}
+
 // Gives the premises the tenancies of `relet`, and divides its billed days among those and the gaps
 // between them. The new pieces have yet to be priced.
 pub fn cut(site: Premises, relet: Premises, case: Str) -> Premises {
+  claim is_cut(site, relet, result)
+
   all = site.all_bills()
   tenancies = relet.tenancies.map(tenancy => Tenancy {
     ..tenancy,
     bills: pieces_for(all, tenancy.holder(), tenancy.period, case),
   })
 
-  Premises {
-    address: site.address,
-    tenancies,
-    vacant: gaps(relet).flat_map(gap => pieces_for(all, none, gap, case)),
-    replaced: site.replaced + all.filter_map(held => replaced(held, relet, case)),
+  prove has_pieces(site, relet, tenancies)
+  vacant = vacant_pieces(all, relet, case)
+  prove are_vacant_pieces(vacant, site, relet)
+  gone = all.filter_map(held => replaced(held, relet, case))
+  now = Premises { address: site.address, tenancies, vacant, replaced: site.replaced + gone }
+  prove keeps_record(site, relet, now)
+  prove every day: Day { now.is_billed_on(day) == site.is_billed_on(day) } by {
+    day_is_kept(site, relet, now, day)
   }
+
+  now
 }

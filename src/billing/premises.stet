@@ -45,15 +45,98 @@ pub data Premises {
 // It has no holder if it's a vacant piece.
 pub data HeldBill { holder: Holder?, bill: Bill }
 
+pub spec fn Premises.holds(self, held: HeldBill) -> Bool {
+  holder = held.holder else return @vacant.has(held.bill)
+  any tenancy in @tenancies { tenancy.holder() == holder and tenancy.bills.has(held.bill) }
+}
+
+// The day is on a current bill or a vacant piece.
+pub spec fn Premises.is_billed_on(self, day: Day) -> Bool {
+  (any piece in @vacant { piece.period.has(day) }) or any tenancy in @tenancies {
+    any bill in tenancy.bills { bill.period.has(day) }
+  }
+}
+
+pub spec fn are_in_order(all: [HeldBill]) -> Bool {
+  every j in 0..all.size {
+    every i in 0..j { all[i].bill.period.until <= all[j].bill.period.from }
+  }
+}
+
+fn held_by(holder: Holder?, bills: [Bill]) -> List<HeldBill> {
+  proved require are_billed_once(bills)
+  claim are_in_order(result)
+  claim every held: HeldBill {
+    result.has(held) == (held.holder == holder and bills.has(held.bill))
+  }
+
+  bills.map(bill => HeldBill { holder, bill })
+}
+
+fn Premises.tenants_bills(self) -> List<HeldBill> {
+  claim are_in_order(result)
+  claim every held: HeldBill {
+    result.has(held) == (held.holder is not none and @holds(held))
+  }
+
+  var all = List<HeldBill>()
+  for at, tenancy in @tenancies {
+    invariant are_in_order(all)
+    invariant every held in all {
+      every i in at..@tenancies.size { held.bill.period.until <= @tenancies[i].period.from }
+    }
+
+    invariant every held: HeldBill {
+      all.has(held) == any i in 0..at {
+        @tenancies[i].holder() == held.holder and @tenancies[i].bills.has(held.bill)
+      }
+    }
+
+    all.append(held_by(tenancy.holder(), tenancy.bills))
+  }
+
+  all
+}
+
+pub proof fn bill_is_in_its_tenancy(site: Premises, held: HeldBill, tenancy: Tenancy) {
+  require site.holds(held)
+    and site.tenancies.has(tenancy)
+    and tenancy.period.overlaps(held.bill.period)
+  claim held.holder == tenancy.holder()
+    and tenancy.bills.has(held.bill)
+    and tenancy.period.covers(held.bill.period)
+
+  vacant_days_are_unlet(site)
+}
+
+proof fn vacant_days_are_unlet(site: Premises) {
+  claim every piece in site.vacant {
+    every tenancy in site.tenancies { not tenancy.period.overlaps(piece.period) }
+  }
+}
+
 // The current bills and the vacant pieces, in order.
 pub fn Premises.all_bills(self) -> List<HeldBill> {
-  billed = @tenancies.flat_map(tenancy => tenancy.bills.map(bill => HeldBill {
-    holder: tenancy.holder(),
-    bill,
-  }))
+  claim are_in_order(result)
+  claim every held: HeldBill { result.has(held) == @holds(held) }
 
-  vacant = @vacant.map(bill => HeldBill { holder: none, bill })
-  (billed + vacant).sorted_by(held => held.bill.period.from)
+  (billed, vacant) = (@tenants_bills(), held_by(none, @vacant))
+  proof vacant_days_are_unlet(self)
+  prove every a in billed {
+    every b in vacant { not a.bill.period.overlaps(b.bill.period) }
+  }
+
+  all = billed + vacant
+  prove every j in 0..all.size {
+    every i in 0..j { not all[i].bill.period.overlaps(all[j].bill.period) }
+  }
+
+  sorted = all.sorted_by(held => held.bill.period.from)
+  prove every j in 0..sorted.size {
+    every i in 0..j { not sorted[i].bill.period.overlaps(sorted[j].bill.period) }
+  }
+
+  sorted
 }
 
 fn are_inside(bills: [Bill], period: Period) -> Bool {
@@ -86,8 +169,22 @@ pub fn Premises.is_let_on(self, day: Day) -> Bool {
 
 // The tenancies that share a day with the period.
 pub fn Premises.tenancies_during(self, period: Period) -> [Tenancy] {
+  claim every each in result { @tenancies.has(each) }
+  claim every each in @tenancies {
+    if each.period.overlaps(period) { result.has(each) }
+  }
+
+  claim every j in 0..result.size {
+    every i in 0..j { result[i].period.until <= result[j].period.from }
+  }
+
   rest = @tenancies[@tenancies.partition_point(each => each.period.until <= period.from)..]
   rest[..rest.partition_point(each => each.period.from < period.until)]
+}
+
+// One of the tenancies gives this holder all of the period.
+pub spec fn lets(tenancies: [Tenancy], holder: Holder, period: Period) -> Bool {
+  any tenancy in tenancies { tenancy.holder() == holder and tenancy.period.covers(period) }
 }
 
 // Every bill in `some_of` that a case has corrected is in `all`, for the same customer.
@@ -105,14 +202,10 @@ pub spec fn same_corrections(was: [Tenancy], now: [Tenancy]) -> Bool {
   has_corrections_of(was, now) and has_corrections_of(now, was)
 }
 
-// Each bill's days were already let on the tariff that it's now under.
-pub spec fn keeps_tariffs(was: [Tenancy], now: [Tenancy]) -> Bool {
+// Each bill's days were already let to the customer, and on the tariff, that it's now under.
+pub spec fn keeps_holders(was: [Tenancy], now: [Tenancy]) -> Bool {
   every tenancy in now {
-    every bill in tenancy.bills {
-      any earlier in was {
-        earlier.tariff == tenancy.tariff and earlier.period.covers(bill.period)
-      }
-    }
+    every bill in tenancy.bills { lets(was, tenancy.holder(), bill.period) }
   }
 }
 
@@ -246,17 +339,28 @@ pub spec fn Premises.has_bill(self, customer: Str, period: Period, standing: Sta
 
 // The two differ at most in where their bills stand, and in which cases brought them there.
 pub spec fn Premises.is_laid_out_as(self, was: Premises) -> Bool {
-  @address == was.address and @tenancies.size == was.tenancies.size and every t, now in @tenancies {
-    now.customer == was.tenancies[t].customer
-      and now.tariff == was.tenancies[t].tariff
-      and now.period == was.tenancies[t].period
-      and now.bills.size == was.tenancies[t].bills.size
-      and every b, bill in now.bills { bill.was_issued_as(was.tenancies[t].bills[b]) }
-  }
+  @address == was.address
+    and @vacant == was.vacant
+    and @replaced == was.replaced
+    and @tenancies.size == was.tenancies.size
+    and every t, now in @tenancies {
+      now.customer == was.tenancies[t].customer
+        and now.tariff == was.tenancies[t].tariff
+        and now.period == was.tenancies[t].period
+        and now.bills.size == was.tenancies[t].bills.size
+        and every b, bill in now.bills { bill.was_issued_as(was.tenancies[t].bills[b]) }
+    }
 }
 
 spec fn Bill.was_issued_as(self, other: Bill) -> Bool {
   @period == other.period and @usage == other.usage and @amount == other.amount
+}
+
+// The holder has this bill, though it may have been corrected since.
+pub spec fn Premises.has_issued(self, holder: Holder, issue: Bill) -> Bool {
+  any tenancy in @tenancies {
+    tenancy.holder() == holder and any bill in tenancy.bills { bill.was_issued_as(issue) }
+  }
 }
 
 pub spec fn Premises.bill_at(self, tenancy: Int, bill: Int) -> Bill? {

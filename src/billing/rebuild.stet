@@ -3,7 +3,7 @@ import json { Json }
 import ./comparisons { Comparison, CorrectedBill, compare }
 import ./days { Day, Period }
 import ./meters { Assignment, Meter }
-import ./pieces { LineKind }
+import ./pieces { Line, LineKind }
 import ./premises { Bill, HeldBill, Premises, Tenancy }
 import ./refusals { blocked }
 import ./sharing { Share, Target }
@@ -33,8 +33,9 @@ pub data Reconciliation is Json {
 
 pub data Rebuilt { comparisons: List<Comparison>, reconciliation: Reconciliation }
 
-spec fn Books.is_tenant(self, customer: Str, id: Str, period: Period) -> Bool {
-  @premises.get(id) is some(site) and any tenancy in site.tenancies {
+spec fn Books.is_tenant(self, customer: Str, id: Str, days: Period?) -> Bool {
+  period = days else return true
+  @relet.get(id) is some(site) and any tenancy in site.tenancies {
     tenancy.customer == customer
       and tenancy.period.from <= period.from
       and period.until <= tenancy.period.until
@@ -45,20 +46,90 @@ pub spec fn is_touched(touched: [Assignment], id: Str, period: Period) -> Bool {
   any each in touched { each.premises == id and each.period.overlaps(period) }
 }
 
-spec fn is_target_in(target: Target, tenancy: Tenancy) -> Bool {
-  target.customer == tenancy.customer and tenancy.bills.has(target.bill)
+// The line comes from a bill or a vacant piece that has a touched day.
+pub spec fn is_wanted(line: Line, site: Premises, relet: Premises, touched: [Assignment]) -> Bool {
+  any held: HeldBill {
+    site.holds(held)
+      and is_touched(touched, line.premises, held.bill.period)
+      and line.comes_from(held, relet)
+  }
 }
 
-spec fn has_target(targets: [Target], id: Str, customer: Str, bill: Bill) -> Bool {
-  any target in targets {
-    target.premises == id and target.customer == customer and target.bill == bill
+pub spec fn Books.wants(self, line: Line, touched: [Assignment]) -> Bool {
+  @premises.get(line.premises) is some(site)
+    and @relet.get(line.premises) is some(relet)
+    and is_wanted(line, site, relet, touched)
+}
+
+// There's a target for the billed customer, and one for each piece that has a tenant.
+spec fn has_targets(targets: [Target], id: Str, held: HeldBill, relet: Premises) -> Bool {
+  (if held.holder is some(billed) {
+    any target in targets { target.line().is_for_bill(id, billed.customer, held.bill) }
+  })
+    and every tenancy in relet.tenancies {
+      if tenancy.period.shared_with(held.bill.period) is some(piece) {
+        any target in targets { target.line().is_for_piece(id, tenancy.customer, piece) }
+      }
+    }
+}
+
+spec fn has_touched_targets(
+  targets: [Target],
+  id: Str,
+  site: Premises,
+  relet: Premises,
+  touched: [Assignment],
+) -> Bool {
+  every held: HeldBill {
+    if site.holds(held) and is_touched(touched, id, held.bill.period) {
+      has_targets(targets, id, held, relet)
+    }
   }
+}
+
+spec fn ends_by(target: Target, day: Day) -> Bool {
+  if target.piece() is some(piece) { piece.until <= day }
 }
 
 // The lines that come of one bill or vacant piece, in the order of their pieces.
 fn targets_for(id: Str, held: HeldBill, relet: Premises) -> List<Target> {
+  claim sharing.are_apart(result) and has_targets(result, id, held, relet)
+  claim every target in result {
+    target.premises == id
+      and held.bill.period.covers(target.bill.period)
+      and target.line().comes_from(held, relet)
+  }
+
+  during = relet.tenancies_during(held.bill.period)
   var targets = List<Target>(), has_line = false
-  for tenancy in relet.tenancies_during(held.bill.period) {
+  for at, tenancy in during {
+    invariant sharing.are_apart(targets)
+    invariant every target in targets {
+      target.premises == id
+        and held.bill.period.covers(target.bill.period)
+        and target.line().comes_from(held, relet)
+    }
+
+    invariant every target in targets {
+      (has_line or target.kind.is_new())
+        and every i in at..during.size { ends_by(target, during[i].period.from) }
+    }
+
+    invariant has_line or every i in 0..at {
+      held.holder?.customer != during[i].customer or not during[i].period.overlaps(held.bill.period)
+    }
+
+    invariant if has_line {
+      held.holder is some(billed)
+        and any target in targets { target.line().is_for_bill(id, billed.customer, held.bill) }
+    }
+
+    invariant every i in 0..at {
+      if during[i].period.shared_with(held.bill.period) is some(piece) {
+        any target in targets { target.line().is_for_piece(id, during[i].customer, piece) }
+      }
+    }
+
     piece = tenancy.period.shared_with(held.bill.period) else continue
     kind: LineKind = if held.holder?.customer != tenancy.customer {
       :gained
@@ -98,22 +169,31 @@ fn targets_for(id: Str, held: HeldBill, relet: Premises) -> List<Target> {
 
 // The lines for one premises' bills that have a touched day, in order.
 fn targets_at(id: Str, site: Premises, relet: Premises, touched: [Assignment]) -> List<Target> {
-  claim sharing.are_apart(result)
+  claim sharing.are_apart(result) and has_touched_targets(result, id, site, relet, touched)
   claim every target in result {
-    target.premises == id
-      and is_touched(touched, id, target.bill.period)
-      and any tenancy in site.tenancies { is_target_in(target, tenancy) }
-  }
-
-  claim every tenancy in site.tenancies {
-    every bill in tenancy.bills {
-      if is_touched(touched, id, bill.period) { has_target(result, id, tenancy.customer, bill) }
-    }
+    target.premises == id and is_wanted(target.line(), site, relet, touched)
   }
 
   periods = touched.filter(each => each.premises == id).map(each => each.period)
+  all = site.all_bills()
   var targets = List<Target>()
-  for held in site.all_bills() {
+  for at, held in all {
+    invariant sharing.are_apart(targets)
+    invariant every target in targets {
+      target.premises == id and is_wanted(target.line(), site, relet, touched)
+    }
+
+    invariant every target in targets {
+      every i in at..all.size {
+        target.bill.period.until <= all[i].bill.period.from
+          and ends_by(target, all[i].bill.period.from)
+      }
+    }
+
+    invariant every i in 0..at {
+      if is_touched(touched, id, all[i].bill.period) { has_targets(targets, id, all[i], relet) }
+    }
+
     if periods.any(period => period.overlaps(held.bill.period)) {
       targets.append(targets_for(id, held, relet))
     }
@@ -125,22 +205,9 @@ fn targets_at(id: Str, site: Premises, relet: Premises, touched: [Assignment]) -
 // The lines for the bills that have a touched day. Those of any one premises are in order.
 pub fn Books.targets(self, touched: [Assignment]) -> List<Target> {
   claim sharing.are_apart(result)
-  claim every target in result {
-    @is_tenant(target.customer, target.premises, target.bill.period)
-      and is_touched(touched, target.premises, target.bill.period)
-  }
-
-  claim every target in result {
-    @premises.get(target.premises) is some(site)
-      and any tenancy in site.tenancies { is_target_in(target, tenancy) }
-  }
-
+  claim every target in result { @wants(target.line(), touched) }
   claim every id, site in @premises {
-    every tenancy in site.tenancies {
-      every bill in tenancy.bills {
-        if is_touched(touched, id, bill.period) { has_target(result, id, tenancy.customer, bill) }
-      }
-    }
+    @relet.get(id) is some(relet) and has_touched_targets(result, id, site, relet, touched)
   }
 
   var targets = List<Target>()
@@ -224,14 +291,29 @@ spec fn is_from(bill: CorrectedBill, customer: Str, shares: [Share]) -> Bool {
 // The customer's comparison has this bill, starting from where it stands now.
 pub spec fn is_compared(all: [Comparison], customer: Str, id: Str, bill: Bill) -> Bool {
   any comparison in all {
-    comparison.customer == customer and any each in comparison.bills {
-      each.premises == id and each.period == bill.period and each.before == bill.standing
+    any each in comparison.bills {
+      each.line(comparison.customer).is_for_bill(id, customer, bill)
     }
   }
 }
 
+// The customer's comparison has a line that charges for this piece.
+pub spec fn is_charged(all: [Comparison], customer: Str, id: Str, piece: Period) -> Bool {
+  any comparison in all {
+    any each in comparison.bills {
+      each.line(comparison.customer).is_for_piece(id, customer, piece)
+    }
+  }
+}
+
+spec fn has_line(all: [Comparison], line: Line) -> Bool {
+  any comparison in all {
+    any each in comparison.bills { each.line(comparison.customer) == line }
+  }
+}
+
 pub spec fn are_apart(a: CorrectedBill, b: CorrectedBill) -> Bool {
-  a.premises != b.premises or not a.period.overlaps(b.period)
+  a.line("").is_apart_from(b.line(""))
 }
 
 spec fn has_no_day_twice(bills: [CorrectedBill]) -> Bool {
@@ -240,7 +322,8 @@ spec fn has_no_day_twice(bills: [CorrectedBill]) -> Bool {
   }
 }
 
-// Each customer has one comparison, and no day at an address is on two of all their bills.
+// Each customer has one comparison. No day at an address is in the `before` of two of all their
+// lines, or in the `after` of two.
 pub spec fn has_no_repeats(all: [Comparison]) -> Bool {
   every j in 0..all.size {
     has_no_day_twice(all[j].bills) and every i in 0..j {
@@ -260,9 +343,7 @@ fn compare_each(
   proved require sharing.share_no_day(shares)
   claim if succeeds { has_no_repeats(result) }
   claim if succeeds {
-    every share in shares {
-      is_compared(result, share.target.customer, share.target.premises, share.target.bill)
-    }
+    every share in shares { has_line(result, share.target.line()) }
   }
 
   claim if succeeds { usage_of(result) == shares.sum(share => share.daily.sum()) }
@@ -298,17 +379,46 @@ fn compare_each(
   all
 }
 
+// The billed customer has a line for the bill, and each true tenant has one for their piece of it.
+pub spec fn has_lines_for(all: [Comparison], id: Str, held: HeldBill, relet: Premises) -> Bool {
+  (if held.holder is some(billed) { is_compared(all, billed.customer, id, held.bill) })
+    and every tenancy in relet.tenancies {
+      if tenancy.period.shared_with(held.bill.period) is some(piece) {
+        is_charged(all, tenancy.customer, id, piece)
+      }
+    }
+}
+
 pub spec fn has_touched_bills(
   all: [Comparison],
   id: Str,
   site: Premises,
+  relet: Premises,
   touched: [Assignment],
 ) -> Bool {
-  every tenancy in site.tenancies {
-    every bill in tenancy.bills {
-      if is_touched(touched, id, bill.period) { is_compared(all, tenancy.customer, id, bill) }
+  every held: HeldBill {
+    if site.holds(held) and is_touched(touched, id, held.bill.period) {
+      has_lines_for(all, id, held, relet)
     }
   }
+}
+
+pub proof fn fewer_are_touched(
+  all: [Comparison],
+  id: Str,
+  site: Premises,
+  relet: Premises,
+  more: [Assignment],
+  fewer: [Assignment],
+) {
+  require has_touched_bills(all, id, site, relet, more) and every each in fewer { more.has(each) }
+  claim has_touched_bills(all, id, site, relet, fewer)
+}
+
+pub proof fn wanted_by_either(books: Books, line: Line, first: [Assignment], second: [Assignment]) {
+  require books.wants(line, first + second)
+  claim books.wants(line, first) or books.wants(line, second)
+  claim any span in first + second { span.premises == line.premises }
 }
 
 // The bills and what's left over add up to what the meters recorded, as the reconciliation says.
@@ -321,11 +431,12 @@ pub spec fn Books.adds_up(self, all: [Comparison], sums: Reconciliation) -> Bool
     and sums.vacant == sharing.vacant_usage(@meters.values(), @relet, sums.period)
 }
 
-// Each bill is inside its customer's tenancy, and has the usage of its own days and premises.
+// Each line's piece is inside its customer's true tenancy, and has the usage of its own days and
+// premises.
 pub spec fn Books.bills_own_usage(self, comparison: Comparison) -> Bool {
   every bill in comparison.bills {
-    @is_tenant(comparison.customer, bill.premises, bill.period) and any daily: List<Int> {
-      sharing.is_daily_usage(daily, @meters.values(), bill.premises, bill.period)
+    @is_tenant(comparison.customer, bill.premises, bill.piece()) and any daily: List<Int> {
+      sharing.is_daily_usage(daily, @meters.values(), bill.premises, bill.piece())
         and bill.after.usage == daily.sum()
         and tariffs.priced_usage(bill.parts) == daily.sum()
     }
@@ -347,17 +458,14 @@ pub fn Books.rebuild(self, touched: [Assignment], cutoff: Day, uncorrected: Supp
   // Every touched bill is rebuilt, just once, and no other.
   claim if succeeds {
     every id, site in @premises {
-      has_touched_bills(result?.comparisons else [], id, site, touched)
+      @relet.get(id) is some(relet)
+        and has_touched_bills(result?.comparisons else [], id, site, relet, touched)
     }
   }
 
   claim if succeeds and result is some(rebuilt) {
     has_no_repeats(rebuilt.comparisons) and every comparison in rebuilt.comparisons {
-      every bill in comparison.bills {
-        @premises.get(bill.premises) is some(site)
-          and site.has_bill(comparison.customer, bill.period, bill.before)
-          and is_touched(touched, bill.premises, bill.period)
-      }
+      every bill in comparison.bills { @wants(bill.line(comparison.customer), touched) }
     }
   }
 

@@ -2,7 +2,7 @@
 // served, and then to the bill that covers that day.
 import ./days { Day, Period }
 import ./meters { Meter }
-import ./pieces { LineKind }
+import ./pieces { Line, LineKind }
 import ./premises { Bill, Premises }
 
 // A line that's to be worked out, and whose it is. For a new line, the bill is a blank piece.
@@ -24,8 +24,18 @@ pub data Share { target: Target, daily: List<Int> }
 // the targets covers, whether they're on other bills or on none yet.
 pub data Sharing { shares: List<Share> = [], vacant: Int = 0, elsewhere: Int = 0 }
 
+pub spec fn Target.line(self) -> Line {
+  Line {
+    premises: @premises,
+    customer: @customer,
+    kind: @kind,
+    period: @bill.period,
+    before: @bill.standing,
+  }
+}
+
 pub spec fn Target.is_apart_from(self, other: Target) -> Bool {
-  @premises != other.premises or not @bill.period.overlaps(other.bill.period)
+  @line().is_apart_from(other.line())
 }
 
 pub spec fn are_apart(targets: [Target]) -> Bool {
@@ -54,7 +64,8 @@ spec fn delivered(meter: Meter, premises: Str, day: Int) -> Int {
   meter.register(Day(day + 1)) - meter.register(Day(day))
 }
 
-pub spec fn is_daily_usage(daily: [Int], meters: [Meter], premises: Str, period: Period) -> Bool {
+pub spec fn is_daily_usage(daily: [Int], meters: [Meter], premises: Str, days: Period?) -> Bool {
+  period = days else return daily.is_empty()
   daily.size == period.days() and every i in 0..daily.size {
     daily[i] == meters.sum(meter => delivered(meter, premises, Int(period.from) + i))
   }
@@ -71,7 +82,8 @@ spec fn is_let(site: Premises, day: Int) -> Bool {
   any tenancy in site.tenancies { Int(tenancy.period.from) <= day < Int(tenancy.period.until) }
 }
 
-pub spec fn is_let_for(site: Premises, period: Period) -> Bool {
+pub spec fn is_let_for(site: Premises, days: Period?) -> Bool {
+  period = days else return true
   any tenancy in site.tenancies {
     tenancy.period.from <= period.from and period.until <= tenancy.period.until
   }
@@ -269,13 +281,13 @@ fn deliver(meters: [Meter], window: Period) -> Usage {
 // Shares out one premises' usage. Its targets are in order, and inside the window.
 fn share_site(site: Premises, targets: [Target], window: Period, daily: [Int]) -> Sharing {
   require daily.size == window.days()
-  proved require every target in targets { is_let_for(site, target.bill.period) }
+  proved require every target in targets { is_let_for(site, target.piece()) }
   claim result.total() == daily.sum()
   claim result.vacant == vacant_at(site, Int(window.from), daily, daily.size)
   claim result.shares.size == targets.size
     and every i, share in result.shares { share.target == targets[i] }
   claim every share in result.shares {
-    targets.has(share.target) and share.daily == days_of(daily, window, share.target.bill.period)
+    targets.has(share.target) and share.daily == days_of(daily, window, share.target.piece())
   }
 
   var sharing = Sharing {}, done = 0
@@ -302,7 +314,8 @@ fn share_site(site: Premises, targets: [Target], window: Period, daily: [Int]) -
   sharing
 }
 
-spec fn days_of(daily: [Int], window: Period, period: Period) -> [Int] {
+spec fn days_of(daily: [Int], window: Period, days: Period?) -> [Int] {
+  period = days else return []
   if daily.size != window.days() { return [] }
   daily[window.days_before(period.from)..window.days_before(period.until)]
 }
@@ -323,9 +336,11 @@ pub fn share_out(
   targets: [Target],
   window: Period,
 ) -> Sharing {
-  require targets.all(target => window.covers(target.bill.period))
+  require targets.all(
+    target => window.covers(target.bill.period.through(target.piece() else target.bill.period))
+  )
   proved require every target in targets {
-    sites.get(target.premises) is some(site) and is_let_for(site, target.bill.period)
+    sites.get(target.premises) is some(site) and is_let_for(site, target.piece())
   }
 
   // Each target gets exactly one share, as long as some meter served it.
@@ -344,7 +359,7 @@ pub fn share_out(
   claim result.vacant == vacant_usage(meters, sites, window)
   claim every share in result.shares {
     targets.has(share.target)
-      and is_daily_usage(share.daily, meters, share.target.premises, share.target.bill.period)
+      and is_daily_usage(share.daily, meters, share.target.premises, share.target.piece())
   }
 
   var sharing = Sharing {}
@@ -365,7 +380,7 @@ pub fn share_out(
       == usage[..at].sum(each => vacant_of(each.key, each.value, sites, window))
     invariant every share in sharing.shares {
       targets.has(share.target)
-        and is_daily_usage(share.daily, meters, share.target.premises, share.target.bill.period)
+        and is_daily_usage(share.daily, meters, share.target.premises, share.target.piece())
     }
 
     site = sites.get(entry.key) else panic("a meter's premises are on record")

@@ -1,0 +1,396 @@
+// Why cutting the bills and then correcting the pieces saves just what the comparisons show.
+// `was` is premises before both steps, `cut` is them after the first, and `now` after the second.
+part of effects
+
+spec fn are_listed(all: [Comparison], bills: [CorrectedBill]) -> Bool {
+  (every each in all {
+    every bill in each.bills { bills.has(bill) }
+  })
+    and every bill in bills {
+      any each in all { each.bills.has(bill) }
+    }
+}
+
+proof fn each_day_is_listed_once(all: [Comparison], bills: [CorrectedBill]) {
+  require rebuild.has_no_repeats(all) and are_listed(all, bills)
+  claim agree_on_each_bill(bills)
+}
+
+proof fn piece_is_cut(was: Premises, relet: Premises?, cut: Premises, held: HeldBill, line: Line) {
+  require is_cut(was, relet, cut) and was.holds(held) and line.comes_from(held, relet else was)
+  claim if line.piece() is some(piece) {
+    any tenancy in cut.tenancies {
+      tenancy.customer == line.customer and any bill in tenancy.bills { bill.period == piece }
+    }
+  }
+
+  piece = line.piece() else return
+  tenancies = (relet else was).tenancies
+  if tenancies.find_where(
+    each => each.customer == line.customer and each.period.shared_with(held.bill.period) == piece
+  ) is some(t) {
+    if relet is none {
+      premises.bill_is_in_its_tenancy(was, held, tenancies[t])
+    } else {
+      prove pieces.are_pieces_of(
+        cut.tenancies[t].bills,
+        cut.tenancies[t].holder(),
+        was,
+        cut.tenancies[t].period,
+      )
+    }
+
+    prove any bill in cut.tenancies[t].bills { bill.period == piece }
+  }
+}
+
+proof fn line_is_saved(
+  was: Premises,
+  relet: Premises?,
+  cut: Premises,
+  now: Premises,
+  bills: [CorrectedBill],
+  customer: Text,
+  bill: CorrectedBill,
+) {
+  require is_cut(was, relet, cut)
+    and is_corrected(bill.premises, cut, now, bills)
+    and bills.has(bill)
+  require any held: HeldBill {
+    was.holds(held) and bill.line(customer).comes_from(held, relet else was)
+  }
+
+  claim bill.kind.is_new() or was.has_bill(customer, bill.period, bill.before)
+  claim if bill.piece() is some(piece) { now.has_bill(customer, piece, bill.after) }
+
+  prove every held: HeldBill {
+    if was.holds(held)
+        and bill.line(customer).comes_from(held, relet else was)
+        and bill.piece() is some(piece) {
+      any tenancy in cut.tenancies {
+        tenancy.customer == customer and any each in tenancy.bills { each.period == piece }
+      }
+    }
+  } by {
+    piece_is_cut(was, relet, cut, held, bill.line(customer))
+  }
+}
+
+proof fn lines_are_saved(
+  before: State,
+  cut: State,
+  after: State,
+  outcome: Outcome,
+  bills: [CorrectedBill],
+) {
+  require outcome.is_on_record(before) and are_listed(outcome.comparisons, bills)
+  require are_cut_and_corrected(before, cut, after, outcome, bills)
+  claim every each in outcome.comparisons { history.is_saved(each, before, after) }
+
+  prove every each in outcome.comparisons {
+    every bill in each.bills {
+      before.premises.row(bill.premises) is some(was)
+        and (bill.kind.is_new() or was.has_bill(each.customer, bill.period, bill.before))
+        and after.premises.row(bill.premises) is some(now)
+        and if bill.piece() is some(piece) { now.has_bill(each.customer, piece, bill.after) }
+    }
+  } by {
+    id = bill.premises
+    if before.premises.row(id) is some(was)
+        and cut.premises.row(id) is some(between)
+        and after.premises.row(id) is some(now) {
+      line_is_saved(was, outcome.relet.get(id), between, now, bills, each.customer, bill)
+    }
+  }
+}
+
+spec fn are_cut_and_corrected(
+  before: State,
+  cut: State,
+  after: State,
+  outcome: Outcome,
+  bills: [CorrectedBill],
+) -> Bool {
+  every id: Text {
+    is_cut(before.premises.row(id), outcome.relet.get(id), cut.premises.row(id))
+      and is_corrected(id, cut.premises.row(id), after.premises.row(id), bills)
+  }
+}
+
+spec fn are_filed(state: State, case: Str, bills: [CorrectedBill]) -> Bool {
+  every bill in bills {
+    any customer: Text {
+      state.comparisons.row((case, customer)) is some(each) and each.bills.has(bill)
+    }
+  }
+}
+
+proof fn is_rebuilt_as_shown(
+  state: State,
+  case: Str,
+  id: Text,
+  cut: Premises,
+  now: Premises,
+  bills: [CorrectedBill],
+) {
+  require is_corrected(id, cut, now, bills) and are_filed(state, case, bills)
+  claim history.is_rebuilt_as_shown(state, case, id, cut, now)
+}
+
+proof fn same_days_are_billed(cut: Premises, now: Premises) {
+  require now.is_laid_out_as(cut)
+  claim pieces.bills_same_days(cut, now)
+}
+
+proof fn same_days_are_let(
+  all: [Letting],
+  id: Text,
+  was: Premises,
+  relet: Premises,
+  cut: Premises,
+  now: Premises,
+) {
+  require lettings.are_made(all, id, was.tenancies, relet.tenancies)
+  require pieces.has_pieces(was, relet, cut.tenancies) and now.is_laid_out_as(cut)
+  claim lettings.are_made(all, id, was.tenancies, now.tenancies)
+
+  prove now.tenancies.size == relet.tenancies.size and every t, tenancy in now.tenancies {
+    tenancy.holder() == relet.tenancies[t].holder() and tenancy.period == relet.tenancies[t].period
+  }
+
+  prove every holder: Holder {
+    every day: Day {
+      lettings.is_held(now.tenancies, holder, day) == lettings.is_held(relet.tenancies, holder, day)
+    }
+  }
+
+  prove every holder: Holder {
+    every period: Period {
+      if premises.lets(relet.tenancies, holder, period) {
+        premises.lets(now.tenancies, holder, period)
+      }
+    }
+  }
+}
+
+// All that's known of one premises that the case relets.
+spec data Reletting {
+  all: List<Letting>,
+  id: Text,
+  was: Premises,
+  relet: Premises,
+  cut: Premises,
+  now: Premises,
+}
+
+spec fn Reletting.is_done(self, lines: [Comparison], bills: [CorrectedBill]) -> Bool {
+  lettings.are_made(@all, @id, @was.tenancies, @relet.tenancies)
+    and pieces.is_cut(@was, @relet, @cut)
+    and is_corrected(@id, @cut, @now, bills)
+    and every held: HeldBill {
+      if @was.holds(held) and lettings.is_relet(@all, @id, held.bill.period) {
+        rebuild.has_lines_for(lines, @id, held, @relet)
+      }
+    }
+}
+
+proof fn whole_bill_stays(
+  was: Premises,
+  relet: Premises,
+  cut: Premises,
+  now: Premises,
+  holder: Holder,
+  bill: Bill,
+) {
+  require pieces.has_pieces(was, relet, cut.tenancies) and now.is_laid_out_as(cut)
+  require was.holds(HeldBill { holder, bill })
+    and premises.lets(relet.tenancies, holder, bill.period)
+  claim now.has_issued(holder, bill)
+
+  if relet.tenancies.find_where(each => each.holder() == holder and each.period.covers(bill.period))
+      is some(t) {
+    prove pieces.are_pieces_of(cut.tenancies[t].bills, holder, was, cut.tenancies[t].period)
+    prove cut.tenancies[t].bills.has(bill)
+  }
+}
+
+proof fn old_bill_is_kept(
+  site: Reletting,
+  lines: [Comparison],
+  bills: [CorrectedBill],
+  tenancy: Tenancy,
+  bill: Bill,
+) {
+  require site.is_done(lines, bills) and site.was.tenancies.has(tenancy) and tenancy.bills.has(bill)
+  claim site.now.has_issued(tenancy.holder(), bill)
+    or (pieces.has_replaced(site.now, tenancy.holder(), bill)
+      and rebuild.is_compared(lines, tenancy.customer, site.id, bill))
+
+  held = HeldBill { holder: tenancy.holder(), bill }
+  prove site.was.holds(held) and premises.lets(site.was.tenancies, tenancy.holder(), bill.period)
+  if premises.lets(site.relet.tenancies, tenancy.holder(), bill.period) {
+    whole_bill_stays(site.was, site.relet, site.cut, site.now, tenancy.holder(), bill)
+  } else {
+    prove lettings.is_relet(site.all, site.id, bill.period)
+    prove rebuild.has_lines_for(lines, site.id, held, site.relet)
+    prove pieces.has_replaced(site.cut, tenancy.holder(), bill)
+  }
+}
+
+proof fn stays_unless_relet(
+  all: [Letting],
+  id: Text,
+  was: Premises,
+  relet: Premises,
+  held: HeldBill,
+  tenancy: Tenancy,
+) {
+  require lettings.are_made(all, id, was.tenancies, relet.tenancies) and was.holds(held)
+  require relet.tenancies.has(tenancy) and tenancy.period.overlaps(held.bill.period)
+  require not lettings.is_relet(all, id, held.bill.period)
+  claim held.holder == tenancy.holder() and tenancy.period.covers(held.bill.period)
+
+  day = max(tenancy.period.from, held.bill.period.from)
+  prove lettings.is_held(relet.tenancies, tenancy.holder(), day)
+  prove lettings.is_held(was.tenancies, tenancy.holder(), day)
+  if was.tenancies.first_where(each => each.holder() == tenancy.holder() and each.period.has(day))
+      is some(earlier) {
+    premises.bill_is_in_its_tenancy(was, held, earlier)
+    prove premises.lets(was.tenancies, tenancy.holder(), held.bill.period)
+    prove premises.lets(relet.tenancies, tenancy.holder(), held.bill.period)
+  }
+}
+
+proof fn new_piece_is_priced(
+  site: Reletting,
+  lines: [Comparison],
+  bills: [CorrectedBill],
+  t: Int,
+  piece: Bill,
+) {
+  require site.is_done(lines, bills) and are_listed(lines, bills)
+  require 0 <= t < site.cut.tenancies.size and site.cut.tenancies[t].bills.has(piece)
+  claim site.was.holds(HeldBill { holder: site.cut.tenancies[t].holder(), bill: piece })
+    or any each in bills { each.premises == site.id and each.piece() == piece.period }
+
+  tenancy = site.relet.tenancies[t]
+  prove pieces.are_pieces_of(
+    site.cut.tenancies[t].bills,
+    tenancy.holder(),
+    site.was,
+    tenancy.period,
+  )
+  prove every held: HeldBill {
+    if site.was.holds(held) and pieces.is_piece_of(piece, tenancy.holder(), held, tenancy.period) {
+      held == HeldBill { holder: tenancy.holder(), bill: piece }
+        or rebuild.is_charged(lines, tenancy.customer, site.id, piece.period)
+    }
+  } by {
+    if lettings.is_relet(site.all, site.id, held.bill.period) {
+      prove rebuild.has_lines_for(lines, site.id, held, site.relet)
+      prove tenancy.period.shared_with(held.bill.period) == piece.period
+    } else {
+      stays_unless_relet(site.all, site.id, site.was, site.relet, held, tenancy)
+    }
+  }
+}
+
+proof fn new_bill_is_shown(
+  state: State,
+  case: Str,
+  site: Reletting,
+  lines: [Comparison],
+  bills: [CorrectedBill],
+  t: Int,
+  b: Int,
+) {
+  require site.is_done(lines, bills) and are_listed(lines, bills) and are_filed(state, case, bills)
+  require 0 <= t < site.now.tenancies.size and 0 <= b < site.now.tenancies[t].bills.size
+
+  spec bill = site.now.tenancies[t].bills[b]
+  claim site.was.holds(HeldBill { holder: site.now.tenancies[t].holder(), bill })
+    or history.is_shown(state, case, site.id, bill)
+
+  piece = site.cut.tenancies[t].bills[b]
+  new_piece_is_priced(site, lines, bills, t, piece)
+  prove site.now.bill_at(t, b) == bill and bill.period == piece.period
+  if bills.first_where(each => each.premises == site.id and each.piece()?.from == piece.period.from)
+      is some(line) {
+    prove bill.standing == line.after
+    prove history.is_shown(state, case, site.id, bill)
+  } else {
+    prove bill == piece
+  }
+}
+
+proof fn is_cut_as_shown(
+  state: State,
+  case: Str,
+  site: Reletting,
+  outcome: Outcome,
+  bills: [CorrectedBill],
+) {
+  require site.is_done(outcome.comparisons, bills) and are_listed(outcome.comparisons, bills)
+  require outcome.is_on_file(state, case) and are_filed(state, case, bills)
+  claim history.is_cut_as_shown(state, case, site.id, site.was, site.now)
+
+  same_days_are_billed(site.cut, site.now)
+  prove pieces.bills_same_days(site.was, site.now)
+  prove every tenancy in site.was.tenancies {
+    every bill in tenancy.bills {
+      site.now.has_issued(tenancy.holder(), bill)
+        or (pieces.has_replaced(site.now, tenancy.holder(), bill)
+          and history.is_compared(state, case, site.id, tenancy.customer, bill))
+    }
+  } by {
+    old_bill_is_kept(site, outcome.comparisons, bills, tenancy, bill)
+  }
+
+  prove every t, tenancy in site.now.tenancies {
+    every b, bill in tenancy.bills {
+      site.was.holds(HeldBill { holder: tenancy.holder(), bill })
+        or history.is_shown(state, case, site.id, bill)
+    }
+  } by {
+    new_bill_is_shown(state, case, site, outcome.comparisons, bills, t, b)
+  }
+}
+
+proof fn is_changed_as_shown(
+  before: State,
+  cut: State,
+  after: State,
+  case: Str,
+  all: List<Letting>,
+  outcome: Outcome,
+  bills: [CorrectedBill],
+  id: Text,
+) {
+  require are_cut_and_corrected(before, cut, after, outcome, bills)
+    and are_listed(outcome.comparisons, bills)
+  require outcome.is_on_file(before, case)
+  require outcomes.are_relet(outcome.relet, before, all) and outcome.has_relet_bills(before, all)
+  claim history.is_changed_as_shown(
+    before,
+    case,
+    all,
+    id,
+    before.premises.row(id),
+    after.premises.row(id),
+  )
+
+  prove are_filed(before, case, bills)
+
+  if before.premises.row(id) is some(was)
+      and cut.premises.row(id) is some(between)
+      and after.premises.row(id) is some(now) {
+    if outcome.relet.get(id) is some(relet) {
+      site = Reletting { all, id, was, relet, cut: between, now }
+      prove site.is_done(outcome.comparisons, bills)
+      same_days_are_let(all, id, was, relet, between, now)
+      is_cut_as_shown(before, case, site, outcome, bills)
+    } else {
+      is_rebuilt_as_shown(before, case, id, was, now, bills)
+    }
+  }
+}
