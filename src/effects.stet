@@ -5,7 +5,6 @@ import server/store
 import ./billing/appeals { Notice }
 import ./billing/comparisons { Comparison, CorrectedBill }
 import ./billing/corrections
-import ./billing/days { Day, Period }
 import ./billing/lettings { Letting }
 import ./billing/meters { Meter }
 import ./billing/pieces { Line }

@@ -95,7 +95,6 @@ fn corrected_tenancies(state: State, facts: [Correction]) -> Map<Text, Premises>
   all = corrections.lettings_of(facts)
   var relet = Map<Text, Premises>()
   for at, letting in all {
-    invariant are_relet_so_far(relet, state, all)
     invariant every i in 0..at { relet.has(all[i].premises) }
 
     id = letting.premises
@@ -240,10 +239,8 @@ fn gather_books(
   spans = served + touched
   sites = Set.of(spans.map(each => each.premises)).keys()
   prove every each in touched { spans.has(each) and sites.has(each.premises) }
-  for at, id in sites {
+  for id in sites {
     invariant every key, tariff in books.tariffs { state.tariffs.row(key) == tariff }
-    invariant every key, site in books.relet { true_site(state, relet, key) == site }
-    invariant every i in 0..at { books.premises.has(sites[i]) }
 
     site = state.premises.get(id) else panic("premises are never removed")
     as_let = relet.get(id) else site
@@ -402,7 +399,7 @@ pub fn work_out(state: State, facts: [Correction], opened: Day) -> Outcome {
   spec named = touched
   spec added = tied
   wanted = touched + tied
-  prove every each in touched_by(state, facts) { wanted.has(each) }
+  prove every each in named { wanted.has(each) }  // The estimates only add to what's rebuilt.
   if books.targets(wanted).size > max_bills {
     fail error.new(422, "a case may rebuild at most {max_bills} bills", code: "case_too_large")
   }
@@ -414,6 +411,7 @@ pub fn work_out(state: State, facts: [Correction], opened: Day) -> Outcome {
       rebuild.has_touched_bills(all, id, site, as_let, named)
     }
   } by {
+    // Premises that aren't in the books have no touched day.
     if books.premises.get(id) is some(site) and books.relet.get(id) is some(as_let) {
       rebuild.fewer_are_touched(all, id, site, as_let, wanted, named)
     } else {

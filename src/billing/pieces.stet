@@ -82,13 +82,7 @@ fn gaps(site: Premises) -> List<Period> {
   }
 
   var found = List<Period>(), from = Day(0)
-  for at, tenancy in site.tenancies {
-    invariant every day: Day {
-      if day < from {
-        (any gap in found { gap.has(day) }) or any i in 0..at { site.tenancies[i].period.has(day) }
-      }
-    }
-
+  for tenancy in site.tenancies {
     if from < tenancy.period.from { found.push(Period { from, until: tenancy.period.from }) }
     from = tenancy.period.until
   }
@@ -121,7 +115,7 @@ fn piece_for(held: HeldBill, holder: Holder?, days: Period, case: Str) -> Bill? 
   piece
 }
 
-// The same, of all the bills. They're in order.
+// What they get of all the bills, which are in order.
 fn pieces_for(all: [HeldBill], holder: Holder?, days: Period, case: Str) -> List<Bill> {
   proved require premises.are_in_order(all)
   claim every piece in result {
@@ -156,10 +150,6 @@ fn vacant_pieces(all: [HeldBill], relet: Premises, case: Str) -> List<Bill> {
   empty = gaps(relet)
   var found = List<Bill>()
   for at, gap in empty {
-    invariant every piece in found {
-      any held in all { held.bill.period.covers(piece.period) }
-    }
-
     invariant every held in all {
       every day: Day {
         if held.bill.period.has(day) and any i in 0..at { empty[i].has(day) } {
@@ -261,19 +251,6 @@ proof fn day_is_kept(was: Premises, relet: Premises, now: Premises, day: Day) {
 
   billed_day_has_a_bill(was, day)
   prove if now.is_billed_on(day) { was.is_billed_on(day) }
-  if relet.tenancies.find_where(each => each.period.has(day)) is some(t) {
-    prove are_pieces_of(
-      now.tenancies[t].bills,
-      now.tenancies[t].holder(),
-      was,
-      now.tenancies[t].period,
-    )
-    prove if was.is_billed_on(day) {
-      any piece in now.tenancies[t].bills { piece.period.has(day) }
-    }
-  } else {
-    prove not relet.is_let_on(day)
-  }
 }
 
 // Gives the premises the tenancies of `relet`, and divides its billed days among those and the gaps

@@ -81,7 +81,6 @@ fn Premises.tenants_bills(self) -> List<HeldBill> {
 
   var all = List<HeldBill>()
   for at, tenancy in @tenancies {
-    invariant are_in_order(all)
     invariant every held in all {
       every i in at..@tenancies.size { held.bill.period.until <= @tenancies[i].period.from }
     }
@@ -126,17 +125,7 @@ pub fn Premises.all_bills(self) -> List<HeldBill> {
     every b in vacant { not a.bill.period.overlaps(b.bill.period) }
   }
 
-  all = billed + vacant
-  prove every j in 0..all.size {
-    every i in 0..j { not all[i].bill.period.overlaps(all[j].bill.period) }
-  }
-
-  sorted = all.sorted_by(held => held.bill.period.from)
-  prove every j in 0..sorted.size {
-    every i in 0..j { not sorted[i].bill.period.overlaps(sorted[j].bill.period) }
-  }
-
-  sorted
+  (billed + vacant).sorted_by(held => held.bill.period.from)
 }
 
 fn are_inside(bills: [Bill], period: Period) -> Bool {

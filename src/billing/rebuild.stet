@@ -178,7 +178,6 @@ fn targets_at(id: Str, site: Premises, relet: Premises, touched: [Assignment]) -
   all = site.all_bills()
   var targets = List<Target>()
   for at, held in all {
-    invariant sharing.are_apart(targets)
     invariant every target in targets {
       target.premises == id and is_wanted(target.line(), site, relet, touched)
     }

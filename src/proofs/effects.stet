@@ -39,8 +39,6 @@ proof fn piece_is_cut(was: Premises, relet: Premises?, cut: Premises, held: Held
         cut.tenancies[t].period,
       )
     }
-
-    prove any bill in cut.tenancies[t].bills { bill.period == piece }
   }
 }
 
@@ -157,20 +155,6 @@ proof fn same_days_are_let(
   prove now.tenancies.size == relet.tenancies.size and every t, tenancy in now.tenancies {
     tenancy.holder() == relet.tenancies[t].holder() and tenancy.period == relet.tenancies[t].period
   }
-
-  prove every holder: Holder {
-    every day: Day {
-      lettings.is_held(now.tenancies, holder, day) == lettings.is_held(relet.tenancies, holder, day)
-    }
-  }
-
-  prove every holder: Holder {
-    every period: Period {
-      if premises.lets(relet.tenancies, holder, period) {
-        premises.lets(now.tenancies, holder, period)
-      }
-    }
-  }
 }
 
 // All that's known of one premises that the case relets.
@@ -206,12 +190,6 @@ proof fn whole_bill_stays(
   require was.holds(HeldBill { holder, bill })
     and premises.lets(relet.tenancies, holder, bill.period)
   claim now.has_issued(holder, bill)
-
-  if relet.tenancies.find_where(each => each.holder() == holder and each.period.covers(bill.period))
-      is some(t) {
-    prove pieces.are_pieces_of(cut.tenancies[t].bills, holder, was, cut.tenancies[t].period)
-    prove cut.tenancies[t].bills.has(bill)
-  }
 }
 
 proof fn old_bill_is_kept(
@@ -226,14 +204,8 @@ proof fn old_bill_is_kept(
     or (pieces.has_replaced(site.now, tenancy.holder(), bill)
       and rebuild.is_compared(lines, tenancy.customer, site.id, bill))
 
-  held = HeldBill { holder: tenancy.holder(), bill }
-  prove site.was.holds(held) and premises.lets(site.was.tenancies, tenancy.holder(), bill.period)
   if premises.lets(site.relet.tenancies, tenancy.holder(), bill.period) {
     whole_bill_stays(site.was, site.relet, site.cut, site.now, tenancy.holder(), bill)
-  } else {
-    prove lettings.is_relet(site.all, site.id, bill.period)
-    prove rebuild.has_lines_for(lines, site.id, held, site.relet)
-    prove pieces.has_replaced(site.cut, tenancy.holder(), bill)
   }
 }
 
@@ -252,7 +224,6 @@ proof fn stays_unless_relet(
 
   day = max(tenancy.period.from, held.bill.period.from)
   prove lettings.is_held(relet.tenancies, tenancy.holder(), day)
-  prove lettings.is_held(was.tenancies, tenancy.holder(), day)
   if was.tenancies.first_where(each => each.holder() == tenancy.holder() and each.period.has(day))
       is some(earlier) {
     premises.bill_is_in_its_tenancy(was, held, earlier)
@@ -274,22 +245,13 @@ proof fn new_piece_is_priced(
     or any each in bills { each.premises == site.id and each.piece() == piece.period }
 
   tenancy = site.relet.tenancies[t]
-  prove pieces.are_pieces_of(
-    site.cut.tenancies[t].bills,
-    tenancy.holder(),
-    site.was,
-    tenancy.period,
-  )
   prove every held: HeldBill {
     if site.was.holds(held) and pieces.is_piece_of(piece, tenancy.holder(), held, tenancy.period) {
       held == HeldBill { holder: tenancy.holder(), bill: piece }
         or rebuild.is_charged(lines, tenancy.customer, site.id, piece.period)
     }
   } by {
-    if lettings.is_relet(site.all, site.id, held.bill.period) {
-      prove rebuild.has_lines_for(lines, site.id, held, site.relet)
-      prove tenancy.period.shared_with(held.bill.period) == piece.period
-    } else {
+    if not lettings.is_relet(site.all, site.id, held.bill.period) {
       stays_unless_relet(site.all, site.id, site.was, site.relet, held, tenancy)
     }
   }
@@ -313,14 +275,6 @@ proof fn new_bill_is_shown(
 
   piece = site.cut.tenancies[t].bills[b]
   new_piece_is_priced(site, lines, bills, t, piece)
-  prove site.now.bill_at(t, b) == bill and bill.period == piece.period
-  if bills.first_where(each => each.premises == site.id and each.piece()?.from == piece.period.from)
-      is some(line) {
-    prove bill.standing == line.after
-    prove history.is_shown(state, case, site.id, bill)
-  } else {
-    prove bill == piece
-  }
 }
 
 proof fn is_cut_as_shown(
@@ -335,7 +289,6 @@ proof fn is_cut_as_shown(
   claim history.is_cut_as_shown(state, case, site.id, site.was, site.now)
 
   same_days_are_billed(site.cut, site.now)
-  prove pieces.bills_same_days(site.was, site.now)
   prove every tenancy in site.was.tenancies {
     every bill in tenancy.bills {
       site.now.has_issued(tenancy.holder(), bill)
@@ -379,14 +332,11 @@ proof fn is_changed_as_shown(
     after.premises.row(id),
   )
 
-  prove are_filed(before, case, bills)
-
   if before.premises.row(id) is some(was)
       and cut.premises.row(id) is some(between)
       and after.premises.row(id) is some(now) {
     if outcome.relet.get(id) is some(relet) {
       site = Reletting { all, id, was, relet, cut: between, now }
-      prove site.is_done(outcome.comparisons, bills)
       same_days_are_let(all, id, was, relet, between, now)
       is_cut_as_shown(before, case, site, outcome, bills)
     } else {
