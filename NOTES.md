@@ -112,4 +112,5 @@
   lines that share a day, at the same premises, with an appealed line count, either way.
 - A case may have 1,000 corrections, involve 100 meters and rebuild 12,000 bills. A tariff may have
   1,000 sets of prices with 10 tiers each, and a request's body 1 MiB. A meter keeps every assignment
-  that it's been given, and after several thousand, its cases may get 422 `over_cpu`.
+  that it's been given, and after several thousand, its cases may get 422 `over_cpu`. So may those of
+  premises with tens of thousands of pieces.

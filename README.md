@@ -1,12 +1,12 @@
 # Corrected Utility Bills
-An HTTP service that rebuilds past bills after misread or crossed meters, and approves all the
-affected customers' corrections as one case.
+An HTTP service that rebuilds past bills after misread or crossed meters, or a wrong tenant or
+tariff, and approves all the affected customers' corrections as one case.
 
 Clerks record the premises, tenancies, meter readings and the bills that were issued. When one of
-them opens a case with the true assignments or readings, the service shares the usage out again,
-prices it under each day's tariff, and applies the limit on charging for the past. A second clerk
-verifies the case and a manager approves it. Each customer then gets a comparison that they can appeal.
-The service works out refunds and charges, and doesn't collect or pay them.
+them opens a case with the true assignments, readings or tenancies, the service shares the usage out
+again, prices it under each day's tariff, and applies the limit on charging for the past. A second
+clerk verifies the case and a manager approves it. Each customer then gets a comparison that they can
+appeal. The service works out refunds and charges, and doesn't collect or pay them.
 
 ## Running it
     stet build
@@ -81,17 +81,25 @@ with the same `Idempotency-Key` header. A period is `{"from", "until"}`: it incl
 | Another clerk | `POST /cases/:id/verify` | optionally `note` |
 | A manager of its level or above | `POST /cases/:id/approve` | optionally `note` |
 | Any staff | `POST /cases/:id/reject` | `note` |
-| A manager who didn't sign the case (a supervisor only at that level) | `POST /cases/:id/comparisons/:customer/decision` | `outcome`: denied or upheld, `note` for the customer, and if upheld `corrected_by`, a later case that refunded those bills |
+| A manager who didn't sign the case (a supervisor only at that level) | `POST /cases/:id/comparisons/:customer/decision` | `outcome`: denied or upheld, `note` for the customer, and if upheld `corrected_by`, a later case that refunded those days |
 | Staff or admin | `GET /staff`, `/policy`, `/tariffs/:id`, `/customers/:id`, `/premises/:id`, `/meters/:id`, `/cases?status=`, `/cases/:id`, `/cases/:id/comparisons/:customer`, `/appeals` | |
 | Customer | `GET /me/comparisons`, `GET /me/comparisons/:case` | |
 | | `POST /me/comparisons/:case/appeal` | `reason` |
 
 A correction's `type` is `assignment` (with `meter`, `premises` and `period`), `reading` (`meter`,
-`date` and `value`), or `remove_reading` (`meter` and `date`).
+`date` and `value`), `remove_reading` (`meter` and `date`), `tenancy` (`premises`, `period`, `customer`
+and `tariff`) or `vacancy` (`premises` and `period`).
 
-A case's `usage` reconciles it with the meters: `recorded` adds up to `rebuilt` (on its bills),
+The last two cut a bill into pieces wherever its customer or tariff changes. The billed customer's
+line has the whole bill `before`, and the earliest piece that they keep `after`. Every other piece
+with a tenant is a new line, from zero. `GET /premises/:id` then has the pieces among their tenancies'
+`bills`, with their figures in `now`. Nothing was issued for a piece, so its own `usage` and `amount`
+are zero. Once there are any, it also has `vacant`, the pieces with no tenant, and `replaced`: each
+`bill` that was cut or moved, with its `customer`, its `tariff` and the case that it was `replaced_by`.
+
+A case's `usage` reconciles it with the meters: `recorded` adds up to `rebuilt` (on its lines),
 `vacant` (no tenant) and `elsewhere` (on tenants' other days, billed or not). Its `size` adds up how
-wrong each bill was, up or down, before the limit. Its `approval_level` also counts its related
+wrong each line was, up or down, before the limit. Its `approval_level` also counts its related
 cases: those at the same premises that were approved from 90 days before it was opened. Until an admin
 sets the policy, the limit is 12 months, a supervisor approves up to 500.00, a manager up to 5,000.00,
 and customers have 30 days to appeal.
@@ -100,21 +108,25 @@ and customers have 30 days to appeal.
 The proofs are about calls that finish, and take the word of Stet's store for how tables work.
 
 **Proved of every case,** from the stored records to its comparisons:
-- Its corrections are made as stated, and every recorded bill with a day whose usage they change is
-  rebuilt, just once. Between two readings, a meter runs evenly.
-- Each rebuilt bill lies inside its customer's tenancy, and has the usage of its own days, from all
-  the meters that served those premises. Its tiers add up to that usage.
-- The usage on the rebuilt bills, the vacant days and the other days adds up exactly to what the
+- Its corrections are made as stated, and every recorded bill with a day whose usage, customer or
+  tariff they change is rebuilt, just once. Between two readings, a meter runs evenly.
+- The billed customer has a line that starts from where such a bill stands, and each true tenant has
+  one that charges for their piece of it. Any other line for that bill starts from zero. No day is
+  charged for on two lines.
+- Each line's piece lies inside its customer's true tenancy, and has the usage of its own days, from
+  all the meters that served those premises. Its tiers add up to that usage.
+- The usage on the lines, the vacant days and the other days adds up exactly to what the
   case's meters recorded. The vacant usage is just what they recorded with no tenant. The other days
   are counted from the meters, and not from their bills. So it's only tested that an address's bills
   still add up afterward, which takes finding the estimates to rebuild with the touched ones.
 - Its cutoff is the policy's number of months before the day that it was opened.
-- A bill whose cost falls is refunded in full, however old it is, except for what an earlier case
-  wrote off. No bill moves the wrong way, or further than it was wrong.
-- In all, a customer gets whichever is better for them: all their bills' changes, or just the part
-  on days inside the limit. For a bill that straddles the limit, that part is at most those days'
-  share by days. How much less it is, when the correction was to its older days, is only tested.
-- Its size is the sum of every bill's error, up or down, so it's at least the refunds plus the
+- A line whose cost falls is refunded in full, however old it is, except for what an earlier case
+  wrote off. No line moves the wrong way, or further than it was wrong.
+- In all, a customer gets whichever is better for them: all their lines' changes, or just the part
+  on days inside the limit. For a line that straddles the limit, or a later piece of their own bill,
+  that part is at most those days' share by days. How much less it is, when the correction was to
+  older days, is only tested.
+- Its size is the sum of every line's error, up or down, so it's at least the refunds plus the
   charges. Its approval level follows that size plus the size of each related case, counted once.
 - When it's verified, and again when it's approved, its figures and comparisons are what the records
   then come to. That holds because they're worked out again and checked on every such call.
@@ -126,25 +138,31 @@ The proofs are about calls that finish, and take the word of Stet's store for ho
 
 These stop short of prices: what a bill's usage costs under its tenancy's tariff is only tested. So
 is that a sound case is accepted, that one with missing or backward readings is refused, and that a
-case rebuilds no more bills than it has to.
+case rebuilds no more bills than it has to. It's also only tested that a corrected tenancy joins its
+neighbors, and that the billed customer's first line has their earliest piece.
 
 **Proved of every route,** including any that's added later:
 - The change that approves a case corrects each of its customers' bills as their comparison shows,
-  gives each a notice, and changes no other bill. No other change makes, alters or removes a
-  correction to a bill.
-- No change moves a recorded bill to another tariff.
+  gives each a notice, and changes no other bill. It gives each day to the customer and tariff that
+  its corrections say, and leaves the rest with whoever had them.
+- After it the same days are billed as before, each on a bill in that day's tenancy or on a vacant
+  piece. Each bill that it cuts or moves stays on record as it stood, with its customer and tariff.
+- No other change moves a recorded bill to another customer or tariff, makes, alters or removes a
+  correction to a bill, or changes the vacant pieces or the replaced bills.
 - A new notice's last day to appeal is the policy's number of days after its case's approval, and
   never changes. Once lodged, an appeal stays on record as it was, and is decided at most once.
-- An appeal is only upheld by an approved case whose adjustments to the appealed bills add up to a
-  refund. It's only tested that this has to be a later case, and that any such case will do.
+- An appeal is only upheld by an approved case that refunds the customer, counting just the lines
+  that share a day with an appealed one. It's only tested that this has to be a later case, and that
+  any such case will do.
 - A customer has a notice of a case just if it's approved and they're in it. That's true of a new
   store and kept by every change, but isn't checked of data that's loaded.
 - A case only gains signatures, each its signer's own, in their real role. Its figures and
   comparisons never change, and nor does anything in it once it's approved or rejected.
 - Only an admin changes staff, tariffs or the policy. Only a clerk, or an approval, changes the records.
-- Nobody signs a case whose corrections name their own premises or meter, or decides its appeals.
-  Outside an approval, nobody changes the tenancies, bills, meters or readings of their own premises,
-  or gives themselves a tenancy. That only covers staff whose account is linked to their customer.
+- Nobody signs a case whose corrections name their own premises, meter or customer, or decides its
+  appeals. Outside an approval, nobody changes the tenancies, bills, meters or readings of their own
+  premises, or gives themselves a tenancy. That only covers staff whose account is linked to their
+  customer.
 
 That the store saves a change whole or not at all, through races, crashes and disk faults, is only
 tested.
@@ -160,12 +178,12 @@ These cover the functions in src/routes/own.stet. It's only tested that the rout
 caller, that others' appeals don't affect the list's paging, and that customers are kept out of the
 staff's routes. A case's id shows when it was opened.
 
-**Checked on every change, and not proved:** no two tenancies or bills of one address share a day, no
-bill leaves its tenancy, only an approval corrects a meter, and an approval changes nothing at the
-approver's own premises.
+**Checked on every change, and not proved:** no two tenancies, bills or vacant pieces of one address
+share a day, no bill leaves its tenancy, no tenancy has a day of a vacant piece, only an approval
+corrects a meter, and an approval changes nothing at the approver's own premises.
 
 **Only tested:** prices and rounding, and which cases are refused, both against a slow model too.
-That model also checks every bill, customer, reconciliation and level through six cases in a row. It's
-only tested that counting related cases is enough to stop a split error from getting a lower approver,
-and that a case can't rebuild its opener's bills without naming their premises or meter. The rest of
-the API is only tested too, including how figures are shown.
+That model also checks every tenancy, bill, line, reconciliation and level through six cases in a row.
+It's only tested that counting related cases is enough to stop a split error from getting a lower
+approver, and that a case can't have a line for its opener without naming their premises, meter or
+customer. The rest of the API is only tested too, including how figures are shown.
