@@ -61,6 +61,23 @@ fn Correction.period(self) -> Period? {
 }
 
 pub fn Correction.letting(self) -> Letting? {
+  // The claims about true tenancies all go through this.
+  claim if self is :tenancy(fact) {
+    result is some(found)
+      and found.premises == fact.premises
+      and found.period == fact.period
+      and found.holder is some(holder)
+      and holder.customer == fact.customer
+      and holder.tariff == fact.tariff
+  } else if self is :vacancy(fact) {
+    result is some(found)
+      and found.premises == fact.premises
+      and found.period == fact.period
+      and found.holder is none
+  } else {
+    result is none
+  }
+
   match self {
     :assignment(_) | :reading(_) | :remove_reading(_) => none
     :tenancy(TrueTenancy { premises: id, period, customer, tariff }) => Letting {
