@@ -1,14 +1,12 @@
 # Notes
 
 ## Open questions about the spec
-- **Should a credit be taken back from someone who never lived there, however old it is?** The
-  ticket on tenancies says that a customer who keeps none of a bill has an `after` of all zero. If the
-  bill stands below zero, that would charge them for days older than the limit, against rule 3. So
-  they keep what the limit writes off, and `after.charged` stays below zero.
-- **Is the limit applied to each line of a cut bill by itself?** That ticket says that each line
-  counts as a bill. By itself, a line could charge for older days, or for recent ones that were
-  already paid for, against rule 3. So a customer's lines of one bill are also limited together, as
-  below.
+- **Should two clerks be able to correct a bill, if every net is 0.00?** The ticket on cases that move
+  no money says that verifying applies all of those. But a net is also 0.00 when a refund cancels a
+  charge, when the limit writes a charge off, or when old days pass to another customer or tariff.
+  Rules 4, 5 and 11 keep those for a manager. Even a bill that comes out the same becomes a corrected
+  one, with a comparison to appeal, which rules 5 and 7 only allow after approval. So a case that has
+  any line still needs approval, and only one with no `customers` is applied.
 
 ## Rules that must always hold
 1. The usage on a case's lines, the vacant days and the other days adds up exactly to what the meters
@@ -30,6 +28,8 @@
     else is vacant and charged to nobody.
 11. A bill's days pass to another customer or tariff only through an approved case, and what was
     issued stays on record.
+12. An applied case has made all of its corrections, just once, and two different clerks have signed it.
+13. Applying a case never changes what any customer owes in all.
 
 ## Other rules that a user would notice
 - A reading is for the start of its day, in whole units up to 999,999,999. Dates are in UTC, from 1970.
@@ -49,11 +49,14 @@
 - A `tenancy` or a `vacancy` touches every day of its period. Two that share a day at one premises
   get 400 `corrections_clash`. An unknown name gets 409 `unknown_premises`, `unknown_customer` or
   `unknown_tariff`.
-- On approval they replace what's then on record for just those days. A corrected tenancy joins any
-  that it adjoins with the same customer and tariff. Other tenancies that adjoin stay apart.
+- When their case is approved or applied, they replace what's then on record for just those days. A
+  corrected tenancy joins any that it adjoins with the same customer and tariff. Other tenancies that
+  adjoin stay apart.
 - A touched bill is cut wherever its customer or tariff now changes, and each piece is priced as a
   bill of its own. The billed customer's line has the bill's `period` and `before`, and the `after` of
   the earliest piece that they keep, or zero. Every other piece with a tenant is a new line, from zero.
+- Someone who keeps none of a bill that stood below zero keeps as much of that credit as the limit
+  writes off, so their `after.charged` may stay below zero.
 - Each line counts as a bill for the limit on charging, `size`, related cases and the 12,000 bills.
 - Pieces are corrected bills, and are never merged or taken out. A vacant one has no line until a case
   gives it a tenant. A case that touches it still needs readings around it, counts its usage as
@@ -86,7 +89,11 @@
   at all, it gets the refusal that a new case would, such as `no_such_reading`.
 - A case may be verified and approved through the 30th day after it was opened. Later it gets 409
   `expired`, and can only be rejected. It's listed as open or verified until then.
-- A case that touches no bill still takes all three people, and then corrects just the meters.
+- Verifying a case that has no lines makes its corrections at once, even if it touches a vacant piece.
+  It's then `applied`, has no `approved`, and is as final as an approved one. One that an earlier
+  release left `verified` still waits for its approval.
+- `needs_approval` is false for an applied case, and for an open one that has no lines. Like the
+  figures, it goes by the case as it was opened, so it stays false if that expires or is out of date.
 - Someone's own premises are those where the customer that their account is linked to has any tenancy,
   even one that's over or yet to begin, but not one that a case has removed. Their own meters are
   those ever assigned there, even if a case has since replaced that assignment.
