@@ -61,6 +61,12 @@ fn case_to_sign(state: State, id: Str, by: Signature) -> Case {
   case
 }
 
+// Only a case with no lines goes without approval. It isn't enough that each net is zero, since a
+// refund may cancel a charge, and no bill is corrected without a manager.
+pub fn needs_approval(state: State, id: Str, case: Case) -> Bool {
+  case.status() is not (:open | :applied) or state.comparisons.count_under(id) > 0
+}
+
 pub fn verify(edit state: State, id: Str, by: Signature) {
   claim if succeeds {
     (old state).cases.row(id) is some(was)
@@ -70,8 +76,9 @@ pub fn verify(edit state: State, id: Str, by: Signature) {
   }
 
   var case = case_to_sign(state, id, by)
-  case.verify(by)
-  _ = confirm(state, id, case)
+  case.verify(by, is_last: not needs_approval(state, id, case))
+  outcome = confirm(state, id, case)
+  if case.is_applied { effects.apply(edit state, id, outcome) }
   state.cases.put(id, case)
 }
 

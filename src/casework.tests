@@ -27,7 +27,10 @@ fn put_through(edit state: State, id: Str, facts: [Correction], terms: Terms) ->
   proposal = Proposal { evidence: "e", explanation: "e", corrections: copy facts }
   open(edit state, id, proposal, signed_on(terms.opened, "ann", :clerk))
   verify(edit state, id, signed_on(terms.opened + 20, "bo", :clerk))
-  approve(edit state, id, signed_on(terms.opened + days_to_approve, "di", :director))
+  if state.cases.get(id)?.status() is some(:verified) {
+    approve(edit state, id, signed_on(terms.opened + days_to_approve, "di", :director))
+  }
+
   (state.cases.get(id) else panic("it's open")).figures
 }
 
@@ -43,7 +46,7 @@ fn standing(state: State, bill: ModelBill) -> limit.Standing {
   (bills.first_where(each => each.period.from == date(bill.from)) else panic("so is this")).standing
 }
 
-// A case that has been approved, and the model from before it and after.
+// A case that has taken effect, and the model from before it and after.
 data Round {
   id: Text,
   before: Building,
@@ -169,6 +172,8 @@ test "after each case, every bill is what the model makes of the corrected facts
     // The rules don't say which old undercharge is set against a refund, so the model takes note.
     for edit bill in building.bills { bill.charged.push(standing(state, bill).charged.units) }
     lines = lines_of(before, building, findings)
+    expect state.cases.get(id)?.status()
+      == some(if lines.is_empty() { :applied } else { :approved })
     round = Round { id, before, after: building, findings, lines, terms }
     round.check_tenancies(state)
     round.check_bills(state, figures)

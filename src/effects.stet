@@ -1,4 +1,5 @@
-// Saves an approved case's meters, tenancies and bills, and gives its customers their notices.
+// Saves an approved case's meters, tenancies and bills, and gives its customers their notices. An
+// applied case only has the first two.
 part proofs/effects
 
 import server/store
@@ -66,6 +67,13 @@ pub fn put_into_effect(edit state: State, id: Str, outcome: Outcome, notice: Not
   } by {
     is_changed_as_shown(old state, cut, state, id, all, outcome, bills, site)
   }
+}
+
+pub fn apply(edit state: State, id: Str, outcome: Outcome) {
+  proved require outcome.comparisons.is_empty()
+
+  save_meters(edit state, outcome.meters)
+  cut_bills(edit state.premises, id, outcome.relet)  // Each bill stays whole, with its holder.
 }
 
 fn save_meters(edit state: State, corrected: Map<Text, Meter>) {

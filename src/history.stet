@@ -17,6 +17,10 @@ pub fn approves_a_case(before: State, after: State) -> Bool {
   not after.cases.all_changes(before.cases, (_, _, case) => case?.approved is none)
 }
 
+fn applies_a_case(before: State, after: State) -> Bool {
+  not after.cases.all_changes(before.cases, (_, _, case) => case?.is_applied is not some(true))
+}
+
 // One of the case's lines leaves the bill that begins on this day where it now stands.
 pub spec fn is_shown(state: State, case: Str, site: Text, now: Bill) -> Bool {
   any customer: Text {
@@ -260,6 +264,14 @@ pub inline fn guard(before: State, after: State, edit tx: Tx) {
   kept_signatures = tx.keeps_rule("a case only gains signatures, each from its signer", only_signed)
   proved require kept_signatures
 
+  may_apply = after.cases.all_changes(before.cases, (id, was, now) => {
+    now?.is_applied is not some(true)
+      or (was?.status() is some(:open) and after.comparisons.count_under(id) == 0)
+  })
+
+  kept_for_approval = tx.keeps_rule("only an open case with no lines is applied", may_apply)
+  proved require kept_for_approval
+
   are_fixed = after.comparisons.all_changes(
     before.comparisons,
     ((case, _), _, _) => not before.cases.has(case),
@@ -277,13 +289,15 @@ pub inline fn guard(before: State, after: State, edit tx: Tx) {
   kept_appeals = tx.keeps_rule("an appeal stays on record, and is decided at most once", are_kept)
   proved require kept_appeals
 
-  keeps_past = approves_a_case(before, after)
-    or (after.meters.all_changes(before.meters, (_, was, now) => only_gains_readings(was, now))
-      and after.premises.all_changes(
-        before.premises,
-        (_, was, now) => keeps_corrected_bills(was, now),
-      ))
-  tx.guard_rule("only an approval corrects a meter or a bill", keeps_past)
+  is_approval = approves_a_case(before, after)
+  keeps_meters = is_approval
+    or applies_a_case(before, after)
+    or after.meters.all_changes(before.meters, (_, was, now) => only_gains_readings(was, now))
+  tx.guard_rule("only approving or applying a case corrects a meter", keeps_meters)
+
+  keeps_bills = is_approval
+    or after.premises.all_changes(before.premises, (_, was, now) => keeps_corrected_bills(was, now))
+  tx.guard_rule("only an approval corrects a bill", keeps_bills)
 
   // These never run, and are proved for every route instead.
   if not tx.skips_proof {

@@ -1058,6 +1058,154 @@ test "a case about tenancies is refused if it clashes, names a stranger or is ou
   })
 }
 
+// It's 16 March 2027. Ann has had 1A since October, which is her only bill. Her meter's reading for
+// 1 December was typed as 6100, and not 610.
+fn office_with_typo() -> Office {
+  wait(15 * day)
+  office = open_office()
+  _ = (office.add_customer("ann"), office.add_customer("bo"))
+  office.add_billed_flat("1A", "ann", ["2026-10-01", "2026-11-01"], [310])
+  typo = `{"readings":[{"date":"2026-12-01","value":6100}]}`
+  expect office.clerk.post("/meters/M-1A/readings", typo).status() == 204
+  office
+}
+
+const typo_mended = misread("1A", "2026-12-01", 610)
+
+const november_bill =
+  `{"bills":[{"period":{"from":"2026-11-01","until":"2026-12-01"},"usage":5790,"amount":5790}]}`
+
+test "verifying a case that has no lines applies it, for good" with scenarios {
+  with_server(() => {
+    office = office_with_typo()
+    as_it_was = office.clerk.get("/premises/1A").body
+    case = office.open_case(typo_mended)
+    expect office.clerk.get(case).text_at("status") == "open"
+    expect office.reading("1A", "2026-12-01") == 6100
+
+    reply = take_step(office.checker, case, "verify")
+    expect reply.text_at("status") == "applied" and reply.text_at("verified.name") == "carl"
+    expect not reply.body.contains(`"approved"`) and office.reading("1A", "2026-12-01") == 610
+    kill()
+    start([])
+    expect office.clerk.get(case).body == reply.body and office.reading("1A", "2026-12-01") == 610
+    expect ["open", "verified", "approved", "applied", "rejected"].map(
+      status => office.clerk.get("/cases?status={status}").int_at("cases.size")
+    ) == [0, 0, 0, 1, 0]
+    expect office.clerk.get("/premises/1A").body == as_it_was
+    expect log_in("ann").get("/me/comparisons").int_at("comparisons.size") == 0
+
+    (cleo, di) = (hire(office.admin, "cleo", "clerk"), hire(office.admin, "di", "director"))
+    for (client, step) in [(cleo, "verify"), (di, "approve"), (office.clerk, "reject")] {
+      expect refusal(take_step(client, case, step)) == "409 wrong_status"
+    }
+
+    second = office.open_case(misread("1A", "2026-12-01", 620))
+    expect take_step(office.checker, second, "verify").text_at("status") == "applied"
+    expect office.reading("1A", "2026-12-01") == 620
+  })
+}
+
+test "a case isn't applied by anyone who couldn't verify it, or once it has expired"
+    with scenarios {
+  with_server(() => {
+    office = office_with_typo()
+    (case, cleo) = (office.open_case(typo_mended), hire(office.admin, "cleo", "clerk"))
+    office.link("ann", cleo)
+    as_opened = office.clerk.get(case).body
+    expect refusal(take_step(office.clerk, case, "verify")) == "403 already_signed"
+    expect refusal(take_step(office.supervisor, case, "verify")) == "403 not_a_clerk"
+    expect refusal(take_step(cleo, case, "verify")) == "403 own_bills"
+    wait(31 * day)
+    later = reopen_office()
+    expect refusal(take_step(later.checker, case, "verify")) == "409 expired"
+    expect later.clerk.get(case).body == as_opened and later.reading("1A", "2026-12-01") == 6100
+  })
+}
+
+test "once the bill has gone out, the same correction takes a manager" with scenarios {
+  with_server(() => {
+    office = office_with_typo()
+    early = office.open_case(typo_mended)
+    expect office.clerk.post("/premises/1A/tenancies/2026-10-01/bills", november_bill).status()
+      == 204
+    expect refusal(take_step(office.checker, early, "verify")) == "409 out_of_date"
+
+    case = office.verified_case(typo_mended)
+    expect office.nets(case) == ["ann -5490.00"] and office.reading("1A", "2026-12-01") == 6100
+    expect take_step(hire(office.admin, "di", "director"), case, "approve").status() == 200
+    expect office.reading("1A", "2026-12-01") == 610
+  })
+}
+
+test "an applied case swaps meters and corrects tenancies" with scenarios {
+  with_server(() => {
+    office = office_with_typo()
+    expect office.clerk.put("/premises/1B", `{"address":"1B"}`).status() == 204
+    meter = `
+      {"id": "M-1B", "premises": "1B",
+       "readings": [{"date": "2026-11-01", "value": 0}, {"date": "2026-12-01", "value": 120}]}
+      `
+
+    expect office.clerk.post("/meters", meter).status() == 204
+    move = `{"type":"assignment","meter":"M-$1","premises":"$2","period":{"from":"2026-11-01"}}`
+    case = office.open_case(case_of([
+      fill(move, ["1A", "1B"]),
+      fill(move, ["1B", "1A"]),
+      tenancy("1A", "bo", "2026-11-16"),
+    ]))
+
+    expect take_step(office.checker, case, "verify").text_at("status") == "applied"
+    for (flat, other) in [("1A", "1B"), ("1B", "1A")] {
+      shown = office.clerk.get("/meters/M-{flat}")
+      expect shown.text_at("assignments.1.premises") == other
+      expect shown.text_at("assignments.1.period.from") == "2026-11-01"
+    }
+
+    expect office.tenancies("1A")
+      == ["ann 2026-10-01 2026-11-16: 310.00", "bo 2026-11-16 2200-01-01: "]
+  })
+}
+
+test "a case with a line takes a manager, even if every net is zero" with scenarios {
+  with_server(() => {
+    (office, max, _) = office_with_ann()
+    office.add_billed_flat("3A", "bo", ["2026-01-01", "2026-02-01"], [310])
+    (body, weight) = each(
+      (misread("1A", "2026-11-01", 300), "620.00 manager"),   // A refund cancels a charge.
+      (misread("3A", "2026-02-01", 999), "689.00 manager"),   // The limit writes it all off.
+      (misread("1A", "2026-11-16", 700), "0.00 supervisor"),  // The bill comes out the same.
+      (case_of([tenancy("1A", "ann", "2026-11-01", tariff: "same")]), "0.00 supervisor"),
+    )
+
+    same = `{"prices":[{"from":"2000-01-01","tiers":[{"above":0,"price":1}]}]}`
+    expect office.admin.put("/tariffs/same", same).status() == 200
+    records = ["/premises/1A", "/premises/3A", "/meters/M-1A", "/meters/M-3A"]
+    as_they_were = records.map(path => office.clerk.get(path).body)
+    case = office.verified_case(body)
+    expect office.weight(case) == weight
+    expect office.nets(case) is [net] and net.ends_with(" 0.00")
+    expect records.map(path => office.clerk.get(path).body) == as_they_were
+    expect take_step(max, case, "approve").text_at("status") == "approved"
+  })
+}
+
+test "a case that only touches a vacant piece is applied, and leaves it as it was" with scenarios {
+  with_server(() => {
+    (office, _, _) = office_with_ann()
+    _ = office.approved_case(case_of([vacancy("1A", "2026-11-01", "2026-12-01")]))
+    before = office.clerk.get("/premises/1A")
+    reading = `{"type":"reading","meter":"M-1A","date":"2026-12-01","value":700}`
+    case = office.open_case(case_of([reading, vacancy("1A", "2026-11-16")]))
+    expect office.usage(case) == (90, 0, 90)
+    expect take_step(office.checker, case, "verify").text_at("status") == "applied"
+    expect office.reading("1A", "2026-12-01") == 700
+    expect office.tenancies("1A") == ["ann 2026-09-01 2026-11-01: 300.00 310.00"]
+    after = office.clerk.get("/premises/1A")
+    for field in ["vacant", "replaced"] { expect after.json_at(field) == before.json_at(field) }
+  })
+}
+
 // Uses the routes that the rest of the set-up doesn't: a tenancy and its bill are recorded and
 // taken out again, and an old meter gets its last reading.
 fn record_earlier_days(clerk: TestClient, name: Str) {

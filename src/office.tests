@@ -281,3 +281,10 @@ pub fn Office.tenancies(self, flat: Str) -> List<Text> {
     "{shown.text_at("{at}.customer")} {days_at(shown, at)}: {charged.join(" ")}"
   })
 }
+
+// What a flat's meter read on the date.
+pub fn Office.reading(self, flat: Str, date: Str) -> Int {
+  shown = @clerk.get("/meters/M-{flat}")
+  dates = List.filled_by(shown.int_at("readings.size"), i => shown.text_at("readings.{i}.date"))
+  shown.int_at("readings.{dates.find(date) else panic("it was read then")}.value")
+}

@@ -43,8 +43,8 @@ fn with_case() -> State {
   state
 }
 
-fn verify_as(edit state: State, member: Str) {
-  _ = state.cases.update("k", case => case.verify(signed(member, :clerk))) catch _ {
+fn verify_as(edit state: State, member: Str, is_last: Bool = false) {
+  _ = state.cases.update("k", case => case.verify(signed(member, :clerk), is_last)) catch _ {
     panic("it's open")
   }
 }
@@ -57,6 +57,20 @@ test "a case only gains signatures, each from its signer" {
   expect broken_rule(with_case(), "ann", state => state.cases.remove("k")) == rule
   other = case_for(:director)
   expect broken_rule(with_case(), "ann", state => state.cases.put("k", other)) == rule
+}
+
+test "only an open case with no lines is applied" {
+  rule = "only an open case with no lines is applied"
+  var applied = with_case(), verified = with_case(), with_lines = with_case()
+  expect broken_rule(with_case(), "bo", state => verify_as(edit state, "bo", is_last: true)) == ""
+  with_lines.comparisons.put(("k", "c"), Comparison { customer: "c", bills: [] })
+  expect broken_rule(with_lines, "bo", state => verify_as(edit state, "bo", is_last: true)) == rule
+
+  verify_as(edit applied, "bo", is_last: true)
+  verify_as(edit verified, "bo")
+  expect broken_rule(verified, "bo", state => state.cases = copy applied.cases) == rule
+  expect broken_rule(applied, "bo", state => state.cases = copy verified.cases)
+    == "a case only gains signatures, each from its signer"
 }
 
 test "a case's comparisons never change, and aren't given out before approval" {
@@ -103,8 +117,8 @@ test "an appeal stays on record, and is decided at most once" {
   expect broken_rule(before, "max", state => state.notices.put(("c", "k"), shortened)) == rule
 }
 
-test "only an approval corrects a meter or a bill" {
-  rule = "only an approval corrects a meter or a bill"
+test "only a case corrects a meter, and only an approved one a bill" {
+  rule = "only approving or applying a case corrects a meter"
   (january, original) = (period("2026-01-01", "2026-02-01"), meter("1A", [("2026-01-01", 5)]))
   tenancy = Tenancy { customer: "c", tariff: "t", period: january, bills: [issued(january, 1, 1)] }
   var site = Premises { address: "High Street", tenancies: [tenancy] }, before = with_case()
@@ -119,11 +133,23 @@ test "only an approval corrects a meter or a bill" {
   moved = Meter { ..original, reassignments: [Assignment { premises: "1B", period: january }] }
   expect broken_rule(before, "ann", state => state.meters.put("M", moved)) == rule
   site.correct_bills(Map.of_pairs([(january.from, issued(january, 0, 0).standing)]), "k")
-  expect broken_rule(before, "ann", state => state.premises.put("1A", site)) == rule
+  expect broken_rule(before, "ann", state => state.premises.put("1A", site))
+    == "only an approval corrects a bill"
+
+  is_last = each(false, true)
+  expect broken_rule(before, "bo", state => {
+    verify_as(edit state, "bo", is_last)
+    state.meters.put("M", moved)
+  }) == if is_last { "" } else { rule }
+
+  expect broken_rule(before, "bo", state => {
+    verify_as(edit state, "bo", is_last)
+    state.premises.put("1A", site)
+  }) == "only an approval corrects a bill"
 }
 
 test "only an approval changes the vacant pieces or the replaced bills" {
-  rule = "only an approval corrects a meter or a bill"
+  rule = "only an approval corrects a bill"
   bill = issued(period("2026-01-01", "2026-02-01"), 0, 0)
   replaced = Replaced { holder: Holder { customer: "c", tariff: "t" }, bill, case: "k" }
   site = Premises { address: "High Street", vacant: [bill], replaced: [replaced] }

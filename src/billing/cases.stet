@@ -16,7 +16,7 @@ pub data Proposal { evidence: Text, explanation: Text, corrections: List<Correct
 // What the corrections come to. `level` is the lowest role that may approve them.
 pub data Figures { cutoff: Day, totals: Totals, level: Role, reconciliation: Reconciliation? }
 
-pub type Status = open | verified | approved | rejected
+pub type Status = open | verified | approved | applied | rejected
 pub Status is Json
 
 pub type Case {
@@ -26,6 +26,7 @@ pub type Case {
   pub readonly verified: Signature? = none,
   pub readonly approved: Signature? = none,
   pub readonly rejected: Signature? = none,
+  pub readonly is_applied: Bool = false,  // It took effect as it was verified, with no approval.
 }
   claim @opened.role is :clerk
   claim if @verified is some(second) { second.role is :clerk and second.member != @opened.member }
@@ -37,12 +38,16 @@ pub type Case {
       and third.role is not :clerk
       and third.role.rank >= @figures.level.rank
   }
+  claim if @is_applied {
+    @verified is not none and @approved is none and @rejected is none
+  }
 
 pub Case is store.Row
 
 pub fn Case.status(self) -> Status {
   if @rejected is not none { return :rejected }
   if @approved is not none { return :approved }
+  if @is_applied { return :applied }
   if @verified is not none { :verified } else { :open }
 }
 
@@ -85,19 +90,22 @@ pub fn open(take proposal: Proposal, take figures: Figures, take by: Signature) 
   Case { proposal, figures, opened: by }
 }
 
-pub fn Case.verify(edit self, by: Signature) {
+// If this is the last signature that the case needs, it's then applied.
+pub fn Case.verify(edit self, by: Signature, is_last: Bool = false) {
   claim succeeds
     == ((old self).status() is :open
       and by.role is :clerk
       and by.member != @opened.member
       and @is_in_time(by.at))
-  claim self == if succeeds { Case { ..old self, verified: by } } else { old self }
+  claim self
+    == if succeeds { Case { ..old self, verified: by, is_applied: is_last } } else { old self }
 
   if by.role is not :clerk { fail not_a_clerk() }
   @check_not_expired(by.at)
   if @status() is not :open { fail @wrong_status() }
   @check_independent(by.member)
   @verified = by
+  @is_applied = is_last
 }
 
 pub fn Case.approve(edit self, by: Signature) {

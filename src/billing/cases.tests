@@ -30,6 +30,23 @@ test "a rejected case goes no further" {
   expect case.approve(signed("di", :director)) fails error.Error { code: "wrong_status", .. }
 }
 
+test "an applied case is final, however old it is" {
+  var case = case_for(:supervisor)
+  expect case.verify(signed("ann", :clerk), is_last: true) fails error.Error {
+    code: "already_signed",
+    ..,
+  }
+
+  expect case.status() is :open
+  case.verify(signed("bo", :clerk), is_last: true)
+  expect case.status() is :applied
+  at = case.opened.at + each(0, 31) * 24h
+  (cy, di) = (Signature { ..signed("cy", :clerk), at }, Signature { ..signed("di", :director), at })
+  expect case.verify(cy) fails error.Error { code: "wrong_status", .. }
+  expect case.approve(di) fails error.Error { code: "wrong_status", .. }
+  expect case.reject(di) fails error.Error { code: "wrong_status", .. }
+}
+
 test "a case that has expired can only be rejected" {
   var case = case_for(:supervisor)
   (bo, di) = (signed("bo", :clerk), signed("di", :director))
