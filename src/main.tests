@@ -1133,8 +1133,29 @@ test "once the bill has gone out, the same correction takes a manager" with scen
 
     case = office.verified_case(typo_mended)
     expect office.nets(case) == ["ann -5490.00"] and office.reading("1A", "2026-12-01") == 6100
-    expect take_step(hire(office.admin, "di", "director"), case, "approve").status() == 200
+    approved = take_step(hire(office.admin, "di", "director"), case, "approve")
+    expect approved.text_at("status") == "approved" and approved.json_at("needs_approval") == "true"
     expect office.reading("1A", "2026-12-01") == 610
+  })
+}
+
+test "a case says that it needs approval, unless it's applied or open with no lines"
+    with scenarios {
+  with_server(() => {
+    office = office_with_typo()
+    (body, step, expected) = each(
+      (typo_mended, "verify", "open false, applied false"),
+      (typo_mended, "reject", "open false, rejected true"),
+      (misread("1A", "2026-11-01", 300), "verify", "open true, verified true"),
+    )
+
+    opened = office.clerk.post("/cases", body)
+    case = "/cases/{opened.text_at("id")}"
+    expect office.clerk.get(case).body == opened.body
+    signed = take_step(office.checker, case, step)
+    expect office.clerk.get(case).body == signed.body
+    shown = [opened, signed].map(it => "{it.text_at("status")} {it.json_at("needs_approval")}")
+    expect shown.join(", ") == expected
   })
 }
 
@@ -1182,7 +1203,9 @@ test "a case with a line takes a manager, even if every net is zero" with scenar
     expect office.admin.put("/tariffs/same", same).status() == 200
     records = ["/premises/1A", "/premises/3A", "/meters/M-1A", "/meters/M-3A"]
     as_they_were = records.map(path => office.clerk.get(path).body)
-    case = office.verified_case(body)
+    case = office.open_case(body)
+    expect office.clerk.get(case).json_at("needs_approval") == "true"
+    expect take_step(office.checker, case, "verify").text_at("status") == "verified"
     expect office.weight(case) == weight
     expect office.nets(case) is [net] and net.ends_with(" 0.00")
     expect records.map(path => office.clerk.get(path).body) == as_they_were

@@ -11,6 +11,7 @@ import /src/billing/limit
 import /src/billing/rebuild { Reconciliation }
 import /src/billing/roles { Role, Signature }
 import /src/billing/tariffs { Money, PricedPart }
+import /src/casework
 import /src/state { State }
 
 pub type PageSize = Int where 1 <= it <= 200
@@ -28,6 +29,7 @@ pub data CaseView is Json {
   refunds: Money,
   charges: Money,
   approval_level: Role,
+  needs_approval: Bool,
   customers: List<CustomerLine>,
   usage: Reconciliation?,
   opened: Signature,
@@ -52,6 +54,7 @@ pub fn case_view(state: State, id: Str, case: Case) -> CaseView {
     refunds: case.figures.totals.refunds,
     charges: case.figures.totals.charges,
     approval_level: case.figures.level,
+    needs_approval: casework.needs_approval(state, id, case),
     customers,
     usage: case.figures.reconciliation,
     opened: case.opened,
