@@ -2,12 +2,12 @@
 import random
 import ./billing/cases { Figures }
 import ./billing/comparisons { CorrectedBill }
-import ./billing/corrections { Correction }
+import ./billing/corrections { Correction, TrueReading }
 import ./billing/limit
 import ./billing/policy { Policy }
-import ./billing/premises { HeldBill, Holder }
+import ./billing/premises { HeldBill, Holder, Premises }
 import ./billing/roles { Role }
-import ./billing/samples { signed }
+import ./billing/samples { day, meter, signed }
 import ./billing/tariffs { Money }
 import ./model {
   Approval, Building, Findings, ModelBill, ModelLine, Tally, Terms, customers, date, day_count,
@@ -350,5 +350,74 @@ test "nobody can open a case that would rebuild one of their own bills" (seed: u
   for line in lines_of(before, building, findings) {
     by = signed(line.customer(), :clerk)
     expect open(edit state, "k", proposal, by) fails error.Error { code: "own_bills", .. }
+  }
+}
+
+// Verifies a case as releases did before any was applied.
+fn verify_only(edit state: State, id: Str, by: Signature) {
+  expect state.cases.update(id, case => case.verify(by))
+}
+
+test "a case with no lines that an earlier release verified still waits for its approval" {
+  var state = State {}
+  state.premises.put("1A", Premises { address: "High Street" })
+  state.meters.put("M", meter("1A", [("2026-11-01", 310), ("2026-12-01", 6_100)]))
+  fact: Correction = :reading(TrueReading { meter: "M", date: day("2026-12-01"), value: 610 })
+  proposal = Proposal { evidence: "e", explanation: "e", corrections: [fact] }
+  open(edit state, "k", proposal, signed("ann", :clerk))
+  verify_only(edit state, "k", signed("bo", :clerk))
+
+  expect verify(edit state, "k", signed("cy", :clerk)) fails error.Error {
+    code: "wrong_status",
+    ..,
+  }
+
+  expect state.cases.get("k") is some(case)
+    and case.status() is :verified
+    and needs_approval(state, "k", case)
+  expect state.meters.get("M")?.readings[1].value == 6_100
+  approve(edit state, "k", signed("sue", :supervisor))
+  expect state.cases.get("k")?.status() is some(:approved)
+  expect state.meters.get("M")?.readings[1].value == 610
+}
+
+fn every_bill(state: State) -> List<List<HeldBill>> {
+  state.premises.all().values().map(site => site.all_bills())
+}
+
+// This is about the harm, and knows nothing of which cases are applied. Few days are billed, so
+// that many are.
+test "two clerks never change a bill, and what they apply is what a manager would have" (
+  seed: u32,
+) {
+  var rng = random.new(seed)
+  var building = make_building(edit rng)
+  building.bills.retain(_ => rng.below(6) == 0)
+  var state = building.as_state()
+  for number in 0..6 {
+    before = copy building
+    (id, on) = ("k{number}", make_terms(edit rng).opened)
+    findings = building.correct(edit rng, rng.below(2) * day_count)
+    if not building.accepts(findings) {
+      building = before
+      continue
+    }
+
+    building.rebuild_touched(findings)
+    proposal = Proposal { evidence: "e", explanation: "e", corrections: findings.facts }
+    open(edit state, id, proposal, signed_on(on, "ann", :clerk))
+    (second, third) = (signed_on(on, "bo", :clerk), signed_on(on, "di", :director))
+    var by_manager = copy state
+    verify_only(edit by_manager, id, second)
+    approve(edit by_manager, id, third)
+
+    as_they_were = every_bill(state)
+    verify(edit state, id, second)
+    expect every_bill(state) == as_they_were
+    is_applied = state.cases.get(id)?.status() is some(:applied)
+    expect is_applied == lines_of(before, building, findings).is_empty()
+    if not is_applied { approve(edit state, id, third) }
+    expect state.premises.all().values() == by_manager.premises.all().values()
+    expect state.meters.all().values() == by_manager.meters.all().values()
   }
 }

@@ -1229,6 +1229,51 @@ test "a case that only touches a vacant piece is applied, and leaves it as it wa
   })
 }
 
+test "a case is applied just once, or not at all, whoever races its second clerk" with scenarios {
+  with_server(() => {
+    office = office_with_typo()
+    (case, cleo) = (office.open_case(typo_mended), hire(office.admin, "cleo", "clerk"))
+    rival = each("verify", "reject", "bill")
+    replies = simulate(only: [], () => tasks.map_index(2, i => {
+      if i == 0 { return take_step(office.checker, case, "verify") }
+      if rival != "bill" { return take_step(cleo, case, rival) }
+      cleo.post("/premises/1A/tenancies/2026-10-01/bills", november_bill)
+    }))
+
+    is_first = replies[0].status() == 200
+    if rival == "bill" {
+      expect replies[1].status() == 204 and (is_first or refusal(replies[0]) == "409 out_of_date")
+    } else {
+      expect replies.map(reply => reply.status()).sorted() == [200, 409]
+      expect refusal(replies[if is_first { 1 } else { 0 }]) == "409 wrong_status"
+    }
+
+    is_applied = is_first or rival == "verify"
+    expect (office.clerk.get(case).text_at("status") == "applied") == is_applied
+    expect office.reading("1A", "2026-12-01") == if is_applied { 610 } else { 6100 }
+  })
+}
+
+test "whatever fails, a case is applied whole or not at all, and a retry is safe" with scenarios {
+  with_server(() => {
+    office = office_with_typo()
+    reading = `{"type":"reading","meter":"M-1A","date":"2026-12-01","value":610}`
+    case = office.open_case(case_of([reading, tenancy("1A", "bo", "2026-11-16")]))
+    checker = office.checker.with_header("idempotency-key", "verifying")
+    reply = simulate(() => take_step(checker, case, "verify"))
+    status = office.clerk.get(case).text_at("status")
+    expect status == "applied" or reply.end is not :status(200)
+    expect (status, office.reading("1A", "2026-12-01"), office.tenancies("1A").size) is (
+      "open",
+      6100,
+      1,
+    ) | ("applied", 610, 2)
+
+    expect take_step(checker, case, "verify").text_at("status") == "applied"
+    expect office.reading("1A", "2026-12-01") == 610 and office.tenancies("1A").size == 2
+  })
+}
+
 // Uses the routes that the rest of the set-up doesn't: a tenancy and its bill are recorded and
 // taken out again, and an old meter gets its last reading.
 fn record_earlier_days(clerk: TestClient, name: Str) {
