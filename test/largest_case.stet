@@ -1,7 +1,7 @@
 // Takes the largest case that the limits allow through the built server: 100 meters that each
 // served the next flat, with 120 bills for each flat over 56 years. It then kills the server, to
 // see that the approval is really on the disk. Then come cases with the most corrections allowed,
-// and the largest that cut bills.
+// the largest that cut bills, and the largest that's applied without approval.
 import exec
 import json { Json }
 import random
@@ -187,6 +187,20 @@ fn check_cut_bills(staff: Staff) {
   }
 }
 
+// Ten corrections at each of these flats, all after its last bill.
+fn check_applied(staff: Staff, numbers: [Int]) {
+  unbilled = bills_each * bill_days
+  var facts = List<Text>()
+  for n in numbers {
+    facts.push("\{'type':'reading','meter':'M{n}','date':'{date(bills_each + 1)}','value':99999}")
+    for day in unbilled..unbilled + 9 { facts.push(letting(n, day % 2, day, day + 1)) }
+  }
+
+  id = json.parse(staff.clerk.send("POST", "/cases", case_of(facts))).at("id").text()
+  case = json.parse(staff.checker.send("POST", "/cases/{id}/verify", `{}`))
+  if case.at("status").text() != "applied" { panic("a case with no lines wasn't applied") }
+}
+
 fn check_too_large(clerk: Person, case: Str) {
   text = case.replace("'", "\"")
   reply =
@@ -225,5 +239,7 @@ fn main() {
 
   check_long_history(staff)
   check_cut_bills(staff)
+  check_applied(staff, List.filled_by(flats, n => n))  // the most meters and corrections allowed
+  check_applied(staff, [300])                          // the flat with thousands of pieces
   if exec.stop(server, :term, 10s) is not :exited(0) { panic("the server didn't stop cleanly") }
 }
