@@ -64,6 +64,10 @@ fn case_to_sign(state: State, id: Str, by: Signature) -> Case {
 // Only a case with no lines goes without approval. It isn't enough that each net is zero, since a
 // refund may cancel a charge, and no bill is corrected without a manager.
 pub fn needs_approval(state: State, id: Str, case: Case) -> Bool {
+  claim result
+    == (case.status() is :verified | :approved | :rejected
+      or any customer: Text { state.comparisons.row((id, customer)) is not none })
+
   case.status() is not (:open | :applied) or state.comparisons.count_under(id) > 0
 }
 
@@ -75,10 +79,30 @@ pub fn verify(edit state: State, id: Str, by: Signature) {
       and outcome.is_on_file(old state, id)
   }
 
+  // It's applied just if it has no lines, and otherwise only gains the signature.
+  claim if succeeds {
+    history.is_applied(state, id)
+      == every customer: Text { (old state).comparisons.row((id, customer)) is none }
+  }
+
+  claim if succeeds and history.is_applied(state, id) {
+    history.was_applied(old state, state, id)
+  } else {
+    identical(state, State { ..old state, cases: state.cases })
+  }
+
+  claim history.corrects_no_bill(old state, state) and history.moves_no_bill(old state, state)
+  claim interests.keeps_off(old state, state, by.member)
+  claim if fails { identical(state, old state) }
+
   var case = case_to_sign(state, id, by)
   case.verify(by, is_last: not needs_approval(state, id, case))
   outcome = confirm(state, id, case)
-  if case.is_applied { effects.apply(edit state, id, outcome) }
+  if case.is_applied {
+    effects.apply(edit state, id, outcome)
+    proof interests.applying_keeps_off(old state, state, by.member, case.proposal.corrections)
+  }
+
   state.cases.put(id, case)
 }
 

@@ -5,7 +5,7 @@ part proofs/effects
 import server/store
 import ./billing/appeals { Notice }
 import ./billing/comparisons { Comparison, CorrectedBill }
-import ./billing/corrections
+import ./billing/corrections { Correction }
 import ./billing/lettings { Letting }
 import ./billing/meters { Meter }
 import ./billing/pieces { Line }
@@ -70,10 +70,34 @@ pub fn put_into_effect(edit state: State, id: Str, outcome: Outcome, notice: Not
 }
 
 pub fn apply(edit state: State, id: Str, outcome: Outcome) {
+  spec facts = (old state).cases.row(id)?.proposal.corrections else []
   proved require outcome.comparisons.is_empty()
+  proved require state.cases.row(id) is some(case)
+    and outcomes.are_relet(outcome.relet, state, corrections.lettings_of(case.proposal.corrections))
+    and outcome.has_relet_bills(state, corrections.lettings_of(case.proposal.corrections))
+  claim history.only_relets(old state, state, facts)
+  claim history.corrects_no_bill(old state, state) and history.moves_no_bill(old state, state)
+  claim every meter: Text {
+    state.meters.row(meter) == true_meter(old state, outcome.meters, meter)
+  }
+
+  claim identical(state, State { ..old state, meters: state.meters, premises: state.premises })
 
   save_meters(edit state, outcome.meters)
   cut_bills(edit state.premises, id, outcome.relet)  // Each bill stays whole, with its holder.
+
+  spec all = corrections.lettings_of(facts)
+  prove every site: Text {
+    history.is_only_relet(all, site, (old state).premises.row(site), state.premises.row(site))
+  } by {
+    if (old state).premises.row(site) is some(was)
+        and outcome.relet.get(site) is some(relet)
+        and state.premises.row(site) is some(now) {
+      is_only_relet(all, site, was, relet, now, outcome.comparisons)
+    }
+  }
+
+  proof keeps_every_bill(old state, state, facts)
 }
 
 fn save_meters(edit state: State, corrected: Map<Text, Meter>) {
@@ -84,7 +108,10 @@ fn save_meters(edit state: State, corrected: Map<Text, Meter>) {
 
 spec fn is_cut(was: Premises?, relet: Premises?, now: Premises?) -> Bool {
   tenancies = relet else return now == was
-  was is some(earlier) and now is some(later) and pieces.is_cut(earlier, tenancies, later)
+  was is some(earlier)
+    and now is some(later)
+    and pieces.is_cut(earlier, tenancies, later)
+    and if pieces.all_stay_whole(earlier, tenancies) { later.has_same_bills(earlier) }
 }
 
 fn cut_bills(edit sites: store.Table<Text, Premises>, case: Str, relet: Map<Text, Premises>) {

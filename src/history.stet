@@ -5,7 +5,7 @@ import server/saved_state { Tx }
 import ./billing/appeals { Appeal, Notice }
 import ./billing/cases { Case }
 import ./billing/comparisons { Comparison }
-import ./billing/corrections
+import ./billing/corrections { Correction }
 import ./billing/lettings { Letting }
 import ./billing/meters { Meter }
 import ./billing/pieces
@@ -131,6 +131,51 @@ pub spec fn took_effect(before: State, after: State, case: Str) -> Bool {
   }
 }
 
+// Every meter is as the corrections say, and otherwise as it was.
+pub spec fn corrects_meters(before: State, after: State, facts: [Correction]) -> Bool {
+  every id: Text {
+    if any fact in facts { fact.meter() == id } {
+      before.meters.row(id) is some(was)
+        and after.meters.row(id) is some(now)
+        and corrections.are_made(facts, id, was, now)
+    } else {
+      after.meters.row(id) == before.meters.row(id)
+    }
+  }
+}
+
+// The tenancies are as the lettings say, and otherwise as they were. No bill has changed.
+pub spec fn is_only_relet(all: [Letting], site: Text, was: Premises?, now: Premises?) -> Bool {
+  earlier = was else return now is none
+  later = now else return false
+  later.address == earlier.address
+    and lettings.are_made(all, site, earlier.tenancies, later.tenancies)
+    and later.has_same_bills(earlier)
+    and (later == earlier or any letting in all { letting.premises == site })
+}
+
+pub spec fn only_relets(before: State, after: State, facts: [Correction]) -> Bool {
+  every site: Text {
+    is_only_relet(
+      corrections.lettings_of(facts),
+      site,
+      before.premises.row(site),
+      after.premises.row(site),
+    )
+  }
+}
+
+// All of the case's corrections are made, and everyone owes just what they did.
+pub spec fn was_applied(before: State, after: State, case: Str) -> Bool {
+  before.cases.row(case) is some(file)
+    and corrects_meters(before, after, file.proposal.corrections)
+    and only_relets(before, after, file.proposal.corrections)
+}
+
+pub spec fn is_applied(state: State, case: Text) -> Bool {
+  state.cases.row(case)?.is_applied == true
+}
+
 pub spec fn is_approved(state: State, case: Text) -> Bool {
   state.cases.row(case)?.approved is not none
 }
@@ -147,7 +192,7 @@ pub spec fn notices_follow_approvals(state: State) -> Bool {
 
 pub proof fn new_state_has_no_notices() { claim notices_follow_approvals(State {}) }
 
-spec fn corrects_no_bill(before: State, after: State) -> Bool {
+pub spec fn corrects_no_bill(before: State, after: State) -> Bool {
   every site: Text {
     (was, now) = (before.premises.row(site), after.premises.row(site))
     premises.same_corrections(was?.tenancies else [], now?.tenancies else [])
@@ -156,7 +201,7 @@ spec fn corrects_no_bill(before: State, after: State) -> Bool {
   }
 }
 
-spec fn moves_no_bill(before: State, after: State) -> Bool {
+pub spec fn moves_no_bill(before: State, after: State) -> Bool {
   every site: Text {
     premises.keeps_holders(
       before.premises.row(site)?.tenancies else [],
@@ -311,6 +356,12 @@ pub inline fn guard(before: State, after: State, edit tx: Tx) {
     proved require every case: Text {
       if is_approved(after, case) and not is_approved(before, case) {
         took_effect(before, after, case)
+      }
+    }
+
+    proved require every case: Text {
+      if is_applied(after, case) and not is_applied(before, case) {
+        was_applied(before, after, case)
       }
     }
   }

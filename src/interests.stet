@@ -1,6 +1,7 @@
 // Which premises, meters and cases are someone's own, and the rules that keep staff away from them.
 import server/saved_state { Tx }
 import ./billing/corrections { Correction }
+import ./billing/lettings
 import ./billing/meters { Meter }
 import ./billing/premises { Premises }
 import ./history
@@ -38,9 +39,8 @@ pub fn is_own_meter(state: State, member: Str, meter: Meter) -> Bool {
     or sites.any(id => is_own_premises(state, member, id))
 }
 
-// Whether any of the corrections names the member's own premises, meter or customer.
-pub fn is_own_case(state: State, member: Str, facts: [Correction]) -> Bool {
-  claim result == any fact in facts {
+spec fn names_own(state: State, member: Str, facts: [Correction]) -> Bool {
+  any fact in facts {
     (fact is :assignment(move) and lives_at(state, member, move.premises))
       or (fact is :vacancy(empty) and lives_at(state, member, empty.premises))
       or (fact is :tenancy(lease)
@@ -50,6 +50,11 @@ pub fn is_own_case(state: State, member: Str, facts: [Correction]) -> Bool {
         and state.meters.row(id) is some(meter)
         and has_had_meter(state, member, meter))
   }
+}
+
+// Whether any of the corrections names the member's own premises, meter or customer.
+pub fn is_own_case(state: State, member: Str, facts: [Correction]) -> Bool {
+  claim result == names_own(state, member, facts)
 
   customer = state.customer_of(member)
   sites = Set.of(facts.filter_map(fact => Text(try fact.premises()))).keys()
@@ -57,6 +62,42 @@ pub fn is_own_case(state: State, member: Str, facts: [Correction]) -> Bool {
   facts.any(fact => fact is :tenancy(lease) and customer == lease.customer)
     or sites.any(id => is_own_premises(state, member, id))
     or named.any(id => state.meters.get(id) is some(meter) and is_own_meter(state, member, meter))
+}
+
+// No premises or meter has changed that was the member's own, or now is.
+pub spec fn keeps_off(before: State, after: State, member: Str) -> Bool {
+  (every id: Text {
+    after.premises.row(id) == before.premises.row(id)
+      or (not lives_at(before, member, id)
+        and after.premises.row(id) is some(now)
+        and every tenancy in now.tenancies {
+          before.customers.row(tenancy.customer)?.member != member
+        })
+  })
+    and every id: Text {
+      after.meters.row(id) == before.meters.row(id)
+        or (before.meters.row(id) is some(was)
+          and not has_had_meter(before, member, was)
+          and after.meters.row(id) is some(now)
+          and not has_had_meter(before, member, now))
+    }
+}
+
+// A case that's applied only changes what it names, which isn't its second clerk's own.
+pub proof fn applying_keeps_off(before: State, after: State, member: Str, facts: [Correction]) {
+  require history.corrects_meters(before, after, facts)
+    and history.only_relets(before, after, facts)
+  require not names_own(before, member, facts)
+  claim keeps_off(before, after, member)
+
+  prove every id: Text {
+    if after.premises.row(id) != before.premises.row(id) and after.premises.row(id) is some(now) {
+      every tenancy in now.tenancies {
+        lettings.is_held(now.tenancies, tenancy.holder(), tenancy.period.from)
+          and before.customers.row(tenancy.customer)?.member != member
+      }
+    }
+  }
 }
 
 pub inline fn guard(before: State, after: State, edit tx: Tx) {

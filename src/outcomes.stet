@@ -19,10 +19,12 @@ import ./state { State }
 const max_meters = 100
 const max_bills = 12_000
 
-// Each of these is the stored meter with its corrections made.
-spec fn are_corrected(corrected: Map<Text, Meter>, state: State, facts: [Correction]) -> Bool {
+// Each of these is a stored meter that the corrections name, with its corrections made.
+pub spec fn are_corrected(corrected: Map<Text, Meter>, state: State, facts: [Correction]) -> Bool {
   every id, now in corrected {
-    state.meters.row(id) is some(was) and corrections.are_made(facts, id, was, now)
+    (any fact in facts { fact.meter() == id })
+      and state.meters.row(id) is some(was)
+      and corrections.are_made(facts, id, was, now)
   }
 }
 

@@ -189,6 +189,10 @@ spec fn are_made_to(
       readings.has(reading) == was.readings.has(reading)
         or any each in corrections { each.meter() == id and each.reading_date() == reading.date }
     })
+    and (every move in moves {
+      was.reassignments.has(move)
+        or any each in corrections { each is :assignment(fact) and fact.premises == move.premises }
+    })
     and every day: Day {
       moved_to(moves, day) == moved_to(was.reassignments, day)
         or any each in corrections { each.meter() == id and each.moves_on(day) }

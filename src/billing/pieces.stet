@@ -73,8 +73,33 @@ pub spec fn Line.comes_from(self, held: HeldBill, relet: Premises) -> Bool {
     }
 }
 
+spec fn is_unlet(site: Premises, period: Period) -> Bool {
+  every tenancy in site.tenancies { not tenancy.period.overlaps(period) }
+}
+
+// The period has no tenant, and couldn't be any longer.
+spec fn is_gap(site: Premises, period: Period) -> Bool {
+  is_unlet(site, period)
+    and (period.from == Day(0) or any each in site.tenancies { each.period.until == period.from })
+    and (period.until == end_of_time
+      or any each in site.tenancies { each.period.from == period.until })
+}
+
+// All of the bill's days are still its holder's, or else are still vacant.
+pub spec fn stays_whole(held: HeldBill, relet: Premises) -> Bool {
+  holder = held.holder else return is_unlet(relet, held.bill.period)
+  lets(relet.tenancies, holder, held.bill.period)
+}
+
+pub spec fn all_stay_whole(was: Premises, relet: Premises) -> Bool {
+  every held: HeldBill {
+    if was.holds(held) { stays_whole(held, relet) }
+  }
+}
+
 // The periods that have no tenant, in order.
 fn gaps(site: Premises) -> List<Period> {
+  claim every gap in result { is_gap(site, gap) }
   claim every day: Day {
     if day < end_of_time and not site.is_let_on(day) {
       any gap in result { gap.has(day) }
@@ -147,9 +172,18 @@ fn vacant_pieces(all: [HeldBill], relet: Premises, case: Str) -> List<Bill> {
     }
   }
 
+  spec is_uncut = every held in all { stays_whole(held, relet) }
+  claim if is_uncut {
+    every piece in result { all.has(HeldBill { holder: none, bill: piece }) }
+  }
+
   empty = gaps(relet)
   var found = List<Bill>()
   for at, gap in empty {
+    invariant if is_uncut {
+      every piece in found { all.has(HeldBill { holder: none, bill: piece }) }
+    }
+
     invariant every held in all {
       every day: Day {
         if held.bill.period.has(day) and any i in 0..at { empty[i].has(day) } {
@@ -168,6 +202,8 @@ fn replaced(held: HeldBill, relet: Premises, case: Str) -> Replaced? {
   claim if held.holder is some(holder) and not lets(relet.tenancies, holder, held.bill.period) {
     result is some(found) and found.holder == holder and found.bill == held.bill
   }
+
+  claim if stays_whole(held, relet) { result is none }
 
   (holder, period) = (try held.holder, held.bill.period)
   stays = relet.tenancies_during(period)
@@ -253,10 +289,30 @@ proof fn day_is_kept(was: Premises, relet: Premises, now: Premises, day: Day) {
   prove if now.is_billed_on(day) { was.is_billed_on(day) }
 }
 
+proof fn same_bills_are_held(was: Premises, relet: Premises, now: Premises) {
+  require all_stay_whole(was, relet) and has_pieces(was, relet, now.tenancies)
+  require are_vacant_pieces(now.vacant, was, relet)
+  require every piece in now.vacant { was.vacant.has(piece) }
+  claim now.vacant == was.vacant
+  claim every held: HeldBill { now.holds(held) == was.holds(held) }
+
+  prove every piece in was.vacant { now.vacant.has(piece) } by {
+    prove was.holds(HeldBill { holder: none, bill: piece })
+    prove not relet.is_let_on(piece.period.from)
+    prove any each in now.vacant { each.period.has(piece.period.from) }
+  }
+
+  premises.vacant_pieces_have_one_order(now, was)
+  prove every tenancy in now.tenancies {
+    every bill in tenancy.bills { was.holds(HeldBill { holder: tenancy.holder(), bill }) }
+  }
+}
+
 // Gives the premises the tenancies of `relet`, and divides its billed days among those and the gaps
 // between them. The new pieces have yet to be priced.
 pub fn cut(site: Premises, relet: Premises, case: Str) -> Premises {
   claim is_cut(site, relet, result)
+  claim if all_stay_whole(site, relet) { result.has_same_bills(site) }
 
   all = site.all_bills()
   tenancies = relet.tenancies.map(tenancy => Tenancy {
@@ -268,10 +324,15 @@ pub fn cut(site: Premises, relet: Premises, case: Str) -> Premises {
   vacant = vacant_pieces(all, relet, case)
   prove are_vacant_pieces(vacant, site, relet)
   gone = all.filter_map(held => replaced(held, relet, case))
+  prove if all_stay_whole(site, relet) { gone.size == 0 }
   now = Premises { address: site.address, tenancies, vacant, replaced: site.replaced + gone }
   prove keeps_record(site, relet, now)
   prove every day: Day { now.is_billed_on(day) == site.is_billed_on(day) } by {
     day_is_kept(site, relet, now, day)
+  }
+
+  prove if all_stay_whole(site, relet) { now.has_same_bills(site) } by {
+    same_bills_are_held(site, relet, now)
   }
 
   now

@@ -50,6 +50,13 @@ pub spec fn Premises.holds(self, held: HeldBill) -> Bool {
   any tenancy in @tenancies { tenancy.holder() == holder and tenancy.bills.has(held.bill) }
 }
 
+// Each bill and vacant piece is just as it was, with the same holder, and there are no others.
+pub spec fn Premises.has_same_bills(self, was: Premises) -> Bool {
+  @vacant == was.vacant
+    and @replaced == was.replaced
+    and every held: HeldBill { @holds(held) == was.holds(held) }
+}
+
 // The day is on a current bill or a vacant piece.
 pub spec fn Premises.is_billed_on(self, day: Day) -> Bool {
   (any piece in @vacant { piece.period.has(day) }) or any tenancy in @tenancies {
@@ -108,9 +115,33 @@ pub proof fn bill_is_in_its_tenancy(site: Premises, held: HeldBill, tenancy: Ten
   vacant_days_are_unlet(site)
 }
 
-proof fn vacant_days_are_unlet(site: Premises) {
+pub proof fn vacant_days_are_unlet(site: Premises) {
   claim every piece in site.vacant {
     every tenancy in site.tenancies { not tenancy.period.overlaps(piece.period) }
+  }
+}
+
+pub proof fn vacant_pieces_have_one_order(a: Premises, b: Premises) {
+  require every piece: Bill { a.vacant.has(piece) == b.vacant.has(piece) }
+  claim a.vacant == b.vacant
+
+  bills_have_one_order(a.vacant, b.vacant)
+}
+
+spec fn are_ascending(bills: [Bill]) -> Bool {
+  every j in 0..bills.size {
+    every i in 0..j { bills[i].period.from < bills[j].period.from }
+  }
+}
+
+proof fn bills_have_one_order(a: [Bill], b: [Bill]) {
+  require are_ascending(a) and are_ascending(b) and every bill: Bill { a.has(bill) == b.has(bill) }
+  claim a == b
+
+  if a.size > 0 and b.size > 0 {
+    prove a.has(b[0]) and b.has(a[0])
+    prove a[0] == b[0]
+    bills_have_one_order(a[1..], b[1..])
   }
 }
 

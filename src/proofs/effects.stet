@@ -344,3 +344,87 @@ proof fn is_changed_as_shown(
     }
   }
 }
+
+// The rest is for a case that's applied, and so has no lines.
+proof fn stays_whole(
+  all: [Letting],
+  id: Text,
+  was: Premises,
+  relet: Premises,
+  lines: [Comparison],
+  held: HeldBill,
+) {
+  require lettings.are_made(all, id, was.tenancies, relet.tenancies) and was.holds(held)
+  require lines.size == 0
+  require if lettings.is_relet(all, id, held.bill.period) {
+    rebuild.has_lines_for(lines, id, held, relet)
+  }
+
+  claim pieces.stays_whole(held, relet)
+
+  if not lettings.is_relet(all, id, held.bill.period) {
+    if held.holder is some(holder) {
+      prove premises.lets(was.tenancies, holder, held.bill.period)
+    } else if relet.tenancies.first_where(each => each.period.overlaps(held.bill.period))
+        is some(tenancy) {
+      stays_unless_relet(all, id, was, relet, held, tenancy)
+    }
+  }
+}
+
+proof fn is_only_relet(
+  all: [Letting],
+  id: Text,
+  was: Premises,
+  relet: Premises,
+  now: Premises,
+  lines: [Comparison],
+) {
+  require lettings.are_made(all, id, was.tenancies, relet.tenancies) and is_cut(was, relet, now)
+  require any letting in all { letting.premises == id }
+  require lines.size == 0 and every held: HeldBill {
+    if was.holds(held) and lettings.is_relet(all, id, held.bill.period) {
+      rebuild.has_lines_for(lines, id, held, relet)
+    }
+  }
+
+  claim history.is_only_relet(all, id, was, now)
+
+  prove every held: HeldBill {
+    if was.holds(held) { pieces.stays_whole(held, relet) }
+  } by {
+    stays_whole(all, id, was, relet, lines, held)
+  }
+
+  same_days_are_let(all, id, was, relet, now, now)
+}
+
+proof fn same_bills_are_kept(was: Premises, now: Premises) {
+  require now.has_same_bills(was)
+  claim premises.same_corrections(was.tenancies, now.tenancies)
+  claim premises.keeps_holders(was.tenancies, now.tenancies)
+
+  prove every tenancy in was.tenancies {
+    every bill in tenancy.bills { now.holds(HeldBill { holder: tenancy.holder(), bill }) }
+  }
+
+  prove every tenancy in now.tenancies {
+    every bill in tenancy.bills { was.holds(HeldBill { holder: tenancy.holder(), bill }) }
+  }
+}
+
+proof fn keeps_every_bill(before: State, after: State, facts: [Correction]) {
+  require history.only_relets(before, after, facts)
+  claim history.corrects_no_bill(before, after) and history.moves_no_bill(before, after)
+
+  prove every site: Text {
+    if before.premises.row(site) is some(was) and after.premises.row(site) is some(now) {
+      premises.same_corrections(was.tenancies, now.tenancies)
+        and premises.keeps_holders(was.tenancies, now.tenancies)
+    }
+  } by {
+    if before.premises.row(site) is some(was) and after.premises.row(site) is some(now) {
+      same_bills_are_kept(was, now)
+    }
+  }
+}
