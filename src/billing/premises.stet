@@ -138,11 +138,7 @@ proof fn bills_have_one_order(a: [Bill], b: [Bill]) {
   require are_ascending(a) and are_ascending(b) and every bill: Bill { a.has(bill) == b.has(bill) }
   claim a == b
 
-  if a.size > 0 and b.size > 0 {
-    prove a.has(b[0]) and b.has(a[0])
-    prove a[0] == b[0]
-    bills_have_one_order(a[1..], b[1..])
-  }
+  if a.size > 0 and b.size > 0 { bills_have_one_order(a[1..], b[1..]) }
 }
 
 // The current bills and the vacant pieces, in order.

@@ -362,13 +362,10 @@ proof fn stays_whole(
 
   claim pieces.stays_whole(held, relet)
 
-  if not lettings.is_relet(all, id, held.bill.period) {
-    if held.holder is some(holder) {
-      prove premises.lets(was.tenancies, holder, held.bill.period)
-    } else if relet.tenancies.first_where(each => each.period.overlaps(held.bill.period))
-        is some(tenancy) {
-      stays_unless_relet(all, id, was, relet, held, tenancy)
-    }
+  period = held.bill.period
+  if not lettings.is_relet(all, id, period)
+      and relet.tenancies.first_where(each => each.period.overlaps(period)) is some(tenancy) {
+    stays_unless_relet(all, id, was, relet, held, tenancy)
   }
 }
 
