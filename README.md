@@ -8,6 +8,9 @@ again, prices it under each day's tariff, and applies the limit on charging for 
 clerk verifies the case and a manager approves it. Each customer then gets a comparison that they can
 appeal. The service works out refunds and charges, and doesn't collect or pay them.
 
+A case that rebuilds nobody's bill, as when a reading is put right before it's billed, needs no
+manager. It's applied as soon as the second clerk verifies it.
+
 ## Running it
     stet build
     ADMIN_NAME=root ADMIN_PASSWORD='a long secret' tmp/main
@@ -104,6 +107,11 @@ cases: those at the same premises that were approved from 90 days before it was 
 sets the policy, the limit is 12 months, a supervisor approves up to 500.00, a manager up to 5,000.00,
 and customers have 30 days to appeal.
 
+A case's `status` is `open`, `verified`, `approved`, `applied` or `rejected`. Verifying one that has no
+`customers` makes its corrections at once, and leaves it `applied`, which is final. Its
+`needs_approval` is false while it's open and once it's applied, and is true of every other case. A
+case with a line always takes a manager, even if every `net` is 0.00 (NOTES.md says why).
+
 ## How sure it is
 The proofs are about calls that finish, and take the word of Stet's store for how tables work.
 
@@ -135,6 +143,8 @@ The proofs are about calls that finish, and take the word of Stet's store for ho
 - An approved case bears the signatures of two different clerks, and of a third account whose role
   is at least its level. Approving it saves its corrected meters. Whoever decides an appeal is a
   manager who didn't sign the case, and is only a supervisor if the case has that level.
+- Verifying applies a case just if it has no comparisons, and otherwise changes nothing but the case.
+  An applied case bears the signatures of two different clerks, and no other.
 
 These stop short of prices: what a bill's usage costs under its tenancy's tariff is only tested. So
 is that a sound case is accepted, that one with missing or backward readings is refused, and that a
@@ -147,8 +157,12 @@ neighbors, and that the billed customer's first line has their earliest piece.
   its corrections say, and leaves the rest with whoever had them.
 - After it the same days are billed as before, each on a bill in that day's tenancy or on a vacant
   piece. Each bill that it cuts or moves stays on record as it stood, with its customer and tariff.
-- No other change moves a recorded bill to another customer or tariff, makes, alters or removes a
-  correction to a bill, or changes the vacant pieces or the replaced bills.
+- Only an open case with no comparisons is ever applied. That change makes all of its corrections, and
+  leaves other readings as they were, and other days with the meters and tenants that had them. Every
+  bill and vacant piece stays just as it was, with the same customer and tariff, so nobody owes more
+  or less.
+- No change but an approval moves a recorded bill to another customer or tariff, makes, alters or
+  removes a correction to a bill, or changes the vacant pieces or the replaced bills.
 - A new notice's last day to appeal is the policy's number of days after its case's approval, and
   never changes. Once lodged, an appeal stays on record as it was, and is decided at most once.
 - An appeal is only upheld by an approved case that refunds the customer, counting just the lines
@@ -157,7 +171,7 @@ neighbors, and that the billed customer's first line has their earliest piece.
 - A customer has a notice of a case just if it's approved and they're in it. That's true of a new
   store and kept by every change, but isn't checked of data that's loaded.
 - A case only gains signatures, each its signer's own, in their real role. Its figures and
-  comparisons never change, and nor does anything in it once it's approved or rejected.
+  comparisons never change, and nor does anything in it once it's approved, applied or rejected.
 - Only an admin changes staff, tariffs or the policy. Only a clerk, or an approval, changes the records.
 - Nobody signs a case whose corrections name their own premises, meter or customer, or decides its
   appeals. Outside an approval, nobody changes the tenancies, bills, meters or readings of their own
@@ -179,8 +193,8 @@ caller, that others' appeals don't affect the list's paging, and that customers 
 staff's routes. A case's id shows when it was opened.
 
 **Checked on every change, and not proved:** no two tenancies, bills or vacant pieces of one address
-share a day, no bill leaves its tenancy, no tenancy has a day of a vacant piece, only an approval
-corrects a meter, and an approval changes nothing at the approver's own premises.
+share a day, no bill leaves its tenancy, no tenancy has a day of a vacant piece, only approving or
+applying a case corrects a meter, and an approval changes nothing at the approver's own premises.
 
 **Only tested:** prices and rounding, and which cases are refused, both against a slow model too.
 That model also checks every tenancy, bill, line, reconciliation and level through six cases in a row.
