@@ -20,7 +20,7 @@ const max_meters = 100
 const max_bills = 12_000
 
 // Each of these is a stored meter that the corrections name, with its corrections made.
-pub spec fn are_corrected(corrected: Map<Text, Meter>, state: State, facts: [Correction]) -> Bool {
+spec fn are_corrected(corrected: Map<Text, Meter>, state: State, facts: [Correction]) -> Bool {
   every id, now in corrected {
     (any fact in facts { fact.meter() == id })
       and state.meters.row(id) is some(was)
