@@ -114,26 +114,30 @@ case with a line always takes a manager, even if every `net` is 0.00 (NOTES.md s
 
 ## How sure it is
 The proofs are about calls that finish, and take the word of Stet's store for how tables work.
+They tell accounts apart and not people, so one person with two accounts counts as two.
+
+A *line* is one row of a customer's comparison. Its *piece* is the days that it charges for: a whole
+bill, or part of one that the case cuts. The *cutoff* is the oldest day inside the limit on charging.
+A *notice* lets a customer see a comparison, and holds their appeal.
 
 **Proved of every case,** from the stored records to its comparisons:
 - Its corrections are made as stated, and every recorded bill with a day whose usage, customer or
   tariff they change is rebuilt, just once. Between two readings, a meter runs evenly.
-- The billed customer has a line that starts from where such a bill stands, and each true tenant has
-  one that charges for their piece of it. Any other line for that bill starts from zero. No day is
-  charged for on two lines.
+- For each such bill, the billed customer has a line that starts from its current figures, and each
+  true tenant has a line for their piece. Any other line for that bill starts from zero. No day
+  is charged for on two lines.
 - Each line's piece lies inside its customer's true tenancy, and has the usage of its own days, from
   all the meters that served those premises. Its tiers add up to that usage.
 - The usage on the lines, the vacant days and the other days adds up exactly to what the
   case's meters recorded. The vacant usage is just what they recorded with no tenant. The other days
   are counted from the meters, and not from their bills. So it's only tested that an address's bills
-  still add up afterward, which takes finding the estimates to rebuild with the touched ones.
+  still add up afterward, and that the case finds the estimated bills that it has to rebuild too.
 - Its cutoff is the policy's number of months before the day that it was opened.
 - A line whose cost falls is refunded in full, however old it is, except for what an earlier case
-  wrote off. No line moves the wrong way, or further than it was wrong.
-- In all, a customer gets whichever is better for them: all their lines' changes, or just the part
-  on days inside the limit. For a line that straddles the limit, or a later piece of their own bill,
-  that part is at most those days' share by days. How much less it is, when the correction was to
-  older days, is only tested.
+  wrote off that line. No line moves the wrong way, or further than it was wrong.
+- A customer's net is whichever is better for them: all their lines' changes, or just the part of
+  those from the cutoff on. A line's part is never worse for them than sharing its change evenly
+  over its days. It's only tested that it's better when just the older days were wrong.
 - Its size is the sum of every line's error, up or down, so it's at least the refunds plus the
   charges. Its approval level follows that size plus the size of each related case, counted once.
 - When it's verified, and again when it's approved, its figures and comparisons are what the records
@@ -141,15 +145,21 @@ The proofs are about calls that finish, and take the word of Stet's store for ho
 - It's only verified or approved through the 30th day after it was opened, by the times on its
   signatures. That those are the clock's is only tested.
 - An approved case bears the signatures of two different clerks, and of a third account whose role
-  is at least its level. Approving it saves its corrected meters. Whoever decides an appeal is a
-  manager who didn't sign the case, and is only a supervisor if the case has that level.
-- Verifying applies a case just if it has no comparisons, and otherwise changes nothing but the case.
-  An applied case bears the signatures of two different clerks, and no other.
+  is at least its level. Approving it saves its corrected meters.
+- An appeal is decided by a manager or a director who didn't sign the case, or by such a supervisor
+  if the case has that level. That the route checks the real caller against the right case is only
+  tested.
+- Verifying a case with no lines applies it. Verifying any other only adds the signature. An applied
+  case bears the signatures of two different clerks, and no other.
 
-These stop short of prices: what a bill's usage costs under its tenancy's tariff is only tested. So
-is that a sound case is accepted, that one with missing or backward readings is refused, and that a
-case rebuilds no more bills than it has to. It's also only tested that a corrected tenancy joins its
-neighbors, and that the billed customer's first line has their earliest piece.
+**The rules on refunds and the limit are proved line by line, and not for a cut bill as a whole.**
+There the net can be wrong today. A write-off can be collected or paid out later, and a bill that was
+too low can be refunded. REVIEWS.md has an example of each.
+
+These proofs also stop short of prices: what a bill's usage costs under its tenancy's tariff is only
+tested. So is that a sound case is accepted, that one with missing or backward readings is refused,
+and that a case rebuilds no more bills than it has to. It's also only tested that a corrected tenancy
+joins its neighbors, and that the billed customer's first line has their earliest piece.
 
 **Proved of every route,** including any that's added later:
 - The change that approves a case corrects each of its customers' bills as their comparison shows,
@@ -162,21 +172,24 @@ neighbors, and that the billed customer's first line has their earliest piece.
   bill and vacant piece stays just as it was, with the same customer and tariff, so nobody owes more
   or less.
 - No change but an approval moves a recorded bill to another customer or tariff, makes, alters or
-  removes a correction to a bill, or changes the vacant pieces or the replaced bills.
+  removes a correction to a bill, or changes the vacant pieces or the replaced bills. But one clerk
+  can take out a bill that no case has corrected, and record it again with any customer, tariff or
+  amount. That leaves no record of the old one.
 - A new notice's last day to appeal is the policy's number of days after its case's approval, and
   never changes. Once lodged, an appeal stays on record as it was, and is decided at most once.
 - An appeal is only upheld by an approved case that refunds the customer, counting just the lines
   that share a day with an appealed one. It's only tested that this has to be a later case, and that
   any such case will do.
-- A customer has a notice of a case just if it's approved and they're in it. That's true of a new
-  store and kept by every change, but isn't checked of data that's loaded.
+- Each customer in an approved case has a notice of it, and there are no other notices. That's true
+  of a new store and kept by every change, but isn't checked of data that's loaded.
 - A case only gains signatures, each its signer's own, in their real role. Its figures and
   comparisons never change, and nor does anything in it once it's approved, applied or rejected.
 - Only an admin changes staff, tariffs or the policy. Only a clerk, or an approval, changes the records.
 - Nobody signs a case whose corrections name their own premises, meter or customer, or decides its
   appeals. Outside an approval, nobody changes the tenancies, bills, meters or readings of their own
-  premises, or gives themselves a tenancy. That only covers staff whose account is linked to their
-  customer.
+  premises, or gives themselves a tenancy. That only covers staff while their account is linked to
+  their customer. Another clerk can remove that link, and it's only tested that nobody can remove
+  their own.
 
 That the store saves a change whole or not at all, through races, crashes and disk faults, is only
 tested.
@@ -184,13 +197,14 @@ tested.
 **Proved of the three `/me/comparisons` routes,** given that rule about notices:
 - Nothing that they reply or refuse depends on another customer's comparison, on one that isn't
   approved, or on any part of a case but its explanation and cutoff. A comparison or an appeal doesn't
-  depend on anyone else's appeal, and each line of the list is from the customer's own notice.
-- A customer in an approved case can see their comparison, and can appeal it just if their notice
-  has no appeal yet and its last day isn't over.
+  depend on anyone else's appeal, and each entry in the list is from the customer's own notice.
+- A customer in an approved case can see their comparison. They can appeal it once, through the
+  notice's last day.
 
-These cover the functions in src/routes/own.stet. It's only tested that the routes pass them the real
-caller, that others' appeals don't affect the list's paging, and that customers are kept out of the
-staff's routes. A case's id shows when it was opened.
+Here the customer is whichever account is linked to them, and a clerk can link any account, even their
+own. The proofs cover the functions in src/routes/own.stet. It's only tested that the routes pass them
+the real caller, that others' appeals don't affect the list's paging, and that customers are kept out
+of the staff's routes. A case's id shows when it was opened.
 
 **Checked on every change, and not proved:** no two tenancies, bills or vacant pieces of one address
 share a day, no bill leaves its tenancy, no tenancy has a day of a vacant piece, only approving or
