@@ -79,3 +79,70 @@ These follow README.md or NOTES.md, but could hurt someone. I saw each one.
 9. **Half of a swap is applied if its days aren't billed yet,** which leaves a tenant with no meter.
 10. **An admin who edits a tariff's past prices changes what the next case charges.** After the price
     was doubled, a case that only added a reading inside a 310.00 bill charged another 310.00.
+
+## 2027-01-08, second review, at eace71e
+Two more bugs: one in the limit on an estimated bill that isn't cut, and one in the approval level. The
+code hasn't changed since the review above, so its bugs still stand.
+
+### What I tried
+I looked where that review didn't. Apart from what's listed below, the answers were right.
+- The clock, in a scenario test that I didn't commit: the last minutes to verify, approve and appeal,
+  the edge of the 90 days, a cutoff at a month's end, and a policy that changes after an approval.
+  The rest was on the built server.
+- The limit on bills that aren't cut, in 3,154 random readings, swaps and their undoings around the
+  cutoff. No error on old days alone was charged, no wholly recent bill had a write-off, repeating a
+  case moved nothing, and undoing every case left nobody paying more. By hand, estimated bills,
+  missing readings and corrected prices around the cutoff.
+- Data saved by 4c4fc1a, f367028 and d0b069c, with open, verified, approved and appealed cases.
+- Appealing and deciding a comparison of 59 MB (under 0.4 s each), deciding appeals while paging through
+  them, and repeating a write after being dismissed and appointed again.
+- A journal that's cut short, one with a flipped bit, and a second server on the same data. The server
+  refused to start on each.
+
+### Bugs
+Each starts afresh, with the default policy. Cases are opened on 2027-01-08, so the cutoff is
+2026-01-08. There's no daily charge, and Ann holds 1A.
+
+**1. Too much is written off an estimated bill that straddles the cutoff, if the case supplies its
+closing reading and the tariff has tiers.**
+- Input: the tariff is 1.00 a unit, and 2.00 above 300. The meter's only reading is 0 on 2025-12-01.
+  Ann's bill from then until 2026-03-01 was estimated at 1800 units and 2,700.00. A case adds a
+  `reading` of 2160 on 2026-03-01, and is verified and approved.
+- Right answer: the net is 416.00. The bill was 720.00 too low, evenly, and 52 of its 90 days are inside
+  the limit. Both of NOTES.md's measures give that: those days' share is 416.00, and correcting only
+  them adds 208 units at 2.00. The program does give 416.00 if a clerk first adds the same reading by
+  `POST /meters/:id/readings`, or if the case replaces a reading of 1800.
+- What it did: the net is 36.00, and 684.00 is written off. Repeating the case doesn't recover it. With a
+  reading of 1900, the net is 0.00 where it should be 115.55.
+
+**2. Splitting a tenancy's correction in two takes it from a director to a supervisor.**
+- Input: the tariff `home` is 1.00 a unit. The meter reads 0 on 2026-11-01 and 3000 on 2026-12-01, and
+  Ann's bill for that is 3000 units and 3,000.00. Bo really held 1A on 2 November alone. As one
+  `tenancy`, that has size 5,800.00 and takes a director. Instead, one case has a `vacancy` from
+  2026-11-01 until 2026-11-03. Once that's approved, a second gives 1 November to Ann and 2 November
+  to Bo, both on `home`.
+- Right answer: the last case takes the same approver as the single one. Rule 4 in NOTES.md says that
+  splitting an error "never lowers who has to approve the last of them".
+- What it did: each has size 200.00, and a supervisor approved both, though she gets 403
+  `above_authority` for the single case. The tenancies and what's charged on each piece end up the same
+  either way. Only 100.00 passes from Ann to Bo, so the owner may think that the 5,800.00 is what's wrong.
+
+### For the owner to decide
+These follow README.md or NOTES.md, but could hurt someone. I saw each one.
+1. **One clerk can add or cut off past usage, with no case.** She records a second meter at 1A with 400
+   units in a month that's already billed. A case that lowers the first meter by one unit then charges
+   399.00, and its corrections don't mention the second. She can also send `is_removed` with no reading
+   for a meter that's unread. A case that had been refused with `meter_not_read` then refunds that
+   meter's 300.00, and the real reading gets 409 `meter_removed`. No route takes back a meter or a removal.
+2. **A price that was only wrong before the cutoff is partly charged.** A bill of 900 units and 900.00
+   runs from 2025-12-01 until 2026-03-01, and the admin corrects December's price alone, to 2.00. The
+   next case on that bill charges 179.11 of the 310.00, as an error with no dates. Rule 3 says that
+   nobody pays more for those days.
+3. **A mistaken refund for old days can't be undone.** A wrong `vacancy` refunded a correct 300.00 bill
+   for June 2025. A case on the same day gave those days back, and all 300.00 was written off.
+4. **A token refund from before an appeal upholds it.** One case charged 5,000.00, and the next refunded
+   1.00. The customer then appealed the first, and it was upheld by naming the second.
+5. **An admin can approve any amount.** He made himself a supervisor, raised that limit, and approved a
+   refund of 9,000.00. The case doesn't show the limits that it was approved under.
+6. **Replacing a meter puts a waiting case out of date,** even if the new one's first reading is a month
+   after the case's last bill. No line changes, but the case has to be opened and signed again.
