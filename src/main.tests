@@ -1254,6 +1254,92 @@ test "a case is applied just once, or not at all, whoever races its second clerk
   })
 }
 
+// Ann leaves 1A on 1 January 2027, and Cy has it from then on. Her tenancy began on `from`.
+fn let_to_cy(office: Office, from: Str) {
+  _ = office.add_customer("cy")
+  ended = `{"customer":"ann","tariff":"plain","period":{"from":"$1","until":"2027-01-01"}}`
+  expect office.clerk.put("/premises/1A/tenancies/{from}", fill(ended, [from])).status() == 204
+  lease = `{"customer":"cy","tariff":"plain","period":{"from":"2027-01-01"}}`
+  expect office.clerk.post("/premises/1A/tenancies", lease).status() == 204
+}
+
+test "a waiting case doesn't erase a tenant who has since moved in" with scenarios {
+  with_server(() => {
+    office = open_office()
+    _ = office.add_customer("ann")
+    office.add_plain_flat("1A", "ann", [300])
+    endless = office.verified_case(case_of([vacancy("1A", "2026-11-16")]))
+    until_cy = office.verified_case(case_of([vacancy("1A", "2026-11-16", "2027-01-01")]))
+    let_to_cy(office, "2026-11-01")
+
+    expect refusal(take_step(office.supervisor, endless, "approve")) == "409 out_of_date"
+    kill()
+    start([])
+    expect refusal(take_step(office.supervisor, endless, "approve")) == "409 out_of_date"
+    expect office.tenancies("1A")
+      == ["ann 2026-11-01 2027-01-01: 300.00", "cy 2027-01-01 2200-01-01: "]
+
+    expect take_step(office.supervisor, until_cy, "approve").status() == 200
+    expect office.nets(until_cy) == ["ann -150.00"]
+    expect office.tenancies("1A")
+      == ["ann 2026-11-01 2026-11-16: 150.00", "cy 2027-01-01 2200-01-01: "]
+  })
+}
+
+fn moved_to(flat: Str, from: Str) -> Text {
+  move = `{"type":"assignment","meter":"M-1A","premises":"$1","period":{"from":"$2"}}`
+  case_of([fill(move, [flat, from])])
+}
+
+test "a case with no lines isn't applied over newer facts" with scenarios {
+  with_server(() => {
+    office = office_with_typo()
+    for flat in ["1B", "1C"] {
+      expect office.clerk.put("/premises/{flat}", `{"address":"Next door"}`).status() == 204
+    }
+
+    (newer, body) = each(
+      ("misreading", typo_mended),
+      ("tenant", case_of([tenancy("1A", "bo", "2026-11-16")])),
+      ("move", moved_to("1B", "2026-11-01")),
+      ("reading", misread("1A", "2027-01-01", 6_400)),
+    )
+
+    case = office.open_case(body)
+    match newer {
+      "misreading" => office.apply_case(misread("1A", "2026-12-01", 620))
+      "tenant" => let_to_cy(office, "2026-10-01")
+      "move" => office.apply_case(moved_to("1C", "2026-12-01"))
+      else => {
+        reading = `{"readings":[{"date":"2027-01-01","value":6500}]}`
+        expect office.clerk.post("/meters/M-1A/readings", reading).status() == 204
+      }
+    }
+
+    paths = ["/premises/1A", "/meters/M-1A"]
+    records = paths.map(path => office.clerk.get(path).body)
+    expect refusal(take_step(office.checker, case, "verify")) == "409 out_of_date"
+    expect office.clerk.get(case).text_at("status") == "open"
+    expect paths.map(path => office.clerk.get(path).body) == records
+  })
+}
+
+test "of two cases for one reading that are verified at once, only one is applied" with scenarios {
+  with_server(() => {
+    office = office_with_typo()
+    values = [610, 620]
+    rivals = values.map(value => office.open_case(misread("1A", "2026-12-01", value)))
+    replies = simulate(
+      only: [],
+      () => tasks.map_index(2, i => take_step(office.checker, rivals[i], "verify")),
+    )
+
+    first = replies.find_where(reply => reply.status() == 200) else panic("one is applied")
+    expect refusal(replies[1 - first]) == "409 out_of_date"
+    expect office.reading("1A", "2026-12-01") == values[first]
+  })
+}
+
 test "whatever fails, a case is applied whole or not at all, and a retry is safe" with scenarios {
   with_server(() => {
     office = office_with_typo()

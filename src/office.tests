@@ -154,6 +154,10 @@ pub fn Office.approved_case(self, body: Str) -> Text {
   case
 }
 
+pub fn Office.apply_case(self, body: Str) {
+  expect take_step(@checker, @open_case(body), "verify").text_at("status") == "applied"
+}
+
 // What's charged now on 1A's two bills, and then on 1B's.
 pub fn Office.charged(self) -> Text {
   var amounts = List<Text>()
