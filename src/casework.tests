@@ -421,3 +421,58 @@ test "two clerks never change a bill, and what they apply is what a manager woul
     expect state.meters.all().values() == by_manager.meters.all().values()
   }
 }
+
+// Gives the case its next signature, and returns the refusal's code if there is one.
+fn sign_next(edit state: State, id: Str, on: Int) -> Text? {
+  if state.cases.get(id)?.status() is some(:open) {
+    verify(edit state, id, signed_on(on, "bo", :clerk)) catch e { return "{e.code}" }
+  } else {
+    approve(edit state, id, signed_on(on, "di", :director)) catch e { return "{e.code}" }
+  }
+
+  none
+}
+
+// Few days are billed, so that the figures seldom show what has changed.
+test "a waiting case is held up just if its figures have changed, or what it would replace" (
+  seed: u32,
+) {
+  var rng = random.new(seed)
+  var building = make_building(edit rng)
+  building.bills.retain(_ => rng.below(6) == 0)
+  var state = building.as_state()
+  terms = make_terms(edit rng)
+  state.policy.back_billing_months = terms.months
+  for number in 0..6 {
+    (id, before) = ("waiting{number}", copy building)
+    var proposed = copy building
+    facts = copy proposed.correct(edit rng, rng.below(2) * day_count).facts.first_items(2)
+    proposal = Proposal { evidence: "e", explanation: "e", corrections: facts }
+    open(edit state, id, proposal, signed_on(terms.opened, "ann", :clerk)) catch _ { continue }
+    if rng.below(2) == 0 {
+      verify_only(edit state, id, signed_on(terms.opened, "bo", :clerk))
+    }
+
+    newer = building.correct(edit rng, rng.below(2) * day_count)
+    if building.accepts(newer) {
+      building.rebuild_touched(newer)
+      _ = put_through(edit state, "newer{number}", newer.facts, terms)
+    } else {
+      building = copy before
+    }
+
+    var signed_state = copy state
+    refusal = sign_next(edit signed_state, id, terms.opened)
+    outcome = work_out(state, facts, date(terms.opened)) catch e {
+      expect refusal == "{e.code}"
+      continue
+    }
+
+    case = state.cases.get(id) else panic("it's waiting")
+    if outcome.matches(state, id, case) and facts.all(fact => building.agrees_with(before, fact)) {
+      expect refusal is none
+    } else {
+      expect refusal == "out_of_date"
+    }
+  }
+}

@@ -454,6 +454,26 @@ fn Building.is_measured(self, flat: Int, on: Int) -> Bool {
   is_covered
 }
 
+// Whether the two are alike in all that this correction would replace.
+pub fn Building.agrees_with(self, other: Building, fact: Correction) -> Bool {
+  every on in 0..=day_count {
+    (every at, meter in @meters {
+      fact.meter() != "M{at}" or match fact {
+        :assignment(move) =>
+          not move.period.has(date(on)) or meter.flat_on[on] == other.meters[at].flat_on[on]
+        else => fact.reading_date() != date(on)
+          or meter.readings.get(on) == other.meters[at].readings.get(on)
+      }
+    })
+      and every flat in 0..flats {
+        not (fact.letting() is some(letting)
+            and letting.premises == "F{flat}"
+            and letting.period.has(date(on)))
+          or @holder(flat, on) == other.holder(flat, on)
+      }
+  }
+}
+
 // Whether a case is accepted, once its corrections are made.
 pub fn Building.accepts(self, findings: Findings) -> Bool {
   not findings.is_implausible and every bill in @bills.filter(each => findings.touches(each)) {
