@@ -1,12 +1,7 @@
 # Notes
 
 ## Open questions about the spec
-- **Should two clerks be able to correct a bill, if every net is 0.00?** The ticket on cases that move
-  no money says that verifying applies all of those. But a net is also 0.00 when a refund cancels a
-  charge, when the limit writes a charge off, or when old days pass to another customer or tariff.
-  Rules 4, 5 and 11 keep those for a manager. Even a bill that comes out the same becomes a corrected
-  one, with a comparison to appeal, which rules 5 and 7 only allow after approval. So a case that has
-  any line still needs approval, and only one with no `customers` is applied.
+None.
 
 ## Rules that must always hold
 1. The usage on a case's lines, the vacant days and the other days adds up exactly to what the meters
@@ -92,6 +87,8 @@
 - Verifying a case that has no lines makes its corrections at once, even if it touches a vacant piece.
   It's then `applied`, has no `approved`, and is as final as an approved one. One that an earlier
   release left `verified` still waits for its approval.
+- A case with any line needs approval, even if every net is 0.00. A refund may have canceled a charge,
+  and even a bill that comes out the same becomes a corrected one, with a comparison to appeal.
 - `needs_approval` is false for an applied case, and for an open one that has no lines. Like the
   figures, it goes by the case as it was opened, so it stays false if that expires or is out of date.
 - Someone's own premises are those where the customer that their account is linked to has any tenancy,
