@@ -25,6 +25,7 @@ None.
     issued stays on record.
 12. An applied case has made all of its corrections, just once, and two different clerks have signed it.
 13. Applying a case never changes what any customer owes in all.
+14. A case never replaces a tenancy, an assignment or a reading that has changed since it was opened.
 
 ## Other rules that a user would notice
 - A reading is for the start of its day, in whole units up to 999,999,999. Dates are in UTC, from 1970.
@@ -82,6 +83,10 @@ None.
   level, it gets 409 `out_of_date`, and has to be rejected and opened again. Of two cases that change
   the same bill, that happens to the one that isn't approved first. If it can no longer be worked out
   at all, it gets the refusal that a new case would, such as `no_such_reading`.
+- A case also gets `out_of_date`, after any other refusal, if what a correction would replace isn't as
+  it was at the opening: who holds each of its days and on which tariff, where its meter is on each,
+  or its date's reading or lack of one. A change that has been undone doesn't count, and nor does
+  dividing a tenancy. A case from a release that didn't record those is only held to its figures.
 - A case may be verified and approved through the 30th day after it was opened. Later it gets 409
   `expired`, and can only be rejected. It's listed as open or verified until then.
 - Verifying a case that has no lines makes its corrections at once, even if it touches a vacant piece.

@@ -1,5 +1,6 @@
 // What each step of a case reads from the stored records, and does to them.
 import error
+import ./basis
 import ./billing/appeals { Decision, Notice, Ruling }
 import ./billing/cases { Case, Proposal }
 import ./billing/days { day_at }
@@ -25,19 +26,23 @@ pub fn open(edit state: State, id: Str, take proposal: Proposal, by: Signature) 
     state.cases.row(id) is some(case)
       and case.opened == by
       and case.figures.cutoff == state.policy.cutoff(day_at(by.at))
+      and case.basis is some(found)
+      and basis.describes(found, old state, case.proposal.corrections)
   }
 
   check_disinterested(state, id, proposal, by)
   outcome = work_out(state, proposal.corrections, day_at(by.at))
-  state.cases.insert(id, cases.open(proposal, outcome.figures, by))
+  found = basis.of(state, proposal.corrections)
+  state.cases.insert(id, cases.open(proposal, outcome.figures, found, by))
   for each in outcome.comparisons { state.comparisons.insert((id, each.customer), each) }
 }
 
 // Works the case out again. If the records, the policy or a related case have changed what it comes
-// to, it's refused, since the earlier signatures were for other figures.
+// to, it's refused, since the earlier signatures were for other figures. It's also refused if it
+// would now replace other facts than it would have then.
 fn confirm(state: State, id: Str, case: Case) -> Outcome {
   claim if succeeds {
-    result.figures == case.figures and result.is_on_file(state, id)
+    result.figures == case.figures and result.is_on_file(state, id) and basis.stands(state, case)
   }
 
   claim if succeeds {
@@ -45,7 +50,8 @@ fn confirm(state: State, id: Str, case: Case) -> Outcome {
   }
 
   outcome = work_out(state, case.proposal.corrections, day_at(case.opened.at))
-  if not outcome.matches(state, id, case) {
+  if not outcome.matches(state, id, case)
+      or (case.basis is some(found) and found != basis.of(state, case.proposal.corrections)) {
     fail error.conflict(
       "the records have changed, so reject this case and open a new one",
       code: "out_of_date",
@@ -77,6 +83,7 @@ pub fn verify(edit state: State, id: Str, by: Signature) {
       and work_out(old state, was.proposal.corrections, day_at(was.opened.at)) returns outcome
       and outcome.figures == was.figures
       and outcome.is_on_file(old state, id)
+      and basis.stands(old state, was)
   }
 
   // It's applied just if it has no lines, and otherwise only gains the signature.
@@ -127,6 +134,7 @@ pub fn approve(edit state: State, id: Str, by: Signature) {
       and work_out(old state, was.proposal.corrections, day_at(was.opened.at)) returns outcome
       and outcome.figures == was.figures
       and outcome.is_on_file(old state, id)
+      and basis.stands(old state, was)
       and every meter: Text {
         state.meters.row(meter) == true_meter(old state, outcome.meters, meter)
       }

@@ -7,7 +7,7 @@ import ./billing/limit
 import ./billing/policy { Policy }
 import ./billing/premises { HeldBill, Holder, Premises }
 import ./billing/roles { Role }
-import ./billing/samples { day, meter, signed }
+import ./billing/samples { case_for, day, meter, signed }
 import ./billing/tariffs { Money }
 import ./model {
   Approval, Building, Findings, ModelBill, ModelLine, Tally, Terms, customers, date, day_count,
@@ -378,6 +378,16 @@ test "a case with no lines that an earlier release verified still waits for its 
   expect state.meters.get("M")?.readings[1].value == 6_100
   approve(edit state, "k", signed("sue", :supervisor))
   expect state.cases.get("k")?.status() is some(:approved)
+  expect state.meters.get("M")?.readings[1].value == 610
+}
+
+test "a case that an earlier release opened is only held to its figures" {
+  var state = State {}
+  state.premises.put("1A", Premises { address: "High Street" })
+  state.meters.put("M", meter("1A", [("2026-11-01", 310), ("2026-12-01", 620)]))
+  fact: Correction = :reading(TrueReading { meter: "M", date: day("2026-12-01"), value: 610 })
+  state.cases.put("k", case_for(:supervisor, [fact]))
+  verify(edit state, "k", signed("bo", :clerk))
   expect state.meters.get("M")?.readings[1].value == 610
 }
 

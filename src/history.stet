@@ -254,7 +254,8 @@ fn is_only_signed(was: Case?, now: Case?, state: State, member: Str) -> Bool {
   if was is some(earlier) {
     if not earlier.is_pending()
         or earlier.proposal != case.proposal
-        or earlier.figures != case.figures {
+        or earlier.figures != case.figures
+        or earlier.basis != case.basis {
       return false
     }
   }

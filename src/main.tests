@@ -1324,6 +1324,21 @@ test "a case with no lines isn't applied over newer facts" with scenarios {
   })
 }
 
+test "dividing a tenancy in two only holds up a case if some day changes hands" with scenarios {
+  with_server(() => {
+    office = office_with_typo()
+    case = office.open_case(case_of([vacancy("1A", "2026-12-01")]))
+    (tariff, from, status) =
+      each(("plain", "2027-01-01", 200), ("dear", "2027-01-01", 409), ("plain", "2027-01-02", 409))
+    ended =
+      `{"customer":"ann","tariff":"plain","period":{"from":"2026-10-01","until":"2027-01-01"}}`
+    expect office.clerk.put("/premises/1A/tenancies/2026-10-01", ended).status() == 204
+    renewed = fill(`{"customer":"ann","tariff":"$1","period":{"from":"$2"}}`, [tariff, from])
+    expect office.clerk.post("/premises/1A/tenancies", renewed).status() == 204
+    expect take_step(office.checker, case, "verify").status() == status
+  })
+}
+
 test "of two cases for one reading that are verified at once, only one is applied" with scenarios {
   with_server(() => {
     office = office_with_typo()

@@ -57,6 +57,9 @@ test "a case only gains signatures, each from its signer" {
   expect broken_rule(with_case(), "ann", state => state.cases.remove("k")) == rule
   other = case_for(:director)
   expect broken_rule(with_case(), "ann", state => state.cases.put("k", other)) == rule
+  first = case_for(:supervisor)
+  rebased = cases.open(first.proposal, first.figures, some([]), first.opened)
+  expect broken_rule(with_case(), "ann", state => state.cases.put("k", rebased)) == rule
 }
 
 test "only an open case with no lines is applied" {

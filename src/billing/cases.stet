@@ -7,6 +7,7 @@ import server/store
 import ./comparisons { Totals }
 import ./corrections { Correction }
 import ./days { Day, day_at }
+import ./former { Former }
 import ./rebuild { Reconciliation }
 import ./roles { Role, Signature }
 
@@ -27,6 +28,9 @@ pub type Case {
   pub readonly approved: Signature? = none,
   pub readonly rejected: Signature? = none,
   pub readonly is_applied: Bool = false,  // It took effect as it was verified, with no approval.
+
+  // What each correction would have replaced when it was opened. Earlier releases didn't keep that.
+  pub readonly basis: List<Former>? = none,
 }
   claim @opened.role is :clerk
   claim if @verified is some(second) { second.role is :clerk and second.member != @opened.member }
@@ -85,9 +89,14 @@ pub fn Case.check_independent(self, member: Str) {
   }
 }
 
-pub fn open(take proposal: Proposal, take figures: Figures, take by: Signature) -> Case {
+pub fn open(
+  take proposal: Proposal,
+  take figures: Figures,
+  take basis: List<Former>?,
+  take by: Signature,
+) -> Case {
   if by.role is not :clerk { fail not_a_clerk() }
-  Case { proposal, figures, opened: by }
+  Case { proposal, figures, opened: by, basis }
 }
 
 // If this is the last signature that the case needs, it's then applied.

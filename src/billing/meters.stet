@@ -114,6 +114,13 @@ pub fn Meter.recorded(self, period: Period) -> Int {
   @register(period.until) - @register(period.from)
 }
 
+pub fn Meter.reading_on(self, date: Day) -> Units? {
+  claim every value: Units { (result == value) == @readings.has(Reading { date, value }) }
+
+  next = try @readings.get(@readings.partition_point(reading => reading.date < date))
+  if next.date == date { next.value } else { none }
+}
+
 pub fn Meter.first_read(self) -> Day { @readings[0].date }
 
 pub fn Meter.last_read(self) -> Day { @readings[@readings.size - 1].date }
@@ -158,12 +165,15 @@ pub spec fn has_day(spans: [Assignment], premises: Str, day: Day) -> Bool {
   any span in spans { span.premises == premises and span.period.has(day) }
 }
 
+pub spec fn Meter.has_timeline(self, spans: [Assignment]) -> Bool {
+  @agrees_with(spans) and every day: Day {
+    if day < end_of_time { has_day(spans, @premises_on(day), day) }
+  }
+}
+
 // The premises that it serves, in order and without gaps, from the beginning of time to the end.
 pub fn Meter.timeline(self) -> List<Assignment> {
-  claim @agrees_with(result)
-  claim every day: Day {
-    if day < end_of_time { has_day(result, @premises_on(day), day) }
-  }
+  claim @has_timeline(result)
 
   changes = @reassignments.flat_map(each => [each.period.from, each.period.until]).sorted()
   ends = changes + [end_of_time]
@@ -210,10 +220,10 @@ pub fn Meter.served_during(self, periods: [Period]) -> List<Assignment> {
   periods.flat_map(period => parts_during(timeline, period))
 }
 
-fn parts_during(spans: [Assignment], period: Period) -> List<Assignment> {
+pub fn parts_during(spans: [Assignment], period: Period) -> List<Assignment> {
   claim every premises: Text {
     every day: Day {
-      if period.has(day) and has_day(spans, premises, day) { has_day(result, premises, day) }
+      has_day(result, premises, day) == (period.has(day) and has_day(spans, premises, day))
     }
   }
 

@@ -45,5 +45,5 @@ pub fn case_for(level: Role, take corrections: List<Correction> = []) -> Case {
     reconciliation: none,
   }
 
-  cases.open(proposal, figures, signed("ann", :clerk))
+  cases.open(proposal, figures, none, signed("ann", :clerk))
 }
