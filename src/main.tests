@@ -5,8 +5,8 @@ import server/request_search
 import server/scenarios { TestClient, anonymous, day, kill, start, wait }
 import server/two_worlds
 import ./office {
-  Office, as_billed, as_corrected, case_of, fill, hire, log_in, misread, open_office, refusal,
-  reopen_office, sign_up, swap, take_step, tenancy, vacancy,
+  Office, as_billed, as_corrected, case_of, fill, hire, log_in, misread, office_in_january,
+  open_office, refusal, reopen_office, sign_up, swap, take_step, tenancy, vacancy,
 }
 
 fn with_server(scenario: fn()) {
@@ -1055,6 +1055,31 @@ test "a case about tenancies is refused if it clashes, names a stranger or is ou
     reading = `{"readings":[{"date":"2027-01-01","value":1220}]}`
     expect office.clerk.post("/meters/M-1A/readings", reading).status() == 204
     expect refusal(take_step(office.checker, case, "verify")) == "409 out_of_date"
+  })
+}
+
+// A case that puts Ann on the tariff for these days.
+fn on_tariff(tariff: Str, from: Str, until: Str? = none) -> Text {
+  case_of([tenancy("1A", "ann", from, until, tariff)])
+}
+
+test "cutting a bill doesn't collect what an earlier case wrote off it" with scenarios {
+  with_server(() => {
+    office = office_in_january(
+      [("2025-09-01", 300), ("2025-10-01", 400), ("2025-11-01", 800)],
+      [("2025-09-01", "2025-10-01", 100, 100), ("2025-10-01", "2025-11-01", 400, 400)],
+    )
+
+    first = office.approved_case(misread("1A", "2025-09-01", 0))
+    expect office.clerk.get(first).text_at("chargeable_from") == "2026-01-08"
+    expect office.nets(first) == ["ann 0.00"]
+      and office.total(first, "ann", "after.written_off") == 300
+
+    second =
+      put_through(office, hire(office.admin, "max", "manager"), on_tariff("low", "2025-09-16"))
+    expect office.nets(second) == ["ann -200.00"] and office.weight(second) == "500.00 manager"
+    expect office.total(second, "ann", "after.charged") == 300
+    expect office.lines(second, "ann")[2] == "2025-10-01 2025-11-01 400.00 200.00"
   })
 }
 

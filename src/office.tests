@@ -1,6 +1,7 @@
 // The people and the records that the scenes in main.tests begin with.
 import json
-import server/scenarios { Reply, TestClient, anonymous, as_user }
+import server/scenarios { Reply, TestClient, anonymous, as_user, day, move_clock }
+import ./billing/tariffs { Money }
 
 pub data Account { id: Text, client: TestClient }
 
@@ -291,4 +292,50 @@ pub fn Office.reading(self, flat: Str, date: Str) -> Int {
   shown = @clerk.get("/meters/M-{flat}")
   dates = List.filled_by(shown.int_at("readings.size"), i => shown.text_at("readings.{i}.date"))
   shown.int_at("readings.{dates.find(date) else panic("it was read then")}.value")
+}
+
+// It's 8 January 2027, so the cutoff is 8 January 2026. Ann has held 1A on the tariff since her
+// first bill. A bill is its first day, its end, its usage and its amount. "plain" and "twin" are
+// 1.00 a unit, "low" is 0.50, "dear" is 1.50, and "tiered" is 1.00, or 2.00 above 300.
+pub fn office_in_january(
+  readings: [(Str, Int)],
+  bills: [(Str, Str, Int, Int)],
+  tariff: Str = "plain",
+) -> Office {
+  move_clock(-52 * day)
+  office = open_office()
+  _ = office.add_customer("ann")
+  for (id, price) in [
+    ("plain", "1"),
+    ("twin", "1"),
+    ("low", "0.5"),
+    ("dear", "1.5"),
+    ("tiered", `1},{"above":300,"price":2`),
+  ] {
+    prices = fill(`{"prices":[{"from":"2000-01-01","tiers":[{"above":0,"price":$1}]}]}`, [price])
+    expect office.admin.put("/tariffs/{id}", prices).status() == 200
+  }
+
+  (clerk, since) = (office.clerk, bills[0].0)
+  expect clerk.put("/premises/1A", `{"address":"1A"}`).status() == 204
+  lease = fill(`{"customer":"ann","tariff":"$1","period":{"from":"$2"}}`, [tariff, since])
+  expect clerk.post("/premises/1A/tenancies", lease).status() == 204
+  for (from, until, usage, amount) in bills {
+    template = `{"bills":[{"period":$1,"usage":$2,"amount":$3}]}`
+    bill = fill(template, [days_json(from, until), "{usage}", "{amount}"])
+    expect clerk.post("/premises/1A/tenancies/{since}/bills", bill).status() == 204
+  }
+
+  listed = readings.map(((date, value)) => fill(`{"date":"$1","value":$2}`, [date, "{value}"]))
+  meter = fill(`{"id":"M-1A","premises":"1A","readings":[$1]}`, [listed.join(",")])
+  expect clerk.post("/meters", meter).status() == 204
+  office
+}
+
+// Adds up a field, such as "after.charged", over a customer's lines in a case.
+pub fn Office.total(self, case: Str, customer: Str, field: Str) -> Money {
+  shown = @clerk.get("{case}/comparisons/{customer}")
+  List
+    .filled_by(shown.int_at("bills.size"), i => shown.json_at("bills.{i}.{field}"))
+    .sum(amount => Money.read(amount) else panic("that's an amount"))
 }
