@@ -266,6 +266,51 @@ test "nobody pays more when a case only corrects who held the days before the cu
   }
 }
 
+// A bill as it stood, and what the pieces of it that its customer keeps now come to.
+data Kept { was: limit.Standing, cost: Money, charged: Money }
+
+fn kept_of(held: HeldBill, site: Premises) -> Kept {
+  own = site.all_bills().filter(each => {
+    each.holder?.customer == held.holder?.customer and held.bill.period.covers(each.bill.period)
+  })
+
+  Kept {
+    was: held.bill.standing,
+    cost: own.sum(each => each.bill.standing.cost),
+    charged: own.sum(each => each.bill.standing.charged),
+  }
+}
+
+// Puts six cases through, and returns what each did to every bill.
+fn bills_through_cases(seed: u32) -> List<Kept> {
+  var rng = random.new(seed)
+  var building = make_building(edit rng)
+  var state = building.as_state(), found = List<Kept>()
+  for number in 0..6 {
+    (before, were) = (copy building, state.premises.all().values())
+    findings = building.correct(edit rng, rng.below(2) * day_count)
+    if not building.accepts(findings) {
+      building = before
+      continue
+    }
+
+    _ = put_through(edit state, "k{number}", findings.facts, make_terms(edit rng))
+    building.rebuild_touched(findings)
+    for flat, site in state.premises.all().values() {
+      found.append(were[flat].all_bills().map(held => kept_of(held, site)))
+    }
+  }
+
+  found
+}
+
+// This knows nothing of lines, or of where the cutoff falls.
+test "no case charges more for a bill than its cost has risen, however it's cut" (seed: u32) {
+  for kept in bills_through_cases(seed) {
+    expect kept.charged - kept.was.charged <= max(kept.cost - kept.was.cost, 0)
+  }
+}
+
 // This knows nothing of how bills are cut.
 test "no run of cases loses or doubles a billed day, or forgets what was issued" (seed: u32) {
   var rng = random.new(seed)
