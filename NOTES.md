@@ -53,7 +53,7 @@ None.
   the earliest piece that they keep, or zero. Every other piece with a tenant is a new line, from zero.
 - Someone who keeps none of a bill that stood below zero keeps as much of that credit as the limit
   writes off, so their `after.charged` may stay below zero.
-- Each line counts as a bill for the limit on charging, `size`, related cases and the 12,000 bills.
+- Each line counts as a bill for `size`, related cases and the 12,000 bills.
 - Pieces are corrected bills, and are never merged or taken out. A vacant one has no line until a case
   gives it a tenant. A case that touches it still needs readings around it, counts its usage as
   `vacant`, and rebuilds the estimates that go with it.
@@ -67,8 +67,8 @@ None.
   customer: those days' share by days, or what correcting only those days would come to. An error that
   has no dates, such as a wrong amount, is divided by days in both. An odd cent goes to the customer.
 - Where a bill is cut, that choice is made for the billed customer's lines of it together, and for
-  each of anyone else's by itself. If their first line can't be refunded enough, the rest is written
-  off their later ones, even those inside the limit.
+  each of anyone else's by itself. Their pieces also meet an earlier write-off together, as the uncut
+  bill would at their total cost.
 - The limit counts from the day that a case is opened. It only limits charges, so refunds go back any
   distance.
 - Within one case, a customer's old undercharges are set against their old overcharges, and never

@@ -10,8 +10,8 @@ import ./billing/roles { Role }
 import ./billing/samples { case_for, day, meter, signed }
 import ./billing/tariffs { Money }
 import ./model {
-  Approval, Building, Findings, ModelBill, ModelLine, Tally, Terms, customers, date, day_count,
-  flats, lines_of, make_building, make_terms, nobody, owed, span,
+  Approval, Building, Findings, ModelBill, ModelLine, Tally, Terms, by_bill, change_of, customers,
+  date, day_count, flats, lines_of, make_building, make_terms, nobody, owed, span,
 }
 import ./state { Customer }
 
@@ -98,19 +98,20 @@ fn Round.check_bills(self, state: State, figures: Figures) {
     expect filed.after.cost.units == line.cost()
     if line.now is some(piece) { expect filed.after == standing(state, piece) }
 
-    // A refund is made in full, and so is a charge that's all inside the limit, unless it's for a
-    // later piece of the customer's own bill.
-    (change, moved) = (line.change(), filed.adjustment().units)
-    is_later_piece = was != line.cut_from and line.customer() == line.cut_from.tenancy.customer
-    expect if change <= 0 or (was.from >= @terms.cutoff and not is_later_piece) {
+    moved = filed.adjustment().units
+    size += (line.cost() - was.cost).abs()
+    refunds += max(-moved, 0)
+    charges += max(moved, 0)
+  }
+
+  // A refund is made in full, and so is a charge that's all inside the limit.
+  for lines in by_bill(@lines) {
+    (change, moved) = (change_of(lines), lines.sum(line => @filed(state, line).adjustment().units))
+    expect if change <= 0 or lines[0].was.from >= @terms.cutoff {
       moved == change
     } else {
       0 <= moved <= change
     }
-
-    size += (line.cost() - was.cost).abs()
-    refunds += max(-moved, 0)
-    charges += max(moved, 0)
   }
 
   totals = figures.totals
@@ -269,11 +270,12 @@ test "nobody pays more when a case only corrects who held the days before the cu
 // A bill as it stood, and what the pieces of it that its customer keeps now come to.
 data Kept { was: limit.Standing, cost: Money, charged: Money }
 
-fn kept_of(held: HeldBill, site: Premises) -> Kept {
+fn kept_of(held: HeldBill, site: Premises) -> Kept? {
   own = site.all_bills().filter(each => {
     each.holder?.customer == held.holder?.customer and held.bill.period.covers(each.bill.period)
   })
 
+  if own.is_empty() { return none }
   Kept {
     was: held.bill.standing,
     cost: own.sum(each => each.bill.standing.cost),
@@ -281,7 +283,7 @@ fn kept_of(held: HeldBill, site: Premises) -> Kept {
   }
 }
 
-// Puts six cases through, and returns what each did to every bill.
+// Puts six cases through, and returns what each did to every bill that its customer kept some of.
 fn bills_through_cases(seed: u32) -> List<Kept> {
   var rng = random.new(seed)
   var building = make_building(edit rng)
@@ -297,7 +299,7 @@ fn bills_through_cases(seed: u32) -> List<Kept> {
     _ = put_through(edit state, "k{number}", findings.facts, make_terms(edit rng))
     building.rebuild_touched(findings)
     for flat, site in state.premises.all().values() {
-      found.append(were[flat].all_bills().map(held => kept_of(held, site)))
+      found.append(were[flat].all_bills().filter_map(held => kept_of(held, site)))
     }
   }
 

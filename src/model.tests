@@ -542,14 +542,30 @@ pub fn ModelLine.customer(self) -> Str { @was.tenancy.customer }
 
 pub fn ModelLine.cost(self) -> Int { @now?.cost else 0 }
 
-pub fn ModelLine.change(self) -> Int {
-  if @now is none and @was.charged_now() >= 0 {
-    -@was.charged_now()
-  } else if @now is none {
-    max(-@was.cost, 0)
+// What a customer's lines of one bill would move by together, if there were no limit this time.
+pub fn change_of(lines: [ModelLine]) -> Int {
+  bill = lines[0].was
+  if lines[0].now is none and bill.charged_now() >= 0 {
+    -bill.charged_now()
+  } else if lines[0].now is none {
+    max(-bill.cost, 0)
   } else {
-    @was.change_for(@cost())
+    bill.change_for(lines.sum(line => line.cost()))
   }
+}
+
+// A customer's lines of their own bill go together, and any other line stands alone.
+pub fn by_bill(lines: [ModelLine]) -> List<List<ModelLine>> {
+  lines
+    .group_by(line => {
+      is_own_bill = line.cut_from.tenancy.customer == line.customer()
+      (
+        line.was.tenancy.flat,
+        is_own_bill,
+        if is_own_bill { line.cut_from.from } else { line.was.from },
+      )
+    })
+    .values()
 }
 
 // All the lines of a case, given the building before it and after.
@@ -585,14 +601,7 @@ fn ModelBill.recent_share(self, cents: Int, cutoff: Int) -> Int {
 // What a case should come to for a customer: the recent days' share, and any old overpayment.
 pub fn owed(before: Building, after: Building, own: [ModelLine], cutoff: Int) -> Int {
   var recent = 0
-
-  // Their lines of their own bill go together, and any other line stands alone.
-  groups = own.group_by(line => {
-    is_own_bill = line.cut_from.tenancy.customer == line.customer()
-    (line.was.tenancy.flat, if is_own_bill { line.cut_from.from } else { line.was.from })
-  })
-
-  for _, lines in groups {
+  for lines in by_bill(own) {
     (bill, customer) = (lines[0].was, lines[0].customer())
     metered = if lines[0].cut_from.tenancy.customer == customer {
       before.rebuilt(bill).cost
@@ -602,11 +611,13 @@ pub fn owed(before: Building, after: Building, own: [ModelLine], cutoff: Int) ->
 
     by_dates = bill.recently_corrected_for(customer, before, after, cutoff) - metered
     otherwise = bill.recent_share(metered - bill.cost, cutoff)
-    by_days = lines.sum(line => line.was.recent_share(line.change(), cutoff))
-    recent += min(by_days, max(by_dates + otherwise, lines.sum(line => min(line.change(), 0))))
+    (change, later) = (change_of(lines), lines[1..])
+    by_days = bill.recent_share(change - later.sum(line => line.cost()), cutoff)
+      + later.sum(line => line.was.recent_share(line.cost(), cutoff))
+    recent += min(by_days, max(by_dates + otherwise, min(change, 0)))
   }
 
-  min(recent, own.sum(line => line.change()))
+  min(recent, by_bill(own).sum(lines => change_of(lines)))
 }
 
 // What a case came to in cents, and the flats where it rebuilt a bill.

@@ -304,16 +304,11 @@ pub fn work_out(state: State, facts: [Correction], opened: Day) -> Outcome {
     result.figures.level == state.policy.level_for(result.figures.totals.size + others)
   }
 
-  // The size is the sum of every bill's error, and so at least all the money that moves.
+  // The size is the sum of every line's error, and so at least all the money that moves, as
+  // `size_covers_every_bill` shows.
   claim if succeeds {
     result.figures.totals.size.units == result.comparisons.sum(
       each => each.bills.sum(bill => comparisons.difference_of(bill).abs())
-    )
-  }
-
-  claim if succeeds {
-    result.figures.totals.size.units >= result.comparisons.sum(
-      each => each.bills.sum(bill => comparisons.adjustment_of(bill).abs())
     )
   }
 

@@ -16,8 +16,8 @@ pub data CorrectedBill {
   after: Standing,
   parts: List<PricedPart>,
 
-  // How much of its change is on days from the cutoff on, where that's less than their share by
-  // days. It only counts for a bill that straddles the cutoff, or a later piece of one's own bill.
+  // How much of its bill's change is on days from the cutoff on, where that's less than their share
+  // by days. It only counts on the first line of a bill that straddles the cutoff.
   recent_change: Money? = none,
   kind: LineKind = :whole,
 }
@@ -88,76 +88,114 @@ pub fn Comparison.refunds_bills_of(self, other: Comparison) -> Bool {
   net < 0
 }
 
-// The part of a bill's increase that falls on the days from the cutoff on, in whole cents.
-spec fn chargeable(bill: CorrectedBill, cutoff: Day) -> Int {
-  recent_days = max(Int(bill.period.until) - max(Int(bill.period.from), Int(cutoff)), 0)
-  max(difference_of(bill), 0) * recent_days / (Int(bill.period.until) - Int(bill.period.from))
+// A customer's lines of one bill, which meet the limit together. The first has the bill, and the
+// others are the later pieces that they keep. A piece of anyone else's bill is a bill by itself.
+pub data BillLines { first: CorrectedBill, later: List<CorrectedBill> }
+  where first.kind is not :split_off and later.all(line => line.is_split_from(first))
+
+fn CorrectedBill.is_split_from(self, first: CorrectedBill) -> Bool {
+  @kind is :split_off
+    and @premises == first.premises
+    and first.period.covers(@period)
+    and @before == limit.as_issued(0, 0)
+    and @after.cost >= 0
 }
 
-// The bill moves no further than it was wrong, and not the wrong way.
-pub spec fn is_fair(bill: CorrectedBill) -> Bool {
-  min(difference_of(bill), 0) <= adjustment_of(bill) <= max(difference_of(bill), 0)
+pub spec fn BillLines.all(self) -> [CorrectedBill] { [@first] + @later }
+
+spec fn BillLines.later_cost(self) -> Int { @later.sum(line => line.after.cost.units) }
+
+spec fn BillLines.cost(self) -> Int { @first.after.cost.units + @later_cost() }
+
+// How wrong the bill was, for this customer.
+pub spec fn BillLines.error(self) -> Int { @cost() - @first.before.cost.units }
+
+// What they're charged for that, or refunded if it's negative.
+pub spec fn BillLines.moved(self) -> Int {
+  adjustment_of(@first) + @later.sum(line => adjustment_of(line))
 }
+
+// The share of some cents for the period's days from the cutoff on. An odd one is the customer's.
+spec fn recent_share(cents: Int, period: Period, cutoff: Day) -> Int {
+  recent_days = max(Int(period.until) - max(Int(period.from), Int(cutoff)), 0)
+  (cents * recent_days).floor_div(Int(period.until) - Int(period.from))
+}
+
+spec fn BillLines.later_share(self, cutoff: Day) -> Int {
+  @later.sum(line => recent_share(line.after.cost.units, line.period, cutoff))
+}
+
+// The part of each line's increase that falls on the days from the cutoff on.
+spec fn BillLines.chargeable(self, cutoff: Day) -> Int {
+  recent_share(max(difference_of(@first), 0), @first.period, cutoff) + @later_share(cutoff)
+}
+
+// The bill moves no further than it was wrong, and not the wrong way. So nothing that was written
+// off it is collected, and it's never refunded more than it was too high.
+pub spec fn BillLines.is_fair(self) -> Bool { min(@error(), 0) <= @moved() <= max(@error(), 0) }
 
 // The customer is asked for no more in all than the increases on days inside the limit.
-spec fn keeps_limit(bills: [CorrectedBill], cutoff: Day) -> Bool {
-  bills.sum(bill => adjustment_of(bill)) <= bills.sum(bill => chargeable(bill, cutoff))
-    and every bill in bills { is_fair(bill) }
+spec fn keeps_limit(bills: [BillLines], cutoff: Day) -> Bool {
+  bills.sum(bill => bill.moved()) <= bills.sum(bill => bill.chargeable(cutoff))
+    and every bill in bills { bill.is_fair() }
 }
 
 // What the bill would move by if this case had no limit. A fall is refunded, except for what an
 // earlier case wrote off, which was never paid.
-spec fn due(bill: CorrectedBill) -> Int {
-  least = if bill.kind is :lost { bill.before.charged } else { bill.before.lowest }
-  floor = min(bill.after.cost.units, least.units)
-  max(difference_of(bill), floor - bill.before.charged.units)
+spec fn BillLines.due(self) -> Int {
+  before = @first.before
+  least = if @first.kind is :lost { before.charged } else { before.lowest }
+  max(@error(), min(@cost(), least.units) - before.charged.units)
 }
 
-// The share of that for the days from the cutoff on, with an odd cent for the customer.
-spec fn due_by_days(bill: CorrectedBill, cutoff: Day) -> Int {
-  recent_days = max(Int(bill.period.until) - max(Int(bill.period.from), Int(cutoff)), 0)
-  (due(bill) * recent_days).floor_div(Int(bill.period.until) - Int(bill.period.from))
+// The share of that for the days from the cutoff on. Each later piece goes by its own days.
+spec fn BillLines.due_by_days(self, cutoff: Day) -> Int {
+  recent_share(@due() - @later_cost(), @first.period, cutoff) + @later_share(cutoff)
 }
 
-// What's due for those days. It's at most their share, and never a refund of more than is due.
-spec fn recently_due(bill: CorrectedBill, cutoff: Day) -> Int {
-  by_days = due_by_days(bill, cutoff)
-  found = bill.recent_change else return by_days
-  if not (bill.period.from < cutoff < bill.period.until or bill.kind is :split_off) {
-    return by_days
-  }
-
-  min(by_days, max(found.units, min(due(bill), 0)))
+// What's due for those days. It's at most their share.
+spec fn BillLines.recently_due(self, cutoff: Day) -> Int {
+  by_days = @due_by_days(cutoff)
+  found = @first.recent_change else return by_days
+  if not (@first.period.from < cutoff < @first.period.until) { return by_days }
+  min(by_days, max(found.units, min(@due(), 0)))
 }
 
 // A refund is made in full, however old it is. A charge is made at least for its recent days.
-spec fn moves_as_due(bill: CorrectedBill, cutoff: Day) -> Bool {
-  min(due(bill), recently_due(bill, cutoff)) <= adjustment_of(bill) <= due(bill)
+spec fn BillLines.moves_as_due(self, cutoff: Day) -> Bool {
+  min(@due(), @recently_due(cutoff)) <= @moved() <= @due()
 }
 
 // In all, the customer gets whichever is better for them: every day put right, or just the days
 // inside the limit.
-pub spec fn is_settled(bills: [CorrectedBill], cutoff: Day) -> Bool {
-  bills.sum(bill => adjustment_of(bill))
-      == min(bills.sum(bill => due(bill)), bills.sum(bill => recently_due(bill, cutoff)))
-    and every bill in bills { moves_as_due(bill, cutoff) }
+pub spec fn is_settled(bills: [BillLines], cutoff: Day) -> Bool {
+  bills.sum(bill => bill.moved())
+      == min(bills.sum(bill => bill.due()), bills.sum(bill => bill.recently_due(cutoff)))
+    and every bill in bills { bill.moves_as_due(cutoff) }
+}
+
+// The comparison has just the lines of these bills.
+pub spec fn Comparison.is_made_of(self, bills: [BillLines]) -> Bool {
+  @bills == bills.flat_map(bill => bill.all())
 }
 
 pub spec fn Comparison.follows_limit(self, cutoff: Day) -> Bool {
-  keeps_limit(@bills, cutoff) and is_settled(@bills, cutoff)
+  any bills: List<BillLines> {
+    @is_made_of(bills) and keeps_limit(bills, cutoff) and is_settled(bills, cutoff)
+  }
 }
 
 // Whatever the limit is, nobody is left paying more than a bill really came to. If they'd been
 // charged its whole cost, they get the whole difference back, and no more.
-pub proof fn overcharge_is_refunded(bills: [CorrectedBill], cutoff: Day) {
+pub proof fn overcharge_is_refunded(bills: [BillLines], cutoff: Day) {
   require is_settled(bills, cutoff)
   claim every bill in bills {
-    bill.before.charged.units + adjustment_of(bill) <= bill.after.cost.units
+    bill.first.before.charged.units + bill.moved() <= bill.cost()
   }
 
   claim every bill in bills {
-    if bill.after.cost <= bill.before.cost and bill.before.charged == bill.before.cost {
-      adjustment_of(bill) == difference_of(bill)
+    if bill.error() <= 0 and bill.first.before.charged == bill.first.before.cost {
+      bill.moved() == bill.error()
     }
   }
 }
@@ -171,14 +209,10 @@ pub spec fn CorrectedBill.is_for(self, share: Share) -> Bool {
     and tariffs.priced_usage(@parts) == @after.usage
 }
 
-// Corrects a bill as if there were no limit.
+// A line with its true usage and cost. What's charged for it has yet to be settled.
 fn price(share: Share, known: Map<Text, Tariff>) -> CorrectedBill {
   require share.target.kind is not :lost or share.daily.is_empty()
-  claim if succeeds {
-    result.is_for(share) and is_fair(result) and result.recent_change is none
-  }
-
-  claim if succeeds { adjustment_of(result) == due(result) }
+  claim if succeeds { result.is_for(share) and result.recent_change is none }
 
   (target, before) = (share.target, share.target.bill.standing)
   period = target.bill.period
@@ -190,59 +224,57 @@ fn price(share: Share, known: Map<Text, Tariff>) -> CorrectedBill {
     []
   }
 
-  cost = parts.sum(part => part.amount())
-  change = if target.kind is :lost { before.change_to_nothing() } else { before.change_to(cost) }
-  after = before.corrected(share.daily.sum(), cost, change)
+  after = limit.as_issued(share.daily.sum(), parts.sum(part => part.amount()))
   CorrectedBill { premises: target.premises, period, before, after, parts, kind: target.kind }
 }
 
-fn CorrectedBill.by_days(self, cutoff: Day) -> limit.Change {
-  limit.divide(@adjustment(), @period, cutoff)
-}
+// A bill whose lines have been priced, and what it would change by if there were no limit.
+data PricedBill { lines: BillLines, change: limit.Change }
 
-// Returns each line's `recent_change`. The billed customer's lines for one bill go together: what
-// the first can't give up of its share by days comes off the next.
-fn recent_changes(
+// The shares are a customer's lines of one bill.
+fn price_bill(
   shares: [Share],
-  bills: [CorrectedBill],
   known: Map<Text, Tariff>,
   cutoff: Day,
   uncorrected: Supply,
-) -> List<Money?> {
-  claim result.size == bills.size
+) -> PricedBill {
+  var first = price(shares[0], known)
+  later = shares[1..].map(share => price(share, known))
+  later_cost = later.sum(line => line.after.cost)
+  due = if first.kind is :lost {
+    first.before.change_to_nothing()
+  } else {
+    first.before.change_to(first.after.cost + later_cost)
+  }
 
-  var found = List<Money?>.filled(bills.size, none)
-  for first, line in bills {
-    if line.kind is :split_off { continue }
-    var end = first + 1
-    while bills.get(end)?.kind is some(:split_off) { end += 1 }
-    if end == first + 1 and not line.straddles(cutoff) { continue }
-
-    var excess = bills[first..end].sum(bill => bill.by_days(cutoff).recent)
-      - recent.change(shares[first..end], known, cutoff, uncorrected)
-    for at in first..end {
-      if excess <= 0 { break }
-      share = bills[at].by_days(cutoff).recent
-      found[at] = share - excess
-      excess -= share - min(bills[at].adjustment(), 0)
+  var inside = limit.divide(due - later_cost, first.period, cutoff).recent
+    + later.sum(line => limit.divide(line.after.cost, line.period, cutoff).recent)
+  if first.straddles(cutoff) {
+    found = recent.change(shares, known, cutoff, uncorrected)
+    if found < inside {
+      first.recent_change = found
+      inside = min(inside, max(found, min(due, 0)))
     }
   }
 
-  found
+  PricedBill {
+    lines: BillLines { first, later },
+    change: limit.Change { recent: inside, barred: due - inside },
+  }
 }
 
-fn CorrectedBill.change(self, cutoff: Day) -> limit.Change {
-  proved require is_fair(self) and adjustment_of(self) == due(self)
-  claim result.recent.units == recently_due(self, cutoff)
-  claim result.recent.units + result.barred.units == adjustment_of(self)
-  claim min(adjustment_of(self), 0) <= result.recent.units <= max(adjustment_of(self), 0)
-  claim result.recent.units <= chargeable(self, cutoff)
-
-  by_days = @by_days(cutoff)
-  found = @recent_change else return by_days
-  if not @straddles(cutoff) and @kind is not :split_off { return by_days }
-  inside = min(by_days.recent, max(found, min(@adjustment(), 0)))
-  limit.Change { recent: inside, barred: @adjustment() - inside }
+// The bill's lines, once it has moved by this much.
+fn PricedBill.settled(self, adjustment: Money) -> BillLines {
+  BillLines { first, later } = @lines
+  costs = [first.after] + later.map(line => line.after)
+  standings = first.before.corrected_in_pieces(costs, adjustment)
+  BillLines {
+    first: CorrectedBill { ..first, after: standings[0] },
+    later: List.filled_by(later.size, at => CorrectedBill {
+      ..later[at],
+      after: standings[at + 1],
+    }),
+  }
 }
 
 // Prices one customer's shares, and applies the limit across them. `uncorrected` has the meters as
@@ -260,32 +292,30 @@ pub fn compare(
     result.bills.size == shares.size and every i, bill in result.bills { bill.is_for(shares[i]) }
   }
 
-  priced = shares.map(share => price(share, known))
-  found = recent_changes(shares, priced, known, cutoff, uncorrected)
-  unlimited =
-    List.filled_by(priced.size, at => CorrectedBill { ..priced[at], recent_change: found[at] })
-  changes = unlimited.map(bill => bill.change(cutoff))
-  adjustments = limit.settle(changes)
+  var priced = List<PricedBill>(), first = 0
+  while first < shares.size {
+    var end = first + 1
+    while shares.get(end)?.target.kind is some(:split_off) { end += 1 }
+    priced.push(price_bill(shares[first..end], known, cutoff, uncorrected))
+    first = end
+  }
+
+  adjustments = limit.settle(priced.map(bill => bill.change))
   var bills = List<CorrectedBill>()
-  for at, bill in unlimited {
-    invariant bills.size == at
-      and every i in 0..at { bills[i].is_for(shares[i]) and is_fair(bills[i]) }
-
-    // The bills carry what `settle` returned, which is at most the recent parts of their changes.
-    invariant bills.sum(each => adjustment_of(each)) == adjustments[..at].sum(each => each.units)
-    invariant changes[..at].sum(each => each.recent.units)
-      <= bills.sum(each => chargeable(each, cutoff))
-    invariant changes[..at].sum(each => each.recent.units)
-      == bills.sum(each => recently_due(each, cutoff))
-    invariant changes[..at].sum(each => each.barred.units)
-      == bills.sum(each => due(each)) - bills.sum(each => recently_due(each, cutoff))
-    invariant every each in bills { moves_as_due(each, cutoff) }
-
-    after = bill.before.corrected(bill.after.usage, bill.after.cost, adjustments[at])
-    bills.push(CorrectedBill { ..bill, after })
+  for at, bill in priced {
+    BillLines { first: line, later } = bill.settled(adjustments[at])
+    bills.push(line)
+    bills.append(later)
   }
 
   Comparison { customer, bills }
+}
+
+// So a case's size is at least all the money that moves, with no bill's set against another's.
+pub proof fn size_covers_every_bill(comparison: Comparison, bills: [BillLines]) {
+  require comparison.is_made_of(bills) and every bill in bills { bill.is_fair() }
+  claim comparison.bills.sum(line => difference_of(line).abs())
+    >= bills.sum(bill => bill.moved().abs())
 }
 
 // `size` decides who may approve, along with the related cases' sizes. It counts every bill's
@@ -299,11 +329,6 @@ pub fn totals(comparisons: [Comparison]) -> Totals {
     == comparisons.sum(each => each.bills.sum(bill => adjustment_of(bill).abs()))
   claim result.charges.units - result.refunds.units
     == comparisons.sum(each => each.bills.sum(bill => adjustment_of(bill)))
-  claim if every each in comparisons {
-    every bill in each.bills { is_fair(bill) }
-  } {
-    result.size.units >= result.charges.units + result.refunds.units
-  }
 
   var sum = Totals { size: 0, refunds: 0, charges: 0 }
   for comparison in comparisons {
