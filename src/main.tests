@@ -1083,6 +1083,21 @@ test "cutting a bill doesn't collect what an earlier case wrote off it" with sce
   })
 }
 
+test "a reading that an estimated bill lacked counts as if it had been on record" with scenarios {
+  with_server(() => {
+    (on_record, supplied, net, size) = each(
+      (("2025-12-01", 0), ("2026-03-01", 2_160), "416.00", "720.00"),
+      (("2025-12-01", 0), ("2026-03-01", 1_900), "115.55", "200.00"),
+      (("2026-03-01", 2_160), ("2025-12-01", 0), "416.00", "720.00"),
+    )
+
+    office = office_in_january([on_record], [("2025-12-01", "2026-03-01", 1_800, 2_700)], "tiered")
+    max = hire(office.admin, "max", "manager")
+    case = put_through(office, max, misread("1A", supplied.0, supplied.1))
+    expect office.nets(case) == ["ann {net}"] and office.clerk.get(case).json_at("size") == size
+  })
+}
+
 // It's 16 March 2027. Ann has had 1A since October, which is her only bill. Her meter's reading for
 // 1 December was typed as 6100, and not 610.
 fn office_with_typo() -> Office {
