@@ -313,6 +313,49 @@ test "no case charges more for a bill than its cost has risen, however it's cut"
   }
 }
 
+// This knows nothing of how a bill is divided at the cutoff. The case may correct other things too.
+test "an estimated bill comes out the same, whether a case supplies its readings or they're on record" (
+  seed: u32,
+) {
+  var rng = random.new(seed)
+  var whole = make_building(edit rng)
+  terms = make_terms(edit rng)
+  var bill = whole.bills.first_where(each => each.from < terms.cutoff < each.until) else return
+  bill.usage = -1  // No meter gives this, so the bill is an estimate.
+  whole.bills = [bill]
+
+  // One of its meters was read at both ends, but the records lack either reading, or both.
+  at = whole.meters.find_where(each => each.home == bill.tenancy.flat) else panic("it has one")
+  ends = [bill.from, bill.until]
+  for on in ends {
+    whole.meters[at].readings[on] = whole.meters[at].stood_at(on)
+  }
+
+  var lacking = copy whole, facts = List<Correction>()
+  missing = each([bill.from, bill.from], [bill.until, bill.until], ends)
+  for on in Set.of(missing) {
+    value = lacking.meters[at].readings.swap_remove(on) else panic("it was read")
+    facts.push(:reading(TrueReading { meter: "M{at}", date: date(on), value }))
+  }
+
+  if rng.below(2) == 0 {
+    lacking.meters[at].readings.retain((on, _) => bill.from <= on <= bill.until)
+    whole.meters[at].readings.retain((on, _) => bill.from <= on <= bill.until)
+  }
+
+  if lacking.meters[at].readings.is_empty() { return }
+  var proposed = copy whole
+  facts.extend(proposed.correct(edit rng, rng.below(2) * day_count).facts.filter(fact => {
+    fact.meter() != "M{at}" or not missing.any(on => fact.reading_date() == date(on))
+  }))
+
+  var on_record = whole.as_state(), supplied = lacking.as_state()
+  on_record.policy.back_billing_months = terms.months
+  supplied.policy = on_record.policy
+  expected = work_out(on_record, facts, date(terms.opened)) catch _ { return }
+  expect work_out(supplied, facts, date(terms.opened)).comparisons == expected.comparisons
+}
+
 // This knows nothing of how bills are cut.
 test "no run of cases loses or doubles a billed day, or forgets what was issued" (seed: u32) {
   var rng = random.new(seed)

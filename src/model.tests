@@ -59,7 +59,7 @@ pub data Building {
 fn ModelMeter.read_before(self, on: Int) -> Int? { @readings.keys().filter(it => it < on).max() }
 fn ModelMeter.read_after(self, on: Int) -> Int? { @readings.keys().filter(it => it > on).min() }
 
-fn ModelMeter.stood_at(self, on: Int) -> Int {
+pub fn ModelMeter.stood_at(self, on: Int) -> Int {
   before = @read_before(on + 1) else return @readings[@read_after(on) else panic("it's been read")]
   after = @read_after(on) else return @readings[before]
   rise = (@readings[after] - @readings[before]) * (on - before)
@@ -256,7 +256,9 @@ pub fn Building.as_state(self) -> State {
 
   for id in customers { state.customers.put(id, Customer { name: id, member: none }) }
   for at, meter in @meters {
-    readings = meter.readings.map((on, value) => Reading { date: date(on), value })
+    readings = meter.readings
+      .map((on, value) => Reading { date: date(on), value })
+      .sorted_by(each => each.date)
     state.meters.put("M{at}", meters.install("F{meter.home}", readings, meter.is_removed))
   }
 
