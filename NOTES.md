@@ -1,7 +1,10 @@
 # Notes
 
 ## Open questions about the spec
-None.
+- **Should a supplied reading count as on record if the bill wasn't an estimate?** The ticket on five
+  faults says that a missing opening or closing reading should. But where the stored readings already
+  give exactly the bill's usage, the change has dates. Dividing it by days would then charge for days
+  before the cutoff, against rule 3. So for such a bill it's limited like any other correction.
 
 ## Rules that must always hold
 1. The usage on a case's lines, the vacant days and the other days adds up exactly to what the meters
@@ -66,6 +69,9 @@ None.
 - Of a change to a bill that straddles the limit, the part inside it is whichever is better for the
   customer: those days' share by days, or what correcting only those days would come to. An error that
   has no dates, such as a wrong amount, is divided by days in both. An odd cent goes to the customer.
+- If the stored readings don't reach both ends of that bill, or don't give its usage, it's an estimate.
+  An opening or closing reading that the case supplies for it then counts as on record already. Those
+  are each meter's nearest readings that aren't inside the bill, or else its first or last.
 - Where a bill is cut, that choice is made for the billed customer's lines of it together, and for
   each of anyone else's by itself. Their pieces also meet an earlier write-off together, as the uncut
   bill would at their total cost.

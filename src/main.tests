@@ -1098,6 +1098,22 @@ test "a reading that an estimated bill lacked counts as if it had been on record
   })
 }
 
+// The bill is 10 units a day, as the stored readings give. The case adds 100, all before the
+// cutoff.
+test "a supplied reading doesn't charge for old days of a bill that the meter accounted for"
+    with scenarios {
+  with_server(() => {
+    office = office_in_january(
+      [("2025-11-01", 0), ("2026-01-08", 680), ("2026-03-01", 1_200)],
+      [("2025-12-01", "2026-03-01", 900, 900)],
+    )
+
+    case = office.approved_case(misread("1A", "2025-12-01", 200))
+    expect office.nets(case) == ["ann 0.00"]
+      and office.total(case, "ann", "after.written_off") == 100
+  })
+}
+
 // It's 16 March 2027. Ann has had 1A since October, which is her only bill. Her meter's reading for
 // 1 December was typed as 6100, and not 610.
 fn office_with_typo() -> Office {

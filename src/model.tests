@@ -600,11 +600,48 @@ fn ModelBill.recent_share(self, cents: Int, cutoff: Int) -> Int {
   (cents * max(@until - max(@from, cutoff), 0)).floor_div(@until - @from)
 }
 
+// Whether every day of the bill was measured, and it has just that usage.
+fn Building.accounts_for(self, bill: ModelBill) -> Bool {
+  flat = bill.tenancy.flat
+  bill.usage == @used(flat, bill.from, bill.until)
+    and [bill.from, bill.until - 1].all(on => @meters.any(meter => {
+      meter.flat_on[on] == flat
+        and meter.read_before(on + 1) is not none
+        and meter.read_after(on) is not none
+    }))
+    and every meter in @meters {
+      every on in bill.from..bill.until {
+        meter.flat_on[on] != flat or meter.is_removed or meter.read_after(on) is not none
+      }
+    }
+}
+
+// The building as if it had had the opening and closing readings that an estimated bill lacked.
+fn Building.completed_for(self, bill: ModelBill, after: Building) -> Building {
+  var completed = copy self
+  if @accounts_for(bill) { return completed }
+  for at, meter in @meters {
+    now = after.meters[at]
+    dates = now.readings.keys().sorted()
+    for run in runs(0, bill.from, bill.until, on => ("", meter.flat_on[on]), _ => false) {
+      if meter.flat_on[run.from] != bill.tenancy.flat { continue }
+      opening = now.read_before(run.from + 1) else dates[0]
+      closing = now.read_after(run.until - 1) else dates[dates.size - 1]
+      for on in [opening, closing] {
+        _ = completed.meters[at].readings.get_or_insert(on, now.readings[on])
+      }
+    }
+  }
+
+  completed
+}
+
 // What a case should come to for a customer: the recent days' share, and any old overpayment.
-pub fn owed(before: Building, after: Building, own: [ModelLine], cutoff: Int) -> Int {
+pub fn owed(stored: Building, after: Building, own: [ModelLine], cutoff: Int) -> Int {
   var recent = 0
   for lines in by_bill(own) {
     (bill, customer) = (lines[0].was, lines[0].customer())
+    before = stored.completed_for(bill, after)
     metered = if lines[0].cut_from.tenancy.customer == customer {
       before.rebuilt(bill).cost
     } else {

@@ -5,7 +5,7 @@ import ./pieces { Line, LineKind }
 import ./recent
 import ./refusals { blocked }
 import ./sharing { Share }
-import ./supply { Supply }
+import ./supply { Uncorrected }
 import ./tariffs { Money, PricedPart, Tariff }
 
 // One line of a comparison. `after` and `parts` are for its piece.
@@ -236,7 +236,7 @@ fn price_bill(
   shares: [Share],
   known: Map<Text, Tariff>,
   cutoff: Day,
-  uncorrected: Supply,
+  uncorrected: Uncorrected,
 ) -> PricedBill {
   var first = price(shares[0], known)
   later = shares[1..].map(share => price(share, known))
@@ -284,7 +284,7 @@ pub fn compare(
   shares: [Share],
   known: Map<Text, Tariff>,
   cutoff: Day,
-  uncorrected: Supply,
+  uncorrected: Uncorrected,
 ) -> Comparison {
   claim if succeeds { result.customer == customer and result.follows_limit(cutoff) }
 

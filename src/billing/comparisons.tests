@@ -2,6 +2,7 @@ import error
 import ./premises
 import ./samples { day, flat_rate, meter, period }
 import ./sharing { Target }
+import ./supply { Supply }
 
 // Ten days that were billed at 10.00, and that really used this much on each.
 fn share(from: Str, until: Str, each_day: Int) -> Share {
@@ -13,7 +14,9 @@ fn share(from: Str, until: Str, each_day: Int) -> Share {
 // Before the case, the meter gave 10 for every day.
 fn compared(shares: [Share]) -> Comparison {
   stored = meter("1A", [("2026-01-01", 0), ("2026-03-02", 600)])
-  compare("ann", shares, flat_rate(), day("2026-01-15"), Supply(Map.of_pairs([("M", stored)])))
+  compare("ann", shares, flat_rate(), day("2026-01-15"), Uncorrected {
+    stored: Supply(Map.of_pairs([("M", stored)])),
+  })
 }
 
 test "only the days from the cutoff on are charged for" {

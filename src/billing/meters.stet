@@ -121,6 +121,21 @@ pub fn Meter.reading_on(self, date: Day) -> Units? {
   if next.date == date { next.value } else { none }
 }
 
+// The readings that open and close the period: the nearest that aren't inside it, or else the
+// meter's first or last.
+pub fn Meter.ends_of(self, period: Period) -> [Reading; 2] {
+  opening = @readings.partition_point(reading => reading.date <= period.from) - 1
+  closing = @readings.partition_point(reading => reading.date < period.until)
+  [@readings[max(opening, 0)], @readings[min(closing, @readings.size - 1)]]
+}
+
+// Adds the reading, unless there's one on its date.
+pub fn Meter.supply(edit self, reading: Reading) {
+  at = @readings.partition_point(each => each.date < reading.date)
+  if @readings.get(at)?.date == reading.date { return }
+  @readings = @readings[..at] + [reading] + @readings[at..]
+}
+
 pub fn Meter.first_read(self) -> Day { @readings[0].date }
 
 pub fn Meter.last_read(self) -> Day { @readings[@readings.size - 1].date }

@@ -7,7 +7,7 @@ import ./pieces { Line, LineKind }
 import ./premises { Bill, HeldBill, Premises, Tenancy }
 import ./refusals { blocked }
 import ./sharing { Share, Target }
-import ./supply { Service, Supply }
+import ./supply { Service, Uncorrected }
 import ./tariffs { Tariff }
 
 // The records that a case needs, with its corrections made: every meter of the premises that it
@@ -337,7 +337,7 @@ fn compare_each(
   shares: [Share],
   known: Map<Text, Tariff>,
   cutoff: Day,
-  uncorrected: Supply,
+  uncorrected: Uncorrected,
 ) -> List<Comparison> {
   proved require sharing.share_no_day(shares)
   claim if succeeds { has_no_repeats(result) }
@@ -444,7 +444,12 @@ pub spec fn Books.bills_own_usage(self, comparison: Comparison) -> Bool {
 
 // Returns none if no bill or piece is touched, as when a misreading is caught before it's billed.
 // `uncorrected` has the same meters as they were before the case.
-pub fn Books.rebuild(self, touched: [Assignment], cutoff: Day, uncorrected: Supply) -> Rebuilt? {
+pub fn Books.rebuild(
+  self,
+  touched: [Assignment],
+  cutoff: Day,
+  uncorrected: Uncorrected,
+) -> Rebuilt? {
   claim if succeeds and result is some(rebuilt) {
     @adds_up(rebuilt.comparisons, rebuilt.reconciliation)
       and every each in rebuilt.comparisons { @bills_own_usage(each) }

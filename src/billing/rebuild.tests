@@ -2,6 +2,7 @@ import error
 import ./lettings { Letting }
 import ./premises { Tenancy, issued }
 import ./samples { day, flat_rate, letting, meter, period }
+import ./supply { Supply }
 import ./tariffs { Money, Prices, Tier }
 
 fn tenancy(customer: Str, from: Str, until: Str) -> Tenancy {
@@ -26,11 +27,9 @@ fn rebuild_flat(site: Premises, all: [Meter], touched: Period, facts: [Letting])
     tariffs: flat_rate(),
   }
 
-  books.rebuild(
-    [Assignment { premises: "1A", period: touched }],
-    day("2026-01-01"),
-    Supply(books.meters),
-  )
+  books.rebuild([Assignment { premises: "1A", period: touched }], day("2026-01-01"), Uncorrected {
+    stored: Supply(books.meters),
+  })
 }
 
 fn usages(rebuilt: Rebuilt?) -> List<Text> {
@@ -139,7 +138,7 @@ fn nets(billed_on: Str, by_cutoff: Int, facts: [Letting]) -> List<Money> {
   }
 
   touched = [Assignment { premises: "1A", period: january }]
-  rebuilt = books.rebuild(touched, day("2026-01-16"), Supply(books.meters))
+  rebuilt = books.rebuild(touched, day("2026-01-16"), Uncorrected { stored: Supply(books.meters) })
   (rebuilt else panic("it's touched")).comparisons.map(each => each.net())
 }
 

@@ -2,12 +2,12 @@
 import ./days { Day, Period }
 import ./limit
 import ./sharing { Share }
-import ./supply { Supply }
+import ./supply { Supply, Uncorrected }
 import ./tariffs { Money, Tariff }
 
 // The corrected usage from the cutoff on, and the uncorrected usage before it.
-fn usage(share: Share, piece: Period, days: Period, cutoff: Day, uncorrected: Supply) -> Int {
-  older = days.before(cutoff).map(part => uncorrected.usage(share.target.premises, part)) else 0
+fn usage(share: Share, piece: Period, days: Period, cutoff: Day, was: Supply) -> Int {
+  older = days.before(cutoff).map(part => was.usage(share.target.premises, part)) else 0
   recent = days.since(cutoff) else return older
   older + share.daily[piece.days_before(recent.from)..piece.days_before(recent.until)].sum()
 }
@@ -19,15 +19,17 @@ pub fn change(
   shares: [Share],
   known: Map<Text, Tariff>,
   cutoff: Day,
-  uncorrected: Supply,
+  uncorrected: Uncorrected,
 ) -> Money {
   first = shares[0].target
   (bill, billed_on) = (first.bill, first.old_tariff else first.tariff)
+  completed = uncorrected.completed_for(first.premises, bill.period, bill.standing.usage)
+  was = completed else uncorrected.stored
   old_tariff = known.get(billed_on) else panic("a tenancy's tariff is on record")
   metered = if first.kind.is_new() {
     none
   } else {
-    old_tariff.cost(bill.period, days => uncorrected.usage(first.premises, days))
+    old_tariff.cost(bill.period, days => was.usage(first.premises, days))
   }
 
   // The days that stay as they were billed, until a piece on the same tariff carries them on.
@@ -43,12 +45,12 @@ pub fn change(
 
     corrected += known[share.target.tariff].cost(
       period,
-      days => usage(share, piece, days, cutoff, uncorrected),
+      days => usage(share, piece, days, cutoff, was),
     ) else panic("it was priced")
   }
 
   if older is some(start) {
-    corrected += old_tariff.cost(start, days => uncorrected.usage(first.premises, days))
+    corrected += old_tariff.cost(start, days => was.usage(first.premises, days))
       else panic("the whole bill was priced")
   }
 

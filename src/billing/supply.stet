@@ -54,3 +54,45 @@ pub fn Supply.is_unread_between(self, premises: Str, earlier: Period, later: Per
       and @meters[service.meter].runs_unread(earlier.until, later.from)
   })
 }
+
+// Those of the premises' services that have a day of the period, cut down to it.
+fn Supply.services_during(self, premises: Str, period: Period) -> List<Service> {
+  (@services.get(premises) else return []).filter_map(each => Service {
+    ..each,
+    period: try each.period.shared_with(period),
+  })
+}
+
+// Whether the readings give just this usage for the period, and reach to both of its ends.
+fn Supply.accounts_for(self, premises: Str, period: Period, usage: Int) -> Bool {
+  var opens = false, closes = false
+  for service in @services_during(premises, period) {
+    (meter, served) = (@meters[service.meter], service.period)
+    if not meter.is_removed and meter.last_read() < served.until { return false }
+    (from, until) = (max(served.from, meter.first_read()), min(served.until, meter.last_read()))
+    if from < until and from == period.from { opens = true }
+    if from < until and until == period.until { closes = true }
+  }
+
+  opens and closes and @usage(premises, period) == usage
+}
+
+// A case's meters as they were before it, and those that it corrects as they'll be afterward.
+pub data Uncorrected { stored: Supply, corrected: Map<Text, Meter> = Map() }
+
+// A bill that the stored readings don't account for is an estimate. This returns its meters as they
+// would have been with the opening and closing readings that the case supplies. It's none where the
+// stored meters will do.
+pub fn Uncorrected.completed_for(self, premises: Str, period: Period, usage: Int) -> Supply? {
+  if @corrected.is_empty() or @stored.accounts_for(premises, period, usage) { return none }
+  services = @stored.services_during(premises, period)
+  var completed = Map<Text, Meter>()
+  for service in services {
+    edit meter = completed.get_or_insert_by(service.meter, () => @stored.meters[service.meter])
+    for reading in (@corrected.get(service.meter) else continue).ends_of(service.period) {
+      meter.supply(reading)
+    }
+  }
+
+  Supply { meters: completed, services: Map.of_pairs([(Text(premises), services)]) }
+}
