@@ -1114,6 +1114,30 @@ test "a supplied reading doesn't charge for old days of a bill that the meter ac
   })
 }
 
+test "cutting a bill twice doesn't refund a customer who wasn't overcharged" with scenarios {
+  with_server(() => {
+    office = office_in_january(
+      [("2025-12-01", 0), ("2026-01-01", 930), ("2026-03-01", 1_520)],
+      [("2025-12-01", "2026-03-01", 1_520, 1_520)],
+    )
+
+    (tariff, written_off) = each(("dear", "315.00"), ("twin", "0.00"))
+    max = hire(office.admin, "max", "manager")
+    case = put_through(office, max, on_tariff(tariff, "2025-12-11", "2026-01-01"))
+    expect office.nets(case) == ["ann 0.00"]
+    expect "{office.total(case, "ann", "after.written_off")}" == written_off
+  })
+}
+
+test "a dearer tariff on a cut bill's recent days is charged in full" with scenarios {
+  with_server(() => {
+    readings = [("2025-12-01", 0), ("2026-03-01", 900)]
+    office = office_in_january(readings, [("2025-12-01", "2026-03-01", 900, 900)])
+    max = hire(office.admin, "max", "manager")
+    expect office.nets(put_through(office, max, on_tariff("dear", "2026-02-01"))) == ["ann 140.00"]
+  })
+}
+
 // It's 16 March 2027. Ann has had 1A since October, which is her only bill. Her meter's reading for
 // 1 December was typed as 6100, and not 610.
 fn office_with_typo() -> Office {
