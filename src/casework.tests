@@ -2,7 +2,7 @@
 import random
 import ./billing/cases { Figures }
 import ./billing/comparisons { CorrectedBill }
-import ./billing/corrections { Correction, TrueReading }
+import ./billing/corrections { Correction, TrueReading, TrueTenancy }
 import ./billing/limit
 import ./billing/policy { Policy }
 import ./billing/premises { HeldBill, Holder, Premises }
@@ -11,7 +11,7 @@ import ./billing/samples { case_for, day, meter, signed }
 import ./billing/tariffs { Money }
 import ./model {
   Approval, Building, Findings, ModelBill, ModelLine, Tally, Terms, by_bill, change_of, customers,
-  date, day_count, flats, lines_of, make_building, make_terms, nobody, owed, span,
+  date, day_count, flats, lines_of, make_building, make_long_bill, make_terms, nobody, owed, span,
 }
 import ./state { Customer }
 
@@ -306,10 +306,50 @@ fn bills_through_cases(seed: u32) -> List<Kept> {
   found
 }
 
-// This knows nothing of lines, or of where the cutoff falls.
+fn first_flat(state: State) -> Premises { state.premises.get("F0") else panic("it's on record") }
+
+fn on_tariff(tariff: Str, from: Int, until: Int) -> Correction {
+  :tenancy(TrueTenancy { premises: "F0", period: span(from, until), customer: "c0", tariff })
+}
+
+// Corrects a long bill's first reading, or its tariff on some days, or both.
+fn draw_for_long_bill(edit rng: random.Rng) -> List<Correction> {
+  ends = Set.of(List.filled_by(rng.below(5), _ => rng.below(day_count + 1))).keys().sorted()
+  var facts = List<Correction>()
+  for at in 1..ends.size {
+    facts.push(on_tariff("t{rng.below(2)}", ends[at - 1], ends[at]))
+  }
+
+  if facts.is_empty() or rng.below(4) == 0 {
+    facts.push(:reading(TrueReading { meter: "M0", date: date(0), value: rng.below(1_000) }))
+  }
+
+  facts
+}
+
+// The same for a long bill, which is often cut more than once and across the cutoff.
+fn long_bill_through_cases(seed: u32) -> List<Kept> {
+  var rng = random.new(seed)
+  var state = make_long_bill(edit rng).as_state(), found = List<Kept>()
+  for number in 0..4 {
+    was = first_flat(state)
+    _ = put_through(edit state, "k{number}", draw_for_long_bill(edit rng), make_terms(edit rng))
+    found.append(was.all_bills().filter_map(held => kept_of(held, first_flat(state))))
+  }
+
+  found
+}
+
+// These two know nothing of lines, or of where the cutoff falls.
 test "no case charges more for a bill than its cost has risen, however it's cut" (seed: u32) {
-  for kept in bills_through_cases(seed) {
+  for kept in bills_through_cases(seed) + long_bill_through_cases(seed) {
     expect kept.charged - kept.was.charged <= max(kept.cost - kept.was.cost, 0)
+  }
+}
+
+test "no case refunds more of a bill than it was too high, however it's cut" (seed: u32) {
+  for kept in bills_through_cases(seed) + long_bill_through_cases(seed) {
+    expect kept.was.charged - kept.charged <= max(kept.was.cost - kept.cost, 0)
   }
 }
 

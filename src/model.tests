@@ -221,6 +221,37 @@ pub fn make_building(edit rng: random.Rng) -> Building {
   building
 }
 
+// The customer c0 has one bill at the first flat, for all the days. Its usage comes in bursts, and
+// its first reading is 500.
+pub fn make_long_bill(edit rng: random.Rng) -> Building {
+  var readings = Map.of_pairs([(0, 500)]), value = 1_000
+  for on in 1..=day_count {
+    if on == day_count or rng.below(30) == 0 {
+      value += rng.below(2) * rng.below(2_000)
+      readings[on] = value
+    }
+  }
+
+  tenancy = ModelTenancy {
+    flat: 0,
+    customer: "c0",
+    tariff: rng.below(2),
+    from: 0,
+    until: day_count,
+  }
+
+  var building = Building {
+    meters: [
+      ModelMeter { home: 0, readings, flat_on: List.filled(day_count, 0), is_removed: false },
+    ],
+    tenancies: [tenancy],
+    bills: [ModelBill { tenancy, from: 0, until: day_count }],
+  }
+
+  building.bill_exactly()
+  building
+}
+
 // Issues every bill again, with just what the meters give for it.
 pub fn Building.bill_exactly(edit self) {
   @bills = @bills.map(bill => @rebuilt(bill))
