@@ -29,6 +29,7 @@
 12. An applied case has made all of its corrections, just once, and two different clerks have signed it.
 13. Applying a case never changes what any customer owes in all.
 14. A case never replaces a tenancy, an assignment or a reading that has changed since it was opened.
+15. No bill, taken with all the pieces that its customer keeps, is refunded more than it was too high.
 
 ## Other rules that a user would notice
 - A reading is for the start of its day, in whole units up to 999,999,999. Dates are in UTC, from 1970.

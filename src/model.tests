@@ -684,7 +684,7 @@ pub fn owed(stored: Building, after: Building, own: [ModelLine], cutoff: Int) ->
     (change, later) = (change_of(lines), lines[1..])
     by_days = bill.recent_share(change - later.sum(line => line.cost()), cutoff)
       + later.sum(line => line.was.recent_share(line.cost(), cutoff))
-    recent += min(by_days, max(by_dates + otherwise, min(change, 0)))
+    recent += max(min(by_days, by_dates + otherwise), min(change, 0))
   }
 
   min(recent, by_bill(own).sum(lines => change_of(lines)))

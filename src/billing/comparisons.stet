@@ -153,12 +153,11 @@ spec fn BillLines.due_by_days(self, cutoff: Day) -> Int {
   recent_share(@due() - @later_cost(), @first.period, cutoff) + @later_share(cutoff)
 }
 
-// What's due for those days. It's at most their share.
+// What's due for those days. It's at most their share, but never a refund of more than is due.
 spec fn BillLines.recently_due(self, cutoff: Day) -> Int {
   by_days = @due_by_days(cutoff)
-  found = @first.recent_change else return by_days
   if not (@first.period.from < cutoff < @first.period.until) { return by_days }
-  min(by_days, max(found.units, min(@due(), 0)))
+  max(min(by_days, @first.recent_change?.units else by_days), min(@due(), 0))
 }
 
 // A refund is made in full, however old it is. A charge is made at least for its recent days.
@@ -253,8 +252,10 @@ fn price_bill(
     found = recent.change(shares, known, cutoff, uncorrected)
     if found < inside {
       first.recent_change = found
-      inside = min(inside, max(found, min(due, 0)))
+      inside = found
     }
+
+    inside = max(inside, min(due, 0))
   }
 
   PricedBill {
