@@ -1138,6 +1138,24 @@ test "a dearer tariff on a cut bill's recent days is charged in full" with scena
   })
 }
 
+test "undoing a case that cut a bill doesn't pay out what it wrote off" with scenarios {
+  with_server(() => {
+    readings = [("2025-09-01", 0), ("2025-10-01", 300)]
+    office = office_in_january(readings, [("2025-09-01", "2025-10-01", 300, 300)])
+    max = hire(office.admin, "max", "manager")
+    (from, until, charged) = each(
+      ("2025-09-01", "2025-09-16", "75.00 150.00"),
+      ("2025-09-16", "2025-10-01", "150.00 75.00"),
+    )
+    for (tariff, net) in [("dear", "0.00"), ("plain", "0.00"), ("low", "-75.00")] {
+      expect office.nets(put_through(office, max, on_tariff(tariff, from, until))) == ["ann {net}"]
+    }
+
+    pieces = office.tenancies("1A").filter_map(line => Text(try line.cut_text(": ").1))
+    expect pieces.join(" ").trim() == charged
+  })
+}
+
 // It's 16 March 2027. Ann has had 1A since October, which is her only bill. Her meter's reading for
 // 1 December was typed as 6100, and not 610.
 fn office_with_typo() -> Office {
