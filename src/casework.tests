@@ -353,6 +353,34 @@ test "no case refunds more of a bill than it was too high, however it's cut" (se
   }
 }
 
+// This knows nothing of how a bill's charge is divided among its pieces. Each has tiers of its own,
+// so together they may come to less than the bill did.
+test "changing the tariff for part of a bill, and then changing it back, pays out no write-off" (
+  seed: u32,
+) {
+  var rng = random.new(seed)
+  var state = make_long_bill(edit rng).as_state()
+  for number in 0..rng.below(3) {
+    _ = put_through(edit state, "k{number}", draw_for_long_bill(edit rng), make_terms(edit rng))
+  }
+
+  all = first_flat(state).all_bills()
+  held = all[rng.below(all.size)]
+  (first, end) = (Int(held.bill.period.from - date(0)), Int(held.bill.period.until - date(0)))
+  from = first + rng.below(2) * rng.below(end - first)
+  until = end - rng.below(2) * rng.below(end - from)
+  if span(from, until) == held.bill.period { return }
+
+  own = held.holder?.tariff else panic("it's c0's")
+  kept = [if own == "t0" { "t1" } else { "t0" }, own].map(tariff => {
+    _ = put_through(edit state, tariff, [on_tariff(tariff, from, until)], make_terms(edit rng))
+    kept_of(held, first_flat(state)) else panic("c0 keeps it all")
+  })
+
+  (changed, undone) = (kept[0], kept[1])
+  expect undone.charged >= min(min(changed.was.charged, changed.charged), undone.cost)
+}
+
 // This knows nothing of how a bill is divided at the cutoff. The case may correct other things too.
 test "an estimated bill comes out the same, whether a case supplies its readings or they're on record" (
   seed: u32,
