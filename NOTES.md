@@ -29,7 +29,9 @@
 12. An applied case has made all of its corrections, just once, and two different clerks have signed it.
 13. Applying a case never changes what any customer owes in all.
 14. A case never replaces a tenancy, an assignment or a reading that has changed since it was opened.
-15. No bill, taken with all the pieces that its customer keeps, is refunded more than it was too high.
+15. Changing the tariff for part of a bill never collects what the limit wrote off it, and undoing the
+    change never pays that out.
+16. No bill, taken with all the pieces that its customer keeps, is refunded more than it was too high.
 
 ## Other rules that a user would notice
 - A reading is for the start of its day, in whole units up to 999,999,999. Dates are in UTC, from 1970.
@@ -81,8 +83,15 @@
 - Within one case, a customer's old undercharges are set against their old overcharges, and never
   against another bill's refund for days inside the limit.
 - What the limit wrote off stays written off in later cases. If the bill's cost later falls, the
-  customer is refunded first, down to the least that they were ever charged for it. For a new line,
-  that's zero.
+  customer is refunded first, down to the least that they were ever charged for it. For a piece of
+  someone else's bill, that's zero.
+- The pieces that a customer keeps divide that least as README.md divides what was charged. But a piece
+  whose dearer tariff isn't charged in full starts from its share of what was charged, so that undoing
+  the change refunds no more than it added.
+- In those divisions, a piece that the old tariff has no prices for goes by its new cost, and pieces
+  that all cost nothing share evenly. Pieces that an earlier release left keep their figures.
+- That least is among a case's figures, though it isn't shown. So a waiting case that cuts a bill, and
+  that an earlier release opened, may be `out_of_date` even though it would show the same amounts.
 - A case's level follows its own `size` plus those of its related cases, each counted once. A related
   case rebuilt a bill at premises where this one rebuilds one, and was approved on or after the 90th
   day before this one was opened. Its whole size counts, even if some of that was at other premises.

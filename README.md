@@ -100,6 +100,12 @@ with a tenant is a new line, from zero. `GET /premises/:id` then has the pieces 
 are zero. Once there are any, it also has `vacant`, the pieces with no tenant, and `replaced`: each
 `bill` that was cut or moved, with its `customer`, its `tariff` and the case that it was `replaced_by`.
 
+The pieces that a customer keeps of their bill meet the limit together, so read those lines as one.
+What they'd been charged for the bill is divided among the pieces in proportion to what each one's true
+usage costs on the bill's old tariff. No piece takes more than it now costs, and what doesn't fit goes
+to the latest with room. Any new charge goes on the pieces whose cost rose, latest first. The rest of
+each piece's cost is its `written_off`. Later cases take each piece as a bill of its own.
+
 A case's `usage` reconciles it with the meters: `recorded` adds up to `rebuilt` (on its lines),
 `vacant` (no tenant) and `elsewhere` (on tenants' other days, billed or not). Its `size` adds up how
 wrong each line was, up or down, before the limit. Its `approval_level` also counts its related

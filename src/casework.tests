@@ -112,6 +112,19 @@ fn Round.check_bills(self, state: State, figures: Figures) {
     } else {
       0 <= moved <= change
     }
+
+    // What was charged for a bill still counts for its pieces, unless a dearer tariff is written
+    // off.
+    if lines[0].is_kept_piece() {
+      (was, own) = (lines[0].was, lines.map(line => @filed(state, line).after))
+      (charged, lowest) = (own.sum(each => each.charged.units), own.sum(each => each.lowest.units))
+      least = min(was.charged.min() else panic("it was issued"), charged)
+      expect if lines.all(line => line.now?.tenancy.tariff == was.tenancy.tariff) {
+        lowest == least
+      } else {
+        least <= lowest <= min(was.charged_now(), charged)
+      }
+    }
   }
 
   totals = figures.totals
@@ -172,6 +185,16 @@ test "after each case, every bill is what the model makes of the corrected facts
 
     // The rules don't say which old undercharge is set against a refund, so the model takes note.
     for edit bill in building.bills { bill.charged.push(standing(state, bill).charged.units) }
+
+    // The pieces of a cut bill begin their histories from their shares, which `check_bills` adds
+    // up.
+    for line in lines_of(before, building, findings) {
+      piece = line.now else continue
+      if not line.is_kept_piece() { continue }
+      edit bill = building.bills.first_where(each => each == piece) else panic("it's a bill now")
+      bill.charged = [standing(state, piece).lowest.units, piece.charged_now()]
+    }
+
     lines = lines_of(before, building, findings)
     expect state.cases.get(id)?.status()
       == some(if lines.is_empty() { :applied } else { :approved })

@@ -575,6 +575,13 @@ pub fn ModelLine.customer(self) -> Str { @was.tenancy.customer }
 
 pub fn ModelLine.cost(self) -> Int { @now?.cost else 0 }
 
+// Whether it charges the billed customer for some of their bill's days, and not all.
+pub fn ModelLine.is_kept_piece(self) -> Bool {
+  piece = @now else return false
+  @customer() == @cut_from.tenancy.customer
+    and (piece.from, piece.until) != (@cut_from.from, @cut_from.until)
+}
+
 // What a customer's lines of one bill would move by together, if there were no limit this time.
 pub fn change_of(lines: [ModelLine]) -> Int {
   bill = lines[0].was

@@ -2,6 +2,7 @@
 import ./days { Day, Period }
 import ./limit { Standing }
 import ./pieces { Line, LineKind }
+import ./portions { Piece }
 import ./recent
 import ./refusals { blocked }
 import ./sharing { Share }
@@ -95,6 +96,7 @@ pub data BillLines { first: CorrectedBill, later: List<CorrectedBill> }
 
 fn CorrectedBill.is_split_from(self, first: CorrectedBill) -> Bool {
   @kind is :split_off
+    and first.kind is :kept(_)
     and @premises == first.premises
     and first.period.covers(@period)
     and @before == limit.as_issued(0, 0)
@@ -227,8 +229,21 @@ fn price(share: Share, known: Map<Text, Tariff>) -> CorrectedBill {
   CorrectedBill { premises: target.premises, period, before, after, parts, kind: target.kind }
 }
 
-// A bill whose lines have been priced, and what it would change by if there were no limit.
-data PricedBill { lines: BillLines, change: limit.Change }
+// A bill whose lines have been priced, and what it would change by if there were no limit. It only
+// has `pieces` if it's cut.
+data PricedBill { lines: BillLines, pieces: List<Piece>, change: limit.Change }
+
+// A piece that the bill's old tariff has no prices for goes by its own cost.
+fn as_piece(line: CorrectedBill, share: Share, known: Map<Text, Tariff>) -> Piece {
+  parts = if share.target.old_tariff is some(id) and line.piece() is some(days) {
+    known[id].price(days, share.daily)
+  } else {
+    none
+  }
+
+  Standing { usage, cost, .. } = line.after
+  Piece { usage, cost, on_old_tariff: parts.map(all => all.sum(part => part.amount())) else cost }
+}
 
 // The shares are a customer's lines of one bill.
 fn price_bill(
@@ -258,8 +273,16 @@ fn price_bill(
     inside = max(inside, min(due, 0))
   }
 
+  pieces: List<Piece> = if first.kind is :kept(_) {
+    [as_piece(first, shares[0], known)]
+      + List.filled_by(later.size, at => as_piece(later[at], shares[at + 1], known))
+  } else {
+    []
+  }
+
   PricedBill {
     lines: BillLines { first, later },
+    pieces,
     change: limit.Change { recent: inside, barred: due - inside },
   }
 }
@@ -267,8 +290,12 @@ fn price_bill(
 // The bill's lines, once it has moved by this much.
 fn PricedBill.settled(self, adjustment: Money) -> BillLines {
   BillLines { first, later } = @lines
-  costs = [first.after] + later.map(line => line.after)
-  standings = first.before.corrected_in_pieces(costs, adjustment)
+  standings = if first.kind is :kept(_) {
+    portions.divide(first.before, adjustment, @pieces)
+  } else {
+    [first.before.corrected(first.after.usage, first.after.cost, adjustment)]
+  }
+
   BillLines {
     first: CorrectedBill { ..first, after: standings[0] },
     later: List.filled_by(later.size, at => CorrectedBill {

@@ -32,19 +32,6 @@ pub fn Standing.corrected(self, usage: Int, cost: Money, adjustment: Money) -> S
   Standing { usage, cost, charged, lowest: min(@lowest, charged) }
 }
 
-// The same, for a bill that's kept in these pieces. What's written off is on the latest.
-pub fn Standing.corrected_in_pieces(self, pieces: [Standing], adjustment: Money) -> List<Standing> {
-  var left = @charged + adjustment, found = List<Standing>()
-  for at, piece in pieces {
-    charged = min(left, piece.cost)
-    lowest = min(if at == 0 { @lowest } else { 0 }, charged)
-    found.push(Standing { ..piece, charged, lowest })
-    left -= charged
-  }
-
-  found
-}
-
 // A change to one bill, divided between its days from the cutoff on, and its days before.
 pub data Change { recent: Money, barred: Money }
 
