@@ -214,8 +214,9 @@ pub fn Meter.timeline(self) -> List<Assignment> {
     }
 
     if from == until { continue }
-    if until < end_of_time and @premises_on(until) == @premises_on(from) { continue }
-    timeline.push(Assignment { premises: @premises_on(from), period: Period { from, until } })
+    premises = @premises_on(from)
+    if until < end_of_time and @premises_on(until) == premises { continue }
+    timeline.push(Assignment { premises, period: Period { from, until } })
     from = until
   }
 
