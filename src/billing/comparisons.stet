@@ -92,7 +92,9 @@ pub fn Comparison.refunds_bills_of(self, other: Comparison) -> Bool {
 // A customer's lines of one bill, which meet the limit together. The first has the bill, and the
 // others are the later pieces that they keep. A piece of anyone else's bill is a bill by itself.
 pub data BillLines { first: CorrectedBill, later: List<CorrectedBill> }
-  where first.kind is not :split_off and later.all(line => line.is_split_from(first))
+  where first.kind is not :split_off
+    and later.all(line => line.is_split_from(first))
+    and (first.kind is not :lost or first.after.cost == 0)
 
 fn CorrectedBill.is_split_from(self, first: CorrectedBill) -> Bool {
   @kind is :split_off
@@ -158,8 +160,13 @@ spec fn BillLines.due_by_days(self, cutoff: Day) -> Int {
 // What's due for those days. It's at most their share, but never a refund of more than is due.
 spec fn BillLines.recently_due(self, cutoff: Day) -> Int {
   by_days = @due_by_days(cutoff)
-  if not (@first.period.from < cutoff < @first.period.until) { return by_days }
-  max(min(by_days, @first.recent_change?.units else by_days), min(@due(), 0))
+  found = if @first.period.from < cutoff < @first.period.until {
+    @first.recent_change
+  } else {
+    none
+  }
+
+  max(min(by_days, found?.units else by_days), min(@due(), 0))
 }
 
 // A refund is made in full, however old it is. A charge is made at least for its recent days.
@@ -229,12 +236,70 @@ fn price(share: Share, known: Map<Text, Tariff>) -> CorrectedBill {
   CorrectedBill { premises: target.premises, period, before, after, parts, kind: target.kind }
 }
 
-// A bill whose lines have been priced, and what it would change by if there were no limit. It only
-// has `pieces` if it's cut.
-data PricedBill { lines: BillLines, pieces: List<Piece>, change: limit.Change }
+fn BillLines.unlimited(self) -> Money {
+  claim result.units == @due()
+
+  if @first.kind is :lost { return @first.before.change_to_nothing() }
+  @first.before.change_to(@first.after.cost + @later.sum(line => line.after.cost))
+}
+
+fn BillLines.by_days(self, cutoff: Day) -> Money {
+  claim result.units == @due_by_days(cutoff)
+
+  var rest = @unlimited(), share: Money = 0
+  for at, line in @later {
+    invariant rest.units == @due() - @later[..at].sum(each => each.after.cost.units)
+    invariant share.units
+      == @later[..at].sum(each => recent_share(each.after.cost.units, each.period, cutoff))
+
+    rest -= line.after.cost
+    share += limit.divide(line.after.cost, line.period, cutoff).recent
+  }
+
+  share + limit.divide(rest, @first.period, cutoff).recent
+}
+
+// What the bill would change by if there were no limit.
+fn BillLines.change(self, cutoff: Day) -> limit.Change {
+  claim result.recent.units == @recently_due(cutoff)
+  claim result.recent.units + result.barred.units == @due()
+
+  (due, by_days) = (@unlimited(), @by_days(cutoff))
+  found = if @first.straddles(cutoff) { @first.recent_change } else { none }
+  inside = max(min(by_days, found else by_days), min(due, 0))
+  limit.Change { recent: inside, barred: due - inside }
+}
+
+proof fn due_is_within_limit(bill: BillLines, cutoff: Day) {
+  claim min(bill.error(), 0) <= bill.due() <= max(bill.error(), 0)
+  claim bill.first.before.charged.units + bill.due() <= bill.cost()
+  claim bill.recently_due(cutoff) <= bill.chargeable(cutoff)
+}
+
+// A bill whose charge has yet to be settled. It only has `pieces` if it's cut.
+type PricedBill { lines: BillLines, pieces: List<Piece> }
+  claim if @lines.first.kind is :kept(_) {
+    @pieces.size == @lines.later.size + 1
+      and @lines.first.has_piece(@pieces[0])
+      and every i, line in @lines.later { line.has_piece(@pieces[i + 1]) }
+  }
+
+spec fn CorrectedBill.has_piece(self, piece: Piece) -> Bool {
+  piece.usage == @after.usage and piece.cost == @after.cost
+}
+
+spec fn BillLines.are_for(self, shares: [Share], from: Int, until: Int) -> Bool {
+  0 <= from
+    and from + @later.size + 1 == until
+    and until <= shares.size
+    and @first.is_for(shares[from])
+    and every i, line in @later { line.is_for(shares[from + 1 + i]) }
+}
 
 // A piece that the bill's old tariff has no prices for goes by its own cost.
 fn as_piece(line: CorrectedBill, share: Share, known: Map<Text, Tariff>) -> Piece {
+  claim line.has_piece(result)
+
   parts = if share.target.old_tariff is some(id) and line.piece() is some(days) {
     known[id].price(days, share.daily)
   } else {
@@ -252,25 +317,13 @@ fn price_bill(
   cutoff: Day,
   uncorrected: Uncorrected,
 ) -> PricedBill {
+  claim if succeeds { result.lines.are_for(shares, 0, shares.size) }
+
   var first = price(shares[0], known)
   later = shares[1..].map(share => price(share, known))
-  later_cost = later.sum(line => line.after.cost)
-  due = if first.kind is :lost {
-    first.before.change_to_nothing()
-  } else {
-    first.before.change_to(first.after.cost + later_cost)
-  }
-
-  var inside = limit.divide(due - later_cost, first.period, cutoff).recent
-    + later.sum(line => limit.divide(line.after.cost, line.period, cutoff).recent)
   if first.straddles(cutoff) {
     found = recent.change(shares, known, cutoff, uncorrected)
-    if found < inside {
-      first.recent_change = found
-      inside = found
-    }
-
-    inside = max(inside, min(due, 0))
+    if found < (BillLines { first, later }).by_days(cutoff) { first.recent_change = found }
   }
 
   pieces: List<Piece> = if first.kind is :kept(_) {
@@ -280,29 +333,78 @@ fn price_bill(
     []
   }
 
-  PricedBill {
-    lines: BillLines { first, later },
-    pieces,
-    change: limit.Change { recent: inside, barred: due - inside },
-  }
+  PricedBill { lines: BillLines { first, later }, pieces }
+}
+
+// The two differ at most in what's charged.
+spec fn CorrectedBill.is_priced_as(self, other: CorrectedBill) -> Bool {
+  self == CorrectedBill { ..other, after: @after }
+    and @after.usage == other.after.usage
+    and @after.cost == other.after.cost
+}
+
+spec fn BillLines.are_priced_as(self, other: BillLines) -> Bool {
+  @first.is_priced_as(other.first)
+    and @later.size == other.later.size
+    and every i, line in @later { line.is_priced_as(other.later[i]) }
+}
+
+proof fn same_is_due(a: BillLines, b: BillLines, cutoff: Day) {
+  require a.are_priced_as(b)
+  claim a.later_cost() == b.later_cost() and a.later_share(cutoff) == b.later_share(cutoff)
+  claim a.due() == b.due() and a.recently_due(cutoff) == b.recently_due(cutoff)
 }
 
 // The bill's lines, once it has moved by this much.
 fn PricedBill.settled(self, adjustment: Money) -> BillLines {
+  proved require @lines.first.before.charged.units + adjustment.units <= @lines.cost()
+  claim result.are_priced_as(@lines) and result.moved() == adjustment.units
+
   BillLines { first, later } = @lines
-  standings = if first.kind is :kept(_) {
-    portions.divide(first.before, adjustment, @pieces)
-  } else {
-    [first.before.corrected(first.after.usage, first.after.cost, adjustment)]
+  if first.kind is not :kept(_) {
+    after = first.before.corrected(first.after.usage, first.after.cost, adjustment)
+    return BillLines { first: CorrectedBill { ..first, after }, later: [] }
   }
 
-  BillLines {
-    first: CorrectedBill { ..first, after: standings[0] },
-    later: List.filled_by(later.size, at => CorrectedBill {
-      ..later[at],
-      after: standings[at + 1],
-    }),
+  prove @pieces[1..].map(piece => piece.cost.units) == later.map(line => line.after.cost.units)
+  prove @pieces[1..].sum(piece => piece.cost.units) == @lines.later_cost()
+  standings = portions.divide(first.before, adjustment, @pieces)
+  rest = List.filled_by(later.size, at => CorrectedBill { ..later[at], after: standings[at + 1] })
+  prove rest.map(line => adjustment_of(line)) == standings[1..].map(each => each.charged.units)
+  prove rest.sum(line => adjustment_of(line)) == standings[1..].sum(each => each.charged.units)
+  BillLines { first: CorrectedBill { ..first, after: standings[0] }, later: rest }
+}
+
+// Applies the limit across one customer's bills.
+fn settle(priced: [PricedBill], cutoff: Day) -> List<BillLines> {
+  claim result.size == priced.size
+    and every i, bill in result { bill.are_priced_as(priced[i].lines) }
+  claim keeps_limit(result, cutoff) and is_settled(result, cutoff)
+
+  changes = priced.map(bill => bill.lines.change(cutoff))
+  adjustments = limit.settle(changes)
+  var bills = List<BillLines>()
+  for at, bill in priced {
+    invariant bills.size == at and every i in 0..at { bills[i].are_priced_as(priced[i].lines) }
+
+    // The bills carry what `limit.settle` returned, which is at most their changes' recent parts.
+    invariant bills.sum(each => each.moved()) == adjustments[..at].sum(each => each.units)
+    invariant changes[..at].sum(each => each.recent.units)
+      <= bills.sum(each => each.chargeable(cutoff))
+    invariant changes[..at].sum(each => each.recent.units)
+      == bills.sum(each => each.recently_due(cutoff))
+    invariant changes[..at].sum(each => each.barred.units)
+      == bills.sum(each => each.due()) - bills.sum(each => each.recently_due(cutoff))
+    invariant every each in bills { each.is_fair() and each.moves_as_due(cutoff) }
+
+    proof due_is_within_limit(bill.lines, cutoff)
+    settled = bill.settled(adjustments[at])
+    proof same_is_due(settled, bill.lines, cutoff)
+    proof due_is_within_limit(settled, cutoff)
+    bills.push(settled)
   }
+
+  bills
 }
 
 // Prices one customer's shares, and applies the limit across them. `uncorrected` has the meters as
@@ -321,22 +423,32 @@ pub fn compare(
   }
 
   var priced = List<PricedBill>(), first = 0
+  spec var starts: [Int] = [0]
   while first < shares.size {
+    invariant starts.size == priced.size + 1 and starts[0] == 0 and starts[priced.size] == first
+    invariant every i, bill in priced { bill.lines.are_for(shares, starts[i], starts[i + 1]) }
+
     var end = first + 1
     while shares.get(end)?.target.kind is some(:split_off) { end += 1 }
     priced.push(price_bill(shares[first..end], known, cutoff, uncorrected))
     first = end
+    spec starts = starts + [end]
   }
 
-  adjustments = limit.settle(priced.map(bill => bill.change))
+  settled = settle(priced, cutoff)
   var bills = List<CorrectedBill>()
-  for at, bill in priced {
-    BillLines { first: line, later } = bill.settled(adjustments[at])
-    bills.push(line)
-    bills.append(later)
+  for at, bill in settled {
+    invariant bills.size == starts[at] and every i, line in bills { line.is_for(shares[i]) }
+    invariant bills == settled[..at].flat_map(each => each.all())
+
+    prove bill.are_for(shares, starts[at], starts[at + 1])
+    bills.push(bill.first)
+    bills.extend(bill.later)
   }
 
-  Comparison { customer, bills }
+  comparison = Comparison { customer, bills }
+  prove comparison.is_made_of(settled)
+  comparison
 }
 
 // So a case's size is at least all the money that moves, with no bill's set against another's.
@@ -344,6 +456,19 @@ pub proof fn size_covers_every_bill(comparison: Comparison, bills: [BillLines]) 
   require comparison.is_made_of(bills) and every bill in bills { bill.is_fair() }
   claim comparison.bills.sum(line => difference_of(line).abs())
     >= bills.sum(bill => bill.moved().abs())
+
+  errors_add_up(bills)
+}
+
+proof fn errors_add_up(bills: [BillLines]) {
+  claim bills.flat_map(bill => bill.all()).sum(line => difference_of(line).abs())
+    >= bills.sum(bill => bill.error().abs())
+
+  if bills.last() is some(last) {
+    errors_add_up(bills[..bills.size - 1])
+    prove last.later.sum(line => difference_of(line).abs()) == last.later_cost()
+    prove last.all().sum(line => difference_of(line).abs()) >= last.error().abs()
+  }
 }
 
 // `size` decides who may approve, along with the related cases' sizes. It counts every bill's
