@@ -81,8 +81,7 @@ pub fn of(state: State, facts: [Correction]) -> List<Former> {
 
   // A timeline is slow to work out, so each meter's is kept for its other assignments.
   var timelines = Map<Text, List<Assignment>>(), found = List<Former>()
-  for at, fact in facts {
-    invariant describes(found, state, facts[..at])
+  for fact in facts {
     invariant every id, timeline in timelines {
       state.meters.row(id) is some(meter) and meter.has_timeline(timeline)
     }

@@ -425,6 +425,7 @@ pub fn work_out(state: State, facts: [Correction], opened: Day) -> Outcome {
           or books.wants(bill.line(each.customer), added))
     }
   } by {
+    // A line comes from a bill that the corrections touch, or from an estimate that's tied to one.
     rebuild.wanted_by_either(books, bill.line(each.customer), named, added)
   }
 

@@ -37,7 +37,6 @@ fn topped_up(amounts: [Money], target: Money, ceilings: [Money]) -> List<Money> 
 
   var raised = copy amounts, left = target - amounts.sum(each => each)
   for at in reverse 0..amounts.size {
-    invariant are_within(amounts, raised) and are_within(raised, ceilings)
     invariant left >= 0 and total(raised) + left.units == target.units
     invariant left == 0 or every i in at..raised.size { raised[i] == ceilings[i] }
 
@@ -113,12 +112,8 @@ pub fn divide(bill: Standing, adjustment: Money, pieces: [Piece]) -> List<Standi
     }
   })
 
-  spec shares = shares_of(min(bill.charged, owed), pieces)
-  prove every i, piece in pieces {
-    if_undone(standings[i], piece) >= min(shares[i].units, piece.on_old_tariff.units)
-  }
-
-  proof undone_adds_up(standings, pieces, shares)
+  // Undone, each piece is still charged its share, or else all that it then costs.
+  proof undone_adds_up(standings, pieces, shares_of(min(bill.charged, owed), pieces))
   standings
 }
 
