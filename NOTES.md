@@ -5,6 +5,16 @@
   faults says that a missing opening or closing reading should. But where the stored readings already
   give exactly the bill's usage, the change has dates. Dividing it by days would then charge for days
   before the cutoff, against rule 3. So for such a bill it's limited like any other correction.
+- **Should a write-off remember which days it was for?** The ticket has pieces meet one as the uncut bill
+  would, and that rule is about one total. Two runs of cases can then go against rule 15.
+  - A write-off swallows the refund for a cheaper tariff on recent days, and putting those back on the
+    old tariff is charged. In the ticket's case 7, with 300.00 already written off December, `low` from
+    1 February refunds nothing, and undoing it charges 140.00.
+  - An earlier case has charged for a bill or a piece. If all of it then goes on a dearer tariff that's
+    written off, undoing that refunds the earlier charge first. A cut that makes the change is safe.
+- **Should a cut bill's size be that of its lines?** It is, so a tenancy's correction that's split in two
+  can have a smaller size in all, and a lower approver, against rule 4. REVIEWS.md has an example. The
+  ticket on five faults says that sizes and levels stay as they are.
 
 ## Rules that must always hold
 1. The usage on a case's lines, the vacant days and the other days adds up exactly to what the meters
@@ -89,7 +99,8 @@
   whose dearer tariff isn't charged in full starts from its share of what was charged, so that undoing
   the change refunds no more than it added.
 - In those divisions, a piece that the old tariff has no prices for goes by its new cost, and pieces
-  that all cost nothing share evenly. Pieces that an earlier release left keep their figures.
+  that all cost nothing share evenly. Pieces that an earlier release left keep their figures, so undoing
+  the case that cut them can still pay out its write-off.
 - That least is among a case's figures, though it isn't shown. So a waiting case that cuts a bill, and
   that an earlier release opened, may be `out_of_date` even though it would show the same amounts.
 - A case's level follows its own `size` plus those of its related cases, each counted once. A related

@@ -100,7 +100,8 @@ with a tenant is a new line, from zero. `GET /premises/:id` then has the pieces 
 are zero. Once there are any, it also has `vacant`, the pieces with no tenant, and `replaced`: each
 `bill` that was cut or moved, with its `customer`, its `tariff` and the case that it was `replaced_by`.
 
-The pieces that a customer keeps of their bill meet the limit together, so read those lines as one.
+The pieces that a customer keeps of their bill meet the limit together, so read those lines as one,
+though the case's `refunds` and `charges` add up each line by itself.
 What they'd been charged for the bill is divided among the pieces in proportion to what each one's true
 usage costs on the bill's old tariff. No piece takes more than it now costs, and what doesn't fit goes
 to the latest with room. Any new charge goes on the pieces whose cost rose, latest first. The rest of
@@ -118,13 +119,18 @@ A case's `status` is `open`, `verified`, `approved`, `applied` or `rejected`. Ve
 `needs_approval` is false while it's open and once it's applied, and is true of every other case. A
 case with a line always takes a manager, even if every `net` is 0.00 (NOTES.md says why).
 
+Verifying or approving gets 409 `out_of_date` if the case's figures have changed since it was opened, or
+any tenancy, assignment or reading that it would replace. Reject it, and open a new one.
+
 ## How sure it is
 The proofs are about calls that finish, and take the word of Stet's store for how tables work.
 They tell accounts apart and not people, so one person with two accounts counts as two.
 
 A *line* is one row of a customer's comparison. Its *piece* is the days that it charges for: a whole
 bill, or part of one that the case cuts. The *cutoff* is the oldest day inside the limit on charging.
-A *notice* lets a customer see a comparison, and holds their appeal.
+A *notice* lets a customer see a comparison, and holds their appeal. In the rules on refunds and the
+limit, a *bill* is a customer's lines of their own bill together, or any other line by itself. That each
+later piece is listed after its bill's first line is checked on every call.
 
 **Proved of every case,** from the stored records to its comparisons:
 - Its corrections are made as stated, and every recorded bill with a day whose usage, customer or
@@ -139,15 +145,20 @@ A *notice* lets a customer see a comparison, and holds their appeal.
   are counted from the meters, and not from their bills. So it's only tested that an address's bills
   still add up afterward, and that the case finds the estimated bills that it has to rebuild too.
 - Its cutoff is the policy's number of months before the day that it was opened.
-- A line whose cost falls is refunded in full, however old it is, except for what an earlier case
-  wrote off that line. No line moves the wrong way, or further than it was wrong.
-- A customer's net is whichever is better for them: all their lines' changes, or just the part of
-  those from the cutoff on. A line's part is never worse for them than sharing its change evenly
-  over its days. It's only tested that it's better when just the older days were wrong.
-- Its size is the sum of every line's error, up or down, so it's at least the refunds plus the
-  charges. Its approval level follows that size plus the size of each related case, counted once.
+- A bill whose cost falls is refunded in full, however old it is, except for what an earlier case
+  wrote off it. No bill moves the wrong way, or further than it was wrong. So no case charges more for
+  one than its cost has risen, or refunds more than it was too high, however it's cut.
+- A customer's net is whichever is better for them: all their bills' changes, or just the part of
+  those from the cutoff on. A bill's part is never worse for them than sharing each line's change
+  evenly over its days, unless that would refund more than the bill is due. It's only tested that it's
+  better when just the older days were wrong, and that an estimate's supplied readings count as on record.
+- Its size is the sum of every line's error, up or down, so it's at least what each bill is refunded
+  or charged, all added up. Its approval level follows that size plus the size of each related case,
+  counted once.
 - When it's verified, and again when it's approved, its figures and comparisons are what the records
-  then come to. That holds because they're worked out again and checked on every such call.
+  then come to. Whatever its corrections replace is as it was when it was opened, unless an earlier
+  release opened it. Both hold because they're worked out again and checked on every such call. It's
+  only tested that no other change holds a case up.
 - It's only verified or approved through the 30th day after it was opened, by the times on its
   signatures. That those are the clock's is only tested.
 - An approved case bears the signatures of two different clerks, and of a third account whose role
@@ -158,9 +169,12 @@ A *notice* lets a customer see a comparison, and holds their appeal.
 - Verifying a case with no lines applies it. Verifying any other only adds the signature. An applied
   case bears the signatures of two different clerks, and no other.
 
-**The rules on refunds and the limit are proved line by line, and not for a cut bill as a whole.**
-There the net can be wrong today. A write-off can be collected or paid out later, and a bill that was
-too low can be refunded. REVIEWS.md has an example of each.
+**Proved of dividing a cut bill's charge:** the pieces carry just what was settled for the bill. If they
+all went back to the old tariff, then before the limit is applied again, the customer would be refunded
+no more than the case charged, or else just down to what the pieces then cost. It's only tested that
+their costs on the old tariff are right, that the shares are as described above, and what a real second
+case pays out. Nothing is proved of longer runs of cases, and NOTES.md has two that can still move a
+write-off.
 
 These proofs also stop short of prices: what a bill's usage costs under its tenancy's tariff is only
 tested. So is that a sound case is accepted, that one with missing or backward readings is refused,
@@ -188,8 +202,9 @@ joins its neighbors, and that the billed customer's first line has their earlies
   any such case will do.
 - Each customer in an approved case has a notice of it, and there are no other notices. That's true
   of a new store and kept by every change, but isn't checked of data that's loaded.
-- A case only gains signatures, each its signer's own, in their real role. Its figures and
-  comparisons never change, and nor does anything in it once it's approved, applied or rejected.
+- A case only gains signatures, each its signer's own, in their real role. Its figures, its
+  comparisons and its record of what it would replace never change, and nor does anything in it once
+  it's approved, applied or rejected.
 - Only an admin changes staff, tariffs or the policy. Only a clerk, or an approval, changes the records.
 - Nobody signs a case whose corrections name their own premises, meter or customer, or decides its
   appeals. Outside an approval, nobody changes the tenancies, bills, meters or readings of their own
@@ -218,6 +233,7 @@ applying a case corrects a meter, and an approval changes nothing at the approve
 
 **Only tested:** prices and rounding, and which cases are refused, both against a slow model too.
 That model also checks every tenancy, bill, line, reconciliation and level through six cases in a row.
-It's only tested that counting related cases is enough to stop a split error from getting a lower
-approver, and that a case can't have a line for its opener without naming their premises, meter or
-customer. The rest of the API is only tested too, including how figures are shown.
+It's only tested that counting related cases stops a split error in the meters from getting a lower
+approver. A split correction to a tenancy can still get one (NOTES.md). It's also only tested that a
+case can't have a line for its opener without naming their premises, meter or customer.
+The rest of the API is only tested too, including how figures are shown.

@@ -1,4 +1,6 @@
 # Reviews
+Since these were written, the first review's three bugs and its fourth point for the owner have been
+fixed, and so has the second review's first bug.
 
 ## 2027-01-08, at c0f1f16
 Three bugs, all in how the limit on charging treats a bill that a case cuts into pieces.
