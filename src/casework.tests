@@ -392,7 +392,7 @@ test "changing the tariff for part of a bill, and then changing it back, pays ou
   (first, end) = (Int(held.bill.period.from - date(0)), Int(held.bill.period.until - date(0)))
   from = first + rng.below(2) * rng.below(end - first)
   until = end - rng.below(2) * rng.below(end - from)
-  if span(from, until) == held.bill.period { return }
+  if span(from, until) == span(0, day_count) { return }
 
   own = held.holder?.tariff else panic("it's c0's")
   kept = [if own == "t0" { "t1" } else { "t0" }, own].map(tariff => {

@@ -1156,6 +1156,21 @@ test "undoing a case that cut a bill doesn't pay out what it wrote off" with sce
   })
 }
 
+test "undoing a dearer tariff on a whole piece doesn't refund what an earlier case charged"
+    with scenarios {
+  with_server(() => {
+    readings = [("2025-12-01", 0), ("2026-03-01", 900)]
+    office = office_in_january(readings, [("2025-12-01", "2026-03-01", 900, 900)])
+    max = hire(office.admin, "max", "manager")
+    expect office.nets(put_through(office, max, misread("1A", "2026-03-01", 1_080)))
+      == ["ann 104.00"]
+    for tariff in ["twin", "dear", "twin"] {
+      case = put_through(office, max, on_tariff(tariff, "2025-12-01", "2026-01-01"))
+      expect office.nets(case) == ["ann 0.00"]
+    }
+  })
+}
+
 // It's 16 March 2027. Ann has had 1A since October, which is her only bill. Her meter's reading for
 // 1 December was typed as 6100, and not 610.
 fn office_with_typo() -> Office {
