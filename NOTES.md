@@ -5,13 +5,11 @@
   faults says that a missing opening or closing reading should. But where the stored readings already
   give exactly the bill's usage, the change has dates. Dividing it by days would then charge for days
   before the cutoff, against rule 3. So for such a bill it's limited like any other correction.
-- **Should a write-off remember which days it was for?** The ticket has pieces meet one as the uncut bill
-  would, and that rule is about one total. Two runs of cases can then go against rule 15.
-  - A write-off swallows the refund for a cheaper tariff on recent days, and putting those back on the
-    old tariff is charged. In the ticket's case 7, with 300.00 already written off December, `low` from
-    1 February refunds nothing, and undoing it charges 140.00.
-  - An earlier case has charged for a bill or a piece. If all of it then goes on a dearer tariff that's
-    written off, undoing that refunds the earlier charge first. A cut that makes the change is safe.
+- **Should a write-off remember a refund that it swallowed?** The ticket has pieces meet one as the uncut
+  bill would, so it can swallow the refund for a cheaper tariff on recent days. Putting those days back
+  on the old tariff is then charged like any rise, and the two cases together collect some of the
+  write-off, against rule 15. On the bill of the ticket's case 7, with 300.00 written off December, `low`
+  from 1 February refunds nothing, and undoing it charges 140.00.
 - **Should a cut bill's size be that of its lines?** It is, so a tenancy's correction that's split in two
   can have a smaller size in all, and a lower approver, against rule 4. REVIEWS.md has an example. The
   ticket on five faults says that sizes and levels stay as they are.
@@ -96,8 +94,8 @@
   customer is refunded first, down to the least that they were ever charged for it. For a piece of
   someone else's bill, that's zero.
 - The pieces that a customer keeps divide that least as README.md divides what was charged. But a piece
-  whose dearer tariff isn't charged in full starts from its share of what was charged, so that undoing
-  the change refunds no more than it added.
+  whose dearer tariff isn't charged in full, in that case or a later one, starts again from what it had
+  been charged. So undoing the change refunds no more than it added.
 - In those divisions, a piece that the old tariff has no prices for goes by its new cost, and pieces
   that all cost nothing share evenly. Pieces that an earlier release left keep their figures, so undoing
   the case that cut them can still pay out its write-off.

@@ -102,6 +102,7 @@ are zero. Once there are any, it also has `vacant`, the pieces with no tenant, a
 
 The pieces that a customer keeps of their bill meet the limit together, so read those lines as one,
 though the case's `refunds` and `charges` add up each line by itself.
+
 What they'd been charged for the bill is divided among the pieces in proportion to what each one's true
 usage costs on the bill's old tariff. No piece takes more than it now costs, and what doesn't fit goes
 to the latest with room. Any new charge goes on the pieces whose cost rose, latest first. The rest of
@@ -151,7 +152,8 @@ later piece is listed after its bill's first line is checked on every call.
 - A customer's net is whichever is better for them: all their bills' changes, or just the part of
   those from the cutoff on. A bill's part is never worse for them than sharing each line's change
   evenly over its days, unless that would refund more than the bill is due. It's only tested that it's
-  better when just the older days were wrong, and that an estimate's supplied readings count as on record.
+  better when just the older days were wrong, and that an estimate's supplied readings count as
+  on record.
 - Its size is the sum of every line's error, up or down, so it's at least what each bill is refunded
   or charged, all added up. Its approval level follows that size plus the size of each related case,
   counted once.
@@ -173,8 +175,8 @@ later piece is listed after its bill's first line is checked on every call.
 all went back to the old tariff, then before the limit is applied again, the customer would be refunded
 no more than the case charged, or else just down to what the pieces then cost. It's only tested that
 their costs on the old tariff are right, that the shares are as described above, and what a real second
-case pays out. Nothing is proved of longer runs of cases, and NOTES.md has two that can still move a
-write-off.
+case pays out. Nothing is proved of longer runs of cases, and NOTES.md has one that can still collect
+some of a write-off.
 
 These proofs also stop short of prices: what a bill's usage costs under its tenancy's tariff is only
 tested. So is that a sound case is accepted, that one with missing or backward readings is refused,

@@ -48,6 +48,7 @@ pub data ModelBill {
   usage: Int = 0,
   cost: Int = 0,
   charged: List<Int> = [],  // All that it has ever stood at, oldest first.
+  is_piece: Bool = false,   // A case has cut or moved it.
 }
 
 pub data Building {
@@ -411,7 +412,10 @@ fn Building.cut_bills(edit self, edit findings: Findings) {
       kept = ModelBill { ..bill, tenancy: kept.tenancy, from: kept.from, until: kept.until }
     }
 
-    all.append(pieces)
+    is_moved = pieces.size > 1
+      or (pieces[0].tenancy.customer, pieces[0].tenancy.tariff)
+        != (bill.tenancy.customer, bill.tenancy.tariff)
+    all.append(pieces.map(piece => ModelBill { ..piece, is_piece: bill.is_piece or is_moved }))
   }
 
   @bills = all
@@ -575,11 +579,12 @@ pub fn ModelLine.customer(self) -> Str { @was.tenancy.customer }
 
 pub fn ModelLine.cost(self) -> Int { @now?.cost else 0 }
 
-// Whether it charges the billed customer for some of their bill's days, and not all.
+// Whether it's the billed customer's, and cuts their bill or changes the tariff of a piece.
 pub fn ModelLine.is_kept_piece(self) -> Bool {
   piece = @now else return false
   @customer() == @cut_from.tenancy.customer
-    and (piece.from, piece.until) != (@cut_from.from, @cut_from.until)
+    and ((piece.from, piece.until) != (@cut_from.from, @cut_from.until)
+      or (@cut_from.is_piece and piece.tenancy.tariff != @cut_from.tenancy.tariff))
 }
 
 // What a customer's lines of one bill would move by together, if there were no limit this time.

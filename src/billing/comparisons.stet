@@ -276,9 +276,12 @@ proof fn due_is_within_limit(bill: BillLines, cutoff: Day) {
   claim bill.recently_due(cutoff) <= bill.chargeable(cutoff)
 }
 
-// A bill whose charge has yet to be settled. It only has `pieces` if it's cut.
+// A bill whose charge has yet to be settled. It only has `pieces` if it's cut, or is itself a
+// piece and changes its tariff.
 type PricedBill { lines: BillLines, pieces: List<Piece> }
-  claim if @lines.first.kind is :kept(_) {
+  claim if @pieces.is_empty() {
+    @lines.later.is_empty()
+  } else {
     @pieces.size == @lines.later.size + 1
       and @lines.first.has_piece(@pieces[0])
       and every i, line in @lines.later { line.has_piece(@pieces[i + 1]) }
@@ -326,7 +329,10 @@ fn price_bill(
     if found < (BillLines { first, later }).by_days(cutoff) { first.recent_change = found }
   }
 
-  pieces: List<Piece> = if first.kind is :kept(_) {
+  target = shares[0].target
+  is_repriced_piece =
+    first.kind is :whole and target.bill.is_piece() and target.old_tariff is not none
+  pieces: List<Piece> = if first.kind is :kept(_) or is_repriced_piece {
     [as_piece(first, shares[0], known)]
       + List.filled_by(later.size, at => as_piece(later[at], shares[at + 1], known))
   } else {
@@ -361,7 +367,7 @@ fn PricedBill.settled(self, adjustment: Money) -> BillLines {
   claim result.are_priced_as(@lines) and result.moved() == adjustment.units
 
   BillLines { first, later } = @lines
-  if first.kind is not :kept(_) {
+  if @pieces.is_empty() {
     after = first.before.corrected(first.after.usage, first.after.cost, adjustment)
     return BillLines { first: CorrectedBill { ..first, after }, later: [] }
   }

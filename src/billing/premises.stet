@@ -19,6 +19,11 @@ pub fn issued(period: Period, usage: Int, amount: Money) -> Bill {
   Bill { period, usage, amount, standing: limit.as_issued(usage, amount) }
 }
 
+// Whether a case cut or moved it, so that nothing was issued for it.
+pub fn Bill.is_piece(self) -> Bool {
+  @usage == 0 and @amount == 0 and not @corrected_by.is_empty()
+}
+
 // Bills are kept inside their tenancy, so there's no way to hold one for anyone else's days.
 pub data Tenancy { customer: Text, tariff: Text, period: Period, bills: List<Bill> = [] }
   where are_inside(bills, period) and are_billed_once(bills)
