@@ -4,9 +4,10 @@ import server/access_test
 import server/request_search
 import server/scenarios { TestClient, anonymous, day, kill, start, wait }
 import server/two_worlds
+import ./bodies { case_of, fill, misread, swap, swap_during, tenancy, vacancy }
 import ./office {
-  Office, as_billed, as_corrected, case_of, fill, hire, log_in, misread, office_in_january,
-  open_office, refusal, reopen_office, sign_up, swap, take_step, tenancy, vacancy,
+  Office, as_billed, as_corrected, hire, log_in, office_in_january, open_office, refusal,
+  reopen_office, sign_up, take_step,
 }
 
 fn with_server(scenario: fn()) {
@@ -62,7 +63,7 @@ test "a clerk records who lived where, and what they were billed" with scenarios
   with_server(() => {
     office = open_office()
     _ = office.add_customer("ann")
-    office.add_flat("1A", "ann", 400, "65.00")
+    office.add_home_flat("1A", "ann", 400, 65.00)
     (clerk, tenancy) = (office.clerk, "/premises/1A/tenancies/2025-01-01")
     future =
       `{"bills":[{"period":{"from":"2027-02-01","until":"2027-03-02"},"usage":1,"amount":1}]}`
@@ -89,8 +90,6 @@ test "a tenancy with bills keeps its tariff, so a change takes a new tenancy" wi
     office = open_office()
     _ = office.add_customer("fay")
     office.add_plain_flat("1A", "fay", [300, 300])
-    dear = `{"prices":[{"from":"2000-01-01","tiers":[{"above":0,"price":2}]}]}`
-    expect office.admin.put("/tariffs/dear", dear).status() == 200
     (clerk, tenancies) = (office.clerk, "/premises/1A/tenancies")
     lease = `{"customer":"fay","tariff":"$1","period":{"from":"$2","until":"$3"}}`
     for until in ["2200-01-01", "2026-12-31"] {
@@ -115,7 +114,7 @@ test "a clerk records meters, and adds readings as they're taken" with scenarios
   with_server(() => {
     office = open_office()
     _ = office.add_customer("ann")
-    office.add_flat("1A", "ann", 400, "65.00")
+    office.add_home_flat("1A", "ann", 400, 65.00)
     (clerk, path) = (office.clerk, "/meters/M-1A/readings")
     on_date = `{"readings":[{"date":"$1","value":6000}]}`
     expect refusal(clerk.post(path, fill(on_date, ["2027-03-02"]))) == "400 in_the_future"
@@ -178,11 +177,11 @@ test "an estimated bill is rebuilt along with the one that made up for it" with 
     }
 
     // Neither meter was read on the 14th. 1A's estimate was 100 too high, and 1B's was right.
-    office.add_bill("1A", "2027-01-31", "2027-02-14", 240, "41.00")
-    office.add_bill("1A", "2027-02-14", "2027-02-28", 40, "11.00")
-    office.add_bill("1B", "2027-01-31", "2027-02-14", 14, "8.40")
-    office.add_bill("1B", "2027-02-14", "2027-02-28", 14, "8.40")
-    case = office.approved_case(swap.replace("2025-01-01", "2027-02-14"))
+    office.add_bill("1A", "2027-01-31", "2027-02-14", 240, 41.00)
+    office.add_bill("1A", "2027-02-14", "2027-02-28", 40, 11.00)
+    office.add_bill("1B", "2027-01-31", "2027-02-14", 14, 8.40)
+    office.add_bill("1B", "2027-02-14", "2027-02-28", 14, 8.40)
+    case = office.approved_case(swap_during("2027-02-14"))
     billed = ["1A", "1B"].sum(id => {
       flat = office.clerk.get("/premises/{id}")
       [2, 3].sum(bill => flat.int_at("tenancies.0.bills.{bill}.now.usage"))
@@ -200,9 +199,9 @@ test "meters that were only crossed before the cutoff cost nobody anything" with
     _ = office.add_crossed_flats()
 
     // These bills straddle the cutoff, 2026-03-01. Ann really used 150 more in their first half.
-    office.add_bill("1A", "2025-01-31", "2027-01-01", 4_600, "810.00")
-    office.add_bill("1B", "2025-01-31", "2027-01-01", 4_900, "840.00")
-    case = office.approved_case(swap.replace(`"2025-01-01"`, `"2025-01-31", "until": "2026-01-16"`))
+    office.add_bill("1A", "2025-01-31", "2027-01-01", 4_600, 810.00)
+    office.add_bill("1B", "2025-01-31", "2027-01-01", 4_900, 840.00)
+    case = office.approved_case(swap_during("2025-01-31", "2026-01-16"))
     expect office.clerk.get(case).json_at("customers")
       == `[{"customer":"ann","bills":1,"net":0.00},{"customer":"bo","bills":1,"net":-15.00}]`
   })
@@ -442,7 +441,7 @@ test "nobody signs a case about their own premises, even with nothing billed" wi
     (clara, carl, max) = (office.clerk, office.checker, hire(office.admin, "max", "manager"))
     office.link("kit", clara)
     crossed = swap.replace("1A", "2A").replace("1B", "2B")
-    to_her_flat = crossed.replace(`"meter": "M-2B"`, `"meter": "M-none"`)
+    to_her_flat = crossed.replace("M-2B", "M-none")
     for body in [crossed, misread("2B", "2026-12-01", 1), to_her_flat] {
       expect refusal(clara.post("/cases", body)) == "403 own_bills"
     }
@@ -469,7 +468,7 @@ test "a meter that was ever assigned to a clerk's premises stays her own" with s
     _ = office.add_crossed_flats()
 
     // Each meter now serves the other's flat on every day there is.
-    _ = office.approved_case(swap.replace("2025-01-01", "1970-01-01"))
+    _ = office.approved_case(swap_during("1970-01-01"))
     office.link("ann", office.clerk)
     reading = `{"readings":[{"date":"2027-03-01","value":6000}]}`
     for flat in ["1A", "1B"] {
@@ -754,7 +753,7 @@ fn appeal_large_swap(office: Office) -> (TestClient, Text) {
   (max, "{case}/comparisons/eve/decision")
 }
 
-const first_bills_swap = swap.replace(`"2025-01-01"`, `"2026-11-01", "until": "2026-12-01"`)
+const first_bills_swap = swap_during("2026-11-01", "2026-12-01")
 
 fn upheld_by(case: Str) -> Text {
   template = `{"outcome":"upheld","corrected_by":"$1","note":"You were right."}`
@@ -827,7 +826,7 @@ fn office_with_ann() -> (Office, TestClient, TestClient) {
   office = open_office()
   (_, bo) = (office.add_customer("ann"), office.add_customer("bo"))
   dates = ["2026-09-01", "2026-10-01", "2026-11-01", "2026-12-01"]
-  office.add_billed_flat("1A", "ann", dates, [300, 310, 300])
+  office.add_plain_flat("1A", "ann", [300, 310, 300], dates)
   (office, hire(office.admin, "max", "manager"), bo)
 }
 
@@ -897,16 +896,8 @@ test "each piece is priced from its own days, with tiers and daily charges of it
   with_server(() => {
     (office, _, _) = office_with_ann()
     _ = (office.add_customer("cy"), office.add_customer("dee"))
-    office.add_billed_flat("2A", "cy", ["2026-11-01"], [])
-    (tenancy_path, clerk) = ("/premises/2A/tenancies/2026-11-01", office.clerk)
-    lease = `{"customer":"cy","tariff":"home","period":{"from":"2026-11-01"}}`
-    expect clerk.put(tenancy_path, lease).status() == 204
-    bill =
-      `{"bills":[{"period":{"from":"2026-11-01","until":"2026-12-01"},"usage":400,"amount":65}]}`
-    expect clerk.post("{tenancy_path}/bills", bill).status() == 204
-    closing = `{"readings":[{"date":"2026-12-01","value":400}]}`
-    expect clerk.post("/meters/M-2A/readings", closing).status() == 204
-
+    readings = [("2026-11-01", 0), ("2026-12-01", 400)]
+    office.add_flat("2A", "cy", readings, [("2026-11-01", "2026-12-01", 400, 65.00)], "home")
     reading = `{"type":"reading","meter":"M-2A","date":"$1","value":$2}`
     case = office.approved_case(case_of([
       fill(reading, ["2026-11-11", "250"]),
@@ -917,7 +908,7 @@ test "each piece is priced from its own days, with tiers and daily charges of it
 
     expect office.lines(case, "cy") == ["2026-11-01 2026-12-01 65.00 45.00"]
     expect office.lines(case, "dee") == ["2026-11-21 2026-12-01 0.00 23.00"]
-    expect clerk.get("{case}/comparisons/dee").int_at("bills.0.after.usage") == 140
+    expect office.clerk.get("{case}/comparisons/dee").int_at("bills.0.after.usage") == 140
     expect office.weight(case) == "43.00 supervisor" and office.usage(case) == (400, 390, 10)
   })
 }
@@ -927,7 +918,7 @@ test "the wrong tenant is refunded however far back, and the true one is charged
   with_server(() => {
     (office, max, _) = office_with_ann()
     _ = (office.add_customer("eve"), office.add_customer("fay"))
-    office.add_billed_flat("3A", "eve", ["2026-02-01", "2026-03-01", "2026-04-01"], [280, 310])
+    office.add_plain_flat("3A", "eve", [280, 310], ["2026-02-01", "2026-03-01", "2026-04-01"])
     case = put_through(office, max, case_of([tenancy("3A", "fay", "2026-02-01")]))
     expect office.nets(case) == ["eve -590.00", "fay 160.00"]
     expect office.weight(case) == "1180.00 manager"
@@ -943,12 +934,12 @@ test "a bill is cut where its tariff changes, and only there" with scenarios {
     (from, tariff, lines, size, tenancies) = each(
       (
         "2026-11-16",
-        "dear",
+        "double",
         "2026-11-01 2026-12-01 300.00 150.00, 2026-11-16 2026-12-01 0.00 300.00",
         "450.00",
         2,
       ),
-      ("2026-11-01", "dear", "2026-11-01 2026-12-01 300.00 600.00", "300.00", 2),
+      ("2026-11-01", "double", "2026-11-01 2026-12-01 300.00 600.00", "300.00", 2),
       ("2026-11-16", "plain", "2026-11-01 2026-12-01 300.00 300.00", "0.00", 1),
     )
 
@@ -982,7 +973,7 @@ test "a tenancy mixes with a swap of meters, in either order" with scenarios {
   with_server(() => {
     (office, _, _) = office_with_ann()
     _ = office.add_customer("gus")
-    office.add_billed_flat("1B", "gus", ["2026-11-01", "2026-12-01"], [120])
+    office.add_plain_flat("1B", "gus", [120], ["2026-11-01", "2026-12-01"])
     move = `{"type":"assignment","meter":"M-$1","premises":"$2","period":{"from":"2026-11-01"}}`
     facts: List<Text> = [
       fill(move, ["1A", "1B"]),
@@ -1177,7 +1168,7 @@ fn office_with_typo() -> Office {
   wait(15 * day)
   office = open_office()
   _ = (office.add_customer("ann"), office.add_customer("bo"))
-  office.add_billed_flat("1A", "ann", ["2026-10-01", "2026-11-01"], [310])
+  office.add_plain_flat("1A", "ann", [310], ["2026-10-01", "2026-11-01"])
   typo = `{"readings":[{"date":"2026-12-01","value":6100}]}`
   expect office.clerk.post("/meters/M-1A/readings", typo).status() == 204
   office
@@ -1304,16 +1295,14 @@ test "an applied case swaps meters and corrects tenancies" with scenarios {
 test "a case with a line takes a manager, even if every net is zero" with scenarios {
   with_server(() => {
     (office, max, _) = office_with_ann()
-    office.add_billed_flat("3A", "bo", ["2026-01-01", "2026-02-01"], [310])
+    office.add_plain_flat("3A", "bo", [310], ["2026-01-01", "2026-02-01"])
     (body, weight) = each(
       (misread("1A", "2026-11-01", 300), "620.00 manager"),   // A refund cancels a charge.
       (misread("3A", "2026-02-01", 999), "689.00 manager"),   // The limit writes it all off.
       (misread("1A", "2026-11-16", 700), "0.00 supervisor"),  // The bill comes out the same.
-      (case_of([tenancy("1A", "ann", "2026-11-01", tariff: "same")]), "0.00 supervisor"),
+      (case_of([tenancy("1A", "ann", "2026-11-01", tariff: "twin")]), "0.00 supervisor"),
     )
 
-    same = `{"prices":[{"from":"2000-01-01","tiers":[{"above":0,"price":1}]}]}`
-    expect office.admin.put("/tariffs/same", same).status() == 200
     records = ["/premises/1A", "/premises/3A", "/meters/M-1A", "/meters/M-3A"]
     as_they_were = records.map(path => office.clerk.get(path).body)
     case = office.open_case(body)
@@ -1509,7 +1498,7 @@ fn record_earlier_days(clerk: TestClient, name: Str) {
 fn set_up_customer(name: Str) -> access_test.Customer {
   office = open_office(name)
   client = office.add_customer(name)
-  office.add_flat(name, name, 400, "65.00")
+  office.add_home_flat(name, name, 400, 65.00)
   lease = fill(`{"customer":"$1","tariff":"home","period":{"from":"2025-01-01"}}`, [name])
   expect office.clerk.put("/premises/{name}/tenancies/2025-01-01", lease).status() == 204
   record_earlier_days(office.clerk, name)
