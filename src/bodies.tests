@@ -18,6 +18,17 @@ pub fn prices_json(price: Str) -> Text {
   fill(`{"prices":[{"from":"2000-01-01","tiers":[{"above":0,"price":$1}]}]}`, [price])
 }
 
+// What's left out is as it is until an admin sets the policy.
+pub fn policy_json(
+  months: Int = 12,
+  supervisor_limit: Money = 500,
+  manager_limit: Money = 5_000,
+  appeal_days: Int = 30,
+) -> Text {
+  template = `{"back_billing_months":$1,"supervisor_limit":$2,"manager_limit":$3,"appeal_days":$4}`
+  fill(template, ["{months}", "{supervisor_limit}", "{manager_limit}", "{appeal_days}"])
+}
+
 pub fn lease_json(customer: Str, from: Str, until: Str? = none, tariff: Str = "plain") -> Text {
   fill(`{"customer":"$1","tariff":"$2","period":$3}`, [customer, tariff, days_json(from, until)])
 }
@@ -92,3 +103,12 @@ pub fn swap_during(from: Str, until: Str? = none) -> Text {
 }
 
 pub const swap = swap_during("2025-01-01")
+
+pub const grounds = `{"reason":"I was away that month."}`
+pub const denial = `{"outcome":"denied","note":"It ran."}`
+
+// `case` is the remedy's path.
+pub fn upheld_by(case: Str) -> Text {
+  template = `{"outcome":"upheld","corrected_by":"$1","note":"You were right."}`
+  fill(template, [case.trim_prefix("/cases/")])
+}

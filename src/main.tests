@@ -4,7 +4,10 @@ import server/access_test
 import server/request_search
 import server/scenarios { TestClient, anonymous, day, kill, start, wait }
 import server/two_worlds
-import ./bodies { case_of, fill, misread, swap, swap_during, tenancy, vacancy }
+import ./bodies {
+  assignment, bills_json, case_of, denial, fill, grounds, lease_json, meter_json, misread,
+  policy_json, prices_json, reading, readings_json, swap, swap_during, tenancy, upheld_by, vacancy,
+}
 import ./office {
   Office, as_billed, as_corrected, hire, log_in, office_in_january, open_office, refusal,
   reopen_office, sign_up, take_step,
@@ -64,18 +67,16 @@ test "a clerk records who lived where, and what they were billed" with scenarios
     office = open_office()
     _ = office.add_customer("ann")
     office.add_home_flat("1A", "ann", 400, 65.00)
-    (clerk, tenancy) = (office.clerk, "/premises/1A/tenancies/2025-01-01")
-    future =
-      `{"bills":[{"period":{"from":"2027-02-01","until":"2027-03-02"},"usage":1,"amount":1}]}`
-    expect refusal(clerk.post("{tenancy}/bills", future)) == "400 in_the_future"
+    (clerk, path) = (office.clerk, "/premises/1A/tenancies/2025-01-01")
+    future = bills_json([("2027-02-01", "2027-03-02", 1, 1)])
+    expect refusal(clerk.post("{path}/bills", future)) == "400 in_the_future"
 
-    moved_out =
-      `{"customer":"ann","tariff":"home","period":{"from":"2025-01-01","until":"2026-01-01"}}`
-    expect refusal(clerk.put(tenancy, moved_out)) == "409 outside_tenancy"
+    moved_out = lease_json("ann", "2025-01-01", "2026-01-01", "home")
+    expect refusal(clerk.put(path, moved_out)) == "409 outside_tenancy"
     expect clerk.delete("/premises/1A/bills/2027-01-01").status() == 204
-    expect clerk.put(tenancy, moved_out).status() == 204
-    expect clerk.put(tenancy, moved_out.replace("ann", "nobody")).text_at("field") == "customer"
-    expect clerk.put(tenancy, moved_out.replace("home", "none")).text_at("field") == "tariff"
+    expect clerk.put(path, moved_out).status() == 204
+    expect clerk.put(path, moved_out.replace("ann", "nobody")).text_at("field") == "customer"
+    expect clerk.put(path, moved_out.replace("home", "none")).text_at("field") == "tariff"
 
     expect clerk.put("/premises/1A", `{"address":"1A High Street"}`).status() == 204
     flat = clerk.get("/premises/1A")
@@ -91,16 +92,14 @@ test "a tenancy with bills keeps its tariff, so a change takes a new tenancy" wi
     _ = office.add_customer("fay")
     office.add_plain_flat("1A", "fay", [300, 300])
     (clerk, tenancies) = (office.clerk, "/premises/1A/tenancies")
-    lease = `{"customer":"fay","tariff":"$1","period":{"from":"$2","until":"$3"}}`
     for until in ["2200-01-01", "2026-12-31"] {
-      repriced = fill(lease, ["dear", "2026-11-01", until])
+      repriced = lease_json("fay", "2026-11-01", until, "dear")
       expect refusal(clerk.put("{tenancies}/2026-11-01", repriced)) == "409 has_bills"
     }
 
-    ended = fill(lease, ["plain", "2026-11-01", "2026-12-31"])
-    expect clerk.put("{tenancies}/2026-11-01", ended).status() == 204
-    next = fill(lease, ["dear", "2026-12-31", "2200-01-01"])
-    expect clerk.post(tenancies, next).status() == 204
+    office.end_tenancy("1A", "fay", "2026-11-01", "2026-12-31")
+    next = lease_json("fay", "2026-12-31", "2200-01-01", "dear")
+    office.add_tenancy("1A", next)
 
     // One unit moves from the second bill to the first.
     case = clerk.get(office.open_case(misread("1A", "2026-12-01", 301)))
@@ -115,15 +114,19 @@ test "a clerk records meters, and adds readings as they're taken" with scenarios
     office = open_office()
     _ = office.add_customer("ann")
     office.add_home_flat("1A", "ann", 400, 65.00)
-    (clerk, path) = (office.clerk, "/meters/M-1A/readings")
-    on_date = `{"readings":[{"date":"$1","value":6000}]}`
-    expect refusal(clerk.post(path, fill(on_date, ["2027-03-02"]))) == "400 in_the_future"
-    expect refusal(clerk.post(path, fill(on_date, ["2027-01-15"]))) == "409 readings_out_of_order"
-    expect clerk.post(path, fill(on_date, ["2027-03-01"])).status() == 204
+    clerk = office.clerk
+    for (date, expected) in [
+      ("2027-03-02", "400 in_the_future"),
+      ("2027-01-15", "409 readings_out_of_order"),
+    ] {
+      expect refusal(clerk.post("/meters/M-1A/readings", readings_json([(date, 6000)]))) == expected
+    }
+
+    office.add_reading("1A", "2027-03-01", 6000)
     expect clerk.get("/meters/M-1A").int_at("readings.4.value") == 6000
     expect clerk.get("/premises/1A").text_at("meters.0") == "M-1A"
 
-    again = `{"id":"M-1A","premises":"1A","readings":[{"date":"2027-01-01","value":0}]}`
+    again = meter_json("M-1A", "1A", [("2027-01-01", 0)])
     expect refusal(clerk.post("/meters", again)) == "409 taken"
   })
 }
@@ -132,10 +135,10 @@ test "an admin sets the policy" with scenarios {
   with_server(() => {
     office = open_office()
     expect office.clerk.get("/policy").int_at("back_billing_months") == 12
-    terms = `{"back_billing_months":6,"supervisor_limit":10,"manager_limit":$1,"appeal_days":14}`
-    expect office.clerk.put("/policy", fill(terms, ["20"])).status() == 403
-    expect office.admin.put("/policy", fill(terms, ["9.99"])).status() == 400
-    expect office.admin.put("/policy", fill(terms, ["20"])).status() == 200
+    terms = policy_json(months: 6, supervisor_limit: 10, manager_limit: 20, appeal_days: 14)
+    expect office.clerk.put("/policy", terms).status() == 403
+    expect office.admin.put("/policy", terms.replace("20.00", "9.99")).status() == 400
+    expect office.admin.put("/policy", terms).status() == 200
     expect office.clerk.get("/policy").int_at("back_billing_months") == 6
   })
 }
@@ -171,10 +174,8 @@ test "an estimated bill is rebuilt along with the one that made up for it" with 
   with_server(() => {
     office = open_office()
     _ = office.add_crossed_flats()
-    for (flat, value) in [("1A", "5680"), ("1B", "5128")] {
-      reading = fill(`{"readings":[{"date":"2027-02-28","value":$1}]}`, [value])
-      expect office.clerk.post("/meters/M-{flat}/readings", reading).status() == 204
-    }
+    office.add_reading("1A", "2027-02-28", 5680)
+    office.add_reading("1B", "2027-02-28", 5128)
 
     // Neither meter was read on the 14th. 1A's estimate was 100 too high, and 1B's was right.
     office.add_bill("1A", "2027-01-31", "2027-02-14", 240, 41.00)
@@ -212,21 +213,14 @@ test "a case whose facts don't hold together is refused" with scenarios {
     office = open_office()
     _ = office.add_crossed_flats()
     for (correction, expected) in [
-      (
-        `"assignment","meter":"M-1A","premises":"1B","period":{"from":"2025-01-01"}`,
-        "409 no_meter",
-      ),
-      (
-        `"assignment","meter":"M-1A","premises":"9Z","period":{"from":"2025-01-01"}`,
-        "409 unknown_premises",
-      ),
-      (`"reading","meter":"M-9Z","date":"2025-01-31","value":1`, "409 unknown_meter"),
-      (`"reading","meter":"M-1A","date":"2025-01-31","value":5001`, "409 meter_runs_backward"),
-      (`"reading","meter":"M-1A","date":"2027-03-02","value":9000`, "400 in_the_future"),
-      (`"remove_reading","meter":"M-1A","date":"2027-01-31"`, "409 meter_not_read"),
+      (assignment("1A", "1B", "2025-01-01"), "409 no_meter"),
+      (assignment("1A", "9Z", "2025-01-01"), "409 unknown_premises"),
+      (reading("9Z", "2025-01-31", 1), "409 unknown_meter"),
+      (reading("1A", "2025-01-31", 5001), "409 meter_runs_backward"),
+      (reading("1A", "2027-03-02", 9000), "400 in_the_future"),
+      (`{"type":"remove_reading","meter":"M-1A","date":"2027-01-31"}`, "409 meter_not_read"),
     ] {
-      body = fill(`{"evidence":"e","explanation":"e","corrections":[{"type":$1}]}`, [correction])
-      expect refusal(office.clerk.post("/cases", body)) == expected
+      expect refusal(office.clerk.post("/cases", case_of([correction]))) == expected
     }
 
     expect office.clerk.get("/cases").int_at("cases.size") == 0
@@ -259,8 +253,7 @@ test "refunds and charges that cancel out still go to a director" with scenarios
   with_server(() => {
     office = open_office()
     _ = office.add_crossed_flats()
-    terms =
-      `{"back_billing_months":60,"supervisor_limit":1,"manager_limit":159.99,"appeal_days":30}`
+    terms = policy_json(months: 60, supervisor_limit: 1, manager_limit: 159.99)
     expect office.admin.put("/policy", terms).status() == 200
     case = office.verified_case(swap)
     shown = office.clerk.get(case)
@@ -321,10 +314,9 @@ test "a case can't be approved once its figures have changed" with scenarios {
     office = open_office()
     _ = office.add_crossed_flats()
     case = office.verified_case(swap)
-    prices = `{"prices":[{"from":"2000-01-01","tiers":[{"above":0,"price":9}]}]}`
-    terms = `{"back_billing_months":12,"supervisor_limit":1,"manager_limit":999,"appeal_days":30}`
+    terms = policy_json(supervisor_limit: 1, manager_limit: 999)
     change = match each("tariff", "policy", "bill") {
-      "tariff" => office.admin.put("/tariffs/home", prices)
+      "tariff" => office.admin.put("/tariffs/home", prices_json("9"))
       "policy" => office.admin.put("/policy", terms)
       else => office.clerk.delete("/premises/1A/bills/2025-01-01")
     }
@@ -340,8 +332,7 @@ test "a case can't be verified once a bill has been added under it" with scenari
     office = open_office()
     _ = office.add_crossed_flats()
     case = office.open_case(swap)
-    bill = `{"bills":[{"period":{"from":"2026-06-01","until":"2026-07-01"},"usage":1,"amount":1}]}`
-    expect office.clerk.post("/premises/1A/tenancies/2025-01-01/bills", bill).status() == 204
+    office.add_bill("1A", "2026-06-01", "2026-07-01", 1, 1)
     expect refusal(take_step(office.checker, case, "verify")) == "409 out_of_date"
   })
 }
@@ -366,8 +357,7 @@ test "new readings don't hold up a case" with scenarios {
     office = open_office()
     _ = office.add_crossed_flats()
     case = office.verified_case(swap)
-    reading = `{"readings":[{"date":"2027-03-01","value":6000}]}`
-    expect office.clerk.post("/meters/M-1A/readings", reading).status() == 204
+    office.add_reading("1A", "2027-03-01", 6000)
     expect take_step(office.supervisor, case, "approve").status() == 200
     expect office.clerk.get("/meters/M-1A").int_at("readings.size") == 5
   })
@@ -394,26 +384,21 @@ test "a clerk can't keep the records of her own premises" with scenarios {
     office = open_office()
     _ = (office.add_customer("kit"), office.add_customer("lee"))
     office.add_plain_flat("2B", "kit", [120])
-    expect office.clerk.put("/premises/3C", `{"address":"3C"}`).status() == 204
+    office.add_premises("3C")
     office.link("kit", office.clerk)
-    (lease, tenancy) = (
-      `{"customer":"$1","tariff":"plain","period":{"from":"$2","until":"$3"}}`,
-      "/premises/2B/tenancies/2026-11-01",
-    )
-
-    bill =
-      `{"bills":[{"period":{"from":"2026-11-01","until":"2026-12-01"},"usage":450,"amount":450}]}`
-    meter = `{"id":"M-new","premises":"2B","readings":[{"date":"2027-01-01","value":0}]}`
-    kit_in_january = fill(lease, ["kit", "2027-01-01", "2027-02-01"])
-    lee_in_january = fill(lease, ["lee", "2027-01-01", "2027-02-01"])
+    her_tenancy = "/premises/2B/tenancies/2026-11-01"
+    bill = bills_json([("2026-11-01", "2026-12-01", 450, 450)])
+    meter = meter_json("M-new", "2B", [("2027-01-01", 0)])
+    kit_in_january = lease_json("kit", "2027-01-01", "2027-02-01")
+    lee_in_january = lease_json("lee", "2027-01-01", "2027-02-01")
     changes: List<(Text, Text, Text)> = [
       ("DELETE", "/premises/2B/bills/2026-11-01", ""),
-      ("POST", "{tenancy}/bills", bill),
-      ("PUT", tenancy, fill(lease, ["kit", "2026-11-01", "2026-12-01"])),
+      ("POST", "{her_tenancy}/bills", bill),
+      ("PUT", her_tenancy, lease_json("kit", "2026-11-01", "2026-12-01")),
 
       // Kit has moved out by now, but it still counts as hers.
       ("POST", "/meters", meter),
-      ("POST", "/meters/M-2B/readings", `{"readings":[{"date":"2027-01-01","value":200}]}`),
+      ("POST", "/meters/M-2B/readings", readings_json([("2027-01-01", 200)])),
       ("POST", "/premises/2B/tenancies", lee_in_january),
       ("DELETE", "/premises/2B/tenancies/2027-01-01", ""),
       ("POST", "/premises/3C/tenancies", kit_in_january),
@@ -457,7 +442,6 @@ test "nobody signs a case about their own premises, even with nothing billed" wi
     expect refusal(take_step(max, case, "approve")) == "403 own_bills"
     expect take_step(office.supervisor, case, "approve").status() == 200
     expect lee.post("{own_path(case)}/appeal", grounds).status() == 201
-    denial = `{"outcome":"denied","note":"It ran."}`
     expect refusal(max.post("{case}/comparisons/lee/decision", denial)) == "403 own_bills"
   })
 }
@@ -470,9 +454,9 @@ test "a meter that was ever assigned to a clerk's premises stays her own" with s
     // Each meter now serves the other's flat on every day there is.
     _ = office.approved_case(swap_during("1970-01-01"))
     office.link("ann", office.clerk)
-    reading = `{"readings":[{"date":"2027-03-01","value":6000}]}`
+    latest = readings_json([("2027-03-01", 6000)])
     for flat in ["1A", "1B"] {
-      expect refusal(office.clerk.post("/meters/M-{flat}/readings", reading)) == "403 own_record"
+      expect refusal(office.clerk.post("/meters/M-{flat}/readings", latest)) == "403 own_record"
       expect refusal(office.clerk.post("/cases", misread(flat, "2027-01-31", 5_200)))
         == "403 own_bills"
     }
@@ -552,8 +536,6 @@ test "whatever fails, an approval corrects everyone or nobody, and a retry is sa
 
 fn own_path(case: Str) -> Text { case.replace("/cases/", "/me/comparisons/") }
 
-const grounds = `{"reason":"I was away that month."}`
-
 test "a customer sees their own comparison, once it's approved, and nothing else" with scenarios {
   with_server(() => {
     office = open_office()
@@ -610,7 +592,7 @@ test "a customer can't tell of a neighbor's appeal or case, or of their own that
 
     // These are the writes that it can't make up arguments for.
     tenancy = "/premises/1B/tenancies/2025-01-01"
-    lease = `{"customer":"bo","tariff":"home","period":{"from":"2025-01-01"}}`
+    lease = lease_json("bo", "2025-01-01", tariff: "home")
     expect ann.put(tenancy, lease).status() == 403 and ann.delete(tenancy).status() == 403
     expect take_step(ann, for_bo, "reject").status() == 403
     expect ann.post("/password", `{"password":"ann password","new_password":"a better one"}`)
@@ -651,8 +633,7 @@ test "the time to appeal follows the policy, and runs from the approval" with sc
   with_server(() => {
     office = open_office()
     _ = office.add_crossed_flats()
-    terms = `{"back_billing_months":12,"supervisor_limit":500,"manager_limit":5000,"appeal_days":7}`
-    expect office.admin.put("/policy", terms).status() == 200
+    expect office.admin.put("/policy", policy_json(appeal_days: 7)).status() == 200
     case = office.verified_case(swap)
     wait(10 * day)
     expect take_step(log_in("sue"), case, "approve").status() == 200
@@ -700,7 +681,7 @@ test "an appeal is decided once, by a manager who didn't sign the case" with sce
     office = open_office()
     (_, bo) = office.add_crossed_flats()
     (case, max) = (office.approved_case(swap), hire(office.admin, "max", "manager"))
-    (decision, denial) = ("{case}/comparisons/bo/decision", `{"outcome":"denied","note":"It ran."}`)
+    decision = "{case}/comparisons/bo/decision"
     expect max.post(decision, denial).status() == 404
     expect bo.post("{own_path(case)}/appeal", grounds).status() == 201
     expect max.get("/appeals").text_at("appeals.0.customer") == "bo"
@@ -755,16 +736,10 @@ fn appeal_large_swap(office: Office) -> (TestClient, Text) {
 
 const first_bills_swap = swap_during("2026-11-01", "2026-12-01")
 
-fn upheld_by(case: Str) -> Text {
-  template = `{"outcome":"upheld","corrected_by":"$1","note":"You were right."}`
-  fill(template, [case.trim_prefix("/cases/")])
-}
-
 test "a supervisor can't decide an appeal against a case that took a manager" with scenarios {
   with_server(() => {
     office = open_office()
     (_, decision) = appeal_large_swap(office)
-    denial = `{"outcome":"denied","note":"It ran."}`
     expect refusal(office.supervisor.post(decision, denial)) == "403 above_authority"
     expect hire(office.admin, "mia", "manager").post(decision, denial).status() == 200
   })
@@ -808,11 +783,8 @@ test "a refund only upholds an appeal if it came later, whatever it does to othe
     }
 
     // The remedy moves ten units from the appealed bill to the next.
-    next =
-      `{"bills":[{"period":{"from":"2026-12-01","until":"2026-12-31"},"usage":20,"amount":20}]}`
-    expect office.clerk.post("/premises/1A/tenancies/2026-11-01/bills", next).status() == 204
-    reading = `{"readings":[{"date":"2026-12-31","value":100}]}`
-    expect office.clerk.post("/meters/M-1A/readings", reading).status() == 204
+    office.add_bill("1A", "2026-12-01", "2026-12-31", 20, 20)
+    office.add_reading("1A", "2026-12-31", 100)
     remedy = office.approved_case(misread("1A", "2026-12-01", 70))
     expect ann.get(own_path(remedy)).json_at("net") == "0.00"
     expect max.post(decision, upheld_by(remedy)).text_at("appeal.status") == "upheld"
@@ -898,10 +870,9 @@ test "each piece is priced from its own days, with tiers and daily charges of it
     _ = (office.add_customer("cy"), office.add_customer("dee"))
     readings = [("2026-11-01", 0), ("2026-12-01", 400)]
     office.add_flat("2A", "cy", readings, [("2026-11-01", "2026-12-01", 400, 65.00)], "home")
-    reading = `{"type":"reading","meter":"M-2A","date":"$1","value":$2}`
     case = office.approved_case(case_of([
-      fill(reading, ["2026-11-11", "250"]),
-      fill(reading, ["2026-11-21", "260"]),
+      reading("2A", "2026-11-11", 250),
+      reading("2A", "2026-11-21", 260),
       vacancy("2A", "2026-11-11", "2026-11-21"),
       tenancy("2A", "dee", "2026-11-21", tariff: "home"),
     ]))
@@ -956,10 +927,9 @@ test "a vacant piece stays on record, and only a case gives it a tenant" with sc
     first = office.approved_case(case_of([vacancy("1A", "2026-11-01")]))
     expect office.nets(first) == ["ann -300.00"] and office.usage(first) == (300, 0, 300)
     expect office.clerk.get("/premises/1A").text_at("vacant.0.period.from") == "2026-11-01"
-    (path, lease) =
-      ("/premises/1A/tenancies", `{"customer":"bo","tariff":"plain","period":{"from":"$1"}}`)
-    expect refusal(office.clerk.post(path, fill(lease, ["2026-11-16"]))) == "409 bill_corrected"
-    expect office.clerk.post(path, fill(lease, ["2026-12-01"])).status() == 204
+    expect refusal(office.clerk.post("/premises/1A/tenancies", lease_json("bo", "2026-11-16")))
+      == "409 bill_corrected"
+    office.add_tenancy("1A", lease_json("bo", "2026-12-01"))
 
     second = office.approved_case(case_of([tenancy("1A", "bo", "2026-11-16", "2026-12-01")]))
     expect office.nets(second) == ["bo 150.00"] and office.weight(second) == "150.00 supervisor"
@@ -974,10 +944,9 @@ test "a tenancy mixes with a swap of meters, in either order" with scenarios {
     (office, _, _) = office_with_ann()
     _ = office.add_customer("gus")
     office.add_plain_flat("1B", "gus", [120], ["2026-11-01", "2026-12-01"])
-    move = `{"type":"assignment","meter":"M-$1","premises":"$2","period":{"from":"2026-11-01"}}`
     facts: List<Text> = [
-      fill(move, ["1A", "1B"]),
-      fill(move, ["1B", "1A"]),
+      assignment("1A", "1B", "2026-11-01"),
+      assignment("1B", "1A", "2026-11-01"),
       tenancy("1A", "bo", "2026-11-16"),
     ]
     for order in [facts, facts.reversed()] {
@@ -992,7 +961,7 @@ test "an approval that races a clerk's new tenancy leaves no vacant piece let" w
   with_server(() => {
     (office, _, _) = office_with_ann()
     case = office.verified_case(case_of([vacancy("1A", "2026-11-01")]))
-    lease = `{"customer":"bo","tariff":"plain","period":{"from":"2026-11-16"}}`
+    lease = lease_json("bo", "2026-11-16")
     replies = simulate(only: [], () => tasks.map_index(3, i => {
       if i == 0 {
         return office.clerk.post("/premises/1A/tenancies", lease).status()
@@ -1040,11 +1009,8 @@ test "a case about tenancies is refused if it clashes, names a stranger or is ou
     }
 
     case = office.open_case(bo_moved_in)
-    bill =
-      `{"bills":[{"period":{"from":"2026-12-01","until":"2027-01-01"},"usage":310,"amount":310}]}`
-    expect office.clerk.post("/premises/1A/tenancies/2026-09-01/bills", bill).status() == 204
-    reading = `{"readings":[{"date":"2027-01-01","value":1220}]}`
-    expect office.clerk.post("/meters/M-1A/readings", reading).status() == 204
+    office.add_bill("1A", "2026-12-01", "2027-01-01", 310, 310)
+    office.add_reading("1A", "2027-01-01", 1220)
     expect refusal(take_step(office.checker, case, "verify")) == "409 out_of_date"
   })
 }
@@ -1169,15 +1135,13 @@ fn office_with_typo() -> Office {
   office = open_office()
   _ = (office.add_customer("ann"), office.add_customer("bo"))
   office.add_plain_flat("1A", "ann", [310], ["2026-10-01", "2026-11-01"])
-  typo = `{"readings":[{"date":"2026-12-01","value":6100}]}`
-  expect office.clerk.post("/meters/M-1A/readings", typo).status() == 204
+  office.add_reading("1A", "2026-12-01", 6100)
   office
 }
 
 const typo_mended = misread("1A", "2026-12-01", 610)
 
-const november_bill =
-  `{"bills":[{"period":{"from":"2026-11-01","until":"2026-12-01"},"usage":5790,"amount":5790}]}`
+const november_bill = bills_json([("2026-11-01", "2026-12-01", 5790, 5790)])
 
 test "verifying a case that has no lines applies it, for good" with scenarios {
   with_server(() => {
@@ -1266,17 +1230,12 @@ test "a case says that it needs approval, unless it's applied or open with no li
 test "an applied case swaps meters and corrects tenancies" with scenarios {
   with_server(() => {
     office = office_with_typo()
-    expect office.clerk.put("/premises/1B", `{"address":"1B"}`).status() == 204
-    meter = `
-      {"id": "M-1B", "premises": "1B",
-       "readings": [{"date": "2026-11-01", "value": 0}, {"date": "2026-12-01", "value": 120}]}
-      `
-
+    office.add_premises("1B")
+    meter = meter_json("M-1B", "1B", [("2026-11-01", 0), ("2026-12-01", 120)])
     expect office.clerk.post("/meters", meter).status() == 204
-    move = `{"type":"assignment","meter":"M-$1","premises":"$2","period":{"from":"2026-11-01"}}`
     case = office.open_case(case_of([
-      fill(move, ["1A", "1B"]),
-      fill(move, ["1B", "1A"]),
+      assignment("1A", "1B", "2026-11-01"),
+      assignment("1B", "1A", "2026-11-01"),
       tenancy("1A", "bo", "2026-11-16"),
     ]))
 
@@ -1320,8 +1279,8 @@ test "a case that only touches a vacant piece is applied, and leaves it as it wa
     (office, _, _) = office_with_ann()
     _ = office.approved_case(case_of([vacancy("1A", "2026-11-01", "2026-12-01")]))
     before = office.clerk.get("/premises/1A")
-    reading = `{"type":"reading","meter":"M-1A","date":"2026-12-01","value":700}`
-    case = office.open_case(case_of([reading, vacancy("1A", "2026-11-16")]))
+    mended = reading("1A", "2026-12-01", 700)
+    case = office.open_case(case_of([mended, vacancy("1A", "2026-11-16")]))
     expect office.usage(case) == (90, 0, 90)
     expect take_step(office.checker, case, "verify").text_at("status") == "applied"
     expect office.reading("1A", "2026-12-01") == 700
@@ -1359,10 +1318,8 @@ test "a case is applied just once, or not at all, whoever races its second clerk
 // Ann leaves 1A on 1 January 2027, and Cy has it from then on. Her tenancy began on `from`.
 fn let_to_cy(office: Office, from: Str) {
   _ = office.add_customer("cy")
-  ended = `{"customer":"ann","tariff":"plain","period":{"from":"$1","until":"2027-01-01"}}`
-  expect office.clerk.put("/premises/1A/tenancies/{from}", fill(ended, [from])).status() == 204
-  lease = `{"customer":"cy","tariff":"plain","period":{"from":"2027-01-01"}}`
-  expect office.clerk.post("/premises/1A/tenancies", lease).status() == 204
+  office.end_tenancy("1A", "ann", from, "2027-01-01")
+  office.add_tenancy("1A", lease_json("cy", "2027-01-01"))
 }
 
 test "a waiting case doesn't erase a tenant who has since moved in" with scenarios {
@@ -1388,22 +1345,14 @@ test "a waiting case doesn't erase a tenant who has since moved in" with scenari
   })
 }
 
-fn moved_to(flat: Str, from: Str) -> Text {
-  move = `{"type":"assignment","meter":"M-1A","premises":"$1","period":{"from":"$2"}}`
-  case_of([fill(move, [flat, from])])
-}
-
 test "a case with no lines isn't applied over newer facts" with scenarios {
   with_server(() => {
     office = office_with_typo()
-    for flat in ["1B", "1C"] {
-      expect office.clerk.put("/premises/{flat}", `{"address":"Next door"}`).status() == 204
-    }
-
+    for flat in ["1B", "1C"] { office.add_premises(flat) }
     (newer, body) = each(
       ("misreading", typo_mended),
       ("tenant", case_of([tenancy("1A", "bo", "2026-11-16")])),
-      ("move", moved_to("1B", "2026-11-01")),
+      ("move", case_of([assignment("1A", "1B", "2026-11-01")])),
       ("reading", misread("1A", "2027-01-01", 6_400)),
     )
 
@@ -1411,11 +1360,8 @@ test "a case with no lines isn't applied over newer facts" with scenarios {
     match newer {
       "misreading" => office.apply_case(misread("1A", "2026-12-01", 620))
       "tenant" => let_to_cy(office, "2026-10-01")
-      "move" => office.apply_case(moved_to("1C", "2026-12-01"))
-      else => {
-        reading = `{"readings":[{"date":"2027-01-01","value":6500}]}`
-        expect office.clerk.post("/meters/M-1A/readings", reading).status() == 204
-      }
+      "move" => office.apply_case(case_of([assignment("1A", "1C", "2026-12-01")]))
+      else => office.add_reading("1A", "2027-01-01", 6500)
     }
 
     paths = ["/premises/1A", "/meters/M-1A"]
@@ -1432,11 +1378,8 @@ test "dividing a tenancy in two only holds up a case if some day changes hands" 
     case = office.open_case(case_of([vacancy("1A", "2026-12-01")]))
     (tariff, from, status) =
       each(("plain", "2027-01-01", 200), ("dear", "2027-01-01", 409), ("plain", "2027-01-02", 409))
-    ended =
-      `{"customer":"ann","tariff":"plain","period":{"from":"2026-10-01","until":"2027-01-01"}}`
-    expect office.clerk.put("/premises/1A/tenancies/2026-10-01", ended).status() == 204
-    renewed = fill(`{"customer":"ann","tariff":"$1","period":{"from":"$2"}}`, [tariff, from])
-    expect office.clerk.post("/premises/1A/tenancies", renewed).status() == 204
+    office.end_tenancy("1A", "ann", "2026-10-01", "2027-01-01")
+    office.add_tenancy("1A", lease_json("ann", from, tariff: tariff))
     expect take_step(office.checker, case, "verify").status() == status
   })
 }
@@ -1460,8 +1403,8 @@ test "of two cases for one reading that are verified at once, only one is applie
 test "whatever fails, a case is applied whole or not at all, and a retry is safe" with scenarios {
   with_server(() => {
     office = office_with_typo()
-    reading = `{"type":"reading","meter":"M-1A","date":"2026-12-01","value":610}`
-    case = office.open_case(case_of([reading, tenancy("1A", "bo", "2026-11-16")]))
+    mended = reading("1A", "2026-12-01", 610)
+    case = office.open_case(case_of([mended, tenancy("1A", "bo", "2026-11-16")]))
     checker = office.checker.with_header("idempotency-key", "verifying")
     reply = simulate(() => take_step(checker, case, "verify"))
     status = office.clerk.get(case).text_at("status")
@@ -1480,16 +1423,15 @@ test "whatever fails, a case is applied whole or not at all, and a retry is safe
 // Uses the routes that the rest of the set-up doesn't: a tenancy and its bill are recorded and
 // taken out again, and an old meter gets its last reading.
 fn record_earlier_days(clerk: TestClient, name: Str) {
-  (flat, days) = ("/premises/{name}", `{"from":"2024-01-01","until":"2024-02-01"}`)
-  lease = fill(`{"customer":"$1","tariff":"home","period":$2}`, [name, days])
-  expect clerk.post("{flat}/tenancies", lease).status() == 204
-  bills = fill(`{"bills":[{"period":$1,"usage":1,"amount":1}]}`, [days])
-  expect clerk.post("{flat}/tenancies/2024-01-01/bills", bills).status() == 204
-  expect clerk.delete("{flat}/bills/2024-01-01").status() == 204
-  expect clerk.delete("{flat}/tenancies/2024-01-01").status() == 204
-  old_meter = `{"id":"old-$1","premises":"$1","readings":[{"date":"2024-01-01","value":0}],"is_removed":false}`
-  expect clerk.post("/meters", fill(old_meter, [name])).status() == 204
-  last = `{"readings":[{"date":"2024-02-01","value":1}],"is_removed":true}`
+  (flat, from, until) = ("/premises/{name}", "2024-01-01", "2024-02-01")
+  expect clerk.post("{flat}/tenancies", lease_json(name, from, until, "home")).status() == 204
+  bills = bills_json([(from, until, 1, 1)])
+  expect clerk.post("{flat}/tenancies/{from}/bills", bills).status() == 204
+  expect clerk.delete("{flat}/bills/{from}").status() == 204
+  expect clerk.delete("{flat}/tenancies/{from}").status() == 204
+  old_meter = meter_json("old-{name}", name, [(from, 0)], is_removed: false)
+  expect clerk.post("/meters", old_meter).status() == 204
+  last = readings_json([(until, 1)], is_removed: true)
   expect clerk.post("/meters/old-{name}/readings", last).status() == 204
 }
 
@@ -1499,20 +1441,19 @@ fn set_up_customer(name: Str) -> access_test.Customer {
   office = open_office(name)
   client = office.add_customer(name)
   office.add_home_flat(name, name, 400, 65.00)
-  lease = fill(`{"customer":"$1","tariff":"home","period":{"from":"2025-01-01"}}`, [name])
+  lease = lease_json(name, "2025-01-01", tariff: "home")
   expect office.clerk.put("/premises/{name}/tenancies/2025-01-01", lease).status() == 204
   record_earlier_days(office.clerk, name)
-  template = `
-    {"evidence": "A photo for $1.", "explanation": "We misread the meter of $1.",
-     "corrections": [{"type": "reading", "meter": "M-$1", "date": "2027-01-31", "value": 5200}]}
-    `
+  body = case_of(
+    [reading(name, "2027-01-31", 5_200)],
+    evidence: "A photo for {name}.",
+    explanation: "We misread the meter of {name}.",
+  )
 
-  body = fill(template, [name])
   expect take_step(office.clerk, office.open_case(body), "reject").status() == 200
   case = office.approved_case(body)
   expect client.post("{own_path(case)}/appeal", grounds).status() == 201
   manager = hire(office.admin, "max{name}", "manager")
-  denial = `{"outcome":"denied","note":"It ran."}`
   expect manager.post("{case}/comparisons/{name}/decision", denial).status() == 200
   _ = office.verified_case(body)
 

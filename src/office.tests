@@ -2,7 +2,7 @@
 import json
 import server/scenarios { Reply, TestClient, anonymous, as_user, day, move_clock }
 import ./billing/tariffs { Money }
-import ./bodies { bills_json, fill, lease_json, meter_json, prices_json }
+import ./bodies { bills_json, fill, lease_json, meter_json, prices_json, readings_json }
 
 pub data Account { id: Text, client: TestClient }
 
@@ -97,6 +97,10 @@ pub fn Office.link(self, customer: Str, account: TestClient) {
   expect @clerk.put("/customers/{customer}", details.finish()).status() == 200
 }
 
+pub fn Office.add_premises(self, id: Str) {
+  expect @clerk.put("/premises/{id}", fill(`{"address":"$1"}`, [id])).status() == 204
+}
+
 // Adds premises that the customer has held since their first bill, with no end, and the meter
 // M-{id}. Each bill is its first day, its end, its usage and its amount.
 pub fn Office.add_flat(
@@ -108,9 +112,8 @@ pub fn Office.add_flat(
   tariff: Str = "plain",
 ) {
   since = bills[0].0
-  lease = lease_json(customer, since, tariff: tariff)
-  expect @clerk.put("/premises/{id}", fill(`{"address":"$1"}`, [id])).status() == 204
-  expect @clerk.post("/premises/{id}/tenancies", lease).status() == 204
+  @add_premises(id)
+  @add_tenancy(id, lease_json(customer, since, tariff: tariff))
   expect @clerk.post("/premises/{id}/tenancies/{since}/bills", bills_json(bills)).status() == 204
   expect @clerk.post("/meters", meter_json("M-{id}", id, readings)).status() == 204
 }
@@ -147,6 +150,20 @@ pub fn Office.add_plain_flat(
   })
 
   @add_flat(id, customer, readings, bills)
+}
+
+pub fn Office.add_tenancy(self, flat: Str, lease: Str) {
+  expect @clerk.post("/premises/{flat}/tenancies", lease).status() == 204
+}
+
+// Ends the customer's tenancy on "plain" that began on `from`.
+pub fn Office.end_tenancy(self, flat: Str, customer: Str, from: Str, until: Str) {
+  lease = lease_json(customer, from, until)
+  expect @clerk.put("/premises/{flat}/tenancies/{from}", lease).status() == 204
+}
+
+pub fn Office.add_reading(self, flat: Str, date: Str, value: Int) {
+  expect @clerk.post("/meters/M-{flat}/readings", readings_json([(date, value)])).status() == 204
 }
 
 // Records one more bill in a flat's first tenancy.
