@@ -9,8 +9,8 @@ import ./bodies {
   policy_json, prices_json, reading, readings_json, swap, swap_during, tenancy, upheld_by, vacancy,
 }
 import ./office {
-  Office, as_billed, as_corrected, hire, log_in, office_in_january, open_office, refusal,
-  reopen_office, sign_up, take_step,
+  Office, as_billed, as_corrected, log_in, misread_1a, office_in_january, office_with_ann,
+  office_with_typo, open_office, own_path, refusal, reopen_office, sign_up, take_step, typo_mended,
 }
 
 fn with_server(scenario: fn()) {
@@ -258,9 +258,9 @@ test "refunds and charges that cancel out still go to a director" with scenarios
     case = office.verified_case(swap)
     shown = office.clerk.get(case)
     expect shown.json_at("refunds") == "80.00" and shown.json_at("charges") == "80.00"
-    expect refusal(take_step(hire(office.admin, "max", "manager"), case, "approve"))
+    expect refusal(take_step(office.hire("max", "manager"), case, "approve"))
       == "403 above_authority"
-    expect take_step(hire(office.admin, "di", "director"), case, "approve").status() == 200
+    expect take_step(office.hire("di", "director"), case, "approve").status() == 200
   })
 }
 
@@ -270,7 +270,7 @@ test "a case's level counts the cases at its premises in the 90 days before" wit
     _ = (office.add_customer("ann"), office.add_customer("bo"))
     office.add_plain_flat("1A", "ann", [1_800])
     office.add_plain_flat("1B", "bo", [1_800])
-    max = hire(office.admin, "max", "manager")
+    max = office.hire("max", "manager")
     expect office.weight(office.approved_case(misread("1A", "2026-12-01", 1_300)))
       == "500.00 supervisor"
     for value in [800, 300] {
@@ -423,7 +423,7 @@ test "nobody signs a case about their own premises, even with nothing billed" wi
     office.add_plain_flat("2A", "lee", [100])
     office.add_plain_flat("2B", "kit", [120])
     expect office.clerk.delete("/premises/2B/bills/2026-11-01").status() == 204
-    (clara, carl, max) = (office.clerk, office.checker, hire(office.admin, "max", "manager"))
+    (clara, carl, max) = (office.clerk, office.checker, office.hire("max", "manager"))
     office.link("kit", clara)
     crossed = swap.replace("1A", "2A").replace("1B", "2B")
     to_her_flat = crossed.replace("M-2B", "M-none")
@@ -436,7 +436,7 @@ test "nobody signs a case about their own premises, even with nothing billed" wi
       expect refusal(take_step(clara, case, step)) == "403 own_bills"
     }
 
-    expect take_step(hire(office.admin, "cleo", "clerk"), case, "verify").status() == 200
+    expect take_step(office.hire("cleo", "clerk"), case, "verify").status() == 200
     by_carl = Office { ..office, clerk: carl }
     by_carl.link("kit", max)
     expect refusal(take_step(max, case, "approve")) == "403 own_bills"
@@ -534,8 +534,6 @@ test "whatever fails, an approval corrects everyone or nobody, and a retry is sa
   })
 }
 
-fn own_path(case: Str) -> Text { case.replace("/cases/", "/me/comparisons/") }
-
 test "a customer sees their own comparison, once it's approved, and nothing else" with scenarios {
   with_server(() => {
     office = open_office()
@@ -558,8 +556,6 @@ test "a customer sees their own comparison, once it's approved, and nothing else
     expect refusal(sign_up("stranger").client.get("/me/comparisons")) == "403 not_a_customer"
   })
 }
-
-const misread_1a = misread("1A", "2027-01-31", 5_200)
 
 test "a customer can't tell of a neighbor's appeal or case, or of their own that's waiting"
     with scenarios {
@@ -680,7 +676,7 @@ test "an appeal is decided once, by a manager who didn't sign the case" with sce
   with_server(() => {
     office = open_office()
     (_, bo) = office.add_crossed_flats()
-    (case, max) = (office.approved_case(swap), hire(office.admin, "max", "manager"))
+    (case, max) = (office.approved_case(swap), office.hire("max", "manager"))
     decision = "{case}/comparisons/bo/decision"
     expect max.post(decision, denial).status() == 404
     expect bo.post("{own_path(case)}/appeal", grounds).status() == 201
@@ -699,7 +695,7 @@ test "an appeal is upheld by naming a later case that corrected the bills" with 
   with_server(() => {
     office = open_office()
     (_, bo) = office.add_crossed_flats()
-    (case, max) = (office.approved_case(swap), hire(office.admin, "max", "manager"))
+    (case, max) = (office.approved_case(swap), office.hire("max", "manager"))
     expect bo.post("{own_path(case)}/appeal", grounds).status() == 201
     remedy = office.verified_case(misread_1a)
     decision = "{case}/comparisons/bo/decision"
@@ -715,20 +711,14 @@ test "an appeal is upheld by naming a later case that corrected the bills" with 
   })
 }
 
-fn put_through(office: Office, approver: TestClient, body: Str) -> Text {
-  case = office.verified_case(body)
-  expect take_step(approver, case, "approve").status() == 200
-  case
-}
-
 // Max approves a swap that refunds Dee 360.00 on her first bill and charges it to Eve, who appeals.
 // Their second bills are left alone. Returns Max, and the path for deciding the appeal.
 fn appeal_large_swap(office: Office) -> (TestClient, Text) {
   (_, eve) = (office.add_customer("dee"), office.add_customer("eve"))
   office.add_plain_flat("1A", "dee", [460, 500])
   office.add_plain_flat("1B", "eve", [100, 500])
-  max = hire(office.admin, "max", "manager")
-  case = put_through(office, max, first_bills_swap)
+  max = office.hire("max", "manager")
+  case = office.approved_case(first_bills_swap, by: max)
   expect office.weight(case) == "720.00 manager"
   expect eve.post("{own_path(case)}/appeal", grounds).json_at("net") == "360.00"
   (max, "{case}/comparisons/eve/decision")
@@ -741,7 +731,7 @@ test "a supervisor can't decide an appeal against a case that took a manager" wi
     office = open_office()
     (_, decision) = appeal_large_swap(office)
     expect refusal(office.supervisor.post(decision, denial)) == "403 above_authority"
-    expect hire(office.admin, "mia", "manager").post(decision, denial).status() == 200
+    expect office.hire("mia", "manager").post(decision, denial).status() == 200
   })
 }
 
@@ -749,7 +739,7 @@ test "an appeal is only upheld by a case that refunded the appealed bills" with 
   with_server(() => {
     office = open_office()
     (max, decision) = appeal_large_swap(office)
-    mia = hire(office.admin, "mia", "manager")
+    mia = office.hire("mia", "manager")
 
     // Eve's first bill is now from the meter M-1A, and her second is still from M-1B.
     for (body, net) in [
@@ -757,12 +747,12 @@ test "an appeal is only upheld by a case that refunded the appealed bills" with 
       (misread("1A", "2026-12-01", 560), "100.00"),   // This refunds Dee.
       (misread("1B", "2026-12-31", 400), "-200.00"),  // This refunds Eve's other bill.
     ] {
-      case = put_through(office, max, body)
+      case = office.approved_case(body, by: max)
       expect mia.get("{case}/comparisons/eve").json_at("net") == net
       expect refusal(mia.post(decision, upheld_by(case))) == "409 no_remedy"
     }
 
-    remedy = put_through(office, max, misread("1A", "2026-12-01", 410))
+    remedy = office.approved_case(misread("1A", "2026-12-01", 410), by: max)
     expect mia.get("{remedy}/comparisons/eve").json_at("net") == "-150.00"
     expect mia.post(decision, upheld_by(remedy)).text_at("appeal.status") == "upheld"
   })
@@ -777,7 +767,7 @@ test "a refund only upholds an appeal if it came later, whatever it does to othe
     earlier = office.approved_case(misread("1A", "2026-12-01", 90))
     case = office.approved_case(misread("1A", "2026-12-01", 80))
     expect ann.post("{own_path(case)}/appeal", grounds).status() == 201
-    (max, decision) = (hire(office.admin, "max", "manager"), "{case}/comparisons/ann/decision")
+    (max, decision) = (office.hire("max", "manager"), "{case}/comparisons/ann/decision")
     for refund in [earlier, case, "/cases/none"] {
       expect refusal(max.post(decision, upheld_by(refund))) == "409 no_remedy"
     }
@@ -789,17 +779,6 @@ test "a refund only upholds an appeal if it came later, whatever it does to othe
     expect ann.get(own_path(remedy)).json_at("net") == "0.00"
     expect max.post(decision, upheld_by(remedy)).text_at("appeal.status") == "upheld"
   })
-}
-
-// It's 16 March 2027. Ann has had 1A since September, at 10 units a day, and has three bills.
-// Returns a manager too, and Bo.
-fn office_with_ann() -> (Office, TestClient, TestClient) {
-  wait(15 * day)
-  office = open_office()
-  (_, bo) = (office.add_customer("ann"), office.add_customer("bo"))
-  dates = ["2026-09-01", "2026-10-01", "2026-11-01", "2026-12-01"]
-  office.add_plain_flat("1A", "ann", [300, 310, 300], dates)
-  (office, hire(office.admin, "max", "manager"), bo)
 }
 
 const bo_moved_in = case_of([tenancy("1A", "bo", "2026-10-16")])
@@ -841,15 +820,16 @@ test "a case gives a tenancy's days to the true tenant, and what was issued stay
 test "later cases move and rebuild pieces, and can uphold an appeal about one" with scenarios {
   with_server(() => {
     (office, max, bo) = office_with_ann()
-    first = put_through(office, max, bo_moved_in)
+    first = office.approved_case(bo_moved_in, by: max)
     expect bo.post("{own_path(first)}/appeal", grounds).status() == 201
-    second = put_through(office, max, case_of([tenancy("1A", "ann", "2026-10-16", "2026-11-01")]))
+    second =
+      office.approved_case(case_of([tenancy("1A", "ann", "2026-10-16", "2026-11-01")]), by: max)
     expect office.lines(second, "bo") == ["2026-10-16 2026-11-01 160.00 0.00"]
     expect office.lines(second, "ann") == ["2026-10-16 2026-11-01 0.00 160.00"]
     expect office.weight(second) == "320.00 manager"
     expect office.tenancies("1A")
       == ["ann 2026-09-01 2026-11-01: 300.00 150.00 160.00", "bo 2026-11-01 2200-01-01: 300.00"]
-    mia = hire(office.admin, "mia", "manager")
+    mia = office.hire("mia", "manager")
     expect mia.post("{first}/comparisons/bo/decision", upheld_by(second)).text_at("appeal.status")
       == "upheld"
 
@@ -858,7 +838,8 @@ test "later cases move and rebuild pieces, and can uphold an appeal about one" w
     expect refusal(mia.post("{second}/comparisons/ann/decision", upheld_by(first)))
       == "409 no_remedy"
 
-    expect office.nets(put_through(office, max, misread("1A", "2026-12-01", 810))) == ["bo -100.00"]
+    expect office.nets(office.approved_case(misread("1A", "2026-12-01", 810), by: max))
+      == ["bo -100.00"]
     expect refusal(office.clerk.delete("/premises/1A/bills/2026-11-01")) == "409 bill_corrected"
   })
 }
@@ -890,7 +871,7 @@ test "the wrong tenant is refunded however far back, and the true one is charged
     (office, max, _) = office_with_ann()
     _ = (office.add_customer("eve"), office.add_customer("fay"))
     office.add_plain_flat("3A", "eve", [280, 310], ["2026-02-01", "2026-03-01", "2026-04-01"])
-    case = put_through(office, max, case_of([tenancy("3A", "fay", "2026-02-01")]))
+    case = office.approved_case(case_of([tenancy("3A", "fay", "2026-02-01")]), by: max)
     expect office.nets(case) == ["eve -590.00", "fay 160.00"]
     expect office.weight(case) == "1180.00 manager"
     expect office.tenancies("3A") == ["fay 2026-02-01 2200-01-01: 0.00 160.00"]
@@ -1032,8 +1013,7 @@ test "cutting a bill doesn't collect what an earlier case wrote off it" with sce
     expect office.nets(first) == ["ann 0.00"]
       and office.total(first, "ann", "after.written_off") == 300
 
-    second =
-      put_through(office, hire(office.admin, "max", "manager"), on_tariff("low", "2025-09-16"))
+    second = office.approved_case(on_tariff("low", "2025-09-16"), by: office.hire("max", "manager"))
     expect office.nets(second) == ["ann -200.00"] and office.weight(second) == "500.00 manager"
     expect office.total(second, "ann", "after.charged") == 300
     expect office.lines(second, "ann")[2] == "2025-10-01 2025-11-01 400.00 200.00"
@@ -1049,8 +1029,8 @@ test "a reading that an estimated bill lacked counts as if it had been on record
     )
 
     office = office_in_january([on_record], [("2025-12-01", "2026-03-01", 1_800, 2_700)], "tiered")
-    max = hire(office.admin, "max", "manager")
-    case = put_through(office, max, misread("1A", supplied.0, supplied.1))
+    max = office.hire("max", "manager")
+    case = office.approved_case(misread("1A", supplied.0, supplied.1), by: max)
     expect office.nets(case) == ["ann {net}"] and office.clerk.get(case).json_at("size") == size
   })
 }
@@ -1079,8 +1059,8 @@ test "cutting a bill twice doesn't refund a customer who wasn't overcharged" wit
     )
 
     (tariff, written_off) = each(("dear", "315.00"), ("twin", "0.00"))
-    max = hire(office.admin, "max", "manager")
-    case = put_through(office, max, on_tariff(tariff, "2025-12-11", "2026-01-01"))
+    max = office.hire("max", "manager")
+    case = office.approved_case(on_tariff(tariff, "2025-12-11", "2026-01-01"), by: max)
     expect office.nets(case) == ["ann 0.00"]
     expect "{office.total(case, "ann", "after.written_off")}" == written_off
   })
@@ -1090,8 +1070,9 @@ test "a dearer tariff on a cut bill's recent days is charged in full" with scena
   with_server(() => {
     readings = [("2025-12-01", 0), ("2026-03-01", 900)]
     office = office_in_january(readings, [("2025-12-01", "2026-03-01", 900, 900)])
-    max = hire(office.admin, "max", "manager")
-    expect office.nets(put_through(office, max, on_tariff("dear", "2026-02-01"))) == ["ann 140.00"]
+    max = office.hire("max", "manager")
+    expect office.nets(office.approved_case(on_tariff("dear", "2026-02-01"), by: max))
+      == ["ann 140.00"]
   })
 }
 
@@ -1099,13 +1080,14 @@ test "undoing a case that cut a bill doesn't pay out what it wrote off" with sce
   with_server(() => {
     readings = [("2025-09-01", 0), ("2025-10-01", 300)]
     office = office_in_january(readings, [("2025-09-01", "2025-10-01", 300, 300)])
-    max = hire(office.admin, "max", "manager")
+    max = office.hire("max", "manager")
     (from, until, charged) = each(
       ("2025-09-01", "2025-09-16", "75.00 150.00"),
       ("2025-09-16", "2025-10-01", "150.00 75.00"),
     )
     for (tariff, net) in [("dear", "0.00"), ("plain", "0.00"), ("low", "-75.00")] {
-      expect office.nets(put_through(office, max, on_tariff(tariff, from, until))) == ["ann {net}"]
+      expect office.nets(office.approved_case(on_tariff(tariff, from, until), by: max))
+        == ["ann {net}"]
     }
 
     pieces = office.tenancies("1A").filter_map(line => Text(try line.cut_text(": ").1))
@@ -1118,30 +1100,15 @@ test "undoing a dearer tariff on a whole piece doesn't refund what an earlier ca
   with_server(() => {
     readings = [("2025-12-01", 0), ("2026-03-01", 900)]
     office = office_in_january(readings, [("2025-12-01", "2026-03-01", 900, 900)])
-    max = hire(office.admin, "max", "manager")
-    expect office.nets(put_through(office, max, misread("1A", "2026-03-01", 1_080)))
+    max = office.hire("max", "manager")
+    expect office.nets(office.approved_case(misread("1A", "2026-03-01", 1_080), by: max))
       == ["ann 104.00"]
     for tariff in ["twin", "dear", "twin"] {
-      case = put_through(office, max, on_tariff(tariff, "2025-12-01", "2026-01-01"))
+      case = office.approved_case(on_tariff(tariff, "2025-12-01", "2026-01-01"), by: max)
       expect office.nets(case) == ["ann 0.00"]
     }
   })
 }
-
-// It's 16 March 2027. Ann has had 1A since October, which is her only bill. Her meter's reading for
-// 1 December was typed as 6100, and not 610.
-fn office_with_typo() -> Office {
-  wait(15 * day)
-  office = open_office()
-  _ = (office.add_customer("ann"), office.add_customer("bo"))
-  office.add_plain_flat("1A", "ann", [310], ["2026-10-01", "2026-11-01"])
-  office.add_reading("1A", "2026-12-01", 6100)
-  office
-}
-
-const typo_mended = misread("1A", "2026-12-01", 610)
-
-const november_bill = bills_json([("2026-11-01", "2026-12-01", 5790, 5790)])
 
 test "verifying a case that has no lines applies it, for good" with scenarios {
   with_server(() => {
@@ -1163,7 +1130,7 @@ test "verifying a case that has no lines applies it, for good" with scenarios {
     expect office.clerk.get("/premises/1A").body == as_it_was
     expect log_in("ann").get("/me/comparisons").int_at("comparisons.size") == 0
 
-    (cleo, di) = (hire(office.admin, "cleo", "clerk"), hire(office.admin, "di", "director"))
+    (cleo, di) = (office.hire("cleo", "clerk"), office.hire("di", "director"))
     for (client, step) in [(cleo, "verify"), (di, "approve"), (office.clerk, "reject")] {
       expect refusal(take_step(client, case, step)) == "409 wrong_status"
     }
@@ -1178,7 +1145,7 @@ test "a case isn't applied by anyone who couldn't verify it, or once it has expi
     with scenarios {
   with_server(() => {
     office = office_with_typo()
-    (case, cleo) = (office.open_case(typo_mended), hire(office.admin, "cleo", "clerk"))
+    (case, cleo) = (office.open_case(typo_mended), office.hire("cleo", "clerk"))
     office.link("ann", cleo)
     as_opened = office.clerk.get(case).body
     expect refusal(take_step(office.clerk, case, "verify")) == "403 already_signed"
@@ -1195,13 +1162,12 @@ test "once the bill has gone out, the same correction takes a manager" with scen
   with_server(() => {
     office = office_with_typo()
     early = office.open_case(typo_mended)
-    expect office.clerk.post("/premises/1A/tenancies/2026-10-01/bills", november_bill).status()
-      == 204
+    office.add_bill("1A", "2026-11-01", "2026-12-01", 5790, 5790)
     expect refusal(take_step(office.checker, early, "verify")) == "409 out_of_date"
 
     case = office.verified_case(typo_mended)
     expect office.nets(case) == ["ann -5490.00"] and office.reading("1A", "2026-12-01") == 6100
-    approved = take_step(hire(office.admin, "di", "director"), case, "approve")
+    approved = take_step(office.hire("di", "director"), case, "approve")
     expect approved.text_at("status") == "approved" and approved.json_at("needs_approval") == "true"
     expect office.reading("1A", "2026-12-01") == 610
   })
@@ -1293,8 +1259,9 @@ test "a case that only touches a vacant piece is applied, and leaves it as it wa
 test "a case is applied just once, or not at all, whoever races its second clerk" with scenarios {
   with_server(() => {
     office = office_with_typo()
-    (case, cleo) = (office.open_case(typo_mended), hire(office.admin, "cleo", "clerk"))
+    (case, cleo) = (office.open_case(typo_mended), office.hire("cleo", "clerk"))
     rival = each("verify", "reject", "bill")
+    november_bill = bills_json([("2026-11-01", "2026-12-01", 5790, 5790)])
     replies = simulate(only: [], () => tasks.map_index(2, i => {
       if i == 0 { return take_step(office.checker, case, "verify") }
       if rival != "bill" { return take_step(cleo, case, rival) }
@@ -1453,7 +1420,7 @@ fn set_up_customer(name: Str) -> access_test.Customer {
   expect take_step(office.clerk, office.open_case(body), "reject").status() == 200
   case = office.approved_case(body)
   expect client.post("{own_path(case)}/appeal", grounds).status() == 201
-  manager = hire(office.admin, "max{name}", "manager")
+  manager = office.hire("max{name}", "manager")
   expect manager.post("{case}/comparisons/{name}/decision", denial).status() == 200
   _ = office.verified_case(body)
 

@@ -1,8 +1,8 @@
 // The people and the records that the scenes in main.tests begin with.
 import json
-import server/scenarios { Reply, TestClient, anonymous, as_user, day, move_clock }
+import server/scenarios { Reply, TestClient, anonymous, as_user, day, move_clock, wait }
 import ./billing/tariffs { Money }
-import ./bodies { bills_json, fill, lease_json, meter_json, prices_json, readings_json }
+import ./bodies { bills_json, fill, lease_json, meter_json, misread, prices_json, readings_json }
 
 pub data Account { id: Text, client: TestClient }
 
@@ -16,13 +16,9 @@ pub fn log_in(name: Str) -> TestClient { enter("/login", name).client }
 
 pub fn refusal(reply: Reply) -> Text { "{reply.status()} {reply.text_at("error")}" }
 
-pub fn appoint(admin: TestClient, id: Str, role: Str) {
-  expect admin.put("/staff/{id}", json.object().put("role", role).finish()).status() == 200
-}
-
-pub fn hire(admin: TestClient, name: Str, role: Str) -> TestClient {
+fn hire_as(admin: TestClient, name: Str, role: Str) -> TestClient {
   account = sign_up(name)
-  appoint(admin, account.id, role)
+  expect admin.put("/staff/{account.id}", json.object().put("role", role).finish()).status() == 200
   account.client
 }
 
@@ -67,9 +63,9 @@ pub fn open_office(suffix: Str = "") -> Office {
   add_tariffs(admin)
   Office {
     admin,
-    clerk: hire(admin, "clara{suffix}", "clerk"),
-    checker: hire(admin, "carl{suffix}", "clerk"),
-    supervisor: hire(admin, "sue{suffix}", "supervisor"),
+    clerk: hire_as(admin, "clara{suffix}", "clerk"),
+    checker: hire_as(admin, "carl{suffix}", "clerk"),
+    supervisor: hire_as(admin, "sue{suffix}", "supervisor"),
   }
 }
 
@@ -82,6 +78,8 @@ pub fn reopen_office() -> Office {
     supervisor: log_in("sue"),
   }
 }
+
+pub fn Office.hire(self, name: Str, role: Str) -> TestClient { hire_as(@admin, name, role) }
 
 // Adds a customer whose id is their name, and signs them in.
 pub fn Office.add_customer(self, name: Str) -> TestClient {
@@ -181,12 +179,55 @@ pub fn Office.add_crossed_flats(self) -> (TestClient, TestClient) {
   clients
 }
 
+// A later case for those flats, about the last reading of M-1A.
+pub const misread_1a = misread("1A", "2027-01-31", 5_200)
+
+// It's 8 January 2027, so the cutoff is 8 January 2026. Ann holds 1A, which is as for `add_flat`.
+pub fn office_in_january(
+  readings: [(Str, Int)],
+  bills: [(Str, Str, Int, Money)],
+  tariff: Str = "plain",
+) -> Office {
+  move_clock(-52 * day)
+  office = open_office()
+  _ = office.add_customer("ann")
+  office.add_flat("1A", "ann", readings, bills, tariff)
+  office
+}
+
+// It's 16 March 2027. Ann has had 1A since September, at 10 units a day, and has three bills.
+// Returns a manager too, and Bo.
+pub fn office_with_ann() -> (Office, TestClient, TestClient) {
+  wait(15 * day)
+  office = open_office()
+  (_, bo) = (office.add_customer("ann"), office.add_customer("bo"))
+  dates = ["2026-09-01", "2026-10-01", "2026-11-01", "2026-12-01"]
+  office.add_plain_flat("1A", "ann", [300, 310, 300], dates)
+  (office, office.hire("max", "manager"), bo)
+}
+
+// It's 16 March 2027. Ann has had 1A since October, which is her only bill. Her meter's reading for
+// 1 December was typed as 6100, and not 610.
+pub fn office_with_typo() -> Office {
+  wait(15 * day)
+  office = open_office()
+  _ = (office.add_customer("ann"), office.add_customer("bo"))
+  office.add_plain_flat("1A", "ann", [310], ["2026-10-01", "2026-11-01"])
+  office.add_reading("1A", "2026-12-01", 6100)
+  office
+}
+
+pub const typo_mended = misread("1A", "2026-12-01", 610)
+
 // Returns the case's path.
 pub fn Office.open_case(self, body: Str) -> Text {
   reply = @clerk.post("/cases", body)
   expect reply.status() == 201
   "/cases/{reply.text_at("id")}"
 }
+
+// Where a customer sees their comparison in the case.
+pub fn own_path(case: Str) -> Text { case.replace("/cases/", "/me/comparisons/") }
 
 pub fn take_step(client: TestClient, case: Str, step: Str) -> Reply {
   client.post("{case}/{step}", `{"note":"seen"}`)
@@ -198,9 +239,10 @@ pub fn Office.verified_case(self, body: Str) -> Text {
   case
 }
 
-pub fn Office.approved_case(self, body: Str) -> Text {
+// The supervisor approves it, unless `by` is someone else.
+pub fn Office.approved_case(self, body: Str, by: TestClient? = none) -> Text {
   case = @verified_case(body)
-  expect take_step(@supervisor, case, "approve").text_at("status") == "approved"
+  expect take_step(by else @supervisor, case, "approve").text_at("status") == "approved"
   case
 }
 
@@ -279,19 +321,6 @@ pub fn Office.reading(self, flat: Str, date: Str) -> Int {
   shown = @clerk.get("/meters/M-{flat}")
   dates = List.filled_by(shown.int_at("readings.size"), i => shown.text_at("readings.{i}.date"))
   shown.int_at("readings.{dates.find(date) else panic("it was read then")}.value")
-}
-
-// It's 8 January 2027, so the cutoff is 8 January 2026. Ann holds 1A, which is as for `add_flat`.
-pub fn office_in_january(
-  readings: [(Str, Int)],
-  bills: [(Str, Str, Int, Money)],
-  tariff: Str = "plain",
-) -> Office {
-  move_clock(-52 * day)
-  office = open_office()
-  _ = office.add_customer("ann")
-  office.add_flat("1A", "ann", readings, bills, tariff)
-  office
 }
 
 // Adds up a field, such as "after.charged", over a customer's lines in a case.
