@@ -1,5 +1,5 @@
 // The JSON that the scenes send. A flat's own meter is M-{flat}.
-import ./billing/tariffs { Money }
+import /src/billing/tariffs { Money }
 
 // Fills in a JSON body that has `$1`, `$2` and so on in it.
 pub fn fill(template: Str, values: [Text]) -> Text {

@@ -1,7 +1,7 @@
-// The people and the records that the scenes in main.tests begin with.
+// The people and the records that the scenes begin with, and the steps that they share.
 import json
 import server/scenarios { Reply, TestClient, anonymous, as_user, day, move_clock, wait }
-import ./billing/tariffs { Money }
+import /src/billing/tariffs { Money }
 import ./bodies { bills_json, fill, lease_json, meter_json, misread, prices_json, readings_json }
 
 pub data Account { id: Text, client: TestClient }
