@@ -3,7 +3,8 @@ import server/scenarios { TestClient, day, wait }
 import /src/main { with_server }
 import ./bodies { denial, grounds, misread, policy_json, swap, swap_during, upheld_by }
 import ./office {
-  Office, as_corrected, log_in, misread_1a, open_office, own_path, refusal, sign_up, take_step,
+  Office, as_corrected, log_in, misread_1a, office_with_november, open_office, own_path, refusal,
+  sign_up, take_step,
 }
 
 with scenarios
@@ -162,5 +163,27 @@ test "a refund only upholds an appeal if it came later, whatever it does to othe
     remedy = office.approved_case(misread("1A", "2026-12-01", 70))
     expect ann.get(own_path(remedy)).json_at("net") == "0.00"
     expect max.post(decision, upheld_by(remedy)).text_at("appeal.status") == "upheld"
+  })
+}
+
+test "staff page through cases in the order of opening, and appeals in the order of lodging" {
+  with_server(() => {
+    office = office_with_november()
+    cases = [310, 320, 330].map(value => office.approved_case(misread("1A", "2026-12-01", value)))
+    for at in [2, 0, 1] {
+      wait(1m)
+      expect log_in("ann").post("{own_path(cases[at])}/appeal", grounds).status() == 201
+    }
+
+    (list, id, order) = each(("cases", "id", [0, 1, 2]), ("appeals", "case", [2, 0, 1]))
+    first = office.clerk.get("/{list}?limit=2")
+    second = office.clerk.get("/{list}?limit=2&from={first.text_at("next")}")
+    expect first.int_at("{list}.size") == 2 and second.int_at("{list}.size") == 1
+    expect [(first, 0), (first, 1), (second, 0)].map(
+      ((page, at)) => "/cases/{page.text_at("{list}.{at}.{id}")}"
+    ) == order.map(at => cases[at])
+    expect not second.body.contains(`"next"`)
+    expect [200, 0, 201].map(limit => office.clerk.get("/{list}?limit={limit}").status())
+      == [200, 400, 400]
   })
 }

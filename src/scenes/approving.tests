@@ -2,7 +2,10 @@
 import server/scenarios { day, wait }
 import /src/main { with_server }
 import ./bodies { misread, policy_json, swap }
-import ./office { as_billed, as_corrected, log_in, open_office, refusal, reopen_office, take_step }
+import ./office {
+  as_billed, as_corrected, log_in, office_in_january, open_office, refusal, reopen_office,
+  take_step,
+}
 
 with scenarios
 
@@ -40,6 +43,21 @@ test "refunds and charges that cancel out still go to a director" {
     expect refusal(take_step(office.hire("max", "manager"), case, "approve"))
       == "403 above_authority"
     expect take_step(office.hire("di", "director"), case, "approve").status() == 200
+  })
+}
+
+test "a misreading that a negative bill made up for nets to nothing, and takes a manager" {
+  with_server(() => {
+    office = office_in_january(
+      [("2026-10-01", 0), ("2026-11-01", 900), ("2026-12-01", 610)],
+      [("2026-10-01", "2026-11-01", 900, 900), ("2026-11-01", "2026-12-01", -290, -290)],
+    )
+
+    case = office.verified_case(misread("1A", "2026-11-01", 310))
+    expect office.nets(case) == ["ann 0.00"] and office.weight(case) == "1180.00 manager"
+    expect refusal(take_step(office.supervisor, case, "approve")) == "403 above_authority"
+    expect take_step(office.hire("max", "manager"), case, "approve").status() == 200
+    expect office.tenancies("1A") == ["ann 2026-10-01 2200-01-01: 310.00 300.00"]
   })
 }
 

@@ -1,8 +1,9 @@
 // The limit on charging for the past, and what later cases make of a write-off.
 import server/scenarios
+import /src/billing/tariffs { Money }
 import /src/main { with_server }
-import ./bodies { case_of, misread, swap_during, tenancy }
-import ./office { office_in_january, office_with_ann, open_office }
+import ./bodies { case_of, meter_json, misread, policy_json, swap_during, tenancy }
+import ./office { office_in_january, office_with_ann, office_with_november, open_office }
 
 with scenarios
 
@@ -39,6 +40,18 @@ test "the wrong tenant is refunded however far back, and the true one is charged
   })
 }
 
+test "with a limit of no months, nothing is charged, and a refund is still made" {
+  with_server(() => {
+    office = office_with_november()
+    expect office.admin.put("/policy", policy_json(months: 0)).status() == 200
+    (value, net, written_off) = each((400, "0.00", "100.00"), (200, "-100.00", "0.00"))
+    case = office.approved_case(misread("1A", "2026-12-01", value))
+    expect office.clerk.get(case).text_at("chargeable_from") == "2027-01-08"
+    expect office.weight(case) == "100.00 supervisor" and office.nets(case) == ["ann {net}"]
+    expect "{office.total(case, "ann", "after.written_off")}" == written_off
+  })
+}
+
 test "a reading that an estimated bill lacked counts as if it had been on record" {
   with_server(() => {
     (on_record, supplied, net, size) = each(
@@ -51,6 +64,27 @@ test "a reading that an estimated bill lacked counts as if it had been on record
     max = office.hire("max", "manager")
     case = office.approved_case(misread("1A", supplied.0, supplied.1), by: max)
     expect office.nets(case) == ["ann {net}"] and office.clerk.get(case).json_at("size") == size
+  })
+}
+
+test "a supplied reading counts as on record if the estimated bill's meter was replaced" {
+  with_server(() => {
+    readings = [("2026-01-01", 0)]
+    office = office_in_january(readings, [("2025-12-01", "2026-03-01", 1_800, 2_700)], "tiered")
+    removed = meter_json("old", "1A", [("2025-12-01", 0), ("2026-01-01", 744)], is_removed: true)
+    expect office.clerk.post("/meters", removed).status() == 204
+    case =
+      office.approved_case(misread("1A", "2026-03-01", 1_416), by: office.hire("max", "manager"))
+    expect office.nets(case) == ["ann 416.00"] and office.weight(case) == "720.00 manager"
+  })
+}
+
+test "a bill is an estimate if the readings give its usage, but don't reach its start" {
+  with_server(() => {
+    readings = [("2026-01-01", 450), ("2026-03-01", 1_350)]
+    office = office_in_january(readings, [("2025-12-01", "2026-03-01", 900, 900)])
+    case = office.approved_case(misread("1A", "2025-12-01", 0))
+    expect office.nets(case) == ["ann 260.00"] and office.weight(case) == "450.00 supervisor"
   })
 }
 
@@ -113,6 +147,21 @@ test "a dearer tariff on a cut bill's recent days is charged in full" {
   })
 }
 
+test "a dearer tariff across the cutoff is written off its own piece, and undoing it refunds the rest" {
+  with_server(() => {
+    readings = [("2025-12-01", 0), ("2026-03-01", 900)]
+    office = office_in_january(readings, [("2025-12-01", "2026-03-01", 900, 900)])
+    max = office.hire("max", "manager")
+    first = office.approved_case(on_tariff("dear", "2026-01-01", "2026-02-01"), by: max)
+    expect office.nets(first) == ["ann 120.00"] and office.weight(first) == "1335.00 manager"
+    expect office.amounts(first, "ann", "after.charged") == [310, 430, 280]
+    expect office.amounts(first, "ann", "after.written_off") == [0, 35, 0]
+
+    second = office.approved_case(on_tariff("plain", "2026-01-01", "2026-02-01"), by: max)
+    expect office.nets(second) == ["ann -120.00"]
+  })
+}
+
 test "undoing a case that cut a bill doesn't pay out what it wrote off" {
   with_server(() => {
     readings = [("2025-09-01", 0), ("2025-10-01", 300)]
@@ -143,5 +192,27 @@ test "undoing a dearer tariff on a whole piece doesn't refund what an earlier ca
       case = office.approved_case(on_tariff(tariff, "2025-12-01", "2026-01-01"), by: max)
       expect office.nets(case) == ["ann 0.00"]
     }
+  })
+}
+
+// The second is an exception to rule 9 in NOTES.md. The first isn't, since a corrected bill that
+// was issued at zero counts as a piece.
+test "undoing a dearer tariff on a whole bill pays out some write-off, unless it was issued at zero" {
+  with_server(() => {
+    (issued, nets) = each((0, "520.00 260.00 -260.00"), (1, "519.00 260.00 -450.00"))
+    office = office_in_january(
+      [("2025-12-01", 0), ("2026-03-01", issued)],
+      [("2025-12-01", "2026-03-01", issued, Money.units(issued * 100))],
+    )
+
+    max = office.hire("max", "manager")
+    bodies = [
+      misread("1A", "2026-03-01", 900),
+      on_tariff("dear", "2025-12-01"),
+      on_tariff("plain", "2025-12-01"),
+    ]
+
+    cases = bodies.map(body => office.approved_case(body, by: max))
+    expect cases.map(case => office.clerk.get(case).json_at("customers.0.net")).join(" ") == nets
   })
 }

@@ -195,6 +195,12 @@ pub fn office_in_january(
   office
 }
 
+// The same, where Ann's only bill is for November 2026, at 300 units and 300.00.
+pub fn office_with_november() -> Office {
+  readings = [("2026-11-01", 0), ("2026-12-01", 300)]
+  office_in_january(readings, [("2026-11-01", "2026-12-01", 300, 300)])
+}
+
 // It's 16 March 2027. Ann has had 1A since September, at 10 units a day, and has three bills.
 // Returns a manager too, and Bo.
 pub fn office_with_ann() -> (Office, TestClient, TestClient) {
@@ -323,10 +329,14 @@ pub fn Office.reading(self, flat: Str, date: Str) -> Int {
   shown.int_at("readings.{dates.find(date) else panic("it was read then")}.value")
 }
 
-// Adds up a field, such as "after.charged", over a customer's lines in a case.
-pub fn Office.total(self, case: Str, customer: Str, field: Str) -> Money {
+// A field, such as "after.charged", of each of a customer's lines in a case.
+pub fn Office.amounts(self, case: Str, customer: Str, field: Str) -> List<Money> {
   shown = @clerk.get("{case}/comparisons/{customer}")
-  List
-    .filled_by(shown.int_at("bills.size"), i => shown.json_at("bills.{i}.{field}"))
-    .sum(amount => Money.read(amount) else panic("that's an amount"))
+  List.filled_by(shown.int_at("bills.size"), i => {
+    Money.read(shown.json_at("bills.{i}.{field}")) else panic("that's an amount")
+  })
+}
+
+pub fn Office.total(self, case: Str, customer: Str, field: Str) -> Money {
+  @amounts(case, customer, field).sum(amount => amount)
 }

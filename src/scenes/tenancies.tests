@@ -4,7 +4,7 @@ import /src/main { with_server }
 import ./bodies {
   assignment, case_of, grounds, lease_json, misread, reading, tenancy, upheld_by, vacancy,
 }
-import ./office { log_in, office_with_ann, own_path, refusal, take_step }
+import ./office { log_in, office_with_ann, office_with_november, own_path, refusal, take_step }
 
 with scenarios
 
@@ -40,6 +40,31 @@ test "a case gives a tenancy's days to the true tenant, and what was issued stay
     expect anns.json_at("bills.1.after") == nothing and anns.int_at("bills.1.calculation.size") == 0
     expect bos.json_at("bills.0.before") == nothing
     expect not anns.body.contains(`"bo"`) and not bos.body.contains(`"ann"`)
+  })
+}
+
+test "a case keeps its signers' notes, and its pieces and the bill that they replace name it" {
+  with_server(() => {
+    office = office_with_november()
+    _ = office.add_customer("bo")
+    case = office.open_case(case_of([tenancy("1A", "bo", "2026-11-16")]))
+    expect office.checker.post("{case}/verify", `{"note":"Saw the lease."}`).status() == 200
+    expect office.supervisor.post("{case}/approve", `{"note":"Agreed."}`).status() == 200
+    shown = office.clerk.get(case)
+    expect shown.text_at("verified.note") == "Saw the lease."
+    expect shown.text_at("approved.note") == "Agreed."
+
+    (id, flat) = (shown.text_at("id"), office.clerk.get("/premises/1A"))
+    expect office.tenancies("1A")
+      == ["ann 2026-11-01 2026-11-16: 150.00", "bo 2026-11-16 2200-01-01: 150.00"]
+    for piece in ["tenancies.0.bills.0", "tenancies.1.bills.0"] {
+      expect flat.int_at("{piece}.usage") == 0 and flat.json_at("{piece}.amount") == "0.00"
+      expect flat.json_at("{piece}.corrected_by") == "[\"{id}\"]"
+    }
+
+    expect flat.int_at("replaced.size") == 1 and flat.text_at("replaced.0.tariff") == "plain"
+    expect flat.json_at("replaced.0.bill.amount") == "300.00"
+    expect flat.text_at("replaced.0.replaced_by") == id
   })
 }
 
