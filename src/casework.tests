@@ -9,9 +9,10 @@ import ./billing/premises { HeldBill, Holder, Premises }
 import ./billing/roles { Role }
 import ./billing/samples { case_for, day, meter, signed }
 import ./billing/tariffs { Money }
+import ./draws { Terms, correct, guess_readings, make_building, make_long_bill, make_terms }
 import ./model {
-  Approval, Building, Findings, ModelBill, ModelLine, Tally, Terms, by_bill, change_of, customers,
-  date, day_count, flats, lines_of, make_building, make_long_bill, make_terms, nobody, owed, span,
+  Approval, Building, Findings, ModelBill, ModelLine, Tally, by_bill, change_of, customers, date,
+  day_count, flats, lines_of, nobody, owed, span,
 }
 import ./state { Customer }
 
@@ -168,7 +169,7 @@ test "after each case, every bill is what the model makes of the corrected facts
   for number in 0..6 {
     before = copy building
     (id, terms) = ("k{number}", make_terms(edit rng))
-    findings = building.correct(edit rng, relet_until)
+    findings = correct(edit building, edit rng, relet_until)
     if not building.accepts(findings) {
       expect work_out(state, findings.facts, date(terms.opened)) fails error.Error {
         status: 409,
@@ -220,7 +221,7 @@ test "repeating a case changes nothing, so a write-off can't be worn away" (seed
   var rng = random.new(seed)
   var building = make_building(edit rng)
   var state = building.as_state()
-  findings = building.correct(edit rng, each(0, day_count))
+  findings = correct(edit building, edit rng, each(0, day_count))
   if not building.accepts(findings) { return }
   _ = put_through(edit state, "first", findings.facts, make_terms(edit rng))
   facts = findings.facts.filter(fact => fact is not :remove_reading(_))
@@ -233,11 +234,11 @@ test "bills that added up to what the meters recorded still do after each case" 
   var rng = random.new(seed)
   var building = make_building(edit rng)
   building.bill_exactly()
-  building.guess_readings(edit rng)
+  guess_readings(edit building, edit rng)
   var state = building.as_state()
   for number in 0..6 {
     before = copy building
-    (terms, findings) = (make_terms(edit rng), building.correct(edit rng))
+    (terms, findings) = (make_terms(edit rng), correct(edit building, edit rng))
     if not building.accepts(findings) {
       building = before
       continue
@@ -259,7 +260,7 @@ test "nobody is worse off for what a case corrects before the cutoff" (seed: u32
   before.bill_exactly()
   for _ in 0..6 {
     var after = copy before, state = before.as_state()
-    (terms, findings) = (make_terms(edit rng), after.correct(edit rng))
+    (terms, findings) = (make_terms(edit rng), correct(edit after, edit rng))
     if not after.accepts(findings) { continue }
     _ = put_through(edit state, "k", findings.facts, terms)
     for _, bills in before.bills.group_by(bill => bill.tenancy.customer) {
@@ -282,7 +283,7 @@ test "nobody pays more when a case only corrects who held the days before the cu
   for _ in 0..6 {
     var after = copy before, state = before.as_state()
     terms = make_terms(edit rng)
-    findings = after.correct(edit rng, min(terms.cutoff, day_count))
+    findings = correct(edit after, edit rng, min(terms.cutoff, day_count))
     facts = findings.facts.filter(fact => fact.meter() is none)
     if facts != findings.facts or not after.accepts(findings) { continue }
     _ = put_through(edit state, "k", facts, terms)
@@ -313,7 +314,7 @@ fn bills_through_cases(seed: u32) -> List<Kept> {
   var state = building.as_state(), found = List<Kept>()
   for number in 0..6 {
     (before, were) = (copy building, state.premises.all().values())
-    findings = building.correct(edit rng, rng.below(2) * day_count)
+    findings = correct(edit building, edit rng, rng.below(2) * day_count)
     if not building.accepts(findings) {
       building = before
       continue
@@ -436,7 +437,7 @@ test "an estimated bill comes out the same, whether a case supplies its readings
 
   if lacking.meters[at].readings.is_empty() { return }
   var proposed = copy whole
-  facts.extend(proposed.correct(edit rng, rng.below(2) * day_count).facts.filter(fact => {
+  facts.extend(correct(edit proposed, edit rng, rng.below(2) * day_count).facts.filter(fact => {
     fact.meter() != "M{at}" or not missing.any(on => fact.reading_date() == date(on))
   }))
 
@@ -455,7 +456,7 @@ test "no run of cases loses or doubles a billed day, or forgets what was issued"
   issued = copy building.bills
   for number in 0..6 {
     before = copy building
-    findings = building.correct(edit rng, day_count)
+    findings = correct(edit building, edit rng, day_count)
     if not building.accepts(findings) {
       building = before
       continue
@@ -499,7 +500,7 @@ test "a case's approver could have approved all that has lately changed at its f
   original = copy building.bills
   for number in 0..6 {
     before = copy building
-    findings = building.correct(edit rng)
+    findings = correct(edit building, edit rng)
     if not building.accepts(findings) {
       building = before
       continue
@@ -526,7 +527,7 @@ test "nobody can open a case that would rebuild one of their own bills" (seed: u
   }
 
   before = copy building
-  findings = building.correct(edit rng, each(0, day_count))
+  findings = correct(edit building, edit rng, each(0, day_count))
   proposal = Proposal { evidence: "e", explanation: "e", corrections: findings.facts }
   for line in lines_of(before, building, findings) {
     by = signed(line.customer(), :clerk)
@@ -588,7 +589,7 @@ test "two clerks never change a bill, and what they apply is what a manager woul
   for number in 0..6 {
     before = copy building
     (id, on) = ("k{number}", make_terms(edit rng).opened)
-    findings = building.correct(edit rng, rng.below(2) * day_count)
+    findings = correct(edit building, edit rng, rng.below(2) * day_count)
     if not building.accepts(findings) {
       building = before
       continue
@@ -637,14 +638,14 @@ test "a waiting case is held up just if its figures have changed, or what it wou
   for number in 0..6 {
     (id, before) = ("waiting{number}", copy building)
     var proposed = copy building
-    facts = copy proposed.correct(edit rng, rng.below(2) * day_count).facts.first_items(2)
+    facts = copy correct(edit proposed, edit rng, rng.below(2) * day_count).facts.first_items(2)
     proposal = Proposal { evidence: "e", explanation: "e", corrections: facts }
     open(edit state, id, proposal, signed_on(terms.opened, "ann", :clerk)) catch _ { continue }
     if rng.below(2) == 0 {
       verify_only(edit state, id, signed_on(terms.opened, "bo", :clerk))
     }
 
-    newer = building.correct(edit rng, rng.below(2) * day_count)
+    newer = correct(edit building, edit rng, rng.below(2) * day_count)
     if building.accepts(newer) {
       building.rebuild_touched(newer)
       _ = put_through(edit state, "newer{number}", newer.facts, terms)

@@ -1,6 +1,6 @@
 // A slow model of a building, its meters and its bills. It's written from the rules in README.md
 // and NOTES.md, counts in plain days and cents, and calls none of the billing code's arithmetic.
-import random
+// draws.tests makes up its inputs.
 import ./billing/corrections {
   Correction, FalseReading, TrueAssignment, TrueReading, TrueTenancy, TrueVacancy,
 }
@@ -59,6 +59,11 @@ pub data Building {
 
 fn ModelMeter.read_before(self, on: Int) -> Int? { @readings.keys().filter(it => it < on).max() }
 fn ModelMeter.read_after(self, on: Int) -> Int? { @readings.keys().filter(it => it > on).min() }
+
+// The days of the readings on either side of this day, or else the day itself.
+pub fn ModelMeter.around(self, on: Int) -> (Int, Int) {
+  (@read_before(on) else on, @read_after(on) else on)
+}
 
 pub fn ModelMeter.stood_at(self, on: Int) -> Int {
   before = @read_before(on + 1) else return @readings[@read_after(on) else panic("it's been read")]
@@ -166,113 +171,10 @@ pub fn Building.rebuilt(self, bill: ModelBill) -> ModelBill {
   ModelBill { ..bill, usage: @used(bill.tenancy.flat, bill.from, bill.until), cost }
 }
 
-fn Building.add_meter(edit self, edit rng: random.Rng, home: Int, from: Int, until: Int) {
-  var readings = Map<Int, Int>(), value = rng.below(100)
-  for on in from..=until {
-    if on == from or on == until or rng.below(15) == 0 { readings[on] = value }
-    value += rng.below(4 * home + 2)
-  }
-
-  if rng.below(15) == 0 { readings[readings.keys()[rng.below(readings.size)]] += 150 }  // misread
-  flat_on = List.filled(day_count, home)
-  @meters.push(ModelMeter { home, readings, flat_on, is_removed: until < day_count })
-}
-
-fn gap(edit rng: random.Rng) -> Int {
-  if rng.below(3) == 0 { rng.below(10) } else { 0 }
-}
-
-// Some of the tenancy's days are left unbilled, and some bills go out with the wrong figures.
-fn Building.add_bills(edit self, edit rng: random.Rng, tenancy: ModelTenancy) {
-  var from = tenancy.from + gap(edit rng)
-  while from < tenancy.until {
-    until = min(from + 1 + rng.below(40), tenancy.until)
-    var bill = @rebuilt(ModelBill { tenancy, from, until })
-    if rng.below(5) == 0 { bill.cost += rng.below(2_001) - 1_000 }
-    if rng.below(10) == 0 { bill.usage += rng.below(41) - 20 }
-    bill.charged.push(bill.cost)
-    @bills.push(bill)
-    from = until + gap(edit rng)
-  }
-}
-
-// A flat's meter may have been replaced, and it may have gained a second one. It's let to any of
-// the customers on either tariff, with some empty days in between.
-pub fn make_building(edit rng: random.Rng) -> Building {
-  var building = Building {}
-  for flat in 0..flats {
-    replaced = if rng.below(3) == 0 { 1 + rng.below(day_count - 1) } else { day_count }
-    building.add_meter(edit rng, flat, 0, replaced)
-    if replaced < day_count { building.add_meter(edit rng, flat, replaced, day_count) }
-    if rng.below(4) == 0 {
-      building.add_meter(edit rng, flat, rng.below(day_count), day_count)
-    }
-
-    var from = gap(edit rng)
-    while from < day_count {
-      until = min(from + 1 + rng.below(90), day_count)
-      customer = customers[rng.below(customers.size)]
-      tenancy = ModelTenancy { flat, customer, tariff: rng.below(2), from, until }
-      building.tenancies.push(tenancy)
-      building.add_bills(edit rng, tenancy)
-      from = until + gap(edit rng)
-    }
-  }
-
-  building
-}
-
-// The customer c0 has one bill at the first flat, for all the days. Its usage comes in bursts, and
-// its first reading is 500.
-pub fn make_long_bill(edit rng: random.Rng) -> Building {
-  var readings = Map.of_pairs([(0, 500)]), value = 1_000
-  for on in 1..=day_count {
-    if on == day_count or rng.below(30) == 0 {
-      value += rng.below(2) * rng.below(2_000)
-      readings[on] = value
-    }
-  }
-
-  tenancy = ModelTenancy {
-    flat: 0,
-    customer: "c0",
-    tariff: rng.below(2),
-    from: 0,
-    until: day_count,
-  }
-
-  var building = Building {
-    meters: [
-      ModelMeter { home: 0, readings, flat_on: List.filled(day_count, 0), is_removed: false },
-    ],
-    tenancies: [tenancy],
-    bills: [ModelBill { tenancy, from: 0, until: day_count }],
-  }
-
-  building.bill_exactly()
-  building
-}
-
 // Issues every bill again, with just what the meters give for it.
 pub fn Building.bill_exactly(edit self) {
   @bills = @bills.map(bill => @rebuilt(bill))
   for edit bill in @bills { bill.charged = [bill.cost] }
-}
-
-// Where one bill ends and the next begins with no reading, the utility guesses. Whatever the guess
-// adds to one of the two, it takes from the other.
-pub fn Building.guess_readings(edit self, edit rng: random.Rng) {
-  for at in 1..@bills.size {
-    (flat, on) = (@bills[at].tenancy.flat, @bills[at].from)
-    if @bills[at - 1].tenancy.flat != flat or @bills[at - 1].until != on { continue }
-    for meter in @meters {
-      is_running = meter.read_before(on) is not none and meter.read_after(on) is not none
-      if meter.home != flat or not is_running or meter.readings.has(on) { continue }
-      error = 10 * (rng.below(3) - 1)
-      @bills[at - 1].usage += error
-      @bills[at].usage -= error
-    }
-  }
 }
 
 fn Rate.as_prices(self) -> Prices {
@@ -321,74 +223,72 @@ pub fn Findings.touches(self, bill: ModelBill) -> Bool {
   @touched.any(((flat, on)) => flat == bill.tenancy.flat and bill.from <= on < bill.until)
 }
 
-fn Findings.move(edit self, id: Str, edit meter: ModelMeter, flat: Int, from: Int, until: Int) {
-  @facts.push(:assignment(TrueAssignment {
-    meter: id,
+fn Findings.touch_around(edit self, meter: ModelMeter, on: Int) {
+  (from, until) = meter.around(on)
+  for each in from..until { @touched.add((meter.flat_on[each], each)) }
+}
+
+// Each of the next four makes a correction to the building, and adds it to the findings.
+pub fn Building.move_meter(
+  edit self,
+  edit findings: Findings,
+  at: Int,
+  flat: Int,
+  from: Int,
+  until: Int,
+) {
+  findings.facts.push(:assignment(TrueAssignment {
+    meter: "M{at}",
     premises: "F{flat}",
     period: span(from, until),
   }))
 
+  edit meter = @meters[at]
   for on in from..until {
-    @touched.extend([(meter.flat_on[on], on), (flat, on)])
+    findings.touched.extend([(meter.flat_on[on], on), (flat, on)])
     meter.flat_on[on] = flat
   }
 }
 
-// Sets or removes a reading. Now and then the new value is out of line with its neighbors.
-fn Findings.reread(edit self, id: Str, edit meter: ModelMeter, edit rng: random.Rng) {
-  read_days = meter.readings.keys()
-  on = if rng.below(2) == 0 { read_days[rng.below(read_days.size)] } else { rng.below(day_count) }
-  (from, until) = (meter.read_before(on) else on, meter.read_after(on) else on)
-  (low, high) = (meter.stood_at(from), meter.stood_at(until))
-  for each in from..until { @touched.add((meter.flat_on[each], each)) }
-  if from < until and meter.readings.swap_remove(on) is not none and rng.below(2) == 0 {
-    return @facts.push(:remove_reading(FalseReading { meter: id, date: date(on) }))
+pub fn Building.set_reading(edit self, edit findings: Findings, at: Int, on: Int, value: Int) {
+  findings.facts.push(:reading(TrueReading { meter: "M{at}", date: date(on), value }))
+  edit meter = @meters[at]
+  findings.touch_around(meter, on)
+  (from, until) = meter.around(on)
+  if (from < on and value < meter.stood_at(from))
+      or (on < until and meter.stood_at(until) < value) {
+    findings.is_implausible = true
   }
 
-  value = if rng.below(12) == 0 { rng.below(600) } else { low + rng.below(max(high - low, 0) + 1) }
-  if (from < on and value < low) or (on < until and high < value) { @is_implausible = true }
   meter.readings[on] = value
-  @facts.push(:reading(TrueReading { meter: id, date: date(on), value }))
 }
 
-// Half of the time, this is a day on which a bill begins or ends.
-fn Building.some_edge(self, edit rng: random.Rng, flat: Int) -> Int {
-  edges = @bills.filter(bill => bill.tenancy.flat == flat).flat_map(bill => [bill.from, bill.until])
-  if rng.below(2) == 0 or edges.is_empty() {
-    rng.below(day_count + 1)
-  } else {
-    edges[rng.below(edges.size)]
-  }
+pub fn Building.remove_reading(edit self, edit findings: Findings, at: Int, on: Int) {
+  findings.facts.push(:remove_reading(FalseReading { meter: "M{at}", date: date(on) }))
+  findings.touch_around(@meters[at], on)
+  _ = @meters[at].readings.swap_remove(on)
 }
 
-// Says who really held some of a flat's days before `until`.
-fn Building.relet(edit self, edit findings: Findings, edit rng: random.Rng, flat: Int, until: Int) {
+// Each of `found` says who really held some of the flat's days, which may be nobody.
+pub fn Building.relet(edit self, edit findings: Findings, flat: Int, found: [ModelTenancy]) {
   var holders = List.filled_by(day_count, on => @holder(flat, on))
   var edges = Set.of(@tenancies.filter(each => each.flat == flat).map(each => each.from))
-  ends = List.filled_by(rng.below(6), _ => min(@some_edge(edit rng, flat), until)).sorted()
-  for at in 1..ends.size {
-    (from, end) = (ends[at - 1], ends[at])
-    if from == end or rng.below(4) == 0 { continue }
-    var holder = (Text(nobody), 0)
-    (id, period) = ("F{flat}", span(from, end))
-    if rng.below(4) == 0 {
-      findings.facts.push(:vacancy(TrueVacancy { premises: id, period }))
-    } else {
-      holder = (customers[rng.below(customers.size)], rng.below(2))
-      findings.facts.push(:tenancy(TrueTenancy {
-        premises: id,
-        period,
-        customer: holder.0,
-        tariff: "t{holder.1}",
-      }))
-    }
+  for ModelTenancy { customer, tariff, from, until, .. } in found {
+    (id, period) = ("F{flat}", span(from, until))
+    findings.facts.push(
+      if customer == nobody {
+        :vacancy(TrueVacancy { premises: id, period })
+      } else {
+        :tenancy(TrueTenancy { premises: id, period, customer, tariff: "t{tariff}" })
+      }
+    )
 
-    for on in from..end {
-      holders[on] = holder
+    for on in from..until {
+      holders[on] = (customer, tariff)
       findings.touched.add((flat, on))
     }
 
-    edges.retain(on => on < from or end < on)
+    edges.retain(on => on < from or until < on)
   }
 
   @tenancies.retain(each => each.flat != flat)
@@ -396,6 +296,12 @@ fn Building.relet(edit self, edit findings: Findings, edit rng: random.Rng, flat
     runs(flat, 0, day_count, on => holders[on], on => edges.has(on))
       .filter(each => each.customer != nobody)
   )
+}
+
+// Once all of a case's corrections are made, this finds the rest of its bills, and cuts them.
+pub fn Building.finish_correcting(edit self, edit findings: Findings) {
+  @add_estimates(edit findings)
+  @cut_bills(edit findings)
 }
 
 // The billed customer's earliest piece carries on from the bill, and the others start from zero.
@@ -419,33 +325,6 @@ fn Building.cut_bills(edit self, edit findings: Findings) {
   }
 
   @bills = all
-}
-
-// Makes some corrections to the meters, and to the tenancies before the day `relet_until`.
-pub fn Building.correct(edit self, edit rng: random.Rng, relet_until: Int = 0) -> Findings {
-  var findings = Findings {}
-  if relet_until == 0 or rng.below(2) == 0 { @correct_meters(edit findings, edit rng) }
-  if relet_until > 0 {
-    for flat in 0..flats { @relet(edit findings, edit rng, flat, relet_until) }
-    rng.shuffle(edit findings.facts)
-  }
-
-  @add_estimates(edit findings)
-  @cut_bills(edit findings)
-  findings
-}
-
-// They may all move along by a flat or two, or back home, and the clerk may miss one.
-fn Building.correct_meters(edit self, edit findings: Findings, edit rng: random.Rng) {
-  (from, turn) = (rng.below(day_count), rng.below(flats + 2))
-  until = from + 1 + rng.below(day_count - from)
-  for at in 0..@meters.size {
-    edit meter = @meters[at]
-    if rng.below(3) == 0 { findings.reread("M{at}", edit meter, edit rng) }
-    if turn < flats and rng.below(20) > 0 {
-      findings.move("M{at}", edit meter, (meter.home + turn) % flats, from, until)
-    }
-  }
 }
 
 // Whether the two bills are at one flat, and every step from one to the other rests on a guess.
@@ -548,18 +427,6 @@ pub fn Building.rebuild_touched(edit self, findings: Findings) {
   @bills = @bills.map(bill => if findings.touches(bill) { @rebuilt(bill) } else { bill })
 }
 
-// The day that a case is opened, from May to December 2026, and the limit that's then in force.
-pub data Terms { opened: Int, months: Int, cutoff: Int }
-
-const month_starts = [0, 31, 59, 90, 120, 151, 181, 212, 243, 273, 304, 334, 365]
-
-pub fn make_terms(edit rng: random.Rng) -> Terms {
-  (month, reached) = (4 + rng.below(8), rng.below(5))
-  into_month = rng.below(month_starts[month + 1] - month_starts[month])
-  cutoff = min(month_starts[reached] + into_month, month_starts[reached + 1] - 1)
-  Terms { opened: month_starts[month] + into_month, months: month - reached, cutoff }
-}
-
 pub fn ModelBill.charged_now(self) -> Int { @charged[@charged.size - 1] }
 
 // What a new cost would add to the bill if there were no limit this time. What was written off
@@ -643,7 +510,8 @@ fn ModelBill.recent_share(self, cents: Int, cutoff: Int) -> Int {
   (cents * max(@until - max(@from, cutoff), 0)).floor_div(@until - @from)
 }
 
-// Whether every day of the bill was measured, and it has just that usage.
+// Whether the bill has just the meters' usage, its first and last days were measured, and no meter
+// that served it is still to be read.
 fn Building.accounts_for(self, bill: ModelBill) -> Bool {
   flat = bill.tenancy.flat
   bill.usage == @used(flat, bill.from, bill.until)
