@@ -9,7 +9,9 @@ import ./billing/premises { HeldBill, Holder, Premises }
 import ./billing/roles { Role }
 import ./billing/samples { case_for, day, meter, signed }
 import ./billing/tariffs { Money }
-import ./draws { Terms, correct, guess_readings, make_building, make_long_bill, make_terms }
+import ./draws {
+  Terms, Trial, correct, guess_readings, make_building, make_long_bill, make_terms, try_case,
+}
 import ./model {
   Approval, Building, Findings, ModelBill, ModelLine, Tally, by_bill, change_of, customers, date,
   day_count, flats, lines_of, nobody, owed, span,
@@ -167,20 +169,17 @@ test "after each case, every bill is what the model makes of the corrected facts
   var state = building.as_state(), approvals = List<Approval>()
   state.policy = with_low_limits(edit rng)
   for number in 0..6 {
-    before = copy building
     (id, terms) = ("k{number}", make_terms(edit rng))
-    findings = correct(edit building, edit rng, relet_until)
-    if not building.accepts(findings) {
+    Trial { before, findings, is_accepted } = try_case(edit building, edit rng, relet_until)
+    if not is_accepted {
       expect work_out(state, findings.facts, date(terms.opened)) fails error.Error {
         status: 409,
         ..,
       }
 
-      building = before
       continue
     }
 
-    building.rebuild_touched(findings)
     figures = put_through(edit state, id, findings.facts, terms)
     expect figures.cutoff == date(terms.cutoff)
 
@@ -237,15 +236,9 @@ test "bills that added up to what the meters recorded still do after each case" 
   guess_readings(edit building, edit rng)
   var state = building.as_state()
   for number in 0..6 {
-    before = copy building
-    (terms, findings) = (make_terms(edit rng), correct(edit building, edit rng))
-    if not building.accepts(findings) {
-      building = before
-      continue
-    }
-
-    _ = put_through(edit state, "k{number}", findings.facts, terms)
-    building.rebuild_touched(findings)
+    (terms, trial) = (make_terms(edit rng), try_case(edit building, edit rng))
+    if not trial.is_accepted { continue }
+    _ = put_through(edit state, "k{number}", trial.findings.facts, terms)
     for _, bills in building.bills.group_by(bill => bill.tenancy.flat) {
       expect bills.sum(bill => standing(state, bill).usage)
         == bills.sum(bill => building.used(bill.tenancy.flat, bill.from, bill.until))
@@ -313,15 +306,10 @@ fn bills_through_cases(seed: u32) -> List<Kept> {
   var building = make_building(edit rng)
   var state = building.as_state(), found = List<Kept>()
   for number in 0..6 {
-    (before, were) = (copy building, state.premises.all().values())
-    findings = correct(edit building, edit rng, rng.below(2) * day_count)
-    if not building.accepts(findings) {
-      building = before
-      continue
-    }
-
-    _ = put_through(edit state, "k{number}", findings.facts, make_terms(edit rng))
-    building.rebuild_touched(findings)
+    trial = try_case(edit building, edit rng, rng.below(2) * day_count)
+    if not trial.is_accepted { continue }
+    were = state.premises.all().values()
+    _ = put_through(edit state, "k{number}", trial.findings.facts, make_terms(edit rng))
     for flat, site in state.premises.all().values() {
       found.append(were[flat].all_bills().filter_map(held => kept_of(held, site)))
     }
@@ -455,15 +443,9 @@ test "no run of cases loses or doubles a billed day, or forgets what was issued"
   var state = building.as_state()
   issued = copy building.bills
   for number in 0..6 {
-    before = copy building
-    findings = correct(edit building, edit rng, day_count)
-    if not building.accepts(findings) {
-      building = before
-      continue
-    }
-
-    _ = put_through(edit state, "k{number}", findings.facts, make_terms(edit rng))
-    building.rebuild_touched(findings)
+    trial = try_case(edit building, edit rng, day_count)
+    if not trial.is_accepted { continue }
+    _ = put_through(edit state, "k{number}", trial.findings.facts, make_terms(edit rng))
   }
 
   for flat in 0..flats {
@@ -499,16 +481,10 @@ test "a case's approver could have approved all that has lately changed at its f
   state.policy = with_low_limits(edit rng)
   original = copy building.bills
   for number in 0..6 {
-    before = copy building
-    findings = correct(edit building, edit rng)
-    if not building.accepts(findings) {
-      building = before
-      continue
-    }
-
+    Trial { findings, is_accepted, .. } = try_case(edit building, edit rng)
+    if not is_accepted { continue }
     terms.opened += rng.below(19)  // so that all six are within 90 days
     level = put_through(edit state, "k{number}", findings.facts, terms).level
-    building.rebuild_touched(findings)
     touched = original.filter(bill => findings.touches(bill)).map(bill => bill.tenancy.flat)
     as_one_case = original
       .filter(bill => touched.has(bill.tenancy.flat))
@@ -587,15 +563,10 @@ test "two clerks never change a bill, and what they apply is what a manager woul
   building.bills.retain(_ => rng.below(6) == 0)
   var state = building.as_state()
   for number in 0..6 {
-    before = copy building
     (id, on) = ("k{number}", make_terms(edit rng).opened)
-    findings = correct(edit building, edit rng, rng.below(2) * day_count)
-    if not building.accepts(findings) {
-      building = before
-      continue
-    }
-
-    building.rebuild_touched(findings)
+    relet_until = rng.below(2) * day_count
+    Trial { before, findings, is_accepted } = try_case(edit building, edit rng, relet_until)
+    if not is_accepted { continue }
     proposal = Proposal { evidence: "e", explanation: "e", corrections: findings.facts }
     open(edit state, id, proposal, signed_on(on, "ann", :clerk))
     (second, third) = (signed_on(on, "bo", :clerk), signed_on(on, "di", :director))
@@ -636,7 +607,7 @@ test "a waiting case is held up just if its figures have changed, or what it wou
   terms = make_terms(edit rng)
   state.policy.back_billing_months = terms.months
   for number in 0..6 {
-    (id, before) = ("waiting{number}", copy building)
+    id = "waiting{number}"
     var proposed = copy building
     facts = copy correct(edit proposed, edit rng, rng.below(2) * day_count).facts.first_items(2)
     proposal = Proposal { evidence: "e", explanation: "e", corrections: facts }
@@ -645,12 +616,9 @@ test "a waiting case is held up just if its figures have changed, or what it wou
       verify_only(edit state, id, signed_on(terms.opened, "bo", :clerk))
     }
 
-    newer = correct(edit building, edit rng, rng.below(2) * day_count)
-    if building.accepts(newer) {
-      building.rebuild_touched(newer)
-      _ = put_through(edit state, "newer{number}", newer.facts, terms)
-    } else {
-      building = copy before
+    newer = try_case(edit building, edit rng, rng.below(2) * day_count)
+    if newer.is_accepted {
+      _ = put_through(edit state, "newer{number}", newer.findings.facts, terms)
     }
 
     var signed_state = copy state
@@ -661,7 +629,8 @@ test "a waiting case is held up just if its figures have changed, or what it wou
     }
 
     case = state.cases.get(id) else panic("it's waiting")
-    if outcome.matches(state, id, case) and facts.all(fact => building.agrees_with(before, fact)) {
+    if outcome.matches(state, id, case)
+        and facts.all(fact => building.agrees_with(newer.before, fact)) {
       expect refusal is none
     } else {
       expect refusal == "out_of_date"

@@ -206,3 +206,15 @@ pub fn correct(edit building: Building, edit rng: random.Rng, relet_until: Int =
   building.finish_correcting(edit findings)
   findings
 }
+
+// One of a run of cases, and the building as it was before.
+pub data Trial { before: Building, findings: Findings, is_accepted: Bool }
+
+// Draws a case. The building is corrected and its bills are rebuilt, unless the model refuses it.
+pub fn try_case(edit building: Building, edit rng: random.Rng, relet_until: Int = 0) -> Trial {
+  before = copy building
+  findings = correct(edit building, edit rng, relet_until)
+  is_accepted = building.accepts(findings)
+  if is_accepted { building.rebuild_touched(findings) } else { building = copy before }
+  Trial { before, findings, is_accepted }
+}
