@@ -1,5 +1,7 @@
 // Shares out what the meters recorded, a day at a time: first to the premises that each meter
 // served, and then to the bill that covers that day.
+part proofs/sharing
+
 import ./days { Day, Period }
 import ./meters { Meter }
 import ./pieces { Line, LineKind }
@@ -184,57 +186,7 @@ fn add_day(edit usage: Usage, id: Str, window: Period, at: Int, used: Int) {
   edit daily = usage.get_or_insert_by(id, () => List.filled(window.days(), 0))
   spec was = daily
   daily[at] += used
-  prove every sites: Map<Text, Premises> {
-    vacant_of(id, daily, sites, window) - vacant_of(id, was, sites, window)
-      == if sites.get(id) is some(site) and not is_let(site, Int(window.from) + at) {
-        used
-      } else {
-        0
-      }
-  } by {
-    if sites.get(id) is some(site) {
-      one_day_changes(site, Int(window.from), was, daily, at, window.days())
-    }
-  }
-
-  prove every sites: Map<Text, Premises> {
-    if not (old usage).has(id) { vacant_of(id, was, sites, window) == 0 }
-  } by {
-    if sites.get(id) is some(site) { none_is_vacant(site, Int(window.from), was, window.days()) }
-  }
-}
-
-proof fn one_day_changes(
-  site: Premises,
-  first_day: Int,
-  was: [Int],
-  now: [Int],
-  at: Int,
-  count: Int,
-) {
-  require 0 <= at < was.size and 0 <= count <= was.size and now.size == was.size
-  require every i in 0..was.size { i == at or now[i] == was[i] }
-  claim vacant_at(site, first_day, now, count) - vacant_at(site, first_day, was, count)
-    == if at < count and not is_let(site, first_day + at) { now[at] - was[at] } else { 0 }
-
-  if count > 0 { one_day_changes(site, first_day, was, now, at, count - 1) }
-}
-
-proof fn none_is_vacant(site: Premises, first_day: Int, daily: [Int], count: Int) {
-  require 0 <= count <= daily.size
-  require every i in 0..count { daily[i] == 0 or is_let(site, first_day + i) }
-  claim vacant_at(site, first_day, daily, count) == 0
-
-  if count > 0 { none_is_vacant(site, first_day, daily, count - 1) }
-}
-
-proof fn vacant_joins(site: Premises, first_day: Int, daily: [Int], from: Int, until: Int) {
-  require 0 <= from <= until <= daily.size
-  claim vacant_at(site, first_day, daily, until)
-    == vacant_at(site, first_day, daily, from)
-      + vacant_at(site, first_day + from, daily[from..until], until - from)
-
-  if from < until { vacant_joins(site, first_day, daily, from, until - 1) }
+  proof one_day_is_added(id, window, was, daily, at)
 }
 
 fn deliver(meters: [Meter], window: Period) -> Usage {
