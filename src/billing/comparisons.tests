@@ -47,7 +47,7 @@ test "an old undercharge doesn't eat into the refund for a straddling bill's rec
   expect compared([share("2026-01-01", "2026-01-11", 20), straddling(10, 0)]).net() == -6
 }
 
-// NOTES.md has this as an open question.
+// Otherwise a bill that was too low as a whole would be refunded.
 test "within one bill, an old undercharge is set against a recent overcharge" {
   expect compared([straddling(35, 0)]).net() == 0
 }

@@ -3,8 +3,9 @@ import ./days { Day, Period }
 import ./tariffs { Money }
 
 // Where a bill stands. `cost` is what its usage comes to, and `charged` is what the customer has
-// been asked for, which is less if the limit has written some off. `lowest` is the least that
-// `charged` has ever been.
+// been asked for, which is less if the limit has written some off. If the cost falls, they're
+// refunded down to `lowest` before the write-off shrinks. For an issued bill, that's the least that
+// `charged` has ever been. A piece's may be higher, since portions.stet sets it afresh.
 pub data Standing { usage: Int, cost: Money, charged: Money, lowest: Money }
   where lowest <= charged <= cost
 

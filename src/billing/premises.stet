@@ -21,7 +21,8 @@ pub fn issued(period: Period, usage: Int, amount: Money) -> Bill {
   Bill { period, usage, amount, standing: limit.as_issued(usage, amount) }
 }
 
-// Whether a case cut or moved it, so that nothing was issued for it.
+// Nothing is issued for a piece that a case cuts or moves, and that's all that marks one. So this
+// is also true of a corrected bill that was issued at zero.
 pub fn Bill.is_piece(self) -> Bool {
   @usage == 0 and @amount == 0 and not @corrected_by.is_empty()
 }
