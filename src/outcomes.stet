@@ -10,7 +10,7 @@ import ./billing/meters { Assignment, Meter }
 import ./billing/premises { HeldBill, Premises }
 import ./billing/rebuild { Books }
 import ./billing/refusals { blocked }
-import ./billing/supply { Supply, Uncorrected }
+import ./billing/supply { Supply, CaseMeters }
 import ./related
 import ./state { State }
 
@@ -401,8 +401,8 @@ pub fn work_out(state: State, facts: [Correction], opened: Day) -> Outcome {
     fail error.new(422, "a case may rebuild at most {max_bills} bills", code: "case_too_large")
   }
 
-  uncorrected = Uncorrected { stored: as_stored(state, books.meters.keys()), corrected }
-  rebuilt = books.rebuild(wanted, cutoff, uncorrected)
+  case_meters = CaseMeters { stored: as_stored(state, books.meters.keys()), corrected }
+  rebuilt = books.rebuild(wanted, cutoff, case_meters)
   all = rebuilt?.comparisons else []
   prove every id: Text {
     if state.premises.row(id) is some(site) and true_site(state, relet, id) is some(as_let) {

@@ -6,7 +6,7 @@ import ./portions { Piece }
 import ./recent
 import ./refusals { blocked }
 import ./sharing { Share }
-import ./supply { Uncorrected }
+import ./supply { CaseMeters }
 import ./tariffs { Money, PricedPart, Tariff }
 
 // One line of a comparison. `after` and `parts` are for its piece.
@@ -318,14 +318,14 @@ fn price_bill(
   shares: [Share],
   known: Map<Text, Tariff>,
   cutoff: Day,
-  uncorrected: Uncorrected,
+  case_meters: CaseMeters,
 ) -> PricedBill {
   claim if succeeds { result.lines.are_for(shares, 0, shares.size) }
 
   var first = price(shares[0], known)
   later = shares[1..].map(share => price(share, known))
   if first.straddles(cutoff) {
-    found = recent.change(shares, known, cutoff, uncorrected)
+    found = recent.change(shares, known, cutoff, case_meters)
     if found < (BillLines { first, later }).by_days(cutoff) { first.recent_change = found }
   }
 
@@ -411,14 +411,13 @@ fn settle(priced: [PricedBill], cutoff: Day) -> List<BillLines> {
   bills
 }
 
-// Prices one customer's shares, and applies the limit across them. `uncorrected` has the meters as
-// they were before the case.
+// Prices one customer's shares, and applies the limit across them.
 pub fn compare(
   customer: Str,
   shares: [Share],
   known: Map<Text, Tariff>,
   cutoff: Day,
-  uncorrected: Uncorrected,
+  case_meters: CaseMeters,
 ) -> Comparison {
   claim if succeeds { result.customer == customer and result.follows_limit(cutoff) }
 
@@ -434,7 +433,7 @@ pub fn compare(
 
     var end = first + 1
     while shares.get(end)?.target.kind is some(:split_off) { end += 1 }
-    priced.push(price_bill(shares[first..end], known, cutoff, uncorrected))
+    priced.push(price_bill(shares[first..end], known, cutoff, case_meters))
     first = end
     spec starts = starts + [end]
   }

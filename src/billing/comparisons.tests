@@ -14,7 +14,7 @@ fn share(from: Str, until: Str, each_day: Int) -> Share {
 // Before the case, the meter gave 10 for every day.
 fn compared(shares: [Share]) -> Comparison {
   stored = meter("1A", [("2026-01-01", 0), ("2026-03-02", 600)])
-  compare("ann", shares, flat_rate(), day("2026-01-15"), Uncorrected {
+  compare("ann", shares, flat_rate(), day("2026-01-15"), CaseMeters {
     stored: Supply(Map.of_pairs([("M", stored)])),
   })
 }

@@ -130,7 +130,7 @@ pub fn Meter.ends_of(self, period: Period) -> [Reading; 2] {
 }
 
 // Adds the reading, unless there's one on its date.
-pub fn Meter.supply(edit self, reading: Reading) {
+pub fn Meter.fill_in(edit self, reading: Reading) {
   at = @readings.partition_point(each => each.date < reading.date)
   if @readings.get(at)?.date == reading.date { return }
   @readings = @readings[..at] + [reading] + @readings[at..]

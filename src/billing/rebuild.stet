@@ -7,7 +7,7 @@ import ./pieces { Line, LineKind }
 import ./premises { Bill, HeldBill, Premises, Tenancy }
 import ./refusals { blocked }
 import ./sharing { Share, Target }
-import ./supply { Service, Uncorrected }
+import ./supply { Service, CaseMeters }
 import ./tariffs { Tariff }
 
 // The records that a case needs, with its corrections made: every meter of the premises that it
@@ -337,7 +337,7 @@ fn compare_each(
   shares: [Share],
   known: Map<Text, Tariff>,
   cutoff: Day,
-  uncorrected: Uncorrected,
+  case_meters: CaseMeters,
 ) -> List<Comparison> {
   proved require sharing.share_no_day(shares)
   claim if succeeds { has_no_repeats(result) }
@@ -372,7 +372,7 @@ fn compare_each(
     }
 
     prove sharing.share_no_day(entry.value)
-    all.push(compare(entry.key, entry.value, known, cutoff, uncorrected))
+    all.push(compare(entry.key, entry.value, known, cutoff, case_meters))
   }
 
   all
@@ -443,12 +443,11 @@ pub spec fn Books.bills_own_usage(self, comparison: Comparison) -> Bool {
 }
 
 // Returns none if no bill or piece is touched, as when a misreading is caught before it's billed.
-// `uncorrected` has the same meters as they were before the case.
 pub fn Books.rebuild(
   self,
   touched: [Assignment],
   cutoff: Day,
-  uncorrected: Uncorrected,
+  case_meters: CaseMeters,
 ) -> Rebuilt? {
   claim if succeeds and result is some(rebuilt) {
     @adds_up(rebuilt.comparisons, rebuilt.reconciliation)
@@ -492,6 +491,6 @@ pub fn Books.rebuild(
     elsewhere: divided.elsewhere,
   }
 
-  all = compare_each(divided.shares, @tariffs, cutoff, uncorrected)
+  all = compare_each(divided.shares, @tariffs, cutoff, case_meters)
   Rebuilt { comparisons: all, reconciliation }
 }

@@ -27,7 +27,7 @@ fn rebuild_flat(site: Premises, all: [Meter], touched: Period, facts: [Letting])
     tariffs: flat_rate(),
   }
 
-  books.rebuild([Assignment { premises: "1A", period: touched }], day("2026-01-01"), Uncorrected {
+  books.rebuild([Assignment { premises: "1A", period: touched }], day("2026-01-01"), CaseMeters {
     stored: Supply(books.meters),
   })
 }
@@ -138,7 +138,7 @@ fn nets(billed_on: Str, by_cutoff: Int, facts: [Letting]) -> List<Money> {
   }
 
   touched = [Assignment { premises: "1A", period: january }]
-  rebuilt = books.rebuild(touched, day("2026-01-16"), Uncorrected { stored: Supply(books.meters) })
+  rebuilt = books.rebuild(touched, day("2026-01-16"), CaseMeters { stored: Supply(books.meters) })
   (rebuilt else panic("it's touched")).comparisons.map(each => each.net())
 }
 

@@ -2,7 +2,7 @@
 import ./days { Day, Period }
 import ./limit
 import ./sharing { Share }
-import ./supply { Supply, Uncorrected }
+import ./supply { Supply, CaseMeters }
 import ./tariffs { Money, Tariff }
 
 // The corrected usage from the cutoff on, and the uncorrected usage before it.
@@ -19,12 +19,12 @@ pub fn change(
   shares: [Share],
   known: Map<Text, Tariff>,
   cutoff: Day,
-  uncorrected: Uncorrected,
+  case_meters: CaseMeters,
 ) -> Money {
   first = shares[0].target
   (bill, billed_on) = (first.bill, first.old_tariff else first.tariff)
-  completed = uncorrected.completed_for(first.premises, bill.period, bill.standing.usage)
-  was = completed else uncorrected.stored
+  completed = case_meters.completed_for(first.premises, bill.period, bill.standing.usage)
+  was = completed else case_meters.stored
   old_tariff = known.get(billed_on) else panic("a tenancy's tariff is on record")
   metered = if first.kind.is_new() {
     none

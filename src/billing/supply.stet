@@ -78,19 +78,19 @@ fn Supply.accounts_for(self, premises: Str, period: Period, usage: Int) -> Bool 
 }
 
 // A case's meters as they were before it, and those that it corrects as they'll be afterward.
-pub data Uncorrected { stored: Supply, corrected: Map<Text, Meter> = Map() }
+pub data CaseMeters { stored: Supply, corrected: Map<Text, Meter> = Map() }
 
 // A bill that the stored readings don't account for is an estimate. This returns its meters as they
 // would have been with the opening and closing readings that the case supplies. It's none where the
 // stored meters will do.
-pub fn Uncorrected.completed_for(self, premises: Str, period: Period, usage: Int) -> Supply? {
+pub fn CaseMeters.completed_for(self, premises: Str, period: Period, usage: Int) -> Supply? {
   if @corrected.is_empty() or @stored.accounts_for(premises, period, usage) { return none }
   services = @stored.services_during(premises, period)
   var completed = Map<Text, Meter>()
   for service in services {
     edit meter = completed.get_or_insert_by(service.meter, () => @stored.meters[service.meter])
     for reading in (@corrected.get(service.meter) else continue).ends_of(service.period) {
-      meter.supply(reading)
+      meter.fill_in(reading)
     }
   }
 
