@@ -4,7 +4,7 @@ import ./billing/corrections { Correction }
 import ./billing/days { Day }
 import ./billing/former { Former }
 import ./billing/lettings { is_held }
-import ./billing/meters { Assignment, Reading, has_day }
+import ./billing/meters { Assignment, Reading, assigns }
 import ./billing/premises { Holder }
 import ./billing/tariffs { Units }
 import ./state { State }
@@ -32,7 +32,7 @@ spec fn is_on_record(found: Former, state: State, fact: Correction) -> Bool {
   } else if fact is :assignment(move) {
     found is :assignments(all) and every site: Text {
       every day: Day {
-        has_day(all, site, day) == (move.period.has(day) and serves(state, move.meter, site, day))
+        assigns(all, site, day) == (move.period.has(day) and serves(state, move.meter, site, day))
       }
     }
   } else {

@@ -6,10 +6,11 @@ import ./billing/corrections { Correction }
 import ./billing/days { Day }
 import ./billing/estimates
 import ./billing/lettings
-import ./billing/meters { Assignment, Meter }
+import ./billing/meters { Meter }
 import ./billing/premises { HeldBill, Premises }
 import ./billing/rebuild { Books }
 import ./billing/refusals { blocked }
+import ./billing/spans { Span }
 import ./billing/supply { Supply, CaseMeters }
 import ./related
 import ./state { State }
@@ -107,7 +108,7 @@ fn corrected_tenancies(state: State, facts: [Correction]) -> Map<Text, Premises>
   relet
 }
 
-fn touched_by(state: State, facts: [Correction]) -> List<Assignment> {
+fn touched_by(state: State, facts: [Correction]) -> List<Span> {
   claim every fact in facts {
     if fact.meter() is some(id) {
       state.meters.row(id) is some(meter) and fact.is_within(meter, result)
@@ -121,7 +122,7 @@ fn touched_by(state: State, facts: [Correction]) -> List<Assignment> {
   }
 
   ids = Set.of(facts.filter_map(fact => Text(try fact.meter()))).keys()
-  var touched = List<Assignment>()
+  var touched = List<Span>()
   for at, id in ids {
     invariant every fact in facts {
       if fact.meter() is some(name) and any i in 0..at { ids[i] == name } {
@@ -134,7 +135,7 @@ fn touched_by(state: State, facts: [Correction]) -> List<Assignment> {
   }
 
   relet = corrections.lettings_of(facts)
-  touched + relet.map(each => Assignment { premises: each.premises, period: each.period })
+  touched + relet.map(each => Span { premises: each.premises, period: each.period })
 }
 
 // Premises with the tenancies that they'll have once the case is approved.
@@ -152,7 +153,7 @@ spec fn has_every_meter(
   found: Map<Text, Meter>,
   state: State,
   corrected: Map<Text, Meter>,
-  touched: [Assignment],
+  touched: [Span],
 ) -> Bool {
   (every id, meter in found { true_meter(state, corrected, id) == meter }) and every id: Text {
     if not found.has(id) and true_meter(state, corrected, id) is some(meter) {
@@ -167,7 +168,7 @@ spec fn has_every_site(
   books: Books,
   state: State,
   relet: Map<Text, Premises>,
-  touched: [Assignment],
+  touched: [Span],
 ) -> Bool {
   (every id, site in books.premises { state.premises.row(id) == site })
     and (every id, site in books.relet { true_site(state, relet, id) == site })
@@ -190,11 +191,7 @@ fn add_meters_of(edit found: Map<Text, Meter>, state: State, site: Text) {
   }
 }
 
-fn gather_meters(
-  state: State,
-  corrected: Map<Text, Meter>,
-  touched: [Assignment],
-) -> Map<Text, Meter> {
+fn gather_meters(state: State, corrected: Map<Text, Meter>, touched: [Span]) -> Map<Text, Meter> {
   claim has_every_meter(result, state, corrected, touched)
 
   var found = copy corrected
@@ -221,7 +218,7 @@ fn gather_books(
   state: State,
   corrected: Map<Text, Meter>,
   relet: Map<Text, Premises>,
-  touched: [Assignment],
+  touched: [Span],
 ) -> Books {
   claim if succeeds { has_every_meter(result.meters, state, corrected, touched) }
   claim if succeeds { has_every_site(result, state, relet, touched) }
@@ -238,9 +235,8 @@ fn gather_books(
   }
 
   served = books.meters.map((_, meter) => meter.timeline()).flat_map(each => each)
-  spans = served + touched
-  sites = Set.of(spans.map(each => each.premises)).keys()
-  prove every each in touched { spans.has(each) and sites.has(each.premises) }
+  sites = Set.of(served.map(each => each.premises) + touched.map(each => each.premises)).keys()
+  prove every each in touched { sites.has(each.premises) }
   for id in sites {
     invariant every key, tariff in books.tariffs { state.tariffs.row(key) == tariff }
 

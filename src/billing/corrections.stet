@@ -4,9 +4,10 @@ import json { Json }
 import ./days { Day, Period }
 import ./ids { Code }
 import ./lettings { Letting }
-import ./meters { Assignment, Meter, Reading, has_day }
+import ./meters { Assignment, Meter, Reading }
 import ./premises { Holder }
 import ./refusals { blocked }
+import ./spans { Span, has_day }
 import ./tariffs { Units }
 
 // During this period, the meter really served these premises.
@@ -270,7 +271,7 @@ spec fn reaches(meter: Meter, date: Day, day: Day) -> Bool {
 }
 
 // `touched` has each day that this correction may change, at the premises that lose or gain by it.
-pub spec fn Correction.is_within(self, meter: Meter, touched: [Assignment]) -> Bool {
+pub spec fn Correction.is_within(self, meter: Meter, touched: [Span]) -> Bool {
   every day: Day {
     if self is :assignment(fact) {
       if fact.period.has(day) {
@@ -285,7 +286,7 @@ pub spec fn Correction.is_within(self, meter: Meter, touched: [Assignment]) -> B
 }
 
 // Any day on which the meter's usage or its premises have changed is touched, at both premises.
-pub spec fn has_every_change(touched: [Assignment], was: Meter, now: Meter) -> Bool {
+pub spec fn has_every_change(touched: [Span], was: Meter, now: Meter) -> Bool {
   every day: Day {
     if now.used_on(day) != was.used_on(day) or now.premises_on(day) != was.premises_on(day) {
       has_day(touched, was.premises_on(day), day) and has_day(touched, now.premises_on(day), day)
@@ -298,7 +299,7 @@ pub proof fn changes_are_touched(
   id: Str,
   was: Meter,
   now: Meter,
-  touched: [Assignment],
+  touched: [Span],
 ) {
   require are_made(corrections, id, was, now)
   require every each in corrections { each.meter() != id or each.is_within(was, touched) }
@@ -347,14 +348,14 @@ fn Correction.days(self, meter: Meter) -> Period? {
   }
 }
 
-fn Correction.gain(self) -> Assignment? {
+fn Correction.gain(self) -> Span? {
   :assignment(fact) = self else return none
-  Assignment { premises: fact.premises, period: fact.period }
+  Span { premises: fact.premises, period: fact.period }
 }
 
 // The premises and days whose usage a meter's corrections may change, given the meter as it was
 // before. Those for other meters are ignored.
-pub fn touches(id: Str, meter: Meter, corrections: [Correction]) -> List<Assignment> {
+pub fn touches(id: Str, meter: Meter, corrections: [Correction]) -> List<Span> {
   claim every each in corrections { each.meter() != id or each.is_within(meter, result) }
 
   own = corrections.filter(each => each.meter() == id)
@@ -366,7 +367,8 @@ pub fn touches(id: Str, meter: Meter, corrections: [Correction]) -> List<Assignm
   }
 
   gained = own.filter_map(each => each.gain())
-  touched = meter.served_during(periods) + gained
+  served = meter.served_during(periods)
+  touched = served.map(each => Span { premises: each.premises, period: each.period }) + gained
   prove every each in own { each.is_within(meter, touched) }
   touched
 }

@@ -7,6 +7,7 @@ import ./tariffs { Units }
 // What a meter showed at the start of a day.
 pub data Reading is Json { date: Day, value: Units }
 
+// Where a meter served, and when.
 pub data Assignment is Json { premises: Text, period: Period }
 
 // A reading may be lower than the one before it, since one of the two may be a misreading that a
@@ -167,22 +168,22 @@ pub spec fn Meter.ever_serves(self, premises: Str) -> Bool {
   any day: Day { day < end_of_time and @premises_on(day) == premises }
 }
 
-// Each of the spans names the premises that the meter served on all of its days.
-pub spec fn Meter.agrees_with(self, spans: [Assignment]) -> Bool {
-  every span in spans {
+// Each of the assignments names the premises that the meter served on all of its days.
+pub spec fn Meter.agrees_with(self, assignments: [Assignment]) -> Bool {
+  every each in assignments {
     every day: Day {
-      if span.period.has(day) { @premises_on(day) == span.premises }
+      if each.period.has(day) { @premises_on(day) == each.premises }
     }
   }
 }
 
-pub spec fn has_day(spans: [Assignment], premises: Str, day: Day) -> Bool {
-  any span in spans { span.premises == premises and span.period.has(day) }
+pub spec fn assigns(assignments: [Assignment], premises: Str, day: Day) -> Bool {
+  any each in assignments { each.premises == premises and each.period.has(day) }
 }
 
-pub spec fn Meter.has_timeline(self, spans: [Assignment]) -> Bool {
-  @agrees_with(spans) and every day: Day {
-    if day < end_of_time { has_day(spans, @premises_on(day), day) }
+pub spec fn Meter.has_timeline(self, assignments: [Assignment]) -> Bool {
+  @agrees_with(assignments) and every day: Day {
+    if day < end_of_time { assigns(assignments, @premises_on(day), day) }
   }
 }
 
@@ -204,7 +205,7 @@ pub fn Meter.timeline(self) -> List<Assignment> {
     }
 
     invariant every day: Day {
-      if day < from { has_day(timeline, @premises_on(day), day) }
+      if day < from { assigns(timeline, @premises_on(day), day) }
     }
 
     // No reassignment begins or ends between one of these days and the next.
@@ -228,7 +229,7 @@ pub fn Meter.timeline(self) -> List<Assignment> {
 pub fn Meter.served_during(self, periods: [Period]) -> List<Assignment> {
   claim every period in periods {
     every day: Day {
-      if period.has(day) { has_day(result, @premises_on(day), day) }
+      if period.has(day) { assigns(result, @premises_on(day), day) }
     }
   }
 
@@ -236,12 +237,12 @@ pub fn Meter.served_during(self, periods: [Period]) -> List<Assignment> {
   periods.flat_map(period => parts_during(timeline, period))
 }
 
-pub fn parts_during(spans: [Assignment], period: Period) -> List<Assignment> {
+pub fn parts_during(assignments: [Assignment], period: Period) -> List<Assignment> {
   claim every premises: Text {
     every day: Day {
-      has_day(result, premises, day) == (period.has(day) and has_day(spans, premises, day))
+      assigns(result, premises, day) == (period.has(day) and assigns(assignments, premises, day))
     }
   }
 
-  spans.filter_map(each => Assignment { ..each, period: try each.period.shared_with(period) })
+  assignments.filter_map(each => Assignment { ..each, period: try each.period.shared_with(period) })
 }

@@ -2,11 +2,12 @@
 import json { Json }
 import ./comparisons { Comparison, CorrectedBill, compare }
 import ./days { Day, Period }
-import ./meters { Assignment, Meter }
+import ./meters { Meter }
 import ./pieces { Line, LineKind }
 import ./premises { Bill, HeldBill, Premises, Tenancy }
 import ./refusals { blocked }
 import ./sharing { Share, Target }
+import ./spans { Span }
 import ./supply { Service, CaseMeters }
 import ./tariffs { Tariff }
 
@@ -42,12 +43,12 @@ spec fn Books.is_tenant(self, customer: Str, id: Str, days: Period?) -> Bool {
   }
 }
 
-pub spec fn is_touched(touched: [Assignment], id: Str, period: Period) -> Bool {
+pub spec fn is_touched(touched: [Span], id: Str, period: Period) -> Bool {
   any each in touched { each.premises == id and each.period.overlaps(period) }
 }
 
 // The line comes from a bill or a vacant piece that has a touched day.
-pub spec fn is_wanted(line: Line, site: Premises, relet: Premises, touched: [Assignment]) -> Bool {
+pub spec fn is_wanted(line: Line, site: Premises, relet: Premises, touched: [Span]) -> Bool {
   any held: HeldBill {
     site.holds(held)
       and is_touched(touched, line.premises, held.bill.period)
@@ -55,7 +56,7 @@ pub spec fn is_wanted(line: Line, site: Premises, relet: Premises, touched: [Ass
   }
 }
 
-pub spec fn Books.wants(self, line: Line, touched: [Assignment]) -> Bool {
+pub spec fn Books.wants(self, line: Line, touched: [Span]) -> Bool {
   @premises.get(line.premises) is some(site)
     and @relet.get(line.premises) is some(relet)
     and is_wanted(line, site, relet, touched)
@@ -78,7 +79,7 @@ spec fn has_touched_targets(
   id: Str,
   site: Premises,
   relet: Premises,
-  touched: [Assignment],
+  touched: [Span],
 ) -> Bool {
   every held: HeldBill {
     if site.holds(held) and is_touched(touched, id, held.bill.period) {
@@ -168,7 +169,7 @@ fn targets_for(id: Str, held: HeldBill, relet: Premises) -> List<Target> {
 }
 
 // The lines for one premises' bills that have a touched day, in order.
-fn targets_at(id: Str, site: Premises, relet: Premises, touched: [Assignment]) -> List<Target> {
+fn targets_at(id: Str, site: Premises, relet: Premises, touched: [Span]) -> List<Target> {
   claim sharing.are_apart(result) and has_touched_targets(result, id, site, relet, touched)
   claim every target in result {
     target.premises == id and is_wanted(target.line(), site, relet, touched)
@@ -202,7 +203,7 @@ fn targets_at(id: Str, site: Premises, relet: Premises, touched: [Assignment]) -
 }
 
 // The lines for the bills that have a touched day. Those of any one premises are in order.
-pub fn Books.targets(self, touched: [Assignment]) -> List<Target> {
+pub fn Books.targets(self, touched: [Span]) -> List<Target> {
   claim sharing.are_apart(result)
   claim every target in result { @wants(target.line(), touched) }
   claim every id, site in @premises {
@@ -220,12 +221,12 @@ pub fn Books.targets(self, touched: [Assignment]) -> List<Target> {
   targets
 }
 
-fn Books.touched_vacant_pieces(self, touched: [Assignment]) -> List<Assignment> {
-  var found = List<Assignment>()
+fn Books.touched_vacant_pieces(self, touched: [Span]) -> List<Span> {
+  var found = List<Span>()
   for id, spans in touched.group_by(each => each.premises) {
     for piece in @premises[id].vacant {
       if spans.any(span => span.period.overlaps(piece.period)) {
-        found.push(Assignment { premises: id, period: piece.period })
+        found.push(Span { premises: id, period: piece.period })
       }
     }
   }
@@ -234,7 +235,7 @@ fn Books.touched_vacant_pieces(self, touched: [Assignment]) -> List<Assignment> 
 }
 
 // A day that no readings cover would otherwise be rebuilt as if nothing had been used.
-fn Books.check_metered(self, span: Assignment, services: [Service]) {
+fn Books.check_metered(self, span: Span, services: [Service]) {
   claim if succeeds {
     any service in services { service.period.has(span.period.from) }
   }
@@ -266,11 +267,11 @@ fn Books.check_metered(self, span: Assignment, services: [Service]) {
   }
 }
 
-spec fn Books.has_meter_for(self, span: Assignment) -> Bool {
+spec fn Books.has_meter_for(self, span: Span) -> Bool {
   any _, meter in @meters { meter.premises_on(span.period.from) == span.premises }
 }
 
-fn Books.check_all_metered(self, spans: [Assignment]) {
+fn Books.check_all_metered(self, spans: [Span]) {
   claim if succeeds {
     every span in spans { @has_meter_for(span) }
   }
@@ -393,7 +394,7 @@ pub spec fn has_touched_bills(
   id: Str,
   site: Premises,
   relet: Premises,
-  touched: [Assignment],
+  touched: [Span],
 ) -> Bool {
   every held: HeldBill {
     if site.holds(held) and is_touched(touched, id, held.bill.period) {
@@ -407,14 +408,14 @@ pub proof fn fewer_are_touched(
   id: Str,
   site: Premises,
   relet: Premises,
-  more: [Assignment],
-  fewer: [Assignment],
+  more: [Span],
+  fewer: [Span],
 ) {
   require has_touched_bills(all, id, site, relet, more) and every each in fewer { more.has(each) }
   claim has_touched_bills(all, id, site, relet, fewer)
 }
 
-pub proof fn wanted_by_either(books: Books, line: Line, first: [Assignment], second: [Assignment]) {
+pub proof fn wanted_by_either(books: Books, line: Line, first: [Span], second: [Span]) {
   require books.wants(line, first + second)
   claim books.wants(line, first) or books.wants(line, second)
   claim any span in first + second { span.premises == line.premises }
@@ -443,12 +444,7 @@ pub spec fn Books.bills_own_usage(self, comparison: Comparison) -> Bool {
 }
 
 // Returns none if no bill or piece is touched, as when a misreading is caught before it's billed.
-pub fn Books.rebuild(
-  self,
-  touched: [Assignment],
-  cutoff: Day,
-  case_meters: CaseMeters,
-) -> Rebuilt? {
+pub fn Books.rebuild(self, touched: [Span], cutoff: Day, case_meters: CaseMeters) -> Rebuilt? {
   claim if succeeds and result is some(rebuilt) {
     @adds_up(rebuilt.comparisons, rebuilt.reconciliation)
       and every each in rebuilt.comparisons { @bills_own_usage(each) }
@@ -473,10 +469,8 @@ pub fn Books.rebuild(
   }
 
   targets = @targets(touched)
-  spans = targets.map(target => Assignment {
-    premises: target.premises,
-    period: target.bill.period,
-  }) + @touched_vacant_pieces(touched)
+  spans = targets.map(target => Span { premises: target.premises, period: target.bill.period })
+    + @touched_vacant_pieces(touched)
 
   from = try spans.map(span => span.period.from).min()
   until = try spans.map(span => span.period.until).max()

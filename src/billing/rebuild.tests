@@ -27,7 +27,7 @@ fn rebuild_flat(site: Premises, all: [Meter], touched: Period, facts: [Letting])
     tariffs: flat_rate(),
   }
 
-  books.rebuild([Assignment { premises: "1A", period: touched }], day("2026-01-01"), CaseMeters {
+  books.rebuild([Span { premises: "1A", period: touched }], day("2026-01-01"), CaseMeters {
     stored: Supply(books.meters),
   })
 }
@@ -137,7 +137,7 @@ fn nets(billed_on: Str, by_cutoff: Int, facts: [Letting]) -> List<Money> {
     prices: [Prices { from: day("2026-01-06"), tiers: [Tier { above: 0, price: 0.1 }] }],
   }
 
-  touched = [Assignment { premises: "1A", period: january }]
+  touched = [Span { premises: "1A", period: january }]
   rebuilt = books.rebuild(touched, day("2026-01-16"), CaseMeters { stored: Supply(books.meters) })
   (rebuilt else panic("it's touched")).comparisons.map(each => each.net())
 }
