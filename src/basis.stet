@@ -1,8 +1,7 @@
 // The records that a case's corrections would replace, which mustn't change while it waits.
-import ./billing/cases { Case }
+import ./billing/cases { Basis, Case }
 import ./billing/corrections { Correction }
 import ./billing/days { Day }
-import ./billing/former { Former }
 import ./billing/lettings { is_held }
 import ./billing/meters { Assignment, Reading, assigns }
 import ./billing/premises { Holder }
@@ -21,7 +20,7 @@ spec fn reads(state: State, id: Text, date: Day, value: Units) -> Bool {
   state.meters.row(id) is some(meter) and meter.readings.has(Reading { date, value })
 }
 
-spec fn is_on_record(found: Former, state: State, fact: Correction) -> Bool {
+spec fn is_on_record(found: Basis, state: State, fact: Correction) -> Bool {
   if fact.letting() is some(letting) {
     found is :tenancies(all) and every holder: Holder {
       every day: Day {
@@ -44,7 +43,7 @@ spec fn is_on_record(found: Former, state: State, fact: Correction) -> Bool {
 }
 
 // The records have just these where the corrections would go.
-pub spec fn describes(basis: [Former], state: State, facts: [Correction]) -> Bool {
+pub spec fn describes(basis: [Basis], state: State, facts: [Correction]) -> Bool {
   basis.size == facts.size and every i, fact in facts { is_on_record(basis[i], state, fact) }
 }
 
@@ -54,7 +53,7 @@ pub spec fn stands(state: State, case: Case) -> Bool {
 
 // So if a case's basis describes the records both when it's opened and when it's signed, nothing
 // that it replaces has changed.
-pub proof fn nothing_has_changed(basis: [Former], was: State, now: State, facts: [Correction]) {
+pub proof fn nothing_has_changed(basis: [Basis], was: State, now: State, facts: [Correction]) {
   require describes(basis, was, facts) and describes(basis, now, facts)
   claim every fact in facts {
     every day: Day {
@@ -76,18 +75,19 @@ pub proof fn nothing_has_changed(basis: [Former], was: State, now: State, facts:
 }
 
 // What each of the corrections would replace now. All that they name has to be on record.
-pub fn of(state: State, facts: [Correction]) -> List<Former> {
+pub fn of(state: State, facts: [Correction]) -> List<Basis> {
   claim describes(result, state, facts)
 
   // A timeline is slow to work out, so each meter's is kept for its other assignments.
-  var timelines = Map<Text, List<Assignment>>(), found = List<Former>()
+  var timelines = Map<Text, List<Assignment>>(), found = List<Basis>()
   for fact in facts {
     invariant every id, timeline in timelines {
       state.meters.row(id) is some(meter) and meter.has_timeline(timeline)
     }
 
     if fact.letting() is some(letting) {
-      held = state.premises.read(letting.premises, site => former.tenancies(site, letting.period))
+      held =
+        state.premises.read(letting.premises, site => lettings.held_during(site, letting.period))
       found.push(:tenancies(held else panic("it was checked")))
     } else if fact is :assignment(move) {
       if not timelines.has(move.meter) {

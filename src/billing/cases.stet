@@ -7,15 +7,24 @@ import server/store
 import ./comparisons { Totals }
 import ./corrections { Correction }
 import ./days { Day, day_at }
-import ./former { Former }
+import ./meters { Assignment }
+import ./premises { Tenancy }
 import ./rebuild { Reconciliation }
 import ./roles { Role, Signature }
+import ./tariffs { Units }
 
 // `evidence` is for staff, and `explanation` is shown to every customer in the case.
 pub data Proposal { evidence: Text, explanation: Text, corrections: List<Correction> }
 
 // What the corrections come to. `level` is the lowest role that may approve them.
 pub data Figures { cutoff: Day, totals: Totals, level: Role, reconciliation: Reconciliation? }
+
+// What one correction would replace. The same facts always give the same value, however they're
+// divided among tenancies or assignments, so `==` says whether they've changed.
+pub type Basis =
+  | tenancies(List<Tenancy>)       // Who holds its days. These have no bills.
+  | assignments(List<Assignment>)  // Where its meter is on them.
+  | reading(Units?)                // Its date's reading, if there is one.
 
 pub type Status = open | verified | approved | applied | rejected
 pub Status is Json
@@ -30,7 +39,7 @@ pub type Case {
   pub readonly is_applied: Bool = false,  // It took effect as it was verified, with no approval.
 
   // What each correction would have replaced when it was opened. Earlier releases didn't keep that.
-  pub readonly basis: List<Former>? = none,
+  pub readonly basis: List<Basis>? = none,
 }
   claim @opened.role is :clerk
   claim if @verified is some(second) { second.role is :clerk and second.member != @opened.member }
@@ -92,7 +101,7 @@ pub fn Case.check_independent(self, member: Str) {
 pub fn open(
   take proposal: Proposal,
   take figures: Figures,
-  take basis: List<Former>?,
+  take basis: List<Basis>?,
   take by: Signature,
 ) -> Case {
   if by.role is not :clerk { fail not_a_clerk() }

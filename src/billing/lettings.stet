@@ -123,3 +123,34 @@ pub fn corrected(id: Str, site: Premises, lettings: [Letting]) -> Premises {
   tenancies.sort_by(tenancy => tenancy.period.from)
   Premises { address: site.address, tenancies, vacant: [], replaced: [] }
 }
+
+// The tenancies on just these days, with neighbors joined if they have the same holder.
+pub fn held_during(site: Premises, period: Period) -> List<Tenancy> {
+  claim every holder: Holder {
+    every day: Day {
+      is_held(result, holder, day) == (period.has(day) and is_held(site.tenancies, holder, day))
+    }
+  }
+
+  during = site.tenancies_during(period)
+  var found = List<Tenancy>()
+  for at, tenancy in during {
+    invariant every holder: Holder {
+      every day: Day {
+        is_held(found, holder, day) == (period.has(day) and is_held(during[..at], holder, day))
+      }
+    }
+
+    var days = tenancy.period.shared_with(period) else continue
+    if found.last() is some(last)
+        and last.holder() == tenancy.holder()
+        and last.period.meets(days) {
+      days = days.through(last.period)
+      _ = found.pop()
+    }
+
+    found.push(tenancy.holder().tenancy(days))
+  }
+
+  found
+}
