@@ -9,7 +9,7 @@ import ./billing/corrections { Correction }
 import ./billing/lettings { Letting }
 import ./billing/meters { Meter }
 import ./billing/pieces { Line }
-import ./billing/premises { Bill, HeldBill, Holder, Premises, Tenancy }
+import ./billing/premises { Bill, HeldBill, Holder, Occupancy, Premises, Tenancy }
 import ./billing/rebuild
 import ./history
 import ./outcomes { Outcome, true_meter }
@@ -106,7 +106,7 @@ fn save_meters(edit state: State, corrected: Map<Text, Meter>) {
   for id, meter in corrected { state.meters.put(id, meter) }
 }
 
-spec fn is_cut(was: Premises?, relet: Premises?, now: Premises?) -> Bool {
+spec fn is_cut(was: Premises?, relet: Occupancy?, now: Premises?) -> Bool {
   tenancies = relet else return now == was
   was is some(earlier)
     and now is some(later)
@@ -114,7 +114,7 @@ spec fn is_cut(was: Premises?, relet: Premises?, now: Premises?) -> Bool {
     and if pieces.all_stay_whole(earlier, tenancies) { later.has_same_bills(earlier) }
 }
 
-fn cut_bills(edit sites: store.Table<Text, Premises>, case: Str, relet: Map<Text, Premises>) {
+fn cut_bills(edit sites: store.Table<Text, Premises>, case: Str, relet: Map<Text, Occupancy>) {
   claim every id: Text { is_cut((old sites).row(id), relet.get(id), sites.row(id)) }
 
   for id, tenancies in relet {

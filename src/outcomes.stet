@@ -7,7 +7,7 @@ import ./billing/days { Day }
 import ./billing/estimates
 import ./billing/lettings
 import ./billing/meters { Meter }
-import ./billing/premises { HeldBill, Premises }
+import ./billing/premises { HeldBill, Occupancy, Tenancy }
 import ./billing/rebuild { Books }
 import ./billing/refusals { blocked }
 import ./billing/spans { Span }
@@ -74,12 +74,12 @@ fn corrected_meters(state: State, facts: [Correction], today: Day) -> Map<Text, 
 
 // These are the premises that the lettings name, each with its stored tenancies as they correct
 // them.
-pub spec fn are_relet(relet: Map<Text, Premises>, state: State, all: [lettings.Letting]) -> Bool {
+pub spec fn are_relet(relet: Map<Text, Occupancy>, state: State, all: [lettings.Letting]) -> Bool {
   are_relet_so_far(relet, state, all) and every letting in all { relet.has(letting.premises) }
 }
 
 spec fn are_relet_so_far(
-  relet: Map<Text, Premises>,
+  relet: Map<Text, Occupancy>,
   state: State,
   all: [lettings.Letting],
 ) -> Bool {
@@ -91,12 +91,12 @@ spec fn are_relet_so_far(
 }
 
 // The true tenancies of the premises that have a `tenancy` or a `vacancy`.
-fn corrected_tenancies(state: State, facts: [Correction]) -> Map<Text, Premises> {
+fn corrected_tenancies(state: State, facts: [Correction]) -> Map<Text, Occupancy> {
   proved require corrections.are_consistent(facts)
   claim are_relet(result, state, corrections.lettings_of(facts))
 
   all = corrections.lettings_of(facts)
-  var relet = Map<Text, Premises>()
+  var relet = Map<Text, Occupancy>()
   for at, letting in all {
     invariant every i in 0..at { relet.has(all[i].premises) }
 
@@ -138,9 +138,9 @@ fn touched_by(state: State, facts: [Correction]) -> List<Span> {
   touched + relet.map(each => Span { premises: each.premises, period: each.period })
 }
 
-// Premises with the tenancies that they'll have once the case is approved.
-pub spec fn true_site(state: State, relet: Map<Text, Premises>, id: Text) -> Premises? {
-  relet.get(id) else state.premises.row(id)
+// The tenancies that premises will have once the case is approved.
+pub spec fn true_occupancy(state: State, relet: Map<Text, Occupancy>, id: Text) -> Occupancy? {
+  relet.get(id) else state.premises.row(id)?.occupancy()
 }
 
 // A meter as it will be once the case is approved.
@@ -167,11 +167,11 @@ spec fn has_every_meter(
 spec fn has_every_site(
   books: Books,
   state: State,
-  relet: Map<Text, Premises>,
+  relet: Map<Text, Occupancy>,
   touched: [Span],
 ) -> Bool {
   (every id, site in books.premises { state.premises.row(id) == site })
-    and (every id, site in books.relet { true_site(state, relet, id) == site })
+    and (every id, each in books.occupancy { true_occupancy(state, relet, id) == each })
     and (every id, tariff in books.tariffs { state.tariffs.row(id) == tariff })
     and every each in touched { books.premises.has(each.premises) }
 }
@@ -214,10 +214,12 @@ fn gather_meters(state: State, corrected: Map<Text, Meter>, touched: [Span]) -> 
   found
 }
 
+fn tariffs_of(tenancies: [Tenancy]) -> List<Text> { tenancies.map(tenancy => tenancy.tariff) }
+
 fn gather_books(
   state: State,
   corrected: Map<Text, Meter>,
-  relet: Map<Text, Premises>,
+  relet: Map<Text, Occupancy>,
   touched: [Span],
 ) -> Books {
   claim if succeeds { has_every_meter(result.meters, state, corrected, touched) }
@@ -226,7 +228,7 @@ fn gather_books(
   var books = Books {
     meters: gather_meters(state, corrected, touched),
     premises: Map(),
-    relet: Map(),
+    occupancy: Map(),
     tariffs: Map(),
   }
 
@@ -241,13 +243,13 @@ fn gather_books(
     invariant every key, tariff in books.tariffs { state.tariffs.row(key) == tariff }
 
     site = state.premises.get(id) else panic("premises are never removed")
-    as_let = relet.get(id) else site
-    for tariff in site.tariffs() + as_let.tariffs() {
+    occupancy = relet.get(id) else site.occupancy()
+    for tariff in tariffs_of(site.tenancies) + tariffs_of(occupancy.tenancies) {
       if books.tariffs.has(tariff) { continue }
       books.tariffs[tariff] = state.tariffs.get(tariff) else panic("tariffs are never removed")
     }
 
-    books.relet[id] = as_let
+    books.occupancy[id] = occupancy
     books.premises[id] = site
   }
 
@@ -261,7 +263,7 @@ fn as_stored(state: State, ids: [Text]) -> Supply {
 // All that some corrections would do to the records as they are now.
 pub data Outcome {
   meters: Map<Text, Meter>,
-  relet: Map<Text, Premises>,
+  relet: Map<Text, Occupancy>,
   comparisons: List<Comparison>,
   figures: Figures,
   books: ProofOnly<Books>,
@@ -272,9 +274,9 @@ pub spec fn Outcome.is_on_record(self, state: State) -> Bool {
   every comparison in @comparisons {
     every bill in comparison.bills {
       state.premises.row(bill.premises) is some(site)
-        and true_site(state, @relet, bill.premises) is some(relet)
+        and true_occupancy(state, @relet, bill.premises) is some(occupancy)
         and any held: HeldBill {
-          site.holds(held) and bill.line(comparison.customer).comes_from(held, relet)
+          site.holds(held) and bill.line(comparison.customer).comes_from(held, occupancy)
         }
     }
   }
@@ -351,7 +353,7 @@ pub fn work_out(state: State, facts: [Correction], opened: Day) -> Outcome {
   claim if succeeds {
     every id: Text {
       if state.premises.row(id) is some(site)
-          and true_site(state, result.relet, id) is some(relet) {
+          and true_occupancy(state, result.relet, id) is some(relet) {
         rebuild.has_touched_bills(result.comparisons, id, site, relet, touched_by(state, facts))
       }
     }
@@ -401,13 +403,14 @@ pub fn work_out(state: State, facts: [Correction], opened: Day) -> Outcome {
   rebuilt = books.rebuild(wanted, cutoff, case_meters)
   all = rebuilt?.comparisons else []
   prove every id: Text {
-    if state.premises.row(id) is some(site) and true_site(state, relet, id) is some(as_let) {
-      rebuild.has_touched_bills(all, id, site, as_let, named)
+    if state.premises.row(id) is some(site)
+        and true_occupancy(state, relet, id) is some(occupancy) {
+      rebuild.has_touched_bills(all, id, site, occupancy, named)
     }
   } by {
     // Premises that aren't in the books have no touched day.
-    if books.premises.get(id) is some(site) and books.relet.get(id) is some(as_let) {
-      rebuild.fewer_are_touched(all, id, site, as_let, wanted, named)
+    if books.premises.get(id) is some(site) and books.occupancy.get(id) is some(occupancy) {
+      rebuild.fewer_are_touched(all, id, site, occupancy, wanted, named)
     } else {
       prove not books.premises.has(id)
       prove every each in named { each.premises != id }

@@ -1,6 +1,6 @@
 // Who really held some days at an address, and the tenancies that come of that.
 import ./days { Day, Period }
-import ./premises { Holder, Premises, Tenancy, lets }
+import ./premises { Holder, Occupancy, Premises, Tenancy, lets }
 
 // It has no holder if the premises were vacant.
 pub data Letting { premises: Text, period: Period, holder: Holder? }
@@ -109,11 +109,11 @@ fn relet(take tenancies: List<Tenancy>, letting: Letting) -> List<Tenancy> {
   kept
 }
 
-// Returns the premises with their true tenancies, and no bills. Lettings of others are ignored.
-pub fn corrected(id: Str, site: Premises, lettings: [Letting]) -> Premises {
+// Returns the premises' true tenancies. Lettings of others are ignored.
+pub fn corrected(id: Str, site: Premises, lettings: [Letting]) -> Occupancy {
   claim if are_apart(lettings) { are_made(lettings, id, site.tenancies, result.tenancies) }
 
-  var tenancies = site.tenancies.map(tenancy => tenancy.holder().tenancy(tenancy.period))
+  var tenancies = site.occupancy().tenancies
   for at, letting in lettings {
     invariant if are_apart(lettings) { are_made(lettings[..at], id, site.tenancies, tenancies) }
 
@@ -121,7 +121,7 @@ pub fn corrected(id: Str, site: Premises, lettings: [Letting]) -> Premises {
   }
 
   tenancies.sort_by(tenancy => tenancy.period.from)
-  Premises { address: site.address, tenancies, vacant: [], replaced: [] }
+  Occupancy { tenancies }
 }
 
 // The tenancies on just these days, with neighbors joined if they have the same holder.
@@ -132,7 +132,7 @@ pub fn held_during(site: Premises, period: Period) -> List<Tenancy> {
     }
   }
 
-  during = site.tenancies_during(period)
+  during = premises.during(site.tenancies, period)
   var found = List<Tenancy>()
   for at, tenancy in during {
     invariant every holder: Holder {

@@ -24,7 +24,7 @@ test "other tenancies are shortened, split or removed" {
   expect after([letting("cy", "2026-02-01", "2026-07-01")]) == "ann 1-2, cy 2-7, bo 7-9"
   expect after([letting(none, "2026-07-01", "2026-08-01")]) == "ann 1-3, ann 3-5, bo 6-7, bo 8-9"
   expect after([letting(none, "1970-01-01", "2200-01-01")]) == ""
-  expect corrected("1B", flat(), [letting(none, "1970-01-01", "2200-01-01")]) == flat()
+  expect corrected("1B", flat(), [letting(none, "1970-01-01", "2200-01-01")]) == flat().occupancy()
 }
 
 test "a corrected tenancy joins just those that it adjoins with the same customer and tariff" {

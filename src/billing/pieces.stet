@@ -3,7 +3,7 @@ part proofs/pieces
 
 import ./days { Day, Period, end_of_time }
 import ./limit { Standing }
-import ./premises { Bill, HeldBill, Holder, Premises, Replaced, Tenancy, lets }
+import ./premises { Bill, HeldBill, Holder, Occupancy, Premises, Replaced, Tenancy, lets }
 
 // What a line of a comparison is about. The first three are the billed customer's line for a bill,
 // and have all of its period. The others are new lines, each with a piece's period.
@@ -58,9 +58,9 @@ pub spec fn Line.is_apart_from(self, other: Line) -> Bool {
 // It starts from where its customer's bill stands, or else from zero. Its piece is all of the
 // bill's days in one of that customer's true tenancies, and it's only lost if they have no such
 // day.
-pub spec fn Line.comes_from(self, held: HeldBill, relet: Premises) -> Bool {
+pub spec fn Line.comes_from(self, held: HeldBill, occupancy: Occupancy) -> Bool {
   (@kind is :gained) == (held.holder?.customer != @customer)
-    and (@kind is not :lost or every tenancy in relet.tenancies {
+    and (@kind is not :lost or every tenancy in occupancy.tenancies {
       tenancy.customer != @customer or not tenancy.period.overlaps(@period)
     })
     and (if @kind.is_new() {
@@ -69,47 +69,48 @@ pub spec fn Line.comes_from(self, held: HeldBill, relet: Premises) -> Bool {
       @period == held.bill.period and @before == held.bill.standing
     })
     and if @piece() is some(piece) {
-      any tenancy in relet.tenancies {
+      any tenancy in occupancy.tenancies {
         tenancy.customer == @customer and tenancy.period.shared_with(held.bill.period) == piece
       }
     }
 }
 
-spec fn is_unlet(site: Premises, period: Period) -> Bool {
-  every tenancy in site.tenancies { not tenancy.period.overlaps(period) }
+spec fn is_unlet(occupancy: Occupancy, period: Period) -> Bool {
+  every tenancy in occupancy.tenancies { not tenancy.period.overlaps(period) }
 }
 
 // The period has no tenant, and couldn't be any longer.
-spec fn is_gap(site: Premises, period: Period) -> Bool {
-  is_unlet(site, period)
-    and (period.from == Day(0) or any each in site.tenancies { each.period.until == period.from })
+spec fn is_gap(occupancy: Occupancy, period: Period) -> Bool {
+  is_unlet(occupancy, period)
+    and (period.from == Day(0)
+      or any each in occupancy.tenancies { each.period.until == period.from })
     and (period.until == end_of_time
-      or any each in site.tenancies { each.period.from == period.until })
+      or any each in occupancy.tenancies { each.period.from == period.until })
 }
 
 // All of the bill's days are still its holder's, or else are still vacant.
-pub spec fn stays_whole(held: HeldBill, relet: Premises) -> Bool {
+pub spec fn stays_whole(held: HeldBill, relet: Occupancy) -> Bool {
   holder = held.holder else return is_unlet(relet, held.bill.period)
   lets(relet.tenancies, holder, held.bill.period)
 }
 
-pub spec fn all_stay_whole(was: Premises, relet: Premises) -> Bool {
+pub spec fn all_stay_whole(was: Premises, relet: Occupancy) -> Bool {
   every held: HeldBill {
     if was.holds(held) { stays_whole(held, relet) }
   }
 }
 
 // The periods that have no tenant, in order.
-fn gaps(site: Premises) -> List<Period> {
-  claim every gap in result { is_gap(site, gap) }
+fn gaps(occupancy: Occupancy) -> List<Period> {
+  claim every gap in result { is_gap(occupancy, gap) }
   claim every day: Day {
-    if day < end_of_time and not site.is_let_on(day) {
+    if day < end_of_time and not occupancy.is_let_on(day) {
       any gap in result { gap.has(day) }
     }
   }
 
   var found = List<Period>(), from = Day(0)
-  for tenancy in site.tenancies {
+  for tenancy in occupancy.tenancies {
     if from < tenancy.period.from { found.push(Period { from, until: tenancy.period.from }) }
     from = tenancy.period.until
   }
@@ -160,7 +161,7 @@ fn pieces_for(all: [HeldBill], holder: Holder?, days: Period, case: Str) -> List
   during.filter_map(held => piece_for(held, holder, days, case))
 }
 
-fn vacant_pieces(all: [HeldBill], relet: Premises, case: Str) -> List<Bill> {
+fn vacant_pieces(all: [HeldBill], relet: Occupancy, case: Str) -> List<Bill> {
   proved require premises.are_in_order(all)
   claim every piece in result {
     any held in all { held.bill.period.covers(piece.period) }
@@ -200,7 +201,7 @@ fn vacant_pieces(all: [HeldBill], relet: Premises, case: Str) -> List<Bill> {
   found
 }
 
-fn replaced(held: HeldBill, relet: Premises, case: Str) -> Replaced? {
+fn replaced(held: HeldBill, relet: Occupancy, case: Str) -> Replaced? {
   claim if held.holder is some(holder) and not lets(relet.tenancies, holder, held.bill.period) {
     result is some(found) and found.holder == holder and found.bill == held.bill
   }
@@ -208,7 +209,7 @@ fn replaced(held: HeldBill, relet: Premises, case: Str) -> Replaced? {
   claim if stays_whole(held, relet) { result is none }
 
   (holder, period) = (try held.holder, held.bill.period)
-  stays = relet.tenancies_during(period)
+  stays = premises.during(relet.tenancies, period)
     .any(each => each.period.covers(period) and each.holder() == holder)
   if stays { none } else { Replaced { holder, bill: held.bill, case } }
 }
@@ -231,7 +232,7 @@ pub spec fn are_pieces_of(pieces: [Bill], holder: Holder?, was: Premises, days: 
 }
 
 // `now` has the tenancies of `relet`, and each of them has its share of each bill of `was`.
-pub spec fn has_pieces(was: Premises, relet: Premises, now: [Tenancy]) -> Bool {
+pub spec fn has_pieces(was: Premises, relet: Occupancy, now: [Tenancy]) -> Bool {
   now.size == relet.tenancies.size and every t, tenancy in now {
     tenancy.holder() == relet.tenancies[t].holder()
       and tenancy.period == relet.tenancies[t].period
@@ -244,7 +245,7 @@ pub spec fn bills_same_days(was: Premises, now: Premises) -> Bool {
 }
 
 // Each bill that doesn't stay whole with its holder has joined the replaced ones.
-pub spec fn keeps_record(was: Premises, relet: Premises, now: Premises) -> Bool {
+pub spec fn keeps_record(was: Premises, relet: Occupancy, now: Premises) -> Bool {
   (every each in was.replaced { now.replaced.has(each) }) and every held: HeldBill {
     if was.holds(held) and held.holder is some(holder) {
       lets(relet.tenancies, holder, held.bill.period) or has_replaced(now, holder, held.bill)
@@ -252,7 +253,7 @@ pub spec fn keeps_record(was: Premises, relet: Premises, now: Premises) -> Bool 
   }
 }
 
-pub spec fn is_cut(was: Premises, relet: Premises, now: Premises) -> Bool {
+pub spec fn is_cut(was: Premises, relet: Occupancy, now: Premises) -> Bool {
   now.address == was.address
     and has_pieces(was, relet, now.tenancies)
     and bills_same_days(was, now)
@@ -260,7 +261,7 @@ pub spec fn is_cut(was: Premises, relet: Premises, now: Premises) -> Bool {
 }
 
 // The pieces have no day that wasn't billed, and each billed day that has no tenant.
-spec fn are_vacant_pieces(pieces: [Bill], was: Premises, relet: Premises) -> Bool {
+spec fn are_vacant_pieces(pieces: [Bill], was: Premises, relet: Occupancy) -> Bool {
   (every piece in pieces {
     any held: HeldBill { was.holds(held) and held.bill.period.covers(piece.period) }
   })
@@ -275,7 +276,7 @@ spec fn are_vacant_pieces(pieces: [Bill], was: Premises, relet: Premises) -> Boo
 
 // Gives the premises the tenancies of `relet`, and divides its billed days among those and the gaps
 // between them. The new pieces have yet to be priced.
-pub fn cut(site: Premises, relet: Premises, case: Str) -> Premises {
+pub fn cut(site: Premises, relet: Occupancy, case: Str) -> Premises {
   claim is_cut(site, relet, result)
   claim if all_stay_whole(site, relet) { result.has_same_bills(site) }
 

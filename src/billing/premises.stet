@@ -50,6 +50,19 @@ pub data Premises {
   replaced: List<Replaced> = [],
 } where are_let_once(tenancies) and are_billed_once(vacant) and are_unlet(vacant, tenancies)
 
+// Who holds an address on which days, apart from what they were billed.
+pub data Occupancy { tenancies: List<Tenancy> }
+  where are_let_once(tenancies) and tenancies.all(tenancy => tenancy.bills.is_empty())
+
+pub fn Premises.occupancy(self) -> Occupancy {
+  claim result.tenancies.size == @tenancies.size and every i, tenancy in @tenancies {
+    result.tenancies[i].holder() == tenancy.holder()
+      and result.tenancies[i].period == tenancy.period
+  }
+
+  Occupancy { tenancies: @tenancies.map(tenancy => tenancy.holder().tenancy(tenancy.period)) }
+}
+
 // It has no holder if it's a vacant piece.
 pub data HeldBill { holder: Holder?, bill: Bill }
 
@@ -145,9 +158,7 @@ fn are_unlet(pieces: [Bill], tenancies: [Tenancy]) -> Bool {
   })
 }
 
-pub fn Premises.tariffs(self) -> List<Text> { @tenancies.map(tenancy => tenancy.tariff) }
-
-pub fn Premises.is_let_on(self, day: Day) -> Bool {
+pub fn Occupancy.is_let_on(self, day: Day) -> Bool {
   claim result == any each in @tenancies { each.period.has(day) }
 
   next = @tenancies.get(@tenancies.partition_point(each => each.period.until <= day))
@@ -155,9 +166,10 @@ pub fn Premises.is_let_on(self, day: Day) -> Bool {
 }
 
 // The tenancies that share a day with the period.
-pub fn Premises.tenancies_during(self, period: Period) -> [Tenancy] {
-  claim every each in result { @tenancies.has(each) }
-  claim every each in @tenancies {
+pub fn during(tenancies: [Tenancy], period: Period) -> [Tenancy] {
+  proved require are_let_once(tenancies)
+  claim every each in result { tenancies.has(each) }
+  claim every each in tenancies {
     if each.period.overlaps(period) { result.has(each) }
   }
 
@@ -165,7 +177,7 @@ pub fn Premises.tenancies_during(self, period: Period) -> [Tenancy] {
     every i in 0..j { result[i].period.until <= result[j].period.from }
   }
 
-  rest = @tenancies[@tenancies.partition_point(each => each.period.until <= period.from)..]
+  rest = tenancies[tenancies.partition_point(each => each.period.until <= period.from)..]
   rest[..rest.partition_point(each => each.period.from < period.until)]
 }
 

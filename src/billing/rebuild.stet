@@ -4,7 +4,7 @@ import ./comparisons { Comparison, CorrectedBill, compare }
 import ./days { Day, Period }
 import ./meters { Meter }
 import ./pieces { Line, LineKind }
-import ./premises { Bill, HeldBill, Premises, Tenancy }
+import ./premises { Bill, HeldBill, Occupancy, Premises, Tenancy }
 import ./refusals { blocked }
 import ./sharing { Share, Target }
 import ./spans { Span }
@@ -13,11 +13,11 @@ import ./tariffs { Tariff }
 
 // The records that a case needs, with its corrections made: every meter of the premises that it
 // touches, and all the premises that those meters have served. `premises` has those as they're
-// stored, and `relet` has the same ones with their true tenancies.
+// stored, and `occupancy` has the true tenancies of each.
 pub data Books {
   meters: Map<Text, Meter>,
   premises: Map<Text, Premises>,
-  relet: Map<Text, Premises>,
+  occupancy: Map<Text, Occupancy>,
   tariffs: Map<Text, Tariff>,
 }
 
@@ -36,7 +36,7 @@ pub data Rebuilt { comparisons: List<Comparison>, reconciliation: Reconciliation
 
 spec fn Books.is_tenant(self, customer: Str, id: Str, days: Period?) -> Bool {
   period = days else return true
-  @relet.get(id) is some(site) and any tenancy in site.tenancies {
+  @occupancy.get(id) is some(site) and any tenancy in site.tenancies {
     tenancy.customer == customer
       and tenancy.period.from <= period.from
       and period.until <= tenancy.period.until
@@ -48,26 +48,26 @@ pub spec fn is_touched(touched: [Span], id: Str, period: Period) -> Bool {
 }
 
 // The line comes from a bill or a vacant piece that has a touched day.
-pub spec fn is_wanted(line: Line, site: Premises, relet: Premises, touched: [Span]) -> Bool {
+pub spec fn is_wanted(line: Line, site: Premises, occupancy: Occupancy, touched: [Span]) -> Bool {
   any held: HeldBill {
     site.holds(held)
       and is_touched(touched, line.premises, held.bill.period)
-      and line.comes_from(held, relet)
+      and line.comes_from(held, occupancy)
   }
 }
 
 pub spec fn Books.wants(self, line: Line, touched: [Span]) -> Bool {
   @premises.get(line.premises) is some(site)
-    and @relet.get(line.premises) is some(relet)
-    and is_wanted(line, site, relet, touched)
+    and @occupancy.get(line.premises) is some(occupancy)
+    and is_wanted(line, site, occupancy, touched)
 }
 
 // There's a target for the billed customer, and one for each piece that has a tenant.
-spec fn has_targets(targets: [Target], id: Str, held: HeldBill, relet: Premises) -> Bool {
+spec fn has_targets(targets: [Target], id: Str, held: HeldBill, occupancy: Occupancy) -> Bool {
   (if held.holder is some(billed) {
     any target in targets { target.line().is_for_bill(id, billed.customer, held.bill) }
   })
-    and every tenancy in relet.tenancies {
+    and every tenancy in occupancy.tenancies {
       if tenancy.period.shared_with(held.bill.period) is some(piece) {
         any target in targets { target.line().is_for_piece(id, tenancy.customer, piece) }
       }
@@ -78,12 +78,12 @@ spec fn has_touched_targets(
   targets: [Target],
   id: Str,
   site: Premises,
-  relet: Premises,
+  occupancy: Occupancy,
   touched: [Span],
 ) -> Bool {
   every held: HeldBill {
     if site.holds(held) and is_touched(touched, id, held.bill.period) {
-      has_targets(targets, id, held, relet)
+      has_targets(targets, id, held, occupancy)
     }
   }
 }
@@ -93,22 +93,22 @@ spec fn ends_by(target: Target, day: Day) -> Bool {
 }
 
 // The lines that come of one bill or vacant piece, in the order of their pieces.
-fn targets_for(id: Str, held: HeldBill, relet: Premises) -> List<Target> {
-  claim sharing.are_apart(result) and has_targets(result, id, held, relet)
+fn targets_for(id: Str, held: HeldBill, occupancy: Occupancy) -> List<Target> {
+  claim sharing.are_apart(result) and has_targets(result, id, held, occupancy)
   claim every target in result {
     target.premises == id
       and held.bill.period.covers(target.bill.period)
-      and target.line().comes_from(held, relet)
+      and target.line().comes_from(held, occupancy)
   }
 
-  during = relet.tenancies_during(held.bill.period)
+  during = premises.during(occupancy.tenancies, held.bill.period)
   var targets = List<Target>(), has_line = false
   for at, tenancy in during {
     invariant sharing.are_apart(targets)
     invariant every target in targets {
       target.premises == id
         and held.bill.period.covers(target.bill.period)
-        and target.line().comes_from(held, relet)
+        and target.line().comes_from(held, occupancy)
     }
 
     invariant every target in targets {
@@ -169,10 +169,10 @@ fn targets_for(id: Str, held: HeldBill, relet: Premises) -> List<Target> {
 }
 
 // The lines for one premises' bills that have a touched day, in order.
-fn targets_at(id: Str, site: Premises, relet: Premises, touched: [Span]) -> List<Target> {
-  claim sharing.are_apart(result) and has_touched_targets(result, id, site, relet, touched)
+fn targets_at(id: Str, site: Premises, occupancy: Occupancy, touched: [Span]) -> List<Target> {
+  claim sharing.are_apart(result) and has_touched_targets(result, id, site, occupancy, touched)
   claim every target in result {
-    target.premises == id and is_wanted(target.line(), site, relet, touched)
+    target.premises == id and is_wanted(target.line(), site, occupancy, touched)
   }
 
   periods = touched.filter(each => each.premises == id).map(each => each.period)
@@ -180,7 +180,7 @@ fn targets_at(id: Str, site: Premises, relet: Premises, touched: [Span]) -> List
   var targets = List<Target>()
   for at, held in all {
     invariant every target in targets {
-      target.premises == id and is_wanted(target.line(), site, relet, touched)
+      target.premises == id and is_wanted(target.line(), site, occupancy, touched)
     }
 
     invariant every target in targets {
@@ -191,11 +191,11 @@ fn targets_at(id: Str, site: Premises, relet: Premises, touched: [Span]) -> List
     }
 
     invariant every i in 0..at {
-      if is_touched(touched, id, all[i].bill.period) { has_targets(targets, id, all[i], relet) }
+      if is_touched(touched, id, all[i].bill.period) { has_targets(targets, id, all[i], occupancy) }
     }
 
     if periods.any(period => period.overlaps(held.bill.period)) {
-      targets.append(targets_for(id, held, relet))
+      targets.append(targets_for(id, held, occupancy))
     }
   }
 
@@ -207,7 +207,8 @@ pub fn Books.targets(self, touched: [Span]) -> List<Target> {
   claim sharing.are_apart(result)
   claim every target in result { @wants(target.line(), touched) }
   claim every id, site in @premises {
-    @relet.get(id) is some(relet) and has_touched_targets(result, id, site, relet, touched)
+    @occupancy.get(id) is some(occupancy)
+      and has_touched_targets(result, id, site, occupancy, touched)
   }
 
   var targets = List<Target>()
@@ -215,7 +216,7 @@ pub fn Books.targets(self, touched: [Span]) -> List<Target> {
     invariant sharing.are_apart(targets)
       and every target in targets { not _rest.has(target.premises) }
 
-    targets.append(targets_at(id, site, @relet[id], touched))
+    targets.append(targets_at(id, site, @occupancy[id], touched))
   }
 
   targets
@@ -380,9 +381,14 @@ fn compare_each(
 }
 
 // The billed customer has a line for the bill, and each true tenant has one for their piece of it.
-pub spec fn has_lines_for(all: [Comparison], id: Str, held: HeldBill, relet: Premises) -> Bool {
+pub spec fn has_lines_for(
+  all: [Comparison],
+  id: Str,
+  held: HeldBill,
+  occupancy: Occupancy,
+) -> Bool {
   (if held.holder is some(billed) { is_compared(all, billed.customer, id, held.bill) })
-    and every tenancy in relet.tenancies {
+    and every tenancy in occupancy.tenancies {
       if tenancy.period.shared_with(held.bill.period) is some(piece) {
         is_charged(all, tenancy.customer, id, piece)
       }
@@ -393,12 +399,12 @@ pub spec fn has_touched_bills(
   all: [Comparison],
   id: Str,
   site: Premises,
-  relet: Premises,
+  occupancy: Occupancy,
   touched: [Span],
 ) -> Bool {
   every held: HeldBill {
     if site.holds(held) and is_touched(touched, id, held.bill.period) {
-      has_lines_for(all, id, held, relet)
+      has_lines_for(all, id, held, occupancy)
     }
   }
 }
@@ -407,12 +413,13 @@ pub proof fn fewer_are_touched(
   all: [Comparison],
   id: Str,
   site: Premises,
-  relet: Premises,
+  occupancy: Occupancy,
   more: [Span],
   fewer: [Span],
 ) {
-  require has_touched_bills(all, id, site, relet, more) and every each in fewer { more.has(each) }
-  claim has_touched_bills(all, id, site, relet, fewer)
+  require has_touched_bills(all, id, site, occupancy, more)
+    and every each in fewer { more.has(each) }
+  claim has_touched_bills(all, id, site, occupancy, fewer)
 }
 
 pub proof fn wanted_by_either(books: Books, line: Line, first: [Span], second: [Span]) {
@@ -428,7 +435,7 @@ pub spec fn Books.adds_up(self, all: [Comparison], sums: Reconciliation) -> Bool
   usage_of(all) == sums.rebuilt
     and sums.rebuilt + sums.vacant + sums.elsewhere == recorded
     and sums.recorded.sum(each => each.usage) == recorded
-    and sums.vacant == sharing.vacant_usage(@meters.values(), @relet, sums.period)
+    and sums.vacant == sharing.vacant_usage(@meters.values(), @occupancy, sums.period)
 }
 
 // Each line's piece is inside its customer's true tenancy, and has the usage of its own days and
@@ -457,8 +464,8 @@ pub fn Books.rebuild(self, touched: [Span], cutoff: Day, case_meters: CaseMeters
   // Every touched bill is rebuilt, just once, and no other.
   claim if succeeds {
     every id, site in @premises {
-      @relet.get(id) is some(relet)
-        and has_touched_bills(result?.comparisons else [], id, site, relet, touched)
+      @occupancy.get(id) is some(occupancy)
+        and has_touched_bills(result?.comparisons else [], id, site, occupancy, touched)
     }
   }
 
@@ -476,7 +483,7 @@ pub fn Books.rebuild(self, touched: [Span], cutoff: Day, case_meters: CaseMeters
   until = try spans.map(span => span.period.until).max()
   window = Period { from, until }
   @check_all_metered(spans)
-  divided = sharing.share_out(@meters.values(), @relet, targets, window)
+  divided = sharing.share_out(@meters.values(), @occupancy, targets, window)
   reconciliation = Reconciliation {
     period: window,
     recorded: @meters.map((id, meter) => MeterUsage { meter: id, usage: meter.recorded(window) }),

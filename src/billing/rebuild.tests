@@ -23,7 +23,7 @@ fn rebuild_flat(site: Premises, all: [Meter], touched: Period, facts: [Letting])
   books = Books {
     meters: Map.of(all, each => ("M{each.first_read()}", each)),
     premises: Map.of_pairs([("1A", site)]),
-    relet: Map.of_pairs([("1A", lettings.corrected("1A", site, facts))]),
+    occupancy: Map.of_pairs([("1A", lettings.corrected("1A", site, facts))]),
     tariffs: flat_rate(),
   }
 
@@ -125,7 +125,7 @@ fn nets(billed_on: Str, by_cutoff: Int, facts: [Letting]) -> List<Money> {
   var books = Books {
     meters: Map.of_pairs([("M", meter("1A", readings))]),
     premises: Map.of_pairs([("1A", site)]),
-    relet: Map.of_pairs([("1A", lettings.corrected("1A", site, facts))]),
+    occupancy: Map.of_pairs([("1A", lettings.corrected("1A", site, facts))]),
     tariffs: flat_rate(),
   }
 

@@ -5,7 +5,7 @@ part proofs/sharing
 import ./days { Day, Period }
 import ./meters { Meter }
 import ./pieces { Line, LineKind }
-import ./premises { Bill, Premises }
+import ./premises { Bill, Occupancy }
 
 // A line that's to be worked out, and whose it is. For a new line, the bill is a blank piece.
 pub data Target {
@@ -74,39 +74,39 @@ pub spec fn is_daily_usage(daily: [Int], meters: [Meter], premises: Str, days: P
 }
 
 // What a meter recorded during a day, if the premises that it served then had no tenant.
-spec fn unlet(meter: Meter, sites: Map<Text, Premises>, day: Int) -> Int {
+spec fn unlet(meter: Meter, sites: Map<Text, Occupancy>, day: Int) -> Int {
   if not (0 <= day < 84_006) { return 0 }
   site = sites.get(meter.premises_on(Day(day))) else return 0
   if is_let(site, day) { 0 } else { meter.register(Day(day + 1)) - meter.register(Day(day)) }
 }
 
-spec fn is_let(site: Premises, day: Int) -> Bool {
+spec fn is_let(site: Occupancy, day: Int) -> Bool {
   any tenancy in site.tenancies { Int(tenancy.period.from) <= day < Int(tenancy.period.until) }
 }
 
-pub spec fn is_let_for(site: Premises, days: Period?) -> Bool {
+pub spec fn is_let_for(site: Occupancy, days: Period?) -> Bool {
   period = days else return true
   any tenancy in site.tenancies {
     tenancy.period.from <= period.from and period.until <= tenancy.period.until
   }
 }
 
-pub spec fn vacant_usage(meters: [Meter], sites: Map<Text, Premises>, window: Period) -> Int {
+pub spec fn vacant_usage(meters: [Meter], sites: Map<Text, Occupancy>, window: Period) -> Int {
   meters.sum(
     meter => range_list(0, window.days()).sum(i => unlet(meter, sites, Int(window.from) + i))
   )
 }
 
 // The part of one premises' usage, on the first `count` days from `first_day`, that had no tenant.
-spec fn vacant_at(site: Premises, first_day: Int, daily: [Int], count: Int) -> Int {
+spec fn vacant_at(site: Occupancy, first_day: Int, daily: [Int], count: Int) -> Int {
   range_list(0, count).sum(i => if is_let(site, first_day + i) { 0 } else { daily.get(i) else 0 })
 }
 
-spec fn vacant_in(usage: Usage, sites: Map<Text, Premises>, window: Period) -> Int {
+spec fn vacant_in(usage: Usage, sites: Map<Text, Occupancy>, window: Period) -> Int {
   usage.entry_list().sum(entry => vacant_of(entry.key, entry.value, sites, window))
 }
 
-spec fn vacant_of(id: Str, daily: [Int], sites: Map<Text, Premises>, window: Period) -> Int {
+spec fn vacant_of(id: Str, daily: [Int], sites: Map<Text, Occupancy>, window: Period) -> Int {
   site = sites.get(id) else return 0
   vacant_at(site, Int(window.from), daily, window.days())
 }
@@ -122,7 +122,7 @@ fn add_meter(edit usage: Usage, meter: Meter, window: Period) {
   proved require every _, daily in usage { daily.size == window.days() }
   claim every _, daily in usage { daily.size == window.days() }
   claim total_of(usage) == total_of(old usage) + meter.recorded(window)
-  claim every sites: Map<Text, Premises> {
+  claim every sites: Map<Text, Occupancy> {
     vacant_in(usage, sites, window)
       == vacant_in(old usage, sites, window)
         + range_list(0, window.days()).sum(i => unlet(meter, sites, Int(window.from) + i))
@@ -174,7 +174,7 @@ fn add_day(edit usage: Usage, id: Str, window: Period, at: Int, used: Int) {
     }
   }
 
-  claim every sites: Map<Text, Premises> {
+  claim every sites: Map<Text, Occupancy> {
     vacant_in(usage, sites, window) - vacant_in(old usage, sites, window)
       == if sites.get(id) is some(site) and not is_let(site, Int(window.from) + at) {
         used
@@ -197,7 +197,7 @@ fn deliver(meters: [Meter], window: Period) -> Usage {
     }
   }
 
-  claim every sites: Map<Text, Premises> {
+  claim every sites: Map<Text, Occupancy> {
     vacant_in(result, sites, window) == vacant_usage(meters, sites, window)
   }
 
@@ -213,7 +213,7 @@ fn deliver(meters: [Meter], window: Period) -> Usage {
       }
     }
 
-    invariant every sites: Map<Text, Premises> {
+    invariant every sites: Map<Text, Occupancy> {
       vacant_in(usage, sites, window) == vacant_usage(meters[..at], sites, window)
     }
 
@@ -231,7 +231,7 @@ fn deliver(meters: [Meter], window: Period) -> Usage {
 }
 
 // Shares out one premises' usage. Its targets are in order, and inside the window.
-fn share_site(site: Premises, targets: [Target], window: Period, daily: [Int]) -> Sharing {
+fn share_site(site: Occupancy, targets: [Target], window: Period, daily: [Int]) -> Sharing {
   require daily.size == window.days()
   proved require every target in targets { is_let_for(site, target.piece()) }
   claim result.total() == daily.sum()
@@ -272,7 +272,7 @@ spec fn days_of(daily: [Int], window: Period, days: Period?) -> [Int] {
   daily[window.days_before(period.from)..window.days_before(period.until)]
 }
 
-fn Sharing.add_leftover(edit self, site: Premises, first_day: Day, daily: [Int]) {
+fn Sharing.add_leftover(edit self, site: Occupancy, first_day: Day, daily: [Int]) {
   claim @vacant + @elsewhere == old @vacant + old @elsewhere + daily.sum()
   claim @vacant == old @vacant + vacant_at(site, Int(first_day), daily, daily.size)
 
@@ -281,10 +281,11 @@ fn Sharing.add_leftover(edit self, site: Premises, first_day: Day, daily: [Int])
   }
 }
 
-// `sites` has all the premises that the meters served. The targets of any one of them are in order.
+// `sites` has who held all the premises that the meters served. The targets of any one of them are
+// in order.
 pub fn share_out(
   meters: [Meter],
-  sites: Map<Text, Premises>,
+  sites: Map<Text, Occupancy>,
   targets: [Target],
   window: Period,
 ) -> Sharing {

@@ -8,9 +8,9 @@ fn target(premises: Str, from: Str, until: Str) -> Target {
 }
 
 // Both flats are let for the first ten days of January, and empty after that.
-fn flats() -> Map<Text, Premises> {
+fn flats() -> Map<Text, Occupancy> {
   tenancy = Tenancy { customer: "ann", tariff: "home", period: period("2026-01-01", "2026-01-11") }
-  Map.of(["1A", "1B"], id => (Text(id), Premises { address: "High Street", tenancies: [tenancy] }))
+  Map.of(["1A", "1B"], id => (Text(id), Occupancy { tenancies: [tenancy] }))
 }
 
 test "usage follows the meter to its premises, and empty days go on nobody's bill" {

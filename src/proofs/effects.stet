@@ -16,8 +16,10 @@ proof fn each_day_is_listed_once(all: [Comparison], bills: [CorrectedBill]) {
   claim agree_on_each_bill(bills)
 }
 
-proof fn piece_is_cut(was: Premises, relet: Premises?, cut: Premises, held: HeldBill, line: Line) {
-  require is_cut(was, relet, cut) and was.holds(held) and line.comes_from(held, relet else was)
+proof fn piece_is_cut(was: Premises, relet: Occupancy?, cut: Premises, held: HeldBill, line: Line) {
+  require is_cut(was, relet, cut)
+    and was.holds(held)
+    and line.comes_from(held, relet else was.occupancy())
   claim if line.piece() is some(piece) {
     any tenancy in cut.tenancies {
       tenancy.customer == line.customer and any bill in tenancy.bills { bill.period == piece }
@@ -25,7 +27,7 @@ proof fn piece_is_cut(was: Premises, relet: Premises?, cut: Premises, held: Held
   }
 
   piece = line.piece() else return
-  tenancies = (relet else was).tenancies
+  tenancies = (relet else was.occupancy()).tenancies
   if tenancies.find_where(
     each => each.customer == line.customer and each.period.shared_with(held.bill.period) == piece
   ) is some(t) {
@@ -44,7 +46,7 @@ proof fn piece_is_cut(was: Premises, relet: Premises?, cut: Premises, held: Held
 
 proof fn line_is_saved(
   was: Premises,
-  relet: Premises?,
+  relet: Occupancy?,
   cut: Premises,
   now: Premises,
   bills: [CorrectedBill],
@@ -55,7 +57,7 @@ proof fn line_is_saved(
     and is_corrected(bill.premises, cut, now, bills)
     and bills.has(bill)
   require any held: HeldBill {
-    was.holds(held) and bill.line(customer).comes_from(held, relet else was)
+    was.holds(held) and bill.line(customer).comes_from(held, relet else was.occupancy())
   }
 
   claim bill.kind.is_new() or was.has_bill(customer, bill.period, bill.before)
@@ -63,7 +65,7 @@ proof fn line_is_saved(
 
   prove every held: HeldBill {
     if was.holds(held)
-        and bill.line(customer).comes_from(held, relet else was)
+        and bill.line(customer).comes_from(held, relet else was.occupancy())
         and bill.piece() is some(piece) {
       any tenancy in cut.tenancies {
         tenancy.customer == customer and any each in tenancy.bills { each.period == piece }
@@ -144,7 +146,7 @@ proof fn same_days_are_let(
   all: [Letting],
   id: Text,
   was: Premises,
-  relet: Premises,
+  relet: Occupancy,
   cut: Premises,
   now: Premises,
 ) {
@@ -162,7 +164,7 @@ spec data Reletting {
   all: List<Letting>,
   id: Text,
   was: Premises,
-  relet: Premises,
+  relet: Occupancy,
   cut: Premises,
   now: Premises,
 }
@@ -180,7 +182,7 @@ spec fn Reletting.is_done(self, lines: [Comparison], bills: [CorrectedBill]) -> 
 
 proof fn whole_bill_stays(
   was: Premises,
-  relet: Premises,
+  relet: Occupancy,
   cut: Premises,
   now: Premises,
   holder: Holder,
@@ -213,7 +215,7 @@ proof fn stays_unless_relet(
   all: [Letting],
   id: Text,
   was: Premises,
-  relet: Premises,
+  relet: Occupancy,
   held: HeldBill,
   tenancy: Tenancy,
 ) {
@@ -350,7 +352,7 @@ proof fn stays_whole(
   all: [Letting],
   id: Text,
   was: Premises,
-  relet: Premises,
+  relet: Occupancy,
   lines: [Comparison],
   held: HeldBill,
 ) {
@@ -373,7 +375,7 @@ proof fn is_only_relet(
   all: [Letting],
   id: Text,
   was: Premises,
-  relet: Premises,
+  relet: Occupancy,
   now: Premises,
   lines: [Comparison],
 ) {

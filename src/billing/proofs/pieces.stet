@@ -11,7 +11,7 @@ proof fn billed_day_has_a_bill(site: Premises, day: Day) {
   }
 }
 
-proof fn day_is_kept(was: Premises, relet: Premises, now: Premises, day: Day) {
+proof fn day_is_kept(was: Premises, relet: Occupancy, now: Premises, day: Day) {
   require has_pieces(was, relet, now.tenancies) and are_vacant_pieces(now.vacant, was, relet)
   claim now.is_billed_on(day) == was.is_billed_on(day)
 
@@ -19,7 +19,7 @@ proof fn day_is_kept(was: Premises, relet: Premises, now: Premises, day: Day) {
   prove if now.is_billed_on(day) { was.is_billed_on(day) }
 }
 
-proof fn same_bills_are_held(was: Premises, relet: Premises, now: Premises) {
+proof fn same_bills_are_held(was: Premises, relet: Occupancy, now: Premises) {
   require all_stay_whole(was, relet) and has_pieces(was, relet, now.tenancies)
   require are_vacant_pieces(now.vacant, was, relet)
   require every piece in now.vacant { was.vacant.has(piece) }

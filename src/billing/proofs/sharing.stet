@@ -2,7 +2,7 @@
 part of sharing
 
 proof fn one_day_changes(
-  site: Premises,
+  site: Occupancy,
   first_day: Int,
   was: [Int],
   now: [Int],
@@ -17,7 +17,7 @@ proof fn one_day_changes(
   if count > 0 { one_day_changes(site, first_day, was, now, at, count - 1) }
 }
 
-proof fn none_is_vacant(site: Premises, first_day: Int, daily: [Int], count: Int) {
+proof fn none_is_vacant(site: Occupancy, first_day: Int, daily: [Int], count: Int) {
   require 0 <= count <= daily.size
   require every i in 0..count { daily[i] == 0 or is_let(site, first_day + i) }
   claim vacant_at(site, first_day, daily, count) == 0
@@ -25,7 +25,7 @@ proof fn none_is_vacant(site: Premises, first_day: Int, daily: [Int], count: Int
   if count > 0 { none_is_vacant(site, first_day, daily, count - 1) }
 }
 
-proof fn vacant_joins(site: Premises, first_day: Int, daily: [Int], from: Int, until: Int) {
+proof fn vacant_joins(site: Occupancy, first_day: Int, daily: [Int], from: Int, until: Int) {
   require 0 <= from <= until <= daily.size
   claim vacant_at(site, first_day, daily, until)
     == vacant_at(site, first_day, daily, from)
@@ -37,7 +37,7 @@ proof fn vacant_joins(site: Premises, first_day: Int, daily: [Int], from: Int, u
 proof fn one_day_is_added(id: Str, window: Period, was: [Int], now: [Int], at: Int) {
   require 0 <= at < was.size and was.size == window.days() and now.size == was.size
   require every i in 0..was.size { i == at or now[i] == was[i] }
-  claim every sites: Map<Text, Premises> {
+  claim every sites: Map<Text, Occupancy> {
     vacant_of(id, now, sites, window) - vacant_of(id, was, sites, window)
       == if sites.get(id) is some(site) and not is_let(site, Int(window.from) + at) {
         now[at] - was[at]
@@ -50,7 +50,7 @@ proof fn one_day_is_added(id: Str, window: Period, was: [Int], now: [Int], at: I
     }
   }
 
-  claim every sites: Map<Text, Premises> {
+  claim every sites: Map<Text, Occupancy> {
     if every used in was { used == 0 } { vacant_of(id, was, sites, window) == 0 }
   } by {
     if sites.get(id) is some(site) { none_is_vacant(site, Int(window.from), was, window.days()) }
