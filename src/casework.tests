@@ -1,7 +1,7 @@
 // Compares whole cases with the slow model in model.tests, on made-up buildings.
 import random
 import ./billing/cases { Figures }
-import ./billing/comparisons { CorrectedBill }
+import ./billing/comparisons { Line }
 import ./billing/corrections { Correction, TrueReading, TrueTenancy }
 import ./billing/limit
 import ./billing/policy { Policy }
@@ -74,10 +74,10 @@ fn Round.check_tenancies(self, state: State) {
 }
 
 // The line that's on file for one of the model's.
-fn Round.filed(self, state: State, line: ModelLine) -> CorrectedBill {
+fn Round.filed(self, state: State, line: ModelLine) -> Line {
   comparison = state.comparisons.get((@id, Text(line.customer()))) else panic("they have a line")
   (id, period) = ("F{line.was.tenancy.flat}", span(line.was.from, line.was.until))
-  comparison.bills.first_where(bill => bill.premises == id and bill.period == period)
+  comparison.lines.first_where(each => each.premises == id and each.period == period)
     else panic("it's among them")
 }
 
@@ -141,7 +141,7 @@ fn Round.check_customer(self, state: State, customer: Str) {
   comparison = state.comparisons.get((@id, customer)) else return
 
   expect comparison.net().units == owed(@before, @after, own, @terms.cutoff)
-  expect comparison.bills.sorted_by(bill => bill.premises[..])
+  expect comparison.lines.sorted_by(line => line.premises[..])
     == own.map(line => @filed(state, line))
 }
 

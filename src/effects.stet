@@ -4,11 +4,11 @@ part proofs/effects
 
 import server/store
 import ./billing/appeals { Notice }
-import ./billing/comparisons { Comparison, CorrectedBill }
+import ./billing/comparisons { Comparison, Line }
 import ./billing/corrections { Correction }
 import ./billing/lettings { Letting }
 import ./billing/meters { Meter }
-import ./billing/pieces { Line }
+import ./billing/pieces { Subject }
 import ./billing/premises { Bill, HeldBill, Holder, Occupancy, Premises, Tenancy }
 import ./billing/rebuild
 import ./history
@@ -44,17 +44,17 @@ pub fn put_into_effect(edit state: State, id: Str, outcome: Outcome, notice: Not
     notices: state.notices,
   })
 
-  bills = outcome.comparisons.flat_map(each => each.bills)
-  proof each_day_is_listed_once(outcome.comparisons, bills)
+  lines = outcome.comparisons.flat_map(each => each.lines)
+  proof each_day_is_listed_once(outcome.comparisons, lines)
   save_meters(edit state, outcome.meters)
   cut_bills(edit state.premises, id, outcome.relet)
   spec cut = state
-  correct_bills(edit state.premises, id, bills)
+  correct_bills(edit state.premises, id, lines)
   give_notices(edit state, id, outcome.comparisons, notice)
 
   spec all = corrections.lettings_of(state.cases.row(id)?.proposal.corrections else [])
-  prove are_cut_and_corrected(old state, cut, state, outcome, bills)
-  proof lines_are_saved(old state, cut, state, outcome, bills)
+  prove are_cut_and_corrected(old state, cut, state, outcome, lines)
+  proof lines_are_saved(old state, cut, state, outcome, lines)
   prove every site: Text {
     history.is_changed_as_shown(
       old state,
@@ -65,7 +65,7 @@ pub fn put_into_effect(edit state: State, id: Str, outcome: Outcome, notice: Not
       state.premises.row(site),
     )
   } by {
-    is_changed_as_shown(old state, cut, state, id, all, outcome, bills, site)
+    is_changed_as_shown(old state, cut, state, id, all, outcome, lines, site)
   }
 }
 
@@ -139,9 +139,9 @@ fn give_notices(edit state: State, id: Str, all: [Comparison], notice: Notice) {
   for each in all { state.notices.insert((each.customer, id), notice) }
 }
 
-spec fn agree_on_each_bill(bills: [CorrectedBill]) -> Bool {
-  every a in bills {
-    every b in bills {
+spec fn agree_on_each_bill(lines: [Line]) -> Bool {
+  every a in lines {
+    every b in lines {
       if a.premises == b.premises and a.piece() is some(piece) and b.piece()?.from == piece.from {
         a.after == b.after
       }
@@ -151,16 +151,16 @@ spec fn agree_on_each_bill(bills: [CorrectedBill]) -> Bool {
 
 // Those of the site's bills that are in the list stand where it says, and the rest are as they
 // were.
-spec fn is_corrected(id: Text, was: Premises?, now: Premises?, bills: [CorrectedBill]) -> Bool {
+spec fn is_corrected(id: Text, was: Premises?, now: Premises?, lines: [Line]) -> Bool {
   site = was else return now is none
   saved = now else return false
   saved.is_laid_out_as(site) and every t, tenancy in site.tenancies {
     every b, bill in tenancy.bills {
       saved.bill_at(t, b) is some(new)
-        and (new == bill or any each in bills {
+        and (new == bill or any each in lines {
           each.premises == id and each.piece()?.from == bill.period.from
         })
-        and every each in bills {
+        and every each in lines {
           if each.premises == id and each.piece()?.from == bill.period.from {
             new.standing == each.after
           }
@@ -169,23 +169,23 @@ spec fn is_corrected(id: Text, was: Premises?, now: Premises?, bills: [Corrected
   }
 }
 
-fn correct_bills(edit sites: store.Table<Text, Premises>, case: Str, bills: [CorrectedBill]) {
-  proved require agree_on_each_bill(bills)
-  claim every id: Text { is_corrected(id, (old sites).row(id), sites.row(id), bills) }
+fn correct_bills(edit sites: store.Table<Text, Premises>, case: Str, lines: [Line]) {
+  proved require agree_on_each_bill(lines)
+  claim every id: Text { is_corrected(id, (old sites).row(id), sites.row(id), lines) }
 
-  groups = bills.group_by(bill => bill.premises).entry_list()
+  groups = lines.group_by(line => line.premises).entry_list()
   for at, group in groups {
     invariant every id: Text {
       if any i in 0..at { groups[i].key == id } {
-        is_corrected(id, (old sites).row(id), sites.row(id), bills)
+        is_corrected(id, (old sites).row(id), sites.row(id), lines)
       } else {
         sites.row(id) == (old sites).row(id)
       }
     }
 
     var site = sites.get(group.key) else panic("premises are never removed")
-    standings = group.value.filter_map(bill => ((try bill.piece()).from, bill.after))
-    prove every each in bills {
+    standings = group.value.filter_map(line => ((try line.piece()).from, line.after))
+    prove every each in lines {
       if each.premises == group.key and each.piece() is some(piece) {
         standings.has((piece.from, each.after))
       }
@@ -196,18 +196,18 @@ fn correct_bills(edit sites: store.Table<Text, Premises>, case: Str, bills: [Cor
     }
 
     by_day = Map.of_pairs(standings)
-    prove every each in bills {
+    prove every each in lines {
       if each.premises == group.key and each.piece() is some(piece) {
         by_day.get(piece.from) == each.after
       }
     }
 
     prove every from, _ in by_day {
-      any each in bills { each.premises == group.key and each.piece()?.from == from }
+      any each in lines { each.premises == group.key and each.piece()?.from == from }
     }
 
     site.correct_bills(by_day, case)
-    prove is_corrected(group.key, (old sites).row(group.key), site, bills)
+    prove is_corrected(group.key, (old sites).row(group.key), site, lines)
     sites.put(group.key, site)
   }
 }

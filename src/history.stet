@@ -24,8 +24,8 @@ fn applies_a_case(before: State, after: State) -> Bool {
 // One of the case's lines leaves the bill that begins on this day where it now stands.
 pub spec fn is_shown(state: State, case: Str, site: Text, now: Bill) -> Bool {
   any customer: Text {
-    state.comparisons.row((case, customer)) is some(comparison) and any bill in comparison.bills {
-      bill.premises == site and bill.piece()?.from == now.period.from and bill.after == now.standing
+    state.comparisons.row((case, customer)) is some(comparison) and any line in comparison.lines {
+      line.premises == site and line.piece()?.from == now.period.from and line.after == now.standing
     }
   }
 }
@@ -33,16 +33,16 @@ pub spec fn is_shown(state: State, case: Str, site: Text, now: Bill) -> Bool {
 // The customer's comparison has a line that starts from this bill.
 pub spec fn is_compared(state: State, case: Str, site: Text, customer: Text, was: Bill) -> Bool {
   state.comparisons.row((case, customer)) is some(comparison)
-    and any bill in comparison.bills { bill.line(customer).is_for_bill(site, customer, was) }
+    and any line in comparison.lines { line.subject(customer).is_for_bill(site, customer, was) }
 }
 
 // Each of the comparison's lines has gone from where it shows it before to where it shows it after.
 pub spec fn is_saved(comparison: Comparison, before: State, after: State) -> Bool {
-  every bill in comparison.bills {
-    before.premises.row(bill.premises) is some(was)
-      and (bill.kind.is_new() or was.has_bill(comparison.customer, bill.period, bill.before))
-      and after.premises.row(bill.premises) is some(now)
-      and if bill.piece() is some(piece) { now.has_bill(comparison.customer, piece, bill.after) }
+  every line in comparison.lines {
+    before.premises.row(line.premises) is some(was)
+      and (line.kind.is_new() or was.has_bill(comparison.customer, line.period, line.before))
+      and after.premises.row(line.premises) is some(now)
+      and if line.piece() is some(piece) { now.has_bill(comparison.customer, piece, line.after) }
   }
 }
 

@@ -272,11 +272,11 @@ pub data Outcome {
 // Each of the lines comes from a bill or a vacant piece that's on record.
 pub spec fn Outcome.is_on_record(self, state: State) -> Bool {
   every comparison in @comparisons {
-    every bill in comparison.bills {
-      state.premises.row(bill.premises) is some(site)
-        and true_occupancy(state, @relet, bill.premises) is some(occupancy)
+    every line in comparison.lines {
+      state.premises.row(line.premises) is some(site)
+        and true_occupancy(state, @relet, line.premises) is some(occupancy)
         and any held: HeldBill {
-          site.holds(held) and bill.line(comparison.customer).comes_from(held, occupancy)
+          site.holds(held) and line.subject(comparison.customer).comes_from(held, occupancy)
         }
     }
   }
@@ -306,7 +306,7 @@ pub fn work_out(state: State, facts: [Correction], opened: Day) -> Outcome {
   // `size_covers_every_bill` shows.
   claim if succeeds {
     result.figures.totals.size.units == result.comparisons.sum(
-      each => each.bills.sum(bill => comparisons.difference_of(bill).abs())
+      each => each.lines.sum(line => comparisons.difference_of(line).abs())
     )
   }
 
@@ -369,10 +369,10 @@ pub fn work_out(state: State, facts: [Correction], opened: Day) -> Outcome {
     spans = touched_by(state, facts)
     tied = estimates.tied_to(spans, result.books)
     every each in result.comparisons {
-      every bill in each.bills {
-        (any span in spans { span.premises == bill.premises })
-          and (result.books.wants(bill.line(each.customer), spans)
-            or result.books.wants(bill.line(each.customer), tied))
+      every line in each.lines {
+        (any span in spans { span.premises == line.premises })
+          and (result.books.wants(line.subject(each.customer), spans)
+            or result.books.wants(line.subject(each.customer), tied))
       }
     }
   }
@@ -418,14 +418,14 @@ pub fn work_out(state: State, facts: [Correction], opened: Day) -> Outcome {
   }
 
   prove every each in all {
-    every bill in each.bills {
-      (any span in named { span.premises == bill.premises })
-        and (books.wants(bill.line(each.customer), named)
-          or books.wants(bill.line(each.customer), added))
+    every line in each.lines {
+      (any span in named { span.premises == line.premises })
+        and (books.wants(line.subject(each.customer), named)
+          or books.wants(line.subject(each.customer), added))
     }
   } by {
     // A line comes from a bill that the corrections touch, or from an estimate that's tied to one.
-    rebuild.wanted_by_either(books, bill.line(each.customer), named, added)
+    rebuild.wanted_by_either(books, line.subject(each.customer), named, added)
   }
 
   totals = comparisons.totals(all)

@@ -6,21 +6,21 @@ import ./state { State }
 
 const related_days = 90
 
-spec fn has_bill_at(state: State, case: Text, site: Text) -> Bool {
+spec fn has_line_at(state: State, case: Text, site: Text) -> Bool {
   any customer: Text {
-    state.comparisons.row((case, customer)) is some(each) and each.has_bill_at(site)
+    state.comparisons.row((case, customer)) is some(each) and each.has_line_at(site)
   }
 }
 
 // The stored case has a bill at premises where these comparisons have one.
 spec fn shares_premises(state: State, case: Text, all: [Comparison]) -> Bool {
   any each in all {
-    any bill in each.bills { has_bill_at(state, case, bill.premises) }
+    any line in each.lines { has_line_at(state, case, line.premises) }
   }
 }
 
 fn cases_at(state: State, site: Text) -> List<Text> {
-  claim every case: Text { result.has(case) == has_bill_at(state, case, site) }
+  claim every case: Text { result.has(case) == has_line_at(state, case, site) }
 
   state.comparisons.all_with_key(it => it.premises, site).keys().map(key => key.0)
 }
@@ -30,13 +30,13 @@ fn cases_at_same_premises(state: State, all: [Comparison]) -> Set<Text> {
 
   sites = Set.of(all.flat_map(each => each.premises())).keys()
   prove every each in all {
-    every bill in each.bills { each.has_bill_at(bill.premises) and sites.has(bill.premises) }
+    every line in each.lines { each.has_line_at(line.premises) and sites.has(line.premises) }
   }
 
   var found = Set<Text>()
   for at, site in sites {
     invariant every case: Text {
-      found.has(case) == any i in 0..at { has_bill_at(state, case, sites[i]) }
+      found.has(case) == any i in 0..at { has_line_at(state, case, sites[i]) }
     }
 
     found.extend(cases_at(state, site))

@@ -50,7 +50,7 @@ pub data ComparisonIndexes { premises: store.Index<Text> }
 pub ComparisonIndexes is store.Indexes<(Text, Text), Comparison> {
   fn add_keys(edit self, _id: (Text, Text), comparison: Comparison) {
     claim every id: Text {
-      @premises.has(id) == ((old @premises).has(id) or comparison.has_bill_at(id))
+      @premises.has(id) == ((old @premises).has(id) or comparison.has_line_at(id))
     }
 
     sites = comparison.premises()

@@ -66,7 +66,7 @@ test "only an open case with no lines is applied" {
   rule = "only an open case with no lines is applied"
   var applied = with_case(), verified = with_case(), with_lines = with_case()
   expect broken_rule(with_case(), "bo", state => verify_as(edit state, "bo", is_last: true)) == ""
-  with_lines.comparisons.put(("k", "c"), Comparison { customer: "c", bills: [] })
+  with_lines.comparisons.put(("k", "c"), Comparison { customer: "c", lines: [] })
   expect broken_rule(with_lines, "bo", state => verify_as(edit state, "bo", is_last: true)) == rule
 
   verify_as(edit applied, "bo", is_last: true)
@@ -77,7 +77,7 @@ test "only an open case with no lines is applied" {
 }
 
 test "a case's comparisons never change, and aren't given out before approval" {
-  comparison = Comparison { customer: "c", bills: [] }
+  comparison = Comparison { customer: "c", lines: [] }
   expect broken_rule(with_case(), "ann", state => state.comparisons.put(("k", "c"), comparison))
     == "a case's comparisons never change"
 

@@ -1,7 +1,8 @@
 // One customer's bills as they stood, beside what they should have been.
+import server/store
 import ./days { Day, Period }
 import ./limit { Standing }
-import ./pieces { Line, LineKind }
+import ./pieces { Subject, LineKind }
 import ./portions { Piece }
 import ./recent
 import ./refusals { blocked }
@@ -10,7 +11,7 @@ import ./supply { CaseMeters }
 import ./tariffs { Money, PricedPart, Tariff }
 
 // One line of a comparison. `after` and `parts` are for its piece.
-pub data CorrectedBill {
+pub data Line {
   premises: Text,
   period: Period,
   before: Standing,
@@ -23,67 +24,66 @@ pub data CorrectedBill {
   kind: LineKind = :whole,
 }
 
-pub fn CorrectedBill.piece(self) -> Period? { @kind.piece(@period) }
+pub fn Line.piece(self) -> Period? { @kind.piece(@period) }
 
-pub spec fn CorrectedBill.line(self, customer: Text) -> Line {
-  Line { premises: @premises, customer, kind: @kind, period: @period, before: @before }
+pub spec fn Line.subject(self, customer: Text) -> Subject {
+  Subject { premises: @premises, customer, kind: @kind, period: @period, before: @before }
 }
 
-// How wrong the bill was.
-pub fn CorrectedBill.difference(self) -> Money { @after.cost - @before.cost }
+// How wrong it was.
+pub fn Line.difference(self) -> Money { @after.cost - @before.cost }
 
 // What the customer is charged for that once the limit is applied, or refunded if it's negative.
-pub fn CorrectedBill.adjustment(self) -> Money { @after.charged - @before.charged }
+pub fn Line.adjustment(self) -> Money { @after.charged - @before.charged }
 
-fn CorrectedBill.straddles(self, cutoff: Day) -> Bool { @period.from < cutoff < @period.until }
+fn Line.straddles(self, cutoff: Day) -> Bool { @period.from < cutoff < @period.until }
 
-pub data Comparison { customer: Text, bills: List<CorrectedBill> }
+pub data Comparison { customer: Text, lines: List<Line> }
+pub Comparison is store.Row { lines as "bills" }
 
-pub fn Comparison.net(self) -> Money { @bills.sum(bill => bill.adjustment()) }
+pub fn Comparison.net(self) -> Money { @lines.sum(line => line.adjustment()) }
 
-pub spec fn Comparison.has_bill_at(self, site: Text) -> Bool {
-  any bill in @bills { bill.premises == site }
+pub spec fn Comparison.has_line_at(self, site: Text) -> Bool {
+  any line in @lines { line.premises == site }
 }
 
 pub fn Comparison.premises(self) -> List<Text> {
-  claim every site: Text { result.has(site) == @has_bill_at(site) }
+  claim every site: Text { result.has(site) == @has_line_at(site) }
 
-  Set.of(@bills.map(bill => bill.premises)).keys()
+  Set.of(@lines.map(line => line.premises)).keys()
 }
 
-pub spec fn difference_of(bill: CorrectedBill) -> Int {
-  bill.after.cost.units - bill.before.cost.units
-}
+pub spec fn difference_of(line: Line) -> Int { line.after.cost.units - line.before.cost.units }
 
-pub spec fn adjustment_of(bill: CorrectedBill) -> Int {
-  bill.after.charged.units - bill.before.charged.units
+pub spec fn adjustment_of(line: Line) -> Int {
+  line.after.charged.units - line.before.charged.units
 }
 
 // What this comparison charges on just the lines that share a day with one of the other's, in
 // cents.
 pub spec fn Comparison.adjustment_to(self, other: Comparison) -> Int {
-  @bills.sum(bill => if other.shares_day_with(bill) { adjustment_of(bill) } else { 0 })
+  @lines.sum(line => if other.shares_day_with(line) { adjustment_of(line) } else { 0 })
 }
 
-spec fn Comparison.shares_day_with(self, bill: CorrectedBill) -> Bool {
-  any each in @bills {
-    each.premises == bill.premises and each.period.overlaps(bill.period)
+spec fn Comparison.shares_day_with(self, line: Line) -> Bool {
+  any each in @lines {
+    each.premises == line.premises and each.period.overlaps(line.period)
   }
 }
 
 pub fn Comparison.refunds_bills_of(self, other: Comparison) -> Bool {
   claim result == (@adjustment_to(other) < 0)
 
-  theirs = other.bills.group_by(bill => bill.premises)
+  theirs = other.lines.group_by(line => line.premises)
   var net: Money = 0
-  for at, bill in @bills {
+  for at, line in @lines {
     invariant net.units
-      == @bills[..at].sum(each => if other.shares_day_with(each) { adjustment_of(each) } else { 0 })
+      == @lines[..at].sum(each => if other.shares_day_with(each) { adjustment_of(each) } else { 0 })
 
-    is_shared = theirs.get(bill.premises) is some(lines)
-      and lines.any(each => each.period.overlaps(bill.period))
-    prove is_shared == other.shares_day_with(bill)
-    if is_shared { net += bill.adjustment() }
+    is_shared =
+      theirs.get(line.premises) is some(own) and own.any(each => each.period.overlaps(line.period))
+    prove is_shared == other.shares_day_with(line)
+    if is_shared { net += line.adjustment() }
   }
 
   net < 0
@@ -91,12 +91,12 @@ pub fn Comparison.refunds_bills_of(self, other: Comparison) -> Bool {
 
 // A customer's lines of one bill, which meet the limit together. The first has the bill, and the
 // others are the later pieces that they keep. A piece of anyone else's bill is a bill by itself.
-pub data BillLines { first: CorrectedBill, later: List<CorrectedBill> }
+pub data BillLines { first: Line, later: List<Line> }
   where first.kind is not :split_off
     and later.all(line => line.is_split_from(first))
     and (first.kind is not :lost or first.after.cost == 0)
 
-fn CorrectedBill.is_split_from(self, first: CorrectedBill) -> Bool {
+fn Line.is_split_from(self, first: Line) -> Bool {
   @kind is :split_off
     and first.kind is :kept(_)
     and @premises == first.premises
@@ -105,7 +105,7 @@ fn CorrectedBill.is_split_from(self, first: CorrectedBill) -> Bool {
     and @after.cost >= 0
 }
 
-pub spec fn BillLines.all(self) -> [CorrectedBill] { [@first] + @later }
+pub spec fn BillLines.all(self) -> [Line] { [@first] + @later }
 
 spec fn BillLines.later_cost(self) -> Int { @later.sum(line => line.after.cost.units) }
 
@@ -184,7 +184,7 @@ pub spec fn is_settled(bills: [BillLines], cutoff: Day) -> Bool {
 
 // The comparison has just the lines of these bills.
 pub spec fn Comparison.is_made_of(self, bills: [BillLines]) -> Bool {
-  @bills == bills.flat_map(bill => bill.all())
+  @lines == bills.flat_map(bill => bill.all())
 }
 
 pub spec fn Comparison.follows_limit(self, cutoff: Day) -> Bool {
@@ -208,7 +208,7 @@ pub proof fn overcharge_is_refunded(bills: [BillLines], cutoff: Day) {
   }
 }
 
-pub spec fn CorrectedBill.is_for(self, share: Share) -> Bool {
+pub spec fn Line.is_for(self, share: Share) -> Bool {
   @premises == share.target.premises
     and @period == share.target.bill.period
     and @kind == share.target.kind
@@ -218,7 +218,7 @@ pub spec fn CorrectedBill.is_for(self, share: Share) -> Bool {
 }
 
 // A line with its true usage and cost. What's charged for it has yet to be settled.
-fn price(share: Share, known: Map<Text, Tariff>) -> CorrectedBill {
+fn price(share: Share, known: Map<Text, Tariff>) -> Line {
   require share.target.kind is not :lost or share.daily.is_empty()
   claim if succeeds { result.is_for(share) and result.recent_change is none }
 
@@ -233,7 +233,7 @@ fn price(share: Share, known: Map<Text, Tariff>) -> CorrectedBill {
   }
 
   after = limit.as_issued(share.daily.sum(), parts.sum(part => part.amount()))
-  CorrectedBill { premises: target.premises, period, before, after, parts, kind: target.kind }
+  Line { premises: target.premises, period, before, after, parts, kind: target.kind }
 }
 
 fn BillLines.unlimited(self) -> Money {
@@ -287,7 +287,7 @@ type PricedBill { lines: BillLines, pieces: List<Piece> }
       and every i, line in @lines.later { line.has_piece(@pieces[i + 1]) }
   }
 
-spec fn CorrectedBill.has_piece(self, piece: Piece) -> Bool {
+spec fn Line.has_piece(self, piece: Piece) -> Bool {
   piece.usage == @after.usage and piece.cost == @after.cost
 }
 
@@ -300,7 +300,7 @@ spec fn BillLines.are_for(self, shares: [Share], from: Int, until: Int) -> Bool 
 }
 
 // A piece that the bill's old tariff has no prices for goes by its own cost.
-fn as_piece(line: CorrectedBill, share: Share, known: Map<Text, Tariff>) -> Piece {
+fn as_piece(line: Line, share: Share, known: Map<Text, Tariff>) -> Piece {
   claim line.has_piece(result)
 
   parts = if share.target.old_tariff is some(id) and line.piece() is some(days) {
@@ -343,8 +343,8 @@ fn price_bill(
 }
 
 // The two differ at most in what's charged.
-spec fn CorrectedBill.is_priced_as(self, other: CorrectedBill) -> Bool {
-  self == CorrectedBill { ..other, after: @after }
+spec fn Line.is_priced_as(self, other: Line) -> Bool {
+  self == Line { ..other, after: @after }
     and @after.usage == other.after.usage
     and @after.cost == other.after.cost
 }
@@ -369,14 +369,14 @@ fn PricedBill.settled(self, adjustment: Money) -> BillLines {
   BillLines { first, later } = @lines
   if @pieces.is_empty() {
     after = first.before.corrected(first.after.usage, first.after.cost, adjustment)
-    return BillLines { first: CorrectedBill { ..first, after }, later: [] }
+    return BillLines { first: Line { ..first, after }, later: [] }
   }
 
   prove @pieces[1..].sum(piece => piece.cost.units) == @lines.later_cost()
   standings = portions.divide(first.before, adjustment, @pieces)
-  rest = List.filled_by(later.size, at => CorrectedBill { ..later[at], after: standings[at + 1] })
+  rest = List.filled_by(later.size, at => Line { ..later[at], after: standings[at + 1] })
   prove rest.sum(line => adjustment_of(line)) == standings[1..].sum(each => each.charged.units)
-  BillLines { first: CorrectedBill { ..first, after: standings[0] }, later: rest }
+  BillLines { first: Line { ..first, after: standings[0] }, later: rest }
 }
 
 // Applies the limit across one customer's bills.
@@ -422,7 +422,7 @@ pub fn compare(
   claim if succeeds { result.customer == customer and result.follows_limit(cutoff) }
 
   claim if succeeds {
-    result.bills.size == shares.size and every i, bill in result.bills { bill.is_for(shares[i]) }
+    result.lines.size == shares.size and every i, line in result.lines { line.is_for(shares[i]) }
   }
 
   var priced = List<PricedBill>(), first = 0
@@ -439,23 +439,23 @@ pub fn compare(
   }
 
   settled = settle(priced, cutoff)
-  var bills = List<CorrectedBill>()
+  var lines = List<Line>()
   for at, bill in settled {
-    invariant bills.size == starts[at] and every i, line in bills { line.is_for(shares[i]) }
-    invariant bills == settled[..at].flat_map(each => each.all())
+    invariant lines.size == starts[at] and every i, line in lines { line.is_for(shares[i]) }
+    invariant lines == settled[..at].flat_map(each => each.all())
 
     prove bill.are_for(shares, starts[at], starts[at + 1])
-    bills.push(bill.first)
-    bills.extend(bill.later)
+    lines.push(bill.first)
+    lines.extend(bill.later)
   }
 
-  Comparison { customer, bills }
+  Comparison { customer, lines }
 }
 
 // So a case's size is at least all the money that moves, with no bill's set against another's.
 pub proof fn size_covers_every_bill(comparison: Comparison, bills: [BillLines]) {
   require comparison.is_made_of(bills) and every bill in bills { bill.is_fair() }
-  claim comparison.bills.sum(line => difference_of(line).abs())
+  claim comparison.lines.sum(line => difference_of(line).abs())
     >= bills.sum(bill => bill.moved().abs())
 
   errors_add_up(bills)
@@ -477,18 +477,18 @@ pub data Totals { size: Money, refunds: Money, charges: Money }
 
 pub fn totals(comparisons: [Comparison]) -> Totals {
   claim result.size.units
-    == comparisons.sum(each => each.bills.sum(bill => difference_of(bill).abs()))
+    == comparisons.sum(each => each.lines.sum(line => difference_of(line).abs()))
   claim result.charges.units + result.refunds.units
-    == comparisons.sum(each => each.bills.sum(bill => adjustment_of(bill).abs()))
+    == comparisons.sum(each => each.lines.sum(line => adjustment_of(line).abs()))
   claim result.charges.units - result.refunds.units
-    == comparisons.sum(each => each.bills.sum(bill => adjustment_of(bill)))
+    == comparisons.sum(each => each.lines.sum(line => adjustment_of(line)))
 
   var sum = Totals { size: 0, refunds: 0, charges: 0 }
   for comparison in comparisons {
-    for bill in comparison.bills {
-      sum.size += bill.difference().abs()
-      sum.refunds += max(-bill.adjustment(), 0)
-      sum.charges += max(bill.adjustment(), 0)
+    for line in comparison.lines {
+      sum.size += line.difference().abs()
+      sum.refunds += max(-line.adjustment(), 0)
+      sum.charges += max(line.adjustment(), 0)
     }
   }
 

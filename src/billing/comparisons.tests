@@ -26,7 +26,7 @@ test "only the days from the cutoff on are charged for" {
     share("2026-01-21", "2026-01-31", 20),
   ])
 
-  expect comparison.bills.map(bill => bill.adjustment()) == [0, 6, 10]
+  expect comparison.lines.map(line => line.adjustment()) == [0, 6, 10]
   expect comparison.net() == 16
   expect totals([comparison]) == Totals { size: 30, refunds: 0, charges: 16 }
 }
@@ -77,7 +77,7 @@ test "a customer who keeps none of a bill is left at zero, unless that takes bac
   target = share(from, until, 0).target
   bill = premises.Bill { ..target.bill, standing: before, corrected_by: ["k"] }
   after =
-    compared([Share { target: Target { ..target, bill, kind: :lost }, daily: [] }]).bills[0].after
+    compared([Share { target: Target { ..target, bill, kind: :lost }, daily: [] }]).lines[0].after
   expect after.usage == 0 and after.cost == 0 and "{after.charged}" == charged.to_fixed(2)
 }
 

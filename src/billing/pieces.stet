@@ -26,7 +26,7 @@ pub fn LineKind.piece(self, period: Period) -> Period? {
 }
 
 // What a line is for, apart from the figures that it comes to.
-pub spec data Line {
+pub spec data Subject {
   premises: Text,
   customer: Text,
   kind: LineKind,
@@ -34,9 +34,9 @@ pub spec data Line {
   before: Standing,
 }
 
-pub spec fn Line.piece(self) -> Period? { @kind.piece(@period) }
+pub spec fn Subject.piece(self) -> Period? { @kind.piece(@period) }
 
-pub spec fn Line.is_for_bill(self, id: Str, customer: Str, bill: Bill) -> Bool {
+pub spec fn Subject.is_for_bill(self, id: Str, customer: Str, bill: Bill) -> Bool {
   @premises == id
     and @customer == customer
     and not @kind.is_new()
@@ -44,12 +44,12 @@ pub spec fn Line.is_for_bill(self, id: Str, customer: Str, bill: Bill) -> Bool {
     and @before == bill.standing
 }
 
-pub spec fn Line.is_for_piece(self, id: Str, customer: Str, piece: Period) -> Bool {
+pub spec fn Subject.is_for_piece(self, id: Str, customer: Str, piece: Period) -> Bool {
   @premises == id and @customer == customer and @piece() == piece
 }
 
 // The two neither refund the same bill's days nor charge for the same piece's.
-pub spec fn Line.is_apart_from(self, other: Line) -> Bool {
+pub spec fn Subject.is_apart_from(self, other: Subject) -> Bool {
   @premises != other.premises
     or ((@kind.is_new() or other.kind.is_new() or not @period.overlaps(other.period))
       and not (@piece() is some(own) and other.piece() is some(theirs) and own.overlaps(theirs)))
@@ -58,7 +58,7 @@ pub spec fn Line.is_apart_from(self, other: Line) -> Bool {
 // It starts from where its customer's bill stands, or else from zero. Its piece is all of the
 // bill's days in one of that customer's true tenancies, and it's only lost if they have no such
 // day.
-pub spec fn Line.comes_from(self, held: HeldBill, occupancy: Occupancy) -> Bool {
+pub spec fn Subject.comes_from(self, held: HeldBill, occupancy: Occupancy) -> Bool {
   (@kind is :gained) == (held.holder?.customer != @customer)
     and (@kind is not :lost or every tenancy in occupancy.tenancies {
       tenancy.customer != @customer or not tenancy.period.overlaps(@period)

@@ -1,9 +1,9 @@
 // Rebuilds every bill that some corrections touch.
 import json { Json }
-import ./comparisons { Comparison, CorrectedBill, compare }
+import ./comparisons { Comparison, Line, compare }
 import ./days { Day, Period }
 import ./meters { Meter }
-import ./pieces { Line, LineKind }
+import ./pieces { Subject, LineKind }
 import ./premises { Bill, HeldBill, Occupancy, Premises, Tenancy }
 import ./refusals { blocked }
 import ./sharing { Share, Target }
@@ -48,28 +48,33 @@ pub spec fn is_touched(touched: [Span], id: Str, period: Period) -> Bool {
 }
 
 // The line comes from a bill or a vacant piece that has a touched day.
-pub spec fn is_wanted(line: Line, site: Premises, occupancy: Occupancy, touched: [Span]) -> Bool {
+pub spec fn is_wanted(
+  subject: Subject,
+  site: Premises,
+  occupancy: Occupancy,
+  touched: [Span],
+) -> Bool {
   any held: HeldBill {
     site.holds(held)
-      and is_touched(touched, line.premises, held.bill.period)
-      and line.comes_from(held, occupancy)
+      and is_touched(touched, subject.premises, held.bill.period)
+      and subject.comes_from(held, occupancy)
   }
 }
 
-pub spec fn Books.wants(self, line: Line, touched: [Span]) -> Bool {
-  @premises.get(line.premises) is some(site)
-    and @occupancy.get(line.premises) is some(occupancy)
-    and is_wanted(line, site, occupancy, touched)
+pub spec fn Books.wants(self, subject: Subject, touched: [Span]) -> Bool {
+  @premises.get(subject.premises) is some(site)
+    and @occupancy.get(subject.premises) is some(occupancy)
+    and is_wanted(subject, site, occupancy, touched)
 }
 
 // There's a target for the billed customer, and one for each piece that has a tenant.
 spec fn has_targets(targets: [Target], id: Str, held: HeldBill, occupancy: Occupancy) -> Bool {
   (if held.holder is some(billed) {
-    any target in targets { target.line().is_for_bill(id, billed.customer, held.bill) }
+    any target in targets { target.subject().is_for_bill(id, billed.customer, held.bill) }
   })
     and every tenancy in occupancy.tenancies {
       if tenancy.period.shared_with(held.bill.period) is some(piece) {
-        any target in targets { target.line().is_for_piece(id, tenancy.customer, piece) }
+        any target in targets { target.subject().is_for_piece(id, tenancy.customer, piece) }
       }
     }
 }
@@ -98,7 +103,7 @@ fn targets_for(id: Str, held: HeldBill, occupancy: Occupancy) -> List<Target> {
   claim every target in result {
     target.premises == id
       and held.bill.period.covers(target.bill.period)
-      and target.line().comes_from(held, occupancy)
+      and target.subject().comes_from(held, occupancy)
   }
 
   during = premises.during(occupancy.tenancies, held.bill.period)
@@ -108,7 +113,7 @@ fn targets_for(id: Str, held: HeldBill, occupancy: Occupancy) -> List<Target> {
     invariant every target in targets {
       target.premises == id
         and held.bill.period.covers(target.bill.period)
-        and target.line().comes_from(held, occupancy)
+        and target.subject().comes_from(held, occupancy)
     }
 
     invariant every target in targets {
@@ -122,12 +127,12 @@ fn targets_for(id: Str, held: HeldBill, occupancy: Occupancy) -> List<Target> {
 
     invariant if has_line {
       held.holder is some(billed)
-        and any target in targets { target.line().is_for_bill(id, billed.customer, held.bill) }
+        and any target in targets { target.subject().is_for_bill(id, billed.customer, held.bill) }
     }
 
     invariant every i in 0..at {
       if during[i].period.shared_with(held.bill.period) is some(piece) {
-        any target in targets { target.line().is_for_piece(id, during[i].customer, piece) }
+        any target in targets { target.subject().is_for_piece(id, during[i].customer, piece) }
       }
     }
 
@@ -172,7 +177,7 @@ fn targets_for(id: Str, held: HeldBill, occupancy: Occupancy) -> List<Target> {
 fn targets_at(id: Str, site: Premises, occupancy: Occupancy, touched: [Span]) -> List<Target> {
   claim sharing.are_apart(result) and has_touched_targets(result, id, site, occupancy, touched)
   claim every target in result {
-    target.premises == id and is_wanted(target.line(), site, occupancy, touched)
+    target.premises == id and is_wanted(target.subject(), site, occupancy, touched)
   }
 
   periods = touched.filter(each => each.premises == id).map(each => each.period)
@@ -180,7 +185,7 @@ fn targets_at(id: Str, site: Premises, occupancy: Occupancy, touched: [Span]) ->
   var targets = List<Target>()
   for at, held in all {
     invariant every target in targets {
-      target.premises == id and is_wanted(target.line(), site, occupancy, touched)
+      target.premises == id and is_wanted(target.subject(), site, occupancy, touched)
     }
 
     invariant every target in targets {
@@ -205,7 +210,7 @@ fn targets_at(id: Str, site: Premises, occupancy: Occupancy, touched: [Span]) ->
 // The lines for the bills that have a touched day. Those of any one premises are in order.
 pub fn Books.targets(self, touched: [Span]) -> List<Target> {
   claim sharing.are_apart(result)
-  claim every target in result { @wants(target.line(), touched) }
+  claim every target in result { @wants(target.subject(), touched) }
   claim every id, site in @premises {
     @occupancy.get(id) is some(occupancy)
       and has_touched_targets(result, id, site, occupancy, touched)
@@ -282,18 +287,18 @@ fn Books.check_all_metered(self, spans: [Span]) {
 }
 
 spec fn usage_of(all: [Comparison]) -> Int {
-  all.sum(comparison => comparison.bills.sum(bill => bill.after.usage))
+  all.sum(comparison => comparison.lines.sum(line => line.after.usage))
 }
 
-spec fn is_from(bill: CorrectedBill, customer: Str, shares: [Share]) -> Bool {
-  any share in shares { share.target.customer == customer and bill.is_for(share) }
+spec fn is_from(line: Line, customer: Str, shares: [Share]) -> Bool {
+  any share in shares { share.target.customer == customer and line.is_for(share) }
 }
 
 // The customer's comparison has this bill, starting from where it stands now.
 pub spec fn is_compared(all: [Comparison], customer: Str, id: Str, bill: Bill) -> Bool {
   any comparison in all {
-    any each in comparison.bills {
-      each.line(comparison.customer).is_for_bill(id, customer, bill)
+    any each in comparison.lines {
+      each.subject(comparison.customer).is_for_bill(id, customer, bill)
     }
   }
 }
@@ -301,25 +306,23 @@ pub spec fn is_compared(all: [Comparison], customer: Str, id: Str, bill: Bill) -
 // The customer's comparison has a line that charges for this piece.
 pub spec fn is_charged(all: [Comparison], customer: Str, id: Str, piece: Period) -> Bool {
   any comparison in all {
-    any each in comparison.bills {
-      each.line(comparison.customer).is_for_piece(id, customer, piece)
+    any each in comparison.lines {
+      each.subject(comparison.customer).is_for_piece(id, customer, piece)
     }
   }
 }
 
-spec fn has_line(all: [Comparison], line: Line) -> Bool {
+spec fn has_line(all: [Comparison], subject: Subject) -> Bool {
   any comparison in all {
-    any each in comparison.bills { each.line(comparison.customer) == line }
+    any each in comparison.lines { each.subject(comparison.customer) == subject }
   }
 }
 
-pub spec fn are_apart(a: CorrectedBill, b: CorrectedBill) -> Bool {
-  a.line("").is_apart_from(b.line(""))
-}
+pub spec fn are_apart(a: Line, b: Line) -> Bool { a.subject("").is_apart_from(b.subject("")) }
 
-spec fn has_no_day_twice(bills: [CorrectedBill]) -> Bool {
-  every j in 0..bills.size {
-    every i in 0..j { are_apart(bills[i], bills[j]) }
+spec fn has_no_day_twice(lines: [Line]) -> Bool {
+  every j in 0..lines.size {
+    every i in 0..j { are_apart(lines[i], lines[j]) }
   }
 }
 
@@ -327,9 +330,9 @@ spec fn has_no_day_twice(bills: [CorrectedBill]) -> Bool {
 // lines, or in the `after` of two.
 pub spec fn has_no_repeats(all: [Comparison]) -> Bool {
   every j in 0..all.size {
-    has_no_day_twice(all[j].bills) and every i in 0..j {
-      all[i].customer != all[j].customer and every a in all[i].bills {
-        every b in all[j].bills { are_apart(a, b) }
+    has_no_day_twice(all[j].lines) and every i in 0..j {
+      all[i].customer != all[j].customer and every a in all[i].lines {
+        every b in all[j].lines { are_apart(a, b) }
       }
     }
   }
@@ -344,14 +347,14 @@ fn compare_each(
   proved require sharing.share_no_day(shares)
   claim if succeeds { has_no_repeats(result) }
   claim if succeeds {
-    every share in shares { has_line(result, share.target.line()) }
+    every share in shares { has_line(result, share.target.subject()) }
   }
 
   claim if succeeds { usage_of(result) == shares.sum(share => share.daily.sum()) }
   claim if succeeds {
     every comparison in result {
       comparison.follows_limit(cutoff)
-        and every bill in comparison.bills { is_from(bill, comparison.customer, shares) }
+        and every line in comparison.lines { is_from(line, comparison.customer, shares) }
     }
   }
 
@@ -363,14 +366,14 @@ fn compare_each(
     invariant usage_of(all) == entries[..at].sum(each => each.value.sum(share => share.daily.sum()))
     invariant all.size == at and every i in 0..at {
       all[i].customer == entries[i].key
-        and all[i].bills.size == entries[i].value.size
-        and has_no_day_twice(all[i].bills)
-        and every k, bill in all[i].bills { bill.is_for(entries[i].value[k]) }
+        and all[i].lines.size == entries[i].value.size
+        and has_no_day_twice(all[i].lines)
+        and every k, line in all[i].lines { line.is_for(entries[i].value[k]) }
     }
 
     invariant every comparison in all {
       comparison.follows_limit(cutoff)
-        and every bill in comparison.bills { is_from(bill, comparison.customer, shares) }
+        and every line in comparison.lines { is_from(line, comparison.customer, shares) }
     }
 
     prove sharing.share_no_day(entry.value)
@@ -422,10 +425,10 @@ pub proof fn fewer_are_touched(
   claim has_touched_bills(all, id, site, occupancy, fewer)
 }
 
-pub proof fn wanted_by_either(books: Books, line: Line, first: [Span], second: [Span]) {
-  require books.wants(line, first + second)
-  claim books.wants(line, first) or books.wants(line, second)
-  claim any span in first + second { span.premises == line.premises }
+pub proof fn wanted_by_either(books: Books, subject: Subject, first: [Span], second: [Span]) {
+  require books.wants(subject, first + second)
+  claim books.wants(subject, first) or books.wants(subject, second)
+  claim any span in first + second { span.premises == subject.premises }
 }
 
 // The bills and what's left over add up to what the meters recorded, as the reconciliation says.
@@ -441,11 +444,11 @@ pub spec fn Books.adds_up(self, all: [Comparison], sums: Reconciliation) -> Bool
 // Each line's piece is inside its customer's true tenancy, and has the usage of its own days and
 // premises.
 pub spec fn Books.bills_own_usage(self, comparison: Comparison) -> Bool {
-  every bill in comparison.bills {
-    @is_tenant(comparison.customer, bill.premises, bill.piece()) and any daily: List<Int> {
-      sharing.is_daily_usage(daily, @meters.values(), bill.premises, bill.piece())
-        and bill.after.usage == daily.sum()
-        and tariffs.priced_usage(bill.parts) == daily.sum()
+  every line in comparison.lines {
+    @is_tenant(comparison.customer, line.premises, line.piece()) and any daily: List<Int> {
+      sharing.is_daily_usage(daily, @meters.values(), line.premises, line.piece())
+        and line.after.usage == daily.sum()
+        and tariffs.priced_usage(line.parts) == daily.sum()
     }
   }
 }
@@ -471,7 +474,7 @@ pub fn Books.rebuild(self, touched: [Span], cutoff: Day, case_meters: CaseMeters
 
   claim if succeeds and result is some(rebuilt) {
     has_no_repeats(rebuilt.comparisons) and every comparison in rebuilt.comparisons {
-      every bill in comparison.bills { @wants(bill.line(comparison.customer), touched) }
+      every line in comparison.lines { @wants(line.subject(comparison.customer), touched) }
     }
   }
 

@@ -33,7 +33,7 @@ fn rebuild_flat(site: Premises, all: [Meter], touched: Period, facts: [Letting])
 }
 
 fn usages(rebuilt: Rebuilt?) -> List<Text> {
-  (rebuilt else return []).comparisons.map(each => "{each.customer} {each.bills[0].after.usage}")
+  (rebuilt else return []).comparisons.map(each => "{each.customer} {each.lines[0].after.usage}")
 }
 
 fn all_month() -> Meter { meter("1A", [("2026-01-01", 0), ("2026-01-31", 100)]) }
@@ -73,9 +73,9 @@ test "readings that run backward on a billed day are refused, however slightly" 
 
 // Each line's customer, its days of January, and its usage before and after.
 fn lines(rebuilt: Rebuilt?) -> List<Text> {
-  (rebuilt else return []).comparisons.flat_map(each => each.bills.map(bill => {
-    days = "{bill.period.from.date().day}-{bill.period.until.date().day}"
-    "{each.customer} {days} {bill.before.usage} {bill.after.usage}"
+  (rebuilt else return []).comparisons.flat_map(each => each.lines.map(line => {
+    days = "{line.period.from.date().day}-{line.period.until.date().day}"
+    "{each.customer} {days} {line.before.usage} {line.after.usage}"
   }))
 }
 

@@ -4,7 +4,7 @@ part proofs/sharing
 
 import ./days { Day, Period }
 import ./meters { Meter }
-import ./pieces { Line, LineKind }
+import ./pieces { Subject, LineKind }
 import ./premises { Bill, Occupancy }
 
 // A line that's to be worked out, and whose it is. For a new line, the bill is a blank piece.
@@ -26,8 +26,8 @@ pub data Share { target: Target, daily: List<Int> }
 // the targets covers, whether they're on other bills or on none yet.
 pub data Sharing { shares: List<Share> = [], vacant: Int = 0, elsewhere: Int = 0 }
 
-pub spec fn Target.line(self) -> Line {
-  Line {
+pub spec fn Target.subject(self) -> Subject {
+  Subject {
     premises: @premises,
     customer: @customer,
     kind: @kind,
@@ -37,7 +37,7 @@ pub spec fn Target.line(self) -> Line {
 }
 
 pub spec fn Target.is_apart_from(self, other: Target) -> Bool {
-  @line().is_apart_from(other.line())
+  @subject().is_apart_from(other.subject())
 }
 
 pub spec fn are_apart(targets: [Target]) -> Bool {

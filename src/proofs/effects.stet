@@ -2,34 +2,40 @@
 // `was` is premises before both steps, `cut` is them after the first, and `now` after the second.
 part of effects
 
-spec fn are_listed(all: [Comparison], bills: [CorrectedBill]) -> Bool {
+spec fn are_listed(all: [Comparison], lines: [Line]) -> Bool {
   (every each in all {
-    every bill in each.bills { bills.has(bill) }
+    every line in each.lines { lines.has(line) }
   })
-    and every bill in bills {
-      any each in all { each.bills.has(bill) }
+    and every line in lines {
+      any each in all { each.lines.has(line) }
     }
 }
 
-proof fn each_day_is_listed_once(all: [Comparison], bills: [CorrectedBill]) {
-  require rebuild.has_no_repeats(all) and are_listed(all, bills)
-  claim agree_on_each_bill(bills)
+proof fn each_day_is_listed_once(all: [Comparison], lines: [Line]) {
+  require rebuild.has_no_repeats(all) and are_listed(all, lines)
+  claim agree_on_each_bill(lines)
 }
 
-proof fn piece_is_cut(was: Premises, relet: Occupancy?, cut: Premises, held: HeldBill, line: Line) {
+proof fn piece_is_cut(
+  was: Premises,
+  relet: Occupancy?,
+  cut: Premises,
+  held: HeldBill,
+  subject: Subject,
+) {
   require is_cut(was, relet, cut)
     and was.holds(held)
-    and line.comes_from(held, relet else was.occupancy())
-  claim if line.piece() is some(piece) {
+    and subject.comes_from(held, relet else was.occupancy())
+  claim if subject.piece() is some(piece) {
     any tenancy in cut.tenancies {
-      tenancy.customer == line.customer and any bill in tenancy.bills { bill.period == piece }
+      tenancy.customer == subject.customer and any bill in tenancy.bills { bill.period == piece }
     }
   }
 
-  piece = line.piece() else return
+  piece = subject.piece() else return
   tenancies = (relet else was.occupancy()).tenancies
   if tenancies.find_where(
-    each => each.customer == line.customer and each.period.shared_with(held.bill.period) == piece
+    each => each.customer == subject.customer and each.period.shared_with(held.bill.period) == piece
   ) is some(t) {
     if relet is none {
       premises.bill_is_in_its_tenancy(was, held, tenancies[t])
@@ -49,57 +55,51 @@ proof fn line_is_saved(
   relet: Occupancy?,
   cut: Premises,
   now: Premises,
-  bills: [CorrectedBill],
+  lines: [Line],
   customer: Text,
-  bill: CorrectedBill,
+  line: Line,
 ) {
   require is_cut(was, relet, cut)
-    and is_corrected(bill.premises, cut, now, bills)
-    and bills.has(bill)
+    and is_corrected(line.premises, cut, now, lines)
+    and lines.has(line)
   require any held: HeldBill {
-    was.holds(held) and bill.line(customer).comes_from(held, relet else was.occupancy())
+    was.holds(held) and line.subject(customer).comes_from(held, relet else was.occupancy())
   }
 
-  claim bill.kind.is_new() or was.has_bill(customer, bill.period, bill.before)
-  claim if bill.piece() is some(piece) { now.has_bill(customer, piece, bill.after) }
+  claim line.kind.is_new() or was.has_bill(customer, line.period, line.before)
+  claim if line.piece() is some(piece) { now.has_bill(customer, piece, line.after) }
 
   prove every held: HeldBill {
     if was.holds(held)
-        and bill.line(customer).comes_from(held, relet else was.occupancy())
-        and bill.piece() is some(piece) {
+        and line.subject(customer).comes_from(held, relet else was.occupancy())
+        and line.piece() is some(piece) {
       any tenancy in cut.tenancies {
         tenancy.customer == customer and any each in tenancy.bills { each.period == piece }
       }
     }
   } by {
-    piece_is_cut(was, relet, cut, held, bill.line(customer))
+    piece_is_cut(was, relet, cut, held, line.subject(customer))
   }
 }
 
-proof fn lines_are_saved(
-  before: State,
-  cut: State,
-  after: State,
-  outcome: Outcome,
-  bills: [CorrectedBill],
-) {
-  require outcome.is_on_record(before) and are_listed(outcome.comparisons, bills)
-  require are_cut_and_corrected(before, cut, after, outcome, bills)
+proof fn lines_are_saved(before: State, cut: State, after: State, outcome: Outcome, lines: [Line]) {
+  require outcome.is_on_record(before) and are_listed(outcome.comparisons, lines)
+  require are_cut_and_corrected(before, cut, after, outcome, lines)
   claim every each in outcome.comparisons { history.is_saved(each, before, after) }
 
   prove every each in outcome.comparisons {
-    every bill in each.bills {
-      before.premises.row(bill.premises) is some(was)
-        and (bill.kind.is_new() or was.has_bill(each.customer, bill.period, bill.before))
-        and after.premises.row(bill.premises) is some(now)
-        and if bill.piece() is some(piece) { now.has_bill(each.customer, piece, bill.after) }
+    every line in each.lines {
+      before.premises.row(line.premises) is some(was)
+        and (line.kind.is_new() or was.has_bill(each.customer, line.period, line.before))
+        and after.premises.row(line.premises) is some(now)
+        and if line.piece() is some(piece) { now.has_bill(each.customer, piece, line.after) }
     }
   } by {
-    id = bill.premises
+    id = line.premises
     if before.premises.row(id) is some(was)
         and cut.premises.row(id) is some(between)
         and after.premises.row(id) is some(now) {
-      line_is_saved(was, outcome.relet.get(id), between, now, bills, each.customer, bill)
+      line_is_saved(was, outcome.relet.get(id), between, now, lines, each.customer, line)
     }
   }
 }
@@ -109,18 +109,18 @@ spec fn are_cut_and_corrected(
   cut: State,
   after: State,
   outcome: Outcome,
-  bills: [CorrectedBill],
+  lines: [Line],
 ) -> Bool {
   every id: Text {
     is_cut(before.premises.row(id), outcome.relet.get(id), cut.premises.row(id))
-      and is_corrected(id, cut.premises.row(id), after.premises.row(id), bills)
+      and is_corrected(id, cut.premises.row(id), after.premises.row(id), lines)
   }
 }
 
-spec fn are_filed(state: State, case: Str, bills: [CorrectedBill]) -> Bool {
-  every bill in bills {
+spec fn are_filed(state: State, case: Str, lines: [Line]) -> Bool {
+  every line in lines {
     any customer: Text {
-      state.comparisons.row((case, customer)) is some(each) and each.bills.has(bill)
+      state.comparisons.row((case, customer)) is some(each) and each.lines.has(line)
     }
   }
 }
@@ -131,9 +131,9 @@ proof fn is_rebuilt_as_shown(
   id: Text,
   cut: Premises,
   now: Premises,
-  bills: [CorrectedBill],
+  lines: [Line],
 ) {
-  require is_corrected(id, cut, now, bills) and are_filed(state, case, bills)
+  require is_corrected(id, cut, now, lines) and are_filed(state, case, lines)
   claim history.is_rebuilt_as_shown(state, case, id, cut, now)
 }
 
@@ -169,13 +169,13 @@ spec data Reletting {
   now: Premises,
 }
 
-spec fn Reletting.is_done(self, lines: [Comparison], bills: [CorrectedBill]) -> Bool {
+spec fn Reletting.is_done(self, compared: [Comparison], lines: [Line]) -> Bool {
   lettings.are_made(@all, @id, @was.tenancies, @relet.tenancies)
     and pieces.is_cut(@was, @relet, @cut)
-    and is_corrected(@id, @cut, @now, bills)
+    and is_corrected(@id, @cut, @now, lines)
     and every held: HeldBill {
       if @was.holds(held) and lettings.is_relet(@all, @id, held.bill.period) {
-        rebuild.has_lines_for(lines, @id, held, @relet)
+        rebuild.has_lines_for(compared, @id, held, @relet)
       }
     }
 }
@@ -196,15 +196,17 @@ proof fn whole_bill_stays(
 
 proof fn old_bill_is_kept(
   site: Reletting,
-  lines: [Comparison],
-  bills: [CorrectedBill],
+  compared: [Comparison],
+  lines: [Line],
   tenancy: Tenancy,
   bill: Bill,
 ) {
-  require site.is_done(lines, bills) and site.was.tenancies.has(tenancy) and tenancy.bills.has(bill)
+  require site.is_done(compared, lines)
+    and site.was.tenancies.has(tenancy)
+    and tenancy.bills.has(bill)
   claim site.now.has_issued(tenancy.holder(), bill)
     or (pieces.has_replaced(site.now, tenancy.holder(), bill)
-      and rebuild.is_compared(lines, tenancy.customer, site.id, bill))
+      and rebuild.is_compared(compared, tenancy.customer, site.id, bill))
 
   if premises.lets(site.relet.tenancies, tenancy.holder(), bill.period) {
     whole_bill_stays(site.was, site.relet, site.cut, site.now, tenancy.holder(), bill)
@@ -236,21 +238,21 @@ proof fn stays_unless_relet(
 
 proof fn new_piece_is_priced(
   site: Reletting,
-  lines: [Comparison],
-  bills: [CorrectedBill],
+  compared: [Comparison],
+  lines: [Line],
   t: Int,
   piece: Bill,
 ) {
-  require site.is_done(lines, bills) and are_listed(lines, bills)
+  require site.is_done(compared, lines) and are_listed(compared, lines)
   require 0 <= t < site.cut.tenancies.size and site.cut.tenancies[t].bills.has(piece)
   claim site.was.holds(HeldBill { holder: site.cut.tenancies[t].holder(), bill: piece })
-    or any each in bills { each.premises == site.id and each.piece() == piece.period }
+    or any each in lines { each.premises == site.id and each.piece() == piece.period }
 
   tenancy = site.relet.tenancies[t]
   prove every held: HeldBill {
     if site.was.holds(held) and pieces.is_piece_of(piece, tenancy.holder(), held, tenancy.period) {
       held == HeldBill { holder: tenancy.holder(), bill: piece }
-        or rebuild.is_charged(lines, tenancy.customer, site.id, piece.period)
+        or rebuild.is_charged(compared, tenancy.customer, site.id, piece.period)
     }
   } by {
     if not lettings.is_relet(site.all, site.id, held.bill.period) {
@@ -263,12 +265,14 @@ proof fn new_bill_is_shown(
   state: State,
   case: Str,
   site: Reletting,
-  lines: [Comparison],
-  bills: [CorrectedBill],
+  compared: [Comparison],
+  lines: [Line],
   t: Int,
   b: Int,
 ) {
-  require site.is_done(lines, bills) and are_listed(lines, bills) and are_filed(state, case, bills)
+  require site.is_done(compared, lines)
+    and are_listed(compared, lines)
+    and are_filed(state, case, lines)
   require 0 <= t < site.now.tenancies.size and 0 <= b < site.now.tenancies[t].bills.size
 
   spec bill = site.now.tenancies[t].bills[b]
@@ -276,7 +280,7 @@ proof fn new_bill_is_shown(
     or history.is_shown(state, case, site.id, bill)
 
   piece = site.cut.tenancies[t].bills[b]
-  new_piece_is_priced(site, lines, bills, t, piece)
+  new_piece_is_priced(site, compared, lines, t, piece)
 }
 
 proof fn is_cut_as_shown(
@@ -284,10 +288,10 @@ proof fn is_cut_as_shown(
   case: Str,
   site: Reletting,
   outcome: Outcome,
-  bills: [CorrectedBill],
+  lines: [Line],
 ) {
-  require site.is_done(outcome.comparisons, bills) and are_listed(outcome.comparisons, bills)
-  require outcome.is_on_file(state, case) and are_filed(state, case, bills)
+  require site.is_done(outcome.comparisons, lines) and are_listed(outcome.comparisons, lines)
+  require outcome.is_on_file(state, case) and are_filed(state, case, lines)
   claim history.is_cut_as_shown(state, case, site.id, site.was, site.now)
 
   same_days_are_billed(site.cut, site.now)
@@ -298,7 +302,7 @@ proof fn is_cut_as_shown(
           and history.is_compared(state, case, site.id, tenancy.customer, bill))
     }
   } by {
-    old_bill_is_kept(site, outcome.comparisons, bills, tenancy, bill)
+    old_bill_is_kept(site, outcome.comparisons, lines, tenancy, bill)
   }
 
   prove every t, tenancy in site.now.tenancies {
@@ -307,7 +311,7 @@ proof fn is_cut_as_shown(
         or history.is_shown(state, case, site.id, bill)
     }
   } by {
-    new_bill_is_shown(state, case, site, outcome.comparisons, bills, t, b)
+    new_bill_is_shown(state, case, site, outcome.comparisons, lines, t, b)
   }
 }
 
@@ -318,11 +322,11 @@ proof fn is_changed_as_shown(
   case: Str,
   all: List<Letting>,
   outcome: Outcome,
-  bills: [CorrectedBill],
+  lines: [Line],
   id: Text,
 ) {
-  require are_cut_and_corrected(before, cut, after, outcome, bills)
-    and are_listed(outcome.comparisons, bills)
+  require are_cut_and_corrected(before, cut, after, outcome, lines)
+    and are_listed(outcome.comparisons, lines)
   require outcome.is_on_file(before, case)
   require outcomes.are_relet(outcome.relet, before, all) and outcome.has_relet_bills(before, all)
   claim history.is_changed_as_shown(
@@ -340,9 +344,9 @@ proof fn is_changed_as_shown(
     if outcome.relet.get(id) is some(relet) {
       site = Reletting { all, id, was, relet, cut: between, now }
       same_days_are_let(all, id, was, relet, between, now)
-      is_cut_as_shown(before, case, site, outcome, bills)
+      is_cut_as_shown(before, case, site, outcome, lines)
     } else {
-      is_rebuilt_as_shown(before, case, id, was, now, bills)
+      is_rebuilt_as_shown(before, case, id, was, now, lines)
     }
   }
 }
@@ -353,13 +357,13 @@ proof fn stays_whole(
   id: Text,
   was: Premises,
   relet: Occupancy,
-  lines: [Comparison],
+  compared: [Comparison],
   held: HeldBill,
 ) {
   require lettings.are_made(all, id, was.tenancies, relet.tenancies) and was.holds(held)
-  require lines.size == 0
+  require compared.size == 0
   require if lettings.is_relet(all, id, held.bill.period) {
-    rebuild.has_lines_for(lines, id, held, relet)
+    rebuild.has_lines_for(compared, id, held, relet)
   }
 
   claim pieces.stays_whole(held, relet)
@@ -377,13 +381,13 @@ proof fn is_only_relet(
   was: Premises,
   relet: Occupancy,
   now: Premises,
-  lines: [Comparison],
+  compared: [Comparison],
 ) {
   require lettings.are_made(all, id, was.tenancies, relet.tenancies) and is_cut(was, relet, now)
   require any letting in all { letting.premises == id }
-  require lines.size == 0 and every held: HeldBill {
+  require compared.size == 0 and every held: HeldBill {
     if was.holds(held) and lettings.is_relet(all, id, held.bill.period) {
-      rebuild.has_lines_for(lines, id, held, relet)
+      rebuild.has_lines_for(compared, id, held, relet)
     }
   }
 
@@ -392,7 +396,7 @@ proof fn is_only_relet(
   prove every held: HeldBill {
     if was.holds(held) { pieces.stays_whole(held, relet) }
   } by {
-    stays_whole(all, id, was, relet, lines, held)
+    stays_whole(all, id, was, relet, compared, held)
   }
 
   same_days_are_let(all, id, was, relet, now, now)

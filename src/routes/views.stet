@@ -4,7 +4,7 @@ import error
 import json { Json }
 import /src/billing/appeals { Appeal, AppealStatus }
 import /src/billing/cases { Case, Status }
-import /src/billing/comparisons { CorrectedBill }
+import /src/billing/comparisons { Line }
 import /src/billing/corrections { Correction }
 import /src/billing/days { Day, Period }
 import /src/billing/limit
@@ -40,7 +40,7 @@ pub data CaseView is Json {
 
 pub fn case_view(state: State, id: Str, case: Case) -> CaseView {
   customers = state.comparisons.all().under(id).values().map(each => {
-    CustomerLine { customer: each.customer, bills: each.bills.size, net: each.net() }
+    CustomerLine { customer: each.customer, bills: each.lines.size, net: each.net() }
   })
 
   CaseView {
@@ -101,14 +101,14 @@ pub fn side(standing: limit.Standing) -> Side {
   Side { usage, cost, written_off: cost - charged, charged }
 }
 
-fn bill_comparison(bill: CorrectedBill) -> BillComparison {
+fn bill_comparison(line: Line) -> BillComparison {
   BillComparison {
-    premises: bill.premises,
-    period: bill.period,
-    before: side(bill.before),
-    after: side(bill.after),
-    adjustment: bill.adjustment(),
-    calculation: bill.parts,
+    premises: line.premises,
+    period: line.period,
+    before: side(line.before),
+    after: side(line.after),
+    adjustment: line.adjustment(),
+    calculation: line.parts,
   }
 }
 
@@ -135,6 +135,6 @@ pub fn comparison_view(state: State, id: Str, customer: Str) -> ComparisonView {
     net: comparison.net(),
     appeal_by: notice?.appeal_by,
     appeal: (notice?.appeal).map(appeal => appeal_view(appeal)),
-    bills: comparison.bills.map(bill_comparison),
+    bills: comparison.lines.map(bill_comparison),
   }
 }
