@@ -4,6 +4,7 @@ import ./basis
 import ./billing/appeals { Decision, Notice, Ruling }
 import ./billing/cases { Case, Proposal }
 import ./billing/days { day_at }
+import ./billing/remedies
 import ./billing/roles { Signature }
 import ./effects
 import ./history
@@ -166,7 +167,7 @@ fn is_remedy(state: State, remedy: Str, appealed: Str, customer: Str) -> Bool {
 
   comparison = state.comparisons.get((appealed, customer)) else panic("a notice has a comparison")
   later = state.comparisons.get((remedy, customer)) else return false
-  if state.cases.get(remedy)?.approved is none or not later.refunds_bills_of(comparison) {
+  if state.cases.get(remedy)?.approved is none or not remedies.refunds(later, comparison) {
     return false
   }
 

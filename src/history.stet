@@ -10,6 +10,7 @@ import ./billing/lettings { Letting }
 import ./billing/meters { Meter }
 import ./billing/pieces
 import ./billing/premises { Bill, HeldBill, Premises }
+import ./billing/remedies
 import ./billing/roles { Signature }
 import ./state { State }
 
@@ -229,7 +230,7 @@ pub spec fn is_refunded(state: State, customer: Str, case: Str, remedy: Text) ->
   is_approved(state, remedy)
     and state.comparisons.row((case, customer)) is some(appealed)
     and state.comparisons.row((remedy, customer)) is some(later)
-    and later.adjustment_to(appealed) < 0
+    and remedies.adjustment_to(later, appealed) < 0
 }
 
 spec fn upholds_only_by_refunds(before: State, after: State) -> Bool {

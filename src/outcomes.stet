@@ -12,6 +12,7 @@ import ./billing/rebuild { Books }
 import ./billing/refusals { blocked }
 import ./billing/spans { Span }
 import ./billing/supply { Supply, CaseMeters }
+import ./billing/totals
 import ./related
 import ./state { State }
 
@@ -428,10 +429,10 @@ pub fn work_out(state: State, facts: [Correction], opened: Day) -> Outcome {
     rebuild.wanted_by_either(books, line.subject(each.customer), named, added)
   }
 
-  totals = comparisons.totals(all)
+  sums = totals.of(all)
   others = related.sizes(state, all, opened).values().sum(size => size)
-  level = state.policy.level_for(totals.size + others)
-  figures = Figures { cutoff, totals, level, reconciliation: rebuilt?.reconciliation }
+  level = state.policy.level_for(sums.size + others)
+  figures = Figures { cutoff, totals: sums, level, reconciliation: rebuilt?.reconciliation }
   Outcome { meters: corrected, relet, comparisons: all, figures, books: proof_only(books) }
 }
 

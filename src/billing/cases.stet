@@ -4,7 +4,6 @@ import error
 import json { Json }
 import time
 import server/store
-import ./comparisons { Totals }
 import ./corrections { Correction }
 import ./days { Day, day_at }
 import ./meters { Assignment }
@@ -12,6 +11,7 @@ import ./premises { Tenancy }
 import ./rebuild { Reconciliation }
 import ./roles { Role, Signature }
 import ./tariffs { Units }
+import ./totals { Totals }
 
 // `evidence` is for staff, and `explanation` is shown to every customer in the case.
 pub data Proposal { evidence: Text, explanation: Text, corrections: List<Correction> }

@@ -59,36 +59,6 @@ pub spec fn adjustment_of(line: Line) -> Int {
   line.after.charged.units - line.before.charged.units
 }
 
-// What this comparison charges on just the lines that share a day with one of the other's, in
-// cents.
-pub spec fn Comparison.adjustment_to(self, other: Comparison) -> Int {
-  @lines.sum(line => if other.shares_day_with(line) { adjustment_of(line) } else { 0 })
-}
-
-spec fn Comparison.shares_day_with(self, line: Line) -> Bool {
-  any each in @lines {
-    each.premises == line.premises and each.period.overlaps(line.period)
-  }
-}
-
-pub fn Comparison.refunds_bills_of(self, other: Comparison) -> Bool {
-  claim result == (@adjustment_to(other) < 0)
-
-  theirs = other.lines.group_by(line => line.premises)
-  var net: Money = 0
-  for at, line in @lines {
-    invariant net.units
-      == @lines[..at].sum(each => if other.shares_day_with(each) { adjustment_of(each) } else { 0 })
-
-    is_shared =
-      theirs.get(line.premises) is some(own) and own.any(each => each.period.overlaps(line.period))
-    prove is_shared == other.shares_day_with(line)
-    if is_shared { net += line.adjustment() }
-  }
-
-  net < 0
-}
-
 // A customer's lines of one bill, which meet the limit together. The first has the bill, and the
 // others are the later pieces that they keep. A piece of anyone else's bill is a bill by itself.
 pub data BillLines { first: Line, later: List<Line> }
@@ -107,7 +77,7 @@ fn Line.is_split_from(self, first: Line) -> Bool {
 
 pub spec fn BillLines.all(self) -> [Line] { [@first] + @later }
 
-spec fn BillLines.later_cost(self) -> Int { @later.sum(line => line.after.cost.units) }
+pub spec fn BillLines.later_cost(self) -> Int { @later.sum(line => line.after.cost.units) }
 
 spec fn BillLines.cost(self) -> Int { @first.after.cost.units + @later_cost() }
 
@@ -450,47 +420,4 @@ pub fn compare(
   }
 
   Comparison { customer, lines }
-}
-
-// So a case's size is at least all the money that moves, with no bill's set against another's.
-pub proof fn size_covers_every_bill(comparison: Comparison, bills: [BillLines]) {
-  require comparison.is_made_of(bills) and every bill in bills { bill.is_fair() }
-  claim comparison.lines.sum(line => difference_of(line).abs())
-    >= bills.sum(bill => bill.moved().abs())
-
-  errors_add_up(bills)
-}
-
-proof fn errors_add_up(bills: [BillLines]) {
-  claim bills.flat_map(bill => bill.all()).sum(line => difference_of(line).abs())
-    >= bills.sum(bill => bill.error().abs())
-
-  if bills.last() is some(last) {
-    errors_add_up(bills[..bills.size - 1])
-    prove last.later.sum(line => difference_of(line).abs()) == last.later_cost()
-  }
-}
-
-// `size` decides who may approve, along with the related cases' sizes. It counts every bill's
-// error, up or down, even if the limit writes it off.
-pub data Totals { size: Money, refunds: Money, charges: Money }
-
-pub fn totals(comparisons: [Comparison]) -> Totals {
-  claim result.size.units
-    == comparisons.sum(each => each.lines.sum(line => difference_of(line).abs()))
-  claim result.charges.units + result.refunds.units
-    == comparisons.sum(each => each.lines.sum(line => adjustment_of(line).abs()))
-  claim result.charges.units - result.refunds.units
-    == comparisons.sum(each => each.lines.sum(line => adjustment_of(line)))
-
-  var sum = Totals { size: 0, refunds: 0, charges: 0 }
-  for comparison in comparisons {
-    for line in comparison.lines {
-      sum.size += line.difference().abs()
-      sum.refunds += max(-line.adjustment(), 0)
-      sum.charges += max(line.adjustment(), 0)
-    }
-  }
-
-  sum
 }

@@ -3,16 +3,17 @@ import ./premises
 import ./samples { day, flat_rate, meter, period }
 import ./sharing { Target }
 import ./supply { Supply }
+import ./totals { Totals }
 
 // Ten days that were billed at 10.00, and that really used this much on each.
-fn share(from: Str, until: Str, each_day: Int) -> Share {
+pub fn share(from: Str, until: Str, each_day: Int) -> Share {
   bill = premises.issued(period(from, until), 100, 10.00)
   target = Target { premises: "1A", customer: "ann", tariff: "flat", bill }
   Share { target, daily: List.filled(10, each_day) }
 }
 
 // Before the case, the meter gave 10 for every day.
-fn compared(shares: [Share]) -> Comparison {
+pub fn compared(shares: [Share]) -> Comparison {
   stored = meter("1A", [("2026-01-01", 0), ("2026-03-02", 600)])
   compare("ann", shares, flat_rate(), day("2026-01-15"), CaseMeters {
     stored: Supply(Map.of_pairs([("M", stored)])),
@@ -28,7 +29,7 @@ test "only the days from the cutoff on are charged for" {
 
   expect comparison.lines.map(line => line.adjustment()) == [0, 6, 10]
   expect comparison.net() == 16
-  expect totals([comparison]) == Totals { size: 30, refunds: 0, charges: 16 }
+  expect totals.of([comparison]) == Totals { size: 30, refunds: 0, charges: 16 }
 }
 
 // Its first four days are before the cutoff, and its last six aren't.
@@ -56,7 +57,7 @@ test "one customer's refund and charge don't cancel in the size" {
   comparison =
     compared([share("2026-02-01", "2026-02-11", 20), share("2026-02-11", "2026-02-21", 0)])
   expect comparison.net() == 0
-  expect totals([comparison, comparison]) == Totals { size: 40, refunds: 20, charges: 20 }
+  expect totals.of([comparison, comparison]) == Totals { size: 40, refunds: 20, charges: 20 }
 }
 
 test "a bill from before its tariff can't be rebuilt" {
@@ -79,16 +80,4 @@ test "a customer who keeps none of a bill is left at zero, unless that takes bac
   after =
     compared([Share { target: Target { ..target, bill, kind: :lost }, daily: [] }]).lines[0].after
   expect after.usage == 0 and after.cost == 0 and "{after.charged}" == charged.to_fixed(2)
-}
-
-test "a remedy counts just the lines that share a day with an appealed one, at its premises" {
-  appealed = compared([share("2026-02-01", "2026-02-11", 20)])
-  expect compared([share("2026-02-10", "2026-02-20", 0)]).refunds_bills_of(appealed)
-  expect not compared([share("2026-02-11", "2026-02-21", 0)]).refunds_bills_of(appealed)
-  both = compared([share("2026-01-23", "2026-02-02", 0), share("2026-02-02", "2026-02-12", 20)])
-  expect not both.refunds_bills_of(appealed)
-
-  refund = share("2026-02-01", "2026-02-11", 0)
-  next_door = Share { ..refund, target: Target { ..refund.target, premises: "1B" } }
-  expect not compared([next_door]).refunds_bills_of(appealed)
 }

@@ -1,6 +1,5 @@
 // Short ways to write values in tests.
 import ./cases { Case, Figures, Proposal }
-import ./comparisons
 import ./corrections { Correction }
 import ./days { Day, Period }
 import ./lettings { Letting }
@@ -8,6 +7,7 @@ import ./meters { Meter, Reading }
 import ./premises { Holder }
 import ./roles { Role, Signature }
 import ./tariffs { Prices, Tariff, Tier, Units }
+import ./totals
 
 pub fn day(date: Str) -> Day { Day.read(date) else panic("that's a date") }
 
@@ -40,7 +40,7 @@ pub fn case_for(level: Role, take corrections: List<Correction> = []) -> Case {
   proposal = Proposal { evidence: "a visit", explanation: "a misreading", corrections }
   figures = Figures {
     cutoff: day("2026-03-01"),
-    totals: comparisons.totals([]),
+    totals: totals.of([]),
     level,
     reconciliation: none,
   }
