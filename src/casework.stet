@@ -4,6 +4,7 @@ import ./basis
 import ./billing/appeals { Decision, Notice, Ruling }
 import ./billing/cases { Case, Proposal }
 import ./billing/days { day_at }
+import ./billing/fairness { follows_limit }
 import ./billing/remedies
 import ./billing/roles { Signature }
 import ./effects
@@ -147,7 +148,7 @@ pub fn approve(edit state: State, id: Str, by: Signature) {
       and case.figures.cutoff == state.policy.cutoff(day_at(case.opened.at))
       and every customer: Text {
         if state.comparisons.row((id, customer)) is some(each) {
-          each.follows_limit(case.figures.cutoff)
+          follows_limit(each, case.figures.cutoff)
         }
       }
   }

@@ -5,6 +5,7 @@ import ./billing/comparisons { Comparison }
 import ./billing/corrections { Correction }
 import ./billing/days { Day }
 import ./billing/estimates
+import ./billing/fairness { follows_limit }
 import ./billing/lettings
 import ./billing/meters { Meter }
 import ./billing/premises { HeldBill, Occupancy, Tenancy }
@@ -313,7 +314,7 @@ pub fn work_out(state: State, facts: [Correction], opened: Day) -> Outcome {
 
   claim if succeeds {
     result.figures.cutoff == state.policy.cutoff(opened)
-      and every each in result.comparisons { each.follows_limit(result.figures.cutoff) }
+      and every each in result.comparisons { follows_limit(each, result.figures.cutoff) }
   }
 
   claim if succeeds {

@@ -1,11 +1,14 @@
 // Rebuilds every bill that some corrections touch.
 import json { Json }
-import ./comparisons { Comparison, Line, compare }
+import ./comparisons { Comparison, Line }
 import ./days { Day, Period }
+import ./fairness { follows_limit }
 import ./meters { Meter }
 import ./pieces { Subject, LineKind }
 import ./premises { Bill, HeldBill, Occupancy, Premises, Tenancy }
+import ./pricing { is_for }
 import ./refusals { blocked }
+import ./settling
 import ./sharing { Share, Target }
 import ./spans { Span }
 import ./supply { Service, CaseMeters }
@@ -291,7 +294,7 @@ spec fn usage_of(all: [Comparison]) -> Int {
 }
 
 spec fn is_from(line: Line, customer: Str, shares: [Share]) -> Bool {
-  any share in shares { share.target.customer == customer and line.is_for(share) }
+  any share in shares { share.target.customer == customer and is_for(line, share) }
 }
 
 // The customer's comparison has this bill, starting from where it stands now.
@@ -353,7 +356,7 @@ fn compare_each(
   claim if succeeds { usage_of(result) == shares.sum(share => share.daily.sum()) }
   claim if succeeds {
     every comparison in result {
-      comparison.follows_limit(cutoff)
+      follows_limit(comparison, cutoff)
         and every line in comparison.lines { is_from(line, comparison.customer, shares) }
     }
   }
@@ -368,16 +371,16 @@ fn compare_each(
       all[i].customer == entries[i].key
         and all[i].lines.size == entries[i].value.size
         and has_no_day_twice(all[i].lines)
-        and every k, line in all[i].lines { line.is_for(entries[i].value[k]) }
+        and every k, line in all[i].lines { is_for(line, entries[i].value[k]) }
     }
 
     invariant every comparison in all {
-      comparison.follows_limit(cutoff)
+      follows_limit(comparison, cutoff)
         and every line in comparison.lines { is_from(line, comparison.customer, shares) }
     }
 
     prove sharing.share_no_day(entry.value)
-    all.push(compare(entry.key, entry.value, known, cutoff, case_meters))
+    all.push(settling.compare(entry.key, entry.value, known, cutoff, case_meters))
   }
 
   all
@@ -461,7 +464,7 @@ pub fn Books.rebuild(self, touched: [Span], cutoff: Day, case_meters: CaseMeters
   }
 
   claim if succeeds and result is some(rebuilt) {
-    every each in rebuilt.comparisons { each.follows_limit(cutoff) }
+    every each in rebuilt.comparisons { follows_limit(each, cutoff) }
   }
 
   // Every touched bill is rebuilt, just once, and no other.

@@ -1,4 +1,4 @@
-import ./comparisons { compared, share }
+import ./settling { compared, share }
 import ./sharing { Share, Target }
 
 test "a remedy counts just the lines that share a day with an appealed one, at its premises" {

@@ -1,5 +1,6 @@
 // What all of a case's comparisons add up to.
-import ./comparisons { BillLines, Comparison, adjustment_of, difference_of }
+import ./comparisons { Comparison, adjustment_of, difference_of }
+import ./fairness { BillLines, is_made_of }
 import ./tariffs { Money }
 
 // `size` decides who may approve, along with the related cases' sizes. It counts every bill's
@@ -27,7 +28,7 @@ pub fn of(all: [Comparison]) -> Totals {
 
 // So a case's size is at least all the money that moves, with no bill's set against another's.
 pub proof fn size_covers_every_bill(comparison: Comparison, bills: [BillLines]) {
-  require comparison.is_made_of(bills) and every bill in bills { bill.is_fair() }
+  require is_made_of(comparison, bills) and every bill in bills { bill.is_fair() }
   claim comparison.lines.sum(line => difference_of(line).abs())
     >= bills.sum(bill => bill.moved().abs())
 

@@ -1,4 +1,5 @@
 import error
+import ./limit { Standing }
 import ./premises
 import ./samples { day, flat_rate, meter, period }
 import ./sharing { Target }
