@@ -6,7 +6,7 @@ import ./limit { Standing }
 import ./portions { Piece }
 import ./recent
 import ./refusals { blocked }
-import ./sharing { Share }
+import ./sharing { Share, Target }
 import ./supply { CaseMeters }
 import ./tariffs { Money, PricedPart, Tariff }
 
@@ -38,8 +38,7 @@ fn price(share: Share, known: Map<Text, Tariff>) -> Line {
   Line { premises: target.premises, period, before, after, parts, kind: target.kind }
 }
 
-// A bill whose charge has yet to be settled. It only has `pieces` if it's cut, or is itself a
-// piece and changes its tariff.
+// A bill whose charge has yet to be settled. It only has `pieces` if it `is_settled_as_pieces`.
 pub type PricedBill { pub readonly lines: BillLines, pub readonly pieces: List<Piece> }
   claim if @pieces.is_empty() {
     @lines.later.is_empty()
@@ -53,12 +52,8 @@ pub spec fn has_piece(line: Line, piece: Piece) -> Bool {
   piece.usage == line.after.usage and piece.cost == line.after.cost
 }
 
-pub spec fn are_for(bill: BillLines, shares: [Share], from: Int, until: Int) -> Bool {
-  0 <= from
-    and from + bill.later.size + 1 == until
-    and until <= shares.size
-    and is_for(bill.first, shares[from])
-    and every i, line in bill.later { is_for(line, shares[from + 1 + i]) }
+pub spec fn are_for(lines: [Line], shares: [Share]) -> Bool {
+  lines.size == shares.size and every i, line in lines { is_for(line, shares[i]) }
 }
 
 // A piece that the bill's old tariff has no prices for goes by its own cost.
@@ -75,6 +70,18 @@ fn as_piece(line: Line, share: Share, known: Map<Text, Tariff>) -> Piece {
   Piece { usage, cost, on_old_tariff: parts.map(all => all.sum(part => part.amount())) else cost }
 }
 
+// Whether `portions.divide` says where the bill with this first line will stand. A cut bill needs
+// that. So does a whole piece that changes its tariff, since if a dearer one is written off,
+// undoing it mustn't refund what an earlier case charged. A whole issued bill gets no such care,
+// which is an exception to rule 9 in NOTES.md.
+fn is_settled_as_pieces(first: Target) -> Bool {
+  match first.kind {
+    :kept(_) => true
+    :whole => first.bill.is_piece() and first.old_tariff is not none
+    :lost | :split_off | :gained => false
+  }
+}
+
 // The shares are a customer's lines of one bill.
 pub fn price_bill(
   shares: [Share],
@@ -82,7 +89,7 @@ pub fn price_bill(
   cutoff: Day,
   case_meters: CaseMeters,
 ) -> PricedBill {
-  claim if succeeds { are_for(result.lines, shares, 0, shares.size) }
+  claim if succeeds { are_for(result.lines.all(), shares) }
 
   var first = price(shares[0], known)
   later = shares[1..].map(share => price(share, known))
@@ -91,10 +98,7 @@ pub fn price_bill(
     if found < share_by_days(BillLines { first, later }, cutoff) { first.recent_change = found }
   }
 
-  target = shares[0].target
-  is_repriced_piece =
-    first.kind is :whole and target.bill.is_piece() and target.old_tariff is not none
-  pieces: List<Piece> = if first.kind is :kept(_) or is_repriced_piece {
+  pieces: List<Piece> = if is_settled_as_pieces(shares[0].target) {
     [as_piece(first, shares[0], known)]
       + List.filled_by(later.size, at => as_piece(later[at], shares[at + 1], known))
   } else {

@@ -158,6 +158,7 @@ fn targets_for(id: Str, held: HeldBill, occupancy: Occupancy) -> List<Target> {
       bill,
       kind,
       old_tariff: if held.holder?.tariff == tenancy.tariff { none } else { held.holder?.tariff },
+      split_from: if kind is :split_off { held.bill.period } else { none },
     })
 
     if not kind.is_new() { has_line = true }

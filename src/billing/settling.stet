@@ -6,7 +6,7 @@ import ./days { Day }
 import ./fairness { BillLines, follows_limit, is_settled, keeps_limit }
 import ./limit
 import ./portions
-import ./pricing { PricedBill, are_for, is_for, price_bill }
+import ./pricing { PricedBill, are_for, price_bill }
 import ./sharing { Share }
 import ./supply { CaseMeters }
 import ./tariffs { Money, Tariff }
@@ -74,7 +74,7 @@ fn settle(priced: [PricedBill], cutoff: Day) -> List<BillLines> {
   bills
 }
 
-// Prices one customer's shares, and applies the limit across them.
+// Prices one customer's shares, and applies the limit across them. Those of one bill are neighbors.
 pub fn compare(
   customer: Str,
   shares: [Share],
@@ -86,30 +86,15 @@ pub fn compare(
     result.customer == customer and follows_limit(result, cutoff)
   }
 
-  claim if succeeds {
-    result.lines.size == shares.size and every i, line in result.lines { is_for(line, shares[i]) }
-  }
+  claim if succeeds { are_for(result.lines, shares) }
 
-  var priced = List<PricedBill>(), first = 0
-  spec var starts: [Int] = [0]
-  while first < shares.size {
-    invariant starts.size == priced.size + 1 and starts[0] == 0 and starts[priced.size] == first
-    invariant every i, bill in priced { are_for(bill.lines, shares, starts[i], starts[i + 1]) }
-
-    var end = first + 1
-    while shares.get(end)?.target.kind is some(:split_off) { end += 1 }
-    priced.push(price_bill(shares[first..end], known, cutoff, case_meters))
-    first = end
-    spec starts = starts + [end]
-  }
-
-  settled = settle(priced, cutoff)
+  by_bill = shares.chunks_by(share => share.target.bill_key())
+  settled = settle(by_bill.map(own => price_bill(own, known, cutoff, case_meters)), cutoff)
   var lines = List<Line>()
   for at, bill in settled {
-    invariant lines.size == starts[at] and every i, line in lines { is_for(line, shares[i]) }
+    invariant are_for(lines, by_bill[..at].flat_map(own => own))
     invariant lines == settled[..at].flat_map(each => each.all())
 
-    prove are_for(bill, shares, starts[at], starts[at + 1])
     lines.push(bill.first)
     lines.extend(bill.later)
   }

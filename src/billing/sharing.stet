@@ -15,9 +15,14 @@ pub data Target {
   bill: Bill,
   kind: LineKind = :whole,
   old_tariff: Text? = none,  // The one that the bill was on, if that was another.
+  // For a later piece that the billed customer keeps, their bill's days.
+  split_from: Period? = none,
 }
 
 pub fn Target.piece(self) -> Period? { @kind.piece(@bill.period) }
+
+// A customer's lines meet the limit together just if they have the same key.
+pub fn Target.bill_key(self) -> (Str, Period) { (@premises, @split_from else @bill.period) }
 
 // A target, and the usage on each day of its piece.
 pub data Share { target: Target, daily: List<Int> }
