@@ -1,4 +1,6 @@
 // Works out all that some corrections would do to the stored records.
+part proofs/outcomes
+
 import error
 import ./billing/cases { Case, Figures }
 import ./billing/comparisons { Comparison }
@@ -8,11 +10,14 @@ import ./billing/estimates
 import ./billing/fairness { follows_limit }
 import ./billing/lettings
 import ./billing/meters { Meter }
-import ./billing/premises { HeldBill, Occupancy, Tenancy }
+import ./billing/pieces { Subject }
+import ./billing/premises { HeldBill, Occupancy, Premises, Tenancy }
 import ./billing/rebuild { Books }
 import ./billing/refusals { blocked }
+import ./billing/roles { Role }
 import ./billing/spans { Span }
 import ./billing/supply { Supply, CaseMeters }
+import ./billing/tariffs { Money }
 import ./billing/totals
 import ./related
 import ./state { State }
@@ -297,144 +302,134 @@ pub spec fn Outcome.has_relet_bills(self, state: State, all: [lettings.Letting])
   }
 }
 
+// Its meters and tenancies are the stored ones, with the corrections made as stated.
+pub spec fn Outcome.makes(self, state: State, facts: [Correction]) -> Bool {
+  are_corrected(@meters, state, facts)
+    and (every fact in facts {
+      if fact.meter() is some(id) { @meters.has(id) }
+    })
+    and are_relet(@relet, state, corrections.lettings_of(facts))
+}
+
+// Every day whose usage the corrections change is touched.
+spec fn Outcome.changes_only(self, state: State, touched: [Span]) -> Bool {
+  every id, now in @meters {
+    state.meters.row(id) is some(was) and corrections.has_every_change(touched, was, now)
+  }
+}
+
+// The comparisons have every touched bill in the store, and every piece of it.
+spec fn Outcome.has_touched_bills(self, state: State, touched: [Span]) -> Bool {
+  every id: Text {
+    if state.premises.row(id) is some(site)
+        and true_occupancy(state, @relet, id) is some(occupancy) {
+      rebuild.has_touched_bills(@comparisons, id, site, occupancy, touched)
+    }
+  }
+}
+
+// Any other bill is an estimate that's tied to those. It's at touched premises too, so the books
+// have all of its meters.
+spec fn Outcome.has_no_other_bills(self, touched: [Span], tied: [Span]) -> Bool {
+  every each in @comparisons {
+    every line in each.lines {
+      (any span in touched { span.premises == line.premises })
+        and (@books.wants(line.subject(each.customer), touched)
+          or @books.wants(line.subject(each.customer), tied))
+    }
+  }
+}
+
+// The usage comes from all the stored meters that served the touched premises, and adds up.
+spec fn Outcome.has_true_usage(self, state: State, touched: [Span]) -> Bool {
+  has_every_meter(@books.meters, state, @meters, touched)
+    and has_every_site(@books, state, @relet, touched)
+    and (every each in @comparisons { @books.bills_own_usage(each) })
+    and if @figures.reconciliation is some(sums) {
+      @books.adds_up(@comparisons, sums)
+    } else {
+      @comparisons.is_empty()
+    }
+}
+
+pub spec fn Outcome.follows_policy_limit(self, state: State, opened: Day) -> Bool {
+  @figures.cutoff == state.policy.cutoff(opened)
+    and every each in @comparisons { follows_limit(each, @figures.cutoff) }
+}
+
+// The size is the sum of every line's error, and so at least all the money that moves, as
+// `size_covers_every_bill` shows. The level follows that plus the sizes of the related cases.
+spec fn Outcome.has_true_level(self, state: State, opened: Day) -> Bool {
+  size = @figures.totals.size
+  others = related.sizes(state, @comparisons, opened).values().sum(each => each)
+  size.units
+      == @comparisons.sum(each => each.lines.sum(line => comparisons.difference_of(line).abs()))
+    and @figures.level == state.policy.level_for(size + others)
+}
+
+fn check_bill_count(books: Books, wanted: [Span]) {
+  if books.targets(wanted).size > max_bills {
+    fail error.new(422, "a case may rebuild at most {max_bills} bills", code: "case_too_large")
+  }
+}
+
+fn level_for(state: State, all: [Comparison], size: Money, opened: Day) -> Role {
+  others = related.sizes(state, all, opened).values().sum(each => each)
+  state.policy.level_for(size + others)
+}
+
 pub fn work_out(state: State, facts: [Correction], opened: Day) -> Outcome {
-  // The level follows the case's own size plus those of its related cases.
+  // This is `touched`, for the claims and proofs. They can't use that, since it's moved into
+  // `wanted`.
+  spec spans = touched_by(state, facts)
   claim if succeeds {
-    others = related.sizes(state, result.comparisons, opened).values().sum(size => size)
-    result.figures.level == state.policy.level_for(result.figures.totals.size + others)
+    result.makes(state, facts) and result.changes_only(state, spans)
   }
 
-  // The size is the sum of every line's error, and so at least all the money that moves, as
-  // `size_covers_every_bill` shows.
-  claim if succeeds {
-    result.figures.totals.size.units == result.comparisons.sum(
-      each => each.lines.sum(line => comparisons.difference_of(line).abs())
-    )
-  }
-
-  claim if succeeds {
-    result.figures.cutoff == state.policy.cutoff(opened)
-      and every each in result.comparisons { follows_limit(each, result.figures.cutoff) }
-  }
-
-  claim if succeeds {
-    are_corrected(result.meters, state, facts) and every fact in facts {
-      if fact.meter() is some(id) { result.meters.has(id) }
-    }
-  }
-
-  // The usage comes from all the stored meters that served the touched premises, and adds up.
-  claim if succeeds {
-    has_every_meter(result.books.meters, state, result.meters, touched_by(state, facts))
-      and has_every_site(result.books, state, result.relet, touched_by(state, facts))
-      and (every each in result.comparisons { result.books.bills_own_usage(each) })
-      and if result.figures.reconciliation is some(sums) {
-        result.books.adds_up(result.comparisons, sums)
-      } else {
-        result.comparisons.is_empty()
-      }
-  }
-
-  // Every day whose usage the corrections change is touched.
-  claim if succeeds {
-    every id, now in result.meters {
-      state.meters.row(id) is some(was)
-        and corrections.has_every_change(touched_by(state, facts), was, now)
-    }
-  }
-
-  claim if succeeds {
-    are_relet(result.relet, state, corrections.lettings_of(facts))
-  }
-
-  // The comparisons have every touched bill in the store, and every piece of it, just once.
   claim if succeeds {
     rebuild.has_no_repeats(result.comparisons) and result.is_on_record(state)
   }
 
-  claim if succeeds {
-    every id: Text {
-      if state.premises.row(id) is some(site)
-          and true_occupancy(state, result.relet, id) is some(relet) {
-        rebuild.has_touched_bills(result.comparisons, id, site, relet, touched_by(state, facts))
-      }
-    }
-  }
-
+  claim if succeeds { result.has_touched_bills(state, spans) }
   claim if succeeds {
     result.has_relet_bills(state, corrections.lettings_of(facts))
   }
 
-  // Any other bill is an estimate that goes with those. It's at touched premises too, so the books
-  // have all of its meters.
   claim if succeeds {
-    spans = touched_by(state, facts)
-    tied = estimates.tied_to(spans, result.books)
-    every each in result.comparisons {
-      every line in each.lines {
-        (any span in spans { span.premises == line.premises })
-          and (result.books.wants(line.subject(each.customer), spans)
-            or result.books.wants(line.subject(each.customer), tied))
-      }
-    }
+    result.has_no_other_bills(spans, estimates.tied_to(spans, result.books))
   }
+
+  claim if succeeds { result.has_true_usage(state, spans) }
+  claim if succeeds { result.follows_policy_limit(state, opened) }
+  claim if succeeds { result.has_true_level(state, opened) }
 
   corrected = corrected_meters(state, facts, opened)
-  touched = touched_by(state, facts)
-  prove every id, now in corrected {
-    state.meters.row(id) is some(was) and corrections.has_every_change(touched, was, now)
-  } by {
-    if state.meters.row(id) is some(was) {
-      corrections.changes_are_touched(facts, id, was, now, touched)
-    }
-  }
-
-  cutoff = state.policy.cutoff(opened)
   relet = corrected_tenancies(state, facts)
+  touched = touched_by(state, facts)
   books = gather_books(state, corrected, relet, touched)
   tied = estimates.tied_to(touched, books)
-  spec named = touched
-  spec added = tied
   wanted = touched + tied
-  prove every each in named { wanted.has(each) }  // The estimates only add to what's rebuilt.
-  if books.targets(wanted).size > max_bills {
-    fail error.new(422, "a case may rebuild at most {max_bills} bills", code: "case_too_large")
-  }
+  check_bill_count(books, wanted)
 
+  cutoff = state.policy.cutoff(opened)
   case_meters = CaseMeters { stored: as_stored(state, books.meters.keys()), corrected }
   rebuilt = books.rebuild(wanted, cutoff, case_meters)
   all = rebuilt?.comparisons else []
-  prove every id: Text {
-    if state.premises.row(id) is some(site)
-        and true_occupancy(state, relet, id) is some(occupancy) {
-      rebuild.has_touched_bills(all, id, site, occupancy, named)
-    }
-  } by {
-    // Premises that aren't in the books have no touched day.
-    if books.premises.get(id) is some(site) and books.occupancy.get(id) is some(occupancy) {
-      rebuild.fewer_are_touched(all, id, site, occupancy, wanted, named)
-    } else {
-      prove not books.premises.has(id)
-      prove every each in named { each.premises != id }
-    }
-  }
-
-  prove every each in all {
-    every line in each.lines {
-      (any span in named { span.premises == line.premises })
-        and (books.wants(line.subject(each.customer), named)
-          or books.wants(line.subject(each.customer), added))
-    }
-  } by {
-    // A line comes from a bill that the corrections touch, or from an estimate that's tied to one.
-    rebuild.wanted_by_either(books, line.subject(each.customer), named, added)
-  }
 
   sums = totals.of(all)
-  others = related.sizes(state, all, opened).values().sum(size => size)
-  level = state.policy.level_for(sums.size + others)
+  level = level_for(state, all, sums.size, opened)
   figures = Figures { cutoff, totals: sums, level, reconciliation: rebuilt?.reconciliation }
-  Outcome { meters: corrected, relet, comparisons: all, figures, books: proof_only(books) }
+  outcome = Outcome {
+    meters: corrected,
+    relet,
+    comparisons: all,
+    figures,
+    books: proof_only(books),
+  }
+
+  proof only_touched_days_change(outcome, state, facts, spans)
+  proof rebuilds_just_whats_wanted(outcome, state, spans, estimates.tied_to(spans, books))
+  outcome
 }
 
 // The comparisons that are stored for the case are these, and no others.

@@ -416,25 +416,6 @@ pub spec fn has_touched_bills(
   }
 }
 
-pub proof fn fewer_are_touched(
-  all: [Comparison],
-  id: Str,
-  site: Premises,
-  occupancy: Occupancy,
-  more: [Span],
-  fewer: [Span],
-) {
-  require has_touched_bills(all, id, site, occupancy, more)
-    and every each in fewer { more.has(each) }
-  claim has_touched_bills(all, id, site, occupancy, fewer)
-}
-
-pub proof fn wanted_by_either(books: Books, subject: Subject, first: [Span], second: [Span]) {
-  require books.wants(subject, first + second)
-  claim books.wants(subject, first) or books.wants(subject, second)
-  claim any span in first + second { span.premises == subject.premises }
-}
-
 // The bills and what's left over add up to what the meters recorded, as the reconciliation says.
 // What it calls vacant is just what was used with no tenant, so `elsewhere` is the tenants' rest.
 pub spec fn Books.adds_up(self, all: [Comparison], sums: Reconciliation) -> Bool {
