@@ -358,13 +358,16 @@ pub spec fn Outcome.follows_policy_limit(self, state: State, opened: Day) -> Boo
 }
 
 // The size is the sum of every line's error, and so at least all the money that moves, as
-// `size_covers_every_bill` shows. The level follows that plus the sizes of the related cases.
+// `size_covers_every_bill` shows.
+spec fn Outcome.has_true_size(self) -> Bool {
+  @figures.totals.size.units
+    == @comparisons.sum(each => each.lines.sum(line => comparisons.difference_of(line).abs()))
+}
+
+// The level follows the case's own size plus those of its related cases.
 spec fn Outcome.has_true_level(self, state: State, opened: Day) -> Bool {
-  size = @figures.totals.size
-  others = related.sizes(state, @comparisons, opened).values().sum(each => each)
-  size.units
-      == @comparisons.sum(each => each.lines.sum(line => comparisons.difference_of(line).abs()))
-    and @figures.level == state.policy.level_for(size + others)
+  others = related.sizes(state, @comparisons, opened).values().sum(size => size)
+  @figures.level == state.policy.level_for(@figures.totals.size + others)
 }
 
 fn check_bill_count(books: Books, wanted: [Span]) {
@@ -382,14 +385,10 @@ pub fn work_out(state: State, facts: [Correction], opened: Day) -> Outcome {
   // This is `touched`, for the claims and proofs. They can't use that, since it's moved into
   // `wanted`.
   spec spans = touched_by(state, facts)
-  claim if succeeds {
-    result.makes(state, facts) and result.changes_only(state, spans)
-  }
-
-  claim if succeeds {
-    rebuild.has_no_repeats(result.comparisons) and result.is_on_record(state)
-  }
-
+  claim if succeeds { result.makes(state, facts) }
+  claim if succeeds { result.changes_only(state, spans) }
+  claim if succeeds { result.is_on_record(state) }
+  claim if succeeds { rebuild.has_no_repeats(result.comparisons) }
   claim if succeeds { result.has_touched_bills(state, spans) }
   claim if succeeds {
     result.has_relet_bills(state, corrections.lettings_of(facts))
@@ -401,6 +400,7 @@ pub fn work_out(state: State, facts: [Correction], opened: Day) -> Outcome {
 
   claim if succeeds { result.has_true_usage(state, spans) }
   claim if succeeds { result.follows_policy_limit(state, opened) }
+  claim if succeeds { result.has_true_size() }
   claim if succeeds { result.has_true_level(state, opened) }
 
   corrected = corrected_meters(state, facts, opened)

@@ -38,7 +38,7 @@ proof fn piece_is_cut(
     each => each.customer == subject.customer and each.period.shared_with(held.bill.period) == piece
   ) is some(t) {
     if relet is none {
-      premises.bill_is_in_its_tenancy(was, held, tenancies[t])
+      premises.bill_is_in_its_tenancy(was, held, was.tenancies[t])
     } else {
       prove pieces.are_pieces_of(
         cut.tenancies[t].bills,
