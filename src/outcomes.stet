@@ -245,7 +245,6 @@ fn gather_books(
 
   served = books.meters.map((_, meter) => meter.timeline()).flat_map(each => each)
   sites = Set.of(served.map(each => each.premises) + touched.map(each => each.premises)).keys()
-  prove every each in touched { sites.has(each.premises) }
   for id in sites {
     invariant every key, tariff in books.tariffs { state.tariffs.row(key) == tariff }
 

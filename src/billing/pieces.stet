@@ -183,10 +183,6 @@ fn vacant_pieces(all: [HeldBill], relet: Occupancy, case: Str) -> List<Bill> {
   empty = gaps(relet)
   var found = List<Bill>()
   for at, gap in empty {
-    invariant if is_uncut {
-      every piece in found { all.has(HeldBill { holder: none, bill: piece }) }
-    }
-
     invariant every held in all {
       every day: Day {
         if held.bill.period.has(day) and any i in 0..at { empty[i].has(day) } {

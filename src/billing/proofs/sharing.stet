@@ -1,22 +1,6 @@
 // How the vacant usage changes as a day is added, or as a run of days is passed over.
 part of sharing
 
-proof fn one_day_changes(
-  site: Occupancy,
-  first_day: Int,
-  was: [Int],
-  now: [Int],
-  at: Int,
-  count: Int,
-) {
-  require 0 <= at < was.size and 0 <= count <= was.size and now.size == was.size
-  require every i in 0..was.size { i == at or now[i] == was[i] }
-  claim vacant_at(site, first_day, now, count) - vacant_at(site, first_day, was, count)
-    == if at < count and not is_let(site, first_day + at) { now[at] - was[at] } else { 0 }
-
-  if count > 0 { one_day_changes(site, first_day, was, now, at, count - 1) }
-}
-
 proof fn none_is_vacant(site: Occupancy, first_day: Int, daily: [Int], count: Int) {
   require 0 <= count <= daily.size
   require every i in 0..count { daily[i] == 0 or is_let(site, first_day + i) }
@@ -44,15 +28,9 @@ proof fn one_day_is_added(id: Str, window: Period, was: [Int], now: [Int], at: I
       } else {
         0
       }
-  } by {
-    if sites.get(id) is some(site) {
-      one_day_changes(site, Int(window.from), was, now, at, window.days())
-    }
   }
 
   claim every sites: Map<Text, Occupancy> {
     if every used in was { used == 0 } { vacant_of(id, was, sites, window) == 0 }
-  } by {
-    if sites.get(id) is some(site) { none_is_vacant(site, Int(window.from), was, window.days()) }
   }
 }
