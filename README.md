@@ -1,15 +1,14 @@
 # Corrected Utility Bills
-An HTTP service that rebuilds past bills after misread or crossed meters, or a wrong tenant or
-tariff, and approves all the affected customers' corrections as one case.
+This is an HTTP service for a utility's billing office. It rebuilds past bills after a meter was
+misread, two meters were crossed, or the wrong tenant or tariff was on record.
 
-Clerks record the premises, tenancies, meter readings and the bills that were issued. When one of
-them opens a case with the true assignments, readings or tenancies, the service shares the usage out
-again, prices it under each day's tariff, and applies the limit on charging for the past. A second
-clerk verifies the case and a manager approves it. Each customer then gets a comparison that they can
-appeal. The service works out refunds and charges, and doesn't collect or pay them.
+Clerks record the premises, tenancies, meter readings and the bills that were issued. When one of them
+finds a mistake, they open a *case* with the true facts. The service shares the usage out again, prices
+it under each day's tariff, and applies the utility's limit on charging for the past. A second clerk
+verifies the case, and a manager approves it for all of its customers at once. Each customer then gets a
+*comparison* of their old and new bills, which they can appeal.
 
-A case that rebuilds nobody's bill, as when a reading is put right before it's billed, needs no
-manager. It's applied as soon as the second clerk verifies it.
+The service only works out refunds and charges. It doesn't collect or pay them, and it sends no mail.
 
 ## Running it
     stet build
@@ -19,51 +18,102 @@ It listens on `HOST` and `PORT` (127.0.0.1:8080), and keeps its data in `DATA` (
 start creates the admin.
 
 ## An example
-Ann and Bo paid for each other's meters last month. This needs bash, curl, jq and GNU date.
+Ann and Bo paid for each other's meters last month. Start the service as above, with no data yet, and
+run this in another terminal. It needs bash, curl, jq and GNU date.
 
 ```bash
-call() { curl -sS -X "$2" "127.0.0.1:8080$3" -H "Authorization: Bearer $1" ${4:+--json "$4"}; }
-enter() { curl -sS "127.0.0.1:8080/$1" -d "name=$2&password=a+long+secret" | jq -r .token; }
+call() { curl -fsS -X "$2" "127.0.0.1:8080$3" -H "Authorization: Bearer $1" ${4:+--json "$4"}; }
+record() { call "$@" > /dev/null; }
+enter() { curl -fsS "127.0.0.1:8080/$1" -d "name=$2&password=a+long+secret" | jq -r .token; }
 id() { call "$1" GET /me | jq -r .id; }
 
+# The admin appoints two clerks and a supervisor, and sets a tariff.
 admin=$(enter login root)
 clara=$(enter join clara) carl=$(enter join carl) sue=$(enter join sue)
 ann=$(enter join ann) bo=$(enter join bo)
-call $admin PUT /staff/$(id $clara) '{"role": "clerk"}'
-call $admin PUT /staff/$(id $carl) '{"role": "clerk"}'
-call $admin PUT /staff/$(id $sue) '{"role": "supervisor"}'
-call $admin PUT /tariffs/home '{"prices": [{"from": "2020-01-01", "daily_charge": 0.5,
+record $admin PUT /staff/$(id $clara) '{"role": "clerk"}'
+record $admin PUT /staff/$(id $carl) '{"role": "clerk"}'
+record $admin PUT /staff/$(id $sue) '{"role": "supervisor"}'
+record $admin PUT /tariffs/home '{"prices": [{"from": "2020-01-01", "daily_charge": 0.5,
   "tiers": [{"above": 0, "price": 0.1}, {"above": 300, "price": 0.2}]}]}'
 
+# Clara records the two flats as they were billed.
 from=$(date -u -d '30 days ago' +%F) until=$(date -u +%F)
 flat() {  # the flat, its customer, their token, and the usage and amount that they were billed
-  call $clara PUT /customers/$2 '{"name": "'$2'", "member": "'$(id $3)'"}'
-  call $clara PUT /premises/$1 '{"address": "'$1' High Street"}'
-  call $clara POST /premises/$1/tenancies \
+  record $clara PUT /customers/$2 '{"name": "'$2'", "member": "'$(id $3)'"}'
+  record $clara PUT /premises/$1 '{"address": "'$1' High Street"}'
+  record $clara POST /premises/$1/tenancies \
     '{"customer": "'$2'", "tariff": "home", "period": {"from": "'$from'"}}'
-  call $clara POST /premises/$1/tenancies/$from/bills \
+  record $clara POST /premises/$1/tenancies/$from/bills \
     '{"bills": [{"period": {"from": "'$from'", "until": "'$until'"}, "usage": '$4', "amount": '$5'}]}'
-  call $clara POST /meters '{"id": "M-'$1'", "premises": "'$1'",
+  record $clara POST /meters '{"id": "M-'$1'", "premises": "'$1'",
     "readings": [{"date": "'$from'", "value": 0}, {"date": "'$until'", "value": '$4'}]}'
 }
 flat 1A ann $ann 400 65.00
 flat 1B bo $bo 100 25.00
 
+# Clara opens a case, Carl verifies it and Sue approves it. Ann reads her comparison, and Bo appeals.
 case=$(call $clara POST /cases '{"evidence": "The plumber traced both pipes.",
   "explanation": "Your meter was crossed with another.", "corrections": [
   {"type": "assignment", "meter": "M-1A", "premises": "1B", "period": {"from": "'$from'"}},
   {"type": "assignment", "meter": "M-1B", "premises": "1A", "period": {"from": "'$from'"}}]}' | jq -r .id)
-call $carl POST /cases/$case/verify '{}' | jq .size      # 80, though the two cancel out
-call $sue POST /cases/$case/approve '{}' | jq .status    # "approved"
-call $ann GET /me/comparisons/$case | jq .net            # -40, a refund
-call $bo POST /me/comparisons/$case/appeal '{"reason": "I was away."}' | jq .appeal
+call $carl POST /cases/$case/verify '{}' | jq '.size + 0'
+call $sue POST /cases/$case/approve '{}' | jq .status
+call $ann GET /me/comparisons/$case | jq '.net + 0'
+call $bo POST /me/comparisons/$case/appeal '{"reason": "I was away."}' | jq .appeal.status
 ```
+
+It prints four lines:
+
+    80
+    "approved"
+    -40
+    "pending"
+
+Ann is refunded 40.00 and Bo is charged 40.00. The case's size is 80.00, because refunds and charges
+never cancel each other when the service decides who has to approve.
+
+## How a case works
+**Corrections.** A correction's `type` is `assignment` (with `meter`, `premises` and `period`),
+`reading` (`meter`, `date` and `value`), `remove_reading` (`meter` and `date`), `tenancy` (`premises`,
+`period`, `customer` and `tariff`) or `vacancy` (`premises` and `period`).
+
+**Usage.** Between two readings, a meter is taken to have run evenly. A case's `usage` shows where the
+`recorded` units went. They add up to `rebuilt` (on its bills), `vacant` (with no tenant, and charged to
+nobody) and `elsewhere` (on tenants' other days, billed or not).
+
+**The limit.** The *cutoff* is the oldest day that a case may charge for, and counts back from the day
+that it's opened. Older undercharges are written off. Refunds go back any distance.
+
+**Lines and pieces.** A comparison has a *line* for each rebuilt bill, with its figures `before` and
+`after`. A bill is cut into *pieces* wherever its customer or tariff changes. The billed customer's
+line then has the whole bill `before`, and the earliest piece that they keep `after`, or zero. Every
+other piece with a tenant is a new line, from zero. Read a customer's lines of one bill together, though
+the case's `refunds` and `charges` add up each line by itself.
+
+`GET /premises/:id` lists the pieces among their tenancies' `bills`, with their figures in `now`. Nothing
+was issued for a piece, so its own `usage` and `amount` are zero. Once there are any, the reply also has
+`vacant`, the pieces with no tenant, and `replaced`, which has each `bill` that was cut or moved, with
+its `customer`, its `tariff` and the case that it was `replaced_by`.
+
+**Approval.** A case's `size` adds up how wrong each line was, up or down, before the limit. Its
+`approval_level` also counts its *related cases*, which were approved at the same premises in the last
+90 days. Until an admin sets the policy, the limit is 12 months, a supervisor approves up to 500.00, a
+manager up to 5,000.00 and a director the rest, and customers have 30 days from the approval to appeal.
+
+**Status.** A case is `open`, `verified`, `approved`, `applied` or `rejected`. One that has no lines, as
+when a reading is put right before it's billed, needs no manager. Verifying it makes its corrections at
+once and leaves it `applied`, which is final.
+
+A case may be verified and approved through the 30th day after it was opened. Either step gets 409
+`out_of_date` if its figures have changed since it was opened, or if any tenancy, assignment or reading that it
+would replace has. Reject it, and open a new one.
 
 ## Routes
 Bodies are JSON, and a refusal is `{"error": CODE, "message": …}`. A write may be repeated safely
 with the same `Idempotency-Key` header. A period is `{"from", "until"}`: it includes `from` but not
 `until`, which is 2200-01-01 if it's left out. The lists of cases, comparisons and appeals take
-`?limit=`, and `?from=` with the previous page's `next`.
+`?limit=`, from 1 to 200, and `?from=` with the previous page's `next`.
 
 | Who | Route | Body |
 |-|-|-|
@@ -89,153 +139,102 @@ with the same `Idempotency-Key` header. A period is `{"from", "until"}`: it incl
 | Customer | `GET /me/comparisons`, `GET /me/comparisons/:case` | |
 | | `POST /me/comparisons/:case/appeal` | `reason` |
 
-A correction's `type` is `assignment` (with `meter`, `premises` and `period`), `reading` (`meter`,
-`date` and `value`), `remove_reading` (`meter` and `date`), `tenancy` (`premises`, `period`, `customer`
-and `tariff`) or `vacancy` (`premises` and `period`).
+NOTES.md has the finer rules, and those that must always hold.
 
-The last two cut a bill into pieces wherever its customer or tariff changes. The billed customer's
-line has the whole bill `before`, and the earliest piece that they keep `after`. Every other piece
-with a tenant is a new line, from zero. `GET /premises/:id` then has the pieces among their tenancies'
-`bills`, with their figures in `now`. Nothing was issued for a piece, so its own `usage` and `amount`
-are zero. Once there are any, it also has `vacant`, the pieces with no tenant, and `replaced`: each
-`bill` that was cut or moved, with its `customer`, its `tariff` and the case that it was `replaced_by`.
+## Known limits
+- **Renaming a customer without `member` unlinks their account.** They lose sight of their comparisons
+  while their time to appeal runs on. If they're staff, they can then change their own premises' records.
+- **A write-off can swallow a later refund.** If some of a bill was written off, and a later case gives
+  some of its days to another tenant, that tenant is charged and the first may get nothing back.
+- **A mistaken refund for old days can't be taken back,** since the limit writes off the charge that
+  would undo it.
+- **Undoing a wrong tenant doesn't restore the bill.** Its pieces keep their own tiers, and may cost more.
+- **One clerk can change some things alone.** She can take out a bill that no case has corrected, and
+  record it again with any customer, tariff or amount, which leaves no record of the old one. She can
+  record a meter with past readings, or mark one as removed. That changes what the next case charges,
+  and no route takes it back. She can also link her own account to a customer, and so read their
+  comparisons and use up their appeal.
+- **An admin can approve any amount,** by appointing himself or raising the policy's limits. If he edits
+  a tariff's past prices, the next case on those bills charges or refunds the difference.
+- **Any refund will uphold an appeal,** however small, and even if it came before the appeal was lodged.
+- **Half of a swap is applied if its days aren't billed yet,** which leaves a tenant with no meter.
+- **The service tells accounts apart, and not people.** The admin has to give each person only one job,
+  and staff who are customers have to be linked by their staff account.
 
-The pieces that a customer keeps of their bill meet the limit together, so read those lines as one,
-though the case's `refunds` and `charges` add up each line by itself.
+## What is proved
+`stet prove` shows that these hold for every input. The proofs are about calls that finish, and take the
+word of Stet's store for how its tables work.
 
-What they'd been charged for the bill is divided among the pieces in proportion to what each one's true
-usage costs on the bill's old tariff. No piece takes more than it now costs, and what doesn't fit goes
-to the latest with room. Any new charge goes on the pieces whose cost rose, latest first. The rest of
-each piece's cost is its `written_off`. Later cases take each piece as a bill of its own.
+In every case:
+- The corrections are made as stated. Every recorded bill with a day whose usage, customer or tariff
+  they change is rebuilt, just once.
+- Each line charges only for days in its customer's true tenancy, and has the usage that the meters
+  recorded there on those days. No day is charged for on two lines.
+- The usage on the lines, the vacant days and the other days adds up exactly to what the meters recorded.
+- The cutoff follows the policy. A customer's net is whichever is better for them: all their bills'
+  changes, or just the part of those from the cutoff on. That part is never worse for them than a share
+  by days, unless that would refund more than the bill is due.
+- A bill whose cost falls is refunded in full, except for what an earlier case wrote off it. No bill
+  moves the wrong way, or further than it was wrong, counting the pieces that its customer keeps as one.
+- Those pieces carry just what was settled for their bill. If they all went back to the old tariff, then
+  before the limit is applied again, the customer would be refunded no more than the case charged, or
+  else just down to what the pieces then cost.
+- The size is the sum of every line's error, and the approval level follows that plus the sizes of the
+  related cases.
+- An approved case was signed by two different clerks, and by a third account of at least its level. An
+  applied one has no lines, and was signed by two different clerks. Both were signed within the 30 days.
+- An appeal is decided by a manager or a director who didn't sign the case, or by such a supervisor if
+  the case has that level.
 
-A case's `usage` reconciles it with the meters: `recorded` adds up to `rebuilt` (on its lines),
-`vacant` (no tenant) and `elsewhere` (on tenants' other days, billed or not). Its `size` adds up how
-wrong each line was, up or down, before the limit. Its `approval_level` also counts its related
-cases: those at the same premises that were approved from 90 days before it was opened. Until an admin
-sets the policy, the limit is 12 months, a supervisor approves up to 500.00, a manager up to 5,000.00,
-and customers have 30 days to appeal.
-
-A case's `status` is `open`, `verified`, `approved`, `applied` or `rejected`. Verifying one that has no
-`customers` makes its corrections at once, and leaves it `applied`, which is final. Its
-`needs_approval` is false while it's open and once it's applied, and is true of every other case. A
-case with a line always takes a manager, even if every `net` is 0.00 (NOTES.md says why).
-
-Verifying or approving gets 409 `out_of_date` if the case's figures have changed since it was opened, or
-any tenancy, assignment or reading that it would replace. Reject it, and open a new one.
-
-## How sure it is
-The proofs are about calls that finish, and take the word of Stet's store for how tables work.
-They tell accounts apart and not people, so one person with two accounts counts as two.
-
-A *line* is one row of a customer's comparison. Its *piece* is the days that it charges for: a whole
-bill, or part of one that the case cuts. The *cutoff* is the oldest day inside the limit on charging.
-A *notice* lets a customer see a comparison, and holds their appeal. In the rules on refunds and the
-limit, a *bill* is a customer's lines of their own bill together, or any other line by itself. That each
-later piece is listed after its bill's first line is checked on every call.
-
-**Proved of every case,** from the stored records to its comparisons:
-- Its corrections are made as stated, and every recorded bill with a day whose usage, customer or
-  tariff they change is rebuilt, just once. Between two readings, a meter runs evenly.
-- For each such bill, the billed customer has a line that starts from its current figures, and each
-  true tenant has a line for their piece. Any other line for that bill starts from zero. No day
-  is charged for on two lines.
-- Each line's piece lies inside its customer's true tenancy, and has the usage of its own days, from
-  all the meters that served those premises. Its tiers add up to that usage.
-- The usage on the lines, the vacant days and the other days adds up exactly to what the
-  case's meters recorded. The vacant usage is just what they recorded with no tenant. The other days
-  are counted from the meters, and not from their bills. So it's only tested that an address's bills
-  still add up afterward, and that the case finds the estimated bills that it has to rebuild too.
-- Its cutoff is the policy's number of months before the day that it was opened.
-- A bill whose cost falls is refunded in full, however old it is, except for what an earlier case
-  wrote off it. No bill moves the wrong way, or further than it was wrong. So no case charges more for
-  one than its cost has risen, or refunds more than it was too high, however it's cut.
-- A customer's net is whichever is better for them: all their bills' changes, or just the part of
-  those from the cutoff on. A bill's part is never worse for them than sharing each line's change
-  evenly over its days, unless that would refund more than the bill is due. It's only tested that it's
-  better when just the older days were wrong, and that an estimate's supplied readings count as
+On every route, including any that's added later:
+- An approval corrects each customer's bills as their comparison shows, lets each of them see it, and
+  changes no other bill. The same days are billed afterward, and each bill that it cuts or moves stays
   on record.
-- Its size is the sum of every line's error, up or down, so it's at least what each bill is refunded
-  or charged, all added up. Its approval level follows that size plus the size of each related case,
-  counted once.
-- When it's verified, and again when it's approved, its figures and comparisons are what the records
-  then come to. Whatever its corrections replace is as it was when it was opened, unless an earlier
-  release opened it. Both hold because they're worked out again and checked on every such call. It's
-  only tested that no other change holds a case up.
-- It's only verified or approved through the 30th day after it was opened, by the times on its
-  signatures. That those are the clock's is only tested.
-- An approved case bears the signatures of two different clerks, and of a third account whose role
-  is at least its level. Approving it saves its corrected meters.
-- An appeal is decided by a manager or a director who didn't sign the case, or by such a supervisor
-  if the case has that level. That the route checks the real caller against the right case is only
-  tested.
-- Verifying a case with no lines applies it. Verifying any other only adds the signature. An applied
-  case bears the signatures of two different clerks, and no other.
-
-**Proved of dividing a cut bill's charge:** the pieces carry just what was settled for the bill. If they
-all went back to the old tariff, then before the limit is applied again, the customer would be refunded
-no more than the case charged, or else just down to what the pieces then cost. It's only tested that
-their costs on the old tariff are right, that the shares are as described above, and what a real second
-case pays out. Nothing is proved of longer runs of cases, and NOTES.md has one that can still collect
-some of a write-off.
-
-These proofs also stop short of prices: what a bill's usage costs under its tenancy's tariff is only
-tested. So is that a sound case is accepted, that one with missing or backward readings is refused,
-and that a case rebuilds no more bills than it has to. It's also only tested that a corrected tenancy
-joins its neighbors, and that the billed customer's first line has their earliest piece.
-
-**Proved of every route,** including any that's added later:
-- The change that approves a case corrects each of its customers' bills as their comparison shows,
-  gives each a notice, and changes no other bill. It gives each day to the customer and tariff that
-  its corrections say, and leaves the rest with whoever had them.
-- After it the same days are billed as before, each on a bill in that day's tenancy or on a vacant
-  piece. Each bill that it cuts or moves stays on record as it stood, with its customer and tariff.
-- Only an open case with no comparisons is ever applied. That change makes all of its corrections, and
-  leaves other readings as they were, and other days with the meters and tenants that had them. Every
-  bill and vacant piece stays just as it was, with the same customer and tariff, so nobody owes more
-  or less.
-- No change but an approval moves a recorded bill to another customer or tariff, makes, alters or
-  removes a correction to a bill, or changes the vacant pieces or the replaced bills. But one clerk
-  can take out a bill that no case has corrected, and record it again with any customer, tariff or
-  amount. That leaves no record of the old one.
-- A new notice's last day to appeal is the policy's number of days after its case's approval, and
-  never changes. Once lodged, an appeal stays on record as it was, and is decided at most once.
-- An appeal is only upheld by an approved case that refunds the customer, counting just the lines
-  that share a day with an appealed one. It's only tested that this has to be a later case, and that
-  any such case will do.
-- Each customer in an approved case has a notice of it, and there are no other notices. That's true
-  of a new store and kept by every change, but isn't checked of data that's loaded.
-- A case only gains signatures, each its signer's own, in their real role. Its figures, its
-  comparisons and its record of what it would replace never change, and nor does anything in it once
-  it's approved, applied or rejected.
+- Applying a case makes all of its corrections, and changes no bill. Only an approval corrects a bill,
+  or moves one to another customer or tariff. That doesn't stop a clerk from taking out an uncorrected
+  bill and recording a new one.
+- A case only gains signatures, each from its signer in their real role. Its figures and comparisons
+  never change.
+- The last day to appeal follows the policy, and never changes. An appeal stays on record and is decided
+  at most once. It's only upheld by an approved case that refunds the customer for the appealed bills.
 - Only an admin changes staff, tariffs or the policy. Only a clerk, or an approval, changes the records.
-- Nobody signs a case whose corrections name their own premises, meter or customer, or decides its
-  appeals. Outside an approval, nobody changes the tenancies, bills, meters or readings of their own
-  premises, or gives themselves a tenancy. That only covers staff while their account is linked to
-  their customer. Another clerk can remove that link, and it's only tested that nobody can remove
-  their own.
+- Nobody whose account is linked to a customer signs a case that names their own premises, meter or
+  customer, or decides its appeals. Outside an approval, they never change their own premises' tenancies,
+  bills, meters or readings.
 
-That the store saves a change whole or not at all, through races, crashes and disk faults, is only
-tested.
+For customers, in the functions behind the `/me/comparisons` routes:
+- What they're told never depends on another customer's comparison, on one that isn't approved, or on
+  any part of a case but its explanation and cutoff. A comparison never depends on anyone else's appeal.
+- A customer in an approved case can see their comparison, and can appeal it once, through its last day.
 
-**Proved of the three `/me/comparisons` routes,** given that rule about notices:
-- Nothing that they reply or refuse depends on another customer's comparison, on one that isn't
-  approved, or on any part of a case but its explanation and cutoff. A comparison or an appeal doesn't
-  depend on anyone else's appeal, and each entry in the list is from the customer's own notice.
-- A customer in an approved case can see their comparison. They can appeal it once, through the
-  notice's last day.
+Those two rely on each approved case having been shown to just its customers. That's proved of a new
+store and of every change to it, but isn't checked of data that's loaded. A case's id does show when it
+was opened.
 
-Here the customer is whichever account is linked to them, and a clerk can link any account, even their
-own. The proofs cover the functions in src/routes/own.stet. It's only tested that the routes pass them
-the real caller, that others' appeals don't affect the list's paging, and that customers are kept out
-of the staff's routes. A case's id shows when it was opened.
+## What is checked as it runs
+The service tests these on every call that could break them, and saves nothing if one fails.
+- A case that's verified or approved still comes to the same figures and comparisons. What it would
+  replace is as it was when it was opened, unless an earlier release opened it.
+- No two tenancies, bills or vacant pieces of one address share a day. No bill leaves its tenancy, and
+  no tenancy has a day of a vacant piece.
+- Each later piece that a customer keeps is settled with the first line of its bill.
+- Only approving or applying a case corrects a meter.
+- An approval changes nothing at the approver's own premises.
 
-**Checked on every change, and not proved:** no two tenancies, bills or vacant pieces of one address
-share a day, no bill leaves its tenancy, no tenancy has a day of a vacant piece, only approving or
-applying a case corrects a meter, and an approval changes nothing at the approver's own premises.
-
-**Only tested:** prices and rounding, and which cases are refused, both against a slow model too.
-That model also checks every tenancy, bill, line, reconciliation and level through six cases in a row.
-It's only tested that counting related cases stops a split error in the meters from getting a lower
-approver. A split correction to a tenancy can still get one (NOTES.md). It's also only tested that a
-case can't have a line for its opener without naming their premises, meter or customer.
-The rest of the API is only tested too, including how figures are shown.
+## What is only tested
+`stet test --scripts` runs the tests. They call the real server through races, crashes and disk faults,
+and compare runs of six cases with a slow model. Only they cover the following.
+- They check prices and rounding, including what a piece would cost on its old tariff.
+- They check which cases are accepted or refused, that a case finds the estimated bills that go with it
+  and rebuilds no others, and that an address's bills still add up afterward.
+- They check how much of a bill that straddles the cutoff is recent, where that's less than its share by
+  days, and that readings supplied for an estimate count as on record.
+- They check how a cut bill's charge is shared among its pieces, what later cases then charge or pay
+  out, and that a corrected tenancy joins its neighbors.
+- They check that splitting an error in the meters doesn't lower its approver, and that a waiting case
+  is only held up when it should be.
+- They check that the routes use the real caller and the real clock, that customers are kept out of the
+  staff's routes, and that nobody unlinks their own account or opens a case with a line of their own.
+- They check that an appeal's route uses the right case, and that the case which upholds it came later.
+- They check that the store saves a change whole or not at all.
+- They check the rest of the API, including paging and how figures are shown.
