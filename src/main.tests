@@ -7,7 +7,7 @@ import ./scenes/bodies {
   bills_json, case_of, denial, fill, grounds, lease_json, meter_json, misread, reading,
   readings_json,
 }
-import ./scenes/office { log_in, open_office, own_path, sign_up, take_step }
+import ./scenes/office { log_in, open_small_office, own_path, sign_up, take_step }
 
 pub fn with_server(scenario: fn()) {
   scenarios.run(main, settings: ["ADMIN_NAME=root", "ADMIN_PASSWORD=root password"], scenario)
@@ -31,7 +31,9 @@ fn record_earlier_days(clerk: TestClient, name: Str) {
 // One customer, whose misread meter has been through a case and an appeal, and the staff who did
 // it.
 fn set_up_customer(name: Str) -> access_test.Customer {
-  office = open_office(name)
+  // With more tariffs, the access test can't make up a working request for every kind of
+  // correction.
+  office = open_small_office(name)
   client = office.add_customer(name)
   office.add_home_flat(name, name, 400, 65.00)
   lease = lease_json(name, "2025-01-01", tariff: "home")

@@ -49,24 +49,27 @@ const tiered_prices = `
     "tiers": [{"above": 0, "price": 1}, {"above": 300, "price": 2}]}]}
   `
 
-fn add_tariffs(admin: TestClient) {
-  expect admin.put("/tariffs/home", home_prices).status() == 200
-  expect admin.put("/tariffs/tiered", tiered_prices).status() == 200
-  for (id, price) in unit_prices {
-    expect admin.put("/tariffs/{id}", prices_json(price)).status() == 200
-  }
-}
-
-// Hires the staff and adds the tariffs. `suffix` tells apart two offices on one server.
-pub fn open_office(suffix: Str = "") -> Office {
+// An office with just the tariff "home". `suffix` tells apart the staff of two on one server.
+pub fn open_small_office(suffix: Str) -> Office {
   admin = log_in("root")
-  add_tariffs(admin)
+  expect admin.put("/tariffs/home", home_prices).status() == 200
   Office {
     admin,
     clerk: hire_as(admin, "clara{suffix}", "clerk"),
     checker: hire_as(admin, "carl{suffix}", "clerk"),
     supervisor: hire_as(admin, "sue{suffix}", "supervisor"),
   }
+}
+
+// An office with all of the tariffs.
+pub fn open_office() -> Office {
+  office = open_small_office("")
+  expect office.admin.put("/tariffs/tiered", tiered_prices).status() == 200
+  for (id, price) in unit_prices {
+    expect office.admin.put("/tariffs/{id}", prices_json(price)).status() == 200
+  }
+
+  office
 }
 
 // The first office again, for when its sessions have run out.
